@@ -1,0 +1,80 @@
+// Reads a table export: delimited text whose first row holds the headings.
+import csv
+import ./windows_1252
+
+// Each distinct value is stored once, so that work on a value needn't be repeated for each row.
+pub data Column {
+  heading: Text,
+  values: List<Text>,
+  value_ids: List<Size>,  // For each row, its value's position in `values`.
+}
+
+pub fn Column.cell(self, row: Int) -> Str { @values[@value_ids[row]] }
+
+pub data Export {
+  columns: List<Column>,
+  lines: List<Size>,  // For each row, the line of the file on which it starts.
+  is_utf8: Bool,
+}
+
+pub fn Export.row_count(self) -> Size { @lines.size }
+
+pub fn Export.find_column(self, heading: Str) -> Int? {
+  @columns.find_where(column => column.heading == heading)
+}
+
+pub data Unreadable { reason: Text }
+
+pub fn parse(bytes: [u8]) -> Export {
+  if bytes.has(0) {
+    fail Unreadable {
+      reason: "it has NUL bytes, so it's UTF-16 or not text. Export it as UTF-8 CSV",
+    }
+  }
+
+  {
+    if bytes.utf8() is some(text) {
+      parse_text(text, is_utf8: true)
+    } else {
+      parse_text(windows_1252.decode(bytes), is_utf8: false)
+    }
+  } catch csv.ParseError(e) {
+    fail Unreadable { reason: "{e}" }
+  }
+}
+
+fn parse_text(text: Str, is_utf8: Bool) -> Export {
+  var reader = csv.reader(text, csv.guess_separator(text))
+  if not reader.next() { fail Unreadable { reason: "it has no row of headings" } }
+
+  var columns =
+    distinct_headings(reader.row).map(heading => Column { heading, values: [], value_ids: [] })
+  var seen = List.filled_by(columns.size, _ => Map<Text, ()>()), lines = List<Size>()
+  while reader.next() {
+    if reader.row.size != columns.size {
+      cells = reader.row.size.with_noun("cell")
+      headings = columns.size.with_noun("heading")
+      fail Unreadable { reason: "a row has {cells} for {headings}, on line {reader.line}" }
+    }
+
+    lines.push(reader.line)
+    for at, cell in reader.row {
+      columns[at].value_ids.push(seen[at].position_or_insert(cell, ()))
+    }
+  }
+
+  for at, edit column in columns { column.values = seen[at].keys() }
+  Export { columns, lines, is_utf8 }
+}
+
+// Adds its column's number to a blank or repeated heading, so that each column can be named.
+fn distinct_headings(headings: [Text]) -> List<Text> {
+  var names = Set<Text>()
+  for at, heading in headings {
+    var name = copy heading
+    while name.is_empty() or names.has(name) { name.add("#{at + 1}") }
+    names.add(name)
+  }
+
+  names.keys()
+}

@@ -1,0 +1,48 @@
+import csv
+
+fn Export.rows(self) -> List<List<Text>> {
+  List.filled_by(@row_count(), row => @columns.map(column => copy column.cell(row)))
+}
+
+test "every cell is read as it was written" (rows: List<(Text, Text)>) {
+  var writer = csv.Writer.for_programs(',')
+  writer.write_row(["a", "b"])
+  for (a, b) in rows { writer.write_row([a, b]) }
+  text = writer.take_text()
+  if text.has(0) {
+    expect parse(text) fails Unreadable { .. }
+  } else {
+    expect parse(text).rows().map(row => (row[0], row[1])) == rows
+  }
+}
+
+test "the separator is guessed" {
+  separator = each(",", ";", "\t", "|")
+  expect parse("a{separator}b\n1{separator} 2\n").rows() == [["1", " 2"]]
+}
+
+test "a row's line counts blank lines and breaks inside cells" {
+  expect parse("\u{feff}a,b\r\n1,\"x\ny\"\r\n\r\n2,z\r\n").lines == [2, 5]
+}
+
+test "blank and repeated headings are numbered" {
+  expect parse("a,,a\n").columns.map(column => column.heading) == ["a", "#2", "a#3"]
+}
+
+test "what isn't UTF-8 is read as Windows-1252" {
+  export = parse(['a', '\n', 0xe9])
+  expect export.rows() == [["é"]] and not export.is_utf8
+}
+
+test "a malformed export is refused" {
+  expect parse("") fails Unreadable { reason: "it has no row of headings" }
+  expect parse("a,b\n1,2\n3\n") fails Unreadable {
+    reason: "a row has 1 cell for 2 headings, on line 3",
+  }
+
+  expect parse("a,b\n1,\"2\n") fails Unreadable { .. }
+}
+
+test "any bytes are read or refused" (bytes: List<u8>) {
+  _ = parse(bytes) catch Unreadable(_) { return }
+}
