@@ -1,0 +1,106 @@
+// Pairs old rows with new rows by their keys. A row that has no key is given the empty one.
+
+pub data RowPair { before: Size, after: Size }
+
+// Rows that have the same key, and weren't paired.
+pub data Group { before: List<Size> = [], after: List<Size> = [] }
+
+pub data Pairing { pairs: List<RowPair>, unpaired: Map<Text, Group> }
+
+spec fn is_only_one(keys: [Text], row: Int) -> Bool {
+  0 <= row < keys.size and every other in 0..keys.size { other == row or keys[other] != keys[row] }
+}
+
+spec fn is_certain(before: [Text], after: [Text], old_row: Int, new_row: Int) -> Bool {
+  is_only_one(before, old_row)
+    and is_only_one(after, new_row)
+    and before[old_row] == after[new_row]
+    and before[old_row] != ""
+}
+
+pub fn pair_rows(before: [Text], after: [Text]) -> Pairing {
+  // Rows with a duplicate or blank key are never paired.
+  claim every pair in result.pairs { is_certain(before, after, pair.before, pair.after) }
+
+  // All the other rows that share a key are paired, each once.
+  claim every old_row in 0..before.size {
+    every new_row in 0..after.size {
+      if is_certain(before, after, old_row, new_row) {
+        result.pairs.has(RowPair { before: old_row, after: new_row })
+      }
+    }
+  }
+
+  claim every at in 1..result.pairs.size { result.pairs[at - 1].before < result.pairs[at].before }
+
+  // No row goes unmentioned.
+  claim every row in 0..before.size {
+    result.pairs.any(pair => pair.before == row)
+      or (result.unpaired.get(before[row]) is some(group) and group.before.has(row))
+  }
+
+  claim every row in 0..after.size {
+    result.pairs.any(pair => pair.after == row)
+      or (result.unpaired.get(after[row]) is some(group) and group.after.has(row))
+  }
+
+  old_rows = only_rows(before)
+  new_rows = only_rows(after)
+  var pairs = List<RowPair>(), unpaired = Map<Text, Group>()
+  var is_paired = List.filled(after.size, false)
+  for row, key in before {
+    invariant every other in 0..after.size {
+      if is_paired[other] { pairs.any(pair => pair.after == other) }
+    }
+
+    if key != "" and old_rows[key] is not none and new_rows.get(key) is some(some(partner)) {
+      pairs.push(RowPair { before: row, after: partner })
+      is_paired[partner] = true
+    } else {
+      unpaired.get_or_insert(key, Group {}).before.push(row)
+    }
+  }
+
+  for row, key in after {
+    invariant every other in 0..row {
+      is_paired[other] or (unpaired.get(after[other]) is some(group) and group.after.has(other))
+    }
+
+    if not is_paired[row] { unpaired.get_or_insert(key, Group {}).after.push(row) }
+  }
+
+  Pairing { pairs, unpaired }
+}
+
+// Maps each key to its row, or to none if several rows have it.
+fn only_rows(keys: [Text]) -> Map<Text, Size?> {
+  claim every row in 0..keys.size { result.has(keys[row]) }
+  claim every key, found in result {
+    if found is some(row) { is_only_one(keys, row) and keys[row] == key }
+  }
+
+  claim every row in 0..keys.size {
+    if is_only_one(keys, row) { result[keys[row]] == row }
+  }
+
+  var rows = Map<Text, Size?>()
+  for row, key in keys {
+    invariant every seen, _ in rows { keys[..row].has(seen) }
+    invariant every other in 0..row {
+      if is_only_one(keys, other) { rows.get(keys[other]) == some(some(other)) }
+    }
+
+    rows[key] = if rows.has(key) { none } else { row }
+  }
+
+  rows
+}
+
+// Why the rows of a group weren't paired.
+pub type Reason = keyless | duplicated | missing | added
+
+pub fn Group.reason(self, key: Str) -> Reason {
+  if key == "" { return :keyless }
+  if @before.size > 1 or @after.size > 1 { return :duplicated }
+  if @after.is_empty() { :missing } else { :added }
+}
