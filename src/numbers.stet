@@ -1,0 +1,140 @@
+// Exact decimal numbers, as exports write them.
+import big { Integer }
+
+// The decimal mark. Whichever of the two it isn't may group the thousands.
+pub table Mark | decimal: Ascii | grouping: Ascii | title: Str {
+  point        | '.'            | ','             | "point"
+  comma        | ','            | '.'             | "comma"
+}
+
+// Its value is digits × 10^exponent.
+pub data Number { digits: Integer, exponent: Int }
+
+// A number with the currency or percent sign that was beside it, or "" if there was none.
+pub data Amount { number: Number, symbol: Str }
+
+const symbols: [Str; 6] = ["$", "€", "£", "¥", "₹", "%"]
+const digit = ascii_set("0123456789")
+const exponent_letter = ascii_set("eE")
+
+// Reads a number such as -1,234.50, (12.00), $5 or 1.2E+15. Text that begins with a plus or a
+// needless zero is a phone number or a code, and treating it as a number would hide its damage.
+pub fn read(text: Str, mark: Mark) -> Amount? {
+  from text
+
+  var rest = text.trim(), is_negative = false, symbol: Str = ""
+  if rest.strip_prefix("(")?.strip_suffix(")") is some(inside) {
+    (rest, is_negative) = (inside, true)
+  } else if rest.strip_prefix("-") is some(unsigned) {
+    (rest, is_negative) = (unsigned, true)
+  }
+
+  for known in symbols {
+    bare = rest.strip_prefix(known) else rest.strip_suffix(known) else continue
+    (rest, symbol) = (bare.trim().trim_suffix("\u{a0}"), known)
+    break
+  }
+
+  if not is_negative and rest.strip_prefix("-") is some(unsigned) {
+    (rest, is_negative) = (unsigned, true)
+  }
+
+  size = try read_unsigned(rest, mark)
+  Amount { number: if is_negative { size.negated() } else { size }, symbol }
+}
+
+fn read_unsigned(text: Str, mark: Mark) -> Number? {
+  (mantissa, power) = text.cut_in(exponent_letter)
+  (grouped, decimals) = mantissa.cut(mark.decimal)
+  whole = try ungrouped(grouped, mark)
+  fraction = decimals else ""
+  if not is_digits(fraction) or (whole.size > 1 and whole.starts_with("0")) { return none }
+
+  // The exponent needs its sign, since "12E3" is as likely to be a code.
+  var exponent = 0
+  if power is some(signed) {
+    if signed.size > 4 or signed.get(0) is not some('+' | '-') { return none }
+    exponent = try signed.to_int()
+  }
+
+  Number { digits: try Integer.parse_decimal(whole + fraction), exponent: exponent - fraction.size }
+}
+
+fn is_digits(text: Str) -> Bool { text.skip(0, digit) == text.size }
+
+fn ungrouped(text: Str, mark: Mark) -> Text? {
+  if is_digits(text) { return text }
+  size = text.skip(0, digit)
+  if size is not 1..=3 { return none }
+  for separator in ["{Char(mark.grouping)}", " ", "\u{a0}", "\u{202f}", "'"] {
+    groups = text.split_text(separator)
+    if groups[0].size == size and groups[1..].all(group => group.size == 3 and is_digits(group)) {
+      return groups.join("")
+    }
+  }
+
+  none
+}
+
+// Returns the mark under which the most values are numbers, or none if none is a number.
+pub fn likely_mark(values: [Text]) -> Mark? {
+  with_point = values.count(value => read(value, :point) is not none)
+  with_comma = values.count(value => read(value, :comma) is not none)
+  if with_comma > with_point { :comma } else if with_point > 0 { :point } else { none }
+}
+
+pub fn Number.of(digits: Int, exponent: Int = 0) -> Number {
+  Number { digits: Integer.from_int(digits), exponent }
+}
+
+pub fn Number.negated(self) -> Number { Number { digits: @digits.neg(), exponent: @exponent } }
+
+pub fn Number.times(self, other: Number) -> Number {
+  Number { digits: @digits.mul(other.digits), exponent: @exponent + other.exponent }
+}
+
+pub fn Number.minus(self, other: Number) -> Number {
+  exponent = min(@exponent, other.exponent)
+  Number { digits: @digits_at(exponent).sub(other.digits_at(exponent)), exponent }
+}
+
+// Compares the two without their signs, and returns -1, 0 or 1.
+pub fn Number.compare_size(self, other: Number) -> Int {
+  exponent = min(@exponent, other.exponent)
+  @digits_at(exponent).magnitude.compare(other.digits_at(exponent).magnitude)
+}
+
+fn Number.digits_at(self, exponent: Int) -> Integer {
+  require exponent <= @exponent
+
+  if exponent == @exponent { return @digits }
+  @digits.mul(Integer.from_int(10).pow(@exponent - exponent))
+}
+
+// Returns the same value with no zeros at the end of its digits, so that equal values are `==`.
+pub fn Number.reduced(self) -> Number {
+  if @digits.is_zero() { return Number.of(0) }
+  written = @digits.decimal()
+  short = written.trim_end_chars("0")
+  digits = Integer.parse_decimal(short, short.size) else panic("these digits were just written")
+  Number { digits, exponent: @exponent + written.size - short.size }
+}
+
+// Returns the power of ten that the first digit stands for, as in 2 for 345.6.
+pub fn Number.order(self) -> Int { @digits.magnitude.decimal().size - 1 + @exponent }
+
+// Returns the nearest float, which is for guessing and never for checking.
+pub fn Number.approximate(self) -> F64? { "{@digits}e{@exponent}".to_float() }
+
+pub Number is Shown {
+  fn text(self) -> Text {
+    sign = if @digits.negative { "-" } else { "" }
+    if @exponent >= 0 {
+      return "{sign}{@digits_at(0).magnitude.decimal().with_commas()}"
+    }
+
+    padded = @digits.magnitude.decimal().pad_start(1 - @exponent, '0')
+    point = padded.size + @exponent
+    "{sign}{padded[..point].with_commas()}.{padded[point..]}"
+  }
+}
