@@ -1,0 +1,101 @@
+// A rule is one explanation of how a column's old values became its new ones.
+import ./cells { Cell }
+import ./date_rules { DateRule }
+import ./number_rules { NumberRule }
+import ./text_edits { Edit }
+import ./wording { quote }
+
+pub type Rule =
+  | unchanged
+  | edited(List<Edit>)
+  | number(NumberRule)
+  | date(DateRule)
+  | recoded(Map<Text, Text>)  // Only the categories that changed are listed.
+  | filled(missing: Text, by: Text)
+  | overwritten(by: Text)
+
+// A rule that transforms values also fits a row that it doesn't apply to, if that was left alone.
+pub fn Rule.fits(self, cell: Cell) -> Bool {
+  match self {
+    :unchanged => not cell.is_changed()
+    :edited(chain) => {
+      if cells.is_missing(cell.before) and not cell.is_changed() { return true }
+      text_edits.apply_all(chain, cell.before) == cell.after
+    }
+    :number(rule) => rule.fits(cell)
+    :date(rule) => rule.fits(cell)
+    :recoded(codes) => if codes.get(cell.before) is some(code) {
+      cell.after == code
+    } else {
+      not cell.is_changed()
+    }
+    :filled(missing, by) => cell.before == missing and cell.after == by
+    :overwritten(by) => cell.after == by
+  }
+}
+
+pub fn Rule.describe(self) -> Text {
+  match self {
+    :unchanged => "unchanged"
+    :edited(chain) => chain.map(step => step.describe()).join(", ")
+    :number(rule) => rule.describe()
+    :date(rule) => rule.describe()
+    :recoded(_) => "categories recoded"
+    :filled(missing, by) => "{quote(missing)} became {quote(by)}"
+    :overwritten(by) => "overwritten with {quote(by)}"
+  }
+}
+
+// The part of a rule that nobody would intend, or that can't be undone. It harms the rows that the
+// rule fits and that `without` doesn't.
+pub data Damage { outcome: Text, without: Rule }
+
+pub fn Rule.damage(self) -> Damage? {
+  var outcomes = List<Str>()
+  without: Rule = match self {
+    :unchanged | :recoded(_) | :filled(_, _) => return none
+    :overwritten(_) => {
+      outcomes.push("lost the old value")
+      :unchanged
+    }
+    :edited(chain) => {
+      outcomes = chain.filter_map(step => step.damage())
+      :edited(chain.filter(step => step.damage() is none))
+    }
+    :number(rule) => {
+      if rule.rounding is not :exact { outcomes.push("lost digits") }
+      :number(NumberRule { ..rule, rounding: :exact })
+    }
+    :date(rule) => {
+      if rule.swap is not :never_swapped { outcomes.push("got the wrong date") }
+      if rule.century is :dropped { outcomes.push("lost the century") }
+      if rule.zone is :dropped { outcomes.push("lost the time zone") }
+      if rule.precision is not :full { outcomes.push("lost all or part of the time of day") }
+      :date(DateRule {
+        ..rule,
+        swap: :never_swapped,
+        century: if rule.century is :dropped { :kept } else { rule.century },
+        zone: if rule.zone is :dropped { :kept } else { rule.zone },
+        precision: :full,
+      })
+    }
+  }
+
+  if outcomes.is_empty() { none } else { Damage { outcome: outcomes.join(" or "), without } }
+}
+
+// Whether every value that the rule fits surely means what it did, however it's now written.
+pub fn Rule.keeps_meaning(self) -> Bool {
+  match self {
+    :unchanged => true
+    :edited(_) | :recoded(_) | :overwritten(_) => false
+    :filled(missing, by) => cells.is_null(missing) and cells.is_null(by)
+    :number(rule) => rule == NumberRule { old_mark: rule.old_mark, new_mark: rule.new_mark }
+    :date(rule) => rule == DateRule { reading: rule.reading }
+      and not rule.reading.is_assumed
+      and not rule.reading.is_reordered()
+  }
+}
+
+// Whether the rule is about particular values, so that it's natural for it to cover only some rows.
+pub fn Rule.is_about_particular_values(self) -> Bool { self is :recoded(_) | :filled(_, _) }
