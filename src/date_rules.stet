@@ -38,7 +38,8 @@ pub fn DateRule.fits(self, cell: Cell) -> Bool {
 }
 
 // Undoes any swap and leaves out what only one side has, so that the two can be compared.
-fn DateRule.instants(self, take before: Stamp, take after: Stamp) -> (i128, i128)? {
+fn DateRule.instants(self, old_stamp: Stamp, new_stamp: Stamp) -> (i128, i128)? {
+  var before = old_stamp, after = new_stamp
   if @swap is :always or (@swap is :where_possible and after.day <= 12) { after = after.swapped() }
   if part(before.has_century, after.has_century) != @century { return none }
   match @century {

@@ -29,13 +29,13 @@ fn symbol_change(before: Str, after: Str) -> (Text, Text)? {
 
 fn NumberRule.turns(self, before: Number, after: Number) -> Bool {
   // Both sides are multiplied by any divisor, so that the arithmetic is exact.
-  (expected, actual) = match @operation {
-    :keep => (before, after)
-    :multiply(factor) => (before.times(factor), after)
-    :divide(divisor) => (before, after.times(divisor))
-    :add(offset) => (before.minus(offset.negated()), after)
+  expected = match @operation {
+    :keep | :divide(_) => copy before
+    :multiply(factor) => before.times(factor)
+    :add(offset) => before.minus(offset.negated())
   }
 
+  actual = if @operation is :divide(divisor) { after.times(divisor) } else { copy after }
   error = expected.minus(actual)
   places = match @rounding {
     :exact => return error.digits.is_zero()
@@ -107,7 +107,7 @@ pub fn propose(
     before = numbers.read(cell.before, old_mark) else continue
     after = numbers.read(cell.after, new_mark) else continue
     symbols = symbol_change(before.symbol, after.symbol)
-    for operation in powers_of_ten(before.number, after.number) + recurring {
+    for operation in powers_of_ten(before.number, after.number) + copy recurring {
       for rounding in roundings(operation, after.number) {
         rule = NumberRule { old_mark, new_mark, symbols, operation, rounding }
         if not rule.turns(before.number, after.number) { continue }

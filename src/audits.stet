@@ -1,0 +1,130 @@
+// Checks proposed rules against every paired row. The searches only suggest rules, and each count
+// and loss that's reported comes from here.
+import ./cells { Cell }
+import ./rules { Rule }
+
+// A row is named by its position among the paired rows.
+pub data Tally {
+  rule: Rule,
+  fits: Int,
+  misfits: Int,
+  first_to_fit: List<Size>,  // The rows that it fits, and no earlier rule does.
+  harmed: List<Size>,        // Those of them that it damaged.
+}
+
+pub data Audit {
+  tallies: List<Tally>,
+  unexplained: List<Size>,
+  collapses: Map<Text, Set<Text>>,  // Each new value that several old ones became, with those.
+}
+
+pub fn audit(rules: [Rule], rows: [Cell]) -> Audit {
+  // Each rule comes with exact counts of the rows that it fits and the rows that it doesn't.
+  claim result.tallies.size == rules.size
+  claim every at in 0..rules.size { result.tallies[at].rule == rules[at] }
+  claim every at in 0..rules.size {
+    result.tallies[at].fits == rows.count(cell => rules[at].fits(cell))
+      and result.tallies[at].misfits == rows.count(cell => not rules[at].fits(cell))
+  }
+
+  // A row is unexplained exactly when no rule fits it.
+  claim every row in 0..rows.size {
+    result.unexplained.has(row) == every rule in rules { not rule.fits(rows[row]) }
+  }
+
+  // Whatever the rules are, a collapse is reported.
+  claim every a in rows {
+    every b in rows {
+      if is_collapse(a, b) { lists(result.collapses, a) }
+    }
+  }
+
+  var tallies = List<Tally>(), unexplained = List.filled_by(rows.size, row => Size(row))
+  for done, rule in rules {
+    invariant every row in unexplained { row < rows.size }
+    invariant every row in 0..rows.size {
+      unexplained.has(row) == every at in 0..done { not rules[at].fits(rows[row]) }
+    }
+
+    is_fit = rows.map(cell => rule.fits(cell))
+    fits = is_fit.count(fit => fit)
+    first_to_fit = unexplained.filter(row => is_fit[row])
+    harmed = harmed_rows(rule, rows, first_to_fit)
+    tallies.push(Tally { rule, fits, misfits: rows.size - fits, first_to_fit, harmed })
+    unexplained.retain(row => not is_fit[row])
+  }
+
+  Audit { tallies, unexplained, collapses: find_collapses(rows) }
+}
+
+fn harmed_rows(rule: Rule, rows: [Cell], fitting: [Size]) -> List<Size> {
+  damage = rule.damage() else return []
+  fitting.filter(row => rows[row].is_changed() and not damage.without.fits(rows[row]))
+}
+
+pub spec fn is_collapse(a: Cell, b: Cell) -> Bool { a.before != b.before and a.after == b.after }
+
+pub spec fn lists(collapses: Map<Text, Set<Text>>, cell: Cell) -> Bool {
+  collapses.get(cell.after) is some(olds) and olds.has(cell.before)
+}
+
+pub fn find_collapses(rows: [Cell]) -> Map<Text, Set<Text>> {
+  // When two distinct old values became one new value, both are listed under it.
+  claim every a in rows {
+    every b in rows {
+      if is_collapse(a, b) { lists(result, a) }
+    }
+  }
+
+  // Nothing else is listed.
+  claim every cell: Cell {
+    if lists(result, cell) {
+      rows.has(cell) and any other in rows { is_collapse(cell, other) }
+    }
+  }
+
+  var first_olds = Map<Str, Str>(), collapses = Map<Text, Set<Text>>()
+  for done, cell in rows {
+    invariant every after, before in first_olds { rows.has(Cell { before, after }) }
+    invariant every seen in rows[..done] {
+      first_olds.get(seen.after) is some(first)
+        and (first == seen.before
+          or (lists(collapses, seen)
+            and lists(collapses, Cell { before: first, after: seen.after })))
+    }
+
+    invariant every listed: Cell {
+      if lists(collapses, listed) {
+        rows.has(listed) and any other in rows { is_collapse(listed, other) }
+      }
+    }
+
+    first_old = first_olds.get_or_insert(cell.after, cell.before)
+    if first_old != cell.before {
+      edit olds = collapses.get_or_insert(cell.after, Set())
+      olds.add(first_old)
+      olds.add(cell.before)
+    }
+  }
+
+  collapses
+}
+
+// An altered column is fully explained and lost nothing, but only its owner knows whether the
+// change was intended.
+pub type Health = intact | altered | damaged
+
+pub fn Audit.health(self) -> Health {
+  if not @collapses.is_empty() or not @unexplained.is_empty() { return :damaged }
+  if @tallies.any(tally => not tally.harmed.is_empty()) or @is_inconsistent() { return :damaged }
+  if @tallies.all(tally => tally.rule.keeps_meaning()) { :intact } else { :altered }
+}
+
+// Whether some rows were transformed in a way that others weren't, as when only some are in cents.
+pub fn Audit.is_inconsistent(self) -> Bool {
+  general = @tallies.filter_map(tally => {
+    if tally.rule.is_about_particular_values() { none } else { tally.rule.keeps_meaning() }
+  })
+
+  general.size > 1 and general.has(false)
+}
