@@ -1,0 +1,60 @@
+// Guesses rules that are about particular values: recoded categories and filled-in blanks.
+import ./cells
+import ./changes { Change }
+import ./rules { Rule }
+
+// Returns how many rows have each old value.
+pub fn old_totals(changes: [Change]) -> Map<Str, Int> {
+  var totals = Map<Str, Int>()
+  for change in changes { totals.get_or_insert(change.cell.before, 0) += change.rows }
+  totals
+}
+
+// Whether this is what usually became of its old value. The totals are the whole column's, or else
+// a few corrupt rows would look like a category of their own once the rest were explained.
+fn is_usual(change: Change, totals: Map<Str, Int>) -> Bool {
+  change.rows >= 2 and change.rows * 3 >= totals[change.cell.before] * 2
+}
+
+// A lookup table can fit any column at all, so an entry needs a category that recurs. A value that
+// occurs once gets one only among categories that were all recoded.
+pub fn propose_recoding(changes: [Change], totals: Map<Str, Int>) -> Rule? {
+  var codes = Map<Text, Text>(), recoded_rows = 0, is_any_kept = false, singles = 0
+  for change in changes {
+    if cells.is_missing(change.cell.before) { continue }
+    if is_single(change, totals) { singles += 1 }
+    if not is_usual(change, totals) { continue }
+    if change.cell.is_changed() {
+      codes[change.cell.before] = change.cell.after
+      recoded_rows += change.rows
+    } else {
+      is_any_kept = true
+    }
+  }
+
+  if codes.is_empty() { return none }
+  if not is_any_kept and singles * 2 <= recoded_rows {
+    for change in changes {
+      if is_single(change, totals) { codes[change.cell.before] = change.cell.after }
+    }
+  }
+
+  :recoded(codes)
+}
+
+fn is_single(change: Change, totals: Map<Str, Int>) -> Bool {
+  change.rows == 1
+    and change.cell.is_changed()
+    and not cells.is_missing(change.cell.before)
+    and totals[change.cell.before] == 1
+}
+
+pub fn propose_fillings(changes: [Change], totals: Map<Str, Int>) -> List<Rule> {
+  changes.filter_map(change => {
+    cell = change.cell
+    is_filling = cell.is_changed()
+      and cells.is_missing(cell.before)
+      and (cells.is_missing(cell.after) or is_usual(change, totals))
+    if is_filling { :filled(cell.before, cell.after) } else { none }
+  })
+}
