@@ -1,0 +1,166 @@
+// Searches for the rules that best explain a pair of columns. It works from samples and may miss a
+// rule, but it can't misreport one, since audits.stet does the counting.
+import ./cells { Cell }
+import ./changes { Change, row_count }
+import ./date_rules { DateRule }
+import ./dates { Order }
+import ./exports { Column }
+import ./number_rules
+import ./numbers { Mark }
+import ./recodings
+import ./rules { Rule }
+import ./text_edits
+
+// How a column writes numbers and dates, as far as its own values show.
+pub data Profile { mark: Mark?, order: Order }
+
+pub fn profile(column: Column) -> Profile {
+  Profile { mark: numbers.likely_mark(column.values), order: dates.likely_order(column.values) }
+}
+
+// The rules are in order of merit, and each fits some rows that the earlier ones don't.
+pub data Explanation { rules: List<Rule>, explained: List<List<Change>> }
+
+const sample_size = 96
+const example_count = 12
+
+type Search { before: Profile, after: Profile, old_totals: Map<Str, Int>, found: List<Rule> = [] }
+
+pub fn explain(all: [Change], before: Profile, after: Profile) -> Explanation {
+  var search = Search { before, after, old_totals: recodings.old_totals(all) }
+  var remaining = copy all, explained = List<List<Change>>()
+  while search.best_trial(remaining) is some(trial) {
+    search.found.push(trial.rule)
+    explained.push(trial.fitting)
+    remaining = trial.others
+  }
+
+  Explanation { rules: search.found, explained }
+}
+
+// A rule, and how it divides some changes.
+data Trial { rule: Rule, fitting: List<Change>, others: List<Change> }
+
+fn Trial.new(take rule: Rule, changes: [Change]) -> Trial {
+  var trial = Trial { rule, fitting: [], others: [] }
+  for change in changes {
+    if trial.rule.fits(change.cell) {
+      trial.fitting.push(change)
+    } else {
+      trial.others.push(change)
+    }
+  }
+
+  trial
+}
+
+// Each entry of a lookup table costs half a row, so that a formula beats a table of its results.
+fn Trial.score(self) -> Int {
+  2 * row_count(@fitting) - if @rule is :recoded(codes) { codes.size } else { 0 }
+}
+
+// Starts from "unchanged", and improves on the best rule so far by studying the rows it misses.
+fn Search.best_trial(self, remaining: [Change]) -> Trial? {
+  from remaining
+
+  recoding = recodings.propose_recoding(remaining, @old_totals)
+  var best = Trial(:unchanged, remaining)
+  while not best.others.is_empty() {
+    misses = changes.sample(best.others, sample_size)
+    sample = misses + changes.sample(best.fitting, sample_size)
+    var candidates = @candidates(best.rule, misses, sample)
+    if recoding is some(rule) { candidates.push(rule) }
+    trials = candidates.map(rule => Trial(rule, sample)).filter(trial => @is_credible(trial))
+    favorite = trials.min_by(trial => (-trial.score(), complexity(trial.rule))) else break
+    if favorite.score() <= Trial(best.rule, sample).score() { break }
+    challenger = Trial(favorite.rule, remaining)
+    if challenger.score() <= best.score() { break }
+    best = challenger
+  }
+
+  if best.rule is :unchanged and best.fitting.size < @least_evidence() { none } else { best }
+}
+
+fn Search.candidates(self, best: Rule, misses: [Change], sample: [Change]) -> List<Rule> {
+  changed =
+    misses.filter(change => change.cell.is_changed() and not cells.is_missing(change.cell.before))
+  examples = changes.spread(changed.size, example_count).map(at => changed[at].cell)
+  var candidates = recodings.propose_fillings(misses, @old_totals)
+  for cell in examples {
+    candidates.push_unique(:overwritten(cell.after))
+    for chain in text_edits.propose(cell.before, cell.after) {
+      candidates.push_unique(:edited(chain))
+      if best is :edited(known) {
+        var merged = copy known
+        for step in chain { merged = text_edits.with_edit(merged, step) }
+        candidates.push_unique(:edited(merged))
+      }
+    }
+  }
+
+  if @before.mark is some(old_mark) and @after.mark is some(new_mark) {
+    all = sample.map(change => change.cell)
+    for rule in number_rules.propose(examples, all, old_mark, new_mark) {
+      candidates.push(:number(rule))
+    }
+  }
+
+  for reading in date_rules.readings(@before.order, @after.order) {
+    for rule in date_rules.propose(examples, reading) { candidates.push(:date(rule)) }
+  }
+
+  candidates
+}
+
+// One changed value can show how a column was treated. Once that's known, a lone exception is
+// better listed as unexplained than given a story of its own.
+fn Search.least_evidence(self) -> Int {
+  if @found.all(rule => rule is :filled(_, _)) { 1 } else { 2 }
+}
+
+// Some rule with a free parameter fits any one row, so such a rule has to be confirmed by others.
+fn Search.is_credible(self, trial: Trial) -> Bool {
+  evidence = trial.fitting.filter(change => change.cell.is_changed())
+  rows = row_count(evidence)
+  missed = row_count(trial.others.filter(change => not cells.is_missing(change.cell.before)))
+  is_confirmed = evidence.size > @least_evidence() and rows * 2 >= missed
+  match trial.rule {
+    :unchanged | :filled(_, _) => true
+    :recoded(_) => rows * 2 >= missed
+    :overwritten(by) => is_confirmed
+      and (cells.is_missing(by) or rows >= missed * 9)
+      and not @found.any(rule => rule is :overwritten(_))
+    else => if has_free_parameter(trial.rule) {
+      is_confirmed
+    } else {
+      evidence.size >= @least_evidence()
+    }
+  }
+}
+
+fn has_free_parameter(rule: Rule) -> Bool {
+  match rule {
+    :edited(chain) => chain.any(step => step is :replace_ends(_, _))
+    :number(number) => number.operation is not :keep
+    :date(date) => date.shift_nanos != 0
+    :recoded(_) | :overwritten(_) => true
+    :unchanged | :filled(_, _) => false
+  }
+}
+
+// Breaks ties. Cents are better explained as a multiplication than as a dropped decimal point.
+fn complexity(rule: Rule) -> Int {
+  match rule {
+    :unchanged => 0
+    :filled(_, _) | :edited([:trim]) => 1
+    :date(date) => 2
+      + Int(date.swap is not :never_swapped)
+      + Int(date.zone is not :kept)
+      + Int(date.precision is not :full)
+      + Int(date.shift_nanos != 0)
+    :number(number) => 10 + Int(number.operation is not :keep) + Int(number.rounding is not :exact)
+    :edited(chain) => 20 + chain.size + 2 * Int(has_free_parameter(rule))
+    :overwritten(_) => 30
+    :recoded(_) => 40
+  }
+}

@@ -1,0 +1,80 @@
+import ./audits
+import ./fixtures { scatter }
+
+// Explains a column, and gives each rule with the rows that it was first to fit, and then the rest.
+fn findings(rows: Size, row: fn(Int) -> (Text, Text)) -> Text {
+  both = List.filled_by(rows, at => row(at))
+  (before, after) =
+    (fixtures.column(both.map(pair => pair.0)), fixtures.column(both.map(pair => pair.1)))
+  pairs = fixtures.in_order(rows)
+  found = explain(changes.between(before, after, pairs), profile(before), profile(after))
+  audit = audits.audit(found.rules, changes.cells_between(before, after, pairs))
+  parts = audit.tallies.map(tally => "{tally.rule.describe()}: {tally.first_to_fit.size}")
+  (parts + ["unexplained: {audit.unexplained.size}"]).join("; ")
+}
+
+fn price(cents: Int) -> Text { "{cents / 100}.{(cents % 100).zero_pad(2)}" }
+
+test "one trimmed row among thousands is found" {
+  expect findings(3000, at => (if at == 1777 { "n{at} " } else { "n{at}" }, "n{at}"))
+    == "trimmed: 3000; unexplained: 0"
+}
+
+test "edits that no single row shows together are combined" {
+  expect findings(300, at => match at % 3 {
+    0 => (" a{at}", "A{at}")
+    1 => ("é{at}", "E{at}")
+    else => ("abcdefg{at}", "ABCDEF")
+  }) == "trimmed, accents stripped, upper-cased, truncated to 6 characters: 300; unexplained: 0"
+}
+
+test "corrupt rows are left unexplained" {
+  expect findings(1000, at => {
+    cents = scatter(at, 1, 100_000)
+    (price(cents), "{if at % 100 == 0 { scatter(at, 2, 100_000) } else { cents }}")
+  }) == "multiplied by 100: 990; unexplained: 10"
+}
+
+test "a lone exception gets no rule of its own" {
+  expect findings(50, at => ("{at + 1}", "{if at == 7 { 80 } else { at + 1 }}"))
+    == "unchanged: 49; unexplained: 1"
+}
+
+test "damage to some of the rows is named" {
+  expect findings(1000, at => {
+    cents = 1 + scatter(at, 1, 600)
+    (price(cents), if at % 10 == 0 { "{cents}" } else { price(cents) })
+  }) == "unchanged: 900; multiplied by 100: 100; unexplained: 0"
+
+  expect findings(100, at => ("note {at}", if at < 20 { "" } else { "note {at}" }))
+    == `unchanged: 80; overwritten with "": 20; unexplained: 0`
+}
+
+test "a formula beats a lookup table, even beside blanks" {
+  expect findings(400, at => if at % 4 == 0 { ("", "NULL") } else { ("{at % 4}.50", "{at % 4}50") })
+    == `multiplied by 100: 300; "" became "NULL": 100; unexplained: 0`
+}
+
+test "an unusual factor is refined until it fits every row" {
+  expect findings(2000, at => {
+    pounds = 1 + scatter(at, 1, 5000)
+    ("{pounds}", price((pounds * 453_592 + 5000) / 10_000))
+  }) == "multiplied by 0.453592, rounded to 2 decimal places: 2000; unexplained: 0"
+}
+
+test "flipped flags aren't a recoding" {
+  expect findings(200, at => ("{at % 2 == 0}", "{(at % 2 == 0) != (at < 10)}"))
+    == "unchanged: 190; unexplained: 10"
+  expect findings(200, at => ("{at % 2 == 0}", "{Int((at % 2 == 0) != (at < 10))}"))
+    == "categories recoded: 190; unexplained: 10"
+}
+
+test "a swap is preferred to no swap only if it fits better" {
+  expect findings(20, at => ("{at % 4 + 1}/{at / 4 + 1}/2020", "2020-{at % 4 + 1}-{at / 4 + 1}"))
+    == "the same date, written differently, assuming month first, which no value shows: 20; unexplained: 0"
+}
+
+test "unrelated columns aren't explained" {
+  expect findings(500, at => (price(scatter(at, 1, 900_000)), price(scatter(at, 2, 900_000))))
+    == "unexplained: 500"
+}
