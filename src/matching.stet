@@ -1,0 +1,152 @@
+// Decides which new column each old column became.
+import parallel
+import unicode
+import ./changes
+import ./explaining { Profile }
+import ./exports { Column, Export }
+import ./likeness
+import ./pairing { RowPair }
+import ./rules { Rule }
+import ./text_edits
+
+pub data ColumnPair { before: Size, after: Size }
+
+// Why two columns were matched.
+pub type Basis = key | named | contents | heading
+
+pub data Match { columns: ColumnPair, basis: Basis, rules: List<Rule> }
+
+// An export, with what's known of how each of its columns is written.
+pub data Side { export: read Export, profiles: List<Profile> }
+
+pub fn Side.new(export: Export) -> Side {
+  Side { export, profiles: parallel.map(export.columns, column => explaining.profile(column)) }
+}
+
+data Candidate { columns: ColumnPair, rules: List<Rule>, rank: F64? }
+
+// Matches the given columns, then the rest by their contents, the clearest first, and last those
+// that only share a heading. The result is in the order of the old columns.
+pub fn match_columns(
+  before: Side,
+  after: Side,
+  pairs: [RowPair],
+  given: [(ColumnPair, Basis)],
+) -> List<Match> {
+  var matches = parallel.map(given, ((columns, basis)) => {
+    Match { columns, basis, rules: study(before, after, columns, pairs).rules }
+  })
+
+  promising = shortlist(before, after, pairs, matches)
+  var candidates = parallel.map(promising, columns => study(before, after, columns, pairs))
+  candidates.sort_by(
+    candidate => (
+      -(candidate.rank else 0.0),
+      -heading_likeness(before, after, candidate.columns),
+      candidate.rules.count(rule => rule is not :unchanged),
+    )
+  )
+  for candidate in candidates {
+    if candidate.rank is not none and is_free(matches, candidate.columns) {
+      matches.push(Match { columns: candidate.columns, basis: :contents, rules: candidate.rules })
+    }
+  }
+
+  for old_column in 0..before.export.columns.size {
+    for new_column in 0..after.export.columns.size {
+      columns = ColumnPair { before: old_column, after: new_column }
+      if is_free(matches, columns) and heading_likeness(before, after, columns) == same_heading {
+        matches.push(Match {
+          columns,
+          basis: :heading,
+          rules: study(before, after, columns, pairs).rules,
+        })
+      }
+    }
+  }
+
+  matches.sorted_by(found => found.columns.before)
+}
+
+fn is_free(matches: [Match], columns: ColumnPair) -> Bool {
+  matches.all(
+    found => found.columns.before != columns.before and found.columns.after != columns.after
+  )
+}
+
+fn study(
+  before: Side,
+  after: Side,
+  columns: ColumnPair,
+  pairs: [RowPair],
+  strictness: F64 = 1.0,
+) -> Candidate {
+  all = changes.between(
+    before.export.columns[columns.before],
+    after.export.columns[columns.after],
+    pairs,
+  )
+  explanation =
+    explaining.explain(all, before.profiles[columns.before], after.profiles[columns.after])
+  Candidate { columns, rules: explanation.rules, rank: likeness.rank(all, explanation, strictness) }
+}
+
+const sample_strictness = 0.7
+
+// Tries every free pair of columns on a few rows, and returns those worth trying on all of them.
+fn shortlist(before: Side, after: Side, pairs: [RowPair], taken: [Match]) -> List<ColumnPair> {
+  parallel
+    .filled_by(before.export.columns.size, old_column => {
+      sample = telling_rows(before.export.columns[old_column], pairs)
+      List
+        .filled_by(after.export.columns.size, new_column => ColumnPair {
+          before: old_column,
+          after: new_column,
+        })
+        .filter(
+          columns => is_free(taken, columns)
+            and study(before, after, columns, sample, sample_strictness).rank is not none
+        )
+    })
+    .flat_map(found => found)
+}
+
+const sample_rows = 160
+const sample_values = 40
+
+// Picks a few rows for each of a column's commonest values and for a spread of the others. Rows
+// picked evenly would show only blanks in a sparse column, and no category twice in a varied one.
+fn telling_rows(column: Column, pairs: [RowPair]) -> List<RowPair> {
+  if pairs.size <= sample_rows { return copy pairs }
+  var counts = List.filled(column.values.size, 0)
+  for pair in pairs { counts[column.value_ids[pair.before]] += 1 }
+  var ids = List.filled_by(counts.size, id => id).filter(id => counts[id] > 0)
+  ids.sort_by_int(id => -counts[id])
+  picked = Set.of(
+    ids.first_items(sample_values / 2)
+      + changes.spread(ids.size, sample_values / 2).map(at => ids[at])
+  )
+
+  var rows_by_value = Map<Int, List<RowPair>>()
+  for pair in pairs {
+    id = column.value_ids[pair.before]
+    if picked.has(id) { rows_by_value.get_or_insert(id, []).push(pair) }
+  }
+
+  quota = sample_rows / picked.size
+  rows_by_value.values().flat_map(rows => changes.spread(rows.size, quota).map(at => rows[at]))
+}
+
+const same_heading = 2
+
+// Headings only break ties, and match columns whose contents match nothing.
+fn heading_likeness(before: Side, after: Side, columns: ColumnPair) -> Int {
+  first = plain_heading(before.export.columns[columns.before])
+  second = plain_heading(after.export.columns[columns.after])
+  if first == second { same_heading } else { Int(first.contains(second) or second.contains(first)) }
+}
+
+pub fn plain_heading(column: Column) -> Text {
+  plain = unicode.lower(text_edits.without_punctuation(column.heading))
+  if plain.is_empty() { column.heading } else { plain }
+}
