@@ -1,0 +1,200 @@
+// Finds the columns that identify a row in both exports.
+import parallel
+import text_search
+import ./changes
+
+import ./exports { Column }
+import ./keys { Form, Part }
+import ./matching { ColumnPair, Side }
+import ./numbers
+import ./pairing { Group }
+import ./text_edits
+
+// Two columns that have values in common, and about how many distinct ones.
+data Overlap { columns: ColumnPair, shared: Int }
+
+data Candidate {
+  key: List<Part>,
+  shared: Int,   // The distinct keys that both exports have.
+  holders: Int,  // The rows that have those keys, in the export with fewer of them.
+  corroboration: F64,
+}
+
+const most_candidates = 8
+
+pub fn find_key(before: Side, after: Side) -> List<Part>? {
+  found = overlaps(before, after)
+  ranked = found.sorted_by(overlap => -overlap.shared * weight(before, after, [overlap.columns]))
+  likeliest =
+    ranked.first_items(most_candidates).filter(overlap => overlap.shared * 8 >= ranked[0].shared)
+  singles = parallel.map(likeliest, overlap => try_key(before, after, [overlap.columns]))
+  choose(before, after, singles)?.key
+}
+
+// Numbering rows afresh leaves two columns of ids that match perfectly and pair the wrong rows, so
+// a key also has to be backed by the other columns, where any key is.
+fn choose(before: Side, after: Side, candidates: [Candidate]) -> Candidate? {
+  rows = min(before.export.row_count(), after.export.row_count())
+  unique = candidates.filter(candidate => candidate.shared * 2 > candidate.holders)
+  strongest = (try unique.max_by(candidate => candidate.corroboration)).corroboration
+  credible = unique.filter(candidate => {
+    if strongest < 0.3 {
+      candidate.shared * 2 >= rows
+    } else {
+      candidate.corroboration * 2.0 >= strongest
+    }
+  })
+
+  credible.min_by(candidate => {
+    merit = weight(before, after, candidate.key.map(part => part.columns))
+    (-candidate.shared * merit, -merit)
+  })
+}
+
+// An id with a few duplicates is still the key. Moving to a column that happens to be unique, such
+// as an amount, would pair those rows by guesswork and hide the duplicates.
+fn weight(before: Side, after: Side, key: [ColumnPair]) -> Int {
+  if key.any(columns => is_measure(before.export.columns[columns.before])) { return 1 }
+  is_declared = key.any(columns => {
+    before.export.columns.find_where(is_named_as_id) == columns.before
+      or after.export.columns.find_where(is_named_as_id) == columns.after
+  })
+
+  if is_declared { 4 } else { 2 }
+}
+
+const id_words: [Str; 13] = [
+  "id", "key", "pk", "uuid", "guid", "no", "nr", "num", "number", "ref", "sku", "code", "line",
+]
+
+const word_breaks = ascii_set(" _-.#")
+
+fn is_named_as_id(column: Column) -> Bool {
+  column.heading.ends_with("Id")
+    or column.heading.ends_with("ID")
+    or column.heading.lower_ascii().split_in(word_breaks).any(word => id_words.has(word))
+}
+
+fn is_measure(column: Column) -> Bool {
+  column.values.first_items(20).any(value => {
+    [numbers.Mark.point, :comma].any(
+      mark => numbers.read(value, mark) is some(amount) and amount.number.reduced().exponent < 0
+    )
+  })
+}
+
+const sample_values = 500
+
+// Looks for a sample of each old column's values in every new column, under every form.
+fn overlaps(before: Side, after: Side) -> List<Overlap> {
+  columns = before.export.columns
+  forms: [Form; 4] = [:loose, :date, :alphanumeric, :digits]
+  samples = forms.map(form => sample_owners(before, form))
+  parallel
+    .filled_by(after.export.columns.size, new_column => {
+      values = after.export.columns[new_column].values
+      var most_hits = List.filled(columns.size, 0)
+      for at, form in forms {
+        var hits = List.filled(columns.size, 0), seen = Set<Text>()
+        for value in values {
+          key = form.apply(value, after.profiles[new_column].order)
+          owners = samples[at].get(key) else continue
+          if seen.has(key) { continue }
+          seen.add(key)
+          for owner in owners { hits[owner] += 1 }
+        }
+
+        for owner, count in hits { most_hits[owner] = max(most_hits[owner], count) }
+      }
+
+      List.filled_by(columns.size, old_column => {
+        distinct = columns[old_column].values.size
+        estimate = if distinct <= sample_values {
+          most_hits[old_column]
+        } else {
+          most_hits[old_column] * distinct / sample_values
+        }
+
+        Overlap {
+          columns: ColumnPair { before: old_column, after: new_column },
+          shared: min(estimate, values.size),
+        }
+      })
+    })
+    .flat_map(found => found.filter(overlap => overlap.shared > 0))
+    .sorted_by(overlap => overlap.columns.before)
+}
+
+// Maps each sampled key to the columns that it was taken from.
+fn sample_owners(side: Side, form: Form) -> Map<Text, List<Int>> {
+  var owners = Map<Text, List<Int>>()
+  for owner, column in side.export.columns {
+    for at in changes.spread(column.values.size, sample_values) {
+      key = form.apply(column.values[at], side.profiles[owner].order)
+      if key != "" { owners.get_or_insert(key, []).push_unique(owner) }
+    }
+  }
+
+  owners
+}
+
+const witness_count = 200
+
+fn try_key(before: Side, after: Side, columns: [ColumnPair]) -> Candidate {
+  key = columns.map(pair => keys.best_part(before, after, pair))
+  paired = keys.pair(before, after, key)
+  duplicates = paired.unpaired.filter_map((text, group) => {
+    if text == "" or group.before.is_empty() or group.after.is_empty() { none } else { copy group }
+  })
+
+  shared = paired.pairs.size + duplicates.size
+  witnesses = changes.spread(shared, witness_count).map(at => {
+    pair = paired.pairs.get(at) else return copy duplicates[at - paired.pairs.size]
+    Group { before: [pair.before], after: [pair.after] }
+  })
+
+  old_holders = duplicates.sum(group => group.before.size)
+  new_holders = duplicates.sum(group => group.after.size)
+  Candidate {
+    key,
+    shared,
+    holders: paired.pairs.size + min(old_holders, new_holders),
+    corroboration: corroboration(before, after, columns, witnesses),
+  }
+}
+
+// Returns how many more of their other values old rows find in new rows with the same key than in
+// those with another, on average.
+fn corroboration(before: Side, after: Side, key: [ColumnPair], witnesses: [Group]) -> F64 {
+  if witnesses.is_empty() { return 0.0 }
+  (old_key, new_key) = (key.map(columns => columns.before), key.map(columns => columns.after))
+  new_prints = witnesses.map(group => fingerprints(after, group.after, new_key))
+  var surplus = 0
+  for at, group in witnesses {
+    prints = fingerprints(before, group.before.first_items(1), old_key)
+    stranger = (at + witnesses.size / 2) % witnesses.size
+    surplus += prints.intersection(new_prints[at]).size
+      - prints.intersection(new_prints[stranger]).size
+  }
+
+  F64(surplus) / F64(witnesses.size)
+}
+
+fn fingerprints(side: Side, rows: [Size], skipped: [Size]) -> Set<Text> {
+  var prints = Set<Text>()
+  for row in rows.first_items(4) {
+    for at, column in side.export.columns {
+      if not skipped.has(at) { prints.add(fingerprint(column.cell(row))) }
+    }
+  }
+
+  prints
+}
+
+// What's left of a value after most transformations: its first letters, and its digits other than
+// zero in any order.
+fn fingerprint(value: Str) -> Text {
+  plain = text_edits.without_punctuation(text_search.fold(value)).char_list()
+  letters = plain.filter(c => not c.is_digit()).first_items(8).map(c => "{c}").join("")
+  letters + plain.filter(c => c is '1'..='9').sorted().map(c => "{c}").join("")
+}

@@ -1,0 +1,49 @@
+import ./exports { Export }
+import ./fixtures { scatter }
+
+fn key_of(before: Export, after: Export) -> Text {
+  key = find_key(Side(before), Side(after)) else return "none"
+  key
+    .map(
+      part => "{before.columns[part.columns.before].heading}={after.columns[part.columns.after].heading}"
+    )
+    .join(" ")
+}
+
+// Visits each of 100 rows once, in another order.
+fn shuffled(at: Int) -> Int { at * 37 % 100 }
+
+test "the key is found under another heading, spelling and row order" {
+  before = fixtures.export("town,Customer", 100, at => "t{at % 7},{at}")
+  after =
+    fixtures.export("account,place", 100, at => "C-{shuffled(at).zero_pad(4)},T{shuffled(at) % 7}")
+  expect key_of(before, after) == "Customer=account"
+}
+
+test "ids that were dealt out afresh aren't the key" {
+  before =
+    fixtures.export("id,email,town", 100, at => "{at},u{scatter(at, 1, 1_000_000)}@x,t{at % 7}")
+  after = fixtures.export(
+    "id,mail,town",
+    95,
+    at => "{at},u{scatter(shuffled(at), 1, 1_000_000)}@x,t{shuffled(at) % 7}",
+  )
+  expect key_of(before, after) == "email=mail"
+}
+
+test "an id with duplicates isn't passed over for a column that happens to be unique" {
+  export = fixtures.export("name,id", 3, at => ["Ann,1", "Bob,1", "Cy,2"][at])
+  expect key_of(export, export) == "id=id"
+}
+
+test "the key is found when every row was loaded twice" {
+  before = fixtures.export("id,town", 50, at => "{at},t{at % 7}")
+  after = fixtures.export("id,town", 100, at => "{at / 2},t{at / 2 % 7}")
+  expect key_of(before, after) == "id=id"
+}
+
+test "categories aren't a key, and nor are a few chance matches" {
+  before = fixtures.export("town,size", 100, at => "t{at % 7},{scatter(at, 1, 2000)}")
+  after = fixtures.export("town,size", 100, at => "t{scatter(at, 3, 7)},{scatter(at, 2, 2000)}")
+  expect key_of(before, after) == "none"
+}
