@@ -28,7 +28,81 @@ pub fn find_key(before: Side, after: Side) -> List<Part>? {
   likeliest =
     ranked.first_items(most_candidates).filter(overlap => overlap.shared * 8 >= ranked[0].shared)
   singles = parallel.map(likeliest, overlap => try_key(before, after, [overlap.columns]))
-  choose(before, after, singles)?.key
+  single = choose(before, after, singles)
+  if single is some(best)
+      and best.shared * 10 >= best.holders * 9
+      and weight(before, after, best.columns()) > measure_weight {
+    return best.key
+  }
+
+  compounds =
+    parallel.map(likely_compounds(before, after, found), columns => try_key(before, after, columns))
+  choose(before, after, singles + compounds)?.key
+}
+
+fn Candidate.columns(self) -> List<ColumnPair> { @key.map(part => part.columns) }
+
+const most_parts_tried = 12
+
+// Returns the sets of two or three columns that best tell the old rows apart.
+fn likely_compounds(before: Side, after: Side, found: [Overlap]) -> List<List<ColumnPair>> {
+  usable = found.filter(overlap => {
+    column = before.export.columns[overlap.columns.before]
+    column.values.size > 1 and similarity(before, after, overlap) >= 50 and not is_measure(column)
+  })
+
+  parts = usable
+    .sorted_by(
+      overlap => -similarity(before, after, overlap) * weight(before, after, [overlap.columns])
+    )
+    .first_items(most_parts_tried)
+    .map(overlap => overlap.columns)
+
+  twos = best_extensions(before, after, parts.map(part => [part]), parts)
+  is_enough = twos.first() is some(two) and distinct_rows(before, two) == before.export.row_count()
+  if is_enough { twos } else { twos + best_extensions(before, after, twos, parts) }
+}
+
+// Returns the percentage of their distinct values that two columns share.
+fn similarity(before: Side, after: Side, overlap: Overlap) -> Int {
+  old_values = before.export.columns[overlap.columns.before].values.size
+  new_values = after.export.columns[overlap.columns.after].values.size
+  100 * overlap.shared / max(old_values, new_values)
+}
+
+fn best_extensions(
+  before: Side,
+  after: Side,
+  stems: [List<ColumnPair>],
+  parts: [ColumnPair],
+) -> List<List<ColumnPair>> {
+  var extended = Set<List<ColumnPair>>()
+  for stem in stems {
+    for part in parts {
+      if stem.any(other => other.before == part.before or other.after == part.after) { continue }
+      extended.add((stem + [part]).sorted_by(columns => columns.before))
+    }
+  }
+
+  rated = parallel.map(
+    extended.keys(),
+    key => (copy key, distinct_rows(before, key) * weight(before, after, key)),
+  )
+  rated.sorted_by(((_, merit)) => -merit).first_items(most_candidates).map(((key, _)) => key)
+}
+
+fn distinct_rows(before: Side, key: [ColumnPair]) -> Int {
+  var classes = List.filled(before.export.row_count(), 0), count = 0
+  for columns in key {
+    var seen = Map<(Int, Size), ()>()
+    for row, id in before.export.columns[columns.before].value_ids {
+      classes[row] = seen.position_or_insert((classes[row], id), ())
+    }
+
+    count = seen.size
+  }
+
+  count
 }
 
 // Numbering rows afresh leaves two columns of ids that match perfectly and pair the wrong rows, so
@@ -46,21 +120,28 @@ fn choose(before: Side, after: Side, candidates: [Candidate]) -> Candidate? {
   })
 
   credible.min_by(candidate => {
-    merit = weight(before, after, candidate.key.map(part => part.columns))
-    (-candidate.shared * merit, -merit)
+    merit = weight(before, after, candidate.columns())
+    (-candidate.shared * merit, -merit, candidate.key.size)
   })
 }
+
+const measure_weight = 1
 
 // An id with a few duplicates is still the key. Moving to a column that happens to be unique, such
 // as an amount, would pair those rows by guesswork and hide the duplicates.
 fn weight(before: Side, after: Side, key: [ColumnPair]) -> Int {
-  if key.any(columns => is_measure(before.export.columns[columns.before])) { return 1 }
+  if key.any(columns => is_measure(before.export.columns[columns.before])) { return measure_weight }
   is_declared = key.any(columns => {
     before.export.columns.find_where(is_named_as_id) == columns.before
       or after.export.columns.find_where(is_named_as_id) == columns.after
   })
 
-  if is_declared { 4 } else { 2 }
+  is_all_identifiers = key.all(columns => {
+    is_named_as_id(before.export.columns[columns.before])
+      or is_named_as_id(after.export.columns[columns.after])
+  })
+
+  if is_declared and is_all_identifiers { 4 } else { 2 }
 }
 
 const id_words: [Str; 13] = [

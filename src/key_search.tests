@@ -47,3 +47,23 @@ test "categories aren't a key, and nor are a few chance matches" {
   after = fixtures.export("town,size", 100, at => "t{scatter(at, 3, 7)},{scatter(at, 2, 2000)}")
   expect key_of(before, after) == "none"
 }
+
+test "a key may take two columns, or three" {
+  line = each("order_id,line,price", "order,item,price")
+  before = fixtures.export(line, 100, at => "{at / 4},{at % 4},{at}.5")
+  after =
+    fixtures.export("c,b,a", 100, at => "{shuffled(at)}.5,{shuffled(at) % 4},{shuffled(at) / 4}")
+  expect key_of(before, after) == "{before.columns[0].heading}=a {before.columns[1].heading}=b"
+
+  grid = fixtures.export(
+    "shop,day,item,sold",
+    100,
+    at => "s{at % 4},d{at / 4 % 5},i{at / 20},{scatter(at, 1, 3)}",
+  )
+  expect key_of(grid, grid) == "shop=shop day=day item=item"
+}
+
+test "another column isn't added to an id to tell its duplicates apart" {
+  export = fixtures.export("id,town", 100, at => "{at * 2 / 3},t{at % 7}")
+  expect key_of(export, export) == "id=id"
+}
