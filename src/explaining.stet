@@ -72,7 +72,7 @@ fn Search.best_trial(self, remaining: [Change]) -> Trial? {
     if recoding is some(rule) { candidates.push(rule) }
     trials = candidates.map(rule => Trial(rule, sample)).filter(trial => @is_credible(trial))
     favorite = trials.min_by(trial => (-trial.score(), complexity(trial.rule))) else break
-    if favorite.score() <= Trial(best.rule, sample).score() { break }
+    if favorite.score() <= Trial(copy best.rule, sample).score() { break }
     challenger = Trial(favorite.rule, remaining)
     if challenger.score() <= best.score() { break }
     best = challenger

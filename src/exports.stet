@@ -44,7 +44,7 @@ pub fn parse(bytes: [u8]) -> Export {
 }
 
 fn parse_text(text: Str, is_utf8: Bool) -> Export {
-  var reader = csv.reader(text, csv.guess_separator(text))
+  var reader = csv.reader(text, find_separator(text))
   if not reader.next() { fail Unreadable { reason: "it has no row of headings" } }
 
   var columns =
@@ -65,6 +65,25 @@ fn parse_text(text: Str, is_utf8: Bool) -> Export {
 
   for at, edit column in columns { column.values = seen[at].keys() }
   Export { columns, lines, is_utf8 }
+}
+
+const separators: [csv.Separator; 4] = [',', ';', '\t', '|']
+const rows_to_judge_by = 20
+
+// Picks a separator that splits the headings, preferring one that the first rows agree with. Unlike
+// csv.guess_separator, this isn't misled by what's inside quoted cells.
+fn find_separator(text: Str) -> csv.Separator {
+  separators.min_by(separator => {
+    var reader = csv.reader(text, separator), widths = List<Int>(), is_valid = true
+    {
+      while widths.size < rows_to_judge_by and reader.next() { widths.push(reader.row.size) }
+    } catch _ {
+      is_valid = false
+    }
+
+    headings = widths.first() else 0
+    (headings < 2, not is_valid or widths.any(width => width != headings), -headings)
+  }) else panic("there are separators")
 }
 
 // Adds its column's number to a blank or repeated heading, so that each column can be named.

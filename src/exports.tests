@@ -46,3 +46,8 @@ test "a malformed export is refused" {
 test "any bytes are read or refused" (bytes: List<u8>) {
   _ = parse(bytes) catch Unreadable(_) { return }
 }
+
+test "other separators inside cells and headings don't mislead the guess" {
+  expect parse("a,b\n,\";\n;\n;a\"\n").rows() == [["", ";\n;\n;a"]]
+  expect parse("id;size, in m, net\n1;2,5\n").rows() == [["1", "2,5"]]
+}

@@ -7,7 +7,7 @@ import ./exports { Column }
 import ./keys { Form, Part }
 import ./matching { ColumnPair, Side }
 import ./numbers
-import ./pairing { Group }
+import ./pairing { Group, RowPair }
 import ./text_edits
 
 // Two columns that have values in common, and about how many distinct ones.
@@ -17,6 +17,8 @@ data Candidate {
   key: List<Part>,
   shared: Int,   // The distinct keys that both exports have.
   holders: Int,  // The rows that have those keys, in the export with fewer of them.
+  pairs: List<RowPair>,
+  witnesses: List<Group>,  // The rows of a sample of the shared keys.
   corroboration: F64,
 }
 
@@ -80,7 +82,7 @@ fn best_extensions(
   for stem in stems {
     for part in parts {
       if stem.any(other => other.before == part.before or other.after == part.after) { continue }
-      extended.add((stem + [part]).sorted_by(columns => columns.before))
+      extended.add((copy stem + [part]).sorted_by(columns => columns.before))
     }
   }
 
@@ -105,24 +107,34 @@ fn distinct_rows(before: Side, key: [ColumnPair]) -> Int {
   count
 }
 
-// Numbering rows afresh leaves two columns of ids that match perfectly and pair the wrong rows, so
-// a key also has to be backed by the other columns, where any key is.
+const least_corroboration = 0.3
+
 fn choose(before: Side, after: Side, candidates: [Candidate]) -> Candidate? {
   rows = min(before.export.row_count(), after.export.row_count())
-  unique = candidates.filter(candidate => candidate.shared * 2 > candidate.holders)
-  strongest = (try unique.max_by(candidate => candidate.corroboration)).corroboration
-  credible = unique.filter(candidate => {
-    if strongest < 0.3 {
-      candidate.shared * 2 >= rows
-    } else {
-      candidate.corroboration * 2.0 >= strongest
-    }
+  plausible = candidates.filter(candidate => {
+    candidate.shared * 2 > candidate.holders
+      and (candidate.shared * 2 >= rows or candidate.corroboration >= least_corroboration)
   })
 
+  strongest = try plausible.max_by(candidate => candidate.corroboration)
+  credible = plausible.filter(candidate => not strongest.discredits(candidate))
   credible.min_by(candidate => {
     merit = weight(before, after, candidate.columns())
     (-candidate.shared * merit, -merit, candidate.key.size)
   })
+}
+
+// Numbering rows afresh leaves two columns of ids that match perfectly and pair the wrong rows. It
+// shows when a key that the other columns back far better pairs those rows differently.
+fn Candidate.discredits(self, other: Candidate) -> Bool {
+  if @corroboration < max(least_corroboration, other.corroboration * 2.0) { return false }
+  agreements = @witnesses.filter_map(group => {
+    row = group.before[0]
+    pair = try other.pairs.get(other.pairs.partition_point(earlier => earlier.before < row))
+    if pair.before == row { group.after.has(pair.after) } else { none }
+  })
+
+  agreements.count(agrees => agrees) * 2 < agreements.size
 }
 
 const measure_weight = 1
@@ -241,6 +253,8 @@ fn try_key(before: Side, after: Side, columns: [ColumnPair]) -> Candidate {
     shared,
     holders: paired.pairs.size + min(old_holders, new_holders),
     corroboration: corroboration(before, after, columns, witnesses),
+    pairs: paired.pairs,
+    witnesses,
   }
 }
 

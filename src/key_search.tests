@@ -67,3 +67,8 @@ test "another column isn't added to an id to tell its duplicates apart" {
   export = fixtures.export("id,town", 100, at => "{at * 2 / 3},t{at % 7}")
   expect key_of(export, export) == "id=id"
 }
+
+test "a key that nothing backs is kept, if nothing contradicts it" {
+  export = fixtures.export("a,b", 3, at => ["k0,2020", "k1,2020", "k2,1"][at])
+  expect key_of(export, export) == "a=a"
+}
