@@ -102,5 +102,5 @@ pub type Reason = keyless | duplicated | missing | added
 pub fn Group.reason(self, key: Str) -> Reason {
   if key == "" { return :keyless }
   if @before.size > 1 or @after.size > 1 { return :duplicated }
-  if @after.is_empty() { :missing } else { :added }
+  if @before.is_empty() { :added } else { :missing }
 }

@@ -1,0 +1,100 @@
+import arrays
+import csv
+import ./fixtures
+
+fn compare_texts(before: Str, after: Str, hints: Hints = Hints {}) -> Comparison {
+  compare(exports.parse(before), exports.parse(after), hints)
+}
+
+fn verdict_on(after: Str) -> Verdict {
+  compare_texts("id,name,fee,spare\n1,Ann,1.50,\n2,Bob,20,\n3,Cy,7,\n", after).verdict()
+}
+
+test "new headings, order, notation and columns still mean yes" {
+  expect verdict_on("cost,who,key,extra\n7,Cy,3,a\n1.5,Ann,1,b\n20.0,Bob,2,c\n") == :yes
+}
+
+test "an explained change, an added row or a misplaced column means maybe" {
+  expect verdict_on("id,name,fee\n1,Ann,150\n2,Bob,2000\n3,Cy,700\n") == :maybe
+  expect verdict_on("id,name,fee\n1,Ann,1.50\n2,Bob,20\n3,Cy,7\n4,Di,1\n") == :maybe
+  expect verdict_on("id,fee,name\n1,Ann,1.50\n2,Bob,20\n3,Cy,7\n") == :maybe
+}
+
+test "any loss means no" {
+  after = each(
+    "id,name,fee\n1,Ann,1.50\n2,Bob,20\n",
+    "id,name,fee\n1,Ann,1.50\n2,Bob,20\n3,Cy,7\n3,Cy,7\n",
+    "id,name,fee\n1,Ann,1.50\n2,Bob,20\n3,Cy,7\n,Di,1\n",
+    "id,name\n1,Ann\n2,Bob\n3,Cy\n",
+    "id,name,fee\n1,Ann,2\n2,Bob,20\n3,Cy,7\n",
+    "id,name,fee\n1,Ann,1.50\n2,Rob,20\n3,Cy,7\n",
+    "id,name,fee\n",
+  )
+  expect verdict_on(after) == :no
+}
+
+const first_columns = ColumnPair { before: 0, after: 0 }
+
+type Row = u8 where it < 30
+
+test "changing any one cell is never called a success" (row: Row, column: u8, value: Text) {
+  if value.has(0) { return }  // The reader refuses these.
+  var rows = List.filled_by(30, at => [
+    "{at}",
+    "name{fixtures.scatter(at, 1, 9)}",
+    "2020-{at % 12 + 1}-{at % 28 + 1}",
+    "{at * 7}.5",
+    "",
+  ])
+  before = table_of(rows)
+  changed = "{value}x"  // The letter keeps it from being another spelling of the same value.
+  rows[row][column % 5] = changed
+  expect compare(before, table_of(rows)).verdict() != :yes
+}
+
+fn table_of(rows: [[Text; 5]]) -> Export {
+  var writer = csv.Writer.for_programs(',')
+  writer.write_row(["a", "b", "c", "d", "e"])
+  for row in rows { writer.write_row(row) }
+  exports.parse(writer.take_text())
+}
+
+table Value | text: Str {
+  blank     | ""
+  null      | "NULL"
+  one       | "1"
+  padded    | "01"
+  half      | "1.5"
+  cents     | "150"
+  word      | "a"
+  loud      | " A"
+  day       | "1/2/2020"
+  swapped   | "2020-01-02"
+}
+
+test "an export agrees with itself" (values: List<(Value, Value, Value, Value)>) {
+  rows = List.filled_by(values.size, at => {
+    (a, b, c, d) = values[at]
+    ["k{at}", "{a.text}", "{b.text}", "{c.text}", "{d.text}"]
+  })
+
+  export = table_of(rows)
+  expect compare(export, export).verdict() == if rows.is_empty() { :maybe } else { :yes }
+}
+
+test "any two exports can be compared" (
+  first: List<[Value; 5]>,
+  second: List<[Value; 5]>,
+  is_keyed: Bool,
+) {
+  before = table_of(first.map(row => arrays.map(row, value => copy value.text)))
+  after = table_of(second.map(row => arrays.map(row, value => copy value.text)))
+  result = compare(before, after, Hints {
+    key: if is_keyed { [first_columns] } else { [] },
+  }) catch NoKey(_) {
+    return
+  }
+
+  expect Set.of(result.findings.map(finding => finding.columns.after)).size == result.findings.size
+  expect Set.of(result.findings.map(finding => finding.columns.before)).size == result.findings.size
+}
