@@ -2,10 +2,17 @@
 import cli
 import io
 import system
+import ./comparisons
 import ./exports { Export }
+import ./reports { Source }
 
-// Compares table exports from before and after a migration.
-data Options { old_file: cli.File, new_file: cli.File }
+// Compares table exports from before and after a migration. Exits with 0 if it worked, 1 if it
+// didn't, 3 if that depends on what was intended, and 2 if the exports can't be compared.
+data Options {
+  old_file: cli.File,
+  new_file: cli.File,
+  all: Bool,  // list every row and value, and not just the first few
+}
 
 Options is cli.Cli { old_file as "OLD", new_file as "NEW" }
 
@@ -22,8 +29,21 @@ fn load(file: cli.File) -> Export {
 fn run(options: Options) -> u8 {
   before = load(options.old_file)
   after = load(options.new_file)
-  Console.print("{before.row_count()} old rows, {after.row_count()} new rows")
-  0
+  comparison = comparisons.compare(before, after) catch _ {
+    fail Trouble { message: "found no key that the exports share" }
+  }
+
+  report = reports.write(
+    Source { name: options.old_file.text(), export: before },
+    Source { name: options.new_file.text(), export: after },
+    comparison,
+    shows_all: options.all,
+  )
+  io.with_stdout(add => add(report)) catch e {
+    fail Trouble { message: "the report is incomplete: {e}" }
+  }
+
+  comparison.verdict().exit_code
 }
 
 fn main() -> u8 {

@@ -1,5 +1,6 @@
 // These tests run the real main on a simulated machine.
 import server/scenarios { CommandResult, run_command, write_file }
+import ./fixtures
 
 // Runs the command on two exports, and passes on its result.
 fn with_result(before: Str, after: Str, options: Str, inspect: fn(CommandResult)) {
@@ -23,5 +24,89 @@ test "a missing file is refused" with scenarios {
 test "a malformed export is refused, with its name and line" with scenarios {
   with_result("a,b\n1,2\n", "a,b\n1,2\n3,\"4\n", "", result => {
     expect result == refusal("new.csv: a quote isn't closed, on line 3")
+  })
+}
+
+const example_old: [u8] = embed "../examples/old.csv"
+const example_new: [u8] = embed "../examples/new.csv"
+const example_report: [u8] = embed "../test/example.out"
+
+test "the README's example" with scenarios {
+  with_result(try example_old.utf8(), try example_new.utf8(), "", result => {
+    expect result == CommandResult { exit_code: 1, stdout: try example_report.utf8() }
+  })
+}
+
+// Checks the exit code, and that the report has each of these lines.
+fn expect_report(before: Str, after: Str, options: Str, exit_code: u8, lines: [Str]) {
+  with_result(before, after, options, result => {
+    expect result.stderr == "" and result.exit_code == exit_code
+    printed = result.stdout.lines().map(line => line.trim())
+    for line in lines { expect printed.has(line) }
+  })
+}
+
+const people = "id,name\n1,Ann\n2,Bob\n3,Cy\n"
+
+test "yes and maybe have their own exit codes" with scenarios {
+  expect_report(people, "who;no\nCy;3\nAnn;1\nBob;2\n", "", 0, [
+    "name → who: intact",
+    "Did the migration work? Yes. Every row was paired, and every value is intact.",
+  ])
+  expect_report(people, "id,name\n1,ANN\n2,BOB\n3,CY\n4,DI\n", "", 3, [
+    "Best: upper-cased (fits 3 rows, doesn't fit 0)",
+    "Only in the new export: 1 new row",
+    "Altered columns: name",
+  ])
+}
+
+test "old keys that collapsed are a loss, and their rows aren't paired" with scenarios {
+  expect_report("id,name\n007,Ann\n7,Bob\n08,Cy\n", "id,name\n7,Ann\n7,Bob\n8,Cy\n", "", 1, [
+    "Paired: 1",
+    "Lost: distinct old keys collapsed, in 1 case",
+    `"007", "7" → "7"`,
+  ])
+}
+
+test "rows with a blank key aren't paired" with scenarios {
+  expect_report("{people},Di\n", "{people},Di\n", "", 1, [
+    "Paired: 3",
+    "Not paired, because the key is blank: 1 old row, 1 new row",
+  ])
+}
+
+test "a second explanation has its own counts over all the rows" with scenarios {
+  before = fixtures.csv_text("id,fee", 10, at => "{at},{at + 1}.25")
+  after = fixtures.csv_text("id,fee", 10, at => "{at},{at + 1}{if at < 3 { "" } else { "." }}25")
+  expect_report(before, after, "", 1, [
+    "Best: unchanged (fits 7 rows, doesn't fit 3)",
+    "Also: multiplied by 100 (fits 3 rows, doesn't fit 7), explaining 3 more",
+    "Inconsistent: its rows weren't all treated alike",
+  ])
+}
+
+test "long lists are cut short unless all is asked for" with scenarios {
+  before = fixtures.csv_text("id,name", 20, at => "{at},n{at}")
+  after = fixtures.csv_text("id,name", 12, at => "{at},n{at}")
+  expect_report(before, after, "", 1, [`key "16" (old line 18)`, "and 3 more (--all lists them)"])
+  expect_report(before, after, "--all", 1, [`key "19" (old line 21)`])
+}
+
+test "an export with no rows compares nothing" with scenarios {
+  expect_report(people, "id,name\n", "", 1, [
+    "Missing from the new export: 3 old rows",
+    "No rows were compared.",
+  ])
+}
+
+test "an export can't send controls to the terminal" with scenarios {
+  with_result("id,a\u{1b}b\n1,x\n2,y\n", "id,a\u{1b}b\n1,x\n2,\u{1b}[2J\n", "", result => {
+    expect result.exit_code == 1 and not result.stdout.has(0x1b)
+  })
+}
+
+test "exports with no shared key are refused" with scenarios {
+  with_result(people, "x,y\na,b\nc,d\n", "", result => {
+    expect result == refusal("found no key that the exports share")
   })
 }

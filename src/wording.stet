@@ -25,3 +25,11 @@ fn is_hidden(c: Char) -> Bool {
 
 expect quote("a \"b\"\n") == `"a \"b\"\n"`
 expect quote("\u{1b}[0m\u{a0}\u{200b}é") == `"\u{1b}[0m\u{a0}\u{200b}é"`
+
+// Shows a heading or a file's name, in quotes only if it needs them.
+pub fn label(name: Str) -> Text {
+  quoted = quote(name)
+  if quoted.size == name.size + 2 and name == name.trim() { name } else { quoted }
+}
+
+expect label("First name") == "First name" and label("a\nb") == `"a\nb"`

@@ -1,0 +1,299 @@
+// Writes a comparison out for a person to read.
+import ./audits { Audit, Tally }
+import ./cells { Cell }
+import ./comparisons { Comparison, Finding }
+import ./exports { Export }
+import ./matching { ColumnPair }
+import ./pairing { Group, Reason }
+import ./wording { label, quote }
+
+pub data Source { name: Str, export: read Export }
+
+type Report {
+  before: Source,
+  after: Source,
+  comparison: read Comparison,
+  shows_all: Bool,
+  text: Text = "",
+}
+
+const items_shown = 5
+const codes_shown = 12
+
+pub fn write(before: Source, after: Source, comparison: Comparison, shows_all: Bool) -> Text {
+  var report = Report { before, after, comparison, shows_all }
+  report.add_introduction()
+  report.add_rows()
+  report.add_columns()
+  report.add_verdict()
+  report.text
+}
+
+fn Report.line(edit self, depth: Int, text: Str) { @text.add("{"  ".repeat(depth)}{text}\n") }
+
+// Adds a line for each of the first items, and says how many are left out.
+fn Report.list<T>(
+  edit self,
+  depth: Int,
+  items: [T],
+  describe: fn(Report, T) -> Text,
+  limit: Int = items_shown,
+) {
+  shown = if @shows_all { items } else { items.first_items(limit) }
+  for item in shown { @line(depth, describe(self, item)) }
+  if shown.size < items.size {
+    @line(depth, "and {(items.size - shown.size).with_commas()} more (--all lists them)")
+  }
+}
+
+fn Report.inline_list(self, items: [Text]) -> Text {
+  if @shows_all or items.size <= items_shown { return items.join(", ") }
+  "{items[..items_shown].join(", ")} and {(items.size - items_shown).with_commas()} more"
+}
+
+fn Report.add_introduction(edit self) {
+  @line(0, "Old: {@before.describe()}")
+  @line(0, "New: {@after.describe()}")
+  parts = @comparison.key.map(part => {
+    @headings(part.columns) + if part.form is :exact { "" } else { " ({part.form.title})" }
+  })
+
+  @line(0, "Key: {parts.join(", ")}")
+}
+
+fn Source.describe(self) -> Text {
+  size = "{@export.row_count().with_noun("row")}, {@export.columns.size.with_noun("column")}"
+  "{label(@name)}, {size}{if @export.is_utf8 { "" } else { ", not UTF-8 so read as Windows-1252" }}"
+}
+
+fn Report.headings(self, columns: ColumnPair) -> Text {
+  "{label(@before.export.columns[columns.before].heading)} → {label(@after.export.columns[columns.after].heading)}"
+}
+
+// The key as the export wrote it.
+fn Report.old_key(self, row: Int) -> Text {
+  @comparison.key
+    .map(part => quote(@before.export.columns[part.columns.before].cell(row)))
+    .join(" + ")
+}
+
+fn Report.new_key(self, row: Int) -> Text {
+  @comparison.key
+    .map(part => quote(@after.export.columns[part.columns.after].cell(row)))
+    .join(" + ")
+}
+
+table title(reason: Reason) -> Str {
+  :missing    => "Missing from the new export"
+  :added      => "Only in the new export"
+  :duplicated => "Not paired, because the key is duplicated"
+  :keyless    => "Not paired, because the key is blank"
+}
+
+fn Report.groups(self, reason: Reason) -> List<Group> {
+  @comparison.rows.unpaired.filter_map((key, group) => if group.reason(key) == reason {
+    copy group
+  } else {
+    none
+  })
+}
+
+fn Report.add_rows(edit self) {
+  @line(0, "\nRows")
+  @line(1, "Paired: {@comparison.rows.pairs.size.with_commas()}")
+  for reason in [Reason.missing, :added, :duplicated, :keyless] {
+    groups = @groups(reason)
+    if groups.is_empty() { continue }
+    @line(1, "{title(reason)}: {row_counts(groups)}")
+    @list(2, groups, (report, group) => report.describe_group(group))
+  }
+
+  merged = @groups(:duplicated).filter_map(group => @describe_merged_keys(group))
+  if not merged.is_empty() {
+    @line(1, "Lost: distinct old keys collapsed, in {merged.size.with_noun("case")}")
+    @list(2, merged, (_, line) => line)
+  }
+}
+
+fn row_counts(groups: [Group]) -> Text {
+  old_rows = groups.sum(group => group.before.size)
+  new_rows = groups.sum(group => group.after.size)
+  var counts = List<Text>()
+  if old_rows > 0 { counts.push(old_rows.with_noun("old row")) }
+  if new_rows > 0 { counts.push(new_rows.with_noun("new row")) }
+  counts.join(", ")
+}
+
+fn Report.describe_group(self, group: Group) -> Text {
+  key = if group.before.first() is some(row) { @old_key(row) } else { @new_key(group.after[0]) }
+  var places = List<Text>()
+  if not group.before.is_empty() { places.push("old {@lines(@before.export, group.before)}") }
+  if not group.after.is_empty() { places.push("new {@lines(@after.export, group.after)}") }
+  "key {key} ({places.join("; ")})"
+}
+
+fn Report.lines(self, export: Export, rows: [Size]) -> Text {
+  "{if rows.size == 1 { "line" } else { "lines" }} {@inline_list(rows.map(row => "{export.lines[row]}"))}"
+}
+
+// These rows can't be paired, but if they had more spellings than they have now, some collapsed.
+fn Report.describe_merged_keys(self, group: Group) -> Text? {
+  olds = Set.of(group.before.map(row => @old_key(row))).keys()
+  news = Set.of(group.after.map(row => @new_key(row))).keys()
+  if 0 < news.size < olds.size { "{@inline_list(olds)} → {@inline_list(news)}" } else { none }
+}
+
+fn Report.add_columns(edit self) {
+  @line(0, "\nColumns")
+  if @comparison.rows.pairs.is_empty() {
+    return @line(1, "None could be compared, since no rows were paired.")
+  }
+
+  findings = @comparison.findings
+  if findings.all(finding => finding.basis is :key | :heading)
+      and (findings.size > @comparison.key.size or not @comparison.dropped.is_empty()) {
+    @line(1, "No other column's contents agree under this key. If it's the wrong one, use --key.")
+  }
+
+  for finding in findings { @add_finding(finding) }
+  for at, column in @before.export.columns {
+    if findings.any(finding => finding.columns.before == at) { continue }
+    if @comparison.dropped.has(at) {
+      @line(1, "{label(column.heading)}: LOST, since no new column corresponds to it")
+    } else {
+      @line(1, "{label(column.heading)}: only in the old export, where it's empty")
+    }
+  }
+
+  for at, column in @after.export.columns {
+    if findings.all(finding => finding.columns.after != at) {
+      @line(1, "{label(column.heading)}: only in the new export")
+    }
+  }
+}
+
+fn Report.add_finding(edit self, finding: Finding) {
+  audit = finding.audit
+  health = audit.health()
+  @line(
+    1,
+    "{@headings(finding.columns)}: {if health is :damaged { "DAMAGED" } else { health.name }}",
+  )
+  if finding.basis is :heading {
+    @line(2, "Matched by heading, since the contents don't show it")
+  }
+
+  if finding.is_misplaced { @line(2, "Its old heading is now over a different column") }
+  for at, tally in audit.tallies { @add_tally(finding, tally, is_best: at == 0) }
+  if audit.is_inconsistent() { @line(2, "Inconsistent: its rows weren't all treated alike") }
+  @add_collapses(audit)
+  if not audit.unexplained.is_empty() {
+    @line(2, "Unexplained: {audit.unexplained.size.with_noun("row")}")
+    @list(3, audit.unexplained, (report, at) => report.describe_row(finding, at))
+  }
+}
+
+fn Report.add_tally(edit self, finding: Finding, tally: Tally, is_best: Bool) {
+  counts = "fits {tally.fits.with_noun("row")}, doesn't fit {tally.misfits.with_commas()}"
+  if is_best {
+    @line(2, "Best: {tally.rule.describe()} ({counts})")
+  } else {
+    @line(
+      2,
+      "Also: {tally.rule.describe()} ({counts}), explaining {tally.first_to_fit.size.with_commas()} more",
+    )
+  }
+
+  changed = tally.first_to_fit.filter(at => @cell(finding, at).is_changed())
+  if tally.rule is :recoded(_) {
+    @add_codes(finding, changed)
+  } else if tally.rule.damage() is some(damage) and not tally.harmed.is_empty() {
+    @line(3, "{tally.harmed.size.with_noun("row")} {damage.outcome}")
+    @list(4, tally.harmed, (report, at) => report.describe_row(finding, at))
+  } else if not is_best and finding.audit.is_inconsistent() and tally.rule is not :filled(_, _) {
+    @list(3, tally.first_to_fit, (report, at) => report.describe_row(finding, at))
+  } else if tally.rule is not :filled(_, _) and changed.first() is some(example) {
+    @line(
+      3,
+      "{changed.size.with_noun("row")} changed, such as {describe_change(@cell(finding, example))}",
+    )
+  }
+}
+
+fn Report.add_codes(edit self, finding: Finding, changed: [Size]) {
+  var counts = Map<Text, Int>()
+  for at in changed { counts.increment(describe_change(@cell(finding, at))) }
+  codes = counts.into_list().sorted_by(((_, rows)) => -rows)
+  @list(3, codes, (_, (change, rows)) => "{change} ({rows.with_noun("row")})", limit: codes_shown)
+}
+
+fn Report.add_collapses(edit self, audit: Audit) {
+  if audit.collapses.is_empty() { return }
+  collapses = audit.collapses.entry_list().sorted_by(entry => -entry.value.size)
+  old_count = collapses.sum(entry => entry.value.size)
+  @line(
+    2,
+    "Lost: {old_count.with_commas()} distinct old values collapsed into {collapses.size.with_commas()}",
+  )
+  @list(
+    3,
+    collapses,
+    (
+      report,
+      entry,
+    ) => "{report.inline_list(entry.value.map(value => quote(value)))} → {quote(entry.key)}",
+  )
+}
+
+fn Report.cell(self, finding: Finding, at: Int) -> Cell {
+  from self
+
+  pair = @comparison.rows.pairs[at]
+  Cell {
+    before: @before.export.columns[finding.columns.before].cell(pair.before),
+    after: @after.export.columns[finding.columns.after].cell(pair.after),
+  }
+}
+
+fn describe_change(cell: Cell) -> Text { "{quote(cell.before)} → {quote(cell.after)}" }
+
+fn Report.describe_row(self, finding: Finding, at: Int) -> Text {
+  pair = @comparison.rows.pairs[at]
+  "{@describe_group(Group { before: [pair.before], after: [pair.after] })}: {describe_change(@cell(finding, at))}"
+}
+
+fn Report.add_verdict(edit self) {
+  answer = match @comparison.verdict() {
+    :yes => "Yes. Every row was paired, and every value is intact."
+    :maybe => "Maybe. No loss was found, but check that this is what you intended."
+    :no => "No."
+  }
+
+  @line(0, "\nDid the migration work? {answer}")
+  for reason in [Reason.missing, :added, :duplicated, :keyless] {
+    groups = @groups(reason)
+    if not groups.is_empty() { @line(1, "{title(reason)}: {row_counts(groups)}") }
+  }
+
+  if @comparison.rows.pairs.is_empty() { return @line(1, "No rows were compared.") }
+  @add_headings("Lost columns", @comparison.dropped)
+  @add_headings("Damaged columns", @old_columns(finding => finding.audit.health() is :damaged))
+  @add_headings("Altered columns", @old_columns(finding => finding.audit.health() is :altered))
+  @add_headings(
+    "Columns whose heading now names another",
+    @old_columns(finding => finding.is_misplaced),
+  )
+}
+
+fn Report.old_columns(self, is_wanted: fn(Finding) -> Bool) -> List<Size> {
+  @comparison.findings.filter_map(finding => if is_wanted(finding) {
+    finding.columns.before
+  } else {
+    none
+  })
+}
+
+fn Report.add_headings(edit self, title: Str, columns: [Size]) {
+  headings = columns.map(at => label(@before.export.columns[at].heading))
+  if not headings.is_empty() { @line(1, "{title}: {headings.join(", ")}") }
+}
