@@ -4,13 +4,11 @@ import ./audits { Audit }
 import ./cells
 import ./changes
 import ./exports { Column, Export }
+import ./hints { Hints }
 import ./key_search
 import ./keys { Part }
 import ./matching { Basis, ColumnPair, Match, Side }
 import ./pairing { Pairing, RowPair }
-
-// What the user has said, in place of what would be discovered.
-pub data Hints { key: List<ColumnPair> = [], matches: List<ColumnPair> = [] }
 
 pub data Finding {
   columns: ColumnPair,
@@ -36,7 +34,7 @@ pub fn compare(before: Export, after: Export, hints: Hints = Hints {}) -> Compar
     // No key could pair anything, so the first columns will do to name the rows.
     [Part { columns: ColumnPair { before: 0, after: 0 }, form: :exact }]
   } else {
-    key_search.find_key(old_side, new_side) else fail NoKey {}
+    key_search.find_key(old_side, new_side, hints.matches) else fail NoKey {}
   }
 
   rows = keys.pair(old_side, new_side, key)
@@ -105,7 +103,7 @@ fn examine(before: Export, after: Export, pairs: [RowPair], found: Match) -> Fin
   Finding {
     columns: found.columns,
     basis: found.basis,
-    is_misplaced: found.basis is not :named and is_misplaced(old_column, new_column, after),
+    is_misplaced: found.basis is :contents and is_misplaced(old_column, new_column, after),
     audit: audits.audit(found.rules, changes.cells_between(old_column, new_column, pairs)),
   }
 }

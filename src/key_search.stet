@@ -24,8 +24,10 @@ data Candidate {
 
 const most_candidates = 8
 
-pub fn find_key(before: Side, after: Side) -> List<Part>? {
+// The key won't use a column against the way that the user has `named` it.
+pub fn find_key(before: Side, after: Side, named: [ColumnPair] = []) -> List<Part>? {
   found = overlaps(before, after)
+    .filter(overlap => not named.any(columns => columns.clashes_with(overlap.columns)))
   ranked = found.sorted_by(overlap => -overlap.shared * weight(before, after, [overlap.columns]))
   likeliest =
     ranked.first_items(most_candidates).filter(overlap => overlap.shared * 8 >= ranked[0].shared)

@@ -4,6 +4,7 @@ import io
 import system
 import ./comparisons
 import ./exports { Export }
+import ./hints
 import ./reports { Source }
 
 // Compares table exports from before and after a migration. Exits with 0 if it worked, 1 if it
@@ -11,10 +12,14 @@ import ./reports { Source }
 data Options {
   old_file: cli.File,
   new_file: cli.File,
-  all: Bool,  // list every row and value, and not just the first few
+  key: List<Text>,   // pair rows by this column. Repeat it for a key of several columns
+  pair: List<Text>,  // compare these two columns, whatever their contents suggest
+  all: Bool,         // list every row and value, and not just the first few
 }
 
-Options is cli.Cli { old_file as "OLD", new_file as "NEW" }
+Options is cli.Cli {
+  old_file as "OLD", new_file as "NEW", key as "--key OLD=NEW", pair as "--pair OLD=NEW"
+}
 
 // The exports can't be compared, for a reason that's worded for the user.
 data Trouble { message: Text }
@@ -29,8 +34,12 @@ fn load(file: cli.File) -> Export {
 fn run(options: Options) -> u8 {
   before = load(options.old_file)
   after = load(options.new_file)
-  comparison = comparisons.compare(before, after) catch _ {
-    fail Trouble { message: "found no key that the exports share" }
+  given = hints.read(before, after, options.key, options.pair) catch e {
+    fail Trouble { message: e.reason }
+  }
+
+  comparison = comparisons.compare(before, after, given) catch _ {
+    fail Trouble { message: "found no key that the exports share. Name one with --key OLD=NEW" }
   }
 
   report = reports.write(

@@ -107,6 +107,33 @@ test "an export can't send controls to the terminal" with scenarios {
 
 test "exports with no shared key are refused" with scenarios {
   with_result(people, "x,y\na,b\nc,d\n", "", result => {
-    expect result == refusal("found no key that the exports share")
+    expect result == refusal("found no key that the exports share. Name one with --key OLD=NEW")
+  })
+}
+
+test "a named key is used, even if it has duplicates" with scenarios {
+  pets = "id,kind\n1,cat\n2,cat\n3,dog\n"
+  expect_report(pets, pets, "--key kind", 1, ["Key: kind → kind", "Paired: 1"])
+  expect_report(pets, pets, "--key kind --key id=id", 0, ["Key: kind → kind, id → id", "Paired: 3"])
+}
+
+test "named columns are compared, however unlike they are" with scenarios {
+  expect_report(people, "id,a,b\n1,Ann,x\n2,Bob,y\n3,Cy,z\n", "--pair name=b", 1, [
+    "name → b: DAMAGED",
+    "Unexplained: 3 rows",
+    "a: only in the new export",
+  ])
+}
+
+test "a column that's named for a pair isn't taken for the key" with scenarios {
+  expect_report(people, "id,name,was\n1,Ann,1\n2,Bob,2\n3,Cy,3\n", "--pair id=was", 0, [
+    "id → was: intact",
+    "id: only in the new export",
+  ])
+}
+
+test "a mistaken option is refused" with scenarios {
+  with_result(people, people, "--key id=no", result => {
+    expect result == refusal(`the new export has no column "no". It has id, name`)
   })
 }

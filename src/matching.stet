@@ -11,6 +11,11 @@ import ./text_edits
 
 pub data ColumnPair { before: Size, after: Size }
 
+// Whether the two would give one column two counterparts.
+pub fn ColumnPair.clashes_with(self, other: ColumnPair) -> Bool {
+  (@before == other.before) != (@after == other.after)
+}
+
 // Why two columns were matched.
 pub type Basis = key | named | contents | heading
 
