@@ -140,7 +140,7 @@ fn Search.is_credible(self, trial: Trial) -> Bool {
 
 fn has_free_parameter(rule: Rule) -> Bool {
   match rule {
-    :edited(chain) => chain.any(step => step is :replace_ends(_, _))
+    :edited(chain) => chain.any(step => step is :remove_ends(_) | :add_ends(_))
     :number(number) => number.operation is not :keep
     :date(date) => date.shift_nanos != 0
     :recoded(_) | :overwritten(_) => true

@@ -78,3 +78,8 @@ test "unrelated columns aren't explained" {
   expect findings(500, at => (price(scatter(at, 1, 900_000)), price(scatter(at, 2, 900_000))))
     == "unexplained: 500"
 }
+
+test "ids of every length share one prefix and one width" {
+  expect findings(1200, at => ("{at}", "C-{at.zero_pad(5)}"))
+    == `padded with zeros to a width of 5, prefix "C-" added: 1200; unexplained: 0`
+}

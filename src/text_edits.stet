@@ -18,18 +18,20 @@ pub type Edit =
   | cut_chars(Size)
   | cut_bytes(Size)
   | pad_zeros(Size)
-  | replace_ends(removed: Ends, added: Ends)
+  | remove_ends(Ends)
+  | add_ends(Ends)
 
 pub data Ends { prefix: Text = "", suffix: Text = "" }
 
 // Edits are made in the order of their stages, and a chain has at most one from each.
 pub table Edit.stage(self) -> Int {
-  :trim or :squeeze_spaces        => 0
+  :trim or :squeeze_spaces                       => 0
   :strip_accents or :mask_non_ascii(_) or :drop_non_ascii or :garble => 1
-  :drop_punctuation               => 2
-  :drop_leading_zeros             => 3
-  :upper or :lower or :capitalize => 4
-  :cut_chars(_) or :cut_bytes(_) or :pad_zeros(_) or :replace_ends(_, _) => 5
+  :drop_punctuation                              => 2
+  :upper or :lower or :capitalize                => 3
+  :remove_ends(_)                                => 4
+  :drop_leading_zeros or :pad_zeros(_)           => 5
+  :cut_chars(_) or :cut_bytes(_) or :add_ends(_) => 6
 }
 
 pub fn Edit.apply(self, value: Str) -> Text {
@@ -48,10 +50,8 @@ pub fn Edit.apply(self, value: Str) -> Text {
     :cut_chars(width) => value.first_chars(width)
     :cut_bytes(width) => value.first_bytes(width)
     :pad_zeros(width) => value.pad_start(width, '0')
-    :replace_ends(removed, added) => {
-      middle = value.trim_prefix(removed.prefix).trim_suffix(removed.suffix)
-      "{added.prefix}{middle}{added.suffix}"
-    }
+    :remove_ends(ends) => value.trim_prefix(ends.prefix).trim_suffix(ends.suffix)
+    :add_ends(ends) => "{ends.prefix}{value}{ends.suffix}"
   }
 }
 
@@ -116,16 +116,16 @@ pub fn Edit.describe(self) -> Text {
     :cut_chars(width) => "truncated to {width.with_noun("character")}"
     :cut_bytes(width) => "truncated to {width.with_noun("byte")}"
     :pad_zeros(width) => "padded with zeros to a width of {width}"
-    :replace_ends(removed, added) =>
-      (removed.describe("removed") + added.describe("added")).join(", ")
+    :remove_ends(ends) => ends.describe("removed")
+    :add_ends(ends) => ends.describe("added")
   }
 }
 
-fn Ends.describe(self, verb: Str) -> List<Text> {
+fn Ends.describe(self, verb: Str) -> Text {
   var phrases = List<Text>()
   if @prefix != "" { phrases.push("prefix {quote(@prefix)} {verb}") }
   if @suffix != "" { phrases.push("suffix {quote(@suffix)} {verb}") }
-  phrases
+  phrases.join(", ")
 }
 
 // What happened to a row that this edit changed, if that's damage whatever was intended.
@@ -136,7 +136,7 @@ pub table Edit.damage(self) -> Str? {
   :drop_leading_zeros                   => "lost leading zeros"
   :cut_chars(_) or :cut_bytes(_)        => "lost the end of the text"
   :trim or :squeeze_spaces or :drop_punctuation or :upper or :lower or :capitalize => none
-  :pad_zeros(_) or :replace_ends(_, _)  => none
+  :pad_zeros(_) or :remove_ends(_) or :add_ends(_) => none
 }
 
 const fixed_edits: List<Edit> = [
@@ -148,10 +148,10 @@ const fixed_edits: List<Edit> = [
   :drop_non_ascii,
   :garble,
   :drop_punctuation,
-  :drop_leading_zeros,
   :upper,
   :lower,
   :capitalize,
+  :drop_leading_zeros,
 ]
 
 // Anything shorter, such as "F" for "Female", is likelier a code than a truncated value.
@@ -176,26 +176,47 @@ pub fn propose(before: Str, after: Str) -> List<List<Edit>> {
       continue
     }
 
-    for last in last_edits(value, after) {
-      if last.apply(value) == after { chains.push(chain + [last]) }
+    for ending in endings(value, after) {
+      is_in_order = chain.all(step => step.stage() < ending[0].stage())
+      if is_in_order and apply_all(ending, value) == after { chains.push(chain + ending) }
     }
   }
 
   chains.sorted_by(chain => chain.size)
 }
 
-// Guesses edits of the last stage, which take a width or an affix from the example.
-fn last_edits(before: Str, after: Str) -> List<Edit> {
-  var guesses = List<Edit>()
+// Guesses the edits that take a width or an affix from the example.
+fn endings(before: Str, after: Str) -> List<List<Edit>> {
+  var guesses = List<List<Edit>>()
   if before.is_empty() or after.is_empty() { return guesses }
   if before.starts_with(after) and after.char_count() >= least_cut_width {
-    guesses.extend([:cut_chars(after.char_count()), :cut_bytes(after.size)])
+    guesses.push([:cut_chars(after.char_count())])
+    guesses.push([:cut_bytes(after.size)])
   }
 
-  if after.ends_with(before) { guesses.push(:pad_zeros(after.size)) }
-  if ends_around(before, after) is some(added) { guesses.push(:replace_ends(Ends {}, added)) }
-  if ends_around(after, before) is some(removed) { guesses.push(:replace_ends(removed, Ends {})) }
+  // Zeros at the end of a prefix may be padding, as in CUST-0042.
+  if ends_around(before, after) is some(added) {
+    guesses.push([:add_ends(added)])
+    bare = added.without_padding()
+    padding = Edit.pad_zeros(before.size + added.prefix.size - bare.prefix.size)
+    if bare != added {
+      guesses.push(if bare == Ends {} { [padding] } else { [padding, :add_ends(bare)] })
+    }
+  }
+
+  if ends_around(after, before) is some(removed) {
+    guesses.push([:remove_ends(removed)])
+    bare = removed.without_padding()
+    if bare != removed and bare != Ends {} {
+      guesses.push([:remove_ends(bare), :drop_leading_zeros])
+    }
+  }
+
   guesses
+}
+
+fn Ends.without_padding(self) -> Ends {
+  Ends { prefix: @prefix.trim_end_chars("0"), suffix: @suffix }
 }
 
 fn ends_around(middle: Str, whole: Str) -> Ends? {

@@ -31,3 +31,8 @@ test "whatever is proposed turns the old value into the new" (before: Text, star
   after = unicode.upper(before).first_bytes(end).last_bytes(start)
   for chain in propose(before, after) { expect apply_all(chain, before) == after }
 }
+
+test "zeros after a prefix may be padding" {
+  expect guesses("42", "C-0042").has(`padded with zeros to a width of 4, prefix "C-" added`)
+  expect guesses("C-0042", "42").has(`prefix "C-" removed, leading zeros dropped`)
+}
