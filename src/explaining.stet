@@ -59,26 +59,48 @@ fn Trial.score(self) -> Int {
   2 * row_count(@fitting) - if @rule is :recoded(codes) { codes.size } else { 0 }
 }
 
-// Starts from "unchanged", and improves on the best rule so far by studying the rows it misses.
+// The best formula is found before a lookup table is considered. A table fits at the first try, and
+// would otherwise beat a formula that only needed refining.
 fn Search.best_trial(self, remaining: [Change]) -> Trial? {
   from remaining
 
-  recoding = recodings.propose_recoding(remaining, @old_totals)
-  var best = Trial(:unchanged, remaining)
-  while not best.others.is_empty() {
-    misses = changes.sample(best.others, sample_size)
-    sample = misses + changes.sample(best.fitting, sample_size)
-    var candidates = @candidates(best.rule, misses, sample)
-    if recoding is some(rule) { candidates.push(rule) }
-    trials = candidates.map(rule => Trial(rule, sample)).filter(trial => @is_credible(trial))
-    favorite = trials.min_by(trial => (-trial.score(), complexity(trial.rule))) else break
-    if favorite.score() <= Trial(copy best.rule, sample).score() { break }
-    challenger = Trial(favorite.rule, remaining)
-    if challenger.score() <= best.score() { break }
-    best = challenger
+  best = @best_formula(remaining)
+  if not best.others.is_empty()
+      and recodings.propose_recoding(remaining, @old_totals) is some(rule) {
+    recoding = Trial(rule, remaining)
+    if recoding.score() > best.score() and @is_credible(recoding) { return recoding }
   }
 
   if best.rule is :unchanged and best.fitting.size < @least_evidence() { none } else { best }
+}
+
+const most_setbacks = 4
+
+// Starts from "unchanged", and improves on the best rule so far by studying the rows it misses.
+// Rows that tripped up an earlier rule stay in the sample, so that the same mistake isn't made
+// again.
+fn Search.best_formula(self, remaining: [Change]) -> Trial {
+  from remaining
+
+  var best = Trial(:unchanged, remaining), hard_cases = List<Change>(), setbacks = 0
+  while not best.others.is_empty() and setbacks < most_setbacks {
+    misses = changes.sample(best.others, sample_size)
+    sample = misses + changes.sample(best.fitting, sample_size)
+    trials = @candidates(best.rule, misses, sample + copy hard_cases)
+      .map(rule => Trial(rule, sample))
+      .filter(trial => @is_credible(trial))
+    favorite = trials.min_by(trial => (-trial.score(), complexity(trial.rule))) else break
+    if favorite.score() <= Trial(copy best.rule, sample).score() { break }
+
+    challenger = Trial(favorite.rule, remaining)
+    if challenger.rule is :number(_) {
+      hard_cases += changes.sample(challenger.others, sample_size)
+    }
+
+    if challenger.score() > best.score() { best = challenger } else { setbacks += 1 }
+  }
+
+  best
 }
 
 fn Search.candidates(self, best: Rule, misses: [Change], sample: [Change]) -> List<Rule> {

@@ -83,3 +83,14 @@ test "ids of every length share one prefix and one width" {
   expect findings(1200, at => ("{at}", "C-{at.zero_pad(5)}"))
     == `padded with zeros to a width of 5, prefix "C-" added: 1200; unexplained: 0`
 }
+
+test "a factor that a sample can't pin down still beats a lookup table" {
+  rows = each(2000, 20_000)
+  found = findings(rows, at => {
+    tenths = 500 + scatter(at, 1, 2500)
+    ("{tenths / 10}.{tenths % 10}", price((tenths * 45_359_237 + 5_000_000) / 10_000_000))
+  })
+
+  expect found.ends_with(", rounded to 2 decimal places: {rows}; unexplained: 0")
+    and found.count(";") == 1
+}

@@ -171,10 +171,14 @@ fn is_recurring(votes: Int, sample_size: Int) -> Bool { votes >= 3 and votes * 8
 // Finds a factor such as a tax rate or pounds to kilograms. Since a new value may have been
 // rounded, each row allows a range of factors, and the answer lies where the most ranges overlap.
 fn common_factors(sample: [(Number, Number)]) -> List<Operation> {
+  // Among values of two places, 1.5 is 1.50 with its zero left off.
+  exponents = sample.map(((_, after)) => after.exponent).sorted()
+  usual_exponent = exponents.get(exponents.size / 2) else return []
+
   var edges = List<(F64, Int)>()
   for (before, after) in sample {
     middle = ratio(after, before) else continue
-    slack = ratio(Number.of(5, after.exponent - 1), before) else continue
+    slack = ratio(Number.of(5, min(after.exponent, usual_exponent) - 1), before) else continue
     edges.extend([(middle - slack.abs() * 1.000001, 1), (middle + slack.abs() * 1.000001, -1)])
   }
 
