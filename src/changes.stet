@@ -43,8 +43,14 @@ pub fn sample(changes: [Change], limit: Int) -> List<Change> {
   rest = changes[common..]
   picked = spread(rest.size, limit - common).map(at => rest[at])
   (rest_rows, picked_rows) = (row_count(rest), row_count(picked))
-  changes[..common]
-    + picked.map(change => Change { ..change, rows: change.rows * rest_rows / picked_rows })
+  var scaled = copy changes[..common], carry = 0
+  for change in picked {
+    share = change.rows * rest_rows + carry
+    scaled.push(Change { ..change, rows: share / picked_rows })
+    carry = share % picked_rows
+  }
+
+  scaled
 }
 
 // Returns at most `limit` rising positions below `size`. The gaps are uneven, so that they can't

@@ -7,11 +7,11 @@ test "alike rows are merged, and the commonest come first" {
     == ["by2", "ax1", "bx1"]
 }
 
-test "a sample stands for about as many rows as the whole" {
+test "a sample stands for as many rows as the whole" {
   changes =
     List.filled_by(1000, at => Change { cell: Cell { before: "", after: "" }, rows: 1000 - at })
   expect sample(changes, 40).size == 40
-  expect row_count(changes) - row_count(sample(changes, 40)) is 0..=40
+  expect row_count(sample(changes, 40)) == row_count(changes)
 }
 
 test "a spread has no position twice" (size: u16, limit: u8) {

@@ -24,10 +24,14 @@ pub fn rank(all: [Change], explanation: Explanation, strictness: F64 = 1.0) -> F
     new_totals.get_or_insert(change.cell.after, 0) += change.rows
   }
 
-  commonest = (try new_totals.entry_list().max_by(entry => entry.value)).key
+  var new_values =
+    new_totals.map((after, total) => Change { cell: Cell { before: "", after }, rows: total })
+  new_values.sort_by_int(value => -value.rows)
 
   // Guessing the commonest new value takes no knowledge of the old one, so those rows are no test.
-  var tested = rows - new_totals[commonest], agreed = 0, chance = 0.0
+  is_distinct = new_values.size == rows
+  commonest: Str? = if is_distinct { none } else { new_values.remove(0).cell.after }
+  var tested = row_count(new_values), agreed = 0, chance = 0.0
   var explained = 0, recoded = 0
   for at, rule in explanation.rules {
     if rule is :overwritten(_) { continue }
@@ -52,20 +56,20 @@ pub fn rank(all: [Change], explanation: Explanation, strictness: F64 = 1.0) -> F
     return if is_kept { constant_rank * F64(explained) / F64(rows) } else { none }
   }
 
-  if agreed == 0 { return none }
-  chance = max(chance, mismatched_agreement(all, explanation.rules, commonest) / F64(rows))
-  surplus = F64(agreed) - chance
-  if surplus <= 0.0 or (explained < rows and surplus < 2.0 * strictness * chance.sqrt()) {
-    return none
+  if agreed == 0 or (agreed == 1 and explained * 2 <= rows) { return none }
+  if agreed < tested {
+    chance = max(chance, mismatched_agreement(all, explanation.rules, new_values) / F64(rows))
   }
 
-  if agreed == 1 and explained * 2 <= rows { return none }
+  // In a table of a few rows, no surplus could pass a test of significance.
+  surplus = F64(agreed) - chance
+  is_plain = explained == rows or (is_distinct and explained * 2 > rows)
+  if surplus <= 0.0 or (not is_plain and surplus < 2.0 * strictness * chance.sqrt()) { return none }
+
   agreement = surplus / (F64(tested) - chance)
   is_recoded = recoded * 2 > explained
-  if agreement < strictness * if is_recoded { least_recoded_agreement } else { least_agreement } {
-    return none
-  }
-
+  bar = if is_recoded { least_recoded_agreement } else { least_agreement }
+  if agreement < bar * strictness { return none }
   agreement * F64(rows + explained) / F64(2 * rows) * if is_recoded { 0.8 } else { 1.0 }
 }
 
@@ -73,18 +77,20 @@ fn is_table_entry(rule: Rule, change: Change) -> Bool {
   rule.is_about_particular_values() and change.cell.is_changed() and not rule.keeps_meaning()
 }
 
-const mismatch_sample_size = 32
+const old_sample_size = 192
+const new_sample_size = 24
 
-// Estimates how many times a formula would fit, if each row's old value were tried with the new
-// value of every unlike row. One that rounds heavily fits many, whichever rows they came from.
-fn mismatched_agreement(all: [Change], rules: [Rule], commonest: Str) -> F64 {
-  formulas =
-    rules.filter(rule => not rule.is_about_particular_values() and rule is not :overwritten(_))
-  sample = changes.sample(all, mismatch_sample_size)
+// Estimates how many times a formula would fit, if every old value were tried with every one of
+// these new values. One that rounds heavily fits many, whichever rows they came from.
+fn mismatched_agreement(all: [Change], rules: [Rule], new_values: [Change]) -> F64 {
+  formulas = rules.filter(rule => {
+    not rule.is_about_particular_values() and rule is not :overwritten(_)
+  })
+
+  seconds = changes.sample(new_values, new_sample_size)
   var total = 0.0
-  for first in sample {
-    for second in sample {
-      if first == second or second.cell.after == commonest { continue }
+  for first in changes.sample(all, old_sample_size) {
+    for second in seconds {
       cell = Cell { before: first.cell.before, after: second.cell.after }
       if formulas.any(rule => rule.fits(cell)) { total += F64(first.rows) * F64(second.rows) }
     }

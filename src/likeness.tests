@@ -37,3 +37,14 @@ test "a copy outranks a recoding, even with a few corrupt rows" {
   constant = try rank_of(300, _ => ("c", "c"))
   expect copied > recoded > constant
 }
+
+test "heavy rounding doesn't make amounts correspond to flags" {
+  seed = each(0..20)
+  expect rank_of(200, at => ("{scatter(at, seed, 1000)}.25", "{scatter(at, 100 + seed, 2)}"))
+    is none
+}
+
+test "two rows of three are enough, if their values are distinct" {
+  corrupt = each(0..3)
+  expect rank_of(3, at => ("a{at}", if at == corrupt { "?" } else { "a{at}" })) is not none
+}
