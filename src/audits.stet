@@ -121,10 +121,7 @@ pub fn Audit.health(self) -> Health {
 }
 
 // Whether some rows were transformed in a way that others weren't, as when only some are in cents.
+// Even two harmless rules don't mix: once 7,25 has become 7.25, a 1.000 that was left alone is 1.
 pub fn Audit.is_inconsistent(self) -> Bool {
-  general = @tallies.filter_map(tally => {
-    if tally.rule.is_about_particular_values() { none } else { tally.rule.keeps_meaning() }
-  })
-
-  general.size > 1 and general.has(false)
+  @tallies.count(tally => not tally.rule.is_about_particular_values()) > 1
 }

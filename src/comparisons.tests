@@ -1,4 +1,3 @@
-import arrays
 import csv
 import ./fixtures
 
@@ -31,6 +30,11 @@ test "any loss means no" {
     "id,name,fee\n",
   )
   expect verdict_on(after) == :no
+}
+
+test "thousands that were left alone under a new decimal mark mean no" {
+  before = "id;fee\n1;7,25\n2;8,5\n3;9,75\n4;1.000\n5;2.000\n"
+  expect compare_texts(before, before.replace(",", ".")).verdict() == :no
 }
 
 const first_columns = ColumnPair { before: 0, after: 0 }
@@ -72,6 +76,10 @@ table Value | text: Str {
   swapped   | "2020-01-02"
 }
 
+fn texts_of(row: [Value; 5]) -> [Text; 5] {
+  [row[0].text, row[1].text, row[2].text, row[3].text, row[4].text]
+}
+
 test "an export agrees with itself" (values: List<(Value, Value, Value, Value)>) {
   rows = List.filled_by(values.size, at => {
     (a, b, c, d) = values[at]
@@ -87,8 +95,8 @@ test "any two exports can be compared" (
   second: List<[Value; 5]>,
   is_keyed: Bool,
 ) {
-  before = table_of(first.map(row => arrays.map(row, value => copy value.text)))
-  after = table_of(second.map(row => arrays.map(row, value => copy value.text)))
+  before = table_of(first.map(row => texts_of(row)))
+  after = table_of(second.map(row => texts_of(row)))
   result = compare(before, after, Hints {
     key: if is_keyed { [first_columns] } else { [] },
   }) catch NoKey(_) {
