@@ -139,6 +139,14 @@ pub fn Comparison.verdict(self) -> Verdict {
 
   claim if result is :yes { @rows.unpaired.is_empty() and not @rows.pairs.is_empty() }
 
+  // If every row was paired and every column came through unchanged, the answer is yes.
+  claim if @rows.unpaired.is_empty()
+      and not @rows.pairs.is_empty()
+      and @dropped.is_empty()
+      and @findings.all(finding => is_untouched(finding)) {
+    result is :yes
+  }
+
   if not @dropped.is_empty()
       or @findings.any(finding => finding.audit.health() is :damaged)
       or @rows.unpaired.any((key, group) => group.reason(key) is not :added) {
@@ -152,4 +160,14 @@ pub fn Comparison.verdict(self) -> Verdict {
   } else {
     :yes
   }
+}
+
+spec fn is_untouched(finding: Finding) -> Bool {
+  audit = finding.audit
+  audit.tallies.size == 1
+    and audit.tallies[0].rule is :unchanged
+    and audit.tallies[0].harmed.is_empty()
+    and audit.unexplained.is_empty()
+    and audit.collapses.is_empty()
+    and not finding.is_misplaced
 }
