@@ -14,3 +14,42 @@
 5. A row is listed as unexplained exactly when none of its column's explanations fits it.
 6. I'm never told "yes" when something was lost, unexplained or left uncompared.
 7. My exports are only read, never changed.
+
+## Other rules
+Reading
+- Cells are separated by commas, semicolons, tabs or bars. Blank lines are skipped. A row with the
+  wrong number of cells, a stray quote or a NUL byte is refused.
+- A file that isn't UTF-8 is read as Windows-1252, and the report says so.
+- A blank or repeated heading gets its column's number, as in `name#3`.
+- An empty cell, `NULL`, `null` and `\N` are nulls. `N/A`, `n/a`, `NA`, `NaN`, `nan`, `None` and `-` count
+  as missing values too, but changing one is an alteration, and one can be a key.
+- Each column's decimal mark and order of day and month come from its own values. If they don't show
+  it, the mark is a point, and the order is the other column's. If neither shows an order and it
+  matters, the report says which it assumed, and the answer is at best maybe.
+- A value with a leading plus or a needless leading zero is a code, and not a number.
+- A time with no zone is taken as UTC. Two spellings of one instant are the same date.
+
+Keys
+- The first column named like an id is preferred to one that happens to be unique, as long as it
+  has at least half as many shared keys and most of its rows have distinct ones.
+- A key is passed over if one that the other columns back far better pairs the rows differently.
+- A key of two or three columns is sought only if no single column is good enough. A row lacks such
+  a key only if every part is null.
+- Case, outer spaces and leading zeros in a key are ignored if more keys then match. Date formats,
+  punctuation or everything but the digits are ignored only if over twice as many do.
+- Unpaired rows aren't compared, but old keys that collapsed among them are reported as a loss.
+
+Columns
+- Headings only break ties, and pair leftover columns that have the same one.
+- An old column with no counterpart is a loss unless it held only nulls. A new one doesn't affect
+  the answer.
+- A transformation also fits a row that it doesn't apply to, such as a blank among numbers, if that
+  row was left alone.
+- Further explanations are sought for the rows that the best one misses. A lone exception is left
+  unexplained, and a factor, offset or affix has to be confirmed by more than one value.
+- A recoded category needs two rows, and two thirds of its rows agreeing. A value seen once is
+  recoded only where every recurring category was.
+- Truncation, rounding, swapped dates, overwriting, garbling, and lost accents, zeros, times, zones
+  or centuries are damage even if nothing collapsed. So is transforming only some of a column's rows.
+- Text cut to fewer than four characters isn't called truncated, since it's likelier a code.
+- If no rows were paired, the answer is never yes.
