@@ -12,7 +12,7 @@ import ./reports { Source }
 data Options {
   old_file: cli.File,
   new_file: cli.File,
-  key: List<Text>,   // pair rows by this column. Repeat it for a key of several columns
+  key: List<Text>,   // pair rows by this column. A key may have several
   pair: List<Text>,  // compare these two columns, whatever their contents suggest
   all: Bool,         // list every row and value, and not just the first few
 }

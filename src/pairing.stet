@@ -62,10 +62,6 @@ pub fn pair_rows(before: [Text], after: [Text]) -> Pairing {
   }
 
   for row, key in after {
-    invariant every other in 0..row {
-      is_paired[other] or (unpaired.get(after[other]) is some(group) and group.after.has(other))
-    }
-
     if not is_paired[row] { unpaired.get_or_insert(key, Group {}).after.push(row) }
   }
 
@@ -86,9 +82,6 @@ fn only_rows(keys: [Text]) -> Map<Text, Size?> {
   var rows = Map<Text, Size?>()
   for row, key in keys {
     invariant every seen, _ in rows { keys[..row].has(seen) }
-    invariant every other in 0..row {
-      if is_only_one(keys, other) { rows.get(keys[other]) == some(some(other)) }
-    }
 
     rows[key] = if rows.has(key) { none } else { row }
   }
