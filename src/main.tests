@@ -137,3 +137,88 @@ test "a mistaken option is refused" with scenarios {
     expect result == refusal(`the new export has no column "no". It has id, name`)
   })
 }
+
+// Six people with one more column, whose values are given with a bar between them.
+fn accounts(heading: Str, values: Str) -> Text {
+  (names, cells) = (["Ann", "Bob", "Cy", "Di", "Ed", "Flo"], values.split('|').list())
+  separator = if values.has(',') { ";" } else { "," }
+  fixtures.csv_text("id{separator}name{separator}{heading}", 6, at => {
+    "{at + 1}{separator}{names[at]}{separator}{cells[at]}"
+  })
+}
+
+// Checks the whole report on a column of balances, given the lines that are under its heading.
+fn expect_balances(before: Str, after: Str, exit_code: u8, lines: [Str]) {
+  (health, answer) = if exit_code == 1 {
+    ("DAMAGED", "No.\n  Damaged")
+  } else {
+    ("altered", "Maybe. No loss was found, but check that this is what you intended.\n  Altered")
+  }
+
+  stdout = """
+    Old: old.csv, 6 rows, 3 columns
+    New: new.csv, 6 rows, 3 columns
+    Key: id → id
+
+    Rows
+      Paired: 6
+
+    Columns
+      id → id: intact
+        Best: unchanged (fits 6 rows, doesn't fit 0)
+      name → name: intact
+        Best: unchanged (fits 6 rows, doesn't fit 0)
+      balance → amount: {health}
+        {lines.join("\n    ")}
+
+    Did the migration work? {answer} columns: balance
+
+    """
+  with_result(accounts("balance", before), accounts("amount", after), "", result => {
+    expect result == CommandResult { exit_code, stdout }
+  })
+}
+
+test "debts that became credits are damage" with scenarios {
+  expect_balances("-12.50|7.00|-130.25|1.10|48.10|0.00", "12.50|7.00|130.25|1.10|48.10|0.00", 1, [
+    "Best: sign dropped (fits 6 rows, doesn't fit 0)",
+    "  2 rows lost the sign",
+    `    key "1" (old line 2; new line 2): "-12.50" → "12.50"`,
+    `    key "3" (old line 4; new line 4): "-130.25" → "130.25"`,
+  ])
+}
+
+test "debts that became credits in cents are damage" with scenarios {
+  expect_balances("-12.50|7.00|-130.25|1.10|48.10|61.75", "1250|700|13025|110|4810|6175", 1, [
+    "Best: multiplied by 100, sign dropped (fits 6 rows, doesn't fit 0)",
+    "  2 rows lost the sign",
+    `    key "1" (old line 2; new line 2): "-12.50" → "1250"`,
+    `    key "3" (old line 4; new line 4): "-130.25" → "13025"`,
+  ])
+}
+
+test "debts that lost their parentheses are damage" with scenarios {
+  expect_balances("(12.50)|7.00|(130.25)||48.10|(61.75)", "12.50|7.00|130.25||48.10|61.75", 1, [
+    "Best: sign dropped (fits 6 rows, doesn't fit 0)",
+    "  3 rows lost the sign",
+    `    key "1" (old line 2; new line 2): "(12.50)" → "12.50"`,
+    `    key "3" (old line 4; new line 4): "(130.25)" → "130.25"`,
+    `    key "6" (old line 7; new line 7): "(61.75)" → "61.75"`,
+  ])
+}
+
+test "one factor for every amount is only an alteration" with scenarios {
+  before = "-12.50|7.00|-130.25|1.10|48.10|61.75"
+  expect_balances(before, "-1250|700|-13025|110|4810|6175", 3, [
+    "Best: multiplied by 100 (fits 6 rows, doesn't fit 0)",
+    `  6 rows changed, such as "-12.50" → "-1250"`,
+  ])
+  expect_balances(before, "12.50|-7.00|130.25|-1.10|-48.10|-61.75", 3, [
+    "Best: multiplied by -1 (fits 6 rows, doesn't fit 0)",
+    `  6 rows changed, such as "-12.50" → "12.50"`,
+  ])
+  expect_balances("-1.5|-7|-13|0|-48|-61", "1.5|7|13|0|48|61", 3, [
+    "Best: multiplied by -1 (fits 6 rows, doesn't fit 0)",
+    `  5 rows changed, such as "-1.5" → "1.5"`,
+  ])
+}
