@@ -1,5 +1,7 @@
 import csv
 import ./fixtures
+import ./numbers { Number }
+import ./text_edits
 
 fn compare_texts(before: Str, after: Str, hints: Hints = Hints {}) -> Comparison {
   compare(exports.parse(before), exports.parse(after), hints)
@@ -105,4 +107,115 @@ test "any two exports can be compared" (
 
   expect Set.of(result.findings.map(finding => finding.columns.after)).size == result.findings.size
   expect Set.of(result.findings.map(finding => finding.columns.before)).size == result.findings.size
+}
+
+type Places = Int where 0 <= it <= 3
+type Digits = Int where 1 <= it <= 999_999
+
+data Balance { digits: Digits, places: Places, is_debt: Bool }
+
+type Balances = List<Balance> where it.size <= 8
+
+fn Balance.size(self) -> Number { Number.of(@digits, -@places) }
+
+fn Balance.number(self) -> Number {
+  if @is_debt { @size().negated() } else { @size() }
+}
+
+// Leaves out repeated digits, since a collapse would make the answer no by itself.
+fn distinct(balances: [Balance]) -> List<Balance> {
+  balances
+    .group_by(balance => Number.of(balance.digits).reduced().digits)
+    .map((_, alike) => alike[0])
+}
+
+type Notation = plain | grouped | accounting | dollars | decimal_comma
+
+fn Notation.write(self, number: Number) -> Text {
+  plain = "{number}".replace(",", "")
+  match self {
+    :plain => plain
+    :grouped => "{number}"
+    :accounting => if plain.strip_prefix("-") is some(size) { "({size})" } else { plain }
+    :dollars => "${number}".replace("$-", "-$")
+    :decimal_comma => plain.replace(".", ",")
+  }
+}
+
+// What else a migration might do to the text of an amount.
+type Dressing = bare | stripped | padded | plus | currency | coded | unit | hundredfold
+
+fn Dressing.apply(self, text: Str) -> Text {
+  match self {
+    :bare => text
+    :stripped => text_edits.without_punctuation(text)
+    :padded => text_edits.without_punctuation(text).pad_start(12, '0')
+    :plus => "+{text}"
+    :currency => "USD {text}"
+    :coded => "X1-{text_edits.without_punctuation(text)}"
+    :unit => "{text} net"
+    :hundredfold => "{text}00"
+  }
+}
+
+// Values that recur can be explained as recoded categories, whatever was done to them.
+type Repeats = Int where 1 <= it <= 3
+
+fn verdict_on_column(values: [(Text, Text)], repeats: Repeats) -> Verdict {
+  rows = values.size * repeats
+  before = fixtures.export("id;fee", rows, at => "k{at};{values[at % values.size].0}")
+  after = fixtures.export("id;fee", rows, at => "k{at};{values[at % values.size].1}")
+  compare(before, after, Hints { key: [first_columns] }).verdict()
+}
+
+table Scale | digits: Int | exponent: Int {
+  same      | 1           | 0
+  cents     | 1           | 2
+  thousands | 1           | -3
+  taxed     | 12          | -1
+}
+
+fn Scale.apply(self, number: Number) -> Number { number.times(Number.of(@digits, @exponent)) }
+
+test "debts that became credits mean no, whatever else was done" (
+  others: Balances,
+  notation: Notation,
+  scale: Scale,
+  dressing: Dressing,
+  repeats: Repeats,
+) {
+  balances = distinct(
+    [
+      Balance { digits: 1250, places: 2, is_debt: true },
+      Balance { digits: 700, places: 2, is_debt: false },
+    ] + others
+  )
+  values = balances.map(balance => {
+    (notation.write(balance.number()), dressing.apply(notation.write(scale.apply(balance.size()))))
+  })
+
+  expect verdict_on_column(values, repeats) == :no
+}
+
+type Power = Int where -3 <= it <= 3
+
+test "amounts that were only scaled, reversed or written another way never mean no" (
+  others: Balances,
+  notations: (Notation, Notation),
+  power: Power,
+  is_reversed: Bool,
+  repeats: Repeats,
+) {
+  balances = distinct(
+    [
+      Balance { digits: 12_345, places: 1, is_debt: true },
+      Balance { digits: 75, places: 2, is_debt: others.size % 2 == 0 },
+    ] + others
+  )
+  values = balances.map(balance => {
+    scaled = balance.number().times(Number.of(if is_reversed { -1 } else { 1 }, power))
+    (notations.0.write(balance.number()), notations.1.write(scaled))
+  })
+
+  expect verdict_on_column(values, repeats) != :no
 }
