@@ -1,6 +1,9 @@
 # Notes
 
 ## Open questions
+- Has a negative number lost its sign if one offset carried it past zero, as from Celsius to kelvins,
+  or if it became a date? I took it as no, since that can be undone, so it's only an alteration. A code
+  such as -1 that was recoded as 9, beside positive codes, can't be told from a debt, so it's a loss.
 - SPEC.md doesn't say when a migration "worked". The command can't know whether scaled numbers or
   recoded categories were intended, so it has three answers: yes, maybe and no.
 - SPEC.md doesn't name a file format. Exports are delimited text with a row of headings.
@@ -14,6 +17,8 @@
 5. A row is listed as unexplained exactly when none of its column's explanations fits it.
 6. I'm never told "yes" when something was lost, unexplained or left uncompared.
 7. My exports are only read, never changed.
+8. In a column of numbers, if some values lost their minus sign while positive ones stayed positive,
+   the answer is no, whatever else was done to the column.
 
 ## Other rules
 Reading
@@ -51,5 +56,9 @@ Columns
   recoded only where every recurring category was.
 - Truncation, rounding, swapped dates, overwriting, garbling, and lost accents, zeros, times, zones
   or centuries are damage even if nothing collapsed. So is transforming only some of a column's rows.
+- A dropped sign is damage in a column of numbers, which is one where more than half of the old
+  export's rows hold a number, leaving out missing values. If every sign was reversed, none was lost.
+- Under a text edit or a recoding, a negative number lost its sign if it's now written just as a
+  positive one is, apart from its figures. So `USD 12` beside `USD 7` did, and `12 CR` beside `7` didn't.
 - Text cut to fewer than four characters isn't called truncated, since it's likelier a code.
 - If no rows were paired, the answer is never yes.

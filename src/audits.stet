@@ -1,6 +1,8 @@
 // Checks proposed rules against every paired row. The searches only suggest rules, and each count
 // and loss that's reported comes from here.
+import ./amounts
 import ./cells { Cell }
+import ./numbers { Mark }
 import ./rules { Rule }
 
 // A row is named by its position among the paired rows.
@@ -16,9 +18,11 @@ pub data Audit {
   tallies: List<Tally>,
   unexplained: List<Size>,
   collapses: Map<Text, Set<Text>>,  // Each new value that several old ones became, with those.
+  lost_signs: Set<Size>,
 }
 
-pub fn audit(rules: [Rule], rows: [Cell]) -> Audit {
+// There's a `mark` if the old column is one of numbers.
+pub fn audit(rules: [Rule], rows: [Cell], mark: Mark? = none) -> Audit {
   // Each rule comes with exact counts of the rows that it fits and the rows that it doesn't.
   claim result.tallies.size == rules.size
   claim every at in 0..rules.size { result.tallies[at].rule == rules[at] }
@@ -39,6 +43,13 @@ pub fn audit(rules: [Rule], rows: [Cell]) -> Audit {
     }
   }
 
+  // So is a debt that became a credit.
+  claim every row in 0..rows.size {
+    if mark is some(known) and amounts.is_credited(rules, rows, row, known) {
+      result.lost_signs.has(row)
+    }
+  }
+
   var tallies = List<Tally>(), unexplained = List.filled_by(rows.size, row => Size(row))
   for done, rule in rules {
     invariant every row in unexplained { row < rows.size }
@@ -54,7 +65,12 @@ pub fn audit(rules: [Rule], rows: [Cell]) -> Audit {
     unexplained.retain(row => not is_fit[row])
   }
 
-  Audit { tallies, unexplained, collapses: find_collapses(rows) }
+  Audit {
+    tallies,
+    unexplained,
+    collapses: find_collapses(rows),
+    lost_signs: if mark is some(known) { amounts.lost_signs(rules, rows, known) } else { Set() },
+  }
 }
 
 fn harmed_rows(rule: Rule, rows: [Cell], fitting: [Size]) -> List<Size> {
@@ -116,6 +132,7 @@ pub type Health = intact | altered | damaged
 
 pub fn Audit.health(self) -> Health {
   if not @collapses.is_empty() or not @unexplained.is_empty() { return :damaged }
+  if not @lost_signs.is_empty() { return :damaged }
   if @tallies.any(tally => not tally.harmed.is_empty()) or @is_inconsistent() { return :damaged }
   if @tallies.all(tally => tally.rule.keeps_meaning()) { :intact } else { :altered }
 }

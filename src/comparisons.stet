@@ -3,6 +3,7 @@ import parallel
 import ./audits { Audit }
 import ./cells
 import ./changes
+import ./explaining { Profile }
 import ./exports { Column, Export }
 import ./hints { Hints }
 import ./key_search
@@ -42,13 +43,15 @@ pub fn compare(before: Export, after: Export, hints: Hints = Hints {}) -> Compar
     + hints.matches
       .filter(columns => key.all(part => part.columns != columns))
       .map(columns => (columns, Basis.named))
-  review(before, after, key, rows, matching.match_columns(old_side, new_side, rows.pairs, given))
+  matches = matching.match_columns(old_side, new_side, rows.pairs, given)
+  review(before, after, old_side.profiles, key, rows, matches)
 }
 
 // Everything that the searches proposed is checked here, against the exports themselves.
 fn review(
   before: Export,
   after: Export,
+  old_profiles: [Profile],
   take key: List<Part>,
   take rows: Pairing,
   matches: [Match],
@@ -70,7 +73,10 @@ fn review(
       or result.findings.any(finding => finding.columns.before == at)
   }
 
-  findings = parallel.map(matches, found => examine(before, after, rows.pairs, found))
+  findings = parallel.map(
+    matches,
+    found => examine(before, after, old_profiles[found.columns.before], rows.pairs, found),
+  )
   dropped = List.filled_by(before.columns.size, at => Size(at)).filter(at => {
     not is_empty(before.columns[at]) and not findings.any(finding => finding.columns.before == at)
   })
@@ -89,7 +95,13 @@ spec fn lists_collapses(audit: Audit, before: Column, after: Column, pairs: [Row
   }
 }
 
-fn examine(before: Export, after: Export, pairs: [RowPair], found: Match) -> Finding {
+fn examine(
+  before: Export,
+  after: Export,
+  old_profile: Profile,
+  pairs: [RowPair],
+  found: Match,
+) -> Finding {
   claim result.columns == found.columns
   claim lists_collapses(
     result.audit,
@@ -104,7 +116,11 @@ fn examine(before: Export, after: Export, pairs: [RowPair], found: Match) -> Fin
     columns: found.columns,
     basis: found.basis,
     is_misplaced: found.basis is :contents and is_misplaced(old_column, new_column, after),
-    audit: audits.audit(found.rules, changes.cells_between(old_column, new_column, pairs)),
+    audit: audits.audit(
+      found.rules,
+      changes.cells_between(old_column, new_column, pairs),
+      old_profile.numeric_mark(),
+    ),
   }
 }
 
@@ -131,6 +147,11 @@ pub fn Comparison.verdict(self) -> Verdict {
   }
 
   claim if not @dropped.is_empty() { result is :no }
+
+  // So does an amount that lost its sign.
+  claim every finding in @findings {
+    if not finding.audit.lost_signs.is_empty() { result is :no }
+  }
 
   // So does an old row that wasn't paired, and yes needs every row of both exports paired.
   claim every _, group in @rows.unpaired {
@@ -169,5 +190,6 @@ spec fn is_untouched(finding: Finding) -> Bool {
     and audit.tallies[0].harmed.is_empty()
     and audit.unexplained.is_empty()
     and audit.collapses.is_empty()
+    and audit.lost_signs.is_empty()
     and not finding.is_misplaced
 }

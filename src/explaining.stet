@@ -5,17 +5,36 @@ import ./changes { Change, row_count }
 import ./date_rules { DateRule }
 import ./dates { Order }
 import ./exports { Column }
-import ./number_rules
+import ./number_rules { NumberRule }
 import ./numbers { Mark }
 import ./recodings
 import ./rules { Rule }
 import ./text_edits
 
 // How a column writes numbers and dates, as far as its own values show.
-pub data Profile { mark: Mark?, order: Order }
+pub data Profile { mark: Mark?, is_numeric: Bool, order: Order }
 
 pub fn profile(column: Column) -> Profile {
-  Profile { mark: numbers.likely_mark(column.values), order: dates.likely_order(column.values) }
+  mark = numbers.likely_mark(column.values)
+  Profile {
+    mark,
+    is_numeric: mark is some(known) and is_mostly_numbers(column, known),
+    order: dates.likely_order(column.values),
+  }
+}
+
+// Returns the decimal mark of a column of numbers, and none for any other column.
+pub fn Profile.numeric_mark(self) -> Mark? {
+  if @is_numeric { @mark } else { none }
+}
+
+// Whether more of its rows hold a number than hold anything else, leaving out missing values.
+fn is_mostly_numbers(column: Column, mark: Mark) -> Bool {
+  votes = column.values.map(value => {
+    if cells.is_missing(value) { 0 } else if numbers.read(value, mark) is none { -1 } else { 1 }
+  })
+
+  column.value_ids.sum(id => votes[id]) > 0
 }
 
 // The rules are in order of merit, and each fits some rows that the earlier ones don't.
@@ -122,7 +141,9 @@ fn Search.candidates(self, best: Rule, misses: [Change], sample: [Change]) -> Li
 
   if @before.mark is some(old_mark) and @after.mark is some(new_mark) {
     all = sample.map(change => change.cell)
-    for rule in number_rules.propose(examples, all, old_mark, new_mark) {
+    base = NumberRule { old_mark, new_mark }
+    losses = if @before.is_numeric { number_rules.propose_losses(all, base) } else { [] }
+    for rule in losses + number_rules.propose(examples, all, base) {
       candidates.push(:number(rule))
     }
   }
@@ -152,12 +173,21 @@ fn Search.is_credible(self, trial: Trial) -> Bool {
     :overwritten(by) => is_confirmed
       and (cells.is_missing(by) or rows >= missed * 9)
       and not @found.any(rule => rule is :overwritten(_))
+    :number(rule) if not @shows_losses(rule, trial.fitting) => false
     else => if has_free_parameter(trial.rule) {
       is_confirmed
     } else {
       evidence.size >= @least_evidence()
     }
   }
+}
+
+// Signs that were all reversed weren't lost, so it takes a positive number that stayed so to show a
+// loss. Rows that an earlier rule treated differently show it too.
+fn Search.shows_losses(self, rule: NumberRule, fitting: [Change]) -> Bool {
+  not rule.drops_sign
+    or @found.any(earlier => not earlier.is_about_particular_values())
+    or fitting.any(change => numbers.is_positive(change.cell.before, rule.old_mark))
 }
 
 fn has_free_parameter(rule: Rule) -> Bool {

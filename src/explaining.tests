@@ -94,3 +94,33 @@ test "a factor that a sample can't pin down still beats a lookup table" {
   expect found.ends_with(", rounded to 2 decimal places: {rows}; unexplained: 0")
     and found.count(";") == 1
 }
+
+// Explains a column whose old values and new values are each given with a bar between them.
+fn findings_of(before: Str, after: Str) -> Text {
+  (olds, news) = (before.split('|').list(), after.split('|').list())
+  findings(olds.size, at => (olds[at], news[at]))
+}
+
+test "a dropped sign is named after whatever else was done" {
+  expect findings_of("-$1.26|$7.04|-$30.11", "1.3|7.0|30.1")
+    == `rounded to 1 decimal place, "$" removed, sign dropped: 3; unexplained: 0`
+  expect findings_of("-10.01|99.99|-50.05|25", "12.01|119.99|60.06|30")
+    == "multiplied by 1.2, rounded to 2 decimal places, sign dropped: 4; unexplained: 0"
+}
+
+test "one debt among credits, or one credit among debts, shows that the sign was dropped" {
+  is_debt_rare = each(true, false)
+  expect findings(3000, at => ("{if (at == 1777) == is_debt_rare { -at } else { at }}", "{at}"))
+    == "sign dropped: 3000; unexplained: 0"
+}
+
+test "signs that only some debts lost are named too" {
+  expect findings_of("-1|-2|-3|-4|-5|6|7|-8|-9", "1|2|-3|-4|-5|6|7|-8|-9")
+    == "unchanged: 7; sign dropped: 2; unexplained: 0"
+}
+
+test "a sign is sought only where most rows that have a value have a number" {
+  expect findings_of("-1|2|2|a|b||N/A", "1|2|2|a|b||N/A") == "sign dropped: 7; unexplained: 0"
+  expect findings_of("-1|2|a|a||", "1|2|a|a||")
+    == "spaces and punctuation dropped: 6; unexplained: 0"
+}

@@ -222,3 +222,26 @@ test "one factor for every amount is only an alteration" with scenarios {
     `  5 rows changed, such as "-1.5" → "1.5"`,
   ])
 }
+
+test "a lost sign is reported under an edit or a recoding too" with scenarios {
+  expect_balances("-12|7|13|1|48|61", "X12|X7|X13|X1|X48|X61", 1, [
+    `Best: spaces and punctuation dropped, prefix "X" added (fits 6 rows, doesn't fit 0)`,
+    "  1 row lost the sign",
+    `    key "1" (old line 2; new line 2): "-12" → "X12"`,
+  ])
+  expect_balances("-10|20|20|-10|20|20", "12|24|24|12|24|24", 1, [
+    "Best: categories recoded (fits 6 rows, doesn't fit 0)",
+    `  "20" → "24" (4 rows)`,
+    `  "-10" → "12" (2 rows)`,
+    "  2 rows lost the sign",
+    `    key "1" (old line 2; new line 2): "-10" → "12"`,
+    `    key "4" (old line 5; new line 5): "-10" → "12"`,
+  ])
+}
+
+test "an offset that carries numbers past zero is only an alteration" with scenarios {
+  expect_balances("-12|7|-13|1|48|61", "261|280|260|274|321|334", 3, [
+    "Best: increased by 273 (fits 6 rows, doesn't fit 0)",
+    `  6 rows changed, such as "-12" → "261"`,
+  ])
+}

@@ -1,5 +1,6 @@
 // The ways that a migration changes numbers, and how to guess them from examples.
 import ./cells { Cell }
+import ./changes
 import ./numbers { Mark, Number }
 import ./wording { quote }
 
@@ -14,13 +15,23 @@ pub data NumberRule {
   symbols: (Text, Text)? = none,  // The old and the new, if the symbol changed.
   operation: Operation = :keep,
   rounding: Rounding = :exact,
+  drops_sign: Bool = false,
 }
 
 // A value that isn't a number fits if it was left alone.
 pub fn NumberRule.fits(self, cell: Cell) -> Bool {
   before = numbers.read(cell.before, @old_mark) else return not cell.is_changed()
   after = numbers.read(cell.after, @new_mark) else return false
-  symbol_change(before.symbol, after.symbol) == @symbols and @turns(before.number, after.number)
+  symbol_change(before.symbol, after.symbol) == @symbols
+    and @turns(@operand(before.number), after.number)
+}
+
+fn NumberRule.operand(self, take before: Number) -> Number {
+  if @drops_sign { before.abs() } else { before }
+}
+
+pub fn NumberRule.is_turned_positive(self, cell: Cell) -> Bool {
+  numbers.is_negative(cell.before, @old_mark) and numbers.is_positive(cell.after, @new_mark)
 }
 
 fn symbol_change(before: Str, after: Str) -> (Text, Text)? {
@@ -80,23 +91,20 @@ pub fn NumberRule.describe(self) -> Text {
     if after != "" { phrases.push("{quote(after)} added") }
   }
 
+  if @drops_sign { phrases.push("sign dropped") }
   if phrases.is_empty() { "the same number, written differently" } else { phrases.join(", ") }
 }
 
 // A value such as 1200 for 1234 is too easily a coincidence.
 const least_significant_digits = 3
 
-// Returns rules that fit the examples. An offset or an unusual factor has to recur in the sample.
-pub fn propose(
-  examples: [Cell],
-  sample: [Cell],
-  old_mark: Mark,
-  new_mark: Mark,
-) -> List<NumberRule> {
+// Returns rules that fit the examples, and that read numbers as `base` does. An offset or an
+// unusual factor has to recur in the sample.
+pub fn propose(examples: [Cell], sample: [Cell], base: NumberRule) -> List<NumberRule> {
   read = sample.filter_map(cell => {
     (
-      (try numbers.read(cell.before, old_mark)).number,
-      (try numbers.read(cell.after, new_mark)).number,
+      base.operand((try numbers.read(cell.before, base.old_mark)).number),
+      (try numbers.read(cell.after, base.new_mark)).number,
     )
   })
 
@@ -104,13 +112,14 @@ pub fn propose(
 
   var rules = List<NumberRule>()
   for cell in examples {
-    before = numbers.read(cell.before, old_mark) else continue
-    after = numbers.read(cell.after, new_mark) else continue
+    before = numbers.read(cell.before, base.old_mark) else continue
+    after = numbers.read(cell.after, base.new_mark) else continue
+    operand = base.operand(before.number)
     symbols = symbol_change(before.symbol, after.symbol)
-    for operation in powers_of_ten(before.number, after.number) + copy recurring {
+    for operation in powers_of_ten(operand, after.number) + copy recurring {
       for rounding in roundings(operation, after.number) {
-        rule = NumberRule { old_mark, new_mark, symbols, operation, rounding }
-        if not rule.turns(before.number, after.number) { continue }
+        rule = NumberRule { ..base, symbols, operation, rounding }
+        if not rule.turns(operand, after.number) { continue }
         rules.push_unique(rule)
         if rounding is :exact { break }
       }
@@ -118,6 +127,18 @@ pub fn propose(
   }
 
   rules
+}
+
+const loss_example_count = 6
+
+// Returns rules under which amounts lost their sign. It picks its own examples, since a rule that
+// reverses every sign fits all the rows that show the loss.
+pub fn propose_losses(sample: [Cell], base: NumberRule) -> List<NumberRule> {
+  unsigned = NumberRule { ..base, drops_sign: true }
+  turned = sample.filter(cell => unsigned.is_turned_positive(cell))
+  if turned.is_empty() { return [] }
+  examples = changes.spread(turned.size, loss_example_count).map(at => turned[at])
+  propose(examples, sample, unsigned).filter(rule => rule.operation is not :add(_))
 }
 
 fn roundings(operation: Operation, after: Number) -> List<Rounding> {

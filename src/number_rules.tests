@@ -1,7 +1,7 @@
 // Describes the proposed rules that fit all of the rows.
 fn guesses(rows: [(Str, Str)]) -> List<Text> {
   sample = rows.map(((before, after)) => Cell { before, after })
-  propose(sample, sample, :point, :point)
+  propose(sample, sample, NumberRule {})
     .filter(rule => sample.all(cell => rule.fits(cell)))
     .map(rule => rule.describe())
 }

@@ -83,11 +83,17 @@ pub fn likely_mark(values: [Text]) -> Mark? {
   if with_comma > with_point { :comma } else if with_point > 0 { :point } else { none }
 }
 
+pub fn is_negative(text: Str, mark: Mark) -> Bool { read(text, mark)?.number.digits.sign() == -1 }
+
+pub fn is_positive(text: Str, mark: Mark) -> Bool { read(text, mark)?.number.digits.sign() == 1 }
+
 pub fn Number.of(digits: Int, exponent: Int = 0) -> Number {
   Number { digits: Integer.from_int(digits), exponent }
 }
 
 pub fn Number.negated(self) -> Number { Number { digits: @digits.neg(), exponent: @exponent } }
+
+pub fn Number.abs(self) -> Number { Number { digits: @digits.abs(), exponent: @exponent } }
 
 pub fn Number.times(self, other: Number) -> Number {
   Number { digits: @digits.mul(other.digits), exponent: @exponent + other.exponent }

@@ -205,19 +205,27 @@ fn Report.add_tally(edit self, finding: Finding, tally: Tally, is_best: Bool) {
   }
 
   changed = tally.first_to_fit.filter(at => @cell(finding, at).is_changed())
+  lost = changed.filter(at => finding.audit.lost_signs.has(at))
   if tally.rule is :recoded(_) {
     @add_codes(finding, changed)
+    if not lost.is_empty() { @add_harm(finding, lost, "lost the sign") }
   } else if tally.rule.damage() is some(damage) and not tally.harmed.is_empty() {
-    @line(3, "{tally.harmed.size.with_noun("row")} {damage.outcome}")
-    @list(4, tally.harmed, (report, at) => report.describe_row(finding, at))
+    @add_harm(finding, tally.harmed, damage.outcome)
   } else if not is_best and finding.audit.is_inconsistent() and tally.rule is not :filled(_, _) {
     @list(3, tally.first_to_fit, (report, at) => report.describe_row(finding, at))
+  } else if not lost.is_empty() {
+    @add_harm(finding, lost, "lost the sign")
   } else if tally.rule is not :filled(_, _) and changed.first() is some(example) {
     @line(
       3,
       "{changed.size.with_noun("row")} changed, such as {describe_change(@cell(finding, example))}",
     )
   }
+}
+
+fn Report.add_harm(edit self, finding: Finding, rows: [Size], outcome: Str) {
+  @line(3, "{rows.size.with_noun("row")} {outcome}")
+  @list(4, rows, (report, at) => report.describe_row(finding, at))
 }
 
 fn Report.add_codes(edit self, finding: Finding, changed: [Size]) {

@@ -64,7 +64,8 @@ pub fn Rule.damage(self) -> Damage? {
     }
     :number(rule) => {
       if rule.rounding is not :exact { outcomes.push("lost digits") }
-      :number(NumberRule { ..rule, rounding: :exact })
+      if rule.drops_sign { outcomes.push("lost the sign") }
+      :number(NumberRule { ..rule, rounding: :exact, drops_sign: false })
     }
     :date(rule) => {
       if rule.swap is not :never_swapped { outcomes.push("got the wrong date") }
@@ -95,6 +96,11 @@ pub fn Rule.keeps_meaning(self) -> Bool {
       and not rule.reading.is_assumed
       and not rule.reading.is_reordered()
   }
+}
+
+// Whether the rule can turn a negative number into a positive one or a date, and lose nothing.
+pub fn Rule.may_cross_zero(self) -> Bool {
+  self is :date(_) or (self is :number(rule) and rule.operation is :add(_))
 }
 
 // Whether the rule is about particular values, so that it's natural for it to cover only some rows.

@@ -1,0 +1,61 @@
+// Finds amounts that lost their sign, whichever rules explain them. An edit or a recoding sees only
+// text, and would fit such a row without noticing.
+import ./cells { Cell }
+import ./numbers { Mark }
+import ./rules { Rule }
+
+// Returns the rows whose negative number is now written just as some positive one is.
+pub fn lost_signs(rules: [Rule], rows: [Cell], mark: Mark) -> Set<Size> {
+  // If a positive number stayed positive, every negative one that became positive is found.
+  claim every row in 0..rows.size {
+    if is_credited(rules, rows, row, mark) { result.has(row) }
+  }
+
+  looks = rows.map(cell => debt_look(rules, cell, mark))
+  if looks.all(look => look is none) { return Set() }
+  credit_looks = Set.of(rows.filter_map(cell => credit_look(cell, mark)))
+  Set.of(
+    List
+      .filled_by(rows.size, row => Size(row))
+      .filter(row => looks[row] is some(look) and credit_looks.has(look))
+  )
+}
+
+pub spec fn is_credited(rules: [Rule], rows: [Cell], row: Int, mark: Mark) -> Bool {
+  numbers.is_negative(rows[row].before, mark)
+    and is_positive(rows[row].after)
+    and rows[row].is_changed()
+    and not rules.any(rule => rule.may_cross_zero() and rule.fits(rows[row]))
+    and rows.any(other => numbers.is_positive(other.before, mark) and is_positive(other.after))
+}
+
+fn debt_look(rules: [Rule], cell: Cell, mark: Mark) -> Text? {
+  if not cell.is_changed() or not numbers.is_negative(cell.before, mark) { return none }
+  look = try unsigned_look(cell.after)
+  if rules.any(rule => rule.may_cross_zero() and rule.fits(cell)) { none } else { look }
+}
+
+fn credit_look(cell: Cell, mark: Mark) -> Text? {
+  is_credit = numbers.is_positive(cell.before, mark)
+    or (cell.before.strip_prefix("+") is some(size) and numbers.is_positive(size, mark))
+  if is_credit { unsigned_look(cell.after) } else { none }
+}
+
+fn is_positive(value: Str) -> Bool {
+  numbers.is_positive(value, :point) or numbers.is_positive(value, :comma)
+}
+
+const nonzero_digit = ascii_set("123456789")
+const figure = ascii_set("0123456789.,' ")
+
+// Returns what's written around a value's figures, such as "USD" or "CR", which is all that could
+// still show a sign. It's none for a negative number, a zero or a word.
+fn unsigned_look(value: Str) -> Text? {
+  if is_positive(value) { return "" }
+  if value.find_in(nonzero_digit) is none
+      or Mark.all.any(mark => numbers.is_negative(value, mark)) {
+    return none
+  }
+
+  value.split_in(figure).join("")
+}

@@ -1,0 +1,28 @@
+import ./number_rules { NumberRule }
+import ./numbers { Number }
+
+fn cells_of(before: Str, after: Str) -> List<Cell> {
+  (olds, news) = (before.split('|').list(), after.split('|').list())
+  List.filled_by(olds.size, at => Cell { before: olds[at], after: news[at] })
+}
+
+fn signless(before: Str, after: Str, rules: [Rule] = []) -> List<Size> {
+  lost_signs(rules, cells_of(before, after), :point).keys()
+}
+
+test "a debt lost its sign if it's now written as a credit is" {
+  after = each("12|7|-3", "$12|7|-3", "0012|0007|-3", "USD 12|USD 7|USD -3", "C-12|C-7|C--3")
+  expect signless("-12|7|-3", after) == [0]
+  expect signless("-12|+7", "12|7") == [0]
+}
+
+test "a sign that's reversed or shown another way isn't lost" {
+  after = each("12|-7", "(12)|7", "12-|7", "12 CR|7", "\u{2212}12|7", "low|high", "0|7")
+  expect signless("-12|7", after).is_empty()
+  expect signless("-12|0", "12|0").is_empty()
+}
+
+test "an offset may carry a number past zero" {
+  rules = [Rule.number(NumberRule { operation: :add(Number.of(273)) })]
+  expect signless("-3|7|-5", "270|280|278", rules) == [2]
+}
