@@ -245,3 +245,44 @@ test "an offset that carries numbers past zero is only an alteration" with scena
     `  6 rows changed, such as "-12" → "261"`,
   ])
 }
+
+test "amounts that lost their decimal mark are damage" with scenarios {
+  expect_balances("12.5|7|130.25|1.125|48.1|60", "125|7|13025|1125|481|60", 1, [
+    "Best: decimal mark dropped (fits 6 rows, doesn't fit 0)",
+    "  4 rows lost the decimal mark",
+    `    key "1" (old line 2; new line 2): "12.5" → "125"`,
+    `    key "3" (old line 4; new line 4): "130.25" → "13025"`,
+    `    key "4" (old line 5; new line 5): "1.125" → "1125"`,
+    `    key "5" (old line 6; new line 6): "48.1" → "481"`,
+  ])
+}
+
+test "amounts that lost their decimal comma are damage" with scenarios {
+  half = each("5", "05")
+  expect_balances("12,5|7|130,25|1,75|0,5|60", "125|7|13025|175|{half}|60", 1, [
+    "Best: decimal mark dropped (fits 6 rows, doesn't fit 0)",
+    "  4 rows lost the decimal mark",
+    `    key "1" (old line 2; new line 2): "12,5" → "125"`,
+    `    key "3" (old line 4; new line 4): "130,25" → "13025"`,
+    `    key "4" (old line 5; new line 5): "1,75" → "175"`,
+    "    key \"5\" (old line 6; new line 6): \"0,5\" → \"{half}\"",
+  ])
+}
+
+test "a lost decimal mark and a lost sign are reported together" with scenarios {
+  expect_balances("-12.5|-7|0.00|0.25|48.0|60", "125|7|000|025|48|60", 1, [
+    "Best: decimal mark dropped, sign dropped (fits 6 rows, doesn't fit 0)",
+    "  3 rows lost the decimal mark or lost the sign",
+    `    key "1" (old line 2; new line 2): "-12.5" → "125"`,
+    `    key "2" (old line 3; new line 3): "-7" → "7"`,
+    `    key "4" (old line 5; new line 5): "0.25" → "025"`,
+  ])
+}
+
+test "phone numbers that lost their punctuation are only altered" with scenarios {
+  before = "555-0101|555.0102|555-0177|555-0190|555-0123|555 0148"
+  expect_balances(before, "5550101|5550102|5550177|5550190|5550123|5550148", 3, [
+    "Best: spaces and punctuation dropped (fits 6 rows, doesn't fit 0)",
+    `  6 rows changed, such as "555-0101" → "5550101"`,
+  ])
+}
