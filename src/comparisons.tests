@@ -197,6 +197,33 @@ test "debts that became credits mean no, whatever else was done" (
   expect verdict_on_column(values, repeats) == :no
 }
 
+test "amounts that grew by different factors without their mark mean no" (
+  others: Balances,
+  notation: Notation,
+  drops_zeros: Bool,
+  dressing: Dressing,
+  repeats: Repeats,
+) {
+  balances = distinct(
+    [
+      Balance { digits: 125, places: 1, is_debt: false },
+      Balance { digits: 75, places: 2, is_debt: false },
+    ] + others
+  )
+  values = balances.map(balance => {
+    before = notation.write(balance.number())
+    after = if drops_zeros {
+      notation.write(Balance { ..balance, places: 0 }.number())
+    } else {
+      before.replace(if notation is :decimal_comma { "," } else { "." }, "")
+    }
+
+    (before, dressing.apply(after))
+  })
+
+  expect verdict_on_column(values, repeats) == :no
+}
+
 type Power = Int where -3 <= it <= 3
 
 test "amounts that were only scaled, reversed or written another way never mean no" (
