@@ -19,6 +19,10 @@
 7. My exports are only read, never changed.
 8. In a column of numbers, if some values lost their minus sign while positive ones stayed positive,
    the answer is no, whatever else was done to the column.
+9. In a column of numbers, if dropping the decimal mark scaled the values by different factors, the
+   answer is no.
+10. Amounts that were only scaled by one factor, even -1, or written in another notation, aren't said
+    to have lost their sign or decimal mark.
 
 ## Other rules
 Reading
@@ -56,9 +60,11 @@ Columns
   recoded only where every recurring category was.
 - Truncation, rounding, swapped dates, overwriting, garbling, and lost accents, zeros, times, zones
   or centuries are damage even if nothing collapsed. So is transforming only some of a column's rows.
-- A dropped sign is damage in a column of numbers, which is one where more than half of the old
-  export's rows hold a number, leaving out missing values. If every sign was reversed, none was lost.
+- A dropped sign or decimal mark is damage in a column of numbers, which is one where more than half of
+  the old export's rows hold a number, leaving out missing values. One factor that fits as many rows
+  is the better explanation.
 - Under a text edit or a recoding, a negative number lost its sign if it's now written just as a
   positive one is, apart from its figures. So `USD 12` beside `USD 7` did, and `12 CR` beside `7` didn't.
+  Likewise, `12.5` → `USD 125` lost its decimal mark if `7` → `USD 7`.
 - Text cut to fewer than four characters isn't called truncated, since it's likelier a code.
 - If no rows were paired, the answer is never yes.

@@ -1,7 +1,7 @@
-// Finds amounts that lost their sign, whichever rules explain them. An edit or a recoding sees only
-// text, and would fit such a row without noticing.
+// Finds amounts that lost their sign or their decimal mark, whichever rules explain them. An edit
+// or a recoding sees only text, and would fit such a row without noticing.
 import ./cells { Cell }
-import ./numbers { Mark }
+import ./numbers { Mark, Number }
 import ./rules { Rule }
 
 // Returns the rows whose negative number is now written just as some positive one is.
@@ -58,4 +58,45 @@ fn unsigned_look(value: Str) -> Text? {
   }
 
   value.split_in(figure).join("")
+}
+
+// Returns the rows whose digits were run together, if others that had more or fewer decimals are
+// now written just as they are. A number rule has one factor, so only other rules can hide this.
+pub fn lost_marks(rules: [Rule], rows: [Cell], mark: Mark) -> Set<Size> {
+  if not rules.any(rule => rule is :edited(_) | :recoded(_))
+      or not rows.any(cell => cell.before.has(mark.decimal)) {
+    return Set()
+  }
+
+  var groups = Map<Text, List<(Size, Int)>>()
+  for row, cell in rows {
+    before = numbers.read(cell.before, mark) else continue
+    look = unmarked_look(before.number, cell.after) else continue
+    groups.get_or_insert(look, []).push((row, -before.number.exponent))
+  }
+
+  var lost = Set<Size>()
+  for _, group in groups {
+    if group.all(((_, places)) => places == group[0].1) { continue }
+    for (row, places) in group {
+      if places > 0 { lost.add(row) }
+    }
+  }
+
+  lost
+}
+
+const sign = ascii_set("-()")
+
+// Returns what's written around the old number's digits, if the new value has them with no mark.
+fn unmarked_look(before: Number, after: Str) -> Text? {
+  if before.digits.is_zero() { return none }
+  digits = before.digits.magnitude.decimal()
+  (prefix, suffix) = after.cut_text(digits)
+  lead = prefix.trim_end_chars("0")
+
+  // The digits of 0.05 are together anyway.
+  decimals = prefix.size - lead.size + digits.size
+  if decimals == -before.exponent and (lead.ends_with(".") or lead.ends_with(",")) { return none }
+  "{lead}#{try suffix}".split_in(sign).join("")
 }

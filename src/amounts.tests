@@ -1,5 +1,4 @@
 import ./number_rules { NumberRule }
-import ./numbers { Number }
 
 fn cells_of(before: Str, after: Str) -> List<Cell> {
   (olds, news) = (before.split('|').list(), after.split('|').list())
@@ -25,4 +24,19 @@ test "a sign that's reversed or shown another way isn't lost" {
 test "an offset may carry a number past zero" {
   rules = [Rule.number(NumberRule { operation: :add(Number.of(273)) })]
   expect signless("-3|7|-5", "270|280|278", rules) == [2]
+}
+
+fn unmarked(before: Str, after: Str) -> List<Size> {
+  lost_marks([:edited([])], cells_of(before, after), :point).keys()
+}
+
+test "amounts lost their mark if the same digits stand for different factors" {
+  after = each("-125|7|005", "125|7|5", "0125|0007|0005", "USD 125|USD 7|USD 5", "12500|700|500")
+  expect unmarked("-12.5|7|0.05", after) == [0, 2]
+}
+
+test "a mark that was kept, or that stood for one factor, isn't lost" {
+  after = each("USD 0.5|USD 7|USD 0.25", ",5|7|,25", "50|700|25", "5E-1|7E+0|25E-2", "a|b|c")
+  expect unmarked("0.5|7|0.25", after).is_empty()
+  expect unmarked("0.50|7.25|0", "050|725|0").is_empty()
 }

@@ -19,6 +19,7 @@ pub data Audit {
   unexplained: List<Size>,
   collapses: Map<Text, Set<Text>>,  // Each new value that several old ones became, with those.
   lost_signs: Set<Size>,
+  lost_marks: Set<Size>,
 }
 
 // There's a `mark` if the old column is one of numbers.
@@ -70,6 +71,7 @@ pub fn audit(rules: [Rule], rows: [Cell], mark: Mark? = none) -> Audit {
     unexplained,
     collapses: find_collapses(rows),
     lost_signs: if mark is some(known) { amounts.lost_signs(rules, rows, known) } else { Set() },
+    lost_marks: if mark is some(known) { amounts.lost_marks(rules, rows, known) } else { Set() },
   }
 }
 
@@ -132,7 +134,7 @@ pub type Health = intact | altered | damaged
 
 pub fn Audit.health(self) -> Health {
   if not @collapses.is_empty() or not @unexplained.is_empty() { return :damaged }
-  if not @lost_signs.is_empty() { return :damaged }
+  if not @lost_signs.is_empty() or not @lost_marks.is_empty() { return :damaged }
   if @tallies.any(tally => not tally.harmed.is_empty()) or @is_inconsistent() { return :damaged }
   if @tallies.all(tally => tally.rule.keeps_meaning()) { :intact } else { :altered }
 }

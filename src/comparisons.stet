@@ -148,9 +148,11 @@ pub fn Comparison.verdict(self) -> Verdict {
 
   claim if not @dropped.is_empty() { result is :no }
 
-  // So does an amount that lost its sign.
+  // So does an amount that lost its sign or its decimal mark.
   claim every finding in @findings {
-    if not finding.audit.lost_signs.is_empty() { result is :no }
+    if not finding.audit.lost_signs.is_empty() or not finding.audit.lost_marks.is_empty() {
+      result is :no
+    }
   }
 
   // So does an old row that wasn't paired, and yes needs every row of both exports paired.
@@ -191,5 +193,6 @@ spec fn is_untouched(finding: Finding) -> Bool {
     and audit.unexplained.is_empty()
     and audit.collapses.is_empty()
     and audit.lost_signs.is_empty()
+    and audit.lost_marks.is_empty()
     and not finding.is_misplaced
 }

@@ -139,11 +139,15 @@ fn Search.candidates(self, best: Rule, misses: [Change], sample: [Change]) -> Li
     }
   }
 
+  all = sample.map(change => change.cell)
+  if @before.numeric_mark() is some(old_mark) {
+    for rule in number_rules.propose_losses(all, old_mark, @after.mark else old_mark) {
+      candidates.push(:number(rule))
+    }
+  }
+
   if @before.mark is some(old_mark) and @after.mark is some(new_mark) {
-    all = sample.map(change => change.cell)
-    base = NumberRule { old_mark, new_mark }
-    losses = if @before.is_numeric { number_rules.propose_losses(all, base) } else { [] }
-    for rule in losses + number_rules.propose(examples, all, base) {
+    for rule in number_rules.propose(examples, all, NumberRule { old_mark, new_mark }) {
       candidates.push(:number(rule))
     }
   }
@@ -182,18 +186,25 @@ fn Search.is_credible(self, trial: Trial) -> Bool {
   }
 }
 
-// Signs that were all reversed weren't lost, so it takes a positive number that stayed so to show a
-// loss. Rows that an earlier rule treated differently show it too.
+// Nothing was lost if every number was scaled alike, even by -1. So a dropped mark takes two
+// factors to show, and a dropped sign takes a positive number that stayed so, or rows treated
+// differently.
 fn Search.shows_losses(self, rule: NumberRule, fitting: [Change]) -> Bool {
+  earlier = @found.filter(found => not found.is_about_particular_values())
+  if rule.operation is :drop_mark {
+    return earlier.any(found => found.keeps_meaning())
+      or Set.of(fitting.filter_map(change => rule.growth(change.cell))).size > 1
+  }
+
   not rule.drops_sign
-    or @found.any(earlier => not earlier.is_about_particular_values())
+    or not earlier.is_empty()
     or fitting.any(change => numbers.is_positive(change.cell.before, rule.old_mark))
 }
 
 fn has_free_parameter(rule: Rule) -> Bool {
   match rule {
     :edited(chain) => chain.any(step => step is :remove_ends(_) | :add_ends(_))
-    :number(number) => number.operation is not :keep
+    :number(number) => number.operation is not :keep | :drop_mark
     :date(date) => date.shift_nanos != 0
     :recoded(_) | :overwritten(_) => true
     :unchanged | :filled(_, _) => false
@@ -210,7 +221,10 @@ fn complexity(rule: Rule) -> Int {
       + Int(date.zone is not :kept)
       + Int(date.precision is not :full)
       + Int(date.shift_nanos != 0)
-    :number(number) => 10 + Int(number.operation is not :keep) + Int(number.rounding is not :exact)
+    :number(number) => 10
+      + Int(number.operation is not :keep)
+      + Int(number.rounding is not :exact)
+      + 2 * Int(number.operation is :drop_mark)
     :edited(chain) => 20 + chain.size + 2 * Int(has_free_parameter(rule))
     :overwritten(_) => 30
     :recoded(_) => 40

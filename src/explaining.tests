@@ -124,3 +124,37 @@ test "a sign is sought only where most rows that have a value have a number" {
   expect findings_of("-1|2|a|a||", "1|2|a|a||")
     == "spaces and punctuation dropped: 6; unexplained: 0"
 }
+
+test "a dropped decimal mark is named, whatever it left of zeros, grouping and symbols" {
+  (before, after) = each(
+    ("0.5|0.25|0.125", "05|025|0125"),
+    ("1,234.5|2,000.25|12", "1,2345|2,00025|12"),
+    ("1,234.5|2,000.25|1,200", "12345|200025|1200"),
+    ("-$0.5|$1.25|$7.00", "-$05|$125|$7"),
+  )
+  expect findings_of(before, after) == "decimal mark dropped: 3; unexplained: 0"
+}
+
+test "a few whole numbers among thousands show that the mark was dropped" {
+  expect findings(3000, at => if at % 1000 == 777 {
+    ("{at}", "{at}")
+  } else {
+    (price(at + 5000), "{at + 5000}")
+  }) == "decimal mark dropped: 3000; unexplained: 0"
+}
+
+test "one factor is preferred to a dropped mark if it fits as many rows" {
+  expect findings_of("1.25|7.00|0|30.50|4.10", "125|700|0|3050|999")
+    == "multiplied by 100: 4; unexplained: 1"
+  expect findings_of("1,234.5|2,000.25|1,200", "1,2345|2,00025|1,200")
+    == "divided by 1,000: 3; unexplained: 0"
+  expect findings_of("-0.50|7.00|-30.25", "050|700|3025")
+    == "multiplied by 100, sign dropped: 3; unexplained: 0"
+}
+
+test "marks that only some amounts lost are named, unless one factor scaled them all" {
+  expect findings_of("1.5|2.5|3.5|4.5|5.5|6", "15|25|3.5|4.5|5.5|6")
+    == "unchanged: 4; decimal mark dropped: 2; unexplained: 0"
+  expect findings_of("-1.25|7.00|-3.50|-0.50|0.25", "-125|700|-350|-050|025")
+    == "multiplied by 100: 3; unexplained: 2"
+}

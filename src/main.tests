@@ -286,3 +286,12 @@ test "phone numbers that lost their punctuation are only altered" with scenarios
     `  6 rows changed, such as "555-0101" → "5550101"`,
   ])
 }
+
+test "a lost decimal mark is reported under an edit too" with scenarios {
+  expect_balances("12.5|-7|13|1|48|61", "X125|X7|X13|X1|X48|X61", 1, [
+    `Best: spaces and punctuation dropped, prefix "X" added (fits 6 rows, doesn't fit 0)`,
+    "  2 rows lost the decimal mark or lost the sign",
+    `    key "1" (old line 2; new line 2): "12.5" → "X125"`,
+    `    key "2" (old line 3; new line 3): "-7" → "X7"`,
+  ])
+}

@@ -1,10 +1,10 @@
 // The ways that a migration changes numbers, and how to guess them from examples.
 import ./cells { Cell }
 import ./changes
-import ./numbers { Mark, Number }
+import ./numbers { Amount, Mark, Number }
 import ./wording { quote }
 
-pub type Operation = keep | multiply(Number) | divide(Number) | add(Number)
+pub type Operation = keep | multiply(Number) | divide(Number) | add(Number) | drop_mark
 
 // Rounding to the nearest accepts a tie that went either way.
 pub type Rounding = exact | nearest(places: Int) | cut(places: Int) | significant(digits: Int)
@@ -16,12 +16,13 @@ pub data NumberRule {
   operation: Operation = :keep,
   rounding: Rounding = :exact,
   drops_sign: Bool = false,
+  reads_unmarked: Bool = false,  // Whether 05 is a number, and not a code, if it came from 0.5.
 }
 
 // A value that isn't a number fits if it was left alone.
 pub fn NumberRule.fits(self, cell: Cell) -> Bool {
   before = numbers.read(cell.before, @old_mark) else return not cell.is_changed()
-  after = numbers.read(cell.after, @new_mark) else return false
+  after = @read_new(cell.after, before.number) else return false
   symbol_change(before.symbol, after.symbol) == @symbols
     and @turns(@operand(before.number), after.number)
 }
@@ -30,8 +31,30 @@ fn NumberRule.operand(self, take before: Number) -> Number {
   if @drops_sign { before.abs() } else { before }
 }
 
-pub fn NumberRule.is_turned_positive(self, cell: Cell) -> Bool {
-  numbers.is_negative(cell.before, @old_mark) and numbers.is_positive(cell.after, @new_mark)
+fn NumberRule.read_new(self, text: Str, before: Number) -> Amount? {
+  numbers.read(text, @new_mark)
+    else if @reads_unmarked {
+      numbers.read_unmarked(text, @old_mark, -before.exponent)
+    } else {
+      none
+    }
+}
+
+fn NumberRule.read(self, cell: Cell) -> (Amount, Amount)? {
+  before = try numbers.read(cell.before, @old_mark)
+  after = try @read_new(cell.after, before.number)
+  (before, after)
+}
+
+fn NumberRule.is_turned_positive(self, cell: Cell) -> Bool {
+  (before, after) = @read(cell) else return false
+  before.number.digits.sign() < 0 < after.number.digits.sign()
+}
+
+// Returns how many places the first digit moved to the left, unless the number is zero.
+pub fn NumberRule.growth(self, cell: Cell) -> Int? {
+  (before, after) = try @read(cell)
+  if before.number.digits.is_zero() { none } else { after.number.order() - before.number.order() }
 }
 
 fn symbol_change(before: Str, after: Str) -> (Text, Text)? {
@@ -44,6 +67,10 @@ fn NumberRule.turns(self, before: Number, after: Number) -> Bool {
     :keep | :divide(_) => copy before
     :multiply(factor) => before.times(factor)
     :add(offset) => before.minus(offset.negated())
+    :drop_mark => {
+      if before.minus(after).digits.is_zero() { return before.reduced().exponent >= 0 }
+      before.without_mark()
+    }
   }
 
   actual = if @operation is :divide(divisor) { after.times(divisor) } else { copy after }
@@ -77,6 +104,7 @@ pub fn NumberRule.describe(self) -> Text {
     :divide(divisor) => phrases.push("divided by {divisor}")
     :add(offset) if offset.digits.negative => phrases.push("decreased by {offset.negated()}")
     :add(offset) => phrases.push("increased by {offset}")
+    :drop_mark => phrases.push("decimal mark dropped")
   }
 
   match @rounding {
@@ -102,18 +130,15 @@ const least_significant_digits = 3
 // unusual factor has to recur in the sample.
 pub fn propose(examples: [Cell], sample: [Cell], base: NumberRule) -> List<NumberRule> {
   read = sample.filter_map(cell => {
-    (
-      base.operand((try numbers.read(cell.before, base.old_mark)).number),
-      (try numbers.read(cell.after, base.new_mark)).number,
-    )
+    (before, after) = try base.read(cell)
+    (base.operand(before.number), after.number)
   })
 
   recurring = common_offsets(read) + common_factors(read)
 
   var rules = List<NumberRule>()
   for cell in examples {
-    before = numbers.read(cell.before, base.old_mark) else continue
-    after = numbers.read(cell.after, base.new_mark) else continue
+    (before, after) = base.read(cell) else continue
     operand = base.operand(before.number)
     symbols = symbol_change(before.symbol, after.symbol)
     for operation in powers_of_ten(operand, after.number) + copy recurring {
@@ -129,16 +154,39 @@ pub fn propose(examples: [Cell], sample: [Cell], base: NumberRule) -> List<Numbe
   rules
 }
 
+// Returns rules under which amounts lost their sign, their decimal mark or both. It picks its own
+// examples, since a factor may already fit every row that changed, and miss those that didn't.
+pub fn propose_losses(sample: [Cell], old_mark: Mark, new_mark: Mark) -> List<NumberRule> {
+  base = NumberRule { old_mark, new_mark, reads_unmarked: true }
+  turned = some_of(sample.filter(cell => base.is_turned_positive(cell)))
+  examples = some_of(sample.filter(cell => cell.is_changed())) + copy turned
+
+  // Grouping that was left in place, as in 1,23456, makes the new column seem to have the other
+  // mark.
+  var rules = List<NumberRule>()
+  for reader in [copy base, NumberRule { ..base, new_mark: old_mark }] {
+    for cell in examples {
+      (before, after) = reader.read(cell) else continue
+      rule = NumberRule {
+        ..reader,
+        symbols: symbol_change(before.symbol, after.symbol),
+        operation: :drop_mark,
+        drops_sign: reader.is_turned_positive(cell),
+      }
+
+      if rule.fits(cell) { rules.push_unique(rule) }
+    }
+  }
+
+  if turned.is_empty() { return rules }
+  unsigned = propose(turned, sample, NumberRule { ..base, drops_sign: true })
+  rules + unsigned.filter(rule => rule.operation is not :add(_))
+}
+
 const loss_example_count = 6
 
-// Returns rules under which amounts lost their sign. It picks its own examples, since a rule that
-// reverses every sign fits all the rows that show the loss.
-pub fn propose_losses(sample: [Cell], base: NumberRule) -> List<NumberRule> {
-  unsigned = NumberRule { ..base, drops_sign: true }
-  turned = sample.filter(cell => unsigned.is_turned_positive(cell))
-  if turned.is_empty() { return [] }
-  examples = changes.spread(turned.size, loss_example_count).map(at => turned[at])
-  propose(examples, sample, unsigned).filter(rule => rule.operation is not :add(_))
+fn some_of(rows: [Cell]) -> List<Cell> {
+  changes.spread(rows.size, loss_example_count).map(at => rows[at])
 }
 
 fn roundings(operation: Operation, after: Number) -> List<Rounding> {

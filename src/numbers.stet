@@ -43,6 +43,17 @@ pub fn read(text: Str, mark: Mark) -> Amount? {
   Amount { number: if is_negative { size.negated() } else { size }, symbol }
 }
 
+// Reads a number whose mark was deleted from before its last digits, such as 05 or 1,23456, as the
+// whole number that its digits now spell.
+pub fn read_unmarked(text: Str, mark: Mark, places: Int) -> Amount? {
+  at = (try text.bytes.find_last_where(byte => byte.is_digit())) + 1 - places
+  if places < 1 or text.get(at) is not some('0'..='9') { return none }
+  marked = "{text[..at]}{Char(mark.decimal)}{text[at..]}"
+  amount = try read(marked, mark)
+  symbol = symbols.first_where(known => known == amount.symbol) else ""  // This outlives `marked`.
+  Amount { number: amount.number.without_mark(), symbol }
+}
+
 fn read_unsigned(text: Str, mark: Mark) -> Number? {
   (mantissa, power) = text.cut_in(exponent_letter)
   (grouped, decimals) = mantissa.cut(mark.decimal)
@@ -94,6 +105,10 @@ pub fn Number.of(digits: Int, exponent: Int = 0) -> Number {
 pub fn Number.negated(self) -> Number { Number { digits: @digits.neg(), exponent: @exponent } }
 
 pub fn Number.abs(self) -> Number { Number { digits: @digits.abs(), exponent: @exponent } }
+
+pub fn Number.without_mark(self) -> Number {
+  Number { digits: @digits, exponent: max(@exponent, 0) }
+}
 
 pub fn Number.times(self, other: Number) -> Number {
   Number { digits: @digits.mul(other.digits), exponent: @exponent + other.exponent }

@@ -40,3 +40,7 @@ test "arithmetic agrees with whole numbers of thousandths" (a: i32, b: i32) {
 }
 
 test "any text is read or refused" (text: Text, mark: Mark) { _ = reading(text, mark) }
+
+test "any text is read or refused as having lost its mark" (text: Text, mark: Mark, places: i8) {
+  _ = read_unmarked(text, mark, places)
+}

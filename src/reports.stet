@@ -5,6 +5,7 @@ import ./comparisons { Comparison, Finding }
 import ./exports { Export }
 import ./matching { ColumnPair }
 import ./pairing { Group, Reason }
+import ./rules
 import ./wording { label, quote }
 
 pub data Source { name: Str, export: read Export }
@@ -205,22 +206,29 @@ fn Report.add_tally(edit self, finding: Finding, tally: Tally, is_best: Bool) {
   }
 
   changed = tally.first_to_fit.filter(at => @cell(finding, at).is_changed())
-  lost = changed.filter(at => finding.audit.lost_signs.has(at))
+  lost = changed.filter(at => finding.audit.lost_marks.has(at) or finding.audit.lost_signs.has(at))
   if tally.rule is :recoded(_) {
     @add_codes(finding, changed)
-    if not lost.is_empty() { @add_harm(finding, lost, "lost the sign") }
+    if not lost.is_empty() { @add_harm(finding, lost, what_was_lost(finding.audit, lost)) }
   } else if tally.rule.damage() is some(damage) and not tally.harmed.is_empty() {
     @add_harm(finding, tally.harmed, damage.outcome)
   } else if not is_best and finding.audit.is_inconsistent() and tally.rule is not :filled(_, _) {
     @list(3, tally.first_to_fit, (report, at) => report.describe_row(finding, at))
   } else if not lost.is_empty() {
-    @add_harm(finding, lost, "lost the sign")
+    @add_harm(finding, lost, what_was_lost(finding.audit, lost))
   } else if tally.rule is not :filled(_, _) and changed.first() is some(example) {
     @line(
       3,
       "{changed.size.with_noun("row")} changed, such as {describe_change(@cell(finding, example))}",
     )
   }
+}
+
+fn what_was_lost(audit: Audit, rows: [Size]) -> Text {
+  var outcomes = List<Str>()
+  if rows.any(at => audit.lost_marks.has(at)) { outcomes.push(rules.lost_mark) }
+  if rows.any(at => audit.lost_signs.has(at)) { outcomes.push(rules.lost_sign) }
+  outcomes.join(" or ")
 }
 
 fn Report.add_harm(edit self, finding: Finding, rows: [Size], outcome: Str) {

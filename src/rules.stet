@@ -50,6 +50,9 @@ pub fn Rule.describe(self) -> Text {
 // rule fits and that `without` doesn't.
 pub data Damage { outcome: Text, without: Rule }
 
+pub const lost_mark = "lost the decimal mark"
+pub const lost_sign = "lost the sign"
+
 pub fn Rule.damage(self) -> Damage? {
   var outcomes = List<Str>()
   without: Rule = match self {
@@ -64,8 +67,14 @@ pub fn Rule.damage(self) -> Damage? {
     }
     :number(rule) => {
       if rule.rounding is not :exact { outcomes.push("lost digits") }
-      if rule.drops_sign { outcomes.push("lost the sign") }
-      :number(NumberRule { ..rule, rounding: :exact, drops_sign: false })
+      if rule.operation is :drop_mark { outcomes.push(lost_mark) }
+      if rule.drops_sign { outcomes.push(lost_sign) }
+      :number(NumberRule {
+        ..rule,
+        operation: if rule.operation is :drop_mark { :keep } else { rule.operation },
+        rounding: :exact,
+        drops_sign: false,
+      })
     }
     :date(rule) => {
       if rule.swap is not :never_swapped { outcomes.push("got the wrong date") }
