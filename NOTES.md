@@ -4,6 +4,8 @@
 - Has a negative number lost its sign if one offset carried it past zero, as from Celsius to kelvins,
   or if it became a date? I took it as no, since that can be undone, so it's only an alteration. A code
   such as -1 that was recoded as 9, beside positive codes, can't be told from a debt, so it's a loss.
+- Is `0.50` → `050` an amount in cents? It's "multiplied by 100" if all punctuation was dropped. If the
+  minus signs were kept, `050` is a code that the factor doesn't fit, and the answer is no.
 - SPEC.md doesn't say when a migration "worked". The command can't know whether scaled numbers or
   recoded categories were intended, so it has three answers: yes, maybe and no.
 - SPEC.md doesn't name a file format. Exports are delimited text with a row of headings.
@@ -35,7 +37,8 @@ Reading
 - Each column's decimal mark and order of day and month come from its own values. If they don't show
   it, the mark is a point, and the order is the other column's. If neither shows an order and it
   matters, the report says which it assumed, and the answer is at best maybe.
-- A value with a leading plus or a needless leading zero is a code, and not a number.
+- A value with a leading plus or a needless leading zero is a code, and not a number. But `05` from
+  `0.5` is a number in a column that lost its sign, its decimal mark or all its punctuation.
 - A time with no zone is taken as UTC. Two spellings of one instant are the same date.
 
 Keys

@@ -43,7 +43,13 @@ pub data Explanation { rules: List<Rule>, explained: List<List<Change>> }
 const sample_size = 96
 const example_count = 12
 
-type Search { before: Profile, after: Profile, old_totals: Map<Str, Int>, found: List<Rule> = [] }
+type Search {
+  before: Profile,
+  after: Profile,
+  old_totals: Map<Str, Int>,
+  found: List<Rule> = [],
+  is_restating: Bool = false,
+}
 
 pub fn explain(all: [Change], before: Profile, after: Profile) -> Explanation {
   var search = Search { before, after, old_totals: recodings.old_totals(all) }
@@ -83,7 +89,8 @@ fn Trial.score(self) -> Int {
 fn Search.best_trial(self, remaining: [Change]) -> Trial? {
   from remaining
 
-  best = @best_formula(remaining)
+  var best = @best_formula(remaining)
+  if @restated(best) is some(rule) { best = Trial(:number(rule), remaining) }
   if not best.others.is_empty()
       and recodings.propose_recoding(remaining, @old_totals) is some(rule) {
     recoding = Trial(rule, remaining)
@@ -91,6 +98,24 @@ fn Search.best_trial(self, remaining: [Change]) -> Trial? {
   }
 
   if best.rule is :unchanged and best.fitting.size < @least_evidence() { none } else { best }
+}
+
+// An edit can beat the number rule that it amounts to, by also fitting a "-" that became blank, or
+// a 0.50 that became 050. This returns that rule, if it names a loss or fits just the same rows.
+fn Search.restated(self, edited: Trial) -> NumberRule? {
+  mark = try @before.numeric_mark()
+  :edited(chain) = edited.rule else return none
+  if not chain.any(step => step is :drop_punctuation | :remove_ends(_)) { return none }
+
+  amounts = edited.fitting.filter(change => numbers.read(change.cell.before, mark) is not none)
+  best = Search { ..self, is_restating: true }.best_formula(amounts)
+  :number(rule) = best.rule else return none
+  if not best.others.is_empty() { return none }
+  if rule.drops_sign or rule.operation is :drop_mark { return rule }
+  is_alike = rule.operation is :multiply(_)
+    and edited.fitting.all(change => rule.fits(change.cell))
+    and not edited.others.any(change => rule.fits(change.cell))
+  if is_alike { rule } else { none }
 }
 
 const most_setbacks = 4
@@ -126,6 +151,8 @@ fn Search.candidates(self, best: Rule, misses: [Change], sample: [Change]) -> Li
   changed =
     misses.filter(change => change.cell.is_changed() and not cells.is_missing(change.cell.before))
   examples = changes.spread(changed.size, example_count).map(at => changed[at].cell)
+  if @is_restating { return @number_candidates(examples, sample) }
+
   var candidates = recodings.propose_fillings(misses, @old_totals)
   for cell in examples {
     candidates.push_unique(:overwritten(cell.after))
@@ -139,24 +166,29 @@ fn Search.candidates(self, best: Rule, misses: [Change], sample: [Change]) -> Li
     }
   }
 
-  all = sample.map(change => change.cell)
-  if @before.numeric_mark() is some(old_mark) {
-    for rule in number_rules.propose_losses(all, old_mark, @after.mark else old_mark) {
-      candidates.push(:number(rule))
-    }
-  }
-
-  if @before.mark is some(old_mark) and @after.mark is some(new_mark) {
-    for rule in number_rules.propose(examples, all, NumberRule { old_mark, new_mark }) {
-      candidates.push(:number(rule))
-    }
-  }
-
+  candidates += @number_candidates(examples, sample)
   for reading in date_rules.readings(@before.order, @after.order) {
     for rule in date_rules.propose(examples, reading) { candidates.push(:date(rule)) }
   }
 
   candidates
+}
+
+fn Search.number_candidates(self, examples: [Cell], sample: [Change]) -> List<Rule> {
+  old_mark = @before.mark else return []
+  new_mark = @after.mark else old_mark
+  all = sample.map(change => change.cell)
+  var found = List<NumberRule>()
+  if @before.is_numeric {
+    found += number_rules.propose_losses(all, old_mark, new_mark)
+  }
+
+  if @after.mark is not none or @is_restating {
+    base = NumberRule { old_mark, new_mark, reads_unmarked: @is_restating }
+    found += number_rules.propose(examples, all, base)
+  }
+
+  found.map(rule => :number(rule))
 }
 
 // One changed value can show how a column was treated. Once that's known, a lone exception is

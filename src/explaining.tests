@@ -158,3 +158,24 @@ test "marks that only some amounts lost are named, unless one factor scaled them
   expect findings_of("-1.25|7.00|-3.50|-0.50|0.25", "-125|700|-350|-050|025")
     == "multiplied by 100: 3; unexplained: 2"
 }
+
+test "a loss is named even if an edit also fits the values that aren't numbers" {
+  expect findings_of("-12.50|7.00|-|1.10|-|-3.00", "12.50|7.00||1.10||3.00")
+    == `sign dropped: 4; "-" became "": 2; unexplained: 0`
+  expect findings_of("12.5|7|t.b.d.|1.15", "125|7|tbd|115")
+    == "decimal mark dropped: 3; unexplained: 1"
+}
+
+test "amounts below 1 that lost their point are still only in cents" {
+  expect findings_of("0.50|7.00|130.25|0.00|0.05", "050|700|13025|000|005")
+    == "multiplied by 100: 5; unexplained: 0"
+  expect findings_of("0.50|7.00|130.25|t.b.d.", "050|700|13025|tbd")
+    == "spaces and punctuation dropped: 4; unexplained: 0"
+}
+
+test "a rare debt is found among amounts that lost their point" {
+  expect findings(3000, at => {
+    before = "{if at == 1777 { "-" } else { "" }}{price(at)}"
+    (before, text_edits.without_punctuation(before))
+  }) == "multiplied by 100, sign dropped: 3000; unexplained: 0"
+}
