@@ -48,6 +48,7 @@ type Search {
   after: Profile,
   old_totals: Map<Str, Int>,
   found: List<Rule> = [],
+  settled: List<Change> = [],  // A sample of what those rules explain.
   is_restating: Bool = false,
 }
 
@@ -56,6 +57,7 @@ pub fn explain(all: [Change], before: Profile, after: Profile) -> Explanation {
   var remaining = copy all, explained = List<List<Change>>()
   while search.best_trial(remaining) is some(trial) {
     search.found.push(trial.rule)
+    search.settled += changes.sample(trial.fitting, sample_size)
     explained.push(trial.fitting)
     remaining = trial.others
   }
@@ -218,19 +220,16 @@ fn Search.is_credible(self, trial: Trial) -> Bool {
   }
 }
 
-// Nothing was lost if every number was scaled alike, even by -1. So a dropped mark takes two
-// factors to show, and a dropped sign takes a positive number that stayed so, or rows treated
-// differently.
+// Nothing was lost if every number was scaled alike, even by -1. So it takes two factors to show a
+// dropped mark, and a positive number that stayed so to show a dropped sign.
 fn Search.shows_losses(self, rule: NumberRule, fitting: [Change]) -> Bool {
-  earlier = @found.filter(found => not found.is_about_particular_values())
+  if not rule.drops_sign and rule.operation is not :drop_mark { return true }
+  witnesses = @settled.filter(change => rule.fits(change.cell)) + copy fitting
   if rule.operation is :drop_mark {
-    return earlier.any(found => found.keeps_meaning())
-      or Set.of(fitting.filter_map(change => rule.growth(change.cell))).size > 1
+    Set.of(witnesses.filter_map(change => rule.growth(change.cell))).size > 1
+  } else {
+    witnesses.any(change => numbers.is_positive(change.cell.before, rule.old_mark))
   }
-
-  not rule.drops_sign
-    or not earlier.is_empty()
-    or fitting.any(change => numbers.is_positive(change.cell.before, rule.old_mark))
 }
 
 fn has_free_parameter(rule: Rule) -> Bool {

@@ -179,3 +179,8 @@ test "a rare debt is found among amounts that lost their point" {
     (before, text_edits.without_punctuation(before))
   }) == "multiplied by 100, sign dropped: 3000; unexplained: 0"
 }
+
+test "a blank that was left alone doesn't show that reversed signs were dropped" {
+  expect findings_of("-84.3|-13.92|-4.8|-38.2|", "101.16|16.704|5.76|45.84|")
+    == "unchanged: 1; unexplained: 4"
+}
