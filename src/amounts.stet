@@ -95,8 +95,11 @@ fn unmarked_look(before: Number, after: Str) -> Text? {
   (prefix, suffix) = after.cut_text(digits)
   lead = prefix.trim_end_chars("0")
 
-  // The digits of 0.05 are together anyway.
-  decimals = prefix.size - lead.size + digits.size
-  if decimals == -before.exponent and (lead.ends_with(".") or lead.ends_with(",")) { return none }
+  // The digits still have a mark in 0.05, but not in Rs.5.
+  if (lead.strip_suffix(".") else lead.strip_suffix(",")) is some(whole)
+      and whole.bytes.last() is not some('a'..='z' | 'A'..='Z') {
+    return none
+  }
+
   "{lead}#{try suffix}".split_in(sign).join("")
 }

@@ -31,12 +31,20 @@ fn unmarked(before: Str, after: Str) -> List<Size> {
 }
 
 test "amounts lost their mark if the same digits stand for different factors" {
-  after = each("-125|7|005", "125|7|5", "0125|0007|0005", "USD 125|USD 7|USD 5", "12500|700|500")
+  after = each(
+    "-125|7|005",
+    "125|7|5",
+    "0125|0007|0005",
+    "Rs.125|Rs.7|Rs.5",
+    "12500|700|500",
+    "USD 125|USD 7|USD 5",
+  )
   expect unmarked("-12.5|7|0.05", after) == [0, 2]
 }
 
 test "a mark that was kept, or that stood for one factor, isn't lost" {
   after = each("USD 0.5|USD 7|USD 0.25", ",5|7|,25", "50|700|25", "5E-1|7E+0|25E-2", "a|b|c")
   expect unmarked("0.5|7|0.25", after).is_empty()
+  expect unmarked("380|16.2|16.48", "0.380 kg|0.0162 kg|0.01648 kg").is_empty()
   expect unmarked("0.50|7.25|0", "050|725|0").is_empty()
 }
