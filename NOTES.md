@@ -6,6 +6,9 @@
   such as -1 that was recoded as 9, beside positive codes, can't be told from a debt, so it's a loss.
 - Is `0.50` → `050` an amount in cents? It's "multiplied by 100" if all punctuation was dropped. If the
   minus signs were kept, `050` is a code that the factor doesn't fit, and the answer is no.
+- Some columns can be read as a dropped decimal mark or as a new notation. `1.338` → `1338` beside an
+  unchanged `788` counts as a dropped mark, since the mark is a point unless a value shows otherwise.
+  `8,249.1` → `8,2491` counts as "divided by 1,000" with a decimal comma if that fits every row.
 - SPEC.md doesn't say when a migration "worked". The command can't know whether scaled numbers or
   recoded categories were intended, so it has three answers: yes, maybe and no.
 - SPEC.md doesn't name a file format. Exports are delimited text with a row of headings.

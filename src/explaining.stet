@@ -49,7 +49,7 @@ type Search {
   old_totals: Map<Str, Int>,
   found: List<Rule> = [],
   settled: List<Change> = [],  // A sample of what those rules explain.
-  is_restating: Bool = false,
+  is_restating: Bool = false,  // Whether only number rules are tried, in place of an edit.
 }
 
 pub fn explain(all: [Change], before: Profile, after: Profile) -> Explanation {
