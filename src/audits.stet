@@ -53,6 +53,12 @@ pub fn audit(rules: [Rule], rows: [Cell], mark: Mark? = none) -> Audit {
 
   var tallies = List<Tally>(), unexplained = List.filled_by(rows.size, row => Size(row))
   for done, rule in rules {
+    invariant tallies.size == done
+    invariant every at in 0..done {
+      tallies[at].fits == rows.count(cell => rules[at].fits(cell))
+        and tallies[at].misfits == rows.count(cell => not rules[at].fits(cell))
+    }
+
     invariant every row in unexplained { row < rows.size }
     invariant every row in 0..rows.size {
       unexplained.has(row) == every at in 0..done { not rules[at].fits(rows[row]) }
