@@ -69,6 +69,9 @@ Columns
 - A dropped sign or decimal mark is damage in a column of numbers, which is one where more than half of
   the old export's rows hold a number, leaving out missing values. One factor that fits as many rows
   is the better explanation.
+- A debt has a minus sign or a dash before or after its figures, brackets around them, or `CR` or `DR`
+  after them, with at most three letters in all. `C-12`, `12-A` and `12,-` aren't debts. If a column has
+  a debt, then values such as `+7`, `007` and `USD 7` count toward its being one of numbers.
 - Under a text edit or a recoding, a negative number lost its sign if it's now written just as a
   positive one is, apart from its figures. So `USD 12` beside `USD 7` did, and `12 CR` beside `7` didn't.
   Likewise, `12.5` → `USD 125` lost its decimal mark if `7` → `USD 7`.

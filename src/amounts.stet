@@ -3,6 +3,7 @@
 import ./cells { Cell }
 import ./numbers { Mark, Number }
 import ./rules { Rule }
+import ./signs
 
 // Returns the rows whose negative number is now written just as some positive one is.
 pub fn lost_signs(rules: [Rule], rows: [Cell], mark: Mark) -> Set<Size> {
@@ -22,23 +23,35 @@ pub fn lost_signs(rules: [Rule], rows: [Cell], mark: Mark) -> Set<Size> {
 }
 
 pub spec fn is_credited(rules: [Rule], rows: [Cell], row: Int, mark: Mark) -> Bool {
-  numbers.is_negative(rows[row].before, mark)
+  (numbers.is_negative(rows[row].before, mark) or signs.of(rows[row].before) is some(:negative))
     and is_positive(rows[row].after)
     and rows[row].is_changed()
     and not rules.any(rule => rule.may_cross_zero() and rule.fits(rows[row]))
-    and rows.any(other => numbers.is_positive(other.before, mark) and is_positive(other.after))
+    and rows.any(other => {
+      (numbers.is_positive(other.before, mark) or signs.of(other.before) is some(:positive))
+        and is_positive(other.after)
+    })
 }
 
 fn debt_look(rules: [Rule], cell: Cell, mark: Mark) -> Text? {
-  if not cell.is_changed() or not numbers.is_negative(cell.before, mark) { return none }
+  if not cell.is_changed() or not is_debt(cell.before, mark) { return none }
   look = try unsigned_look(cell.after)
   if rules.any(rule => rule.may_cross_zero() and rule.fits(cell)) { none } else { look }
 }
 
 fn credit_look(cell: Cell, mark: Mark) -> Text? {
-  is_credit = numbers.is_positive(cell.before, mark)
-    or (cell.before.strip_prefix("+") is some(size) and numbers.is_positive(size, mark))
-  if is_credit { unsigned_look(cell.after) } else { none }
+  if is_credit(cell.before, mark) { unsigned_look(cell.after) } else { none }
+}
+
+// Only the reader of numbers knows exponents, as in -1.2E+3, and only `signs` knows 12.50-.
+fn is_debt(value: Str, mark: Mark) -> Bool {
+  signs.of(value) is some(:negative) or numbers.is_negative(value, mark)
+}
+
+fn is_credit(value: Str, mark: Mark) -> Bool {
+  signs.of(value) is some(:positive)
+    or numbers.is_positive(value, mark)
+    or (value.strip_prefix("+") is some(size) and numbers.is_positive(size, mark))
 }
 
 fn is_positive(value: Str) -> Bool {

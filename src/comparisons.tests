@@ -161,11 +161,15 @@ fn Dressing.apply(self, text: Str) -> Text {
 // Values that recur can be explained as recoded categories, whatever was done to them.
 type Repeats = Int where 1 <= it <= 3
 
-fn verdict_on_column(values: [(Text, Text)], repeats: Repeats) -> Verdict {
+fn compare_column(values: [(Text, Text)], repeats: Repeats) -> Comparison {
   rows = values.size * repeats
   before = fixtures.export("id;fee", rows, at => "k{at};{values[at % values.size].0}")
   after = fixtures.export("id;fee", rows, at => "k{at};{values[at % values.size].1}")
-  compare(before, after, Hints { key: [first_columns] }).verdict()
+  compare(before, after, Hints { key: [first_columns] })
+}
+
+fn verdict_on_column(values: [(Text, Text)], repeats: Repeats) -> Verdict {
+  compare_column(values, repeats).verdict()
 }
 
 table Scale | digits: Int | exponent: Int {
@@ -177,6 +181,15 @@ table Scale | digits: Int | exponent: Int {
 
 fn Scale.apply(self, number: Number) -> Number { number.times(Number.of(@digits, @exponent)) }
 
+fn with_a_debt_and_a_credit(others: [Balance]) -> List<Balance> {
+  distinct(
+    [
+      Balance { digits: 1250, places: 2, is_debt: true },
+      Balance { digits: 700, places: 2, is_debt: false },
+    ] + copy others
+  )
+}
+
 test "debts that became credits mean no, whatever else was done" (
   others: Balances,
   notation: Notation,
@@ -184,17 +197,66 @@ test "debts that became credits mean no, whatever else was done" (
   dressing: Dressing,
   repeats: Repeats,
 ) {
-  balances = distinct(
-    [
-      Balance { digits: 1250, places: 2, is_debt: true },
-      Balance { digits: 700, places: 2, is_debt: false },
-    ] + others
-  )
-  values = balances.map(balance => {
+  values = with_a_debt_and_a_credit(others).map(balance => {
     (notation.write(balance.number()), dressing.apply(notation.write(scale.apply(balance.size()))))
   })
 
   expect verdict_on_column(values, repeats) == :no
+}
+
+// Ways of writing a balance that the reader of numbers doesn't know. The # stands for its figures.
+table Ledger  | debt: Str    | credit: Str {
+  minus_last  | "#-"         | "#"
+  true_minus  | "\u{2212}#"  | "#"
+  dash        | "\u{2013} #" | "#"
+  signed      | "-#"         | "+#"
+  zeros       | "-00#"       | "00#"
+  spreadsheet | "$(#)"       | "$#"
+  angles      | "<#>"        | "#"
+  statement   | "# CR"       | "#"
+  code_first  | "USD -#"     | "USD #"
+  code_last   | "-# EUR"     | "# EUR"
+}
+
+fn Ledger.write(self, balance: Balance, figures: Str) -> Text {
+  (if balance.is_debt { @debt } else { @credit }).replace("#", figures)
+}
+
+test "debts that became credits mean no, however they were written" (
+  others: Balances,
+  ledger: Ledger,
+  keeps_style: Bool,
+  dressing: Dressing,
+  repeats: Repeats,
+) {
+  values = with_a_debt_and_a_credit(others).map(balance => {
+    figures = "{balance.size()}"
+    after = if keeps_style { ledger.credit.replace("#", figures) } else { copy figures }
+    (ledger.write(balance, figures), dressing.apply(after))
+  })
+
+  expect verdict_on_column(values, repeats) == :no
+}
+
+test "debts that kept their sign in another style, or were all reversed, aren't said to lose it" (
+  others: Balances,
+  ledgers: (Ledger, Ledger),
+  is_reversed: Bool,
+  repeats: Repeats,
+) {
+  values = with_a_debt_and_a_credit(others).map(balance => {
+    figures = "{balance.size()}"
+    after = Balance { ..balance, is_debt: balance.is_debt != is_reversed }
+    (ledgers.0.write(balance, figures), ledgers.1.write(after, figures))
+  })
+
+  expect compare_column(values, repeats).findings.all(found => found.audit.lost_signs.is_empty())
+}
+
+test "codes that lost a hyphen aren't debts" {
+  codes = each(["C-12", "C-13", "7"], ["12-A", "13-A", "7"], ["12,-", "13,-", "7"])
+  values = List.filled_by(3, at => (copy codes[at], copy ["12", "13", "7"][at]))
+  expect verdict_on_column(values, 1) == :maybe
 }
 
 test "amounts that grew by different factors without their mark mean no" (

@@ -9,6 +9,7 @@ import ./number_rules { NumberRule }
 import ./numbers { Mark }
 import ./recodings
 import ./rules { Rule }
+import ./signs
 import ./text_edits
 
 // How a column writes numbers and dates, as far as its own values show.
@@ -18,20 +19,31 @@ pub fn profile(column: Column) -> Profile {
   mark = numbers.likely_mark(column.values)
   Profile {
     mark,
-    is_numeric: mark is some(known) and is_mostly_numbers(column, known),
+    is_numeric: (mark is some(known) and is_mostly_numbers(column, known))
+      or is_mostly_balances(column),
     order: dates.likely_order(column.values),
   }
 }
 
 // Returns the decimal mark of a column of numbers, and none for any other column.
 pub fn Profile.numeric_mark(self) -> Mark? {
-  if @is_numeric { @mark } else { none }
+  if @is_numeric { @mark else :point } else { none }
 }
 
-// Whether more of its rows hold a number than hold anything else, leaving out missing values.
 fn is_mostly_numbers(column: Column, mark: Mark) -> Bool {
+  is_mostly(column, value => numbers.read(value, mark) is not none)
+}
+
+// Values such as +7, 007 and USD 7 could be codes, until a debt among them shows that they aren't.
+fn is_mostly_balances(column: Column) -> Bool {
+  column.values.any(value => signs.of(value) is some(:negative))
+    and is_mostly(column, value => signs.of(value) is not none)
+}
+
+// Whether more of its rows hold such a value than hold anything else, leaving out missing values.
+fn is_mostly(column: Column, is_counted: fn(Str) -> Bool) -> Bool {
   votes = column.values.map(value => {
-    if cells.is_missing(value) { 0 } else if numbers.read(value, mark) is none { -1 } else { 1 }
+    if cells.is_missing(value) { 0 } else if is_counted(value) { 1 } else { -1 }
   })
 
   column.value_ids.sum(id => votes[id]) > 0

@@ -239,6 +239,15 @@ test "a lost sign is reported under an edit or a recoding too" with scenarios {
   ])
 }
 
+test "debts with a minus sign at the end are debts too" with scenarios {
+  expect_balances("12-|7|130-|1|48|61", "12|7|130|1|48|61", 1, [
+    "Best: spaces and punctuation dropped (fits 6 rows, doesn't fit 0)",
+    "  2 rows lost the sign",
+    `    key "1" (old line 2; new line 2): "12-" → "12"`,
+    `    key "3" (old line 4; new line 4): "130-" → "130"`,
+  ])
+}
+
 test "an offset that carries numbers past zero is only an alteration" with scenarios {
   expect_balances("-12|7|-13|1|48|61", "261|280|260|274|321|334", 3, [
     "Best: increased by 273 (fits 6 rows, doesn't fit 0)",

@@ -1,0 +1,53 @@
+// Tells debts from credits by what's written around their figures. Unlike numbers.stet, it needn't
+// know an amount's value, so it can accept spellings such as 12.50-, -0012 and USD (12).
+import unicode
+
+pub type Sign = positive | negative | zero
+
+const nonzero_digit = ascii_set("123456789")
+const dashes = "-‐‑‒–—−﹣－"
+
+// Enough for a currency or a unit, such as USD or kg.
+const most_letters = 3
+
+// Returns none for a value that isn't an amount, such as a word, a date or the code C-12.
+pub fn of(value: Str) -> Sign? {
+  start = try value.bytes.find_where(byte => byte.is_digit())
+  end = (try value.bytes.find_last_where(byte => byte.is_digit())) + 1
+  (lead, figures, tail) = (value[..start], value[start..end], value[end..])
+  if not figures.chars.all(is_figure) or is_code_prefix(lead) { return none }
+  if letter_count(lead) + letter_count(tail) > most_letters { return none }
+  if figures.find_in(nonzero_digit) is none { return :zero }
+  if shows_debt(lead, tail) { :negative } else { :positive }
+}
+
+fn is_figure(c: Char) -> Bool {
+  c is '0'..='9' | '.' | ',' | '\'' | ' ' | '\u{a0}' | '\u{202f}'
+}
+
+fn is_dash(c: Char) -> Bool { dashes.chars.has(c) }
+
+fn has_dash(text: Str) -> Bool { text.chars.any(is_dash) }
+
+fn letter_count(text: Str) -> Int { text.char_list().count(unicode.is_letter) }
+
+// Whether letters are joined to the figures, directly or by a hyphen.
+fn is_code_prefix(lead: Str) -> Bool {
+  lead.char_list().last_where(c => not is_dash(c)) is some(last) and unicode.is_letter(last)
+}
+
+// Ledgers differ on which of CR and DR is the debt, but either sets an amount apart from bare ones.
+fn shows_debt(lead: Str, tail: Str) -> Bool {
+  // In 12,- and 12/- the dash stands for no cents.
+  is_whole = tail.get(0) is some(',' | '.' | '/')
+  has_dash(lead)
+    or (has_dash(tail) and not is_whole and not is_code_suffix(tail))
+    or (lead.has('(') and tail.has(')'))
+    or (lead.has('<') and tail.has('>'))
+    or tail.trim().upper_ascii() is "CR" | "DR"
+}
+
+// Whether a hyphen joins letters to the figures, as in 12-A.
+fn is_code_suffix(tail: Str) -> Bool {
+  tail.char_list() is [first, second, ..] and is_dash(first) and unicode.is_letter(second)
+}
