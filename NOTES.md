@@ -52,7 +52,8 @@ Keys
   a key only if every part is null.
 - Case, outer spaces and leading zeros in a key are ignored if more keys then match. Date formats,
   punctuation or everything but the digits are ignored only if over twice as many do.
-- Unpaired rows aren't compared, but old keys that collapsed among them are reported as a loss.
+- Unpaired rows aren't compared. But if the rows of one duplicated key now spell it, or a part of it,
+  in fewer ways than they did, that's reported as a loss.
 
 Columns
 - Headings only break ties, and pair leftover columns that have the same one.

@@ -6,10 +6,11 @@ import ./changes
 import ./explaining { Profile }
 import ./exports { Column, Export }
 import ./hints { Hints }
+import ./key_collapses
 import ./key_search
 import ./keys { Part }
 import ./matching { Basis, ColumnPair, Match, Side }
-import ./pairing { Pairing, RowPair }
+import ./pairing { Group, Pairing, RowPair }
 
 pub data Finding {
   columns: ColumnPair,
@@ -21,6 +22,7 @@ pub data Finding {
 pub data Comparison {
   key: List<Part>,
   rows: Pairing,
+  collapsed_keys: List<Group>,  // The unpaired rows whose distinct old keys became alike.
   findings: List<Finding>,
   dropped: List<Size>,  // The old columns that have values and no counterpart.
 }
@@ -66,6 +68,15 @@ fn review(
     )
   }
 
+  // So are old keys that became one among the rows that weren't paired.
+  claim key_collapses.are_found(
+    result.collapsed_keys,
+    before,
+    after,
+    result.key.map(part => part.columns),
+    result.rows.unpaired,
+  )
+
   // No column that had values goes unmentioned.
   claim every at in 0..before.columns.size {
     is_empty(before.columns[at])
@@ -81,7 +92,8 @@ fn review(
     not is_empty(before.columns[at]) and not findings.any(finding => finding.columns.before == at)
   })
 
-  Comparison { key, rows, findings, dropped }
+  collapsed_keys = key_collapses.find(before, after, key.map(part => part.columns), rows.unpaired)
+  Comparison { key, rows, collapsed_keys, findings, dropped }
 }
 
 spec fn lists_collapses(audit: Audit, before: Column, after: Column, pairs: [RowPair]) -> Bool {

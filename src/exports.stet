@@ -19,6 +19,13 @@ pub data Export {
 
 pub fn Export.row_count(self) -> Size { @lines.size }
 
+// Lets a claim name any cell. One that's outside the table is blank.
+pub spec fn Export.cell(self, column: Int, row: Int) -> Str {
+  found = @columns.get(column) else return ""
+  id = found.value_ids.get(row) else return ""
+  if id < found.values.size { found.values[id] } else { "" }
+}
+
 pub fn Export.find_column(self, heading: Str) -> Int? {
   @columns.find_where(column => column.heading == heading)
 }

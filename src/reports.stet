@@ -109,10 +109,10 @@ fn Report.add_rows(edit self) {
     @list(2, groups, (report, group) => report.describe_group(group))
   }
 
-  merged = @groups(:duplicated).filter_map(group => @describe_merged_keys(group))
-  if not merged.is_empty() {
-    @line(1, "Lost: distinct old keys collapsed, in {merged.size.with_noun("case")}")
-    @list(2, merged, (_, line) => line)
+  collapsed = @comparison.collapsed_keys
+  if not collapsed.is_empty() {
+    @line(1, "Lost: distinct old keys collapsed, in {collapsed.size.with_noun("case")}")
+    @list(2, collapsed, (report, group) => report.describe_collapsed_keys(group))
   }
 }
 
@@ -137,11 +137,10 @@ fn Report.lines(self, export: Export, rows: [Size]) -> Text {
   "{if rows.size == 1 { "line" } else { "lines" }} {@inline_list(rows.map(row => "{export.lines[row]}"))}"
 }
 
-// These rows can't be paired, but if they had more spellings than they have now, some collapsed.
-fn Report.describe_merged_keys(self, group: Group) -> Text? {
+fn Report.describe_collapsed_keys(self, group: Group) -> Text {
   olds = Set.of(group.before.map(row => @old_key(row))).keys()
   news = Set.of(group.after.map(row => @new_key(row))).keys()
-  if 0 < news.size < olds.size { "{@inline_list(olds)} → {@inline_list(news)}" } else { none }
+  "{@inline_list(olds)} → {@inline_list(news)}"
 }
 
 fn Report.add_columns(edit self) {
