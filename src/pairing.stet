@@ -11,11 +11,22 @@ spec fn is_only_one(keys: [Text], row: Int) -> Bool {
   0 <= row < keys.size and every other in 0..keys.size { other == row or keys[other] != keys[row] }
 }
 
-spec fn is_certain(before: [Text], after: [Text], old_row: Int, new_row: Int) -> Bool {
+pub spec fn is_certain(before: [Text], after: [Text], old_row: Int, new_row: Int) -> Bool {
   is_only_one(before, old_row)
     and is_only_one(after, new_row)
     and before[old_row] == after[new_row]
     and before[old_row] != ""
+}
+
+pub spec fn mentions_all(rows: Pairing, old_rows: Int, new_rows: Int) -> Bool {
+  (every row in 0..old_rows {
+    rows.pairs.any(pair => pair.before == row)
+      or any _, group in rows.unpaired { group.before.has(row) }
+  })
+    and every row in 0..new_rows {
+      rows.pairs.any(pair => pair.after == row)
+        or any _, group in rows.unpaired { group.after.has(row) }
+    }
 }
 
 pub fn pair_rows(before: [Text], after: [Text]) -> Pairing {
@@ -44,6 +55,19 @@ pub fn pair_rows(before: [Text], after: [Text]) -> Pairing {
       or (result.unpaired.get(after[row]) is some(group) and group.after.has(row))
   }
 
+  // A row that's kept as unpaired is under its own key, and wasn't also paired.
+  claim every key, group in result.unpaired {
+    every row in group.before {
+      row < before.size and before[row] == key and result.pairs.all(pair => pair.before != row)
+    }
+  }
+
+  claim every key, group in result.unpaired {
+    every row in group.after {
+      row < after.size and after[row] == key and result.pairs.all(pair => pair.after != row)
+    }
+  }
+
   old_rows = only_rows(before)
   new_rows = only_rows(after)
   var pairs = List<RowPair>(), unpaired = Map<Text, Group>()
@@ -51,6 +75,21 @@ pub fn pair_rows(before: [Text], after: [Text]) -> Pairing {
   for row, key in before {
     invariant every other in 0..after.size {
       if is_paired[other] { pairs.any(pair => pair.after == other) }
+    }
+
+    invariant every pair in pairs {
+      pair.before < row and pair.after < after.size and is_paired[pair.after]
+    }
+
+    invariant every done in 0..row {
+      pairs.any(pair => pair.before == done)
+        or (unpaired.get(before[done]) is some(group) and group.before.has(done))
+    }
+
+    invariant every text, group in unpaired {
+      group.after.is_empty() and every done in group.before {
+        done < row and before[done] == text and pairs.all(pair => pair.before != done)
+      }
     }
 
     if key != "" and old_rows[key] is not none and new_rows.get(key) is some(some(partner)) {
@@ -62,6 +101,15 @@ pub fn pair_rows(before: [Text], after: [Text]) -> Pairing {
   }
 
   for row, key in after {
+    invariant every done in 0..before.size {
+      pairs.any(pair => pair.before == done)
+        or (unpaired.get(before[done]) is some(group) and group.before.has(done))
+    }
+
+    invariant every text, group in unpaired {
+      every done in group.after { done < row and after[done] == text and not is_paired[done] }
+    }
+
     if not is_paired[row] { unpaired.get_or_insert(key, Group {}).after.push(row) }
   }
 
