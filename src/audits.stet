@@ -24,36 +24,13 @@ pub data Audit {
 
 // There's a `mark` if the old column is one of numbers.
 pub fn audit(rules: [Rule], rows: [Cell], mark: Mark? = none) -> Audit {
-  // Each rule comes with exact counts of the rows that it fits and the rows that it doesn't.
-  claim result.tallies.size == rules.size
-  claim every at in 0..rules.size { result.tallies[at].rule == rules[at] }
-  claim every at in 0..rules.size {
-    result.tallies[at].fits == rows.count(cell => rules[at].fits(cell))
-      and result.tallies[at].misfits == rows.count(cell => not rules[at].fits(cell))
-  }
-
-  // A row is unexplained exactly when no rule fits it.
-  claim every row in 0..rows.size {
-    result.unexplained.has(row) == every rule in rules { not rule.fits(rows[row]) }
-  }
-
-  // Whatever the rules are, a collapse is reported.
-  claim every a in rows {
-    every b in rows {
-      if is_collapse(a, b) { lists(result.collapses, a) }
-    }
-  }
-
-  // So is a debt that became a credit.
-  claim every row in 0..rows.size {
-    if mark is some(known) and amounts.is_credited(rules, rows, row, known) {
-      result.lost_signs.has(row)
-    }
-  }
+  claim identical(result.rules(), rules)
+  claim result.is_true_of(rows, mark)
 
   var tallies = List<Tally>(), unexplained = List.filled_by(rows.size, row => Size(row))
   for done, rule in rules {
     invariant tallies.size == done
+    invariant every at in 0..done { identical(tallies[at].rule, rules[at]) }
     invariant every at in 0..done {
       tallies[at].fits == rows.count(cell => rules[at].fits(cell))
         and tallies[at].misfits == rows.count(cell => not rules[at].fits(cell))
@@ -78,6 +55,46 @@ pub fn audit(rules: [Rule], rows: [Cell], mark: Mark? = none) -> Audit {
     collapses: find_collapses(rows),
     lost_signs: if mark is some(known) { amounts.lost_signs(rules, rows, known) } else { Set() },
     lost_marks: if mark is some(known) { amounts.lost_marks(rules, rows, known) } else { Set() },
+  }
+}
+
+pub spec fn Audit.rules(self) -> [Rule] { @tallies.map(tally => tally.rule) }
+
+pub spec fn Audit.is_true_of(self, rows: [Cell], mark: Mark?) -> Bool {
+  @counts_exactly(rows)
+    and @lists_unexplained(rows)
+    and @lists_collapses(rows)
+    and if mark is some(known) { @lists_lost_signs(rows, known) }
+}
+
+// Each rule comes with exact counts of the rows that it fits and the rows that it doesn't.
+pub spec fn Audit.counts_exactly(self, rows: [Cell]) -> Bool {
+  every tally in @tallies {
+    tally.fits == rows.count(cell => tally.rule.fits(cell))
+      and tally.misfits == rows.count(cell => not tally.rule.fits(cell))
+  }
+}
+
+// A row is unexplained exactly when no rule fits it.
+pub spec fn Audit.lists_unexplained(self, rows: [Cell]) -> Bool {
+  (every row in @unexplained { row < rows.size }) and every row in 0..rows.size {
+    @unexplained.has(row) == every tally in @tallies { not tally.rule.fits(rows[row]) }
+  }
+}
+
+// Whatever the rules are, a collapse is reported.
+pub spec fn Audit.lists_collapses(self, rows: [Cell]) -> Bool {
+  every a in rows {
+    every b in rows {
+      if is_collapse(a, b) { lists(@collapses, a) }
+    }
+  }
+}
+
+// So is a debt that became a credit.
+pub spec fn Audit.lists_lost_signs(self, rows: [Cell], mark: Mark) -> Bool {
+  every row in 0..rows.size {
+    if amounts.is_credited(@rules(), rows, row, mark) { @lost_signs.has(row) }
   }
 }
 

@@ -1,7 +1,7 @@
 // Puts the whole comparison together, and says whether the migration worked.
 import parallel
 import ./audits { Audit }
-import ./cells
+import ./cells { Cell }
 import ./changes
 import ./explaining { Profile }
 import ./exports { Column, Export }
@@ -30,16 +30,17 @@ pub data Comparison {
 pub data NoKey {}
 
 pub fn compare(before: Export, after: Export, hints: Hints = Hints {}) -> Comparison {
-  (old_side, new_side) = (Side(before), Side(after))
-  key = if not hints.key.is_empty() {
-    hints.key.map(columns => keys.best_part(old_side, new_side, columns))
-  } else if before.row_count() == 0 or after.row_count() == 0 {
-    // No key could pair anything, so the first columns will do to name the rows.
-    [Part { columns: ColumnPair { before: 0, after: 0 }, form: :exact }]
-  } else {
-    key_search.find_key(old_side, new_side, hints.matches) else fail NoKey {}
+  // Rows are paired by their cells in the key that's reported, and none goes unmentioned.
+  claim if succeeds {
+    keys.pairs_by_cells(result.rows.pairs, Side(before), Side(after), result.key)
+      and keys.groups_by_cells(result.rows.unpaired, Side(before), Side(after), result.key)
+      and pairing.mentions_all(result.rows, before.lines.size, after.lines.size)
   }
 
+  claim if succeeds { result.is_review_of(before, after) }
+
+  (old_side, new_side) = (Side(before), Side(after))
+  key = choose_key(old_side, new_side, hints) else fail NoKey {}
   rows = keys.pair(old_side, new_side, key)
   given = key.map(part => (part.columns, Basis.key))
     + hints.matches
@@ -47,6 +48,17 @@ pub fn compare(before: Export, after: Export, hints: Hints = Hints {}) -> Compar
       .map(columns => (columns, Basis.named))
   matches = matching.match_columns(old_side, new_side, rows.pairs, given)
   review(before, after, old_side.profiles, key, rows, matches)
+}
+
+fn choose_key(before: Side, after: Side, hints: Hints) -> List<Part>? {
+  if not hints.key.is_empty() {
+    hints.key.map(columns => keys.best_part(before, after, columns))
+  } else if before.export.row_count() == 0 or after.export.row_count() == 0 {
+    // No key could pair anything, so the first columns will do to name the rows.
+    [Part { columns: ColumnPair { before: 0, after: 0 }, form: :exact }]
+  } else {
+    key_search.find_key(before, after, hints.matches)
+  }
 }
 
 // Everything that the searches proposed is checked here, against the exports themselves.
@@ -58,31 +70,9 @@ fn review(
   take rows: Pairing,
   matches: [Match],
 ) -> Comparison {
-  // When two old values of paired rows became one, that column's finding lists them.
-  claim every finding in result.findings {
-    lists_collapses(
-      finding.audit,
-      before.columns[finding.columns.before],
-      after.columns[finding.columns.after],
-      result.rows.pairs,
-    )
-  }
-
-  // So are old keys that became one among the rows that weren't paired.
-  claim key_collapses.are_found(
-    result.collapsed_keys,
-    before,
-    after,
-    result.key.map(part => part.columns),
-    result.rows.unpaired,
-  )
-
-  // No column that had values goes unmentioned.
-  claim every at in 0..before.columns.size {
-    is_empty(before.columns[at])
-      or result.dropped.has(at)
-      or result.findings.any(finding => finding.columns.before == at)
-  }
+  proved require old_profiles == before.columns.map(column => explaining.profile(column))
+  claim identical(result.key, key) and identical(result.rows, rows)
+  claim result.is_review_of(before, after)
 
   findings = parallel.map(
     matches,
@@ -96,15 +86,26 @@ fn review(
   Comparison { key, rows, collapsed_keys, findings, dropped }
 }
 
-spec fn lists_collapses(audit: Audit, before: Column, after: Column, pairs: [RowPair]) -> Bool {
-  every a in pairs {
-    every b in pairs {
-      if before.cell(a.before) != before.cell(b.before)
-          and after.cell(a.after) == after.cell(b.after) {
-        audit.collapses.get(after.cell(a.after)) is some(olds) and olds.has(before.cell(a.before))
-      }
-    }
+pub spec fn Comparison.is_review_of(self, before: Export, after: Export) -> Bool {
+  is_about_paired_cells = every finding in @findings {
+    before.columns.get(finding.columns.before) is some(column)
+      and finding.audit.is_true_of(
+        paired_cells(before, after, finding.columns, @rows.pairs),
+        explaining.profile(column).numeric_mark(),
+      )
   }
+
+  // No column that had values goes unmentioned.
+  mentions_all = every at in 0..before.columns.size {
+    @dropped.has(at)
+      or @findings.any(finding => finding.columns.before == at)
+      or every row in 0..before.lines.size { cells.is_null(before.cell(at, row)) }
+  }
+
+  columns = @key.map(part => part.columns)
+  is_about_paired_cells
+    and mentions_all
+    and key_collapses.are_found(@collapsed_keys, before, after, columns, @rows.unpaired)
 }
 
 fn examine(
@@ -114,26 +115,34 @@ fn examine(
   pairs: [RowPair],
   found: Match,
 ) -> Finding {
-  claim result.columns == found.columns
-  claim lists_collapses(
-    result.audit,
-    before.columns[found.columns.before],
-    after.columns[found.columns.after],
-    pairs,
+  claim result.columns == found.columns and found.columns.before < before.columns.size
+  claim result.audit.is_true_of(
+    paired_cells(before, after, found.columns, pairs),
+    old_profile.numeric_mark(),
   )
 
   old_column = before.columns[found.columns.before]
   new_column = after.columns[found.columns.after]
+  rows = changes.cells_between(old_column, new_column, pairs)
+  prove identical(rows, paired_cells(before, after, found.columns, pairs))
   Finding {
     columns: found.columns,
     basis: found.basis,
     is_misplaced: found.basis is :contents and is_misplaced(old_column, new_column, after),
-    audit: audits.audit(
-      found.rules,
-      changes.cells_between(old_column, new_column, pairs),
-      old_profile.numeric_mark(),
-    ),
+    audit: audits.audit(found.rules, rows, old_profile.numeric_mark()),
   }
+}
+
+pub spec fn paired_cells(
+  before: Export,
+  after: Export,
+  columns: ColumnPair,
+  pairs: [RowPair],
+) -> [Cell] {
+  pairs.map(pair => Cell {
+    before: before.cell(columns.before, pair.before),
+    after: after.cell(columns.after, pair.after),
+  })
 }
 
 fn is_misplaced(old_column: Column, new_column: Column, after: Export) -> Bool {
