@@ -25,30 +25,14 @@ pub data Audit {
 // There's a `mark` if the old column is one of numbers.
 pub fn audit(rules: [Rule], rows: [Cell], mark: Mark? = none) -> Audit {
   claim identical(result.rules(), rules)
-  claim result.is_true_of(rows, mark)
+  claim counts_exactly(result.tallies, rows)
+  claim lists_unexplained(result.unexplained, result.tallies, rows)
+  claim lists_first_fits(result.tallies, rows)
+  claim result.lists_harm(rows)
+  claim result.lists_collapses(rows)
+  claim if mark is some(known) { result.lists_lost_signs(rows, known) }
 
-  var tallies = List<Tally>(), unexplained = List.filled_by(rows.size, row => Size(row))
-  for done, rule in rules {
-    invariant tallies.size == done
-    invariant every at in 0..done { identical(tallies[at].rule, rules[at]) }
-    invariant every at in 0..done {
-      tallies[at].fits == rows.count(cell => rules[at].fits(cell))
-        and tallies[at].misfits == rows.count(cell => not rules[at].fits(cell))
-    }
-
-    invariant every row in unexplained { row < rows.size }
-    invariant every row in 0..rows.size {
-      unexplained.has(row) == every at in 0..done { not rules[at].fits(rows[row]) }
-    }
-
-    is_fit = rows.map(cell => rule.fits(cell))
-    fits = is_fit.count(fit => fit)
-    first_to_fit = unexplained.filter(row => is_fit[row])
-    harmed = harmed_rows(rule, rows, first_to_fit)
-    tallies.push(Tally { rule, fits, misfits: rows.size - fits, first_to_fit, harmed })
-    unexplained.retain(row => not is_fit[row])
-  }
-
+  (tallies, unexplained) = count_rows(rules, rows)
   Audit {
     tallies,
     unexplained,
@@ -60,26 +44,47 @@ pub fn audit(rules: [Rule], rows: [Cell], mark: Mark? = none) -> Audit {
 
 pub spec fn Audit.rules(self) -> [Rule] { @tallies.map(tally => tally.rule) }
 
-pub spec fn Audit.is_true_of(self, rows: [Cell], mark: Mark?) -> Bool {
-  @counts_exactly(rows)
-    and @lists_unexplained(rows)
-    and @lists_collapses(rows)
-    and if mark is some(known) { @lists_lost_signs(rows, known) }
-}
-
 // Each rule comes with exact counts of the rows that it fits and the rows that it doesn't.
-pub spec fn Audit.counts_exactly(self, rows: [Cell]) -> Bool {
-  every tally in @tallies {
+pub spec fn counts_exactly(tallies: [Tally], rows: [Cell]) -> Bool {
+  every tally in tallies {
     tally.fits == rows.count(cell => tally.rule.fits(cell))
       and tally.misfits == rows.count(cell => not tally.rule.fits(cell))
   }
 }
 
 // A row is unexplained exactly when no rule fits it.
-pub spec fn Audit.lists_unexplained(self, rows: [Cell]) -> Bool {
-  (every row in @unexplained { row < rows.size }) and every row in 0..rows.size {
-    @unexplained.has(row) == every tally in @tallies { not tally.rule.fits(rows[row]) }
+pub spec fn lists_unexplained(unexplained: [Size], tallies: [Tally], rows: [Cell]) -> Bool {
+  (every row in unexplained { row < rows.size }) and every row in 0..rows.size {
+    unexplained.has(row) == every tally in tallies { not tally.rule.fits(rows[row]) }
   }
+}
+
+// Each row goes to the first rule that fits it.
+pub spec fn lists_first_fits(tallies: [Tally], rows: [Cell]) -> Bool {
+  every at, tally in tallies {
+    every row in 0..rows.size {
+      tally.first_to_fit.has(row)
+        == (tally.rule.fits(rows[row])
+          and every earlier in 0..at { not tallies[earlier].rule.fits(rows[row]) })
+    }
+  }
+}
+
+// Every explained row is under a rule that fits it, and is harmed if it needed the damaging part.
+pub spec fn Audit.lists_harm(self, rows: [Cell]) -> Bool {
+  (every row in 0..rows.size {
+    @unexplained.has(row) or any tally in @tallies { tally.first_to_fit.has(row) }
+  }) and every tally in @tallies { tally.lists_harm(rows) }
+}
+
+pub spec fn Tally.lists_harm(self, rows: [Cell]) -> Bool {
+  (every row in @harmed { @first_to_fit.has(row) }) and every row in @first_to_fit {
+    row < rows.size and @rule.fits(rows[row]) and @harmed.has(row) == is_harmed(@rule, rows[row])
+  }
+}
+
+pub spec fn is_harmed(rule: Rule, cell: Cell) -> Bool {
+  cell.before != cell.after and rule.damage() is some(damage) and not damage.without.fits(cell)
 }
 
 // Whatever the rules are, a collapse is reported.
@@ -98,7 +103,63 @@ pub spec fn Audit.lists_lost_signs(self, rows: [Cell], mark: Mark) -> Bool {
   }
 }
 
+// Returns each rule's tally, and the rows that none fits.
+fn count_rows(rules: [Rule], rows: [Cell]) -> (List<Tally>, List<Size>) {
+  claim identical(result.0.map(tally => tally.rule), rules)
+  claim counts_exactly(result.0, rows)
+  claim lists_unexplained(result.1, result.0, rows)
+  claim lists_first_fits(result.0, rows)
+  claim every tally in result.0 { tally.lists_harm(rows) }
+  claim every row in 0..rows.size {
+    result.1.has(row) or any tally in result.0 { tally.first_to_fit.has(row) }
+  }
+
+  var tallies = List<Tally>(), unexplained = List.filled_by(rows.size, row => Size(row))
+  for done, rule in rules {
+    invariant tallies.size == done
+    invariant every at in 0..done { identical(tallies[at].rule, rules[at]) }
+    invariant counts_exactly(tallies, rows)
+    invariant lists_unexplained(unexplained, tallies, rows)
+    invariant lists_first_fits(tallies, rows)
+    invariant every tally in tallies { tally.lists_harm(rows) }
+    invariant every row in 0..rows.size {
+      unexplained.has(row) or any tally in tallies { tally.first_to_fit.has(row) }
+    }
+
+    tallies.push(apply(rule, rows, edit unexplained))
+  }
+
+  (tallies, unexplained)
+}
+
+// Counts a rule over all the rows, and takes those that it fits from the unexplained ones.
+fn apply(rule: Rule, rows: [Cell], edit unexplained: List<Size>) -> Tally {
+  claim identical(result.rule, rule)
+  claim result.fits == rows.count(cell => rule.fits(cell))
+  claim result.misfits == rows.count(cell => not rule.fits(cell))
+  claim every row in unexplained { row < rows.size }
+  claim every row in 0..rows.size {
+    was_left = (old unexplained).has(row)
+    unexplained.has(row) == (was_left and not rule.fits(rows[row]))
+      and result.first_to_fit.has(row) == (was_left and rule.fits(rows[row]))
+  }
+
+  claim result.lists_harm(rows)
+
+  is_fit = rows.map(cell => rule.fits(cell))
+  fits = is_fit.count(fit => fit)
+  first_to_fit = unexplained.filter(row => is_fit[row])
+  harmed = harmed_rows(rule, rows, first_to_fit)
+  unexplained.retain(row => not is_fit[row])
+  Tally { rule, fits, misfits: rows.size - fits, first_to_fit, harmed }
+}
+
 fn harmed_rows(rule: Rule, rows: [Cell], fitting: [Size]) -> List<Size> {
+  claim every row in result { fitting.has(row) }
+  claim every row in fitting {
+    if row < rows.size { result.has(row) == is_harmed(rule, rows[row]) }
+  }
+
   damage = rule.damage() else return []
   fitting.filter(row => rows[row].is_changed() and not damage.without.fits(rows[row]))
 }

@@ -11,11 +11,13 @@ import ./key_search
 import ./keys { Part }
 import ./matching { Basis, ColumnPair, Match, Side }
 import ./pairing { Group, Pairing, RowPair }
+import ./rules { Rule }
 
 pub data Finding {
   columns: ColumnPair,
   basis: Basis,
   is_misplaced: Bool,  // Its old heading is now over other contents.
+  rules: List<Rule>,
   audit: Audit,
 }
 
@@ -37,7 +39,12 @@ pub fn compare(before: Export, after: Export, hints: Hints = Hints {}) -> Compar
       and pairing.mentions_all(result.rows, before.lines.size, after.lines.size)
   }
 
-  claim if succeeds { result.is_review_of(before, after) }
+  claim if succeeds {
+    every finding in result.findings { finding.is_audit_of(before, after, result.rows.pairs) }
+  }
+
+  claim if succeeds { result.lists_collapsed_keys(before, after) }
+  claim if succeeds { mentions_all(result.findings, result.dropped, before) }
 
   (old_side, new_side) = (Side(before), Side(after))
   key = choose_key(old_side, new_side, hints) else fail NoKey {}
@@ -72,7 +79,9 @@ fn review(
 ) -> Comparison {
   proved require old_profiles == before.columns.map(column => explaining.profile(column))
   claim identical(result.key, key) and identical(result.rows, rows)
-  claim result.is_review_of(before, after)
+  claim every finding in result.findings { finding.is_audit_of(before, after, result.rows.pairs) }
+  claim result.lists_collapsed_keys(before, after)
+  claim mentions_all(result.findings, result.dropped, before)
 
   findings = parallel.map(
     matches,
@@ -86,26 +95,31 @@ fn review(
   Comparison { key, rows, collapsed_keys, findings, dropped }
 }
 
-pub spec fn Comparison.is_review_of(self, before: Export, after: Export) -> Bool {
-  is_about_paired_cells = every finding in @findings {
-    before.columns.get(finding.columns.before) is some(column)
-      and finding.audit.is_true_of(
-        paired_cells(before, after, finding.columns, @rows.pairs),
+// So all that `audit` claims of a column's counts and losses is true of its paired cells.
+pub spec fn Finding.is_audit_of(self, before: Export, after: Export, pairs: [RowPair]) -> Bool {
+  before.columns.get(@columns.before) is some(column)
+    and identical(
+      @audit,
+      audits.audit(
+        @rules,
+        paired_cells(before, after, @columns, pairs),
         explaining.profile(column).numeric_mark(),
-      )
-  }
+      ),
+    )
+}
 
-  // No column that had values goes unmentioned.
-  mentions_all = every at in 0..before.columns.size {
-    @dropped.has(at)
-      or @findings.any(finding => finding.columns.before == at)
+pub spec fn Comparison.lists_collapsed_keys(self, before: Export, after: Export) -> Bool {
+  columns = @key.map(part => part.columns)
+  key_collapses.are_found(@collapsed_keys, before, after, columns, @rows.unpaired)
+}
+
+// No column that had values goes unmentioned.
+spec fn mentions_all(findings: [Finding], dropped: [Size], before: Export) -> Bool {
+  every at in 0..before.columns.size {
+    dropped.has(at)
+      or findings.any(finding => finding.columns.before == at)
       or every row in 0..before.lines.size { cells.is_null(before.cell(at, row)) }
   }
-
-  columns = @key.map(part => part.columns)
-  is_about_paired_cells
-    and mentions_all
-    and key_collapses.are_found(@collapsed_keys, before, after, columns, @rows.unpaired)
 }
 
 fn examine(
@@ -115,34 +129,32 @@ fn examine(
   pairs: [RowPair],
   found: Match,
 ) -> Finding {
-  claim result.columns == found.columns and found.columns.before < before.columns.size
-  claim result.audit.is_true_of(
-    paired_cells(before, after, found.columns, pairs),
-    old_profile.numeric_mark(),
-  )
-
   old_column = before.columns[found.columns.before]
   new_column = after.columns[found.columns.after]
-  rows = changes.cells_between(old_column, new_column, pairs)
-  prove identical(rows, paired_cells(before, after, found.columns, pairs))
+  rows = paired_cells(before, after, found.columns, pairs)
   Finding {
     columns: found.columns,
     basis: found.basis,
     is_misplaced: found.basis is :contents and is_misplaced(old_column, new_column, after),
+    rules: found.rules,
     audit: audits.audit(found.rules, rows, old_profile.numeric_mark()),
   }
 }
 
-pub spec fn paired_cells(
+pub fn paired_cells(
   before: Export,
   after: Export,
   columns: ColumnPair,
   pairs: [RowPair],
-) -> [Cell] {
-  pairs.map(pair => Cell {
-    before: before.cell(columns.before, pair.before),
-    after: after.cell(columns.after, pair.after),
-  })
+) -> List<Cell> {
+  from before, after
+  claim result.size == pairs.size
+  claim every at, pair in pairs {
+    result[at].before == before.cell(columns.before, pair.before)
+      and result[at].after == after.cell(columns.after, pair.after)
+  }
+
+  changes.cells_between(before.columns[columns.before], after.columns[columns.after], pairs)
 }
 
 fn is_misplaced(old_column: Column, new_column: Column, after: Export) -> Bool {
@@ -176,7 +188,23 @@ pub fn Comparison.verdict(self) -> Verdict {
     }
   }
 
-  // So does an old row that wasn't paired, and yes needs every row of both exports paired.
+  // So does a row that a rule harmed, as by truncation or rounding, or a mix of general rules.
+  claim every finding in @findings {
+    if finding.audit.tallies.any(tally => not tally.harmed.is_empty())
+        or finding.audit.tallies.count(tally => tally.rule is not :recoded(_) | :filled(_, _)) > 1 {
+      result is :no
+    }
+  }
+
+  // Yes rules out a column that was altered, or that's under another's heading.
+  claim if result is :yes {
+    every finding in @findings {
+      not finding.is_misplaced
+        and every tally in finding.audit.tallies { tally.rule.keeps_meaning() }
+    }
+  }
+
+  // An old row that wasn't paired means no, and yes needs every row of both exports paired.
   claim every _, group in @rows.unpaired {
     if not group.before.is_empty() { result is :no }
   }

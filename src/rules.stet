@@ -53,7 +53,28 @@ pub data Damage { outcome: Text, without: Rule }
 pub const lost_mark = "lost the decimal mark"
 pub const lost_sign = "lost the sign"
 
+// The kinds of damage that NOTES.md lists.
+pub spec fn is_lossy(rule: Rule) -> Bool {
+  match rule {
+    :unchanged | :recoded(_) | :filled(_, _) => false
+    :overwritten(_) => true
+    :edited(chain) => any step in chain {
+      step is :cut_chars(_) | :cut_bytes(_) | :garble | :strip_accents | :drop_leading_zeros
+        or step is :mask_non_ascii(_) | :drop_non_ascii
+    }
+    :number(number) =>
+      number.rounding is not :exact or number.drops_sign or number.operation is :drop_mark
+    :date(date) => date.swap is not :never_swapped
+      or date.precision is not :full
+      or date.zone is :dropped
+      or date.century is :dropped
+  }
+}
+
 pub fn Rule.damage(self) -> Damage? {
+  claim (result is not none) == is_lossy(self)
+  claim if result is some(damage) { not is_lossy(damage.without) }
+
   var outcomes = List<Str>()
   without: Rule = match self {
     :unchanged | :recoded(_) | :filled(_, _) => return none
