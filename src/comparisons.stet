@@ -97,15 +97,10 @@ fn review(
 
 // So all that `audit` claims of a column's counts and losses is true of its paired cells.
 pub spec fn Finding.is_audit_of(self, before: Export, after: Export, pairs: [RowPair]) -> Bool {
-  before.columns.get(@columns.before) is some(column)
-    and identical(
-      @audit,
-      audits.audit(
-        @rules,
-        paired_cells(before, after, @columns, pairs),
-        explaining.profile(column).numeric_mark(),
-      ),
-    )
+  column = before.columns.get(@columns.before) else return false
+  rows = paired_cells(before, after, @columns, pairs)
+  mark = explaining.profile(column).numeric_mark()
+  audits.audit(@rules, rows, mark) returns _ and identical(@audit, audits.audit(@rules, rows, mark))
 }
 
 pub spec fn Comparison.lists_collapsed_keys(self, before: Export, after: Export) -> Bool {

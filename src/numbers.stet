@@ -114,7 +114,15 @@ pub fn Number.times(self, other: Number) -> Number {
   Number { digits: @digits.mul(other.digits), exponent: @exponent + other.exponent }
 }
 
+pub spec fn is_equal(a: Number, b: Number) -> Bool {
+  least = min(a.exponent, b.exponent)
+  a.digits.value() * big.power(10, a.exponent - least)
+    == b.digits.value() * big.power(10, b.exponent - least)
+}
+
 pub fn Number.minus(self, other: Number) -> Number {
+  claim (result.digits.value() == 0) == is_equal(self, other)
+
   exponent = min(@exponent, other.exponent)
   Number { digits: @digits_at(exponent).sub(other.digits_at(exponent)), exponent }
 }
@@ -127,6 +135,7 @@ pub fn Number.compare_size(self, other: Number) -> Int {
 
 fn Number.digits_at(self, exponent: Int) -> Integer {
   require exponent <= @exponent
+  claim result.value() == @digits.value() * big.power(10, @exponent - exponent)
 
   if exponent == @exponent { return @digits }
   @digits.mul(Integer.from_int(10).pow(@exponent - exponent))

@@ -1,0 +1,156 @@
+// What an answer promises about the two exports, said of their cells and not of the rules that were
+// found. Nothing here runs.
+import ./audits { Tally }
+import ./cells { Cell }
+import ./comparisons { Comparison, Finding }
+import ./dates { Notation }
+import ./exports { Export }
+import ./hints { Hints }
+import ./numbers { Mark }
+import ./pairing { RowPair }
+import ./rules { Rule }
+
+// After a yes, each old cell that had a value is in a paired row and a compared column, and every
+// such column still holds the same values.
+pub proof fn yes_means_nothing_changed(before: Export, after: Export, hints: Hints) {
+  claim if comparisons.compare(before, after, hints) returns found and found.verdict() is :yes {
+    compares_every_value(found, before)
+  }
+
+  claim if comparisons.compare(before, after, hints) returns found and found.verdict() is :yes {
+    every finding in found.findings {
+      is_same_column(comparisons.paired_cells(before, after, finding.columns, found.rows.pairs))
+    }
+  }
+
+  if comparisons.compare(before, after, hints) returns found and found.verdict() is :yes {
+    prove every finding in found.findings {
+      is_same_column(comparisons.paired_cells(before, after, finding.columns, found.rows.pairs))
+    } by {
+      prove finding.audit.health() is :intact
+      prove finding.is_audit_of(before, after, found.rows.pairs)
+      intact_findings_are_the_same(finding, before, after, found.rows.pairs)
+    }
+  }
+}
+
+spec fn compares_every_value(found: Comparison, before: Export) -> Bool {
+  every column in 0..before.columns.size {
+    every row in 0..before.lines.size {
+      is_null(before.cell(column, row))
+        or (found.rows.pairs.any(pair => pair.before == row)
+          and found.findings.any(finding => finding.columns.before == column))
+    }
+  }
+}
+
+// One way of reading each side has to do for the whole column. Reading the day first on one side
+// and the month first on the other would hide a swap.
+spec fn is_same_column(rows: [Cell]) -> Bool {
+  (every cell in rows { cell.before == cell.after or stays_null(cell) })
+    or (any before: Mark {
+      any after: Mark { has_same_numbers(rows, before, after) }
+    })
+    or any before: Notation {
+      any after: Notation {
+        (before, after) is not (:day_first, :month_first) | (:month_first, :day_first)
+          and has_same_dates(rows, before, after)
+      }
+    }
+}
+
+spec fn is_null(value: Str) -> Bool { value is "" | "NULL" | "null" | `\N` }
+
+spec fn stays_null(cell: Cell) -> Bool { is_null(cell.before) and is_null(cell.after) }
+
+spec fn has_same_numbers(rows: [Cell], old_mark: Mark, new_mark: Mark) -> Bool {
+  every cell in rows { stays_null(cell) or is_same_number(cell, old_mark, new_mark) }
+}
+
+spec fn is_same_number(cell: Cell, old_mark: Mark, new_mark: Mark) -> Bool {
+  before = numbers.read(cell.before, old_mark) else return cell.before == cell.after
+  numbers.read(cell.after, new_mark) is some(after)
+    and before.symbol == after.symbol
+    and numbers.is_equal(before.number, after.number)
+}
+
+spec fn has_same_dates(rows: [Cell], old_notation: Notation, new_notation: Notation) -> Bool {
+  every cell in rows {
+    stays_null(cell) or is_same_date(cell, old_notation, new_notation)
+  }
+}
+
+spec fn is_same_date(cell: Cell, old_notation: Notation, new_notation: Notation) -> Bool {
+  before = dates.read(cell.before, old_notation) else return cell.before == cell.after
+  instant = before.instant() else return cell.before == cell.after
+  dates.read(cell.after, new_notation) is some(after)
+    and after.instant() == instant
+    and before.has_century == after.has_century
+}
+
+proof fn intact_findings_are_the_same(
+  finding: Finding,
+  before: Export,
+  after: Export,
+  pairs: [RowPair],
+) {
+  require finding.is_audit_of(before, after, pairs), finding.audit.health() is :intact
+  claim is_same_column(comparisons.paired_cells(before, after, finding.columns, pairs))
+
+  rows = comparisons.paired_cells(before, after, finding.columns, pairs)
+  prove finding.audit.unexplained.is_empty()
+  prove audits.lists_unexplained(finding.audit.unexplained, finding.audit.tallies, rows)
+  prove every row in 0..rows.size {
+    not finding.audit.unexplained.has(row)
+      and any tally in finding.audit.tallies { tally.rule.fits(rows[row]) }
+  }
+
+  harmless_rules_keep_the_column(finding.audit.tallies, rows)
+}
+
+proof fn harmless_rules_keep_the_column(tallies: [Tally], rows: [Cell]) {
+  require every tally in tallies { tally.rule.keeps_meaning() }
+  require tallies.count(tally => not tally.rule.is_about_particular_values()) <= 1
+  require every cell in rows {
+    any tally in tallies { tally.rule.fits(cell) }
+  }
+
+  claim is_same_column(rows)
+
+  if tallies.first_where(tally => not tally.rule.is_about_particular_values()) is some(general) {
+    prove every tally in tallies {
+      tally.rule is :filled(_, _) or identical(tally.rule, general.rule)
+    }
+
+    prove every cell in rows { stays_null(cell) or general.rule.fits(cell) }
+    if general.rule is :number(rule) {
+      prove every cell in rows {
+        stays_null(cell) or is_same_number(cell, rule.old_mark, rule.new_mark)
+      } by {
+        fitting_keeps_the_value(general.rule, cell)
+      }
+
+      prove has_same_numbers(rows, rule.old_mark, rule.new_mark)
+    } else if general.rule is :date(rule) {
+      prove every cell in rows {
+        stays_null(cell) or is_same_date(cell, rule.reading.before, rule.reading.after)
+      } by {
+        fitting_keeps_the_value(general.rule, cell)
+      }
+
+      prove has_same_dates(rows, rule.reading.before, rule.reading.after)
+    }
+  }
+}
+
+proof fn fitting_keeps_the_value(rule: Rule, cell: Cell) {
+  claim if rule.keeps_meaning() and rule.fits(cell) {
+    match rule {
+      :unchanged => cell.before == cell.after
+      :filled(_, _) => stays_null(cell)
+      :number(number) => is_same_number(cell, number.old_mark, number.new_mark)
+      :date(date) => is_same_date(cell, date.reading.before, date.reading.after)
+      :edited(_) | :recoded(_) | :overwritten(_) => false
+    }
+  }
+}
