@@ -12,6 +12,9 @@ pub fn lost_signs(rules: [Rule], rows: [Cell], mark: Mark) -> Set<Size> {
     if is_credited(rules, rows, row, mark) { result.has(row) }
   }
 
+  // A row that was left alone lost nothing.
+  claim every row in result { row < rows.size and rows[row].before != rows[row].after }
+
   looks = rows.map(cell => debt_look(rules, cell, mark))
   if looks.all(look => look is none) { return Set() }
   credit_looks = Set.of(rows.filter_map(cell => credit_look(cell, mark)))
@@ -76,6 +79,9 @@ fn unsigned_look(value: Str) -> Text? {
 // Returns the rows whose digits were run together, if others that had more or fewer decimals are
 // now written just as they are. A number rule has one factor, so only other rules can hide this.
 pub fn lost_marks(rules: [Rule], rows: [Cell], mark: Mark) -> Set<Size> {
+  // A row that was left alone lost nothing.
+  claim every row in result { row < rows.size and rows[row].before != rows[row].after }
+
   if not rules.any(rule => rule is :edited(_) | :recoded(_))
       or not rows.any(cell => cell.before.has(mark.decimal)) {
     return Set()
@@ -92,7 +98,7 @@ pub fn lost_marks(rules: [Rule], rows: [Cell], mark: Mark) -> Set<Size> {
   for _, group in groups {
     if group.all(((_, places)) => places == group[0].1) { continue }
     for (row, places) in group {
-      if places > 0 { lost.add(row) }
+      if places > 0 and rows[row].is_changed() { lost.add(row) }
     }
   }
 

@@ -32,7 +32,25 @@ pub fn audit(rules: [Rule], rows: [Cell], mark: Mark? = none) -> Audit {
   claim result.lists_collapses(rows)
   claim if mark is some(known) { result.lists_lost_signs(rows, known) }
 
+  // Nothing is found in a column that was left alone.
+  claim if is_untouched(rows) {
+    result.collapses.is_empty() and result.lost_signs.is_empty() and result.lost_marks.is_empty()
+  }
+
+  claim if is_untouched(rows) and rules is [:unchanged] { result.health() is :intact }
+
   (tallies, unexplained) = count_rows(rules, rows)
+  prove if is_untouched(rows) and rules is [:unchanged] {
+    tallies is [only]
+      and only.rule is :unchanged
+      and only.harmed.is_empty()
+      and unexplained.is_empty()
+  } by {
+    prove tallies.size == 1 and tallies[0].rule is :unchanged
+    prove if tallies[0].harmed.size > 0 { tallies[0].harmed.has(tallies[0].harmed[0]) }
+    prove if unexplained.size > 0 { unexplained.has(unexplained[0]) }
+  }
+
   Audit {
     tallies,
     unexplained,
@@ -40,6 +58,10 @@ pub fn audit(rules: [Rule], rows: [Cell], mark: Mark? = none) -> Audit {
     lost_signs: if mark is some(known) { amounts.lost_signs(rules, rows, known) } else { Set() },
     lost_marks: if mark is some(known) { amounts.lost_marks(rules, rows, known) } else { Set() },
   }
+}
+
+pub spec fn is_untouched(rows: [Cell]) -> Bool {
+  every cell in rows { cell.before == cell.after }
 }
 
 pub spec fn Audit.rules(self) -> [Rule] { @tallies.map(tally => tally.rule) }
@@ -184,6 +206,8 @@ pub fn find_collapses(rows: [Cell]) -> Map<Text, Set<Text>> {
       rows.has(cell) and any other in rows { is_collapse(cell, other) }
     }
   }
+
+  claim if is_untouched(rows) { result.is_empty() }
 
   var first_olds = Map<Str, Str>(), collapses = Map<Text, Set<Text>>()
   for done, cell in rows {

@@ -19,9 +19,17 @@ pub fn cells_between(before: Column, after: Column, pairs: [RowPair]) -> List<Ce
 // Returns each distinct change, the commonest first.
 pub fn between(before: Column, after: Column, pairs: [RowPair]) -> List<Change> {
   from before, after
+  claim result.is_empty() == pairs.is_empty()
+  claim if is_untouched(before, after, pairs) { are_unchanged(result) }
 
   var counts = Map<(Size, Size), Int>()
   for pair in pairs {
+    invariant every ids, _ in counts {
+      any seen in pairs {
+        before.value_ids.get(seen.before) == ids.0 and after.value_ids.get(seen.after) == ids.1
+      }
+    }
+
     counts.increment((before.value_ids[pair.before], after.value_ids[pair.after]))
   }
 
@@ -29,8 +37,19 @@ pub fn between(before: Column, after: Column, pairs: [RowPair]) -> List<Change> 
     Change { cell: Cell { before: before.values[old_id], after: after.values[new_id] }, rows }
   })
 
+  prove if is_untouched(before, after, pairs) { are_unchanged(changes) }
   changes.sort_by_int(change => -change.rows)
   changes
+}
+
+pub spec fn is_untouched(before: Column, after: Column, pairs: [RowPair]) -> Bool {
+  every pair in pairs {
+    before.cell_or_blank(pair.before) == after.cell_or_blank(pair.after)
+  }
+}
+
+pub spec fn are_unchanged(changes: [Change]) -> Bool {
+  every change in changes { change.cell.before == change.cell.after }
 }
 
 pub fn row_count(changes: [Change]) -> Int { changes.sum(change => change.rows) }

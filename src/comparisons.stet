@@ -43,6 +43,12 @@ pub fn compare(before: Export, after: Export, hints: Hints = Hints {}) -> Compar
     every finding in result.findings { finding.is_audit_of(before, after, result.rows.pairs) }
   }
 
+  claim if succeeds {
+    every finding in result.findings {
+      matching.explains_plainly(finding.rules, before, after, finding.columns, result.rows.pairs)
+    }
+  }
+
   claim if succeeds { result.lists_collapsed_keys(before, after) }
   claim if succeeds { mentions_all(result.findings, result.dropped, before) }
 
@@ -80,6 +86,12 @@ fn review(
   proved require old_profiles == before.columns.map(column => explaining.profile(column))
   claim identical(result.key, key) and identical(result.rows, rows)
   claim every finding in result.findings { finding.is_audit_of(before, after, result.rows.pairs) }
+  claim result.findings.size == matches.size
+  claim every at, found in matches {
+    result.findings[at].columns == found.columns
+      and identical(result.findings[at].rules, found.rules)
+  }
+
   claim result.lists_collapsed_keys(before, after)
   claim mentions_all(result.findings, result.dropped, before)
 

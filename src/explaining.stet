@@ -65,9 +65,18 @@ type Search {
 }
 
 pub fn explain(all: [Change], before: Profile, after: Profile) -> Explanation {
+  // No story is told of a column that was left alone.
+  claim if not all.is_empty() and changes.are_unchanged(all) { result.rules is [:unchanged] }
+
   var search = Search { before, after, old_totals: recodings.old_totals(all) }
   var remaining = copy all, explained = List<List<Change>>()
   while search.best_trial(remaining) is some(trial) {
+    invariant not search.is_restating
+    invariant if not all.is_empty() and changes.are_unchanged(all) {
+      (search.found.is_empty() and not remaining.is_empty() and changes.are_unchanged(remaining))
+        or (search.found is [:unchanged] and remaining.is_empty())
+    }
+
     search.found.push(trial.rule)
     search.settled += changes.sample(trial.fitting, sample_size)
     explained.push(trial.fitting)
@@ -81,6 +90,10 @@ pub fn explain(all: [Change], before: Profile, after: Profile) -> Explanation {
 data Trial { rule: Rule, fitting: List<Change>, others: List<Change> }
 
 fn Trial.new(take rule: Rule, changes: [Change]) -> Trial {
+  claim identical(result.rule, old rule)
+  claim result.fitting.size + result.others.size == changes.size
+  claim every change in result.others { changes.has(change) and not result.rule.fits(change.cell) }
+
   var trial = Trial { rule, fitting: [], others: [] }
   for change in changes {
     if trial.rule.fits(change.cell) {
@@ -102,6 +115,10 @@ fn Trial.score(self) -> Int {
 // would otherwise beat a formula that only needed refining.
 fn Search.best_trial(self, remaining: [Change]) -> Trial? {
   from remaining
+  claim if remaining.is_empty() { result is none }
+  claim if @found.is_empty() and not remaining.is_empty() and changes.are_unchanged(remaining) {
+    result is some(trial) and trial.rule is :unchanged and trial.others.is_empty()
+  }
 
   var best = @best_formula(remaining)
   if @restated(best) is some(rule) { best = Trial(:number(rule), remaining) }
@@ -139,9 +156,16 @@ const most_setbacks = 4
 // again.
 fn Search.best_formula(self, remaining: [Change]) -> Trial {
   from remaining
+  claim if changes.are_unchanged(remaining) {
+    result.rule is :unchanged and result.fitting.size == remaining.size and result.others.is_empty()
+  }
 
   var best = Trial(:unchanged, remaining), hard_cases = List<Change>(), setbacks = 0
   while not best.others.is_empty() and setbacks < most_setbacks {
+    invariant if changes.are_unchanged(remaining) {
+      best.rule is :unchanged and best.fitting.size == remaining.size and best.others.is_empty()
+    }
+
     misses = changes.sample(best.others, sample_size)
     sample = misses + changes.sample(best.fitting, sample_size)
     trials = @candidates(best.rule, misses, sample + copy hard_cases)

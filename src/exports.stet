@@ -11,6 +11,10 @@ pub data Column {
 
 pub fn Column.cell(self, row: Int) -> Str { @values[@value_ids[row]] }
 
+pub spec fn Column.cell_or_blank(self, row: Int) -> Str {
+  if @value_ids.get(row) is some(id) and id < @values.size { @values[id] } else { "" }
+}
+
 pub data Export {
   columns: List<Column>,
   lines: List<Size>,  // For each row, the line of the file on which it starts.
@@ -21,9 +25,7 @@ pub fn Export.row_count(self) -> Size { @lines.size }
 
 // Lets a claim name any cell. One that's outside the table is blank.
 pub spec fn Export.cell(self, column: Int, row: Int) -> Str {
-  found = @columns.get(column) else return ""
-  id = found.value_ids.get(row) else return ""
-  if id < found.values.size { found.values[id] } else { "" }
+  if @columns.get(column) is some(found) { found.cell_or_blank(row) } else { "" }
 }
 
 pub fn Export.find_column(self, heading: Str) -> Int? {

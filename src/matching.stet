@@ -38,6 +38,10 @@ pub fn match_columns(
   pairs: [RowPair],
   given: [(ColumnPair, Basis)],
 ) -> List<Match> {
+  claim every found in result {
+    explains_plainly(found.rules, before.export, after.export, found.columns, pairs)
+  }
+
   var matches = parallel.map(given, ((columns, basis)) => {
     Match { columns, basis, rules: study(before, after, columns, pairs).rules }
   })
@@ -73,6 +77,28 @@ pub fn match_columns(
   matches.sorted_by(found => found.columns.before)
 }
 
+// A column that was left alone is explained as unchanged, and by nothing else.
+pub spec fn explains_plainly(
+  rules: [Rule],
+  before: Export,
+  after: Export,
+  columns: ColumnPair,
+  pairs: [RowPair],
+) -> Bool {
+  if not pairs.is_empty() and is_untouched(before, after, columns, pairs) { rules is [:unchanged] }
+}
+
+pub spec fn is_untouched(
+  before: Export,
+  after: Export,
+  columns: ColumnPair,
+  pairs: [RowPair],
+) -> Bool {
+  every pair in pairs {
+    before.cell(columns.before, pair.before) == after.cell(columns.after, pair.after)
+  }
+}
+
 fn is_free(matches: [Match], columns: ColumnPair) -> Bool {
   matches.all(
     found => found.columns.before != columns.before and found.columns.after != columns.after
@@ -86,6 +112,9 @@ fn study(
   pairs: [RowPair],
   strictness: F64 = 1.0,
 ) -> Candidate {
+  claim result.columns == columns
+  claim explains_plainly(result.rules, before.export, after.export, columns, pairs)
+
   all = changes.between(
     before.export.columns[columns.before],
     after.export.columns[columns.after],

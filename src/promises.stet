@@ -6,6 +6,7 @@ import ./comparisons { Comparison, Finding }
 import ./dates { Notation }
 import ./exports { Export }
 import ./hints { Hints }
+import ./matching
 import ./numbers { Mark }
 import ./pairing { RowPair }
 import ./rules { Rule }
@@ -32,6 +33,43 @@ pub proof fn yes_means_nothing_changed(before: Export, after: Export, hints: Hin
       intact_findings_are_the_same(finding, before, after, found.rows.pairs)
     }
   }
+}
+
+// If every row was paired, and every column that had values was compared under a fitting heading,
+// then identical cells get a yes. No search finds a loss in them.
+pub proof fn untouched_cells_mean_yes(before: Export, after: Export, hints: Hints) {
+  claim if comparisons.compare(before, after, hints) returns found
+      and is_untouched(found, before, after) {
+    found.verdict() is :yes
+  }
+
+  if comparisons.compare(before, after, hints) returns found
+      and is_untouched(found, before, after) {
+    prove every finding in found.findings { finding.audit.health() is :intact } by {
+      untouched_findings_are_intact(finding, before, after, found.rows.pairs)
+    }
+  }
+}
+
+spec fn is_untouched(found: Comparison, before: Export, after: Export) -> Bool {
+  found.rows.unpaired.is_empty()
+    and not found.rows.pairs.is_empty()
+    and found.dropped.is_empty()
+    and every finding in found.findings {
+      not finding.is_misplaced
+        and matching.is_untouched(before, after, finding.columns, found.rows.pairs)
+    }
+}
+
+proof fn untouched_findings_are_intact(
+  finding: Finding,
+  before: Export,
+  after: Export,
+  pairs: [RowPair],
+) {
+  require finding.is_audit_of(before, after, pairs), finding.rules is [:unchanged]
+  require matching.is_untouched(before, after, finding.columns, pairs)
+  claim finding.audit.health() is :intact
 }
 
 spec fn compares_every_value(found: Comparison, before: Export) -> Bool {
