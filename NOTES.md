@@ -42,6 +42,8 @@ Reading
   matters, the report says which it assumed, and the answer is at best maybe.
 - A value with a leading plus or a needless leading zero is a code, and not a number. But `05` from
   `0.5` is a number in a column that lost its sign, its decimal mark or all its punctuation.
+- If a column's day and month changed places, a date that was left alone, such as `04/03/2021`, is now
+  the wrong date.
 - A time with no zone is taken as UTC. Two spellings of one instant are the same date.
 
 Keys

@@ -106,7 +106,9 @@ pub spec fn Tally.lists_harm(self, rows: [Cell]) -> Bool {
 }
 
 pub spec fn is_harmed(rule: Rule, cell: Cell) -> Bool {
-  cell.before != cell.after and rule.damage() is some(damage) and not damage.without.fits(cell)
+  (cell.before != cell.after or (rule is :date(date) and date.reading.is_reordered()))
+    and rule.damage() is some(damage)
+    and not damage.without.fits(cell)
 }
 
 // Whatever the rules are, a collapse is reported.
@@ -183,7 +185,12 @@ fn harmed_rows(rule: Rule, rows: [Cell], fitting: [Size]) -> List<Size> {
   }
 
   damage = rule.damage() else return []
-  fitting.filter(row => rows[row].is_changed() and not damage.without.fits(rows[row]))
+
+  // Once a column puts the month first, a 04/03 that was left alone is another date.
+  is_reread = rule is :date(date) and date.reading.is_reordered()
+  fitting.filter(
+    row => (is_reread or rows[row].is_changed()) and not damage.without.fits(rows[row])
+  )
 }
 
 pub spec fn is_collapse(a: Cell, b: Cell) -> Bool { a.before != b.before and a.after == b.after }

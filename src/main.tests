@@ -304,3 +304,14 @@ test "a lost decimal mark is reported under an edit too" with scenarios {
     `    key "2" (old line 3; new line 3): "-7" → "X7"`,
   ])
 }
+
+test "dates that were left alone when the month moved to the front are damage" with scenarios {
+  before = "25/12/2020|04/03/2021|13/01/2022|05/05/2022|01/11/2023|30/06/2023"
+  expect_balances(before, "12/25/2020|04/03/2021|01/13/2022|05/05/2022|01/11/2023|06/30/2023", 1, [
+    "Best: day and month swapped where the day is 12 or less, day and month swapped in writing,"
+      + " from day first to month first (fits 6 rows, doesn't fit 0)",
+    "  2 rows got the wrong date",
+    `    key "2" (old line 3; new line 3): "04/03/2021" → "04/03/2021"`,
+    `    key "5" (old line 6; new line 6): "01/11/2023" → "01/11/2023"`,
+  ])
+}

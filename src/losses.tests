@@ -1,0 +1,205 @@
+// Draws columns that lost something, and demands a no. No two values collapse and the headings
+// match, so the answer has to come from recognizing the damage. Each has a harmless twin, so that
+// the answer can't just be no to everything.
+import ./comparisons { Verdict }
+import ./fixtures
+import ./hints { Hints }
+import ./matching { ColumnPair }
+import ./samples { Detail, Figure, Layout, Letter, Style, When, Word }
+
+// Values that recur can be explained as recoded categories, whatever was done to them.
+type Repeats = Int where 1 <= it <= 3
+
+type Blanks = absent | kept | respelled
+
+data Shape { repeats: Repeats, blanks: Blanks }
+
+fn Shape.verdict(self, take values: List<(Text, Text)>) -> Verdict {
+  if @blanks is not :absent {
+    values.push(("", if @blanks is :kept { "" } else { "NULL" }))
+  }
+
+  rows = values.size * @repeats
+  before = fixtures.export("id;v", rows, at => "k{at};{values[at % values.size].0}")
+  after = fixtures.export("id;v", rows, at => "k{at};{values[at % values.size].1}")
+  found = comparisons.compare(before, after, Hints { key: [ColumnPair { before: 0, after: 0 }] })
+  expect found.dropped.is_empty()
+  expect found.findings.all(finding => finding.audit.collapses.is_empty())
+  found.verdict()
+}
+
+type Words = List<Word> where it.size <= 6
+type Width = Int where 4 <= it <= 8
+type TextLoss = cut(Width) | cut_bytes(Width) | accents | masked | non_ascii | garbled | zeros
+
+fn TextLoss.apply(self, initial: Str, word: [Letter]) -> Text {
+  text = "{initial}{samples.spell(word)}"
+  match self {
+    :cut(width) => text.first_chars(width)
+    // Under four characters would pass for a code.
+    :cut_bytes(width) => text.first_bytes(width + 1)
+    :accents => initial + word.map(letter => letter.bare).join("")
+    :masked => text.replace("é", "?").replace("É", "?")
+    :non_ascii => text.replace("é", "").replace("É", "")
+    :garbled => initial + word.map(letter => letter.garbled).join("")
+    :zeros => text.trim_start_chars("0")
+  }
+}
+
+type Casing = kept | upper | lower
+
+fn Casing.apply(self, text: Str) -> Text {
+  match self {
+    :kept => text
+    :upper => text.upper_ascii().replace("é", "É").replace("ã", "Ã")
+    :lower => text.lower_ascii().replace("É", "é").replace("Ã", "ã")
+  }
+}
+
+// Each loss harms this word, whose initial is a zero and a digit.
+const victim: List<Letter> = [:small, :accented, :capital, :small, :small, :seven, :small]
+
+// The initial keeps the values distinct.
+fn initial(at: Int) -> Text { "{if at % 2 == 0 { "0" } else { "" }}{at + 1}" }
+
+test "text that was cut, garbled or lost its accents or zeros means no" (
+  others: Words,
+  loss: TextLoss,
+  casing: Casing,
+  shape: Shape,
+) {
+  words = [copy victim] + others.map(word => copy word[..])
+  values = List.filled_by(words.size, at => {
+    ("{initial(at)}{samples.spell(words[at])}", casing.apply(loss.apply(initial(at), words[at])))
+  })
+
+  expect shape.verdict(values) == :no
+}
+
+test "text that only changed case means maybe" (others: Words, casing: Casing, shape: Shape) {
+  words = [copy victim] + others.map(word => copy word[..])
+  olds = List.filled_by(words.size, at => "x{initial(at)}{samples.spell(words[at])}")
+  expect shape.verdict(olds.map(text => (copy text, casing.apply(text))))
+    == if casing is :kept { :yes } else { :maybe }
+}
+
+type Thousandths = Int where 0 <= it <= 99_999
+type Amounts = List<(Thousandths, Bool)> where it.size <= 6
+type Places = Int where 0 <= it <= 2
+
+// The first two can't be rounded without loss, and it takes two to confirm a factor. All are far
+// enough apart to stay distinct.
+fn figures(others: Amounts) -> List<Figure> {
+  [Figure { digits: 12_347, places: 3 }, Figure { digits: 71_829, places: 3 }]
+    + List.filled_by(others.size, at => {
+      (thousandths, is_debt) = others[at]
+      Figure {
+        digits: ((at + 1) * 200_000 + thousandths) * if is_debt { -1 } else { 1 },
+        places: 3,
+      }
+    })
+}
+
+test "numbers that were rounded or cut mean no" (
+  others: Amounts,
+  places: Places,
+  is_cut: Bool,
+  is_scaled: Bool,
+  symbol: Bool,
+  shape: Shape,
+) {
+  values = figures(others).map(figure => {
+    scaled = if is_scaled { Figure { ..figure, places: 4 } } else { figure }
+    short = if is_cut { scaled.cut(places) } else { scaled.rounded(places) }
+    ("{if symbol { "$" } else { "" }}{figure.write()}", short.write())
+  })
+
+  expect shape.verdict(values) == :no
+}
+
+test "numbers that gained zeros or a decimal comma mean yes" (
+  others: Amounts,
+  has_comma: Bool,
+  shape: Shape,
+) {
+  values = figures(others).map(figure => {
+    longer = Figure { digits: figure.digits * 10, places: 4 }
+    (figure.write(), longer.write(if has_comma { "," } else { "." }))
+  })
+
+  expect shape.verdict(values) == :yes
+}
+
+type Whens = List<When> where it.size <= 6
+type DateLoss = swapped | swapped_up_to_12 | time(Detail) | zone | century
+
+// The first shows the order of day and month, and the second can be swapped. Each has a day of its
+// own, which isn't that of another when it's swapped.
+fn whens(others: [When]) -> List<When> {
+  var all: List<When> = [
+    When {
+      year: 1999,
+      month: 12,
+      day: 25,
+      hour: 9,
+      minute: 5,
+      second: 7,
+      millisecond: 250,
+      zone_hours: 2,
+    },
+    When { year: 2000, month: 3, day: 4, hour: 17, zone_hours: 1 },
+  ]
+
+  for other in others {
+    is_taken = all.any(when => {
+      when.year == other.year and when.month + when.day == other.month + other.day
+    })
+
+    if other.day <= 28 and not is_taken { all.push(other) }
+  }
+
+  all
+}
+
+test "dates that were swapped, or lost their time, zone or century, mean no" (
+  others: Whens,
+  loss: DateLoss,
+  layouts: (Layout, Layout),
+  shape: Shape,
+) {
+  if loss is :time(:milliseconds) { return }  // That's all of the time.
+  before = Style { layout: layouts.0, detail: :milliseconds, has_zone: loss is :zone }
+  kept = Style { ..before, layout: layouts.1 }
+  values = whens(others).map(when => {
+    after = match loss {
+      // Swapping every day and month in another layout would just write the opposite order.
+      :swapped => Style { ..kept, layout: :year_first, is_swapped: true }
+      :swapped_up_to_12 => Style { ..kept, is_swapped: when.day <= 12 }
+      :time(detail) => Style { ..kept, detail }
+      :zone => Style { ..kept, has_zone: false }
+      :century => Style {
+        ..kept,
+        layout: if layouts.1 is :year_first { :day_first } else { layouts.1 },
+        has_century: false,
+      }
+    }
+
+    (before.write(when), after.write(when))
+  })
+
+  expect shape.verdict(values) == :no
+}
+
+test "dates in another layout mean yes, or maybe if day and month changed places" (
+  others: Whens,
+  layouts: (Layout, Layout),
+  detail: Detail,
+  has_zone: Bool,
+  shape: Shape,
+) {
+  before = Style { layout: layouts.0, detail, has_zone }
+  after = Style { ..before, layout: layouts.1 }
+  is_reordered = layouts is (:day_first, :month_first) | (:month_first, :day_first)
+  expect shape.verdict(whens(others).map(when => (before.write(when), after.write(when))))
+    == if is_reordered { :maybe } else { :yes }
+}
