@@ -40,12 +40,13 @@ pub fn DateRule.fits(self, cell: Cell) -> Bool {
 // Undoes any swap and leaves out what only one side has, so that the two can be compared.
 fn DateRule.instants(self, old_stamp: Stamp, new_stamp: Stamp) -> (i128, i128)? {
   var before = old_stamp, after = new_stamp
-  if @swap is :always or (@swap is :where_possible and after.day <= 12) { after = after.swapped() }
+  is_swappable = after.day <= 12 and after.month <= 12
+  if @swap is :always or (@swap is :where_possible and is_swappable) { after = after.swapped() }
   if part(before.has_century, after.has_century) != @century { return none }
   match @century {
     :kept => {}
-    :dropped => after.year = before.year / 100 * 100 + after.year % 100
-    :added => before.year = after.year / 100 * 100 + before.year % 100
+    :dropped => after.year = in_nearest_century(after.year, before.year)
+    :added => before.year = in_nearest_century(before.year, after.year)
   }
 
   if @zone is not :kept {
@@ -56,6 +57,9 @@ fn DateRule.instants(self, old_stamp: Stamp, new_stamp: Stamp) -> (i128, i128)? 
 
   (try before.instant(), try after.instant())
 }
+
+// A shift or a zone can carry a date from 1999 into 00.
+fn in_nearest_century(year: Int, near: Int) -> Int { near + (year - near + 50).floor_mod(100) - 50 }
 
 fn part(had: Bool, has: Bool) -> Part {
   if had == has { :kept } else if had { :dropped } else { :added }
