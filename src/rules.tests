@@ -120,12 +120,13 @@ test "a number rule fits the rows that a plain model says" (
   before = "{if has_symbol.0 { "$" } else { "" }}{figure.write("{Char(rule.old_mark.decimal)}")}"
   symbol = if has_symbol.1 { "$" } else { "" }
   value = F64(digits) / 10.0.powi(places.0)
-  var afters = [
+  var afters: List<Text> = [
     copy before,
     "",
     "{symbol}{figure.write("")}",
     "{symbol}{figure.write("").trim_prefix("-")}",
-  ][..].map(text => copy text)
+  ]
+
   for start in [value, value.abs()] {
     for (factor_digits, exponent) in factors {
       factor = F64(factor_digits) * 10.0.powi(exponent)
