@@ -15,10 +15,10 @@ pub fn of(value: Str) -> Sign? {
   start = try value.bytes.find_where(byte => byte.is_digit())
   end = (try value.bytes.find_last_where(byte => byte.is_digit())) + 1
   (lead, figures, tail) = (value[..start], value[start..end], value[end..])
-  if not figures.chars.all(is_figure) or is_code_prefix(lead) { return none }
-  if letter_count(lead) + letter_count(tail) > most_letters { return none }
+  if not figures.chars.all(is_figure) { return none }
+  if letter_count(lead) + letter_count(tail) > most_letters or is_code_prefix(lead) { return none }
   if figures.find_in(nonzero_digit) is none { return :zero }
-  if shows_debt(lead, tail) { :negative } else { :positive }
+  if figures.size < value.size and shows_debt(lead, tail) { :negative } else { :positive }
 }
 
 fn is_figure(c: Char) -> Bool {
@@ -29,11 +29,20 @@ fn is_dash(c: Char) -> Bool { dashes.chars.has(c) }
 
 fn has_dash(text: Str) -> Bool { text.chars.any(is_dash) }
 
-fn letter_count(text: Str) -> Int { text.char_list().count(unicode.is_letter) }
+fn letter_count(text: Str) -> Int {
+  var count = 0
+  for c in text.chars { count += Int(unicode.is_letter(c)) }
+  count
+}
 
 // Whether letters are joined to the figures, directly or by a hyphen.
 fn is_code_prefix(lead: Str) -> Bool {
-  lead.char_list().last_where(c => not is_dash(c)) is some(last) and unicode.is_letter(last)
+  var is_joined = false
+  for c in lead.chars {
+    if not is_dash(c) { is_joined = unicode.is_letter(c) }
+  }
+
+  is_joined
 }
 
 // Ledgers differ on which of CR and DR is the debt, but either sets an amount apart from bare ones.
