@@ -1,6 +1,11 @@
 # Notes
 
 ## Open questions
+- Is `12 CR` → `12` beside an unchanged `7` a lost sign? Ledgers differ on which of `CR` and `DR` is the
+  debt, so I took dropping either as a loss. A dash that means "onward", as in `2019-`, counts too. If
+  every amount has `CR` or `DR`, none is a bare credit, and values that recur may pass as recoded.
+- Is a whole category that became blank, as in `red` → empty, damage? Nothing collapsed and it may be a
+  flag's new spelling, so it's a recoding, and the answer is maybe.
 - Has a negative number lost its sign if one offset carried it past zero, as from Celsius to kelvins,
   or if it became a date? I took it as no, since that can be undone, so it's only an alteration. A code
   such as -1 that was recoded as 9, beside positive codes, can't be told from a debt, so it's a loss.
