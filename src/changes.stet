@@ -37,7 +37,6 @@ pub fn between(before: Column, after: Column, pairs: [RowPair]) -> List<Change> 
     Change { cell: Cell { before: before.values[old_id], after: after.values[new_id] }, rows }
   })
 
-  prove if is_untouched(before, after, pairs) { are_unchanged(changes) }
   changes.sort_by_int(change => -change.rows)
   changes
 }

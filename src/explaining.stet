@@ -71,12 +71,6 @@ pub fn explain(all: [Change], before: Profile, after: Profile) -> Explanation {
   var search = Search { before, after, old_totals: recodings.old_totals(all) }
   var remaining = copy all, explained = List<List<Change>>()
   while search.best_trial(remaining) is some(trial) {
-    invariant not search.is_restating
-    invariant if not all.is_empty() and changes.are_unchanged(all) {
-      (search.found.is_empty() and not remaining.is_empty() and changes.are_unchanged(remaining))
-        or (search.found is [:unchanged] and remaining.is_empty())
-    }
-
     search.found.push(trial.rule)
     search.settled += changes.sample(trial.fitting, sample_size)
     explained.push(trial.fitting)

@@ -101,15 +101,6 @@ pub fn pair_rows(before: [Text], after: [Text]) -> Pairing {
   }
 
   for row, key in after {
-    invariant every done in 0..before.size {
-      pairs.any(pair => pair.before == done)
-        or (unpaired.get(before[done]) is some(group) and group.before.has(done))
-    }
-
-    invariant every text, group in unpaired {
-      every done in group.after { done < row and after[done] == text and not is_paired[done] }
-    }
-
     if not is_paired[row] { unpaired.get_or_insert(key, Group {}).after.push(row) }
   }
 

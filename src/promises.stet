@@ -160,6 +160,7 @@ proof fn harmless_rules_keep_the_column(tallies: [Tally], rows: [Cell]) {
       tally.rule is :filled(_, _) or identical(tally.rule, general.rule)
     }
 
+    // The other rules only respell nulls, so this one's reading does for the whole column.
     prove every cell in rows { stays_null(cell) or general.rule.fits(cell) }
     if general.rule is :number(rule) {
       prove every cell in rows {
@@ -181,6 +182,7 @@ proof fn harmless_rules_keep_the_column(tallies: [Tally], rows: [Cell]) {
   }
 }
 
+// This is the heart of it: a rule that counts as harmless fits only cells that kept their value.
 proof fn fitting_keeps_the_value(rule: Rule, cell: Cell) {
   claim if rule.keeps_meaning() and rule.fits(cell) {
     match rule {
