@@ -315,3 +315,15 @@ test "dates that were left alone when the month moved to the front are damage" w
     `    key "5" (old line 6; new line 6): "01/11/2023" → "01/11/2023"`,
   ])
 }
+
+test "an order of day and month that's assumed beside Unix times is reported" with scenarios {
+  months = "id,due\na,02/01/2020\nb,03/01/2020\n"
+  (seconds, order) = each(
+    ("id,due\na,1577923200\nb,1578009600\n", "day first"),
+    ("id,due\na,1580515200\nb,1583020800\n", "month first"),
+  )
+  expect_report(months, seconds, "", 3, [
+    "Best: the same date, written differently, as Unix seconds, assuming {order},"
+      + " which no value shows (fits 2 rows, doesn't fit 0)",
+  ])
+}
