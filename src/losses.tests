@@ -1,6 +1,7 @@
 // Draws columns that lost something, and demands a no. No two values collapse and the headings
 // match, so the answer has to come from recognizing the damage. Each has a harmless twin, so that
 // the answer can't just be no to everything.
+import time
 import ./comparisons { Verdict }
 import ./fixtures
 import ./hints { Hints }
@@ -202,4 +203,31 @@ test "dates in another layout mean yes, or maybe if day and month changed places
   is_reordered = layouts is (:day_first, :month_first) | (:month_first, :day_first)
   expect shape.verdict(whens(others).map(when => (before.write(when), after.write(when))))
     == if is_reordered { :maybe } else { :yes }
+}
+
+type Count = seconds | milliseconds | spreadsheet_days
+
+fn Count.write(self, date: time.Date) -> Text {
+  match self {
+    :seconds => "{date.day_number() * 86_400}"
+    :milliseconds => "{date.day_number() * 86_400_000}"
+    :spreadsheet_days => "{date.day_number() + 25_569}"
+  }
+}
+
+test "dates that could be read either way mean maybe, whatever the other export has" (
+  others: Whens,
+  is_day_first: Bool,
+  count: Count?,
+  is_old: Bool,
+  shape: Shape,
+) {
+  unclear = Style { layout: if is_day_first { :day_first } else { :month_first } }
+  values = whens(others).filter(when => when.day <= 12).map(when => {
+    date = time.Date.of(when.year, when.month, when.day) else panic("every month has 12 days")
+    clear = count?.write(date) else Style {}.write(when)
+    if is_old { (unclear.write(when), clear) } else { (clear, unclear.write(when)) }
+  })
+
+  expect shape.verdict(values) == :maybe
 }
