@@ -104,7 +104,13 @@ pub fn DateRule.describe(self) -> Text {
 
   if @reading.after is not :day_first | :month_first { phrases.push("as {@reading.after.title}") }
   if @reading.is_assumed {
-    phrases.push("assuming {@reading.before.title}, which no value shows")
+    assumed = if @reading.before is :day_first | :month_first {
+      @reading.before
+    } else {
+      @reading.after
+    }
+
+    phrases.push("assuming {assumed.title}, which no value shows")
   }
 
   phrases.join(", ")
@@ -122,12 +128,12 @@ fn span(nanos: i128) -> Text {
 // Each column's order comes from its own values where they show it. Choosing whichever made the
 // columns agree would explain a swap away.
 pub fn readings(before: Order, after: Order) -> List<Reading> {
-  counts: List<Notation> = [:unix_seconds, :unix_milliseconds, :spreadsheet_days]
   match (before, after) {
     (:no_dates, :no_dates) => []
-    (:no_dates, _) => counts.map(count => Reading { before: count, after: notation(after) })
-    (_, :no_dates) =>
-      (counts + [notation(before)]).map(count => Reading { before: notation(before), after: count })
+    (:no_dates, _) => readings_from(after).map(reading => {
+      Reading { ..reading, before: reading.after, after: reading.before }
+    })
+    (_, :no_dates) => readings_from(before)
     (:shown(first), :shown(second)) => [Reading { before: first, after: second }]
     (:shown(both), _) | (_, :shown(both)) => [Reading { before: both, after: both }]
     (:ambiguous, :self_evident) | (:self_evident, :ambiguous) => [
@@ -138,8 +144,19 @@ pub fn readings(before: Order, after: Order) -> List<Reading> {
   }
 }
 
-fn notation(order: Order) -> Notation {
-  if order is :shown(shown) { shown } else { :day_first }
+// A new column with no dates may hold counts of time, or dates that are no longer real.
+fn readings_from(order: Order) -> List<Reading> {
+  notations: List<Notation> = match order {
+    :shown(shown) => [shown]
+    :ambiguous => [:day_first, :month_first]
+    :no_dates | :self_evident => [:day_first]
+  }
+
+  notations.flat_map(before => {
+    [Notation.unix_seconds, :unix_milliseconds, :spreadsheet_days, before].map(after => {
+      Reading { before, after, is_assumed: order is :ambiguous }
+    })
+  })
 }
 
 // Returns rules that fit the examples. A shift in time has to recur among them.
