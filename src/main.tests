@@ -327,3 +327,10 @@ test "an order of day and month that's assumed beside Unix times is reported" wi
       + " which no value shows (fits 2 rows, doesn't fit 0)",
   ])
 }
+
+test "a Unix time that looks like a date is still a Unix time" with scenarios {
+  before = "id,at\na,1970-08-22 19:08:21\nb,2020-01-02 00:00:00\nc,2020-02-01 00:00:00\n"
+  expect_report(before, "id,at\na,20200101\nb,1577923200\nc,1580515200\n", "", 0, [
+    "Best: the same date, written differently, as Unix seconds (fits 3 rows, doesn't fit 0)",
+  ])
+}
