@@ -231,3 +231,17 @@ test "dates that could be read either way mean maybe, whatever the other export 
 
   expect shape.verdict(values) == :maybe
 }
+
+test "times that became Unix seconds mean yes, even if one spells a date" (
+  spelled: When,
+  is_old: Bool,
+  shape: Shape,
+) {
+  lookalike = (spelled.year * 100 + spelled.month) * 100 + spelled.day
+  values = [lookalike, -86_399, 1_577_923_201].map(seconds => {
+    (written, count) = ("{Moment.from_seconds(seconds)}", "{seconds}")
+    if is_old { (count, written) } else { (written, count) }
+  })
+
+  expect shape.verdict(values) == :yes
+}
