@@ -14,6 +14,11 @@ test "a date that's only rewritten is the same date" {
     == "the same date, written differently"
 }
 
+test "dates of eight digits are still read among other numbers" {
+  expect guess([("20201225", "2020-12-25"), ("0", "0"), ("99999999", "99999999")])
+    == "the same date, written differently"
+}
+
 test "each way of swapping day and month is recognized" {
   expect guess([("2020-03-04", "2020-04-03")]) == "day and month swapped"
   expect guess([("03/04/2020", "04/03/2020")]) == "day and month swapped"

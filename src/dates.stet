@@ -156,7 +156,9 @@ pub type Order =
 
 pub fn likely_order(values: [Text]) -> Order {
   var day_first = 0, month_first = 0, readings_differ = false
+  has_counts = is_mostly_counts(values)
   for value in values {
+    if has_counts and value.to_int() is not none { continue }
     by_day = read(value, :day_first) else continue
     by_month = read(value, :month_first) else continue
     day_first += Int(by_day.is_real())
@@ -167,4 +169,19 @@ pub fn likely_order(values: [Text]) -> Order {
   if day_first > month_first { return :shown(:day_first) }
   if month_first > day_first { return :shown(:month_first) }
   if day_first == 0 { :no_dates } else if readings_differ { :ambiguous } else { :self_evident }
+}
+
+// Whether most of the whole numbers aren't dates. Any that are, such as 20200101, are so by chance.
+fn is_mostly_counts(values: [Text]) -> Bool {
+  votes = values.sum(value => {
+    if value.to_int() is none {
+      0
+    } else if read(value, :day_first)?.is_real() == true {
+      -1
+    } else {
+      1
+    }
+  })
+
+  votes > 0
 }
