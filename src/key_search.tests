@@ -72,3 +72,9 @@ test "a key that nothing backs is kept, if nothing contradicts it" {
   export = fixtures.export("a,b", 3, at => ["k0,2020", "k1,2020", "k2,1"][at])
   expect key_of(export, export) == "a=a"
 }
+
+test "a copy of the id that now comes first isn't taken for it" {
+  before = fixtures.export("id,position,town", 100, at => "{at},{at},t{at % 7}")
+  after = fixtures.export("position,id,town", 100, at => "{at},{at},t{at % 7}")
+  expect key_of(before, after) == "id=id"
+}
