@@ -58,9 +58,9 @@ test "changing any one cell is never called a success" (row: Row, column: u8, va
   expect compare(before, table_of(rows)).verdict() != :yes
 }
 
-fn table_of(rows: [[Text; 5]]) -> Export {
+fn table_of(rows: [[Text; 5]], headings: [Text; 5] = ["a", "b", "c", "d", "e"]) -> Export {
   var writer = csv.Writer.for_programs(',')
-  writer.write_row(["a", "b", "c", "d", "e"])
+  writer.write_row(headings)
   for row in rows { writer.write_row(row) }
   exports.parse(writer.take_text())
 }
@@ -90,6 +90,28 @@ test "an export agrees with itself" (values: List<(Value, Value, Value, Value)>)
 
   export = table_of(rows)
   expect compare(export, export).verdict() == if rows.is_empty() { :maybe } else { :yes }
+}
+
+type Place = Int where 0 <= it < 5
+
+fn swapped(take row: [Text; 5], places: (Place, Place)) -> [Text; 5] {
+  row.swap(places.0, places.1)
+  row
+}
+
+test "columns that moved with their headings mean yes" (
+  values: List<(Value, Value)>,
+  places: (Place, Place),
+  has_id: Bool,
+) {
+  if values.is_empty() { return }
+  headings: [Text; 5] = [if has_id { "id" } else { "a" }, "copy", "rank", "d", "e"]
+  rows = List.filled_by(values.size, at => {
+    ["{at + 1}", "{at + 1}", "{values.size - at}", "{values[at].0.text}", "{values[at].1.text}"]
+  })
+
+  after = table_of(rows.map(row => swapped(row, places)), swapped(headings, places))
+  expect compare(table_of(rows, headings), after).verdict() == :yes
 }
 
 test "any two exports can be compared" (
