@@ -122,7 +122,8 @@ fn choose(before: Side, after: Side, candidates: [Candidate]) -> Candidate? {
   credible = plausible.filter(candidate => not strongest.discredits(candidate))
   credible.min_by(candidate => {
     merit = weight(before, after, candidate.columns())
-    (-candidate.shared * merit, -merit, candidate.key.size)
+    likeness = candidate.columns().sum(columns => matching.heading_likeness(before, after, columns))
+    (-candidate.shared * merit, -merit, candidate.key.size, -likeness)
   })
 }
 
@@ -217,7 +218,9 @@ fn overlaps(before: Side, after: Side) -> List<Overlap> {
       })
     })
     .flat_map(found => found.filter(overlap => overlap.shared > 0))
-    .sorted_by(overlap => overlap.columns.before)
+    .sorted_by(overlap => {
+      (overlap.columns.before, -matching.heading_likeness(before, after, overlap.columns))
+    })
 }
 
 // Maps each sampled key to the columns that it was taken from.

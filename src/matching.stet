@@ -174,7 +174,7 @@ fn telling_rows(column: Column, pairs: [RowPair]) -> List<RowPair> {
 const same_heading = 2
 
 // Headings only break ties, and match columns whose contents match nothing.
-fn heading_likeness(before: Side, after: Side, columns: ColumnPair) -> Int {
+pub fn heading_likeness(before: Side, after: Side, columns: ColumnPair) -> Int {
   first = plain_heading(before.export.columns[columns.before])
   second = plain_heading(after.export.columns[columns.after])
   if first == second { same_heading } else { Int(first.contains(second) or second.contains(first)) }
