@@ -334,3 +334,19 @@ test "a Unix time that looks like a date is still a Unix time" with scenarios {
     "Best: the same date, written differently, as Unix seconds (fits 3 rows, doesn't fit 0)",
   ])
 }
+
+test "the two columns of a key that changed places need a look" with scenarios {
+  before = fixtures.csv_text("user_id,group_id", 12, at => "{at / 3},{100 + at % 3}")
+  after = fixtures.csv_text("user_id,group_id", 12, at => "{100 + at % 3},{at / 3}")
+  expect_report(before, after, "", 3, [
+    "Columns whose heading now names another: user_id, group_id",
+  ])
+  expect_report(before, after, "--key user_id=group_id --key group_id=user_id", 0, [])
+}
+
+test "columns that changed places need a look, however alike their headings are" with scenarios {
+  before = "id,Margin,Margin %\na,120,4\nb,350,9\nc,80,2\n"
+  expect_report(before, "id,Margin,Margin %\na,4,120\nb,9,350\nc,2,80\n", "", 3, [
+    "Columns whose heading now names another: Margin, Margin %",
+  ])
+}
