@@ -114,6 +114,24 @@ test "columns that moved with their headings mean yes" (
   expect compare(table_of(rows, headings), after).verdict() == :yes
 }
 
+test "values that moved under another of the headings never mean yes" (places: (Place, Place)) {
+  headings: [Text; 5] = ["id", "fee", "Fee", "fee %", "name"]
+  rows = List.filled_by(8, at => ["{at}", "{at + 10}", "{at}.5", "{at * 3}%", "n{at}"])
+  after = table_of(rows.map(row => swapped(row, places)), headings)
+  expect compare(table_of(rows, headings), after).verdict()
+    == if places.0 == places.1 { :yes } else { :maybe }
+}
+
+test "alike columns that moved with their alike headings mean yes" (
+  places: (Place, Place),
+  value: Value,
+) {
+  headings: [Text; 5] = ["id", "fee", "Fee", "fee %", "FEE"]
+  rows = List.filled_by(8, at => ["k{at}", "{value.text}", "{value.text}", "{at}", "{at}"])
+  after = table_of(rows.map(row => swapped(row, places)), swapped(headings, places))
+  expect compare(table_of(rows, headings), after).verdict() == :yes
+}
+
 test "any two exports can be compared" (
   first: List<[Value; 5]>,
   second: List<[Value; 5]>,
