@@ -55,12 +55,16 @@ pub fn compare(before: Export, after: Export, hints: Hints = Hints {}) -> Compar
   (old_side, new_side) = (Side(before), Side(after))
   key = choose_key(old_side, new_side, hints) else fail NoKey {}
   rows = keys.pair(old_side, new_side, key)
-  given = key.map(part => (part.columns, Basis.key))
+  matches = matching.match_columns(old_side, new_side, rows.pairs, given_matches(key, hints))
+  review(before, after, old_side.profiles, key, rows, matches)
+}
+
+fn given_matches(key: [Part], hints: Hints) -> List<(ColumnPair, Basis)> {
+  named = hints.key + hints.matches
+  key.map(part => (part.columns, if named.has(part.columns) { Basis.named_key } else { Basis.key }))
     + hints.matches
       .filter(columns => key.all(part => part.columns != columns))
       .map(columns => (columns, Basis.named))
-  matches = matching.match_columns(old_side, new_side, rows.pairs, given)
-  review(before, after, old_side.profiles, key, rows, matches)
 }
 
 fn choose_key(before: Side, after: Side, hints: Hints) -> List<Part>? {
@@ -142,7 +146,8 @@ fn examine(
   Finding {
     columns: found.columns,
     basis: found.basis,
-    is_misplaced: found.basis is :contents and is_misplaced(old_column, new_column, after),
+    is_misplaced: found.basis is not :named | :named_key
+      and matching.is_misplaced(old_column, new_column, after),
     rules: found.rules,
     audit: audits.audit(found.rules, rows, old_profile.numeric_mark()),
   }
@@ -162,12 +167,6 @@ pub fn paired_cells(
   }
 
   changes.cells_between(before.columns[columns.before], after.columns[columns.after], pairs)
-}
-
-fn is_misplaced(old_column: Column, new_column: Column, after: Export) -> Bool {
-  heading = matching.plain_heading(old_column)
-  matching.plain_heading(new_column) != heading
-    and after.columns.any(column => matching.plain_heading(column) == heading)
 }
 
 pub fn is_empty(column: Column) -> Bool { column.values.all(cells.is_null) }

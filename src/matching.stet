@@ -16,8 +16,8 @@ pub fn ColumnPair.clashes_with(self, other: ColumnPair) -> Bool {
   (@before == other.before) != (@after == other.after)
 }
 
-// Why two columns were matched.
-pub type Basis = key | named | contents | heading
+// Why two columns were matched. Those that the user paired are named.
+pub type Basis = key | named_key | named | contents | heading
 
 pub data Match { columns: ColumnPair, basis: Basis, rules: List<Rule> }
 
@@ -64,7 +64,7 @@ pub fn match_columns(
   for old_column in 0..before.export.columns.size {
     for new_column in 0..after.export.columns.size {
       columns = ColumnPair { before: old_column, after: new_column }
-      if is_free(matches, columns) and heading_likeness(before, after, columns) == same_heading {
+      if is_free(matches, columns) and heading_likeness(before, after, columns) >= same_words {
         matches.push(Match {
           columns,
           basis: :heading,
@@ -171,16 +171,27 @@ fn telling_rows(column: Column, pairs: [RowPair]) -> List<RowPair> {
   rows_by_value.values().flat_map(rows => changes.spread(rows.size, quota).map(at => rows[at]))
 }
 
-const same_heading = 2
+const same_words = 2
+const same_spelling = 3
 
 // Headings only break ties, and match columns whose contents match nothing.
 pub fn heading_likeness(before: Side, after: Side, columns: ColumnPair) -> Int {
-  first = plain_heading(before.export.columns[columns.before])
-  second = plain_heading(after.export.columns[columns.after])
-  if first == second { same_heading } else { Int(first.contains(second) or second.contains(first)) }
+  likeness_of(before.export.columns[columns.before], after.export.columns[columns.after])
 }
 
-pub fn plain_heading(column: Column) -> Text {
+// Whether another new column has a better claim to the old one's heading.
+pub fn is_misplaced(old_column: Column, new_column: Column, after: Export) -> Bool {
+  least = max(likeness_of(old_column, new_column) + 1, same_words)
+  after.columns.any(column => likeness_of(old_column, column) >= least)
+}
+
+fn likeness_of(old_column: Column, new_column: Column) -> Int {
+  if old_column.heading == new_column.heading { return same_spelling }
+  (first, second) = (plain_heading(old_column), plain_heading(new_column))
+  if first == second { same_words } else { Int(first.contains(second) or second.contains(first)) }
+}
+
+fn plain_heading(column: Column) -> Text {
   plain = unicode.lower(text_edits.without_punctuation(column.heading))
   if plain.is_empty() { column.heading } else { plain }
 }

@@ -150,7 +150,7 @@ fn Report.add_columns(edit self) {
   }
 
   findings = @comparison.findings
-  if findings.all(finding => finding.basis is :key | :heading)
+  if findings.all(finding => finding.basis is :key | :named_key | :heading)
       and (findings.size > @comparison.key.size or not @comparison.dropped.is_empty()) {
     @line(1, "No other column's contents agree under this key. If it's the wrong one, use --key.")
   }
