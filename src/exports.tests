@@ -51,3 +51,7 @@ test "other separators inside cells and headings don't mislead the guess" {
   expect parse("a,b\n,\";\n;\n;a\"\n").rows() == [["", ";\n;\n;a"]]
   expect parse("id;size, in m, net\n1;2,5\n").rows() == [["1", "2,5"]]
 }
+
+test "one stray byte doesn't garble the rest of a UTF-8 export" {
+  expect parse(concat(["a\nJosé\nZoë\ncaf", [0xe9]])).rows() == [["José"], ["Zoë"], ["café"]]
+}
