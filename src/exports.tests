@@ -1,4 +1,5 @@
 import csv
+import ./samples { Word }
 
 fn Export.rows(self) -> List<List<Text>> {
   List.filled_by(@row_count(), row => @columns.map(column => copy column.cell(row)))
@@ -55,3 +56,17 @@ test "other separators inside cells and headings don't mislead the guess" {
 test "one stray byte doesn't garble the rest of a UTF-8 export" {
   expect parse(concat(["a\nJosé\nZoë\ncaf", [0xe9]])).rows() == [["José"], ["Zoë"], ["café"]]
 }
+
+test "each cell is read as it was meant, if most of the export is UTF-8 or none is" (
+  words: List<Word>,
+  stray: Word,
+  is_utf8: Bool,
+) {
+  text = "x{samples.spell(stray)}"
+  others = ["é{text}"] + words.map(word => "x{samples.spell(word)}")
+  start = "a\n{others.join("\n")}\n"
+  bytes = (if is_utf8 { copy start.bytes } else { latin_1(start) }) + latin_1(text)
+  expect parse(bytes).rows().map(row => row[0]) == others + [text]
+}
+
+fn latin_1(text: Str) -> List<u8> { text.chars.map(c => u8(Int(c))) }
