@@ -1,6 +1,6 @@
 // Reads a table export: delimited text whose first row holds the headings.
 import csv
-import ./windows_1252
+import ./encodings { Encoding }
 
 // Each distinct value is stored once, so that work on a value needn't be repeated for each row.
 pub data Column {
@@ -18,7 +18,7 @@ pub spec fn Column.cell_or_blank(self, row: Int) -> Str {
 pub data Export {
   columns: List<Column>,
   lines: List<Size>,  // For each row, the line of the file on which it starts.
-  is_utf8: Bool,
+  encoding: Encoding,
 }
 
 pub fn Export.row_count(self) -> Size { @lines.size }
@@ -43,16 +43,17 @@ pub fn parse(bytes: [u8]) -> Export {
 
   {
     if bytes.utf8() is some(text) {
-      parse_text(text, is_utf8: true)
+      parse_text(text, :utf8)
     } else {
-      parse_text(windows_1252.decode(bytes), is_utf8: false)
+      (text, encoding) = encodings.decode(bytes)
+      parse_text(text, encoding)
     }
   } catch csv.ParseError(e) {
     fail Unreadable { reason: "{e}" }
   }
 }
 
-fn parse_text(text: Str, is_utf8: Bool) -> Export {
+fn parse_text(text: Str, encoding: Encoding) -> Export {
   var reader = csv.reader(text, find_separator(text))
   if not reader.next() { fail Unreadable { reason: "it has no row of headings" } }
 
@@ -73,7 +74,7 @@ fn parse_text(text: Str, is_utf8: Bool) -> Export {
   }
 
   for at, edit column in columns { column.values = seen[at].keys() }
-  Export { columns, lines, is_utf8 }
+  Export { columns, lines, encoding }
 }
 
 const separators: [csv.Separator; 4] = [',', ';', '\t', '|']

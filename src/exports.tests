@@ -32,7 +32,7 @@ test "blank and repeated headings are numbered" {
 
 test "what isn't UTF-8 is read as Windows-1252" {
   export = parse(['a', '\n', 0xe9])
-  expect export.rows() == [["é"]] and not export.is_utf8
+  expect export.rows() == [["é"]] and export.encoding is :windows_1252
 }
 
 test "a malformed export is refused" {

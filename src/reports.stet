@@ -64,7 +64,7 @@ fn Report.add_introduction(edit self) {
 
 fn Source.describe(self) -> Text {
   size = "{@export.row_count().with_noun("row")}, {@export.columns.size.with_noun("column")}"
-  "{label(@name)}, {size}{if @export.is_utf8 { "" } else { ", not UTF-8 so read as Windows-1252" }}"
+  "{label(@name)}, {size}{@export.encoding.remark}"
 }
 
 fn Report.headings(self, columns: ColumnPair) -> Text {
