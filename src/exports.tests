@@ -70,3 +70,7 @@ test "each cell is read as it was meant, if most of the export is UTF-8 or none 
 }
 
 fn latin_1(text: Str) -> List<u8> { text.chars.map(c => u8(Int(c))) }
+
+test "a comma in a heading and in every amount isn't the separator" {
+  expect parse("id;price, EUR\n1;2,50\n").rows() == [["1", "2,50"]]
+}
