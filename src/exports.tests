@@ -74,3 +74,10 @@ fn latin_1(text: Str) -> List<u8> { text.chars.map(c => u8(Int(c))) }
 test "a comma in a heading and in every amount isn't the separator" {
   expect parse("id;price, EUR\n1;2,50\n").rows() == [["1", "2,50"]]
 }
+
+test "a mark that's common in text loses a tie with one that's rare" {
+  marks = [",", ";", "|", "\t"]
+  rare = each(1..4)
+  (separator, inside) = (marks[rare], marks[each(0..rare)])
+  expect parse("a{separator}b{inside}c\n1{separator}2{inside}3\n").rows() == [["1", "2{inside}3"]]
+}
