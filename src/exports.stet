@@ -77,7 +77,8 @@ fn parse_text(text: Str, encoding: Encoding) -> Export {
   Export { columns, lines, encoding }
 }
 
-const separators: [csv.Separator; 4] = [',', ';', '\t', '|']
+// A tie goes to the earlier one, which is less likely to be part of a value.
+const separators: [csv.Separator; 4] = ['\t', '|', ';', ',']
 const rows_to_judge_by = 20
 
 // Picks a separator that splits the headings, preferring one that the first rows agree with. Unlike
