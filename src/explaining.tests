@@ -184,3 +184,17 @@ test "a blank that was left alone doesn't show that reversed signs were dropped"
   expect findings_of("-84.3|-13.92|-4.8|-38.2|", "101.16|16.704|5.76|45.84|")
     == "unchanged: 1; unexplained: 4"
 }
+
+test "one renamed category doesn't hide that the others were truncated" {
+  olds: [Str; 4] = ["Engineering Services", "Customer Support", "Human Resources", "Sales"]
+  news: [Str; 4] = ["Engineerin", "Customer S", "HR", "Sales"]
+  expect findings(40, at => (olds[at % 4], news[at % 4]))
+    == "truncated to 10 characters: 30; categories recoded: 10; unexplained: 0"
+}
+
+test "codes that look damaged by chance are still codes" {
+  expect findings_of("Sim|Não||Sim|Não", "Yes|No||Yes|No")
+    == "categories recoded: 5; unexplained: 0"
+  expect findings_of("Pending|Active|Pending|Active", "PEND|ACTV|PEND|ACTV")
+    == "categories recoded: 4; unexplained: 0"
+}
