@@ -29,6 +29,12 @@ fn Shape.verdict(self, take values: List<(Text, Text)>) -> Verdict {
   found.verdict()
 }
 
+// One more value, which no formula fits, mustn't hide what happened to the rest.
+fn Shape.expect_no(self, values: [(Text, Text)]) {
+  expect @verdict(values) == :no
+  if values.size > 1 { expect @verdict(copy values + [("unknown", "TBD")]) == :no }
+}
+
 type Words = List<Word> where it.size <= 6
 type Width = Int where 4 <= it <= 8
 type TextLoss = cut(Width) | cut_bytes(Width) | accents | masked | non_ascii | garbled | zeros
@@ -74,7 +80,7 @@ test "text that was cut, garbled or lost its accents or zeros means no" (
     ("{initial(at)}{samples.spell(words[at])}", casing.apply(loss.apply(initial(at), words[at])))
   })
 
-  expect shape.verdict(values) == :no
+  shape.expect_no(values)
 }
 
 test "text that only changed case means maybe" (others: Words, casing: Casing, shape: Shape) {
@@ -115,7 +121,7 @@ test "numbers that were rounded or cut mean no" (
     ("{if symbol { "$" } else { "" }}{figure.write()}", short.write())
   })
 
-  expect shape.verdict(values) == :no
+  shape.expect_no(values)
 }
 
 test "numbers that gained zeros or a decimal comma mean yes" (
@@ -188,7 +194,7 @@ test "dates that were swapped, or lost their time, zone or century, mean no" (
     (before.write(when), after.write(when))
   })
 
-  expect shape.verdict(values) == :no
+  shape.expect_no(values)
 }
 
 test "dates in another layout mean yes, or maybe if day and month changed places" (
