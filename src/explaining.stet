@@ -105,6 +105,18 @@ fn Trial.score(self) -> Int {
   2 * row_count(@fitting) - if @rule is :recoded(codes) { codes.size } else { 0 }
 }
 
+// Whether it's a damaging formula that most of the values bear out. A lookup table could fit more
+// rows, but would hide the damage. It can't hide overwriting, which shows as a collapse.
+fn Trial.shows_damage(self) -> Bool {
+  @rule.damage() is not none
+    and @rule is not :overwritten(_)
+    and value_count(@fitting) > value_count(@others)
+}
+
+fn value_count(changes: [Change]) -> Int {
+  changes.count(change => not cells.is_missing(change.cell.before))
+}
+
 // The best formula is found before a lookup table is considered. A table fits at the first try, and
 // would otherwise beat a formula that only needed refining.
 fn Search.best_trial(self, remaining: [Change]) -> Trial? {
@@ -117,6 +129,7 @@ fn Search.best_trial(self, remaining: [Change]) -> Trial? {
   var best = @best_formula(remaining)
   if @restated(best) is some(rule) { best = Trial(:number(rule), remaining) }
   if not best.others.is_empty()
+      and not best.shows_damage()
       and recodings.propose_recoding(remaining, @old_totals) is some(rule) {
     recoding = Trial(rule, remaining)
     if recoding.score() > best.score() and @is_credible(recoding) { return recoding }
