@@ -348,3 +348,23 @@ test "amounts that were only scaled, reversed or written another way never mean 
 
   expect verdict_on_column(values, repeats) != :no
 }
+
+test "a spoiled name, date or amount isn't a new code, just because it recurs" {
+  values = each<List<(Text, Text)>>(
+    [("Łódź Kaliska", "????d?? Kaliska"), ("Zürich", "Z??rich"), ("Paris", "Paris")],
+    [("2020-01-25 15:00", "2020-01-25 03:00"), ("2020-01-26 09:00", "2020-01-26 09:00")],
+    [("1.26", "USD 1.3"), ("7.04", "USD 7.0"), ("30.11", "USD 30.1")],
+  )
+  expect verdict_on_column(values, 3) == :no
+}
+
+test "names, dates and rates may still become codes" {
+  values = each<List<(Text, Text)>>(
+    [("München", "Munich"), ("Zürich", "ZRH"), ("是", "Y")],
+    [("Zürich", "Zu\u{308}rich"), ("Genève", "GENÈVE"), ("Bern", "BE")],
+    [("2020-01-25", "winter"), ("9999-12-31", "open")],
+    [("0.19", "1"), ("0.07", "2")],
+    [("12.50-", "-12.5"), ("7.25", "7.25")],
+  )
+  expect verdict_on_column(values, 3) == :maybe
+}
