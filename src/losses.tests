@@ -1,6 +1,7 @@
 // Draws columns that lost something, and demands a no. No two values collapse and the headings
 // match, so the answer has to come from recognizing the damage. Each has a harmless twin, so that
 // the answer can't just be no to everything.
+import sim
 import time
 import ./comparisons { Verdict }
 import ./fixtures
@@ -250,4 +251,36 @@ test "times that became Unix seconds mean yes, even if one spells a date" (
   })
 
   expect shape.verdict(values) == :yes
+}
+
+test "accents that became anything else mean no" (
+  others: Words,
+  stand_in: Word,
+  casing: Casing,
+  shape: Shape,
+) {
+  words = [copy victim] + others.map(word => copy word[..])
+  shape.expect_no(List.filled_by(words.size, at => {
+    text = "name{at}{samples.spell(words[at])}"
+    (copy text, casing.apply(text.replace("é", "?{samples.spell(stand_in)}")))
+  }))
+}
+
+test "one date that became any other means no" (others: Whens, wrong: When, shape: Shape) {
+  var values = whens(others).map(when => (Style {}.write(when), Style {}.write(when)))
+  values[0].1 = Style { detail: :minutes }.write(When { ..wrong, minute: 30 })
+  shape.expect_no(values)
+}
+
+test "amounts that were rounded under any unit mean no" (
+  others: Amounts,
+  places: Places,
+  had_unit: Bool,
+  shape: Shape,
+) {
+  style = sim.one_of(["USD #", "# kg", "R$#"])
+  shape.expect_no(figures(others).map(figure => {
+    before = if had_unit { style.replace("#", figure.write()) } else { figure.write() }
+    (before, style.replace("#", figure.rounded(places).write()))
+  }))
 }
