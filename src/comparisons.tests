@@ -352,6 +352,7 @@ test "amounts that were only scaled, reversed or written another way never mean 
 test "a spoiled name, date or amount isn't a new code, just because it recurs" {
   values = each<List<(Text, Text)>>(
     [("Łódź Kaliska", "????d?? Kaliska"), ("Zürich", "Z??rich"), ("Paris", "Paris")],
+    [("SÃO PAULO", "SÃ\u{83}O PAULO"), ("Paris", "Paris")],
     [("2020-01-25 15:00", "2020-01-25 03:00"), ("2020-01-26 09:00", "2020-01-26 09:00")],
     [("1.26", "USD 1.3"), ("7.04", "USD 7.0"), ("30.11", "USD 30.1")],
   )

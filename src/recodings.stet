@@ -1,7 +1,8 @@
 // Guesses rules that are about particular values: recoded categories and filled-in blanks.
-import ./cells
+import ./cells { Cell }
 import ./changes { Change }
 import ./rules { Rule }
+import ./spoilage
 
 // Returns how many rows have each old value.
 pub fn old_totals(changes: [Change]) -> Map<Str, Int> {
@@ -39,7 +40,8 @@ pub fn propose_recoding(changes: [Change], totals: Map<Str, Int>) -> Rule? {
     }
   }
 
-  :recoded(codes)
+  codes.retain((before, after) => not spoilage.is_spoiled(Cell { before, after }))
+  if codes.is_empty() { none } else { :recoded(codes) }
 }
 
 fn is_single(change: Change, totals: Map<Str, Int>) -> Bool {

@@ -1,5 +1,3 @@
-import ./cells { Cell }
-
 fn changes_of(rows: [(Str, Str, Int)]) -> List<Change> {
   rows.map(((before, after, count)) => Change { cell: Cell { before, after }, rows: count })
 }
