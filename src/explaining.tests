@@ -198,3 +198,13 @@ test "codes that look damaged by chance are still codes" {
   expect findings_of("Pending|Active|Pending|Active", "PEND|ACTV|PEND|ACTV")
     == "categories recoded: 4; unexplained: 0"
 }
+
+test "two equal amounts that were erased aren't a recoded category" {
+  expect findings(202, at => if at < 2 { ("99999.99", "") } else { (price(at), price(at)) })
+    == "unchanged: 200; unexplained: 2"
+}
+
+test "a placeholder among values that don't recur may be recoded" {
+  expect findings(205, at => if at < 5 { ("unknown", "") } else { (price(at), price(at)) })
+    == "categories recoded: 205; unexplained: 0"
+}
