@@ -1,5 +1,6 @@
 import ./audits
 import ./fixtures { scatter }
+import ./samples
 
 // Explains a column, and gives each rule with the rows that it was first to fit, and then the rest.
 fn findings(rows: Size, row: fn(Int) -> (Text, Text)) -> Text {
@@ -207,4 +208,19 @@ test "two equal amounts that were erased aren't a recoded category" {
 test "a placeholder among values that don't recur may be recoded" {
   expect findings(205, at => if at < 5 { ("unknown", "") } else { (price(at), price(at)) })
     == "categories recoded: 205; unexplained: 0"
+}
+
+type Few = Int where 1 <= it <= 4
+
+test "a few corrupt rows among distinct values are unexplained, even if they're alike" (
+  corrupt: Few,
+  wrong: samples.Word,
+  is_loud: Bool,
+) {
+  found = findings(50 + corrupt, at => {
+    if at < corrupt { return ("O'Brien", samples.spell(wrong)) }
+    ("name{at}", if is_loud { "NAME{at}" } else { "name{at}" })
+  })
+
+  expect found == "{if is_loud { "upper-cased" } else { "unchanged" }}: 50; unexplained: {corrupt}"
 }
