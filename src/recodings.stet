@@ -21,15 +21,16 @@ fn is_usual(change: Change, totals: Map<Str, Int>) -> Bool {
 // occurs once gets one only among categories that were all recoded.
 pub fn propose_recoding(changes: [Change], totals: Map<Str, Int>) -> Rule? {
   var codes = Map<Text, Text>(), recoded_rows = 0, is_any_kept = false, singles = 0
+  least_rows = least_category_rows(totals)
   for change in changes {
     if cells.is_missing(change.cell.before) { continue }
     if is_single(change, totals) { singles += 1 }
     if not is_usual(change, totals) { continue }
-    if change.cell.is_changed() {
+    if not change.cell.is_changed() {
+      is_any_kept = true
+    } else if change.rows >= least_rows {
       codes[change.cell.before] = change.cell.after
       recoded_rows += change.rows
-    } else {
-      is_any_kept = true
     }
   }
 
@@ -42,6 +43,13 @@ pub fn propose_recoding(changes: [Change], totals: Map<Str, Int>) -> Rule? {
 
   codes.retain((before, after) => not spoilage.is_spoiled(Cell { before, after }))
   if codes.is_empty() { none } else { :recoded(codes) }
+}
+
+// Where most rows have a value of their own, a few share one by chance. It takes more to show a
+// placeholder, such as "unknown".
+fn least_category_rows(totals: Map<Str, Int>) -> Int {
+  counts = totals.filter_map((value, rows) => if cells.is_missing(value) { none } else { rows })
+  if counts.count(rows => rows == 1) * 2 > counts.sum() { 5 } else { 2 }
 }
 
 fn is_single(change: Change, totals: Map<Str, Int>) -> Bool {
