@@ -350,3 +350,10 @@ test "columns that changed places need a look, however alike their headings are"
     "Columns whose heading now names another: Margin, Margin %",
   ])
 }
+
+test "a column of one value that was emptied is damaged" with scenarios {
+  expect_report("id,country\n1,UK\n2,UK\n3,UK\n", "id,country\n1,\n2,\n3,\n", "", 1, [
+    "country → country: DAMAGED",
+    "Emptied: none of its rows has a value now",
+  ])
+}
