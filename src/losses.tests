@@ -284,3 +284,9 @@ test "amounts that were rounded under any unit mean no" (
     (before, style.replace("#", figure.rounded(places).write()))
   }))
 }
+
+test "a column that has no values left means no" (word: Word, repeats: Repeats, has_null: Bool) {
+  var values: List<(Text, Text)> = [("*{samples.spell(word)}", sim.one_of(["", "NULL", "NaN"]))]
+  if has_null { values.push(("null", "null")) }
+  expect Shape { repeats, blanks: :absent }.verdict(values) == :no
+}
