@@ -20,6 +20,7 @@ pub data Audit {
   collapses: Map<Text, Set<Text>>,  // Each new value that several old ones became, with those.
   lost_signs: Set<Size>,
   lost_marks: Set<Size>,
+  is_emptied: Bool,  // It had values, and now all are missing.
 }
 
 // There's a `mark` if the old column is one of numbers.
@@ -34,7 +35,10 @@ pub fn audit(rules: [Rule], rows: [Cell], mark: Mark? = none) -> Audit {
 
   // Nothing is found in a column that was left alone.
   claim if is_untouched(rows) {
-    result.collapses.is_empty() and result.lost_signs.is_empty() and result.lost_marks.is_empty()
+    result.collapses.is_empty()
+      and result.lost_signs.is_empty()
+      and result.lost_marks.is_empty()
+      and not result.is_emptied
   }
 
   claim if is_untouched(rows) and rules is [:unchanged] { result.health() is :intact }
@@ -57,6 +61,8 @@ pub fn audit(rules: [Rule], rows: [Cell], mark: Mark? = none) -> Audit {
     collapses: find_collapses(rows),
     lost_signs: if mark is some(known) { amounts.lost_signs(rules, rows, known) } else { Set() },
     lost_marks: if mark is some(known) { amounts.lost_marks(rules, rows, known) } else { Set() },
+    is_emptied: rows.all(cell => cells.is_missing(cell.after))
+      and rows.any(cell => not cells.is_missing(cell.before)),
   }
 }
 
@@ -249,7 +255,7 @@ pub type Health = intact | altered | damaged
 
 pub fn Audit.health(self) -> Health {
   if not @collapses.is_empty() or not @unexplained.is_empty() { return :damaged }
-  if not @lost_signs.is_empty() or not @lost_marks.is_empty() { return :damaged }
+  if not @lost_signs.is_empty() or not @lost_marks.is_empty() or @is_emptied { return :damaged }
   if @tallies.any(tally => not tally.harmed.is_empty()) or @is_inconsistent() { return :damaged }
   if @tallies.all(tally => tally.rule.keeps_meaning()) { :intact } else { :altered }
 }

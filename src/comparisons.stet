@@ -249,5 +249,6 @@ spec fn is_untouched(finding: Finding) -> Bool {
     and audit.collapses.is_empty()
     and audit.lost_signs.is_empty()
     and audit.lost_marks.is_empty()
+    and not audit.is_emptied
     and not finding.is_misplaced
 }

@@ -186,6 +186,7 @@ fn Report.add_finding(edit self, finding: Finding) {
   if finding.is_misplaced { @line(2, "Its old heading is now over a different column") }
   for at, tally in audit.tallies { @add_tally(finding, tally, is_best: at == 0) }
   if audit.is_inconsistent() { @line(2, "Inconsistent: its rows weren't all treated alike") }
+  if audit.is_emptied { @line(2, "Emptied: none of its rows has a value now") }
   @add_collapses(audit)
   if not audit.unexplained.is_empty() {
     @line(2, "Unexplained: {audit.unexplained.size.with_noun("row")}")
