@@ -224,3 +224,8 @@ test "a few corrupt rows among distinct values are unexplained, even if they're 
 
   expect found == "{if is_loud { "upper-cased" } else { "unchanged" }}: 50; unexplained: {corrupt}"
 }
+
+test "a century that was dropped from the front of a date is named" {
+  expect findings_of("1965-01-22|1971-03-14|1988-12-02", "65-01-22|71-03-14|88-12-02")
+    == "century dropped: 3; unexplained: 0"
+}
