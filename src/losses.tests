@@ -290,3 +290,17 @@ test "a column that has no values left means no" (word: Word, repeats: Repeats, 
   if has_null { values.push(("null", "null")) }
   expect Shape { repeats, blanks: :absent }.verdict(values) == :no
 }
+
+test "a year that comes first and lost its century means no" (
+  others: Whens,
+  is_one_century: Bool,
+  detail: Detail,
+  shape: Shape,
+) {
+  separator = sim.one_of(["-", "/", ""])
+  shape.expect_no(whens(others).map(when => {
+    dated = Style { detail }.write(when).replace("-", separator)
+    text = if is_one_century { "19{dated[2..]}" } else { dated }
+    (copy text, copy text[2..])
+  }))
+}
