@@ -37,6 +37,11 @@ fn edited(step: Edit, text: Str) -> Text {
       zeros = text.size - text.trim_start_chars("0").size
       text[if zeros == 0 or text.get(zeros) is some('1'..='9') { zeros } else { zeros - 1 }..]
     }
+    :drop_century => {
+      date = read_date(text, :day_first) else return text
+      is_real = time.Date.of(date.year, date.month, date.day) is not none
+      if is_real and text.starts_with("{date.year}") { text[2..] } else { text }
+    }
     :upper => upper(text)
     :lower => lower(text)
     :capitalize => {

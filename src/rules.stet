@@ -60,7 +60,7 @@ pub spec fn is_lossy(rule: Rule) -> Bool {
     :overwritten(_) => true
     :edited(chain) => any step in chain {
       step is :cut_chars(_) | :cut_bytes(_) | :garble | :strip_accents | :drop_leading_zeros
-        or step is :mask_non_ascii(_) | :drop_non_ascii
+        or step is :mask_non_ascii(_) | :drop_non_ascii | :drop_century
     }
     :number(number) =>
       number.rounding is not :exact or number.drops_sign or number.operation is :drop_mark

@@ -201,3 +201,8 @@ test "date rules agree with the model on counts of time, and at the turn of a ce
   expect rules.any(rule => models.fits(rule, before, after))
   for rule in rules { expect rule.agrees_with_model(before, after) }
 }
+
+test "dropping the century fits the rows that a plain model says" (when: When, style: Style) {
+  before = style.write(when)
+  expect Rule.edited([:drop_century]).agrees_with_model(before, before[each(0, 2)..])
+}

@@ -1,5 +1,6 @@
 // The ways that a migration changes text, and how to guess them from one changed value.
 import unicode
+import ./dates
 import ./windows_1252
 import ./wording { quote }
 
@@ -12,6 +13,7 @@ pub type Edit =
   | garble
   | drop_punctuation
   | drop_leading_zeros
+  | drop_century
   | upper
   | lower
   | capitalize
@@ -29,7 +31,7 @@ pub table Edit.stage(self) -> Int {
   :strip_accents or :mask_non_ascii(_) or :drop_non_ascii or :garble => 1
   :drop_punctuation                              => 2
   :upper or :lower or :capitalize                => 3
-  :remove_ends(_)                                => 4
+  :remove_ends(_) or :drop_century               => 4
   :drop_leading_zeros or :pad_zeros(_)           => 5
   :cut_chars(_) or :cut_bytes(_) or :add_ends(_) => 6
 }
@@ -44,6 +46,7 @@ pub fn Edit.apply(self, value: Str) -> Text {
     :garble => windows_1252.decode(value)
     :drop_punctuation => without_punctuation(value)
     :drop_leading_zeros => without_leading_zeros(value)
+    :drop_century => without_century(value)
     :upper => unicode.upper(value)
     :lower => unicode.lower(value)
     :capitalize => capitalize(value)
@@ -72,6 +75,13 @@ pub fn without_leading_zeros(value: Str) -> Str {
   }
 
   rest
+}
+
+// No date rule can find this, since 65-01-22 is read with its year last.
+fn without_century(value: Str) -> Str {
+  starts_with_year = value.first_bytes(4).parse_digits(10) is not none
+    and dates.read(value, :day_first)?.is_real() == true
+  if starts_with_year { value[2..] } else { value }
 }
 
 fn keep(value: Str, is_kept: fn(Char) -> Bool) -> Text {
@@ -110,6 +120,7 @@ pub fn Edit.describe(self) -> Text {
     :garble => "garbled by reading UTF-8 as Windows-1252"
     :drop_punctuation => "spaces and punctuation dropped"
     :drop_leading_zeros => "leading zeros dropped"
+    :drop_century => "century dropped"
     :upper => "upper-cased"
     :lower => "lower-cased"
     :capitalize => "each word capitalized"
@@ -134,6 +145,7 @@ pub table Edit.damage(self) -> Str? {
   :mask_non_ascii(_) or :drop_non_ascii => "lost non-ASCII characters"
   :garble                               => "got garbled characters"
   :drop_leading_zeros                   => "lost leading zeros"
+  :drop_century                         => "lost the century"
   :cut_chars(_) or :cut_bytes(_)        => "lost the end of the text"
   :trim or :squeeze_spaces or :drop_punctuation or :upper or :lower or :capitalize => none
   :pad_zeros(_) or :remove_ends(_) or :add_ends(_) => none
@@ -151,6 +163,7 @@ const fixed_edits: List<Edit> = [
   :upper,
   :lower,
   :capitalize,
+  :drop_century,
   :drop_leading_zeros,
 ]
 
