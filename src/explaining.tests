@@ -229,3 +229,7 @@ test "a century that was dropped from the front of a date is named" {
   expect findings_of("1965-01-22|1971-03-14|1988-12-02", "65-01-22|71-03-14|88-12-02")
     == "century dropped: 3; unexplained: 0"
 }
+
+test "a lone corrupt row gets no affix of its own beside another edit" {
+  expect findings_of("ann|bob|cy|O'Brien", "ANN|BOB|CY|B") == "upper-cased: 3; unexplained: 1"
+}
