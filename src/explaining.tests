@@ -233,3 +233,27 @@ test "a century that was dropped from the front of a date is named" {
 test "a lone corrupt row gets no affix of its own beside another edit" {
   expect findings_of("ann|bob|cy|O'Brien", "ANN|BOB|CY|B") == "upper-cased: 3; unexplained: 1"
 }
+
+test "an affix takes two values, whatever else was done to the column" {
+  others = each<List<text_edits.Edit>>(
+    [],
+    [:upper],
+    [:drop_punctuation],
+    [:remove_ends(text_edits.Ends { prefix: "x-" })],
+  )
+  cut = each(1, 2)
+  found = findings(500, at => {
+    (
+      "x-n{at}{if at % 250 == 7 and at < cut * 250 { "jr" } else { "" }}",
+      text_edits.apply_all(others, "x-n{at}"),
+    )
+  })
+
+  expect found.contains("suffix") == (cut == 2)
+}
+
+test "a rare affix stays confirmed while rarer edits are added" {
+  expect findings(3000, at => {
+    ("{if at == 1777 { " " } else { "" }}n{at}{if at % 1000 == 501 { "jr" } else { "" }}", "n{at}")
+  }) == `trimmed, suffix "jr" removed: 3000; unexplained: 0`
+}
