@@ -168,13 +168,14 @@ fn Search.best_formula(self, remaining: [Change]) -> Trial {
   }
 
   var best = Trial(:unchanged, remaining), hard_cases = List<Change>(), setbacks = 0
+  var witnesses = List<Change>()  // A sample could miss the few values that confirm an affix.
   while not best.others.is_empty() and setbacks < most_setbacks {
     invariant if changes.are_unchanged(remaining) {
       best.rule is :unchanged and best.fitting.size == remaining.size and best.others.is_empty()
     }
 
     misses = changes.sample(best.others, sample_size)
-    sample = misses + changes.sample(best.fitting, sample_size)
+    sample = misses + changes.sample(best.fitting, sample_size) + copy witnesses
     trials = @candidates(best.rule, misses, sample + copy hard_cases)
       .map(rule => Trial(rule, sample))
       .filter(trial => @is_credible(trial))
@@ -186,7 +187,12 @@ fn Search.best_formula(self, remaining: [Change]) -> Trial {
       hard_cases += changes.sample(challenger.others, sample_size)
     }
 
-    if challenger.score() > best.score() { best = challenger } else { setbacks += 1 }
+    if challenger.score() > best.score() {
+      best = challenger
+      witnesses = affix_witnesses(best.rule, sample).flat_map(found => copy found.first_items(2))
+    } else {
+      setbacks += 1
+    }
   }
 
   best
@@ -254,6 +260,7 @@ fn Search.is_credible(self, trial: Trial) -> Bool {
     :overwritten(by) => is_confirmed
       and (cells.is_missing(by) or rows >= missed * 9)
       and not @found.any(rule => rule is :overwritten(_))
+    :edited(_) if affix_witnesses(trial.rule, evidence).any(found => found.size < 2) => false
     :number(rule) if not @shows_losses(rule, trial.fitting) => false
     else => if has_free_parameter(trial.rule) {
       is_confirmed
@@ -261,6 +268,23 @@ fn Search.is_credible(self, trial: Trial) -> Bool {
       evidence.size >= @least_evidence()
     }
   }
+}
+
+// For each prefix or suffix that's removed, returns the changes that need it. The other rows fit
+// whatever it is, so they confirm nothing.
+fn affix_witnesses(rule: Rule, changes: [Change]) -> List<List<Change>> {
+  from changes
+
+  :edited(chain) = rule else return []
+  var witnesses = List<List<Change>>()
+  for rest in text_edits.without_each_removal(chain) {
+    plainer = Rule.edited(rest)
+    witnesses.push(
+      changes.filter(change => rule.fits(change.cell) and not plainer.fits(change.cell))
+    )
+  }
+
+  witnesses
 }
 
 // Nothing was lost if every number was scaled alike, even by -1. So it takes two factors to show a

@@ -242,3 +242,11 @@ fn ends_around(middle: Str, whole: Str) -> Ends? {
 pub fn with_edit(chain: [Edit], step: Edit) -> List<Edit> {
   (chain.filter(other => other.stage() != step.stage()) + [step]).sorted_by(other => other.stage())
 }
+
+// Returns a chain that keeps the prefix that this one removes, and another that keeps the suffix.
+pub fn without_each_removal(chain: [Edit]) -> List<List<Edit>> {
+  some(:remove_ends(ends)) = chain.first_where(step => step is :remove_ends(_)) else return []
+  [Ends { suffix: ends.suffix }, Ends { prefix: ends.prefix }]
+    .filter(fewer => fewer != ends)
+    .map(fewer => with_edit(chain, :remove_ends(fewer)))
+}
