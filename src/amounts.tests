@@ -48,3 +48,8 @@ test "a mark that was kept, or that stood for one factor, isn't lost" {
   expect unmarked("380|16.2|16.48", "0.380 kg|0.0162 kg|0.01648 kg").is_empty()
   expect unmarked("0.50|7.25|0", "050|725|0").is_empty()
 }
+
+test "CR lost its sign if it's now written as DR is" {
+  expect signless("12 CR|7 DR", "12|7") == [0]
+  expect signless("12 CR|7 DR", each("-12|7", "12|-7", "12 C|7 D")).is_empty()
+}
