@@ -369,3 +369,17 @@ test "names, dates and rates may still become codes" {
   )
   expect verdict_on_column(values, 3) == :maybe
 }
+
+test "a ledger that marks both of its sides, and lost the marks, means no" (
+  others: Balances,
+  dressing: Dressing,
+  repeats: Repeats,
+) {
+  (debt, credit) = each((" CR", " DR"), ("dr", "cr"))
+  values = with_a_debt_and_a_credit(others).map(balance => {
+    figures = "{balance.size()}"
+    ("{figures}{if balance.is_debt { debt } else { credit }}", dressing.apply(figures))
+  })
+
+  expect verdict_on_column(values, repeats) == :no
+}
