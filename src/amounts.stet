@@ -18,11 +18,19 @@ pub fn lost_signs(rules: [Rule], rows: [Cell], mark: Mark) -> Set<Size> {
   looks = rows.map(cell => debt_look(rules, cell, mark))
   if looks.all(look => look is none) { return Set() }
   credit_looks = Set.of(rows.filter_map(cell => credit_look(cell, mark)))
-  Set.of(
-    List
-      .filled_by(rows.size, row => Size(row))
-      .filter(row => looks[row] is some(look) and credit_looks.has(look))
-  )
+
+  // Whichever of CR and DR is the debt, the other is a credit.
+  dr_looks = Set.of(rows.filter_map(cell => if signs.is_marked(cell.before, "DR") {
+    unsigned_look(cell.after)
+  } else {
+    none
+  }))
+
+  Set.of(List.filled_by(rows.size, row => Size(row)).filter(row => {
+    looks[row] is some(look)
+      and (credit_looks.has(look)
+        or (dr_looks.has(look) and signs.is_marked(rows[row].before, "CR")))
+  }))
 }
 
 pub spec fn is_credited(rules: [Rule], rows: [Cell], row: Int, mark: Mark) -> Bool {

@@ -56,6 +56,11 @@ fn shows_debt(lead: Str, tail: Str) -> Bool {
     or tail.trim().upper_ascii() is "CR" | "DR"
 }
 
+// Whether it's an amount that ends in this mark, which is CR or DR.
+pub fn is_marked(value: Str, mark: Str) -> Bool {
+  value.trim().last_bytes(2).equals_no_case_ascii(mark) and of(value) is some(:negative)
+}
+
 // Whether a hyphen joins letters to the figures, as in 12-A.
 fn is_code_suffix(tail: Str) -> Bool {
   tail.char_list() is [first, second, ..] and is_dash(first) and unicode.is_letter(second)
