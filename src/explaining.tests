@@ -257,3 +257,9 @@ test "a rare affix stays confirmed while rarer edits are added" {
     ("{if at == 1777 { " " } else { "" }}n{at}{if at % 1000 == 501 { "jr" } else { "" }}", "n{at}")
   }) == `trimmed, suffix "jr" removed: 3000; unexplained: 0`
 }
+
+test "a factor is found among small whole numbers, and may be negative" {
+  expect findings_of("1|2|3|4|6", "7|14|21|28|42") == "multiplied by 7: 5; unexplained: 0"
+  expect findings_of("84.3|-13.92|4.8|100", "-101.16|16.704|-5.76|-120")
+    == "multiplied by -1.2: 4; unexplained: 0"
+}
