@@ -263,3 +263,11 @@ test "a factor is found among small whole numbers, and may be negative" {
   expect findings_of("84.3|-13.92|4.8|100", "-101.16|16.704|-5.76|-120")
     == "multiplied by -1.2: 4; unexplained: 0"
 }
+
+type Factor = Int where 2 <= it <= 999
+
+test "any whole factor is named" (size: Factor, is_negative: Bool, start: u8) {
+  factor = if is_negative { -size } else { size }
+  expect findings(5, at => ("{at + start + 1}", "{(at + start + 1) * factor}"))
+    == "multiplied by {factor}: 5; unexplained: 0"
+}
