@@ -183,7 +183,7 @@ test "a rare debt is found among amounts that lost their point" {
 
 test "a blank that was left alone doesn't show that reversed signs were dropped" {
   expect findings_of("-84.3|-13.92|-4.8|-38.2|", "101.16|16.704|5.76|45.84|")
-    == "unchanged: 1; unexplained: 4"
+    == "multiplied by -1.2: 5; unexplained: 0"
 }
 
 test "one renamed category doesn't hide that the others were truncated" {

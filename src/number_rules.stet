@@ -258,12 +258,25 @@ fn common_factors(sample: [(Number, Number)]) -> List<Operation> {
     if open > most { (most, low, high) = (open, factor, edges[at + 1].0) }
   }
 
-  // Small whole numbers allow so wide a range that they'd fit some factor by chance.
-  if not is_recurring(most, sample.size) or low <= 0.0 or high > low * 1.02 { return [] }
+  if not is_recurring(most, sample.size) { return [] }
+  if high - low <= low.abs() * 0.02 { return scalings_between(low, high) }
+
+  // Small whole numbers allow so wide a range that they'd fit some factor by chance, so most of
+  // them have to show it exactly.
+  ratios = sample.filter_map(((before, after)) => ratio(after, before)).sorted_by(factor => factor)
+  median = ratios[ratios.size / 2]
+  votes = ratios.count(factor => (factor / median - 1.0).abs() < 1e-14)
+  if votes >= 3 and votes * 2 > sample.size { scalings_between(median, median) } else { [] }
+}
+
+// Returns the simplest way to scale by a factor in this range, unless 1 would do.
+fn scalings_between(low: F64, high: F64) -> List<Operation> {
   if low <= 1.0 <= high { return [] }
 
-  // The shorter of the two is likelier to be what someone typed, as 60 is beside 0.016667.
   factor = shortest_between(low, high) else return []
+  if factor.exponent >= 0 { return [:multiply(factor)] }
+
+  // The shorter of the two is likelier to be what someone typed, as 60 is beside 0.016667.
   divisor = shortest_between(1.0 / high, 1.0 / low) else return [:multiply(factor)]
   length = (factor.order() - factor.exponent, factor.order() < 0)
   if length <= (divisor.order() - divisor.exponent, divisor.order() < 0) {
@@ -275,6 +288,7 @@ fn common_factors(sample: [(Number, Number)]) -> List<Operation> {
 
 // Returns the number in the range that has the fewest digits, if a float can tell.
 fn shortest_between(low: F64, high: F64) -> Number? {
+  if high < 0.0 { return shortest_between(-high, -low)?.negated() }
   middle = (low + high) / 2.0
   order = try middle.log10().floor().to_int()
   for exponent in reverse order - 14..=order {
