@@ -1,11 +1,21 @@
 # Notes
 
 ## Open questions
+- Should whole numbers that became dates get a yes? They do if they're exactly Unix or spreadsheet
+  times, so a quantity of `5` that became `1900-01-04` passes. The alternative is a maybe for all.
+- Should a key have to be named if no id is good enough? If every `id` occurs twice, or a duplicated
+  column isn't named like an id, a column that happens to be unique pairs the rows. The duplicates
+  then go unmentioned, and the answer can be yes.
+- Should changes that can't be told from intended ones stay a maybe? These do: a recurring whole
+  number or text that became another, recurring amounts of which only some are now in cents, and a
+  prefix or suffix that only some values had, as in `~12` → `12` beside `7`. Each is shown.
+- Should `1,250` → `1250` get a yes if no value shows the decimal mark? It does, though 1,250 might have
+  been one and a quarter. The alternative is a maybe, as for an assumed order of day and month.
 - Is `12 CR` → `12` beside an unchanged `7` a lost sign? Ledgers differ on which of `CR` and `DR` is the
   debt, so I took dropping either as a loss. A dash that means "onward", as in `2019-`, counts too. If
-  every amount has `CR` or `DR`, none is a bare credit, and values that recur may pass as recoded.
+  every amount has `CR` or `DR`, and both are dropped, the `CR` rows are the ones listed.
 - Is a whole category that became blank, as in `red` → empty, damage? Nothing collapsed and it may be a
-  flag's new spelling, so it's a recoding, and the answer is maybe.
+  flag's new spelling, so it's a recoding, and the answer is maybe, unless no value is left at all.
 - Has a negative number lost its sign if one offset carried it past zero, as from Celsius to kelvins,
   or if it became a date? I took it as no, since that can be undone, so it's only an alteration. A code
   such as -1 that was recoded as 9, beside positive codes, can't be told from a debt, so it's a loss.
@@ -37,8 +47,10 @@
 ## Other rules
 Reading
 - Cells are separated by commas, semicolons, tabs or bars. Blank lines are skipped. A row with the
-  wrong number of cells, a stray quote or a NUL byte is refused.
-- A file that isn't UTF-8 is read as Windows-1252, and the report says so.
+  wrong number of cells, a stray quote or a NUL byte is refused. If two separators fit equally well, a
+  tab is preferred, then a bar, then a semicolon.
+- A file that isn't UTF-8 is read as Windows-1252, and the report says so. If most of what isn't ASCII
+  is UTF-8, only the stray bytes are read that way.
 - A blank or repeated heading gets its column's number, as in `name#3`.
 - An empty cell, `NULL`, `null` and `\N` are nulls. `N/A`, `n/a`, `NA`, `NaN`, `nan`, `None` and `-` count
   as missing values too, but changing one is an alteration, and one can be a key.
@@ -64,6 +76,9 @@ Keys
 
 Columns
 - Headings only break ties, and pair leftover columns that have the same one.
+- A heading has moved if a new column other than its counterpart has it, and more exactly. So `Margin`
+  can't go to `Margin %` unnoticed. That covers the key, but not columns that the user paired.
+- A column that had values, and now has only missing ones, is damaged.
 - An old column with no counterpart is a loss unless it held only nulls. A new one doesn't affect
   the answer.
 - A transformation also fits a row that it doesn't apply to, such as a blank among numbers, if that
@@ -71,7 +86,11 @@ Columns
 - Further explanations are sought for the rows that the best one misses. A lone exception is left
   unexplained, and a factor, offset or affix has to be confirmed by more than one value.
 - A recoded category needs two rows, and two thirds of its rows agreeing. A value seen once is
-  recoded only where every recurring category was.
+  recoded only where every recurring category was. If most rows have a value of their own, it needs five.
+- These are never recoded categories, however often they recur: a date that became another date, even
+  a placeholder such as `9999-12-31`; an amount with a point or a comma that now has other digits,
+  unless it's a bare whole number; and text that kept its ASCII, with three letters or more, but not
+  its accents. Nor does a recoding replace damage that fits most of a column's distinct values.
 - Truncation, rounding, swapped dates, overwriting, garbling, and lost accents, zeros, times, zones
   or centuries are damage even if nothing collapsed. So is transforming only some of a column's rows.
 - A dropped sign or decimal mark is damage in a column of numbers, which is one where more than half of
