@@ -7,8 +7,9 @@
   column isn't named like an id, a column that happens to be unique pairs the rows. The duplicates
   then go unmentioned, and the answer can be yes.
 - Should changes that can't be told from intended ones stay a maybe? These do: a recurring whole
-  number or text that became another, recurring amounts of which only some are now in cents, and a
-  prefix or suffix that only some values had, as in `~12` → `12` beside `7`. Each is shown.
+  number or text that became another, recurring amounts of which only some are now in cents or
+  negative, and a prefix or suffix that only some values had, as in `~12` → `12` beside `7`.
+  The report shows each such change.
 - Should `1,250` → `1250` get a yes if no value shows the decimal mark? It does, though 1,250 might have
   been one and a quarter. The alternative is a maybe, as for an assumed order of day and month.
 - Is `12 CR` → `12` beside an unchanged `7` a lost sign? Ledgers differ on which of `CR` and `DR` is the
