@@ -357,3 +357,111 @@ test "a column of one value that was emptied is damaged" with scenarios {
     "Emptied: none of its rows has a value now",
   ])
 }
+
+// Orders with an id, a name and these columns, whose values are given with a bar between them.
+fn orders(rows: Size, columns: [(Str, Str)]) -> Text {
+  names = ["Ann", "Bob", "Cy", "Di", "Ed", "Flo", "Gus", "Hal", "Ida", "Jo"]
+  fixtures.csv_text("id,name,{columns.map(column => column.0).join(",")}", rows, at => {
+    cells = columns.map(((_, values)) => "\"{values.split('|').list()[at]}\"")
+    "{101 + at},{names[at]},{cells.join(",")}"
+  })
+}
+
+// Checks the whole report on orders, given each column's heading, old values and new values.
+fn expect_orders(columns: [(Str, Str, Str)], exit_code: u8, ending: Str) {
+  rows = columns[0].1.split('|').count()
+  stdout = """
+    Old: old.csv, {rows} rows, {columns.size + 2} columns
+    New: new.csv, {rows} rows, {columns.size + 2} columns
+    Key: id → id
+
+    Rows
+      Paired: {rows}
+
+    Columns
+      id → id: intact
+        Best: unchanged (fits {rows} rows, doesn't fit 0)
+      name → name: intact
+        Best: unchanged (fits {rows} rows, doesn't fit 0)
+    {ending}
+
+    """
+  before = orders(rows, columns.map(((heading, olds, _)) => (heading, olds)))
+  after = orders(rows, columns.map(((heading, _, news)) => (heading, news)))
+  with_result(before, after, "", result => { expect result == CommandResult { exit_code, stdout } })
+}
+
+test "recurring prices of which only some became cents are damage" with scenarios {
+  columns: List<(Str, Str, Str)> = [
+    (
+      "price",
+      "9.99|19.99|49.50|4.25|12.75|9.99|19.99|49.50|4.25|12.75",
+      "999|1999|49.50|4.25|12.75|999|1999|49.50|4.25|12.75",
+    ),
+  ]
+
+  ending = """
+      price → price: DAMAGED
+        Best: unchanged (fits 6 rows, doesn't fit 4)
+        Also: multiplied by 100 (fits 4 rows, doesn't fit 6), explaining 4 more
+          key "101" (old line 2; new line 2): "9.99" → "999"
+          key "102" (old line 3; new line 3): "19.99" → "1999"
+          key "106" (old line 7; new line 7): "9.99" → "999"
+          key "107" (old line 8; new line 8): "19.99" → "1999"
+        Inconsistent: its rows weren't all treated alike
+
+    Did the migration work? No.
+      Damaged columns: price
+    """
+  expect_orders(columns, 1, ending)
+}
+
+test "a recurring price that alone became negative or zero is unexplained" with scenarios {
+  columns: List<(Str, Str, Str)> = [
+    (
+      "price",
+      "9.99|19.99|49.50|4.25|9.99|19.99|49.50|4.25",
+      "-9.99|19.99|49.50|4.25|-9.99|19.99|49.50|4.25",
+    ),
+    ("fee", "1.50|2.75|3.20|6.40|1.50|2.75|3.20|6.40", "1.50|2.75|3.20|0|1.50|2.75|3.20|0"),
+  ]
+
+  ending = """
+      price → price: DAMAGED
+        Best: unchanged (fits 6 rows, doesn't fit 2)
+        Unexplained: 2 rows
+          key "101" (old line 2; new line 2): "9.99" → "-9.99"
+          key "105" (old line 6; new line 6): "9.99" → "-9.99"
+      fee → fee: DAMAGED
+        Best: unchanged (fits 6 rows, doesn't fit 2)
+        Unexplained: 2 rows
+          key "104" (old line 5; new line 5): "6.40" → "0"
+          key "108" (old line 9; new line 9): "6.40" → "0"
+
+    Did the migration work? No.
+      Damaged columns: price, fee
+    """
+  expect_orders(columns, 1, ending)
+}
+
+test "prices that all became tiers, and flags that became -1, are recoded" with scenarios {
+  columns: List<(Str, Str, Str)> = [
+    ("plan", "4.99|39.95|179.50|4.99|39.95|179.50|4.99|39.95|179.50", "1|2|3|1|2|3|1|2|3"),
+    ("active", "1|0|0|1|1|0|1|0|0", "-1|0|0|-1|-1|0|-1|0|0"),
+  ]
+
+  ending = """
+      plan → plan: altered
+        Best: categories recoded (fits 9 rows, doesn't fit 0)
+          "4.99" → "1" (3 rows)
+          "39.95" → "2" (3 rows)
+          "179.50" → "3" (3 rows)
+      active → active: altered
+        Best: categories recoded (fits 9 rows, doesn't fit 0)
+          "1" → "-1" (4 rows)
+
+    Did the migration work? Maybe. No loss was found, but check that this is what you intended.
+      Altered columns: plan, active
+    """
+  expect_orders(columns, 3, ending)
+}
