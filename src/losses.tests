@@ -304,3 +304,54 @@ test "a year that comes first and lost its century means no" (
     (copy text, copy text[2..])
   }))
 }
+
+type Cents = Int where 0 <= it <= 99
+type Prices = List<(Cents, Bool)> where it.size <= 6
+
+// Returns prices with distinct digits, each with whether it's to be converted. The first is, and
+// the next two aren't. It takes three to show an unusual factor.
+fn prices(others: Prices) -> List<(Figure, Bool)> {
+  [999, 425, 730].map(digits => (Figure { digits, places: 2 }, digits == 999))
+    + List.filled_by(others.size, at => {
+      (Figure { digits: 1100 + at * 100 + others[at].0, places: 2 }, others[at].1)
+    })
+}
+
+type Conversion = cents | padded_cents | tenth | tripled | negated | minus_last | tier
+
+fn Conversion.write(self, price: Figure, mark: Str) -> Text {
+  match self {
+    :cents => "{price.digits}"
+    :padded_cents => price.digits.zero_pad(6)
+    :tenth => Figure { ..price, places: 3 }.write(mark)
+    :tripled => Figure { ..price, digits: price.digits * 3 }.write(mark)
+    :negated => "-{price.write(mark)}"
+    :minus_last => "{price.write(mark)}-"
+    // 9.99 gets 0. Tiers that rose with the prices could be taken for rounded quotients.
+    :tier => "{(999 - price.digits).floor_mod(5000)}"
+  }
+}
+
+fn Conversion.apply(self, all: [(Figure, Bool)]) -> List<(Text, Text)> {
+  mark = sim.one_of([".", ","])
+  all.map(((price, is_converted)) => {
+    (price.write(mark), if is_converted { @write(price, mark) } else { price.write(mark) })
+  })
+}
+
+test "prices of which only some became other numbers mean no" (
+  others: Prices,
+  conversion: Conversion,
+  shape: Shape,
+) {
+  expect shape.verdict(conversion.apply(prices(others))) == :no
+}
+
+test "recurring prices that were all scaled, negated or made tiers mean maybe" (
+  others: Prices,
+  conversion: Conversion,
+  blanks: Blanks,
+) {
+  values = conversion.apply(prices(others).map(((price, _)) => (price, true)))
+  expect Shape { repeats: 2, blanks }.verdict(values) == :maybe
+}
