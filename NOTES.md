@@ -7,9 +7,8 @@
   column isn't named like an id, a column that happens to be unique pairs the rows. The duplicates
   then go unmentioned, and the answer can be yes.
 - Should changes that can't be told from intended ones stay a maybe? These do: a recurring whole
-  number or text that became another, recurring amounts of which only some are now in cents or
-  negative, and a prefix or suffix that only some values had, as in `~12` → `12` beside `7`.
-  The report shows each such change.
+  number or text that became another, and a prefix or suffix that only some values had, as in
+  `~12` → `12` beside `7`. The report shows each such change.
 - Should `1,250` → `1250` get a yes if no value shows the decimal mark? It does, though 1,250 might have
   been one and a quarter. The alternative is a maybe, as for an assumed order of day and month.
 - Is `12 CR` → `12` beside an unchanged `7` a lost sign? Ledgers differ on which of `CR` and `DR` is the
@@ -92,6 +91,9 @@ Columns
   a placeholder such as `9999-12-31`; an amount with a point or a comma that now has other digits,
   unless it's a bare whole number; and text that kept its ASCII, with three letters or more, but not
   its accents. Nor does a recoding replace damage that fits most of a column's distinct values.
+- In a column of numbers, an amount written with decimals that became another number is a recoded
+  category only if every nonzero amount with decimals became a bare whole number with other digits, as
+  when prices became tiers. Zeros at either end don't count, so `10.00` → `1` has the same digits.
 - Truncation, rounding, swapped dates, overwriting, garbling, and lost accents, zeros, times, zones
   or centuries are damage even if nothing collapsed. So is transforming only some of a column's rows.
 - A dropped sign or decimal mark is damage in a column of numbers, which is one where more than half of

@@ -4,6 +4,7 @@ import ./cells { Cell }
 import ./changes { Change, row_count }
 import ./date_rules { DateRule }
 import ./dates { Order }
+import ./decimals { Marks }
 import ./exports { Column }
 import ./number_rules { NumberRule }
 import ./numbers { Mark }
@@ -13,12 +14,23 @@ import ./signs
 import ./text_edits
 
 // How a column writes numbers and dates, as far as its own values show.
-pub data Profile { mark: Mark?, is_numeric: Bool, order: Order }
+pub data Profile {
+  mark: Mark?,
+  figure_mark: Mark,  // The mark in its amounts, even if they aren't plain numbers.
+  is_numeric: Bool,
+  order: Order,
+}
 
 pub fn profile(column: Column) -> Profile {
   mark = numbers.likely_mark(column.values)
+  shows_mark = mark is not none and column.values.any(value => numbers.shows_mark(value))
   Profile {
     mark,
+    figure_mark: if shows_mark and mark is some(shown) {
+      shown
+    } else {
+      decimals.likely_mark(column.values)
+    },
     is_numeric: (mark is some(known) and is_mostly_numbers(column, known))
       or is_mostly_balances(column),
     order: dates.likely_order(column.values),
@@ -28,6 +40,10 @@ pub fn profile(column: Column) -> Profile {
 // Returns the decimal mark of a column of numbers, and none for any other column.
 pub fn Profile.numeric_mark(self) -> Mark? {
   if @is_numeric { @mark else :point } else { none }
+}
+
+fn figure_marks(before: Profile, after: Profile) -> Marks {
+  Marks { before: before.figure_mark, after: after.figure_mark }
 }
 
 fn is_mostly_numbers(column: Column, mark: Mark) -> Bool {
@@ -59,6 +75,7 @@ type Search {
   before: Profile,
   after: Profile,
   old_totals: Map<Str, Int>,
+  may_recode_amounts: Bool,  // Whether an amount with decimals may be recoded as another number.
   found: List<Rule> = [],
   settled: List<Change> = [],  // A sample of what those rules explain.
   is_restating: Bool = false,  // Whether only number rules are tried, in place of an edit.
@@ -68,7 +85,10 @@ pub fn explain(all: [Change], before: Profile, after: Profile) -> Explanation {
   // No story is told of a column that was left alone.
   claim if not all.is_empty() and changes.are_unchanged(all) { result.rules is [:unchanged] }
 
-  var search = Search { before, after, old_totals: recodings.old_totals(all) }
+  marks = figure_marks(before, after)
+  may_recode_amounts =
+    not before.is_numeric or not all.any(change => marks.rules_out_tiers(change.cell))
+  var search = Search { before, after, old_totals: recodings.old_totals(all), may_recode_amounts }
   var remaining = copy all, explained = List<List<Change>>()
   while search.best_trial(remaining) is some(trial) {
     search.found.push(trial.rule)
@@ -130,12 +150,17 @@ fn Search.best_trial(self, remaining: [Change]) -> Trial? {
   if @restated(best) is some(rule) { best = Trial(:number(rule), remaining) }
   if not best.others.is_empty()
       and not best.shows_damage()
-      and recodings.propose_recoding(remaining, @old_totals) is some(rule) {
+      and recodings.propose_recoding(remaining, @old_totals, cell => @may_recode(cell))
+        is some(rule) {
     recoding = Trial(rule, remaining)
     if recoding.score() > best.score() and @is_credible(recoding) { return recoding }
   }
 
   if best.rule is :unchanged and best.fitting.size < @least_evidence() { none } else { best }
+}
+
+fn Search.may_recode(self, cell: Cell) -> Bool {
+  @may_recode_amounts or not figure_marks(@before, @after).is_converted(cell)
 }
 
 // An edit can beat the number rule that it amounts to, by also fitting a "-" that became blank, or
@@ -253,7 +278,11 @@ fn Search.is_credible(self, trial: Trial) -> Bool {
   evidence = trial.fitting.filter(change => change.cell.is_changed())
   rows = row_count(evidence)
   missed = row_count(trial.others.filter(change => not cells.is_missing(change.cell.before)))
-  is_confirmed = evidence.size > @least_evidence() and rows * 2 >= missed
+
+  // An edit that's being restated is already believed, so two values that recur can name its
+  // factor.
+  support = if @is_restating and evidence.size > 1 { rows } else { evidence.size }
+  is_confirmed = support > @least_evidence() and rows * 2 >= missed
   match trial.rule {
     :unchanged | :filled(_, _) => true
     :recoded(_) => rows * 2 >= missed

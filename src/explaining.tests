@@ -271,3 +271,18 @@ test "any whole factor is named" (size: Factor, is_negative: Bool, start: u8) {
   expect findings(5, at => ("{at + start + 1}", "{(at + start + 1) * factor}"))
     == "multiplied by {factor}: 5; unexplained: 0"
 }
+
+test "prices are tiers only if every nonzero one is now a whole number with other digits" {
+  prices = "4.99|39.95|0.00|4.99|39.95|0.00"
+  expect findings_of(prices, each("7|2|0|7|2|0", "7|2|0.00|7|2|0.00", "7|2|9|7|2|9"))
+    == "categories recoded: 6; unexplained: 0"
+  expect findings_of("{prices}|8.25", "7|2|0.00|7|2|0.00|8.25") == "unchanged: 3; unexplained: 4"
+  expect findings_of(prices, "7|free|0.00|7|free|0.00") == "categories recoded: 4; unexplained: 2"
+  expect findings_of(prices, "7|3995|0|7|3995|0") == "multiplied by 100: 4; unexplained: 2"
+}
+
+test "whole numbers among prices, and decimals among words, may still be recoded" {
+  expect findings_of("5|9.99|5|9.99", "-5|9.99|-5|9.99") == "categories recoded: 4; unexplained: 0"
+  expect findings_of("S|M|9.5|8.5|S|M|9.5|8.5", "S|M|43|8.5|S|M|43|8.5")
+    == "categories recoded: 8; unexplained: 0"
+}

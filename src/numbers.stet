@@ -94,6 +94,11 @@ pub fn likely_mark(values: [Text]) -> Mark? {
   if with_comma > with_point { :comma } else if with_point > 0 { :point } else { none }
 }
 
+// Whether it's a number under just one of the marks, as 12.50 is and 1.250 isn't.
+pub fn shows_mark(text: Str) -> Bool {
+  (read(text, :point) is none) != (read(text, :comma) is none)
+}
+
 pub fn is_negative(text: Str, mark: Mark) -> Bool { read(text, mark)?.number.digits.sign() == -1 }
 
 pub fn is_positive(text: Str, mark: Mark) -> Bool { read(text, mark)?.number.digits.sign() == 1 }

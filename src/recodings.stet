@@ -19,7 +19,11 @@ fn is_usual(change: Change, totals: Map<Str, Int>) -> Bool {
 
 // A lookup table can fit any column at all, so an entry needs a category that recurs. A value that
 // occurs once gets one only among categories that were all recoded.
-pub fn propose_recoding(changes: [Change], totals: Map<Str, Int>) -> Rule? {
+pub fn propose_recoding(
+  changes: [Change],
+  totals: Map<Str, Int>,
+  may_recode: fn(Cell) -> Bool,
+) -> Rule? {
   var codes = Map<Text, Text>(), recoded_rows = 0, is_any_kept = false, singles = 0
   least_rows = least_category_rows(totals)
   for change in changes {
@@ -41,7 +45,11 @@ pub fn propose_recoding(changes: [Change], totals: Map<Str, Int>) -> Rule? {
     }
   }
 
-  codes.retain((before, after) => not spoilage.is_spoiled(Cell { before, after }))
+  codes.retain((before, after) => {
+    cell = Cell { before, after }
+    may_recode(cell) and not spoilage.is_spoiled(cell)
+  })
+
   if codes.is_empty() { none } else { :recoded(codes) }
 }
 

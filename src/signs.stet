@@ -12,13 +12,31 @@ const most_letters = 3
 
 // Returns none for a value that isn't an amount, such as a word, a date or the code C-12.
 pub fn of(value: Str) -> Sign? {
+  (lead, figures, tail) = try split(value)
+  if figures.find_in(nonzero_digit) is none { return :zero }
+  if figures.size < value.size and shows_debt(lead, tail) { :negative } else { :positive }
+}
+
+// Returns an amount without its sign, its currency or its unit.
+pub fn figures_of(value: Str) -> Text? {
+  (lead, figures, _) = try split(value)
+
+  // The point belongs to the figures in USD .5, but not in Rs.5.
+  if lead.bytes.last() is some('.' | ',') and not is_code_prefix(lead[..lead.size - 1]) {
+    "{lead.last_bytes(1)}{figures}"
+  } else {
+    figures
+  }
+}
+
+// Splits an amount before its first digit and after its last.
+fn split(value: Str) -> (Str, Str, Str)? {
   start = try value.bytes.find_where(byte => byte.is_digit())
   end = (try value.bytes.find_last_where(byte => byte.is_digit())) + 1
   (lead, figures, tail) = (value[..start], value[start..end], value[end..])
   if not figures.chars.all(is_figure) { return none }
   if letter_count(lead) + letter_count(tail) > most_letters or is_code_prefix(lead) { return none }
-  if figures.find_in(nonzero_digit) is none { return :zero }
-  if figures.size < value.size and shows_debt(lead, tail) { :negative } else { :positive }
+  (lead, figures, tail)
 }
 
 fn is_figure(c: Char) -> Bool {
