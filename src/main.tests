@@ -465,3 +465,19 @@ test "prices that all became tiers, and flags that became -1, are recoded" with 
     """
   expect_orders(columns, 3, ending)
 }
+
+test "half-converted amounts are inconsistent, even if one general rule covers them"
+    with scenarios {
+  (olds, news) = each(
+    ("9.99|19.99|49.50|tbc", "-9.99|-19.99|49.50|open"),
+    ("0.25|0.75|1.50|2.25", "25|75|1.50|2.25"),
+    ("9.99|19.99|3.35|12.50-", "999|1999|335|12.50-"),
+    ("9,99 kr|4,25 kr|7 kr|8 kr", "-9,99 kr|4,25 kr|7 kr|8 kr"),
+  )
+  before = orders(8, [("price", "{olds}|{olds}")])
+  after = orders(8, [("price", "{news}|{news}")])
+  expect_report(before, after, "", 1, [
+    "price → price: DAMAGED",
+    "Inconsistent: its rows weren't all treated alike",
+  ])
+}
