@@ -355,3 +355,22 @@ test "recurring prices that were all scaled, negated or made tiers mean maybe" (
   values = conversion.apply(prices(others).map(((price, _)) => (price, true)))
   expect Shape { repeats: 2, blanks }.verdict(values) == :maybe
 }
+
+test "prices of which only some were converted mean no, under a unit or beside a recoding" (
+  others: Prices,
+  conversion: Conversion,
+  has_recoding: Bool,
+  shape: Shape,
+) {
+  styles = ["#", "USD #", "# kr"]
+  (old_style, new_style) = (sim.one_of(styles), sim.one_of(styles))
+  var values = conversion.apply(prices(others)).map(((before, after)) => {
+    (old_style.replace("#", before), new_style.replace("#", after))
+  })
+
+  if has_recoding {
+    values.push(sim.one_of<(Text, Text)>([("unknown", "TBD"), ("5", "7")]))
+  }
+
+  expect shape.verdict(values) == :no
+}
