@@ -43,6 +43,7 @@
    answer is no.
 10. Amounts that were only scaled by one factor, even -1, or written in another notation, aren't said
     to have lost their sign or decimal mark.
+11. Amounts with decimals of which only some were scaled or negated get a no, however often they recur.
 
 ## Other rules
 Reading
@@ -96,6 +97,9 @@ Columns
   when prices became tiers. Zeros at either end don't count, so `10.00` → `1` has the same digits.
 - Truncation, rounding, swapped dates, overwriting, garbling, and lost accents, zeros, times, zones
   or centuries are damage even if nothing collapsed. So is transforming only some of a column's rows.
+- If some amounts with decimals became other numbers, and a nonzero one kept its value, a column with
+  no other damage is called inconsistent. That goes for a column of `USD 9.99` or `2,5 kg` too, and for
+  a removed prefix or suffix if it left the same digits, as in `0.25` → `25`.
 - A dropped sign or decimal mark is damage in a column of numbers, which is one where more than half of
   the old export's rows hold a number, leaving out missing values. One factor that fits as many rows
   is the better explanation.

@@ -1,6 +1,8 @@
-// Finds amounts that lost their sign or their decimal mark, whichever rules explain them. An edit
-// or a recoding sees only text, and would fit such a row without noticing.
+// Finds amounts that lost their sign or their decimal mark, or were only partly converted,
+// whichever rules explain them. An edit or a recoding sees only text, and would fit them without
+// noticing.
 import ./cells { Cell }
+import ./decimals { Marks }
 import ./numbers { Mark, Number }
 import ./rules { Rule }
 import ./signs
@@ -129,4 +131,18 @@ fn unmarked_look(before: Number, after: Str) -> Text? {
   }
 
   "{lead}#{try suffix}".split_in(sign).join("")
+}
+
+// Whether some amounts with decimals became other numbers, while others kept their value. Digits
+// that an edit changed, as by removing a prefix, don't show a conversion.
+pub fn is_partly_converted(rules: [Rule], rows: [Cell], marks: Marks) -> Bool {
+  is_any_converted = rows.any(
+    cell => cell.is_changed() and match marks.fate(cell) {
+      some(:rescaled) => true
+      some(:other_digits) => not rules.any(rule => rule is :edited(_) and rule.fits(cell))
+      some(:kept | :no_number) | none => false
+    }
+  )
+
+  is_any_converted and rows.any(cell => marks.is_unconverted(cell))
 }

@@ -2,6 +2,7 @@
 // and loss that's reported comes from here.
 import ./amounts
 import ./cells { Cell }
+import ./explaining { Profile }
 import ./numbers { Mark }
 import ./rules { Rule }
 
@@ -21,17 +22,22 @@ pub data Audit {
   lost_signs: Set<Size>,
   lost_marks: Set<Size>,
   is_emptied: Bool,  // It had values, and now all are missing.
+  is_partly_converted: Bool,
 }
 
-// There's a `mark` if the old column is one of numbers.
-pub fn audit(rules: [Rule], rows: [Cell], mark: Mark? = none) -> Audit {
+pub fn audit(
+  rules: [Rule],
+  rows: [Cell],
+  before: Profile = Profile {},
+  after: Profile = Profile {},
+) -> Audit {
   claim identical(result.rules(), rules)
   claim counts_exactly(result.tallies, rows)
   claim lists_unexplained(result.unexplained, result.tallies, rows)
   claim lists_first_fits(result.tallies, rows)
   claim result.lists_harm(rows)
   claim result.lists_collapses(rows)
-  claim if mark is some(known) { result.lists_lost_signs(rows, known) }
+  claim if before.numeric_mark() is some(known) { result.lists_lost_signs(rows, known) }
 
   // Nothing is found in a column that was left alone.
   claim if is_untouched(rows) {
@@ -39,6 +45,7 @@ pub fn audit(rules: [Rule], rows: [Cell], mark: Mark? = none) -> Audit {
       and result.lost_signs.is_empty()
       and result.lost_marks.is_empty()
       and not result.is_emptied
+      and not result.is_partly_converted
   }
 
   claim if is_untouched(rows) and rules is [:unchanged] { result.health() is :intact }
@@ -55,6 +62,7 @@ pub fn audit(rules: [Rule], rows: [Cell], mark: Mark? = none) -> Audit {
     prove if unexplained.size > 0 { unexplained.has(unexplained[0]) }
   }
 
+  mark = before.numeric_mark()
   Audit {
     tallies,
     unexplained,
@@ -63,6 +71,8 @@ pub fn audit(rules: [Rule], rows: [Cell], mark: Mark? = none) -> Audit {
     lost_marks: if mark is some(known) { amounts.lost_marks(rules, rows, known) } else { Set() },
     is_emptied: rows.all(cell => cells.is_missing(cell.after))
       and rows.any(cell => not cells.is_missing(cell.before)),
+    is_partly_converted: before.is_amounts
+      and amounts.is_partly_converted(rules, rows, explaining.figure_marks(before, after)),
   }
 }
 
@@ -254,14 +264,23 @@ pub fn find_collapses(rows: [Cell]) -> Map<Text, Set<Text>> {
 pub type Health = intact | altered | damaged
 
 pub fn Audit.health(self) -> Health {
-  if not @collapses.is_empty() or not @unexplained.is_empty() { return :damaged }
-  if not @lost_signs.is_empty() or not @lost_marks.is_empty() or @is_emptied { return :damaged }
-  if @tallies.any(tally => not tally.harmed.is_empty()) or @is_inconsistent() { return :damaged }
+  if @has_damaged_rows() or @is_inconsistent() { return :damaged }
   if @tallies.all(tally => tally.rule.keeps_meaning()) { :intact } else { :altered }
+}
+
+fn Audit.has_damaged_rows(self) -> Bool {
+  not @collapses.is_empty()
+    or not @unexplained.is_empty()
+    or not @lost_signs.is_empty()
+    or not @lost_marks.is_empty()
+    or @is_emptied
+    or @tallies.any(tally => not tally.harmed.is_empty())
 }
 
 // Whether some rows were transformed in a way that others weren't, as when only some are in cents.
 // Even two harmless rules don't mix: once 7,25 has become 7.25, a 1.000 that was left alone is 1.
 pub fn Audit.is_inconsistent(self) -> Bool {
-  @tallies.count(tally => not tally.rule.is_about_particular_values()) > 1
+  // Damage such as rounding changes only some amounts, though it treats them all alike.
+  (@is_partly_converted and not @has_damaged_rows())
+    or @tallies.count(tally => not tally.rule.is_about_particular_values()) > 1
 }

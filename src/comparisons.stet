@@ -56,7 +56,7 @@ pub fn compare(before: Export, after: Export, hints: Hints = Hints {}) -> Compar
   key = choose_key(old_side, new_side, hints) else fail NoKey {}
   rows = keys.pair(old_side, new_side, key)
   matches = matching.match_columns(old_side, new_side, rows.pairs, given_matches(key, hints))
-  review(before, after, old_side.profiles, key, rows, matches)
+  review(before, after, old_side.profiles, new_side.profiles, key, rows, matches)
 }
 
 fn given_matches(key: [Part], hints: Hints) -> List<(ColumnPair, Basis)> {
@@ -83,11 +83,13 @@ fn review(
   before: Export,
   after: Export,
   old_profiles: [Profile],
+  new_profiles: [Profile],
   take key: List<Part>,
   take rows: Pairing,
   matches: [Match],
 ) -> Comparison {
   proved require old_profiles == before.columns.map(column => explaining.profile(column))
+  proved require new_profiles == after.columns.map(column => explaining.profile(column))
   claim identical(result.key, key) and identical(result.rows, rows)
   claim every finding in result.findings { finding.is_audit_of(before, after, result.rows.pairs) }
   claim result.findings.size == matches.size
@@ -99,10 +101,12 @@ fn review(
   claim result.lists_collapsed_keys(before, after)
   claim mentions_all(result.findings, result.dropped, before)
 
-  findings = parallel.map(
-    matches,
-    found => examine(before, after, old_profiles[found.columns.before], rows.pairs, found),
-  )
+  findings = parallel.map(matches, found => {
+    old_profile = old_profiles[found.columns.before]
+    new_profile = new_profiles[found.columns.after]
+    examine(before, after, old_profile, new_profile, rows.pairs, found)
+  })
+
   dropped = List.filled_by(before.columns.size, at => Size(at)).filter(at => {
     not is_empty(before.columns[at]) and not findings.any(finding => finding.columns.before == at)
   })
@@ -113,10 +117,12 @@ fn review(
 
 // So all that `audit` claims of a column's counts and losses is true of its paired cells.
 pub spec fn Finding.is_audit_of(self, before: Export, after: Export, pairs: [RowPair]) -> Bool {
-  column = before.columns.get(@columns.before) else return false
+  old_column = before.columns.get(@columns.before) else return false
+  new_column = after.columns.get(@columns.after) else return false
   rows = paired_cells(before, after, @columns, pairs)
-  mark = explaining.profile(column).numeric_mark()
-  audits.audit(@rules, rows, mark) returns _ and identical(@audit, audits.audit(@rules, rows, mark))
+  (old_profile, new_profile) = (explaining.profile(old_column), explaining.profile(new_column))
+  audits.audit(@rules, rows, old_profile, new_profile) returns _
+    and identical(@audit, audits.audit(@rules, rows, old_profile, new_profile))
 }
 
 pub spec fn Comparison.lists_collapsed_keys(self, before: Export, after: Export) -> Bool {
@@ -137,6 +143,7 @@ fn examine(
   before: Export,
   after: Export,
   old_profile: Profile,
+  new_profile: Profile,
   pairs: [RowPair],
   found: Match,
 ) -> Finding {
@@ -149,7 +156,7 @@ fn examine(
     is_misplaced: found.basis is not :named | :named_key
       and matching.is_misplaced(old_column, new_column, after),
     rules: found.rules,
-    audit: audits.audit(found.rules, rows, old_profile.numeric_mark()),
+    audit: audits.audit(found.rules, rows, old_profile, new_profile),
   }
 }
 
@@ -192,6 +199,11 @@ pub fn Comparison.verdict(self) -> Verdict {
     if not finding.audit.lost_signs.is_empty() or not finding.audit.lost_marks.is_empty() {
       result is :no
     }
+  }
+
+  // So do amounts of which only some were converted.
+  claim every finding in @findings {
+    if finding.audit.is_partly_converted { result is :no }
   }
 
   // So does a row that a rule harmed, as by truncation or rounding, or a mix of general rules.
@@ -250,5 +262,6 @@ spec fn is_untouched(finding: Finding) -> Bool {
     and audit.lost_signs.is_empty()
     and audit.lost_marks.is_empty()
     and not audit.is_emptied
+    and not audit.is_partly_converted
     and not finding.is_misplaced
 }

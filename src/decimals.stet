@@ -49,6 +49,11 @@ pub fn Marks.is_converted(self, cell: Cell) -> Bool {
   @fate(cell) is some(:rescaled | :other_digits)
 }
 
+// Whether it's an amount with decimals that kept its value. A zero would under any factor.
+pub fn Marks.is_unconverted(self, cell: Cell) -> Bool {
+  @fate(cell) is some(:kept) and not is_zero(cell.before)
+}
+
 // Whether it's a nonzero amount with decimals that isn't now a bare whole number with other digits.
 pub fn Marks.rules_out_tiers(self, cell: Cell) -> Bool {
   fate = @fate(cell) else return false

@@ -15,15 +15,18 @@ import ./text_edits
 
 // How a column writes numbers and dates, as far as its own values show.
 pub data Profile {
-  mark: Mark?,
-  figure_mark: Mark,  // The mark in its amounts, even if they aren't plain numbers.
-  is_numeric: Bool,
-  order: Order,
+  mark: Mark? = none,
+  figure_mark: Mark = :point,  // The mark in its amounts, even if they aren't plain numbers.
+  is_amounts: Bool = false,    // Whether most of its values are amounts, in any spelling.
+  is_numeric: Bool = false,
+  order: Order = :no_dates,
 }
 
 pub fn profile(column: Column) -> Profile {
   mark = numbers.likely_mark(column.values)
   shows_mark = mark is not none and column.values.any(value => numbers.shows_mark(value))
+  is_plain = mark is some(known) and is_mostly_numbers(column, known)
+  is_amounts = is_plain or is_mostly(column, value => signs.of(value) is not none)
   Profile {
     mark,
     figure_mark: if shows_mark and mark is some(shown) {
@@ -31,8 +34,8 @@ pub fn profile(column: Column) -> Profile {
     } else {
       decimals.likely_mark(column.values)
     },
-    is_numeric: (mark is some(known) and is_mostly_numbers(column, known))
-      or is_mostly_balances(column),
+    is_amounts,
+    is_numeric: is_plain or (is_amounts and has_debt(column)),
     order: dates.likely_order(column.values),
   }
 }
@@ -42,7 +45,7 @@ pub fn Profile.numeric_mark(self) -> Mark? {
   if @is_numeric { @mark else :point } else { none }
 }
 
-fn figure_marks(before: Profile, after: Profile) -> Marks {
+pub fn figure_marks(before: Profile, after: Profile) -> Marks {
   Marks { before: before.figure_mark, after: after.figure_mark }
 }
 
@@ -51,9 +54,8 @@ fn is_mostly_numbers(column: Column, mark: Mark) -> Bool {
 }
 
 // Values such as +7, 007 and USD 7 could be codes, until a debt among them shows that they aren't.
-fn is_mostly_balances(column: Column) -> Bool {
+fn has_debt(column: Column) -> Bool {
   column.values.any(value => signs.of(value) is some(:negative))
-    and is_mostly(column, value => signs.of(value) is not none)
 }
 
 // Whether more of its rows hold such a value than hold anything else, leaving out missing values.

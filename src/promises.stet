@@ -4,9 +4,10 @@ import ./audits { Tally }
 import ./cells { Cell }
 import ./comparisons { Comparison, Finding }
 import ./dates { Notation }
+import ./explaining
 import ./exports { Export }
 import ./hints { Hints }
-import ./matching
+import ./matching { ColumnPair }
 import ./numbers { Mark }
 import ./pairing { RowPair }
 import ./rules { Rule }
@@ -49,6 +50,34 @@ pub proof fn untouched_cells_mean_yes(before: Export, after: Export, hints: Hint
       untouched_findings_are_intact(finding, before, after, found.rows.pairs)
     }
   }
+}
+
+// If some of a column's amounts with decimals were negated or scaled by a power of ten, and others
+// kept their value, the answer is no. It doesn't matter how often they recur, or what explains
+// them.
+pub proof fn partly_rescaled_means_no(before: Export, after: Export, hints: Hints) {
+  claim if comparisons.compare(before, after, hints) returns found {
+    every finding in found.findings {
+      if is_partly_rescaled(before, after, finding.columns, found.rows.pairs) {
+        found.verdict() is :no
+      }
+    }
+  }
+}
+
+spec fn is_partly_rescaled(
+  before: Export,
+  after: Export,
+  columns: ColumnPair,
+  pairs: [RowPair],
+) -> Bool {
+  old_column = before.columns.get(columns.before) else return false
+  new_column = after.columns.get(columns.after) else return false
+  marks = explaining.figure_marks(explaining.profile(old_column), explaining.profile(new_column))
+  rows = comparisons.paired_cells(before, after, columns, pairs)
+  explaining.profile(old_column).is_amounts
+    and rows.any(cell => cell.before != cell.after and marks.fate(cell) is some(:rescaled))
+    and rows.any(cell => marks.is_unconverted(cell))
 }
 
 spec fn is_untouched(found: Comparison, before: Export, after: Export) -> Bool {
