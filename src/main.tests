@@ -481,3 +481,44 @@ test "half-converted amounts are inconsistent, even if one general rule covers t
     "Inconsistent: its rows weren't all treated alike",
   ])
 }
+
+test "numbers that became dates are altered, and the guess is reported" with scenarios {
+  columns: List<(Str, Str, Str)> = [
+    ("qty", "5|12|40|7", "1900-01-04|1900-01-11|1900-02-08|1900-01-06"),
+    ("zip", "10001|30301|10001|44101", "1927-05-19|1982-12-16|1927-05-19|2020-09-27"),
+  ]
+
+  ending = """
+      qty → qty: altered
+        Best: the same date, written differently, from spreadsheet day numbers (fits 4 rows, doesn't fit 0)
+          4 rows changed, such as "5" → "1900-01-04"
+        Assumed: the old numbers were dates, which no value shows
+      zip → zip: altered
+        Best: the same date, written differently, from spreadsheet day numbers (fits 4 rows, doesn't fit 0)
+          4 rows changed, such as "10001" → "1927-05-19"
+        Assumed: the old numbers were dates, which no value shows
+
+    Did the migration work? Maybe. No loss was found, but check that this is what you intended.
+      Altered columns: qty, zip
+    """
+  expect_orders(columns, 3, ending)
+}
+
+test "written dates are intact, even if they were eight digits or became counts" with scenarios {
+  columns: List<(Str, Str, Str)> = [
+    ("born", "19850315|19700621|19991231", "1985-03-15|1970-06-21|1999-12-31"),
+    ("seen", "2021-03-15|2020-01-01|2022-07-04", "1615766400|1577836800|1656892800"),
+  ]
+
+  ending = """
+      born → born: intact
+        Best: the same date, written differently (fits 3 rows, doesn't fit 0)
+          3 rows changed, such as "19850315" → "1985-03-15"
+      seen → seen: intact
+        Best: the same date, written differently, as Unix seconds (fits 3 rows, doesn't fit 0)
+          3 rows changed, such as "2021-03-15" → "1615766400"
+
+    Did the migration work? Yes. Every row was paired, and every value is intact.
+    """
+  expect_orders(columns, 0, ending)
+}
