@@ -253,6 +253,27 @@ test "times that became Unix seconds mean yes, even if one spells a date" (
   expect shape.verdict(values) == :yes
 }
 
+test "whole numbers that became dates mean maybe" (
+  days: List<u16>,
+  count: Count,
+  layout: Layout,
+  shape: Shape,
+) {
+  // The first is the 25th of a month, which shows the order.
+  values = Set.of([24] + days.first_items(6).map(day => Int(day) - 25_569)).map(day => {
+    date = time.Date.from_day_number(day)
+    written = match layout {
+      :year_first => "{date.year}-{date.month}-{date.day}"
+      :day_first => "{date.day}/{date.month}/{date.year}"
+      :month_first => "{date.month}/{date.day}/{date.year}"
+    }
+
+    (count.write(date), written)
+  })
+
+  expect shape.verdict(values) == :maybe
+}
+
 test "accents that became anything else mean no" (
   others: Words,
   stand_in: Word,

@@ -112,7 +112,8 @@ spec fn compares_every_value(found: Comparison, before: Export) -> Bool {
 }
 
 // One way of reading each side has to do for the whole column. Reading the day first on one side
-// and the month first on the other would hide a swap.
+// and the month first on the other would hide a swap. The old dates have to be written as dates,
+// since any whole number reads as some count of time.
 spec fn is_same_column(rows: [Cell]) -> Bool {
   (every cell in rows { cell.before == cell.after or stays_null(cell) })
     or (any before: Mark {
@@ -120,7 +121,8 @@ spec fn is_same_column(rows: [Cell]) -> Bool {
     })
     or any before: Notation {
       any after: Notation {
-        (before, after) is not (:day_first, :month_first) | (:month_first, :day_first)
+        before is :day_first | :month_first
+          and (before, after) is not (:day_first, :month_first) | (:month_first, :day_first)
           and has_same_dates(rows, before, after)
       }
     }
