@@ -1,8 +1,6 @@
 # Notes
 
 ## Open questions
-- Should whole numbers that became dates get a yes? They do if they're exactly Unix or spreadsheet
-  times, so a quantity of `5` that became `1900-01-04` passes. The alternative is a maybe for all.
 - Should a key have to be named if no id is good enough? If every `id` occurs twice, or a duplicated
   column isn't named like an id, a column that happens to be unique pairs the rows. The duplicates
   then go unmentioned, and the answer can be yes.
@@ -44,6 +42,7 @@
 10. Amounts that were only scaled by one factor, even -1, or written in another notation, aren't said
     to have lost their sign or decimal mark.
 11. Amounts with decimals of which only some were scaled or negated get a no, however often they recur.
+12. I'm never told "yes" on a guess about whether my old numbers were dates.
 
 ## Other rules
 Reading
@@ -58,6 +57,8 @@ Reading
 - Each column's decimal mark and order of day and month come from its own values. If they don't show
   it, the mark is a point, and the order is the other column's. If neither shows an order and it
   matters, the report says which it assumed, and the answer is at best maybe.
+- A column that would be intact but for a guess about its old numbers is altered, and ends with a line
+  that begins "Assumed:". One that's altered or damaged anyway has no such line.
 - A value with a leading plus or a needless leading zero is a code, and not a number. But `05` from
   `0.5` is a number in a column that lost its sign, its decimal mark or all its punctuation.
 - If a column's day and month changed places, a date that was left alone, such as `04/03/2021`, is now

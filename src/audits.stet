@@ -15,6 +15,11 @@ pub data Tally {
   harmed: List<Size>,        // Those of them that it damaged.
 }
 
+// A way of reading the old values that none of them shows to be right.
+pub table Guess | title: Str {
+  dates         | "the old numbers were dates"
+}
+
 pub data Audit {
   tallies: List<Tally>,
   unexplained: List<Size>,
@@ -23,6 +28,7 @@ pub data Audit {
   lost_marks: Set<Size>,
   is_emptied: Bool,  // It had values, and now all are missing.
   is_partly_converted: Bool,
+  guess: Guess?,
 }
 
 pub fn audit(
@@ -73,6 +79,7 @@ pub fn audit(
       and rows.any(cell => not cells.is_missing(cell.before)),
     is_partly_converted: before.is_amounts
       and amounts.is_partly_converted(rules, rows, explaining.figure_marks(before, after)),
+    guess: if rules.any(rule => rule.reads_numbers_as_dates()) { :dates } else { none },
   }
 }
 
@@ -264,6 +271,15 @@ pub fn find_collapses(rows: [Cell]) -> Map<Text, Set<Text>> {
 pub type Health = intact | altered | damaged
 
 pub fn Audit.health(self) -> Health {
+  if @assumption() is none { @health_as_read() } else { :altered }
+}
+
+// Returns the guess, if it's all that keeps the column from being intact.
+pub fn Audit.assumption(self) -> Guess? {
+  if @health_as_read() is :intact { @guess } else { none }
+}
+
+fn Audit.health_as_read(self) -> Health {
   if @has_damaged_rows() or @is_inconsistent() { return :damaged }
   if @tallies.all(tally => tally.rule.keeps_meaning()) { :intact } else { :altered }
 }

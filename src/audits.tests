@@ -1,3 +1,4 @@
+import ./date_rules { DateRule, Reading }
 import ./number_rules
 
 fn cells_of(rows: [(Str, Str)]) -> List<Cell> {
@@ -36,4 +37,15 @@ test "a change is damage if only some rows had it" {
   expect audit([upper], cells_of([("a", "A")])).health() == :altered
   expect audit([upper, :filled("", "?")], cells_of([("a", "A"), ("", "?")])).health() == :altered
   expect audit([upper, :unchanged], cells_of([("a", "A"), ("b", "b")])).health() == :damaged
+}
+
+test "a guess is reported only for a column that would otherwise be intact" {
+  days = Rule.date(DateRule { reading: Reading { before: :spreadsheet_days, after: :day_first } })
+  (blank, assumption, health) = each<(Str, Guess?, Health)>(
+    ("NULL", :dates, :altered),
+    ("N/A", none, :altered),
+    ("1900-01-04", none, :damaged),
+  )
+  result = audit([days, :filled("", blank)], cells_of([("5", "1900-01-04"), ("", blank)]))
+  expect result.assumption() == assumption and result.health() == health
 }

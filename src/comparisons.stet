@@ -263,5 +263,6 @@ spec fn is_untouched(finding: Finding) -> Bool {
     and audit.lost_marks.is_empty()
     and not audit.is_emptied
     and not audit.is_partly_converted
+    and audit.guess is none
     and not finding.is_misplaced
 }

@@ -239,7 +239,7 @@ test "dates that could be read either way mean maybe, whatever the other export 
   expect shape.verdict(values) == :maybe
 }
 
-test "times that became Unix seconds mean yes, even if one spells a date" (
+test "times that became Unix seconds mean yes, and the reverse maybe, even if one spells a date" (
   spelled: When,
   is_old: Bool,
   shape: Shape,
@@ -250,7 +250,7 @@ test "times that became Unix seconds mean yes, even if one spells a date" (
     if is_old { (count, written) } else { (written, count) }
   })
 
-  expect shape.verdict(values) == :yes
+  expect shape.verdict(values) == if is_old { :maybe } else { :yes }
 }
 
 test "whole numbers that became dates mean maybe" (

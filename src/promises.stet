@@ -179,6 +179,7 @@ proof fn intact_findings_are_the_same(
 
 proof fn harmless_rules_keep_the_column(tallies: [Tally], rows: [Cell]) {
   require every tally in tallies { tally.rule.keeps_meaning() }
+  require every tally in tallies { not tally.rule.reads_numbers_as_dates() }
   require tallies.count(tally => not tally.rule.is_about_particular_values()) <= 1
   require every cell in rows {
     any tally in tallies { tally.rule.fits(cell) }

@@ -192,6 +192,8 @@ fn Report.add_finding(edit self, finding: Finding) {
     @line(2, "Unexplained: {audit.unexplained.size.with_noun("row")}")
     @list(3, audit.unexplained, (report, at) => report.describe_row(finding, at))
   }
+
+  if audit.assumption() is some(guess) { @line(2, "Assumed: {guess.title}, which no value shows") }
 }
 
 fn Report.add_tally(edit self, finding: Finding, tally: Tally, is_best: Bool) {

@@ -115,7 +115,7 @@ pub fn Rule.damage(self) -> Damage? {
   if outcomes.is_empty() { none } else { Damage { outcome: outcomes.join(" or "), without } }
 }
 
-// Whether every value that the rule fits surely means what it did, however it's now written.
+// Whether every value that the rule fits means what it did, if the old one was read rightly.
 pub fn Rule.keeps_meaning(self) -> Bool {
   match self {
     :unchanged => true
@@ -126,6 +126,11 @@ pub fn Rule.keeps_meaning(self) -> Bool {
       and not rule.reading.is_assumed
       and not rule.reading.is_reordered()
   }
+}
+
+// Whether the rule takes the old numbers for Unix or spreadsheet times.
+pub fn Rule.reads_numbers_as_dates(self) -> Bool {
+  self is :date(rule) and rule.reading.before is not :day_first | :month_first
 }
 
 // Whether the rule can turn a negative number into a positive one or a date, and lose nothing.
