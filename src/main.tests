@@ -522,3 +522,48 @@ test "written dates are intact, even if they were eight digits or became counts"
     """
   expect_orders(columns, 0, ending)
 }
+
+test "numbers whose decimal mark no value shows are altered, and the guess is reported"
+    with scenarios {
+  columns: List<(Str, Str, Str)> = [
+    ("fuel", "1,659|1,729|1,810|1,659", "1659|1729|1810|1659"),
+    ("weight", "1.250|2.375|12.000|800", "1.25|2.375|12|800"),
+  ]
+
+  ending = """
+      fuel → fuel: altered
+        Best: the same number, written differently (fits 4 rows, doesn't fit 0)
+          4 rows changed, such as "1,659" → "1659"
+        Assumed: the old decimal mark is a point, which no value shows
+      weight → weight: altered
+        Best: the same number, written differently (fits 4 rows, doesn't fit 0)
+          2 rows changed, such as "1.250" → "1.25"
+        Assumed: the old decimal mark is a point, which no value shows
+
+    Did the migration work? Maybe. No loss was found, but check that this is what you intended.
+      Altered columns: fuel, weight
+    """
+  expect_orders(columns, 3, ending)
+}
+
+test "a column is intact if one value shows its mark, or if it was left alone" with scenarios {
+  columns: List<(Str, Str, Str)> = [
+    ("sales", "1,659|1,200,000|810|52,000", "1659|1200000|810|52000"),
+    ("weight", "1.250|0.375|12.000|800", "1.25|0.375|12|800"),
+    ("stock", "3,400|7,125|9,990|15", "3,400|7,125|9,990|15"),
+  ]
+
+  ending = """
+      sales → sales: intact
+        Best: the same number, written differently (fits 4 rows, doesn't fit 0)
+          3 rows changed, such as "1,659" → "1659"
+      weight → weight: intact
+        Best: the same number, written differently (fits 4 rows, doesn't fit 0)
+          2 rows changed, such as "1.250" → "1.25"
+      stock → stock: intact
+        Best: unchanged (fits 4 rows, doesn't fit 0)
+
+    Did the migration work? Yes. Every row was paired, and every value is intact.
+    """
+  expect_orders(columns, 0, ending)
+}
