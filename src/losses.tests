@@ -138,6 +138,37 @@ test "numbers that gained zeros or a decimal comma mean yes" (
   expect shape.verdict(values) == :yes
 }
 
+test "a changed number that either mark can read means maybe, unless an old value shows the mark" (
+  others: Amounts,
+  is_grouped: Bool,
+  is_shown: Bool,
+  is_changed: Bool,
+  shape: Shape,
+) {
+  symbol = sim.one_of(["", "€"])
+  var values = figures(others).filter(figure => figure.digits.abs() < 1_000_000).map(figure => {
+    before = figure.write(if is_grouped { "," } else { "." })
+    after = if not is_changed {
+      copy before
+    } else if is_grouped {
+      "{figure.digits}"
+    } else {
+      "{before}0"
+    }
+
+    (before + symbol, after + symbol)
+  })
+
+  // Neither a whole number nor a new value says anything about the old mark.
+  values.push(("7", "7.0"))
+  if is_shown {
+    witness = sim.one_of(["12.50", "0.375", "1,200,000"])
+    values.push((witness, witness))
+  }
+
+  expect shape.verdict(values) == if is_changed and not is_shown { :maybe } else { :yes }
+}
+
 type Whens = List<When> where it.size <= 6
 type DateLoss = swapped | swapped_up_to_12 | time(Detail) | zone | century
 

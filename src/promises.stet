@@ -36,6 +36,35 @@ pub proof fn yes_means_nothing_changed(before: Export, after: Export, hints: Hin
   }
 }
 
+// After a yes, if a cell changed whose old value depends on the decimal mark, then some value in
+// its old column is a number under only one of the marks.
+pub proof fn yes_needs_no_guessed_mark(before: Export, after: Export, hints: Hints) {
+  claim if comparisons.compare(before, after, hints) returns found and found.verdict() is :yes {
+    every finding in found.findings {
+      before.columns.get(finding.columns.before) is some(column)
+        and needs_no_guessed_mark(
+          column.values,
+          comparisons.paired_cells(before, after, finding.columns, found.rows.pairs),
+        )
+    }
+  }
+}
+
+spec fn needs_no_guessed_mark(old_values: [Text], rows: [Cell]) -> Bool {
+  (every cell in rows {
+    cell.before == cell.after or not has_two_readings(cell.before)
+  })
+    or any value in old_values {
+      (numbers.read(value, :point) is none) != (numbers.read(value, :comma) is none)
+    }
+}
+
+spec fn has_two_readings(value: Str) -> Bool {
+  numbers.read(value, :point) is some(first)
+    and numbers.read(value, :comma) is some(second)
+    and not numbers.is_equal(first.number, second.number)
+}
+
 // If every row was paired, and every column that had values was compared under a fitting heading,
 // then identical cells get a yes. No search finds a loss in them.
 pub proof fn untouched_cells_mean_yes(before: Export, after: Export, hints: Hints) {
