@@ -7,8 +7,6 @@
 - Should changes that can't be told from intended ones stay a maybe? These do: a recurring whole
   number or text that became another, and a prefix or suffix that only some values had, as in
   `~12` → `12` beside `7`. The report shows each such change.
-- Should `1,250` → `1250` get a yes if no value shows the decimal mark? It does, though 1,250 might have
-  been one and a quarter. The alternative is a maybe, as for an assumed order of day and month.
 - Is `12 CR` → `12` beside an unchanged `7` a lost sign? Ledgers differ on which of `CR` and `DR` is the
   debt, so I took dropping either as a loss. A dash that means "onward", as in `2019-`, counts too. If
   every amount has `CR` or `DR`, and both are dropped, the `CR` rows are the ones listed.
@@ -42,7 +40,7 @@
 10. Amounts that were only scaled by one factor, even -1, or written in another notation, aren't said
     to have lost their sign or decimal mark.
 11. Amounts with decimals of which only some were scaled or negated get a no, however often they recur.
-12. I'm never told "yes" on a guess about whether my old numbers were dates.
+12. I'm never told "yes" on a guess about whether my old numbers were dates, or about their decimal mark.
 
 ## Other rules
 Reading

@@ -18,6 +18,7 @@ pub data Tally {
 // A way of reading the old values that none of them shows to be right.
 pub table Guess | title: Str {
   dates         | "the old numbers were dates"
+  point         | "the old decimal mark is a point"
 }
 
 pub data Audit {
@@ -79,7 +80,19 @@ pub fn audit(
       and rows.any(cell => not cells.is_missing(cell.before)),
     is_partly_converted: before.is_amounts
       and amounts.is_partly_converted(rules, rows, explaining.figure_marks(before, after)),
-    guess: if rules.any(rule => rule.reads_numbers_as_dates()) { :dates } else { none },
+    guess: find_guess(rules, rows, before),
+  }
+}
+
+// Returns what has to be guessed, for these rules to have kept every value's meaning.
+fn find_guess(rules: [Rule], rows: [Cell], before: Profile) -> Guess? {
+  if not rules.all(rule => rule.keeps_meaning()) { return none }
+  if rules.any(rule => rule.reads_numbers_as_dates()) { return :dates }
+  if before.shows_mark { return none }
+  if rows.any(cell => cell.is_changed() and numbers.is_ambiguous(cell.before)) {
+    :point
+  } else {
+    none
   }
 }
 

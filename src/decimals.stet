@@ -10,11 +10,10 @@ pub data Marks { before: Mark, after: Mark }
 
 // Unlike `numbers.likely_mark`, this learns from amounts such as 2,5 kg and 12,50- too.
 pub fn likely_mark(values: [Text]) -> Mark {
-  figures = values.filter_map(value => if has_mark(value) { signs.figures_of(value) } else { none })
+  figures =
+    values.filter_map(value => if numbers.has_mark(value) { signs.figures_of(value) } else { none })
   numbers.likely_mark(figures) else :point
 }
-
-fn has_mark(value: Str) -> Bool { value.has('.') or value.has(',') }
 
 pub type Fate =
   | kept      // It's the same number.
@@ -24,7 +23,7 @@ pub type Fate =
 
 // Returns none unless the old value is an amount with decimals.
 pub fn Marks.fate(self, cell: Cell) -> Fate? {
-  if not has_mark(cell.before) { return none }
+  if not numbers.has_mark(cell.before) { return none }
   var before = try read(cell.before, @before)
   if before.exponent >= 0 { return none }
   var after = read(cell.after, @after) else return :no_number

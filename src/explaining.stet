@@ -16,6 +16,7 @@ import ./text_edits
 // How a column writes numbers and dates, as far as its own values show.
 pub data Profile {
   mark: Mark? = none,
+  shows_mark: Bool = false,    // If no value does, its mark is taken to be a point.
   figure_mark: Mark = :point,  // The mark in its amounts, even if they aren't plain numbers.
   is_amounts: Bool = false,    // Whether most of its values are amounts, in any spelling.
   is_numeric: Bool = false,
@@ -23,12 +24,20 @@ pub data Profile {
 }
 
 pub fn profile(column: Column) -> Profile {
+  // Only a value that's a number under just one of the marks can show which it is.
+  claim if result.shows_mark {
+    any value in column.values {
+      (numbers.read(value, :point) is none) != (numbers.read(value, :comma) is none)
+    }
+  }
+
   mark = numbers.likely_mark(column.values)
-  shows_mark = mark is not none and column.values.any(value => numbers.shows_mark(value))
+  shows_mark = mark is not none and numbers.is_mark_shown(column.values)
   is_plain = mark is some(known) and is_mostly_numbers(column, known)
   is_amounts = is_plain or is_mostly(column, value => signs.of(value) is not none)
   Profile {
     mark,
+    shows_mark,
     figure_mark: if shows_mark and mark is some(shown) {
       shown
     } else {

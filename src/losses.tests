@@ -125,7 +125,7 @@ test "numbers that were rounded or cut mean no" (
   shape.expect_no(values)
 }
 
-test "numbers that gained zeros or a decimal comma mean yes" (
+test "numbers that gained zeros or a decimal comma mean yes, if an old one shows the mark" (
   others: Amounts,
   has_comma: Bool,
   shape: Shape,
@@ -135,7 +135,10 @@ test "numbers that gained zeros or a decimal comma mean yes" (
     (figure.write(), longer.write(if has_comma { "," } else { "." }))
   })
 
-  expect shape.verdict(values) == :yes
+  // The point in 1234.567 can't group thousands, but the one in 12.347 could.
+  is_shown = figures(others).any(figure => figure.digits.abs() >= 1_000_000)
+  expect shape.verdict(values) == if is_shown { :yes } else { :maybe }
+  expect shape.verdict(values + [("0.375", if has_comma { "0,3750" } else { "0.3750" })]) == :yes
 }
 
 test "a changed number that either mark can read means maybe, unless an old value shows the mark" (

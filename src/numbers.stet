@@ -94,9 +94,20 @@ pub fn likely_mark(values: [Text]) -> Mark? {
   if with_comma > with_point { :comma } else if with_point > 0 { :point } else { none }
 }
 
-// Whether it's a number under just one of the marks, as 12.50 is and 1.250 isn't.
-pub fn shows_mark(text: Str) -> Bool {
-  (read(text, :point) is none) != (read(text, :comma) is none)
+pub fn has_mark(text: Str) -> Bool { text.has('.') or text.has(',') }
+
+// Whether some value is a number under just one of the marks, as 12.50 is and 1.250 isn't.
+pub fn is_mark_shown(values: [Text]) -> Bool {
+  values.any(value => {
+    has_mark(value) and (read(value, :point) is none) != (read(value, :comma) is none)
+  })
+}
+
+// Whether it's one number with a decimal point, and another with a decimal comma.
+pub fn is_ambiguous(text: Str) -> Bool {
+  with_point = read(text, :point) else return false
+  with_comma = read(text, :comma) else return false
+  not with_point.number.minus(with_comma.number).digits.is_zero()
 }
 
 pub fn is_negative(text: Str, mark: Mark) -> Bool { read(text, mark)?.number.digits.sign() == -1 }

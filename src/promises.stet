@@ -37,26 +37,64 @@ pub proof fn yes_means_nothing_changed(before: Export, after: Export, hints: Hin
 }
 
 // After a yes, if a cell changed whose old value depends on the decimal mark, then some value in
-// its old column is a number under only one of the marks.
+// its old column shows the mark. The claim on `explaining.profile` says what that takes.
 pub proof fn yes_needs_no_guessed_mark(before: Export, after: Export, hints: Hints) {
   claim if comparisons.compare(before, after, hints) returns found and found.verdict() is :yes {
     every finding in found.findings {
-      before.columns.get(finding.columns.before) is some(column)
-        and needs_no_guessed_mark(
-          column.values,
-          comparisons.paired_cells(before, after, finding.columns, found.rows.pairs),
-        )
+      needs_no_guessed_mark(before, after, finding.columns, found.rows.pairs)
+    }
+  }
+
+  if comparisons.compare(before, after, hints) returns found and found.verdict() is :yes {
+    prove every finding in found.findings {
+      needs_no_guessed_mark(before, after, finding.columns, found.rows.pairs)
+    } by {
+      prove finding.audit.health() is :intact
+      intact_findings_need_no_guessed_mark(finding, before, after, found.rows.pairs)
     }
   }
 }
 
-spec fn needs_no_guessed_mark(old_values: [Text], rows: [Cell]) -> Bool {
-  (every cell in rows {
-    cell.before == cell.after or not has_two_readings(cell.before)
-  })
-    or any value in old_values {
-      (numbers.read(value, :point) is none) != (numbers.read(value, :comma) is none)
+proof fn intact_findings_need_no_guessed_mark(
+  finding: Finding,
+  before: Export,
+  after: Export,
+  pairs: [RowPair],
+) {
+  require finding.is_audit_of(before, after, pairs), finding.audit.health() is :intact
+  claim needs_no_guessed_mark(before, after, finding.columns, pairs)
+
+  column = before.columns[finding.columns.before]
+  rows = comparisons.paired_cells(before, after, finding.columns, pairs)
+  prove finding.audit.guess is none
+  prove every tally in finding.audit.tallies { tally.rule.keeps_meaning() }
+  prove identical(finding.audit.rules(), finding.rules)
+  prove every at in 0..finding.rules.size {
+    identical(finding.rules[at], finding.audit.tallies[at].rule)
+      and finding.rules[at].keeps_meaning()
+  }
+
+  if not explaining.profile(column).shows_mark {
+    prove every cell in rows {
+      cell.before == cell.after or not numbers.is_ambiguous(cell.before)
     }
+
+    prove every cell in rows {
+      cell.before == cell.after or not has_two_readings(cell.before)
+    }
+  }
+}
+
+spec fn needs_no_guessed_mark(
+  before: Export,
+  after: Export,
+  columns: ColumnPair,
+  pairs: [RowPair],
+) -> Bool {
+  column = before.columns.get(columns.before) else return false
+  rows = comparisons.paired_cells(before, after, columns, pairs)
+  is_needed = any cell in rows { cell.before != cell.after and has_two_readings(cell.before) }
+  not is_needed or explaining.profile(column).shows_mark
 }
 
 spec fn has_two_readings(value: Str) -> Bool {
