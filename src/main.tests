@@ -567,3 +567,19 @@ test "a column is intact if one value shows its mark, or if it was left alone" w
     """
   expect_orders(columns, 0, ending)
 }
+
+test "cents with a leading zero are only multiplied, beside debts too" with scenarios {
+  columns: List<(Str, Str, Str)> = [
+    ("balance", "0.50|-12.25|7.00|-0.75|103.10", "050|-1225|700|-075|10310"),
+  ]
+
+  ending = """
+      balance → balance: altered
+        Best: multiplied by 100 (fits 5 rows, doesn't fit 0)
+          5 rows changed, such as "0.50" → "050"
+
+    Did the migration work? Maybe. No loss was found, but check that this is what you intended.
+      Altered columns: balance
+    """
+  expect_orders(columns, 3, ending)
+}
