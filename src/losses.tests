@@ -429,3 +429,21 @@ test "prices of which only some were converted mean no, under a unit or beside a
 
   expect shape.verdict(values) == :no
 }
+
+test "amounts with as many decimals that all lost just their mark mean maybe" (
+  others: Prices,
+  has_units: Bool,
+  is_reversed: Bool,
+  shape: Shape,
+) {
+  (mark, symbol, places) = (sim.one_of([".", ","]), sim.one_of(["", "€"]), sim.one_of([2, 3]))
+  var all =
+    Set.of([50, -75] + others.map(((cents, is_debt)) => if is_debt { -cents } else { cents }))
+  if has_units { all.extend([-1225, 7000, 10_310]) }
+  values = all.map(digits => {
+    after = Figure { digits: if is_reversed { -digits } else { digits }, places }
+    (Figure { digits, places }.write(mark) + symbol, after.write("") + symbol)
+  })
+
+  expect shape.verdict(values) == :maybe
+}
