@@ -15,8 +15,6 @@
 - Has a negative number lost its sign if one offset carried it past zero, as from Celsius to kelvins,
   or if it became a date? I took it as no, since that can be undone, so it's only an alteration. A code
   such as -1 that was recoded as 9, beside positive codes, can't be told from a debt, so it's a loss.
-- Is `0.50` → `050` an amount in cents? It's "multiplied by 100" if all punctuation was dropped. If the
-  minus signs were kept, `050` is a code that the factor doesn't fit, and the answer is no.
 - Some columns can be read as a dropped decimal mark or as a new notation. `1.338` → `1338` beside an
   unchanged `788` counts as a dropped mark, since the mark is a point unless a value shows otherwise.
   `8,249.1` → `8,2491` counts as "divided by 1,000" with a decimal comma if that fits every row.
@@ -58,7 +56,8 @@ Reading
 - A column that would be intact but for a guess about its old numbers is altered, and ends with a line
   that begins "Assumed:". One that's altered or damaged anyway has no such line.
 - A value with a leading plus or a needless leading zero is a code, and not a number. But `05` from
-  `0.5` is a number in a column that lost its sign, its decimal mark or all its punctuation.
+  `0.5` is a number in a column that lost its sign, its decimal mark or all its punctuation. So if
+  every amount had two decimals, `0.50` → `050` and `-0.75` → `-075` are "multiplied by 100".
 - If a column's day and month changed places, a date that was left alone, such as `04/03/2021`, is now
   the wrong date.
 - A time with no zone is taken as UTC. Two spellings of one instant are the same date.

@@ -275,6 +275,10 @@ fn Search.number_candidates(self, examples: [Cell], sample: [Change]) -> List<Ru
     found += number_rules.propose(examples, all, base)
   }
 
+  if @before.is_numeric {
+    found += number_rules.propose_unmarked(examples, old_mark, new_mark)
+  }
+
   found.map(rule => :number(rule))
 }
 

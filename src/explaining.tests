@@ -157,7 +157,7 @@ test "marks that only some amounts lost are named, unless one factor scaled them
   expect findings_of("1.5|2.5|3.5|4.5|5.5|6", "15|25|3.5|4.5|5.5|6")
     == "unchanged: 4; decimal mark dropped: 2; unexplained: 0"
   expect findings_of("-1.25|7.00|-3.50|-0.50|0.25", "-125|700|-350|-050|025")
-    == "multiplied by 100: 3; unexplained: 2"
+    == "multiplied by 100: 5; unexplained: 0"
 }
 
 test "a loss is named even if an edit also fits the values that aren't numbers" {
@@ -285,4 +285,17 @@ test "whole numbers among prices, and decimals among words, may still be recoded
   expect findings_of("5|9.99|5|9.99", "-5|9.99|-5|9.99") == "categories recoded: 4; unexplained: 0"
   expect findings_of("S|M|9.5|8.5|S|M|9.5|8.5", "S|M|43|8.5|S|M|43|8.5")
     == "categories recoded: 8; unexplained: 0"
+}
+
+test "a rare amount below 1 is in cents too, among thousands of debts" {
+  expect findings(3000, at => {
+    before = "-{price(if at == 1777 { 5 } else { at + 100 })}"
+    (before, before.replace(".", ""))
+  }) == "multiplied by 100: 3000; unexplained: 0"
+}
+
+test "a leading zero that no lost mark accounts for still makes a code" {
+  expect findings_of("-1.50|2.50|7.00", "-1.5|2.5|007")
+    == "the same number, written differently: 2; unexplained: 1"
+  expect findings_of("-1.50|2.50|0.70", "-150|250|0070") == "multiplied by 100: 2; unexplained: 1"
 }

@@ -154,6 +154,28 @@ pub fn propose(examples: [Cell], sample: [Cell], base: NumberRule) -> List<Numbe
   rules
 }
 
+// Returns the factors for examples such as 0.50 → 050, whose new value would otherwise be a code.
+// Only the factor that losing the mark amounts to will do, so 7.00 → 007 isn't the same number.
+pub fn propose_unmarked(examples: [Cell], old_mark: Mark, new_mark: Mark) -> List<NumberRule> {
+  base = NumberRule { old_mark, new_mark, reads_unmarked: true }
+  var rules = List<NumberRule>()
+  for cell in examples {
+    if numbers.read(cell.after, new_mark) is not none { continue }
+    (before, after) = base.read(cell) else continue
+    for sign in [1, -1] {
+      rule = NumberRule {
+        ..base,
+        symbols: symbol_change(before.symbol, after.symbol),
+        operation: :multiply(Number.of(sign, -before.number.exponent)),
+      }
+
+      if rule.fits(cell) { rules.push_unique(rule) }
+    }
+  }
+
+  rules
+}
+
 // Returns rules under which amounts lost their sign, their decimal mark or both. It picks its own
 // examples, since a factor may already fit every row that changed, and miss those that didn't.
 pub fn propose_losses(sample: [Cell], old_mark: Mark, new_mark: Mark) -> List<NumberRule> {
