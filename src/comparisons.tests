@@ -383,3 +383,17 @@ test "a ledger that marks both of its sides, and lost the marks, means no" (
 
   expect verdict_on_column(values, repeats) == :no
 }
+
+test "half-converted prices aren't passed over for a new column of codes that follows them" {
+  (kinds, heading) = (each(2, 4), each("price", "amount"))
+  prices = ["9.99", "19.99", "4.25", "49.50"]
+  before = fixtures.export("id,price", 40, at => "{at},{prices[at % kinds]}")
+  after = fixtures.export("id,sku,{heading}", 40, at => {
+    kind = at % kinds
+    "{at},{["a", "b", "c", "d"][kind]},{if kind == 1 { "-" } else { "" }}{prices[kind]}"
+  })
+
+  found = compare(before, after)
+  expect found.findings[1].columns == ColumnPair { before: 1, after: 2 }
+  expect found.verdict() == :no
+}
