@@ -111,6 +111,23 @@ pub fn explain(all: [Change], before: Profile, after: Profile) -> Explanation {
   Explanation { rules: search.found, explained }
 }
 
+// Returns the lookup table that would fit a column of numbers, if it converts some amounts with
+// decimals and leaves others alone. It's never reported, but it can show that two columns
+// correspond.
+pub fn partial_conversion(all: [Change], before: Profile, after: Profile) -> Explanation? {
+  marks = figure_marks(before, after)
+  if not before.is_numeric
+      or not all.any(
+        change => change.rows > 1 and change.cell.is_changed() and marks.is_converted(change.cell)
+      ) {
+    return none
+  }
+
+  if not all.any(change => marks.is_unconverted(change.cell)) { return none }
+  trial = Trial(try recodings.propose_recoding(all, recodings.old_totals(all), _ => true), all)
+  Explanation { rules: [trial.rule], explained: [trial.fitting] }
+}
+
 // A rule, and how it divides some changes.
 data Trial { rule: Rule, fitting: List<Change>, others: List<Change> }
 

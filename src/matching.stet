@@ -120,9 +120,17 @@ fn study(
     after.export.columns[columns.after],
     pairs,
   )
-  explanation =
-    explaining.explain(all, before.profiles[columns.before], after.profiles[columns.after])
-  Candidate { columns, rules: explanation.rules, rank: likeness.rank(all, explanation, strictness) }
+  (old_profile, new_profile) = (before.profiles[columns.before], after.profiles[columns.after])
+  explanation = explaining.explain(all, old_profile, new_profile)
+  var rank = likeness.rank(all, explanation, strictness)
+
+  // Otherwise half-converted prices would match their products' codes better than themselves.
+  if explaining.partial_conversion(all, old_profile, new_profile) is some(lookup)
+      and likeness.rank(all, lookup, strictness) is some(other) {
+    rank = max(rank else 0.0, other)
+  }
+
+  Candidate { columns, rules: explanation.rules, rank }
 }
 
 const sample_strictness = 0.7
