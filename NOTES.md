@@ -1,26 +1,11 @@
 # Notes
 
 ## Open questions
-- Should a key have to be named if no id is good enough? If every `id` occurs twice, or a duplicated
-  column isn't named like an id, a column that happens to be unique pairs the rows. The duplicates
-  then go unmentioned, and the answer can be yes.
-- Should changes that can't be told from intended ones stay a maybe? These do: a recurring whole
-  number or text that became another, and a prefix or suffix that only some values had, as in
-  `~12` → `12` beside `7`. The report shows each such change.
-- Is `12 CR` → `12` beside an unchanged `7` a lost sign? Ledgers differ on which of `CR` and `DR` is the
-  debt, so I took dropping either as a loss. A dash that means "onward", as in `2019-`, counts too. If
-  every amount has `CR` or `DR`, and both are dropped, the `CR` rows are the ones listed.
-- Is a whole category that became blank, as in `red` → empty, damage? Nothing collapsed and it may be a
-  flag's new spelling, so it's a recoding, and the answer is maybe, unless no value is left at all.
-- Has a negative number lost its sign if one offset carried it past zero, as from Celsius to kelvins,
-  or if it became a date? I took it as no, since that can be undone, so it's only an alteration. A code
-  such as -1 that was recoded as 9, beside positive codes, can't be told from a debt, so it's a loss.
-- Some columns can be read as a dropped decimal mark or as a new notation. `1.338` → `1338` beside an
-  unchanged `788` counts as a dropped mark, since the mark is a point unless a value shows otherwise.
-  `8,249.1` → `8,2491` counts as "divided by 1,000" with a decimal comma if that fits every row.
-- SPEC.md doesn't say when a migration "worked". The command can't know whether scaled numbers or
-  recoded categories were intended, so it has three answers: yes, maybe and no.
-- SPEC.md doesn't name a file format. Exports are delimited text with a row of headings.
+- Does rule 11 cover `1,659` where no value shows the mark? It's read as a whole number. So if such
+  prices recur, and only some were negated, they're recoded and the answer is maybe.
+- Should tiers that look like rounded prices be a maybe? 9.99, 19.99 and 49.50 → 1, 2 and 3 is a no,
+  since "divided by 10, rounded" fits most of them. So is 10.00, 25.00 and 70.00 → 1, 2 and 3, since
+  I took `10.00` → `1` as having the same digits.
 
 ## Rules that must always hold
 1. Every transformation I'm shown comes with exact counts of the rows it fits and the rows it doesn't.
@@ -42,6 +27,7 @@
 
 ## Other rules
 Reading
+- An export is delimited text with a row of headings.
 - Cells are separated by commas, semicolons, tabs or bars. Blank lines are skipped. A row with the
   wrong number of cells, a stray quote or a NUL byte is refused. If two separators fit equally well, a
   tab is preferred, then a bar, then a semicolon.
@@ -53,6 +39,8 @@ Reading
 - Each column's decimal mark and order of day and month come from its own values. If they don't show
   it, the mark is a point, and the order is the other column's. If neither shows an order and it
   matters, the report says which it assumed, and the answer is at best maybe.
+- So `1.338` → `1338` beside an unchanged `788` is a dropped mark. `8,249.1` → `8,2491` is "divided by
+  1,000" with a decimal comma, if that fits every row.
 - A column that would be intact but for a guess about its old numbers is altered, and ends with a line
   that begins "Assumed:". One that's altered or damaged anyway has no such line.
 - A value with a leading plus or a needless leading zero is a code, and not a number. But `05` from
@@ -76,7 +64,8 @@ Keys
 Columns
 - Headings only break ties, and pair leftover columns that have the same one.
 - A heading has moved if a new column other than its counterpart has it, and more exactly. So `Margin`
-  can't go to `Margin %` unnoticed. That covers the key, but not columns that the user paired.
+  can't go to `Margin %` unnoticed. That covers the key, so id → legacy_id beside a new id is a maybe,
+  but not columns that the user paired.
 - A column that had values, and now has only missing ones, is damaged.
 - An old column with no counterpart is a loss unless it held only nulls. A new one doesn't affect
   the answer.
@@ -84,6 +73,8 @@ Columns
   row was left alone.
 - Further explanations are sought for the rows that the best one misses. A lone exception is left
   unexplained, and a factor, offset or affix has to be confirmed by more than one value.
+- Each of these is a maybe: a recurring whole number or text that became another, a whole category that
+  became blank, and a prefix or suffix that only some values had, as in `~12` → `12` beside `7`.
 - A recoded category needs two rows, and two thirds of its rows agreeing. A value seen once is
   recoded only where every recurring category was. If most rows have a value of their own, it needs five.
 - These are never recoded categories, however often they recur: a date that became another date, even
@@ -104,6 +95,11 @@ Columns
 - A debt has a minus sign or a dash before or after its figures, brackets around them, or `CR` or `DR`
   after them, with at most three letters in all. `C-12`, `12-A` and `12,-` aren't debts. If a column has
   a debt, then values such as `+7`, `007` and `USD 7` count toward its being one of numbers.
+- Dropping `CR`, `DR` or a trailing dash, even from `2019-`, is a lost sign. So is -1 recoded as 9 beside
+  positive codes. If every amount has `CR` or `DR`, and both are dropped, the `CR` rows are listed.
+- Either of `CR` and `DR` may be the debt, so an amount that has one, before or after, never counts as
+  negated.
+- A negative number that an offset carried past zero, or that became a date, is only altered.
 - Under a text edit or a recoding, a negative number lost its sign if it's now written just as a
   positive one is, apart from its figures. So `USD 12` beside `USD 7` did, and `12 CR` beside `7` didn't.
   Likewise, `12.5` → `USD 125` lost its decimal mark if `7` → `USD 7`.
