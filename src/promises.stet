@@ -29,8 +29,6 @@ pub proof fn yes_means_nothing_changed(before: Export, after: Export, hints: Hin
     prove every finding in found.findings {
       is_same_column(comparisons.paired_cells(before, after, finding.columns, found.rows.pairs))
     } by {
-      prove finding.audit.health() is :intact
-      prove finding.is_audit_of(before, after, found.rows.pairs)
       intact_findings_are_the_same(finding, before, after, found.rows.pairs)
     }
   }
@@ -49,7 +47,6 @@ pub proof fn yes_needs_no_guessed_mark(before: Export, after: Export, hints: Hin
     prove every finding in found.findings {
       needs_no_guessed_mark(before, after, finding.columns, found.rows.pairs)
     } by {
-      prove finding.audit.health() is :intact
       intact_findings_need_no_guessed_mark(finding, before, after, found.rows.pairs)
     }
   }
