@@ -2,7 +2,8 @@
 
 ## Open questions
 - Does rule 11 cover `1,659` where no value shows the mark? It's read as a whole number. So if such
-  prices recur, and only some were negated, they're recoded and the answer is maybe.
+  prices recur, and only some were negated, they're recoded and the answer is maybe. Likewise, if no
+  new value shows the mark, a `2,258` left alone beside `0,436` → `436` fits "multiplied by 1,000".
 - Should tiers that look like rounded prices be a maybe? 9.99, 19.99 and 49.50 → 1, 2 and 3 is a no,
   since "divided by 10, rounded" fits most of them. So is 10.00, 25.00 and 70.00 → 1, 2 and 3, since
   I took `10.00` → `1` as having the same digits.
