@@ -1,12 +1,11 @@
 # Notes
 
 ## Open questions
-- Does rule 11 cover `1,659` where no value shows the mark? It's read as a whole number. So if such
-  prices recur, and only some were negated, they're recoded and the answer is maybe. Likewise, if no
-  new value shows the mark, a `2,258` left alone beside `0,436` → `436` fits "multiplied by 1,000".
-- Should tiers that look like rounded prices be a maybe? 9.99, 19.99 and 49.50 → 1, 2 and 3 is a no,
-  since "divided by 10, rounded" fits most of them. So is 10.00, 25.00 and 70.00 → 1, 2 and 3, since
-  I took `10.00` → `1` as having the same digits.
+- Is a part "cut away" if only its end is? I took it to mean that none of it is left. So a merge whose
+  towns were truncated to `Po` and `Sp` is found, and shows as damaged.
+- May a merge or split take its single column from an altered or damaged pair that's just as good? I
+  said no, unless that pair's other column is one of the parts. So if `first`, `last` and `full` became
+  only an upper-cased `FULL`, it stays with `full`, and the other two are lost.
 
 ## Rules that must always hold
 1. Every transformation I'm shown comes with exact counts of the rows it fits and the rows it doesn't.
@@ -25,6 +24,10 @@
     to have lost their sign or decimal mark.
 11. Amounts with decimals of which only some were scaled or negated get a no, however often they recur.
 12. I'm never told "yes" on a guess about whether my old numbers were dates, or about their decimal mark.
+13. I'm told "yes" about a merge or split only if every row's joined parts have the same value as the
+    other side, and no row could have been split another way.
+14. Rows whose old parts differ and that now have the same value are always reported as a loss.
+15. Every old column that has values is compared exactly once, alone or as a part, or is reported as lost.
 
 ## Other rules
 Reading
@@ -106,3 +109,21 @@ Columns
   Likewise, `12.5` → `USD 125` lost its decimal mark if `7` → `USD 7`.
 - Text cut to fewer than four characters isn't called truncated, since it's likelier a code.
 - If no rows were paired, the answer is never yes.
+
+Merges and splits
+- A merge is sought only if some part would otherwise be lost, and a split only if some part would be
+  only in the new export. Neither takes a column from the key, from `--pair` or from an intact pair.
+- One is accepted only if, for each part, it explains more than half of the paired rows where that part
+  isn't null, without recoding or cutting that part away. A part that a prefix, a suffix or a shift in
+  time only makes up for counts as cut away.
+- Of those that are accepted, the one with the most parts wins, then the one that explains most rows,
+  then the one that leaves most unchanged. A column whose counterpart it took is paired afresh.
+- The separator is the one that explains most rows, or a space if the contents show none.
+- A `--pair` is refused if it has an unknown column, one that's used twice or is also in `--key`, over
+  four parts, or parts on both sides. A heading with a `+` is tried whole first, even as a part. A
+  named part is never taken for the key.
+- A merge stands where its leftmost old column would. Parts are shown as exported, and a row counts as
+  changed only if its joined parts differ from the other side.
+- Values are distinct if any part differs, even if only in how a null is spelled.
+- A split's row can be both unexplained and doubtful. Merges have no doubtful rows.
+- The heading of a merge or split has moved if that of any of its old columns has.
