@@ -1,0 +1,45 @@
+// Which columns are compared with which: one with one, several old ones that were merged into a new
+// one, or an old one that was split into several. The several are called parts.
+import ./cells
+import ./exports { Column, Export }
+
+// The parts are in the order that they're joined.
+pub data Link { before: List<Size>, after: List<Size>, separator: Text = " " }
+
+pub fn Link.is_merge(self) -> Bool { @before.size > 1 }
+
+pub fn Link.is_split(self) -> Bool { @after.size > 1 }
+
+pub fn Link.overlaps(self, other: Link) -> Bool {
+  @before.any(at => other.before.has(at)) or @after.any(at => other.after.has(at))
+}
+
+// Each side is compared as if it were one column.
+pub fn Link.old_column(self, before: Export) -> Column {
+  joined_column(before, @before, @separator)
+}
+
+pub fn Link.new_column(self, after: Export) -> Column { joined_column(after, @after, @separator) }
+
+// Returns a row's cells in these columns, as they were exported.
+pub fn parts(export: Export, columns: [Size], row: Int) -> List<Str> {
+  from export
+
+  columns.map(at => export.columns[at].cell(row))
+}
+
+// Null parts are left out. A cell that stands alone isn't a part, and keeps its spelling of null.
+pub fn join(values: [Str], separator: Str) -> Text {
+  if values is [only] { return only }
+  values.filter(value => not cells.is_null(value)).join(separator)
+}
+
+fn joined_column(export: Export, columns: [Size], separator: Str) -> Column {
+  if columns is [only] { return export.columns[only] }
+  var seen = Map<Text, ()>(), value_ids = List<Size>()
+  for row in 0..export.row_count() {
+    value_ids.push(seen.position_or_insert(join(parts(export, columns, row), separator), ()))
+  }
+
+  Column { heading: "", values: seen.keys(), value_ids }
+}
