@@ -1,7 +1,7 @@
 // Checks proposed rules against every paired row. The searches only suggest rules, and each count
 // and loss that's reported comes from here.
 import ./amounts
-import ./cells { Cell }
+import ./cells { Cell, Parts }
 import ./explaining { Profile }
 import ./numbers { Mark }
 import ./rules { Rule }
@@ -21,10 +21,13 @@ pub table Guess | title: Str {
   point         | "the old decimal mark is a point"
 }
 
+// Each new value that several old ones became, with those. A value is a list of its parts.
+pub type Collapses = Map<List<Text>, Set<List<Text>>>
+
 pub data Audit {
   tallies: List<Tally>,
   unexplained: List<Size>,
-  collapses: Map<Text, Set<Text>>,  // Each new value that several old ones became, with those.
+  collapses: Collapses,
   lost_signs: Set<Size>,
   lost_marks: Set<Size>,
   is_emptied: Bool,  // It had values, and now all are missing.
@@ -32,9 +35,11 @@ pub data Audit {
   guess: Guess?,
 }
 
+// Any parts are joined in `rows`, and apart in `exported`.
 pub fn audit(
   rules: [Rule],
   rows: [Cell],
+  exported: [Parts],
   before: Profile = Profile {},
   after: Profile = Profile {},
 ) -> Audit {
@@ -43,11 +48,11 @@ pub fn audit(
   claim lists_unexplained(result.unexplained, result.tallies, rows)
   claim lists_first_fits(result.tallies, rows)
   claim result.lists_harm(rows)
-  claim result.lists_collapses(rows)
+  claim result.lists_collapses(exported)
   claim if before.numeric_mark() is some(known) { result.lists_lost_signs(rows, known) }
 
   // Nothing is found in a column that was left alone.
-  claim if is_untouched(rows) {
+  claim if is_untouched(rows) and are_untouched(exported) {
     result.collapses.is_empty()
       and result.lost_signs.is_empty()
       and result.lost_marks.is_empty()
@@ -55,7 +60,9 @@ pub fn audit(
       and not result.is_partly_converted
   }
 
-  claim if is_untouched(rows) and rules is [:unchanged] { result.health() is :intact }
+  claim if is_untouched(rows) and are_untouched(exported) and rules is [:unchanged] {
+    result.health() is :intact
+  }
 
   (tallies, unexplained) = count_rows(rules, rows)
   prove if is_untouched(rows) and rules is [:unchanged] {
@@ -73,7 +80,7 @@ pub fn audit(
   Audit {
     tallies,
     unexplained,
-    collapses: find_collapses(rows),
+    collapses: find_collapses(exported),
     lost_signs: if mark is some(known) { amounts.lost_signs(rules, rows, known) } else { Set() },
     lost_marks: if mark is some(known) { amounts.lost_marks(rules, rows, known) } else { Set() },
     is_emptied: rows.all(cell => cells.is_missing(cell.after))
@@ -98,6 +105,10 @@ fn find_guess(rules: [Rule], rows: [Cell], before: Profile) -> Guess? {
 
 pub spec fn is_untouched(rows: [Cell]) -> Bool {
   every cell in rows { cell.before == cell.after }
+}
+
+pub spec fn are_untouched(rows: [Parts]) -> Bool {
+  every row in rows { row.before == row.after and row.after.size == 1 }
 }
 
 pub spec fn Audit.rules(self) -> [Rule] { @tallies.map(tally => tally.rule) }
@@ -148,7 +159,7 @@ pub spec fn is_harmed(rule: Rule, cell: Cell) -> Bool {
 }
 
 // Whatever the rules are, a collapse is reported.
-pub spec fn Audit.lists_collapses(self, rows: [Cell]) -> Bool {
+pub spec fn Audit.lists_collapses(self, rows: [Parts]) -> Bool {
   every a in rows {
     every b in rows {
       if is_collapse(a, b) { lists(@collapses, a) }
@@ -229,13 +240,16 @@ fn harmed_rows(rule: Rule, rows: [Cell], fitting: [Size]) -> List<Size> {
   )
 }
 
-pub spec fn is_collapse(a: Cell, b: Cell) -> Bool { a.before != b.before and a.after == b.after }
+// Two values are distinct if any of their parts differs.
+pub spec fn is_collapse(a: Parts, b: Parts) -> Bool { a.before != b.before and a.after == b.after }
 
-pub spec fn lists(collapses: Map<Text, Set<Text>>, cell: Cell) -> Bool {
-  collapses.get(cell.after) is some(olds) and olds.has(cell.before)
+pub spec fn lists(collapses: Collapses, row: Parts) -> Bool {
+  collapses.get(owned(row.after)) is some(olds) and olds.has(owned(row.before))
 }
 
-pub fn find_collapses(rows: [Cell]) -> Map<Text, Set<Text>> {
+fn owned(parts: [Str]) -> List<Text> { parts.map(part => copy part) }
+
+pub fn find_collapses(rows: [Parts]) -> Collapses {
   // When two distinct old values became one new value, both are listed under it.
   claim every a in rows {
     every b in rows {
@@ -244,35 +258,35 @@ pub fn find_collapses(rows: [Cell]) -> Map<Text, Set<Text>> {
   }
 
   // Nothing else is listed.
-  claim every cell: Cell {
-    if lists(result, cell) {
-      rows.has(cell) and any other in rows { is_collapse(cell, other) }
+  claim every row: Parts {
+    if lists(result, row) {
+      rows.has(row) and any other in rows { is_collapse(row, other) }
     }
   }
 
-  claim if is_untouched(rows) { result.is_empty() }
+  claim if are_untouched(rows) { result.is_empty() }
 
-  var first_olds = Map<Str, Str>(), collapses = Map<Text, Set<Text>>()
-  for done, cell in rows {
-    invariant every after, before in first_olds { rows.has(Cell { before, after }) }
+  var first_olds = Map<[Str], [Str]>(), collapses: Collapses = Map()
+  for done, row in rows {
+    invariant every after, before in first_olds { rows.has(Parts { before, after }) }
     invariant every seen in rows[..done] {
       first_olds.get(seen.after) is some(first)
         and (first == seen.before
           or (lists(collapses, seen)
-            and lists(collapses, Cell { before: first, after: seen.after })))
+            and lists(collapses, Parts { before: first, after: seen.after })))
     }
 
-    invariant every listed: Cell {
+    invariant every listed: Parts {
       if lists(collapses, listed) {
         rows.has(listed) and any other in rows { is_collapse(listed, other) }
       }
     }
 
-    first_old = first_olds.get_or_insert(cell.after, cell.before)
-    if first_old != cell.before {
-      edit olds = collapses.get_or_insert(cell.after, Set())
-      olds.add(first_old)
-      olds.add(cell.before)
+    first_old = first_olds.get_or_insert(row.after, row.before)
+    if first_old != row.before {
+      edit olds = collapses.get_or_insert(owned(row.after), Set())
+      olds.add(owned(first_old))
+      olds.add(owned(row.before))
     }
   }
 

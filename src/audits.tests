@@ -1,12 +1,18 @@
 import ./date_rules { DateRule, Reading }
+import ./fixtures
+import ./links
 import ./number_rules
 
 fn cells_of(rows: [(Str, Str)]) -> List<Cell> {
   rows.map(((before, after)) => Cell { before, after })
 }
 
+fn audit_cells(rules: [Rule], rows: [Cell]) -> Audit {
+  audit(rules, rows, fixtures.undivided(rows))
+}
+
 test "a rule is counted over all the rows, and not just those that were left" {
-  result = audit([:unchanged, :edited([:upper])], cells_of([
+  result = audit_cells([:unchanged, :edited([:upper])], cells_of([
     ("A", "A"),
     ("b", "b"),
     ("c", "C"),
@@ -18,25 +24,30 @@ test "a rule is counted over all the rows, and not just those that were left" {
 }
 
 test "only the rows that needed the damaging part are harmed" {
-  result = audit([:edited([:trim, :cut_chars(4)])], cells_of([(" Ann", "Ann"), ("Annie", "Anni")]))
+  result =
+    audit_cells([:edited([:trim, :cut_chars(4)])], cells_of([(" Ann", "Ann"), ("Annie", "Anni")]))
   expect result.tallies[0].harmed == [1]
   expect result.health() == :damaged
 }
 
 test "a collapse is a loss even when the rule is harmless" {
-  result =
-    audit([:number(number_rules.NumberRule {})], cells_of([("1.0", "1"), ("2", "2"), ("1", "1")]))
+  result = audit_cells([:number(number_rules.NumberRule {})], cells_of([
+    ("1.0", "1"),
+    ("2", "2"),
+    ("1", "1"),
+  ]))
   expect result.unexplained.is_empty()
-  expect result.collapses == Map.of_pairs([("1", Set.of(["1.0", "1"]))])
+  expect result.collapses == Map.of_pairs([(["1"], Set.of([["1.0"], ["1"]]))])
   expect result.health() == :damaged
 }
 
 test "a change is damage if only some rows had it" {
   upper = Rule.edited([:upper])
-  expect audit([:unchanged], cells_of([("a", "a")])).health() == :intact
-  expect audit([upper], cells_of([("a", "A")])).health() == :altered
-  expect audit([upper, :filled("", "?")], cells_of([("a", "A"), ("", "?")])).health() == :altered
-  expect audit([upper, :unchanged], cells_of([("a", "A"), ("b", "b")])).health() == :damaged
+  expect audit_cells([:unchanged], cells_of([("a", "a")])).health() == :intact
+  expect audit_cells([upper], cells_of([("a", "A")])).health() == :altered
+  expect audit_cells([upper, :filled("", "?")], cells_of([("a", "A"), ("", "?")])).health()
+    == :altered
+  expect audit_cells([upper, :unchanged], cells_of([("a", "A"), ("b", "b")])).health() == :damaged
 }
 
 test "a guess is reported only for a column that would otherwise be intact" {
@@ -46,6 +57,28 @@ test "a guess is reported only for a column that would otherwise be intact" {
     ("N/A", none, :altered),
     ("1900-01-04", none, :damaged),
   )
-  result = audit([days, :filled("", blank)], cells_of([("5", "1900-01-04"), ("", blank)]))
+  result = audit_cells([days, :filled("", blank)], cells_of([("5", "1900-01-04"), ("", blank)]))
   expect result.assumption() == assumption and result.health() == health
+}
+
+// A bar stands between parts, which are joined with a space.
+fn audit_parts(rules: [Rule], rows: [(Str, Str)]) -> Audit {
+  exported = rows.map(((before, after)) => {
+    Parts { before: before.split_text("|"), after: after.split_text("|") }
+  })
+
+  joined = exported.map(row => (links.join(row.before, " "), links.join(row.after, " ")))
+  audit(rules, joined.map(row => Cell { before: row.0, after: row.1 }), exported)
+}
+
+test "old parts that differ and now have one value are a collapse" {
+  result = audit_parts([:unchanged], [("a b|c", "a b c"), ("a|b c", "a b c"), ("d|e", "d e")])
+  expect result.collapses == Map.of_pairs([(["a b c"], Set.of([["a b", "c"], ["a", "b c"]]))])
+  expect audit_parts([:unchanged], [("a|", "a"), (each("|a", "a|NULL"), "a")]).health() == :damaged
+}
+
+test "new values are one only if every part agrees" {
+  upper = Rule.edited([:upper])
+  expect audit_parts([upper], [("a b c", "A B|C"), ("A b c", "A|B C")]).collapses.is_empty()
+  expect audit_parts([upper], [("a b", "A|B"), ("A b", "A|B")]).collapses.size == 1
 }

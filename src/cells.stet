@@ -3,6 +3,9 @@ pub data Cell { before: Str, after: Str }
 
 pub fn Cell.is_changed(self) -> Bool { @before != @after }
 
+// The same row as it was exported, with a value for each column of a merge or a split.
+pub data Parts { before: List<Str>, after: List<Str> }
+
 // These can only mean that there's no value.
 pub fn is_null(value: Str) -> Bool { value is "" | "NULL" | "null" | `\N` }
 

@@ -1,20 +1,21 @@
 // Puts the whole comparison together, and says whether the migration worked.
 import parallel
 import ./audits { Audit }
-import ./cells { Cell }
+import ./cells { Cell, Parts }
 import ./changes
-import ./explaining { Profile }
+import ./explaining
 import ./exports { Column, Export }
 import ./hints { Hints }
 import ./key_collapses
 import ./key_search
 import ./keys { Part }
+import ./links { Link }
 import ./matching { Basis, ColumnPair, Match, Side }
 import ./pairing { Group, Pairing, RowPair }
 import ./rules { Rule }
 
 pub data Finding {
-  columns: ColumnPair,
+  columns: Link,
   basis: Basis,
   is_misplaced: Bool,  // Its old heading is now over other contents.
   rules: List<Rule>,
@@ -56,7 +57,10 @@ pub fn compare(before: Export, after: Export, hints: Hints = Hints {}) -> Compar
   key = choose_key(old_side, new_side, hints) else fail NoKey {}
   rows = keys.pair(old_side, new_side, key)
   matches = matching.match_columns(old_side, new_side, rows.pairs, given_matches(key, hints))
-  review(before, after, old_side.profiles, new_side.profiles, key, rows, matches)
+  findings = parallel.map(matches, found => examine(old_side, new_side, rows.pairs, found))
+  collapsed_keys = key_collapses.find(before, after, key.map(part => part.columns), rows.unpaired)
+  dropped = dropped_columns(before, findings)
+  Comparison { key, rows, collapsed_keys, findings, dropped }
 }
 
 fn given_matches(key: [Part], hints: Hints) -> List<(ColumnPair, Basis)> {
@@ -78,51 +82,22 @@ fn choose_key(before: Side, after: Side, hints: Hints) -> List<Part>? {
   }
 }
 
-// Everything that the searches proposed is checked here, against the exports themselves.
-fn review(
-  before: Export,
-  after: Export,
-  old_profiles: [Profile],
-  new_profiles: [Profile],
-  take key: List<Part>,
-  take rows: Pairing,
-  matches: [Match],
-) -> Comparison {
-  proved require old_profiles == before.columns.map(column => explaining.profile(column))
-  proved require new_profiles == after.columns.map(column => explaining.profile(column))
-  claim identical(result.key, key) and identical(result.rows, rows)
-  claim every finding in result.findings { finding.is_audit_of(before, after, result.rows.pairs) }
-  claim result.findings.size == matches.size
-  claim every at, found in matches {
-    result.findings[at].columns == found.columns
-      and identical(result.findings[at].rules, found.rules)
-  }
+fn dropped_columns(before: Export, findings: [Finding]) -> List<Size> {
+  claim mentions_all(findings, result, before)
 
-  claim result.lists_collapsed_keys(before, after)
-  claim mentions_all(result.findings, result.dropped, before)
-
-  findings = parallel.map(matches, found => {
-    old_profile = old_profiles[found.columns.before]
-    new_profile = new_profiles[found.columns.after]
-    examine(before, after, old_profile, new_profile, rows.pairs, found)
+  List.filled_by(before.columns.size, at => Size(at)).filter(at => {
+    not is_empty(before.columns[at]) and not findings.any(finding => finding.columns.before.has(at))
   })
-
-  dropped = List.filled_by(before.columns.size, at => Size(at)).filter(at => {
-    not is_empty(before.columns[at]) and not findings.any(finding => finding.columns.before == at)
-  })
-
-  collapsed_keys = key_collapses.find(before, after, key.map(part => part.columns), rows.unpaired)
-  Comparison { key, rows, collapsed_keys, findings, dropped }
 }
 
 // So all that `audit` claims of a column's counts and losses is true of its paired cells.
 pub spec fn Finding.is_audit_of(self, before: Export, after: Export, pairs: [RowPair]) -> Bool {
-  old_column = before.columns.get(@columns.before) else return false
-  new_column = after.columns.get(@columns.after) else return false
   rows = paired_cells(before, after, @columns, pairs)
-  (old_profile, new_profile) = (explaining.profile(old_column), explaining.profile(new_column))
-  audits.audit(@rules, rows, old_profile, new_profile) returns _
-    and identical(@audit, audits.audit(@rules, rows, old_profile, new_profile))
+  parts = paired_parts(before, after, @columns, pairs)
+  old_profile = explaining.profile(@columns.old_column(before))
+  new_profile = explaining.profile(@columns.new_column(after))
+  audits.audit(@rules, rows, parts, old_profile, new_profile) returns _
+    and identical(@audit, audits.audit(@rules, rows, parts, old_profile, new_profile))
 }
 
 pub spec fn Comparison.lists_collapsed_keys(self, before: Export, after: Export) -> Bool {
@@ -134,46 +109,40 @@ pub spec fn Comparison.lists_collapsed_keys(self, before: Export, after: Export)
 spec fn mentions_all(findings: [Finding], dropped: [Size], before: Export) -> Bool {
   every at in 0..before.columns.size {
     dropped.has(at)
-      or findings.any(finding => finding.columns.before == at)
+      or findings.any(finding => finding.columns.before.has(at))
       or every row in 0..before.lines.size { cells.is_null(before.cell(at, row)) }
   }
 }
 
-fn examine(
-  before: Export,
-  after: Export,
-  old_profile: Profile,
-  new_profile: Profile,
-  pairs: [RowPair],
-  found: Match,
-) -> Finding {
-  old_column = before.columns[found.columns.before]
-  new_column = after.columns[found.columns.after]
-  rows = paired_cells(before, after, found.columns, pairs)
+// Everything that the searches proposed is checked here, against the exports themselves.
+fn examine(before: Side, after: Side, pairs: [RowPair], found: Match) -> Finding {
+  columns = found.columns
+  (old_column, new_column) = (columns.old_column(before.export), columns.new_column(after.export))
   Finding {
-    columns: found.columns,
+    columns,
     basis: found.basis,
     is_misplaced: found.basis is not :named | :named_key
-      and matching.is_misplaced(old_column, new_column, after),
+      and matching.is_misplaced(before.export, after.export, columns),
     rules: found.rules,
-    audit: audits.audit(found.rules, rows, old_profile, new_profile),
+    audit: audits.audit(
+      found.rules,
+      changes.cells_between(old_column, new_column, pairs),
+      paired_parts(before.export, after.export, columns, pairs),
+      before.profile(columns.before, old_column),
+      after.profile(columns.after, new_column),
+    ),
   }
 }
 
-pub fn paired_cells(
-  before: Export,
-  after: Export,
-  columns: ColumnPair,
-  pairs: [RowPair],
-) -> List<Cell> {
-  from before, after
-  claim result.size == pairs.size
-  claim every at, pair in pairs {
-    result[at].before == before.cell(columns.before, pair.before)
-      and result[at].after == after.cell(columns.after, pair.after)
-  }
+// Returns each paired row's cells, with any parts joined.
+pub spec fn paired_cells(before: Export, after: Export, columns: Link, pairs: [RowPair]) -> [Cell] {
+  changes.cells_between(columns.old_column(before), columns.new_column(after), pairs)
+}
 
-  changes.cells_between(before.columns[columns.before], after.columns[columns.after], pairs)
+pub fn paired_parts(before: Export, after: Export, columns: Link, pairs: [RowPair]) -> List<Parts> {
+  from before, after
+
+  pairs.map(pair => columns.parts(before, after, pair))
 }
 
 pub fn is_empty(column: Column) -> Bool { column.values.all(cells.is_null) }

@@ -145,8 +145,9 @@ test "any two exports can be compared" (
     return
   }
 
-  expect Set.of(result.findings.map(finding => finding.columns.after)).size == result.findings.size
-  expect Set.of(result.findings.map(finding => finding.columns.before)).size == result.findings.size
+  olds = result.findings.flat_map(finding => finding.columns.before)
+  news = result.findings.flat_map(finding => finding.columns.after)
+  expect Set.of(olds).size == olds.size and Set.of(news).size == news.size
 }
 
 type Places = Int where 0 <= it <= 3
@@ -394,6 +395,6 @@ test "half-converted prices aren't passed over for a new column of codes that fo
   })
 
   found = compare(before, after)
-  expect found.findings[1].columns == ColumnPair { before: 1, after: 2 }
+  expect found.findings[1].columns == Link { before: [1], after: [2] }
   expect found.verdict() == :no
 }

@@ -9,7 +9,8 @@ fn findings(rows: Size, row: fn(Int) -> (Text, Text)) -> Text {
     (fixtures.column(both.map(pair => pair.0)), fixtures.column(both.map(pair => pair.1)))
   pairs = fixtures.in_order(rows)
   found = explain(changes.between(before, after, pairs), profile(before), profile(after))
-  audit = audits.audit(found.rules, changes.cells_between(before, after, pairs))
+  paired = changes.cells_between(before, after, pairs)
+  audit = audits.audit(found.rules, paired, fixtures.undivided(paired))
   parts = audit.tallies.map(tally => "{tally.rule.describe()}: {tally.first_to_fit.size}")
   (parts + ["unexplained: {audit.unexplained.size}"]).join("; ")
 }

@@ -1,7 +1,8 @@
 // Which columns are compared with which: one with one, several old ones that were merged into a new
 // one, or an old one that was split into several. The several are called parts.
-import ./cells
+import ./cells { Parts }
 import ./exports { Column, Export }
+import ./pairing { RowPair }
 
 // The parts are in the order that they're joined.
 pub data Link { before: List<Size>, after: List<Size>, separator: Text = " " }
@@ -9,6 +10,9 @@ pub data Link { before: List<Size>, after: List<Size>, separator: Text = " " }
 pub fn Link.is_merge(self) -> Bool { @before.size > 1 }
 
 pub fn Link.is_split(self) -> Bool { @after.size > 1 }
+
+// It's reported where its leftmost old column would be.
+pub fn Link.place(self) -> Size { @before.min() else panic("a link has an old column") }
 
 pub fn Link.overlaps(self, other: Link) -> Bool {
   @before.any(at => other.before.has(at)) or @after.any(at => other.after.has(at))
@@ -20,6 +24,12 @@ pub fn Link.old_column(self, before: Export) -> Column {
 }
 
 pub fn Link.new_column(self, after: Export) -> Column { joined_column(after, @after, @separator) }
+
+pub fn Link.parts(self, before: Export, after: Export, pair: RowPair) -> Parts {
+  from before, after
+
+  Parts { before: parts(before, @before, pair.before), after: parts(after, @after, pair.after) }
+}
 
 // Returns a row's cells in these columns, as they were exported.
 pub fn parts(export: Export, columns: [Size], row: Int) -> List<Str> {

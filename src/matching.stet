@@ -5,6 +5,7 @@ import ./changes
 import ./explaining { Profile }
 import ./exports { Column, Export }
 import ./likeness
+import ./links { Link }
 import ./pairing { RowPair }
 import ./rules { Rule }
 import ./text_edits
@@ -16,16 +17,23 @@ pub fn ColumnPair.clashes_with(self, other: ColumnPair) -> Bool {
   (@before == other.before) != (@after == other.after)
 }
 
+pub fn ColumnPair.link(self) -> Link { Link { before: [@before], after: [@after] } }
+
 // Why two columns were matched. Those that the user paired are named.
 pub type Basis = key | named_key | named | contents | heading
 
-pub data Match { columns: ColumnPair, basis: Basis, rules: List<Rule> }
+pub data Match { columns: Link, basis: Basis, rules: List<Rule> }
 
 // An export, with what's known of how each of its columns is written.
 pub data Side { export: read Export, profiles: List<Profile> }
 
 pub fn Side.new(export: Export) -> Side {
   Side { export, profiles: parallel.map(export.columns, column => explaining.profile(column)) }
+}
+
+// Returns the profile of `joined`, which is what these columns make when they're joined.
+pub fn Side.profile(self, columns: [Size], joined: Column) -> Profile {
+  if columns is [only] { @profiles[only] } else { explaining.profile(joined) }
 }
 
 data Candidate { columns: ColumnPair, rules: List<Rule>, rank: F64? }
@@ -43,7 +51,7 @@ pub fn match_columns(
   }
 
   var matches = parallel.map(given, ((columns, basis)) => {
-    Match { columns, basis, rules: study(before, after, columns, pairs).rules }
+    Match { columns: columns.link(), basis, rules: study(before, after, columns, pairs).rules }
   })
 
   promising = shortlist(before, after, pairs, matches)
@@ -57,7 +65,11 @@ pub fn match_columns(
   )
   for candidate in candidates {
     if candidate.rank is not none and is_free(matches, candidate.columns) {
-      matches.push(Match { columns: candidate.columns, basis: :contents, rules: candidate.rules })
+      matches.push(Match {
+        columns: candidate.columns.link(),
+        basis: :contents,
+        rules: candidate.rules,
+      })
     }
   }
 
@@ -66,7 +78,7 @@ pub fn match_columns(
       columns = ColumnPair { before: old_column, after: new_column }
       if is_free(matches, columns) and heading_likeness(before, after, columns) >= same_words {
         matches.push(Match {
-          columns,
+          columns: columns.link(),
           basis: :heading,
           rules: study(before, after, columns, pairs).rules,
         })
@@ -74,7 +86,7 @@ pub fn match_columns(
     }
   }
 
-  matches.sorted_by(found => found.columns.before)
+  matches.sorted_by(found => found.columns.place())
 }
 
 // A column that was left alone is explained as unchanged, and by nothing else.
@@ -82,27 +94,22 @@ pub spec fn explains_plainly(
   rules: [Rule],
   before: Export,
   after: Export,
-  columns: ColumnPair,
+  columns: Link,
   pairs: [RowPair],
 ) -> Bool {
   if not pairs.is_empty() and is_untouched(before, after, columns, pairs) { rules is [:unchanged] }
 }
 
-pub spec fn is_untouched(
-  before: Export,
-  after: Export,
-  columns: ColumnPair,
-  pairs: [RowPair],
-) -> Bool {
-  every pair in pairs {
-    before.cell(columns.before, pair.before) == after.cell(columns.after, pair.after)
+// One that was merged or split wasn't left alone.
+pub spec fn is_untouched(before: Export, after: Export, columns: Link, pairs: [RowPair]) -> Bool {
+  columns.before is [old_column] and columns.after is [new_column] and every pair in pairs {
+    before.cell(old_column, pair.before) == after.cell(new_column, pair.after)
   }
 }
 
 fn is_free(matches: [Match], columns: ColumnPair) -> Bool {
-  matches.all(
-    found => found.columns.before != columns.before and found.columns.after != columns.after
-  )
+  link = columns.link()
+  not matches.any(found => found.columns.overlaps(link))
 }
 
 fn study(
@@ -113,7 +120,7 @@ fn study(
   strictness: F64 = 1.0,
 ) -> Candidate {
   claim result.columns == columns
-  claim explains_plainly(result.rules, before.export, after.export, columns, pairs)
+  claim explains_plainly(result.rules, before.export, after.export, columns.link(), pairs)
 
   all = changes.between(
     before.export.columns[columns.before],
@@ -187,10 +194,14 @@ pub fn heading_likeness(before: Side, after: Side, columns: ColumnPair) -> Int {
   likeness_of(before.export.columns[columns.before], after.export.columns[columns.after])
 }
 
-// Whether another new column has a better claim to the old one's heading.
-pub fn is_misplaced(old_column: Column, new_column: Column, after: Export) -> Bool {
-  least = max(likeness_of(old_column, new_column) + 1, same_words)
-  after.columns.any(column => likeness_of(old_column, column) >= least)
+// Whether another new column has a better claim to the heading of one of the old ones.
+pub fn is_misplaced(before: Export, after: Export, columns: Link) -> Bool {
+  columns.before.any(at => {
+    likenesses = after.columns.map(column => likeness_of(before.columns[at], column))
+    likenesses.any(
+      other => other >= same_words and columns.after.all(own => likenesses[own] < other)
+    )
+  })
 }
 
 fn likeness_of(old_column: Column, new_column: Column) -> Int {

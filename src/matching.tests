@@ -2,7 +2,7 @@ import ./fixtures { scatter }
 
 fn matched(before: Export, after: Export) -> List<Text> {
   match_columns(Side(before), Side(after), fixtures.in_order(before.row_count()), []).map(found => {
-    "{before.columns[found.columns.before].heading} {after.columns[found.columns.after].heading} {found.basis}"
+    "{before.columns[found.columns.before[0]].heading} {after.columns[found.columns.after[0]].heading} {found.basis}"
   })
 }
 

@@ -7,7 +7,8 @@ import ./dates { Notation }
 import ./explaining
 import ./exports { Export }
 import ./hints { Hints }
-import ./matching { ColumnPair }
+import ./links { Link }
+import ./matching
 import ./numbers { Mark }
 import ./pairing { RowPair }
 import ./rules { Rule }
@@ -61,7 +62,7 @@ proof fn intact_findings_need_no_guessed_mark(
   require finding.is_audit_of(before, after, pairs), finding.audit.health() is :intact
   claim needs_no_guessed_mark(before, after, finding.columns, pairs)
 
-  column = before.columns[finding.columns.before]
+  column = finding.columns.old_column(before)
   rows = comparisons.paired_cells(before, after, finding.columns, pairs)
   prove finding.audit.guess is none
   prove every tally in finding.audit.tallies { tally.rule.keeps_meaning() }
@@ -85,10 +86,10 @@ proof fn intact_findings_need_no_guessed_mark(
 spec fn needs_no_guessed_mark(
   before: Export,
   after: Export,
-  columns: ColumnPair,
+  columns: Link,
   pairs: [RowPair],
 ) -> Bool {
-  column = before.columns.get(columns.before) else return false
+  column = columns.old_column(before)
   rows = comparisons.paired_cells(before, after, columns, pairs)
   is_needed = any cell in rows { cell.before != cell.after and has_two_readings(cell.before) }
   not is_needed or explaining.profile(column).shows_mark
@@ -129,14 +130,9 @@ pub proof fn partly_rescaled_means_no(before: Export, after: Export, hints: Hint
   }
 }
 
-spec fn is_partly_rescaled(
-  before: Export,
-  after: Export,
-  columns: ColumnPair,
-  pairs: [RowPair],
-) -> Bool {
-  old_column = before.columns.get(columns.before) else return false
-  new_column = after.columns.get(columns.after) else return false
+spec fn is_partly_rescaled(before: Export, after: Export, columns: Link, pairs: [RowPair]) -> Bool {
+  old_column = columns.old_column(before)
+  new_column = columns.new_column(after)
   marks = explaining.figure_marks(explaining.profile(old_column), explaining.profile(new_column))
   rows = comparisons.paired_cells(before, after, columns, pairs)
   explaining.profile(old_column).is_amounts
@@ -170,7 +166,7 @@ spec fn compares_every_value(found: Comparison, before: Export) -> Bool {
     every row in 0..before.lines.size {
       is_null(before.cell(column, row))
         or (found.rows.pairs.any(pair => pair.before == row)
-          and found.findings.any(finding => finding.columns.before == column))
+          and found.findings.any(finding => finding.columns.before.has(column)))
     }
   }
 }

@@ -1,9 +1,9 @@
 // Writes a comparison out for a person to read.
 import ./audits { Audit, Tally }
-import ./cells { Cell }
+import ./cells { Parts }
 import ./comparisons { Comparison, Finding }
 import ./exports { Export }
-import ./matching { ColumnPair }
+import ./links { Link }
 import ./pairing { Group, Reason }
 import ./rules
 import ./wording { label, quote }
@@ -56,7 +56,7 @@ fn Report.add_introduction(edit self) {
   @line(0, "Old: {@before.describe()}")
   @line(0, "New: {@after.describe()}")
   parts = @comparison.key.map(part => {
-    @headings(part.columns) + if part.form is :exact { "" } else { " ({part.form.title})" }
+    @headings(part.columns.link()) + if part.form is :exact { "" } else { " ({part.form.title})" }
   })
 
   @line(0, "Key: {parts.join(", ")}")
@@ -67,8 +67,12 @@ fn Source.describe(self) -> Text {
   "{label(@name)}, {size}{@export.encoding.remark}"
 }
 
-fn Report.headings(self, columns: ColumnPair) -> Text {
-  "{label(@before.export.columns[columns.before].heading)} → {label(@after.export.columns[columns.after].heading)}"
+fn Source.headings(self, columns: [Size]) -> Text {
+  columns.map(at => label(@export.columns[at].heading)).join(" + ")
+}
+
+fn Report.headings(self, columns: Link) -> Text {
+  "{@before.headings(columns.before)} → {@after.headings(columns.after)}"
 }
 
 // The key as the export wrote it.
@@ -157,7 +161,7 @@ fn Report.add_columns(edit self) {
 
   for finding in findings { @add_finding(finding) }
   for at, column in @before.export.columns {
-    if findings.any(finding => finding.columns.before == at) { continue }
+    if findings.any(finding => finding.columns.before.has(at)) { continue }
     if @comparison.dropped.has(at) {
       @line(1, "{label(column.heading)}: LOST, since no new column corresponds to it")
     } else {
@@ -166,7 +170,7 @@ fn Report.add_columns(edit self) {
   }
 
   for at, column in @after.export.columns {
-    if findings.all(finding => finding.columns.after != at) {
+    if findings.all(finding => not finding.columns.after.has(at)) {
       @line(1, "{label(column.heading)}: only in the new export")
     }
   }
@@ -207,7 +211,7 @@ fn Report.add_tally(edit self, finding: Finding, tally: Tally, is_best: Bool) {
     )
   }
 
-  changed = tally.first_to_fit.filter(at => @cell(finding, at).is_changed())
+  changed = tally.first_to_fit.filter(at => @is_changed(finding, at))
   lost = changed.filter(at => finding.audit.lost_marks.has(at) or finding.audit.lost_signs.has(at))
   if tally.rule is :recoded(_) {
     @add_codes(finding, changed)
@@ -221,7 +225,7 @@ fn Report.add_tally(edit self, finding: Finding, tally: Tally, is_best: Bool) {
   } else if tally.rule is not :filled(_, _) and changed.first() is some(example) {
     @line(
       3,
-      "{changed.size.with_noun("row")} changed, such as {describe_change(@cell(finding, example))}",
+      "{changed.size.with_noun("row")} changed, such as {describe_change(@parts(finding, example))}",
     )
   }
 }
@@ -240,7 +244,7 @@ fn Report.add_harm(edit self, finding: Finding, rows: [Size], outcome: Str) {
 
 fn Report.add_codes(edit self, finding: Finding, changed: [Size]) {
   var counts = Map<Text, Int>()
-  for at in changed { counts.increment(describe_change(@cell(finding, at))) }
+  for at in changed { counts.increment(describe_change(@parts(finding, at))) }
   codes = counts.into_list().sorted_by(((_, rows)) => -rows)
   @list(3, codes, (_, (change, rows)) => "{change} ({rows.with_noun("row")})", limit: codes_shown)
 }
@@ -259,25 +263,28 @@ fn Report.add_collapses(edit self, audit: Audit) {
     (
       report,
       entry,
-    ) => "{report.inline_list(entry.value.map(value => quote(value)))} → {quote(entry.key)}",
+    ) => "{report.inline_list(entry.value.map(value => quote_parts(value)))} → {quote_parts(entry.key)}",
   )
 }
 
-fn Report.cell(self, finding: Finding, at: Int) -> Cell {
+fn Report.parts(self, finding: Finding, at: Int) -> Parts {
   from self
 
-  pair = @comparison.rows.pairs[at]
-  Cell {
-    before: @before.export.columns[finding.columns.before].cell(pair.before),
-    after: @after.export.columns[finding.columns.after].cell(pair.after),
-  }
+  finding.columns.parts(@before.export, @after.export, @comparison.rows.pairs[at])
 }
 
-fn describe_change(cell: Cell) -> Text { "{quote(cell.before)} → {quote(cell.after)}" }
+fn Report.is_changed(self, finding: Finding, at: Int) -> Bool {
+  (row, separator) = (@parts(finding, at), finding.columns.separator)
+  links.join(row.before, separator) != links.join(row.after, separator)
+}
+
+fn quote_parts<T: Shown>(parts: [T]) -> Text { parts.map(part => quote("{part}")).join(" + ") }
+
+fn describe_change(row: Parts) -> Text { "{quote_parts(row.before)} → {quote_parts(row.after)}" }
 
 fn Report.describe_row(self, finding: Finding, at: Int) -> Text {
   pair = @comparison.rows.pairs[at]
-  "{@describe_group(Group { before: [pair.before], after: [pair.after] })}: {describe_change(@cell(finding, at))}"
+  "{@describe_group(Group { before: [pair.before], after: [pair.after] })}: {describe_change(@parts(finding, at))}"
 }
 
 fn Report.add_verdict(edit self) {
@@ -294,24 +301,23 @@ fn Report.add_verdict(edit self) {
   }
 
   if @comparison.rows.pairs.is_empty() { return @line(1, "No rows were compared.") }
-  @add_headings("Lost columns", @comparison.dropped)
-  @add_headings("Damaged columns", @old_columns(finding => finding.audit.health() is :damaged))
-  @add_headings("Altered columns", @old_columns(finding => finding.audit.health() is :altered))
+  @add_headings("Lost columns", @comparison.dropped.map(at => @before.headings([at])))
+  @add_headings("Damaged columns", @old_headings(finding => finding.audit.health() is :damaged))
+  @add_headings("Altered columns", @old_headings(finding => finding.audit.health() is :altered))
   @add_headings(
     "Columns whose heading now names another",
-    @old_columns(finding => finding.is_misplaced),
+    @old_headings(finding => finding.is_misplaced),
   )
 }
 
-fn Report.old_columns(self, is_wanted: fn(Finding) -> Bool) -> List<Size> {
+fn Report.old_headings(self, is_wanted: fn(Finding) -> Bool) -> List<Text> {
   @comparison.findings.filter_map(finding => if is_wanted(finding) {
-    finding.columns.before
+    @before.headings(finding.columns.before)
   } else {
     none
   })
 }
 
-fn Report.add_headings(edit self, title: Str, columns: [Size]) {
-  headings = columns.map(at => label(@before.export.columns[at].heading))
+fn Report.add_headings(edit self, title: Str, headings: [Text]) {
   if not headings.is_empty() { @line(1, "{title}: {headings.join(", ")}") }
 }

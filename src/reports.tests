@@ -7,6 +7,7 @@ import ./hints { Hints }
 import ./models
 import ./rules { Rule }
 import ./samples { Figure, Style, When, Word }
+import ./matching { ColumnPair }
 
 type Kind = words | amounts | dates
 type Treatment = Int where 0 <= it < 6
