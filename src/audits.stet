@@ -33,6 +33,7 @@ pub data Audit {
   is_emptied: Bool,  // It had values, and now all are missing.
   is_partly_converted: Bool,
   guess: Guess?,
+  doubtful: List<Size>,  // The rows that could have been split another way.
 }
 
 // Any parts are joined in `rows`, and apart in `exported`.
@@ -42,6 +43,7 @@ pub fn audit(
   exported: [Parts],
   before: Profile = Profile {},
   after: Profile = Profile {},
+  separator: Str = " ",
 ) -> Audit {
   claim identical(result.rules(), rules)
   claim counts_exactly(result.tallies, rows)
@@ -58,6 +60,7 @@ pub fn audit(
       and result.lost_marks.is_empty()
       and not result.is_emptied
       and not result.is_partly_converted
+      and result.doubtful.is_empty()
   }
 
   claim if is_untouched(rows) and are_untouched(exported) and rules is [:unchanged] {
@@ -88,7 +91,17 @@ pub fn audit(
     is_partly_converted: before.is_amounts
       and amounts.is_partly_converted(rules, rows, explaining.figure_marks(before, after)),
     guess: find_guess(rules, rows, before),
+    doubtful: List
+      .filled_by(exported.size, row => Size(row))
+      .filter(row => is_doubtful(exported[row].after, separator)),
   }
+}
+
+// An export can't show where a value should have been cut.
+fn is_doubtful(parts: [Str], separator: Str) -> Bool {
+  if parts.size == 1 { return false }
+  parts.any(part => part.contains(separator))
+    or (parts.any(cells.is_null) and not parts.all(cells.is_null))
 }
 
 // Returns what has to be guessed, for these rules to have kept every value's meaning.
@@ -308,6 +321,7 @@ pub fn Audit.assumption(self) -> Guess? {
 
 fn Audit.health_as_read(self) -> Health {
   if @has_damaged_rows() or @is_inconsistent() { return :damaged }
+  if not @doubtful.is_empty() { return :altered }
   if @tallies.all(tally => tally.rule.keeps_meaning()) { :intact } else { :altered }
 }
 

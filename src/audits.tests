@@ -82,3 +82,15 @@ test "new values are one only if every part agrees" {
   expect audit_parts([upper], [("a b c", "A B|C"), ("A b c", "A|B C")]).collapses.is_empty()
   expect audit_parts([upper], [("a b", "A|B"), ("A b", "A|B")]).collapses.size == 1
 }
+
+test "a split's row is doubtful if a part has the separator, or if only some are null" {
+  result = audit_parts(
+    [:unchanged],
+    [("a b", "a|b"), ("c d e", "c|d e"), ("f", "NULL|f"), ("", "|NULL"), ("g N/A", "g|N/A")],
+  )
+  expect result.doubtful == [1, 2] and result.health() == :altered
+}
+
+test "a merge has no doubtful rows" {
+  expect audit_parts([:unchanged], [("c|d e", "c d e"), ("|f", "f")]).health() == :intact
+}

@@ -130,6 +130,7 @@ fn examine(before: Side, after: Side, pairs: [RowPair], found: Match) -> Finding
       paired_parts(before.export, after.export, columns, pairs),
       before.profile(columns.before, old_column),
       after.profile(columns.after, new_column),
+      columns.separator,
     ),
   }
 }
@@ -233,5 +234,6 @@ spec fn is_untouched(finding: Finding) -> Bool {
     and not audit.is_emptied
     and not audit.is_partly_converted
     and audit.guess is none
+    and audit.doubtful.is_empty()
     and not finding.is_misplaced
 }
