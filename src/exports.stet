@@ -32,6 +32,17 @@ pub fn Export.find_column(self, heading: Str) -> Int? {
   @columns.find_where(column => column.heading == heading)
 }
 
+// Returns a table of just these rows.
+pub fn Export.excerpt(self, rows: [Size]) -> Export {
+  columns = @columns.map(column => {
+    var seen = Map<Text, ()>()
+    value_ids = rows.map(row => Size(seen.position_or_insert(column.cell(row), ())))
+    Column { heading: column.heading, values: seen.keys(), value_ids }
+  })
+
+  Export { columns, lines: rows.map(row => @lines[row]), encoding: @encoding }
+}
+
 pub data Unreadable { reason: Text }
 
 pub fn parse(bytes: [u8]) -> Export {

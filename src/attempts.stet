@@ -1,0 +1,128 @@
+// Tries ways of joining some parts, to see which explains most rows. Like the other searches, it
+// only proposes, and audits.stet does the counting that's reported.
+import ./cells { Cell }
+import ./changes
+import ./explaining
+import ./exports { Export }
+import ./links { Link }
+import ./matching { Side }
+import ./pairing { RowPair }
+import ./rules { Rule }
+import ./separators { Example }
+
+pub data Tables { before: read Side, after: read Side, pairs: [RowPair] }
+
+pub data Attempt {
+  columns: Link,
+  rules: List<Rule>,
+  explained: Int,  // The rows that it explains without recoding them.
+  unchanged: Int,
+  misses: List<RowPair>,  // A sample of the rows that it doesn't explain.
+}
+
+const sample_size = 64
+
+pub fn sample(pairs: [RowPair]) -> List<RowPair> {
+  changes.spread(pairs.size, sample_size).map(at => pairs[at])
+}
+
+// Finds the separator that explains most rows, for parts whose order is known.
+pub fn Tables.best_separator(self, columns: Link) -> Attempt {
+  @best([columns]) else panic("a space is always tried")
+}
+
+// Chooses among these links and their separators by a sample, and tries the winner on every row.
+// The rows that it misses then join the sample, until they bring no better one to light.
+fn Tables.best(self, proposals: [Link]) -> Attempt? {
+  var best: Attempt? = none, rows = @telling_rows(proposals)
+  while @favorite(proposals, rows.keys()) is some(columns) and best?.columns != columns {
+    challenger = @attempt(columns)
+    if best is some(known) and challenger.merit() <= known.merit() { break }
+    rows.extend(challenger.misses)
+    best = challenger
+  }
+
+  best
+}
+
+pub fn Attempt.merit(self) -> (Int, Int) { (@explained, @unchanged) }
+
+// Rows picked evenly could miss every value of a sparse part, such as a middle name.
+fn Tables.telling_rows(self, proposals: [Link]) -> Set<RowPair> {
+  var rows = Set<RowPair>()
+  for at in Set.of(proposals.flat_map(link => link.before)) { rows.extend(@old_sample(at)) }
+  for at in Set.of(proposals.flat_map(link => link.after)) { rows.extend(@new_sample(at)) }
+  rows
+}
+
+// Returns some of the rows in which a column has a value.
+pub fn Tables.old_sample(self, at: Size) -> List<RowPair> {
+  column = @before.export.columns[at]
+  sample(@pairs.filter(pair => not cells.is_null(column.cell(pair.before))))
+}
+
+pub fn Tables.new_sample(self, at: Size) -> List<RowPair> {
+  column = @after.export.columns[at]
+  sample(@pairs.filter(pair => not cells.is_null(column.cell(pair.after))))
+}
+
+// A tie goes to the earlier proposal.
+fn Tables.favorite(self, proposals: [Link], rows: [RowPair]) -> Link? {
+  old_rows = @before.export.excerpt(rows.map(pair => pair.before))
+  new_rows = @after.export.excerpt(rows.map(pair => pair.after))
+  before = Side { export: old_rows, profiles: @before.profiles }
+  after = Side { export: new_rows, profiles: @after.profiles }
+  pairs = List.filled_by(rows.size, row => RowPair { before: row, after: row })
+  proposals
+    .flat_map(link => with_separators(link, old_rows, new_rows, pairs))
+    .max_by(link => Tables { before, after, pairs }.attempt(link).merit())
+}
+
+fn with_separators(link: Link, before: Export, after: Export, pairs: [RowPair]) -> List<Link> {
+  examples = pairs.map(pair => example(link, link.parts(before, after, pair)))
+  separators.propose(examples).map(separator => Link { ..link, separator })
+}
+
+fn example(link: Link, take row: cells.Parts) -> Example {
+  from row
+
+  if link.is_split() {
+    Example { parts: row.after, whole: row.before[0] }
+  } else {
+    Example { parts: row.before, whole: row.after[0] }
+  }
+}
+
+pub fn Tables.attempt(self, columns: Link) -> Attempt {
+  (old_column, new_column) = (columns.old_column(@before.export), columns.new_column(@after.export))
+  rules = explaining.explain(
+    changes.between(old_column, new_column, @pairs),
+    @before.profile(columns.before, old_column),
+    @after.profile(columns.after, new_column),
+  ).rules
+
+  var unchanged = 0, misses = List<RowPair>()
+  for at, cell in changes.cells_between(old_column, new_column, @pairs) {
+    if not cell.is_changed() { unchanged += 1 }
+    if formula_for(rules, cell) is none { misses.push(@pairs[at]) }
+  }
+
+  Attempt {
+    columns,
+    rules,
+    explained: @pairs.size - misses.size,
+    unchanged,
+    misses: sample(misses),
+  }
+}
+
+// Returns a rule that works the new value out from the old one. Any parts at all could be recoded
+// as a whole, or overwritten by it.
+fn formula_for(rules: [Rule], cell: Cell) -> Rule? {
+  if not cell.is_changed() { return :unchanged }
+  rules.first_where(rule => is_formula(rule) and rule.fits(cell))
+}
+
+fn is_formula(rule: Rule) -> Bool {
+  rule.keeps_meaning() or rule is :edited(_) | :number(_) | :date(_)
+}
