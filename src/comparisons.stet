@@ -63,12 +63,11 @@ pub fn compare(before: Export, after: Export, hints: Hints = Hints {}) -> Compar
   Comparison { key, rows, collapsed_keys, findings, dropped }
 }
 
-fn given_matches(key: [Part], hints: Hints) -> List<(ColumnPair, Basis)> {
-  named = hints.key + hints.matches
-  key.map(part => (part.columns, if named.has(part.columns) { Basis.named_key } else { Basis.key }))
-    + hints.matches
-      .filter(columns => key.all(part => part.columns != columns))
-      .map(columns => (columns, Basis.named))
+fn given_matches(key: [Part], hints: Hints) -> List<(Link, Basis)> {
+  key_links = key.map(part => part.columns.link())
+  named = hints.key.map(columns => columns.link()) + hints.matches
+  key_links.map(link => (link, if named.has(link) { Basis.named_key } else { Basis.key }))
+    + hints.matches.filter(link => not key_links.has(link)).map(link => (link, Basis.named))
 }
 
 fn choose_key(before: Side, after: Side, hints: Hints) -> List<Part>? {

@@ -5,6 +5,7 @@ import ./changes
 
 import ./exports { Column }
 import ./keys { Form, Part }
+import ./links { Link }
 import ./matching { ColumnPair, Side }
 import ./numbers
 import ./pairing { Group, RowPair }
@@ -25,9 +26,9 @@ data Candidate {
 const most_candidates = 8
 
 // The key won't use a column against the way that the user has `named` it.
-pub fn find_key(before: Side, after: Side, named: [ColumnPair] = []) -> List<Part>? {
+pub fn find_key(before: Side, after: Side, named: [Link] = []) -> List<Part>? {
   found = overlaps(before, after)
-    .filter(overlap => not named.any(columns => columns.clashes_with(overlap.columns)))
+    .filter(overlap => not named.any(link => overlap.columns.clashes_with(link)))
   ranked = found.sorted_by(overlap => -overlap.shared * weight(before, after, [overlap.columns]))
   likeliest =
     ranked.first_items(most_candidates).filter(overlap => overlap.shared * 8 >= ranked[0].shared)

@@ -7,6 +7,8 @@ import ./pairing { RowPair }
 // The parts are in the order that they're joined.
 pub data Link { before: List<Size>, after: List<Size>, separator: Text = " " }
 
+pub const most_parts = 4
+
 pub fn Link.is_merge(self) -> Bool { @before.size > 1 }
 
 pub fn Link.is_split(self) -> Bool { @after.size > 1 }

@@ -13,7 +13,7 @@ data Options {
   old_file: cli.File,
   new_file: cli.File,
   key: List<Text>,   // pair rows by this column. A key may have several
-  pair: List<Text>,  // compare these two columns, whatever their contents suggest
+  pair: List<Text>,  // compare these columns, whatever their contents suggest. A+B names parts
   all: Bool,         // list every row and value, and not just the first few
 }
 

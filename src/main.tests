@@ -583,3 +583,125 @@ test "cents with a leading zero are only multiplied, beside debts too" with scen
     """
   expect_orders(columns, 3, ending)
 }
+
+// Checks the whole report on exports whose rows all pair by id → no, given what follows that
+// column.
+fn expect_ending(before: Str, after: Str, options: Str, exit_code: u8, ending: Str) {
+  rows = before.lines().size - 1
+  stdout = """
+    Old: old.csv, {rows} rows, {before.lines()[0].split(',').count()} columns
+    New: new.csv, {rows} rows, {after.lines()[0].split(',').count()} columns
+    Key: id → no
+
+    Rows
+      Paired: {rows}
+
+    Columns
+      id → no: intact
+        Best: unchanged (fits {rows} rows, doesn't fit 0)
+    {ending}
+
+    """
+  with_result(before, after, options, result => {
+    expect result == CommandResult { exit_code, stdout }
+  })
+}
+
+test "a named merge that was truncated is damaged" with scenarios {
+  before = """
+    id,street,town
+    101,4 Elm St,Reno
+    102,118 Harbour Road,Portland
+    103,9 Oak Ave,Waco
+    104,27 Chestnut Lane,Springfield
+    105,350 Lakeside Dr,Sacramento
+    106,61 Mill Rd,Austin
+    """
+  after = """
+    no,address
+    101,"4 Elm St, Reno"
+    102,"118 Harbour Road, Po"
+    103,"9 Oak Ave, Waco"
+    104,"27 Chestnut Lane, Sp"
+    105,"350 Lakeside Dr, Sac"
+    106,"61 Mill Rd, Austin"
+    """
+  ending = """
+      street + town → address: DAMAGED
+        Merged with ", "
+        Best: truncated to 20 characters (fits 6 rows, doesn't fit 0)
+          3 rows lost the end of the text
+            key "102" (old line 3; new line 3): "118 Harbour Road" + "Portland" → "118 Harbour Road, Po"
+            key "104" (old line 5; new line 5): "27 Chestnut Lane" + "Springfield" → "27 Chestnut Lane, Sp"
+            key "105" (old line 6; new line 6): "350 Lakeside Dr" + "Sacramento" → "350 Lakeside Dr, Sac"
+
+    Did the migration work? No.
+      Damaged columns: street + town
+    """
+  expect_ending(before, after, "--pair street+town=address", 1, ending)
+}
+
+test "a named merge of a date and a time may be written another way" with scenarios {
+  before = """
+    id,day,time
+    101,15/03/2021,09:30:00
+    102,02/11/2021,17:05:10
+    103,28/02/2022,08:00:45
+    104,15/03/2021,23:59:59
+    """
+  after = """
+    no,placed_at
+    101,2021-03-15T09:30:00
+    102,2021-11-02T17:05:10
+    103,2022-02-28T08:00:45
+    104,2021-03-15T23:59:59
+    """
+  ending = """
+      day + time → placed_at: intact
+        Merged with " "
+        Best: the same date, written differently (fits 4 rows, doesn't fit 0)
+          4 rows changed, such as "15/03/2021" + "09:30:00" → "2021-03-15T09:30:00"
+
+    Did the migration work? Yes. Every row was paired, and every value is intact.
+    """
+  expect_ending(before, after, "--pair day+time=placed_at", 0, ending)
+}
+
+test "a column of the key can't be named as a part" with scenarios {
+  options = "--key id=no --pair id+last=name"
+  with_result("id,first,last\n101,Bob,Ray\n", "no,name\n101,Bob Ray\n", options, result => {
+    expect result == refusal(`the column "id" is given two counterparts`)
+  })
+}
+
+test "a named part isn't taken for the key" with scenarios {
+  after = "id,name,tag\n1,Ann,1-Ann\n2,Bob,2-Bob\n3,Cy,3-Cy\n"
+  before = "id,name,nick\n1,Ann,Ann\n2,Bob,Bob\n3,Cy,Cy\n"
+  expect_report(before, after, "--pair id+nick=tag", 0, ["Key: name → name", `Merged with "-"`])
+}
+
+test "doubtful rows follow the unexplained ones, and are cut short in the same way" with scenarios {
+  before = fixtures.csv_text("id,name", 7, at => "{at},A{at} B C")
+  after = fixtures.csv_text("no,x,y", 7, at => "{at},{if at == 1 { "Z" } else { "A{at}" }},B C")
+  ending = """
+      name → x + y: DAMAGED
+        Split at " "
+        Best: unchanged (fits 6 rows, doesn't fit 1)
+        Unexplained: 1 row
+          key "1" (old line 3; new line 3): "A1 B C" → "Z" + "B C"
+        Could have been split another way: 7 rows
+          key "0" (old line 2; new line 2): "A0 B C" → "A0" + "B C"
+          key "1" (old line 3; new line 3): "A1 B C" → "Z" + "B C"
+          key "2" (old line 4; new line 4): "A2 B C" → "A2" + "B C"
+          key "3" (old line 5; new line 5): "A3 B C" → "A3" + "B C"
+          key "4" (old line 6; new line 6): "A4 B C" → "A4" + "B C"
+          and 2 more (--all lists them)
+
+    Did the migration work? No.
+      Damaged columns: name
+    """
+  expect_ending(before, after, "--pair name=x+y", 1, ending)
+  expect_report(before, after, "--pair name=x+y --all", 1, [
+    `key "6" (old line 8; new line 8): "A6 B C" → "A6" + "B C"`,
+  ])
+}

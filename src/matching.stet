@@ -1,6 +1,7 @@
 // Decides which new column each old column became.
 import parallel
 import unicode
+import ./attempts { Tables }
 import ./changes
 import ./explaining { Profile }
 import ./exports { Column, Export }
@@ -13,8 +14,9 @@ import ./text_edits
 pub data ColumnPair { before: Size, after: Size }
 
 // Whether the two would give one column two counterparts.
-pub fn ColumnPair.clashes_with(self, other: ColumnPair) -> Bool {
-  (@before == other.before) != (@after == other.after)
+pub fn ColumnPair.clashes_with(self, other: Link) -> Bool {
+  link = @link()
+  link.overlaps(other) and link != other
 }
 
 pub fn ColumnPair.link(self) -> Link { Link { before: [@before], after: [@after] } }
@@ -44,16 +46,14 @@ pub fn match_columns(
   before: Side,
   after: Side,
   pairs: [RowPair],
-  given: [(ColumnPair, Basis)],
+  given: [(Link, Basis)],
 ) -> List<Match> {
   claim every found in result {
     explains_plainly(found.rules, before.export, after.export, found.columns, pairs)
   }
 
-  var matches = parallel.map(given, ((columns, basis)) => {
-    Match { columns: columns.link(), basis, rules: study(before, after, columns, pairs).rules }
-  })
-
+  var matches =
+    parallel.map(given, ((columns, basis)) => match_given(before, after, pairs, columns, basis))
   promising = shortlist(before, after, pairs, matches)
   var candidates = parallel.map(promising, columns => study(before, after, columns, pairs))
   candidates.sort_by(
@@ -87,6 +87,18 @@ pub fn match_columns(
   }
 
   matches.sorted_by(found => found.columns.place())
+}
+
+fn match_given(before: Side, after: Side, pairs: [RowPair], columns: Link, basis: Basis) -> Match {
+  claim explains_plainly(result.rules, before.export, after.export, result.columns, pairs)
+
+  if columns.before is [old_column] and columns.after is [new_column] {
+    pair = ColumnPair { before: old_column, after: new_column }
+    return Match { columns, basis, rules: study(before, after, pair, pairs).rules }
+  }
+
+  best = Tables { before, after, pairs }.best_separator(columns)
+  Match { columns: Link { ..columns, separator: best.columns.separator }, basis, rules: best.rules }
 }
 
 // A column that was left alone is explained as unchanged, and by nothing else.

@@ -183,6 +183,8 @@ fn Report.add_finding(edit self, finding: Finding) {
     1,
     "{@headings(finding.columns)}: {if health is :damaged { "DAMAGED" } else { health.name }}",
   )
+  if finding.columns.is_merge() { @line(2, "Merged with {quote(finding.columns.separator)}") }
+  if finding.columns.is_split() { @line(2, "Split at {quote(finding.columns.separator)}") }
   if finding.basis is :heading {
     @line(2, "Matched by heading, since the contents don't show it")
   }
@@ -192,12 +194,15 @@ fn Report.add_finding(edit self, finding: Finding) {
   if audit.is_inconsistent() { @line(2, "Inconsistent: its rows weren't all treated alike") }
   if audit.is_emptied { @line(2, "Emptied: none of its rows has a value now") }
   @add_collapses(audit)
-  if not audit.unexplained.is_empty() {
-    @line(2, "Unexplained: {audit.unexplained.size.with_noun("row")}")
-    @list(3, audit.unexplained, (report, at) => report.describe_row(finding, at))
-  }
-
+  @add_listing(finding, "Unexplained", audit.unexplained)
+  @add_listing(finding, "Could have been split another way", audit.doubtful)
   if audit.assumption() is some(guess) { @line(2, "Assumed: {guess.title}, which no value shows") }
+}
+
+fn Report.add_listing(edit self, finding: Finding, title: Str, rows: [Size]) {
+  if rows.is_empty() { return }
+  @line(2, "{title}: {rows.size.with_noun("row")}")
+  @list(3, rows, (report, at) => report.describe_row(finding, at))
 }
 
 fn Report.add_tally(edit self, finding: Finding, tally: Tally, is_best: Bool) {
