@@ -6,6 +6,7 @@ import ./explaining
 import ./exports { Export }
 import ./links { Link }
 import ./matching { Side }
+import ./omissions
 import ./pairing { RowPair }
 import ./rules { Rule }
 import ./separators { Example }
@@ -50,20 +51,25 @@ pub fn Attempt.merit(self) -> (Int, Int) { (@explained, @unchanged) }
 // Rows picked evenly could miss every value of a sparse part, such as a middle name.
 fn Tables.telling_rows(self, proposals: [Link]) -> Set<RowPair> {
   var rows = Set<RowPair>()
-  for at in Set.of(proposals.flat_map(link => link.before)) { rows.extend(@old_sample(at)) }
-  for at in Set.of(proposals.flat_map(link => link.after)) { rows.extend(@new_sample(at)) }
+  for at in Set.of(proposals.flat_map(link => link.before)) {
+    rows.extend(sample(@old_rows_with_values(at)))
+  }
+
+  for at in Set.of(proposals.flat_map(link => link.after)) {
+    rows.extend(sample(@new_rows_with_values(at)))
+  }
+
   rows
 }
 
-// Returns some of the rows in which a column has a value.
-pub fn Tables.old_sample(self, at: Size) -> List<RowPair> {
+pub fn Tables.old_rows_with_values(self, at: Size) -> List<RowPair> {
   column = @before.export.columns[at]
-  sample(@pairs.filter(pair => not cells.is_null(column.cell(pair.before))))
+  @pairs.filter(pair => not cells.is_null(column.cell(pair.before)))
 }
 
-pub fn Tables.new_sample(self, at: Size) -> List<RowPair> {
+pub fn Tables.new_rows_with_values(self, at: Size) -> List<RowPair> {
   column = @after.export.columns[at]
-  sample(@pairs.filter(pair => not cells.is_null(column.cell(pair.after))))
+  @pairs.filter(pair => not cells.is_null(column.cell(pair.after)))
 }
 
 // A tie goes to the earlier proposal.
@@ -79,18 +85,13 @@ fn Tables.favorite(self, proposals: [Link], rows: [RowPair]) -> Link? {
 }
 
 fn with_separators(link: Link, before: Export, after: Export, pairs: [RowPair]) -> List<Link> {
-  examples = pairs.map(pair => example(link, link.parts(before, after, pair)))
+  rows = pairs.map(pair => link.parts(before, after, pair))
+  examples = rows.map(row => {
+    (parts, whole) = link.parts_and_whole(row)
+    Example { parts, whole }
+  })
+
   separators.propose(examples).map(separator => Link { ..link, separator })
-}
-
-fn example(link: Link, take row: cells.Parts) -> Example {
-  from row
-
-  if link.is_split() {
-    Example { parts: row.after, whole: row.before[0] }
-  } else {
-    Example { parts: row.before, whole: row.after[0] }
-  }
 }
 
 pub fn Tables.attempt(self, columns: Link) -> Attempt {
@@ -114,6 +115,43 @@ pub fn Tables.attempt(self, columns: Link) -> Attempt {
     unchanged,
     misses: sample(misses),
   }
+}
+
+// Whether, for each part, it explains most rows where that part has a value, without recoding or
+// cutting that part away.
+pub fn Tables.accepts(self, attempt: Attempt) -> Bool { @bears_out(attempt, one_in: 2) }
+
+fn Tables.bears_out(self, attempt: Attempt, one_in: Int) -> Bool {
+  for place in 0..attempt.columns.part_count() {
+    if not @bears_out_part(attempt, place, one_in) { return false }
+  }
+
+  true
+}
+
+fn Tables.bears_out_part(self, attempt: Attempt, place: Size, one_in: Int) -> Bool {
+  columns = attempt.columns
+  pairs = if columns.is_split() {
+    @new_rows_with_values(columns.after[place])
+  } else {
+    @old_rows_with_values(columns.before[place])
+  }
+
+  var kept = 0, is_ever_needed = false
+  for pair in pairs {
+    row = columns.parts(@before.export, @after.export, pair)
+    before = links.join(row.before, columns.separator)
+    after = links.join(row.after, columns.separator)
+    rule = formula_for(attempt.rules, Cell { before, after }) else continue
+    is_needed = rule is :unchanged or not omissions.is_omitted(columns, row, place, rule)
+    if is_needed { is_ever_needed = true }
+
+    // A time of midnight isn't needed to tell the instant, but it isn't lost either.
+    if is_needed or (rule is :date(_) | :number(_) and rule.damage() is none) { kept += 1 }
+    if is_ever_needed and kept * one_in > pairs.size { return true }
+  }
+
+  false
 }
 
 // Returns a rule that works the new value out from the old one. Any parts at all could be recoded

@@ -34,3 +34,82 @@ test "it's a space if the contents show none" {
   whole = each("x-y", "")
   expect separator_for(9, at => ("a{at};b{at}", whole)) == " "
 }
+
+// Tries ten rows of parts and wholes as a merge, or the other way round as a split.
+fn is_accepted(is_split: Bool, row: fn(Int) -> (Text, Text)) -> Bool {
+  count = row(0).0.split(';').count()
+  parts = fixtures.export(["a", "b", "c"][..count].join(";"), 10, at => row(at).0)
+  wholes = fixtures.export("id;whole", 10, at => "{at};{row(at).1}")
+  places = List.filled_by(count, at => Size(at))
+  (before, after) = if is_split { (Side(wholes), Side(parts)) } else { (Side(parts), Side(wholes)) }
+  columns = if is_split {
+    Link { before: [1], after: places }
+  } else {
+    Link { before: places, after: [1] }
+  }
+
+  pairs = fixtures.in_order(10)
+  tables = Tables { before, after, pairs }
+  tables.accepts(tables.best_separator(columns))
+}
+
+test "most rows have to be explained, and half isn't most" {
+  (is_split, right) = (each(false, true), each(5, 6))
+  expect is_accepted(
+    is_split,
+    at => ("a{at};b{at}", if at < right { "a{at} b{at}" } else { "{at}" }),
+  ) == (right == 6)
+}
+
+test "a sparse part is judged by its own rows" {
+  (is_split, right) = (each(false, true), each(0, 1, 2))
+  accepted = is_accepted(is_split, at => {
+    (
+      "a{at};{if at < 3 { "b{at}" } else { "NULL" }}",
+      if at < right { "a{at} b{at}" } else { "a{at}" },
+    )
+  })
+
+  expect accepted == (right == 2)
+}
+
+test "a part with no values, or parts that were recoded, aren't accepted" {
+  is_split = each(false, true)
+  expect not is_accepted(is_split, at => ("a{at};", "a{at}"))
+  expect not is_accepted(is_split, at => ("a{at % 2};b", ["left", "right"][at % 2]))
+}
+
+test "a part may be truncated, but not cut away" {
+  width = each(5, 6, 7, 8, 9)
+  expect is_accepted(false, at => ("road{at};{at}town", "road{at} {at}town".first_chars(width)))
+    == (width > 6)
+}
+
+test "a part that never varies is accepted only if it shows in the whole" {
+  is_split = each(false, true)
+  (parts, whole, is_shown) = each(
+    ("#;US", "# US", true),
+    ("#;US", "#", false),
+    ("US;#", "#", false),
+    ("#;US;Earth", "#", false),
+    ("#;-", "#", false),
+  )
+  accepted = is_accepted(is_split, at => (parts.replace("#", "A{at}"), whole.replace("#", "A{at}")))
+  expect accepted == is_shown
+}
+
+test "a time that was dropped, or that a shift makes up for, is cut away" {
+  is_split = each(false, true)
+  time = each("09:00", "00:00", "0#:30")
+  expect not is_accepted(is_split, at => {
+    ("2021-03-2{at};{time.replace("#", "{at}")}", "2021-03-2{at}")
+  })
+}
+
+test "a time that's mostly midnight isn't cut away" {
+  is_split = each(false, true)
+  expect is_accepted(is_split, at => {
+    time = if at == 8 { "09:30" } else { "00:00" }
+    ("2021-03-2{at};{time}", "2021-03-2{at}T{time}")
+  })
+}

@@ -9,6 +9,8 @@ pub data Link { before: List<Size>, after: List<Size>, separator: Text = " " }
 
 pub const most_parts = 4
 
+pub fn Link.part_count(self) -> Size { max(@before.size, @after.size) }
+
 pub fn Link.is_merge(self) -> Bool { @before.size > 1 }
 
 pub fn Link.is_split(self) -> Bool { @after.size > 1 }
@@ -31,6 +33,13 @@ pub fn Link.parts(self, before: Export, after: Export, pair: RowPair) -> Parts {
   from before, after
 
   Parts { before: parts(before, @before, pair.before), after: parts(after, @after, pair.after) }
+}
+
+// Returns the cells of a merge's or a split's row, whichever side its parts are on.
+pub fn Link.parts_and_whole(self, row: Parts) -> ([Str], Str) {
+  from row
+
+  if @is_split() { (row.after, row.before[0]) } else { (row.before, row.after[0]) }
 }
 
 // Returns a row's cells in these columns, as they were exported.
