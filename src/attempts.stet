@@ -3,7 +3,6 @@
 import ./cells { Cell }
 import ./changes
 import ./explaining
-import ./exports { Export }
 import ./links { Link }
 import ./matching { Side }
 import ./omissions
@@ -28,37 +27,32 @@ pub fn sample(pairs: [RowPair]) -> List<RowPair> {
 }
 
 // Finds the separator that explains most rows, for parts whose order is known.
-pub fn Tables.best_separator(self, columns: Link) -> Attempt {
-  @best([columns]) else panic("a space is always tried")
-}
+pub fn Tables.best_separator(self, columns: Link) -> Attempt { @best(columns, _ => []) }
 
-// Chooses among these links and their separators by a sample, and tries the winner on every row.
-// The rows that it misses then join the sample, until they bring no better one to light.
-fn Tables.best(self, proposals: [Link]) -> Attempt? {
-  var best: Attempt? = none, rows = @telling_rows(proposals)
-  while @favorite(proposals, rows.keys()) is some(columns) and best?.columns != columns {
-    challenger = @attempt(columns)
-    if best is some(known) and challenger.merit() <= known.merit() { break }
-    rows.extend(challenger.misses)
+// Chooses among this link, its rivals and their separators by a sample, and tries the winner on
+// every row. The rows that it misses then join the sample, until they bring no better one to light.
+pub fn Tables.best(self, columns: Link, rivals: fn([RowPair]) -> List<Link>) -> Attempt {
+  var rows = @telling_rows(columns)
+  var best = @attempt(@favorite([columns] + rivals(rows.keys()), rows.keys()))
+  while not best.misses.is_empty() {
+    rows.extend(best.misses)
+    favorite = @favorite([copy columns] + rivals(rows.keys()), rows.keys())
+    if favorite == best.columns { break }
+    challenger = @attempt(favorite)
+    if challenger.merit() <= best.merit() { break }
     best = challenger
   }
 
   best
 }
 
-pub fn Attempt.merit(self) -> (Int, Int) { (@explained, @unchanged) }
+fn Attempt.merit(self) -> (Int, Int) { (@explained, @unchanged) }
 
 // Rows picked evenly could miss every value of a sparse part, such as a middle name.
-fn Tables.telling_rows(self, proposals: [Link]) -> Set<RowPair> {
+fn Tables.telling_rows(self, columns: Link) -> Set<RowPair> {
   var rows = Set<RowPair>()
-  for at in Set.of(proposals.flat_map(link => link.before)) {
-    rows.extend(sample(@old_rows_with_values(at)))
-  }
-
-  for at in Set.of(proposals.flat_map(link => link.after)) {
-    rows.extend(sample(@new_rows_with_values(at)))
-  }
-
+  for at in columns.before { rows.extend(sample(@old_rows_with_values(at))) }
+  for at in columns.after { rows.extend(sample(@new_rows_with_values(at))) }
   rows
 }
 
@@ -72,20 +66,33 @@ pub fn Tables.new_rows_with_values(self, at: Size) -> List<RowPair> {
   @pairs.filter(pair => not cells.is_null(column.cell(pair.after)))
 }
 
-// A tie goes to the earlier proposal.
-fn Tables.favorite(self, proposals: [Link], rows: [RowPair]) -> Link? {
+fn Tables.favorite(self, proposals: [Link], rows: [RowPair]) -> Link {
+  @with_excerpt(rows, few => few.best_of(proposals).columns)
+}
+
+// Whether these rows suggest that the link would be accepted. The bar is lower for a sample.
+pub fn Tables.is_promising(self, columns: Link, rows: [RowPair]) -> Bool {
+  @with_excerpt(rows, few => few.bears_out(few.best_of([columns]), one_in: 3))
+}
+
+fn Tables.with_excerpt<T: Owned>(self, rows: [RowPair], study: fn(Tables) -> T) -> T {
   old_rows = @before.export.excerpt(rows.map(pair => pair.before))
   new_rows = @after.export.excerpt(rows.map(pair => pair.after))
   before = Side { export: old_rows, profiles: @before.profiles }
   after = Side { export: new_rows, profiles: @after.profiles }
   pairs = List.filled_by(rows.size, row => RowPair { before: row, after: row })
-  proposals
-    .flat_map(link => with_separators(link, old_rows, new_rows, pairs))
-    .max_by(link => Tables { before, after, pairs }.attempt(link).merit())
+  study(Tables { before, after, pairs })
 }
 
-fn with_separators(link: Link, before: Export, after: Export, pairs: [RowPair]) -> List<Link> {
-  rows = pairs.map(pair => link.parts(before, after, pair))
+// A tie goes to the earlier proposal.
+fn Tables.best_of(self, proposals: [Link]) -> Attempt {
+  tried =
+    Set.of(proposals).keys().flat_map(link => @with_separators(link)).map(link => @attempt(link))
+  tried.max_by(attempt => attempt.merit()) else panic("a space is always tried")
+}
+
+fn Tables.with_separators(self, link: Link) -> List<Link> {
+  rows = @pairs.map(pair => link.parts(@before.export, @after.export, pair))
   examples = rows.map(row => {
     (parts, whole) = link.parts_and_whole(row)
     Example { parts, whole }

@@ -1,11 +1,13 @@
 // Puts the whole comparison together, and says whether the migration worked.
 import parallel
+import ./attempts { Tables }
 import ./audits { Audit }
 import ./cells { Cell, Parts }
 import ./changes
 import ./explaining
 import ./exports { Column, Export }
 import ./hints { Hints }
+import ./joins
 import ./key_collapses
 import ./key_search
 import ./keys { Part }
@@ -56,11 +58,49 @@ pub fn compare(before: Export, after: Export, hints: Hints = Hints {}) -> Compar
   (old_side, new_side) = (Side(before), Side(after))
   key = choose_key(old_side, new_side, hints) else fail NoKey {}
   rows = keys.pair(old_side, new_side, key)
-  matches = matching.match_columns(old_side, new_side, rows.pairs, given_matches(key, hints))
-  findings = parallel.map(matches, found => examine(old_side, new_side, rows.pairs, found))
+  findings = compare_columns(old_side, new_side, rows.pairs, given_matches(key, hints))
   collapsed_keys = key_collapses.find(before, after, key.map(part => part.columns), rows.unpaired)
   dropped = dropped_columns(before, findings)
   Comparison { key, rows, collapsed_keys, findings, dropped }
+}
+
+// The findings are in the order of the old columns.
+fn compare_columns(
+  before: Side,
+  after: Side,
+  pairs: [RowPair],
+  given: [(Link, Basis)],
+) -> List<Finding> {
+  var findings = List<Finding>(), matches = matching.match_columns(before, after, pairs, given)
+  while not matches.is_empty() {
+    findings += parallel.map(matches, found => examine(before, after, pairs, found))
+    matches = regroup(before, after, pairs, edit findings)
+  }
+
+  findings.sorted_by(finding => finding.columns.place())
+}
+
+// Returns any merges and splits, and removes the findings that they take columns from. The columns
+// that this leaves without a counterpart are matched afresh.
+fn regroup(
+  before: Side,
+  after: Side,
+  pairs: [RowPair],
+  edit findings: List<Finding>,
+) -> List<Match> {
+  settled =
+    findings.filter_map(finding => if finding.is_settled() { finding.columns } else { none })
+  loose = findings.filter_map(finding => if finding.is_settled() { none } else { finding.columns })
+  joined = joins.find(Tables { before, after, pairs }, settled, loose)
+  if joined.is_empty() { return [] }
+  findings.retain(finding => not joined.any(found => found.columns.overlaps(finding.columns)))
+  taken = findings.map(finding => finding.columns) + joined.map(found => found.columns)
+  joined + matching.match_rest(before, after, pairs, taken)
+}
+
+// No merge or split takes a column from the key, from --pair, from an intact pair or from another.
+fn Finding.is_settled(self) -> Bool {
+  @basis is :key | :named_key | :named or @audit.health() is :intact or @columns.part_count() > 1
 }
 
 fn given_matches(key: [Part], hints: Hints) -> List<(Link, Basis)> {

@@ -705,3 +705,161 @@ test "doubtful rows follow the unexplained ones, and are cut short in the same w
     `key "6" (old line 8; new line 8): "A6 B C" → "A6" + "B C"`,
   ])
 }
+
+test "three merged names are found, and are intact" with scenarios {
+  before = """
+    id,first,middle,last
+    101,Ann,,Lee
+    102,Bob,J,Ray
+    103,Carla,Marie,Diaz
+    104,Dmitri,NULL,Novak
+    105,Eve,K,van Dyke
+    106,Ann,,Okafor
+    """
+  after = """
+    no,full_name
+    106,Ann Okafor
+    101,Ann Lee
+    102,Bob J Ray
+    103,Carla Marie Diaz
+    104,Dmitri Novak
+    105,Eve K van Dyke
+    """
+  ending = """
+      first + middle + last → full_name: intact
+        Merged with " "
+        Best: unchanged (fits 6 rows, doesn't fit 0)
+
+    Did the migration work? Yes. Every row was paired, and every value is intact.
+    """
+  expect_ending(before, after, "", 0, ending)
+}
+
+test "a split is found, and two Portlands aren't a collapse" with scenarios {
+  before = """
+    id,place
+    101,"Austin, TX"
+    102,"Portland, OR"
+    103,"Portland, ME"
+    104,"New York, NY"
+    105,
+    106,"Dallas, TX"
+    """
+  after = """
+    no,state,city
+    101,TX,Austin
+    102,OR,Portland
+    103,ME,Portland
+    104,NY,New York
+    105,,
+    106,TX,Dallas
+    """
+  ending = """
+      place → city + state: intact
+        Split at ", "
+        Best: unchanged (fits 6 rows, doesn't fit 0)
+
+    Did the migration work? Yes. Every row was paired, and every value is intact.
+    """
+  expect_ending(before, after, "", 0, ending)
+}
+
+test "a merge is found in another order and case, beside a lost column" with scenarios {
+  before = """
+    id,first,last,fax
+    101,Ann,Lee,
+    102,Bob,Ray,555-0141
+    103,Carla,Diaz,
+    104,Dmitri,Novak,
+    105,Eve,Patel,
+    106,Fay,Okafor,
+    """
+  after = """
+    no,name
+    101,"LEE, ANN"
+    102,"RAY, BOB"
+    103,"DIAZ, CARLA"
+    104,"NOVAK, DMITRI"
+    105,"PATEL, EVE"
+    106,"OKAFOR, FAY"
+    """
+  ending = """
+      last + first → name: altered
+        Merged with ", "
+        Best: upper-cased (fits 6 rows, doesn't fit 0)
+          6 rows changed, such as "Lee" + "Ann" → "LEE, ANN"
+      fax: LOST, since no new column corresponds to it
+
+    Did the migration work? No.
+      Lost columns: fax
+      Altered columns: last + first
+    """
+  expect_ending(before, after, "", 1, ending)
+}
+
+test "a merge is found with a wrong row, and its collapse is a loss" with scenarios {
+  before = """
+    id,first,last
+    101,Mary Ann,Lee
+    102,Bob,Ray
+    103,Mary,Ann Lee
+    104,Dmitri,Novak
+    105,Eve,Patel
+    106,Fay,Okafor
+    """
+  after = """
+    no,name
+    101,Mary Ann Lee
+    102,Bob Ray
+    103,Mary Ann Lee
+    104,Dmitri Novak
+    105,Gus Silva
+    106,Fay Okafor
+    """
+  ending = """
+      first + last → name: DAMAGED
+        Merged with " "
+        Best: unchanged (fits 5 rows, doesn't fit 1)
+        Lost: 2 distinct old values collapsed into 1
+          "Mary Ann" + "Lee", "Mary" + "Ann Lee" → "Mary Ann Lee"
+        Unexplained: 1 row
+          key "105" (old line 6; new line 6): "Eve" + "Patel" → "Gus Silva"
+
+    Did the migration work? No.
+      Damaged columns: first + last
+    """
+  expect_ending(before, after, "", 1, ending)
+}
+
+test "a split that could have been made another way is altered" with scenarios {
+  before = """
+    id,name
+    101,Ann Lee
+    102,Mary Jo Ray
+    103,Carla Diaz
+    104,Cher
+    105,Eve Patel
+    106,Fay Okafor
+    """
+  after = """
+    no,given,family
+    101,Ann,Lee
+    102,Mary,Jo Ray
+    103,Carla,Diaz
+    104,,Cher
+    105,Eve,Patel
+    106,Fay,Okafor
+    """
+  ending = """
+      name → given + family: altered
+        Split at " "
+        Best: unchanged (fits 6 rows, doesn't fit 0)
+        Could have been split another way: 2 rows
+          key "102" (old line 3; new line 3): "Mary Jo Ray" → "Mary" + "Jo Ray"
+          key "104" (old line 5; new line 5): "Cher" → "" + "Cher"
+
+    Did the migration work? Maybe. No loss was found, but check that this is what you intended.
+      Altered columns: name
+    """
+  expect_ending(before, after, "", 3, ending)
+}

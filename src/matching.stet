@@ -40,8 +40,7 @@ pub fn Side.profile(self, columns: [Size], joined: Column) -> Profile {
 
 data Candidate { columns: ColumnPair, rules: List<Rule>, rank: F64? }
 
-// Matches the given columns, then the rest by their contents, the clearest first, and last those
-// that only share a heading. The result is in the order of the old columns.
+// Matches the given columns, and then the rest. The result is in the order of the old columns.
 pub fn match_columns(
   before: Side,
   after: Side,
@@ -54,7 +53,24 @@ pub fn match_columns(
 
   var matches =
     parallel.map(given, ((columns, basis)) => match_given(before, after, pairs, columns, basis))
-  promising = shortlist(before, after, pairs, matches)
+  matches += match_rest(before, after, pairs, matches.map(found => found.columns))
+  matches.sorted_by(found => found.columns.place())
+}
+
+// Matches the columns that aren't taken by their contents, the clearest first, and last those that
+// only share a heading.
+pub fn match_rest(
+  before: Side,
+  after: Side,
+  pairs: [RowPair],
+  take taken: List<Link>,
+) -> List<Match> {
+  claim every found in result {
+    explains_plainly(found.rules, before.export, after.export, found.columns, pairs)
+  }
+
+  var matches = List<Match>()
+  promising = shortlist(before, after, pairs, taken)
   var candidates = parallel.map(promising, columns => study(before, after, columns, pairs))
   candidates.sort_by(
     candidate => (
@@ -64,7 +80,8 @@ pub fn match_columns(
     )
   )
   for candidate in candidates {
-    if candidate.rank is not none and is_free(matches, candidate.columns) {
+    if candidate.rank is not none and is_free(taken, candidate.columns) {
+      taken.push(candidate.columns.link())
       matches.push(Match {
         columns: candidate.columns.link(),
         basis: :contents,
@@ -76,7 +93,8 @@ pub fn match_columns(
   for old_column in 0..before.export.columns.size {
     for new_column in 0..after.export.columns.size {
       columns = ColumnPair { before: old_column, after: new_column }
-      if is_free(matches, columns) and heading_likeness(before, after, columns) >= same_words {
+      if is_free(taken, columns) and heading_likeness(before, after, columns) >= same_words {
+        taken.push(columns.link())
         matches.push(Match {
           columns: columns.link(),
           basis: :heading,
@@ -86,7 +104,7 @@ pub fn match_columns(
     }
   }
 
-  matches.sorted_by(found => found.columns.place())
+  matches
 }
 
 fn match_given(before: Side, after: Side, pairs: [RowPair], columns: Link, basis: Basis) -> Match {
@@ -119,9 +137,9 @@ pub spec fn is_untouched(before: Export, after: Export, columns: Link, pairs: [R
   }
 }
 
-fn is_free(matches: [Match], columns: ColumnPair) -> Bool {
+fn is_free(taken: [Link], columns: ColumnPair) -> Bool {
   link = columns.link()
-  not matches.any(found => found.columns.overlaps(link))
+  not taken.any(other => other.overlaps(link))
 }
 
 fn study(
@@ -155,7 +173,7 @@ fn study(
 const sample_strictness = 0.7
 
 // Tries every free pair of columns on a few rows, and returns those worth trying on all of them.
-fn shortlist(before: Side, after: Side, pairs: [RowPair], taken: [Match]) -> List<ColumnPair> {
+fn shortlist(before: Side, after: Side, pairs: [RowPair], taken: [Link]) -> List<ColumnPair> {
   parallel
     .filled_by(before.export.columns.size, old_column => {
       sample = telling_rows(before.export.columns[old_column], pairs)
