@@ -1,11 +1,13 @@
 // Searches for merges and splits, once the columns have been matched one to one.
 import parallel
 import ./attempts { Attempt, Tables }
+import ./changes
 import ./links { Link }
 import ./matching { Match }
 import ./orders
 import ./pairing { RowPair }
 import ./separators { Example }
+import ./timestamps
 
 type Kind = merge | split
 
@@ -14,6 +16,8 @@ data Candidate {
   column: Size,
   rows: List<RowPair>,
   is_spare: Bool,  // It would otherwise be lost, or only in the new export.
+  has_dates: Bool,
+  has_times: Bool,
 }
 
 data Search { tables: read Tables, kind: Kind, loose: [Link] }
@@ -44,12 +48,7 @@ fn Search.run(self, settled: [Link]) -> List<Attempt> {
   }
 
   if not @parts_of(free).any(column => @is_spare(column)) { return [] }
-  candidates = parallel.map(@parts_of(free), column => Candidate {
-    column,
-    rows: attempts.sample(@rows_with_values(column)),
-    is_spare: @is_spare(column),
-  })
-
+  candidates = parallel.map(@parts_of(free), column => @candidate(column))
   parallel.map(@wholes_of(free), whole => @best_for(whole, candidates)).filter_map(best => best)
 }
 
@@ -61,16 +60,37 @@ fn Search.is_spare(self, column: Size) -> Bool {
   not @loose.any(link => @parts_of(link).has(column))
 }
 
+fn Search.candidate(self, column: Size) -> Candidate {
+  (side, rows) = match @kind {
+    :merge => (@tables.before, attempts.sample(@tables.old_rows_with_values(column)))
+    :split => (@tables.after, attempts.sample(@tables.new_rows_with_values(column)))
+  }
+
+  values = side.export.columns[column].values
+  Candidate {
+    column,
+    rows,
+    is_spare: @is_spare(column),
+    has_dates: side.profiles[column].order is not :no_dates,
+    has_times: changes.spread(values.size, rows.size).any(at => timestamps.is_time(values[at])),
+  }
+}
+
 // The proposals are tried on a sample first, since most columns aren't the whole of any.
 fn Search.best_for(self, whole: Size, all: [Candidate]) -> Attempt? {
-  candidates = @likeliest(whole, all)
-  if candidates.size < 2 or not candidates.any(candidate => candidate.is_spare) { return none }
-  rows = Set.of(candidates.flat_map(candidate => candidate.rows)).keys()
-  for link in @proposals(whole, candidates, rows) {
-    if not @tables.is_promising(link, rows) { continue }
+  (spellers, stamps) = (@likeliest(whole, all), @dates_and_times(whole, all))
+  var rows = Set<RowPair>()
+  for candidate in all {
+    if spellers.has(candidate) or stamps.any(link => @parts_of(link).has(candidate.column)) {
+      rows.extend(candidate.rows)
+    }
+  }
+
+  for link in @spellings(whole, spellers, rows.keys()) + stamps {
+    if not @tables.is_promising(link, rows.keys()) { continue }
     best = @tables.best(link, telling => {
-      @proposals(whole, candidates, telling)
-        .filter(rival => rival.part_count() == link.part_count())
+      rivals = @spellings(whole, spellers, telling) + stamps
+      rivals.filter(rival => rival.part_count() == link.part_count())
     })
 
     if @tables.accepts(best) and not @has_better_counterpart(best) { return best }
@@ -93,11 +113,32 @@ fn Search.likeliest(self, whole: Size, all: [Candidate]) -> List<Candidate> {
     .sorted_by(candidate => candidate.column)
 }
 
-fn Search.proposals(self, whole: Size, candidates: [Candidate], rows: [RowPair]) -> List<Link> {
+// Returns the likeliest ways for the candidates to spell the whole, the longest first.
+fn Search.spellings(self, whole: Size, candidates: [Candidate], rows: [RowPair]) -> List<Link> {
+  if not candidates.any(candidate => candidate.is_spare) { return [] }
   examples = @examples(candidates.map(candidate => candidate.column), whole, rows)
   orders.propose(examples, candidates.size)
     .filter(order => order.any(at => candidates[at].is_spare))
     .map(order => @link(order.map(at => candidates[at].column), whole))
+}
+
+// A date and a time needn't spell their whole, since all three can be written in many ways.
+fn Search.dates_and_times(self, whole: Size, all: [Candidate]) -> List<Link> {
+  var found = List<Link>()
+  for time in all {
+    if not time.has_times { continue }
+    for day in all {
+      parts = [day.column, time.column]
+      if day.has_dates
+          and day.column != time.column
+          and (day.is_spare or time.is_spare)
+          and timestamps.keep_step(@examples(parts, whole, time.rows)) {
+        found.push(@link(parts, whole))
+      }
+    }
+  }
+
+  found
 }
 
 // Whether the whole is already matched with a column that's no part, and that explains more rows.
@@ -126,13 +167,6 @@ fn Search.link(self, parts: [Size], whole: Size) -> Link {
   match @kind {
     :merge => Link { before: parts, after: [whole] }
     :split => Link { before: [whole], after: parts }
-  }
-}
-
-fn Search.rows_with_values(self, part: Size) -> List<RowPair> {
-  match @kind {
-    :merge => @tables.old_rows_with_values(part)
-    :split => @tables.new_rows_with_values(part)
   }
 }
 

@@ -139,3 +139,37 @@ test "five parts are too many" {
 
   expect found == ["a lost", "b lost", "c lost", "d lost", "e lost"]
 }
+
+test "a date and a time are found, however they and their whole are written" {
+  (whole, health) = each(
+    ("2021-03-DDTHH:MM:00", "intact"),
+    ("March DD, 2021 HH:MM", "intact"),
+    ("2021-03-DD HH:MM+02:00", "altered"),
+    ("2021-04-DD HH:MM", "altered"),
+  )
+  is_split = each(false, true)
+  headings = if is_split { ("at", "time;other;day") } else { ("time;other;day", "at") }
+  found = outline(15, headings, at => {
+    (day, hour, minute) = (13 + at, 1 + scatter(at, 1, 11), 10 + scatter(at, 2, 50))
+    parts = "{hour}:{minute} PM;{scatter(at, 3, 28) + 1}/01/2020;{day}/03/2021"
+    joined = whole.replace("DD", "{day}").replace("HH", "{hour + 12}").replace("MM", "{minute}")
+    if is_split { (joined, parts) } else { (parts, joined) }
+  })
+
+  // A split can't keep the zone, and each of these times has the separator in it.
+  split_health = if whole.has('+') { "damaged" } else { "altered" }
+  expect found
+    == if is_split {
+      ["at=day+time {split_health}"]
+    } else {
+      ["day+time=at {health}", "other lost"]
+    }
+}
+
+test "a time that was dropped is lost, and not merged" {
+  found = outline(15, ("day;time", "day"), at => {
+    ("{13 + at}/03/2021;09:{if at % 5 == 0 { "15" } else { "00" }}", "2021-04-{13 + at}")
+  })
+
+  expect found == ["day=day altered", "time lost"]
+}

@@ -641,7 +641,7 @@ test "a named merge that was truncated is damaged" with scenarios {
   expect_ending(before, after, "--pair street+town=address", 1, ending)
 }
 
-test "a named merge of a date and a time may be written another way" with scenarios {
+test "a merge of a date and a time may be written another way, named or not" with scenarios {
   before = """
     id,day,time
     101,15/03/2021,09:30:00
@@ -664,7 +664,7 @@ test "a named merge of a date and a time may be written another way" with scenar
 
     Did the migration work? Yes. Every row was paired, and every value is intact.
     """
-  expect_ending(before, after, "--pair day+time=placed_at", 0, ending)
+  expect_ending(before, after, each("--pair day+time=placed_at", ""), 0, ending)
 }
 
 test "a column of the key can't be named as a part" with scenarios {

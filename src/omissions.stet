@@ -1,6 +1,7 @@
 // Tells whether a rule that fits a row of a merge or a split does so by cutting a part away.
 import ./cells { Cell, Parts }
 import ./date_rules { DateRule }
+import ./dates { nanos_per_day }
 import ./links { Link }
 import ./number_rules { NumberRule }
 import ./rules { Rule }
@@ -17,7 +18,7 @@ pub fn is_omitted(columns: Link, row: Parts, place: Size, rule: Rule) -> Bool {
       Cell { before: rest, after: whole }
     }
 
-    rule.fits(cell) or without_offset(rule)?.fits(cell) == true
+    rule.fits(cell) or without_offset(rule).any(plainer => plainer.fits(cell))
   })
 }
 
@@ -41,12 +42,19 @@ fn plain(text: Str) -> Text {
   text_edits.apply_all([:strip_accents, :drop_punctuation, :upper], text)
 }
 
-// An offset can make up for a part that's the same in every row, such as a time of 09:00.
-fn without_offset(rule: Rule) -> Rule? {
+// An offset can make up for a part that's the same in every row, such as a time of 09:00. This
+// returns what the rule might have been without that.
+fn without_offset(rule: Rule) -> List<Rule> {
   match rule {
-    :date(date) => :date(DateRule { ..date, shift_nanos: 0, zone: :kept })
-    :number(number) if number.operation is :add(_) =>
-      :number(NumberRule { ..number, operation: :keep })
-    else => none
+    :date(date) => {
+      whole_days = date.shift_nanos - date.shift_nanos.floor_mod(nanos_per_day)
+      [whole_days, whole_days + nanos_per_day].map(shift_nanos => {
+        Rule.date(DateRule { ..date, shift_nanos, zone: :kept })
+      })
+    }
+    :number(number) if number.operation is :add(_) => [
+      :number(NumberRule { ..number, operation: :keep }),
+    ]
+    else => []
   }
 }
