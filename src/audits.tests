@@ -1,5 +1,4 @@
 import ./date_rules { DateRule, Reading }
-import ./fixtures
 import ./links
 import ./number_rules
 
@@ -7,9 +6,7 @@ fn cells_of(rows: [(Str, Str)]) -> List<Cell> {
   rows.map(((before, after)) => Cell { before, after })
 }
 
-fn audit_cells(rules: [Rule], rows: [Cell]) -> Audit {
-  audit(rules, rows, fixtures.undivided(rows))
-}
+fn audit_cells(rules: [Rule], rows: [Cell]) -> Audit { audit(rules, rows, cells.undivided(rows)) }
 
 test "a rule is counted over all the rows, and not just those that were left" {
   result = audit_cells([:unchanged, :edited([:upper])], cells_of([

@@ -156,22 +156,35 @@ spec fn mentions_all(findings: [Finding], dropped: [Size], before: Export) -> Bo
 // Everything that the searches proposed is checked here, against the exports themselves.
 fn examine(before: Side, after: Side, pairs: [RowPair], found: Match) -> Finding {
   columns = found.columns
-  (old_column, new_column) = (columns.old_column(before.export), columns.new_column(after.export))
   Finding {
     columns,
     basis: found.basis,
     is_misplaced: found.basis is not :named | :named_key
       and matching.is_misplaced(before.export, after.export, columns),
     rules: found.rules,
-    audit: audits.audit(
-      found.rules,
-      changes.cells_between(old_column, new_column, pairs),
-      paired_parts(before.export, after.export, columns, pairs),
-      before.profile(columns.before, old_column),
-      after.profile(columns.after, new_column),
-      columns.separator,
-    ),
+    audit: audit_match(before, after, pairs, found),
   }
+}
+
+// Columns that stand alone are read where they are, since copying them slows every comparison.
+fn audit_match(before: Side, after: Side, pairs: [RowPair], found: Match) -> Audit {
+  columns = found.columns
+  if columns.before is [old_at] and columns.after is [new_at] {
+    rows = changes.cells_between(before.export.columns[old_at], after.export.columns[new_at], pairs)
+    (old_profile, new_profile) = (before.profiles[old_at], after.profiles[new_at])
+    parts = cells.undivided(rows)
+    return audits.audit(found.rules, rows, parts, old_profile, new_profile, columns.separator)
+  }
+
+  (old_column, new_column) = (columns.old_column(before.export), columns.new_column(after.export))
+  audits.audit(
+    found.rules,
+    changes.cells_between(old_column, new_column, pairs),
+    paired_parts(before.export, after.export, columns, pairs),
+    before.profile(columns.before, old_column),
+    after.profile(columns.after, new_column),
+    columns.separator,
+  )
 }
 
 // Returns each paired row's cells, with any parts joined.

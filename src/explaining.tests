@@ -10,7 +10,7 @@ fn findings(rows: Size, row: fn(Int) -> (Text, Text)) -> Text {
   pairs = fixtures.in_order(rows)
   found = explain(changes.between(before, after, pairs), profile(before), profile(after))
   paired = changes.cells_between(before, after, pairs)
-  audit = audits.audit(found.rules, paired, fixtures.undivided(paired))
+  audit = audits.audit(found.rules, paired, cells.undivided(paired))
   parts = audit.tallies.map(tally => "{tally.rule.describe()}: {tally.first_to_fit.size}")
   (parts + ["unexplained: {audit.unexplained.size}"]).join("; ")
 }

@@ -1,6 +1,5 @@
 // Helpers that several modules' tests share.
 import random
-import ./cells { Cell, Parts }
 import ./exports { Column, Export }
 import ./pairing { RowPair }
 
@@ -8,10 +7,6 @@ pub fn column(cells: [Text]) -> Column {
   var values = Map<Text, ()>()
   value_ids = cells.map(cell => Size(values.position_or_insert(cell, ())))
   Column { heading: "column", values: values.keys(), value_ids }
-}
-
-pub fn undivided(rows: [Cell]) -> List<Parts> {
-  rows.map(cell => Parts { before: [cell.before], after: [cell.after] })
 }
 
 pub fn in_order(rows: Size) -> List<RowPair> {

@@ -35,6 +35,18 @@ pub fn Link.parts(self, before: Export, after: Export, pair: RowPair) -> Parts {
   Parts { before: parts(before, @before, pair.before), after: parts(after, @after, pair.after) }
 }
 
+// Whether the row's joined parts differ from the other side. A report asks this of every row, so
+// cells that stand alone aren't copied.
+pub fn Link.is_changed(self, before: Export, after: Export, pair: RowPair) -> Bool {
+  if @before is [old_column] and @after is [new_column] {
+    return before.columns[old_column].cell(pair.before)
+      != after.columns[new_column].cell(pair.after)
+  }
+
+  row = @parts(before, after, pair)
+  join(row.before, @separator) != join(row.after, @separator)
+}
+
 // Returns the cells of a merge's or a split's row, whichever side its parts are on.
 pub fn Link.parts_and_whole(self, row: Parts) -> ([Str], Str) {
   from row

@@ -279,8 +279,7 @@ fn Report.parts(self, finding: Finding, at: Int) -> Parts {
 }
 
 fn Report.is_changed(self, finding: Finding, at: Int) -> Bool {
-  (row, separator) = (@parts(finding, at), finding.columns.separator)
-  links.join(row.before, separator) != links.join(row.after, separator)
+  finding.columns.is_changed(@before.export, @after.export, @comparison.rows.pairs[at])
 }
 
 fn quote_parts<T: Shown>(parts: [T]) -> Text { parts.map(part => quote("{part}")).join(" + ") }

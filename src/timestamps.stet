@@ -7,18 +7,21 @@ pub fn is_time(value: Str) -> Bool { dates.read("2000-01-01 {value}", :day_first
 // Each example's parts are a date and a time. Returns whether over a third of them are as far from
 // their wholes as each other, which allows for a change of zone.
 pub fn keep_step(examples: [Example]) -> Bool {
-  [Notation.day_first, :month_first].any(order => {
-    Notation.all.any(notation => {
-      var counts = Map<i128, Int>()
-      for example in examples {
-        joined = minute(example.parts.join(" "), order) else continue
-        whole = minute(example.whole, notation) else continue
-        counts.increment(whole - joined)
-      }
-
-      counts.any((_, rows) => rows * 3 > examples.size)
-    })
+  joined = examples.map(example => example.parts.join(" "))
+  starts = [Notation.day_first, :month_first].map(order => joined.map(text => minute(text, order)))
+  Notation.all.any(notation => {
+    ends = examples.map(example => minute(example.whole, notation))
+    starts.any(minutes => has_usual_gap(minutes, ends))
   })
+}
+
+fn has_usual_gap(starts: [i128?], ends: [i128?]) -> Bool {
+  var counts = Map<i128, Int>()
+  for at in 0..starts.size {
+    if starts[at] is some(start) and ends[at] is some(end) { counts.increment(end - start) }
+  }
+
+  counts.any((_, rows) => rows * 3 > starts.size)
 }
 
 // One side may have dropped its seconds.
