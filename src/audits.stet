@@ -51,6 +51,10 @@ pub fn audit(
   claim lists_first_fits(result.tallies, rows)
   claim result.lists_harm(rows)
   claim result.lists_collapses(exported)
+  claim every row in 0..exported.size {
+    result.doubtful.has(row) == is_doubtful(exported[row].after, separator)
+  }
+
   claim if before.numeric_mark() is some(known) { result.lists_lost_signs(rows, known) }
 
   // Nothing is found in a column that was left alone.
@@ -98,7 +102,7 @@ pub fn audit(
 }
 
 // An export can't show where a value should have been cut.
-fn is_doubtful(parts: [Str], separator: Str) -> Bool {
+pub fn is_doubtful(parts: [Str], separator: Str) -> Bool {
   if parts.size == 1 { return false }
   parts.any(part => part.contains(separator))
     or (parts.any(cells.is_null) and not parts.all(cells.is_null))

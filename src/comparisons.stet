@@ -54,6 +54,7 @@ pub fn compare(before: Export, after: Export, hints: Hints = Hints {}) -> Compar
 
   claim if succeeds { result.lists_collapsed_keys(before, after) }
   claim if succeeds { mentions_all(result.findings, result.dropped, before) }
+  claim if succeeds { mentions_once(result.findings, result.dropped, before) }
 
   (old_side, new_side) = (Side(before), Side(after))
   key = choose_key(old_side, new_side, hints) else fail NoKey {}
@@ -71,9 +72,27 @@ fn compare_columns(
   pairs: [RowPair],
   given: [(Link, Basis)],
 ) -> List<Finding> {
+  proved require before.is_profiled() and after.is_profiled()
+  claim every finding in result { finding.is_audit_of(before.export, after.export, pairs) }
+  claim every finding in result {
+    matching.explains_plainly(finding.rules, before.export, after.export, finding.columns, pairs)
+  }
+
   var findings = List<Finding>(), matches = matching.match_columns(before, after, pairs, given)
   while not matches.is_empty() {
-    findings += parallel.map(matches, found => examine(before, after, pairs, found))
+    invariant every finding in findings { finding.is_audit_of(before.export, after.export, pairs) }
+    invariant every finding in findings {
+      matching.explains_plainly(finding.rules, before.export, after.export, finding.columns, pairs)
+    }
+
+    invariant every found in matches {
+      matching.explains_plainly(found.rules, before.export, after.export, found.columns, pairs)
+    }
+
+    examined = parallel.map(matches, found => examine(before, after, pairs, found))
+    prove every finding in examined { finding.is_audit_of(before.export, after.export, pairs) }
+    findings += examined
+    prove every finding in findings { finding.is_audit_of(before.export, after.export, pairs) }
     matches = regroup(before, after, pairs, edit findings)
   }
 
@@ -88,6 +107,14 @@ fn regroup(
   pairs: [RowPair],
   edit findings: List<Finding>,
 ) -> List<Match> {
+  claim every finding in findings {
+    any kept in old findings { identical(kept, finding) }
+  }
+
+  claim every found in result {
+    matching.explains_plainly(found.rules, before.export, after.export, found.columns, pairs)
+  }
+
   settled =
     findings.filter_map(finding => if finding.is_settled() { finding.columns } else { none })
   loose = findings.filter_map(finding => if finding.is_settled() { none } else { finding.columns })
@@ -104,7 +131,10 @@ fn Finding.is_settled(self) -> Bool {
 }
 
 fn given_matches(key: [Part], hints: Hints) -> List<(Link, Basis)> {
-  key_links = key.map(part => part.columns.link())
+  // A key only clashes with --pair if an export has no rows, and its first column was taken.
+  key_links = key
+    .filter(part => not hints.matches.any(link => part.columns.clashes_with(link)))
+    .map(part => part.columns.link())
   named = hints.key.map(columns => columns.link()) + hints.matches
   key_links.map(link => (link, if named.has(link) { Basis.named_key } else { Basis.key }))
     + hints.matches.filter(link => not key_links.has(link)).map(link => (link, Basis.named))
@@ -122,7 +152,9 @@ fn choose_key(before: Side, after: Side, hints: Hints) -> List<Part>? {
 }
 
 fn dropped_columns(before: Export, findings: [Finding]) -> List<Size> {
+  require every at in 0..before.columns.size { uses(findings, at) <= 1 }
   claim mentions_all(findings, result, before)
+  claim mentions_once(findings, result, before)
 
   List.filled_by(before.columns.size, at => Size(at)).filter(at => {
     not is_empty(before.columns[at]) and not findings.any(finding => finding.columns.before.has(at))
@@ -131,12 +163,26 @@ fn dropped_columns(before: Export, findings: [Finding]) -> List<Size> {
 
 // So all that `audit` claims of a column's counts and losses is true of its paired cells.
 pub spec fn Finding.is_audit_of(self, before: Export, after: Export, pairs: [RowPair]) -> Bool {
-  rows = paired_cells(before, after, @columns, pairs)
-  parts = paired_parts(before, after, @columns, pairs)
-  old_profile = explaining.profile(@columns.old_column(before))
-  new_profile = explaining.profile(@columns.new_column(after))
-  audits.audit(@rules, rows, parts, old_profile, new_profile) returns _
-    and identical(@audit, audits.audit(@rules, rows, parts, old_profile, new_profile))
+  is_audit(@audit, @rules, @columns, before, after, pairs)
+}
+
+spec fn is_audit(
+  audit: Audit,
+  rules: [Rule],
+  columns: Link,
+  before: Export,
+  after: Export,
+  pairs: [RowPair],
+) -> Bool {
+  rows = paired_cells(before, after, columns, pairs)
+  parts = paired_parts(before, after, columns, pairs)
+  old_profile = explaining.profile(columns.old_column(before))
+  new_profile = explaining.profile(columns.new_column(after))
+  separator = columns.separator
+  audits.audit(rules, rows, parts, old_profile, new_profile, separator) returns _
+    and identical(audit, audits.audit(rules, rows, parts, old_profile, new_profile, separator))
+    and columns.has_cells(rows, before, after, pairs)
+    and columns.has_parts(parts, before, after, pairs)
 }
 
 pub spec fn Comparison.lists_collapsed_keys(self, before: Export, after: Export) -> Bool {
@@ -153,8 +199,25 @@ spec fn mentions_all(findings: [Finding], dropped: [Size], before: Export) -> Bo
   }
 }
 
+// Nor is any compared twice, or both compared and lost.
+spec fn mentions_once(findings: [Finding], dropped: [Size], before: Export) -> Bool {
+  every at in 0..before.columns.size {
+    uses(findings, at) <= 1
+      and if dropped.has(at) { not findings.any(finding => finding.columns.before.has(at)) }
+  }
+}
+
+// How many times an old column is compared, alone or as a part.
+fn uses(findings: [Finding], column: Int) -> Int {
+  findings.sum(finding => finding.columns.before.count(at => at == column))
+}
+
 // Everything that the searches proposed is checked here, against the exports themselves.
 fn examine(before: Side, after: Side, pairs: [RowPair], found: Match) -> Finding {
+  proved require before.is_profiled() and after.is_profiled()
+  claim result.is_audit_of(before.export, after.export, pairs)
+  claim result.columns == found.columns and identical(result.rules, found.rules)
+
   columns = found.columns
   Finding {
     columns,
@@ -168,23 +231,36 @@ fn examine(before: Side, after: Side, pairs: [RowPair], found: Match) -> Finding
 
 // Columns that stand alone are read where they are, since copying them slows every comparison.
 fn audit_match(before: Side, after: Side, pairs: [RowPair], found: Match) -> Audit {
+  proved require before.is_profiled() and after.is_profiled()
+  claim is_audit(result, found.rules, found.columns, before.export, after.export, pairs)
+
   columns = found.columns
   if columns.before is [old_at] and columns.after is [new_at] {
     rows = changes.cells_between(before.export.columns[old_at], after.export.columns[new_at], pairs)
     (old_profile, new_profile) = (before.profiles[old_at], after.profiles[new_at])
     parts = cells.undivided(rows)
+    prove identical(columns.old_column(before.export), before.export.columns[old_at])
+    prove identical(columns.new_column(after.export), after.export.columns[new_at])
+    prove identical(old_profile, explaining.profile(columns.old_column(before.export)))
+    prove identical(new_profile, explaining.profile(columns.new_column(after.export)))
+    prove identical(rows, paired_cells(before.export, after.export, columns, pairs))
+    prove identical(parts, paired_parts(before.export, after.export, columns, pairs))
+    prove columns.has_cells(rows, before.export, after.export, pairs)
+    prove columns.has_parts(parts, before.export, after.export, pairs)
     return audits.audit(found.rules, rows, parts, old_profile, new_profile, columns.separator)
   }
 
   (old_column, new_column) = (columns.old_column(before.export), columns.new_column(after.export))
-  audits.audit(
-    found.rules,
-    changes.cells_between(old_column, new_column, pairs),
-    paired_parts(before.export, after.export, columns, pairs),
-    before.profile(columns.before, old_column),
-    after.profile(columns.after, new_column),
-    columns.separator,
-  )
+  rows = changes.cells_between(old_column, new_column, pairs)
+  parts = columns.all_parts(before.export, after.export, pairs)
+  old_profile = before.profile(columns.before, old_column)
+  new_profile = after.profile(columns.after, new_column)
+  prove identical(old_profile, explaining.profile(old_column))
+  prove identical(new_profile, explaining.profile(new_column))
+  prove identical(rows, paired_cells(before.export, after.export, columns, pairs))
+  prove identical(parts, paired_parts(before.export, after.export, columns, pairs))
+  prove columns.has_cells(rows, before.export, after.export, pairs)
+  audits.audit(found.rules, rows, parts, old_profile, new_profile, columns.separator)
 }
 
 // Returns each paired row's cells, with any parts joined.
@@ -192,10 +268,18 @@ pub spec fn paired_cells(before: Export, after: Export, columns: Link, pairs: [R
   changes.cells_between(columns.old_column(before), columns.new_column(after), pairs)
 }
 
-pub fn paired_parts(before: Export, after: Export, columns: Link, pairs: [RowPair]) -> List<Parts> {
-  from before, after
-
-  pairs.map(pair => columns.parts(before, after, pair))
+// Returns the same rows as they were exported.
+pub spec fn paired_parts(
+  before: Export,
+  after: Export,
+  columns: Link,
+  pairs: [RowPair],
+) -> [Parts] {
+  if columns.before is [_] and columns.after is [_] {
+    cells.undivided(paired_cells(before, after, columns, pairs))
+  } else {
+    columns.all_parts(before, after, pairs)
+  }
 }
 
 pub fn is_empty(column: Column) -> Bool { column.values.all(cells.is_null) }

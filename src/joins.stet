@@ -25,9 +25,12 @@ data Search { tables: read Tables, kind: Kind, loose: [Link] }
 // Returns merges and splits that share no column. They take none from the `settled` links, but may
 // break up the `loose` ones.
 pub fn find(tables: Tables, settled: [Link], loose: [Link]) -> List<Match> {
+  claim every found in result { found.columns.part_count() > 1 }
+
   accepted = Kind.all.flat_map(kind => Search { tables, kind, loose }.run(settled))
   var found = List<Match>()
   for attempt in accepted.sorted_by(attempt => rank(attempt)) {
+    if attempt.columns.part_count() < 2 { panic("a merge or a split has several parts") }
     if not found.any(earlier => earlier.columns.overlaps(attempt.columns)) {
       found.push(Match { columns: attempt.columns, basis: :contents, rules: attempt.rules })
     }

@@ -1,6 +1,6 @@
 // Which columns are compared with which: one with one, several old ones that were merged into a new
 // one, or an old one that was split into several. The several are called parts.
-import ./cells { Parts }
+import ./cells { Cell, Parts }
 import ./exports { Column, Export }
 import ./pairing { RowPair }
 
@@ -23,16 +23,62 @@ pub fn Link.overlaps(self, other: Link) -> Bool {
 }
 
 // Each side is compared as if it were one column.
-pub fn Link.old_column(self, before: Export) -> Column {
-  joined_column(before, @before, @separator)
-}
+pub fn Link.old_column(self, before: Export) -> Column { column_of(before, @before, @separator) }
 
-pub fn Link.new_column(self, after: Export) -> Column { joined_column(after, @after, @separator) }
+pub fn Link.new_column(self, after: Export) -> Column { column_of(after, @after, @separator) }
 
 pub fn Link.parts(self, before: Export, after: Export, pair: RowPair) -> Parts {
   from before, after
 
   Parts { before: parts(before, @before, pair.before), after: parts(after, @after, pair.after) }
+}
+
+pub fn Link.all_parts(self, before: Export, after: Export, pairs: [RowPair]) -> List<Parts> {
+  from before, after
+  claim @has_parts(result, before, after, pairs)
+
+  pairs.map(pair => @parts(before, after, pair))
+}
+
+// Whether these are the paired rows, with any parts joined.
+pub spec fn Link.has_cells(
+  self,
+  rows: [Cell],
+  before: Export,
+  after: Export,
+  pairs: [RowPair],
+) -> Bool {
+  rows.size == pairs.size and every at, pair in pairs {
+    is_cell(rows[at].before, before, @before, pair.before, @separator)
+      and is_cell(rows[at].after, after, @after, pair.after, @separator)
+  }
+}
+
+spec fn is_cell(value: Str, export: Export, columns: [Size], row: Int, separator: Str) -> Bool {
+  if columns is [only] {
+    value == export.cell(only, row)
+  } else {
+    value == joined_cell(export, columns, row, separator)
+  }
+}
+
+// Whether these are the paired rows, as they were exported.
+pub spec fn Link.has_parts(
+  self,
+  rows: [Parts],
+  before: Export,
+  after: Export,
+  pairs: [RowPair],
+) -> Bool {
+  rows.size == pairs.size and every at, pair in pairs {
+    are_parts(rows[at].before, before, @before, pair.before)
+      and are_parts(rows[at].after, after, @after, pair.after)
+  }
+}
+
+pub spec fn are_parts(values: [Str], export: Export, columns: [Size], row: Int) -> Bool {
+  values.size == columns.size
+    and every at, column in columns { values[at] == export.cell(column, row) }
 }
 
 // Whether the row's joined parts differ from the other side. A report asks this of every row, so
@@ -57,6 +103,7 @@ pub fn Link.parts_and_whole(self, row: Parts) -> ([Str], Str) {
 // Returns a row's cells in these columns, as they were exported.
 pub fn parts(export: Export, columns: [Size], row: Int) -> List<Str> {
   from export
+  claim are_parts(result, export, columns, row)
 
   columns.map(at => export.columns[at].cell(row))
 }
@@ -67,11 +114,28 @@ pub fn join(values: [Str], separator: Str) -> Text {
   values.filter(value => not cells.is_null(value)).join(separator)
 }
 
+fn joined_cell(export: Export, columns: [Size], row: Int, separator: Str) -> Text {
+  join(parts(export, columns, row), separator)
+}
+
+fn column_of(export: Export, columns: [Size], separator: Str) -> Column {
+  if columns is [only] { export.columns[only] } else { joined_column(export, columns, separator) }
+}
+
 fn joined_column(export: Export, columns: [Size], separator: Str) -> Column {
-  if columns is [only] { return export.columns[only] }
+  claim every row in 0..result.value_ids.size {
+    result.cell_or_blank(row) == joined_cell(export, columns, row, separator)
+  }
+
   var seen = Map<Text, ()>(), value_ids = List<Size>()
   for row in 0..export.row_count() {
-    value_ids.push(seen.position_or_insert(join(parts(export, columns, row), separator), ()))
+    invariant value_ids.size == row
+    invariant every done in 0..row {
+      seen.keys().get(value_ids[done]) is some(value)
+        and value == joined_cell(export, columns, done, separator)
+    }
+
+    value_ids.push(seen.position_or_insert(joined_cell(export, columns, row, separator), ()))
   }
 
   Column { heading: "", values: seen.keys(), value_ids }

@@ -863,3 +863,10 @@ test "a split that could have been made another way is altered" with scenarios {
     """
   expect_ending(before, after, "", 3, ending)
 }
+
+test "a first column may be named, even if it stands in for the key of an empty export"
+    with scenarios {
+  expect_report(people, "id,name\n", each("--pair id=name", "--pair id+name=name"), 1, [
+    "No rows were compared.",
+  ])
+}

@@ -33,6 +33,10 @@ pub fn Side.new(export: Export) -> Side {
   Side { export, profiles: parallel.map(export.columns, column => explaining.profile(column)) }
 }
 
+pub spec fn Side.is_profiled(self) -> Bool {
+  @profiles == @export.columns.map(column => explaining.profile(column))
+}
+
 // Returns the profile of `joined`, which is what these columns make when they're joined.
 pub fn Side.profile(self, columns: [Size], joined: Column) -> Profile {
   if columns is [only] { @profiles[only] } else { explaining.profile(joined) }

@@ -101,6 +101,142 @@ spec fn has_two_readings(value: Str) -> Bool {
     and not numbers.is_equal(first.number, second.number)
 }
 
+// After a yes, no row of a split has a part that contains the separator, or only some null parts.
+pub proof fn yes_means_no_other_split(before: Export, after: Export, hints: Hints) {
+  claim if comparisons.compare(before, after, hints) returns found and found.verdict() is :yes {
+    every finding in found.findings { splits_one_way(after, finding.columns, found.rows.pairs) }
+  }
+
+  if comparisons.compare(before, after, hints) returns found and found.verdict() is :yes {
+    prove every finding in found.findings {
+      splits_one_way(after, finding.columns, found.rows.pairs)
+    } by {
+      intact_findings_split_one_way(finding, before, after, found.rows.pairs)
+    }
+  }
+}
+
+spec fn splits_one_way(after: Export, columns: Link, pairs: [RowPair]) -> Bool {
+  columns.after.size < 2 or every pair in pairs { is_clear_cut(after, columns, pair.after) }
+}
+
+spec fn is_clear_cut(after: Export, columns: Link, row: Int) -> Bool {
+  every part in columns.after {
+    not after.cell(part, row).contains(columns.separator) and every other in columns.after {
+      is_null(after.cell(part, row)) == is_null(after.cell(other, row))
+    }
+  }
+}
+
+proof fn intact_findings_split_one_way(
+  finding: Finding,
+  before: Export,
+  after: Export,
+  pairs: [RowPair],
+) {
+  require finding.is_audit_of(before, after, pairs), finding.audit.health() is :intact
+  claim splits_one_way(after, finding.columns, pairs)
+
+  columns = finding.columns
+  rows = comparisons.paired_parts(before, after, columns, pairs)
+  prove finding.audit.doubtful.is_empty()
+  if columns.after.size >= 2 {
+    prove every at in 0..pairs.size { is_clear_cut(after, columns, pairs[at].after) } by {
+      prove not finding.audit.doubtful.has(at)
+      undoubted_rows_are_clear_cut(rows[at].after, after, columns, pairs[at].after)
+    }
+  }
+}
+
+proof fn undoubted_rows_are_clear_cut(parts: [Str], after: Export, columns: Link, row: Int) {
+  require links.are_parts(parts, after, columns.after, row), parts.size >= 2
+  require not audits.is_doubtful(parts, columns.separator)
+  claim is_clear_cut(after, columns, row)
+}
+
+// If two paired rows differed in some old part, and now agree in every new one, their finding has a
+// collapse and the answer is no.
+pub proof fn collapsed_parts_mean_no(before: Export, after: Export, hints: Hints) {
+  claim if comparisons.compare(before, after, hints) returns found {
+    every finding in found.findings {
+      if has_collapse(before, after, finding.columns, found.rows.pairs) {
+        not finding.audit.collapses.is_empty() and found.verdict() is :no
+      }
+    }
+  }
+
+  if comparisons.compare(before, after, hints) returns found {
+    prove every finding in found.findings {
+      if has_collapse(before, after, finding.columns, found.rows.pairs) {
+        not finding.audit.collapses.is_empty()
+      }
+    } by {
+      collapses_are_found(finding, before, after, found.rows.pairs)
+    }
+  }
+}
+
+spec fn has_collapse(before: Export, after: Export, columns: Link, pairs: [RowPair]) -> Bool {
+  any a in pairs {
+    any b in pairs {
+      not agree(before, columns.before, a.before, b.before)
+        and agree(after, columns.after, a.after, b.after)
+    }
+  }
+}
+
+spec fn agree(export: Export, columns: [Size], a: Int, b: Int) -> Bool {
+  every column in columns { export.cell(column, a) == export.cell(column, b) }
+}
+
+proof fn collapses_are_found(finding: Finding, before: Export, after: Export, pairs: [RowPair]) {
+  require finding.is_audit_of(before, after, pairs)
+  claim if has_collapse(before, after, finding.columns, pairs) {
+    not finding.audit.collapses.is_empty()
+  }
+
+  columns = finding.columns
+  rows = comparisons.paired_parts(before, after, columns, pairs)
+  prove finding.audit.lists_collapses(rows)
+  prove every a in 0..pairs.size {
+    every b in 0..pairs.size {
+      (rows[a].before == rows[b].before)
+          == agree(before, columns.before, pairs[a].before, pairs[b].before)
+        and (rows[a].after == rows[b].after)
+          == agree(after, columns.after, pairs[a].after, pairs[b].after)
+    }
+  } by {
+    equal_parts_agree(
+      rows[a].before,
+      rows[b].before,
+      before,
+      columns.before,
+      pairs[a].before,
+      pairs[b].before,
+    )
+    equal_parts_agree(
+      rows[a].after,
+      rows[b].after,
+      after,
+      columns.after,
+      pairs[a].after,
+      pairs[b].after,
+    )
+  }
+}
+
+proof fn equal_parts_agree(
+  first: [Str],
+  second: [Str],
+  export: Export,
+  columns: [Size],
+  a: Int,
+  b: Int,
+) {
+  require links.are_parts(first, export, columns, a), links.are_parts(second, export, columns, b)
+  claim (first == second) == agree(export, columns, a, b)
+}
+
 // If every row was paired, and every column that had values was compared under a fitting heading,
 // then identical cells get a yes. No search finds a loss in them.
 pub proof fn untouched_cells_mean_yes(before: Export, after: Export, hints: Hints) {
