@@ -90,7 +90,6 @@ fn compare_columns(
     }
 
     examined = parallel.map(matches, found => examine(before, after, pairs, found))
-    prove every finding in examined { finding.is_audit_of(before.export, after.export, pairs) }
     findings += examined
     prove every finding in findings { finding.is_audit_of(before.export, after.export, pairs) }
     matches = regroup(before, after, pairs, edit findings)
@@ -239,12 +238,6 @@ fn audit_match(before: Side, after: Side, pairs: [RowPair], found: Match) -> Aud
     rows = changes.cells_between(before.export.columns[old_at], after.export.columns[new_at], pairs)
     (old_profile, new_profile) = (before.profiles[old_at], after.profiles[new_at])
     parts = cells.undivided(rows)
-    prove identical(columns.old_column(before.export), before.export.columns[old_at])
-    prove identical(columns.new_column(after.export), after.export.columns[new_at])
-    prove identical(old_profile, explaining.profile(columns.old_column(before.export)))
-    prove identical(new_profile, explaining.profile(columns.new_column(after.export)))
-    prove identical(rows, paired_cells(before.export, after.export, columns, pairs))
-    prove identical(parts, paired_parts(before.export, after.export, columns, pairs))
     prove columns.has_cells(rows, before.export, after.export, pairs)
     prove columns.has_parts(parts, before.export, after.export, pairs)
     return audits.audit(found.rules, rows, parts, old_profile, new_profile, columns.separator)
@@ -255,10 +248,8 @@ fn audit_match(before: Side, after: Side, pairs: [RowPair], found: Match) -> Aud
   parts = columns.all_parts(before.export, after.export, pairs)
   old_profile = before.profile(columns.before, old_column)
   new_profile = after.profile(columns.after, new_column)
-  prove identical(old_profile, explaining.profile(old_column))
   prove identical(new_profile, explaining.profile(new_column))
   prove identical(rows, paired_cells(before.export, after.export, columns, pairs))
-  prove identical(parts, paired_parts(before.export, after.export, columns, pairs))
   prove columns.has_cells(rows, before.export, after.export, pairs)
   audits.audit(found.rules, rows, parts, old_profile, new_profile, columns.separator)
 }

@@ -142,7 +142,6 @@ proof fn intact_findings_split_one_way(
   prove finding.audit.doubtful.is_empty()
   if columns.after.size >= 2 {
     prove every at in 0..pairs.size { is_clear_cut(after, columns, pairs[at].after) } by {
-      prove not finding.audit.doubtful.has(at)
       undoubted_rows_are_clear_cut(rows[at].after, after, columns, pairs[at].after)
     }
   }
