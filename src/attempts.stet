@@ -15,7 +15,8 @@ pub data Tables { before: read Side, after: read Side, pairs: [RowPair] }
 pub data Attempt {
   columns: Link,
   rules: List<Rule>,
-  explained: Int,  // The rows that it explains without recoding them.
+  formulas: List<Rule>,  // Those that work values out, and any that a recoding hides.
+  explained: Int,        // The rows that it explains without recoding them.
   unchanged: Int,
   misses: List<RowPair>,  // A sample of the rows that it doesn't explain.
 }
@@ -103,21 +104,25 @@ fn Tables.with_separators(self, link: Link) -> List<Link> {
 
 pub fn Tables.attempt(self, columns: Link) -> Attempt {
   (old_column, new_column) = (columns.old_column(@before.export), columns.new_column(@after.export))
-  rules = explaining.explain(
-    changes.between(old_column, new_column, @pairs),
-    @before.profile(columns.before, old_column),
-    @after.profile(columns.after, new_column),
-  ).rules
+  all = changes.between(old_column, new_column, @pairs)
+  old_profile = @before.profile(columns.before, old_column)
+  new_profile = @after.profile(columns.after, new_column)
+  rules = explaining.explain(all, old_profile, new_profile).rules
+  var formulas = rules.filter(is_formula)
+  if rules is [:recoded(_), ..] {
+    formulas += [explaining.best_formula(all, old_profile, new_profile)].filter(is_formula)
+  }
 
   var unchanged = 0, misses = List<RowPair>()
   for at, cell in changes.cells_between(old_column, new_column, @pairs) {
     if not cell.is_changed() { unchanged += 1 }
-    if formula_for(rules, cell) is none { misses.push(@pairs[at]) }
+    if formula_for(formulas, cell) is none { misses.push(@pairs[at]) }
   }
 
   Attempt {
     columns,
     rules,
+    formulas,
     explained: @pairs.size - misses.size,
     unchanged,
     misses: sample(misses),
@@ -149,7 +154,7 @@ fn Tables.bears_out_part(self, attempt: Attempt, place: Size, one_in: Int) -> Bo
     row = columns.parts(@before.export, @after.export, pair)
     before = links.join(row.before, columns.separator)
     after = links.join(row.after, columns.separator)
-    rule = formula_for(attempt.rules, Cell { before, after }) else continue
+    rule = formula_for(attempt.formulas, Cell { before, after }) else continue
     is_needed = rule is :unchanged or not omissions.is_omitted(columns, row, place, rule)
     if is_needed { is_ever_needed = true }
 
@@ -161,13 +166,13 @@ fn Tables.bears_out_part(self, attempt: Attempt, place: Size, one_in: Int) -> Bo
   false
 }
 
-// Returns a rule that works the new value out from the old one. Any parts at all could be recoded
-// as a whole, or overwritten by it.
-fn formula_for(rules: [Rule], cell: Cell) -> Rule? {
+fn formula_for(formulas: [Rule], cell: Cell) -> Rule? {
   if not cell.is_changed() { return :unchanged }
-  rules.first_where(rule => is_formula(rule) and rule.fits(cell))
+  formulas.first_where(rule => rule.fits(cell))
 }
 
+// Whether it works the new value out from the old one. Any parts at all could be recoded as a
+// whole, or overwritten by it.
 fn is_formula(rule: Rule) -> Bool {
   rule.keeps_meaning() or rule is :edited(_) | :number(_) | :date(_)
 }

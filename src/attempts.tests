@@ -113,3 +113,11 @@ test "a time that's mostly midnight isn't cut away" {
     ("2021-03-2{at};{time}", "2021-03-2{at}T{time}")
   })
 }
+
+test "a formula that explains most rows counts, even if a recoding explains them all" {
+  is_split = each(false, true)
+  expect is_accepted(is_split, at => {
+    (parts, whole) = if at < 3 { ("waco;tx", "waco texas") } else { ("reno;nv", "reno nv") }
+    if is_split { (parts.upper_ascii(), whole) } else { (parts, whole.upper_ascii()) }
+  })
+}

@@ -111,6 +111,12 @@ pub fn explain(all: [Change], before: Profile, after: Profile) -> Explanation {
   Explanation { rules: search.found, explained }
 }
 
+// Returns the best rule that isn't a lookup table, even if a table would fit more rows.
+pub fn best_formula(all: [Change], before: Profile, after: Profile) -> Rule {
+  old_totals = recodings.old_totals(all)
+  Search { before, after, old_totals, may_recode_amounts: false }.best_formula(all).rule
+}
+
 // Returns the lookup table that would fit a column of numbers, if it converts some amounts with
 // decimals and leaves others alone. It's never reported, but it can show that two columns
 // correspond.
