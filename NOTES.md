@@ -127,3 +127,5 @@ Merges and splits
 - Values are distinct if any part differs, even if only in how a null is spelled.
 - A split's row can be both unexplained and doubtful. Merges have no doubtful rows.
 - The heading of a merge or split has moved if that of any of its old columns has.
+- Rules 8, 9 and 11 cover an amount that's a part of a merge. So `"Ann" + "-12"` → `"Ann12"` beside
+  `"Bob" + "7"` → `"Bob7"` lost its sign, though dropped punctuation is otherwise only an alteration.

@@ -3,6 +3,7 @@
 import ./amounts
 import ./cells { Cell, Parts }
 import ./explaining { Profile }
+import ./merged_amounts
 import ./numbers { Mark }
 import ./rules { Rule }
 
@@ -83,17 +84,24 @@ pub fn audit(
     prove if unexplained.size > 0 { unexplained.has(unexplained[0]) }
   }
 
-  mark = before.numeric_mark()
+  merged = merged_amounts.find(rules, rows, exported, separator)
+  var lost_signs = Set.of(merged.signs), lost_marks = Set.of(merged.marks)
+  if before.numeric_mark() is some(mark) {
+    lost_signs.add_all(amounts.lost_signs(rules, rows, mark))
+    lost_marks.add_all(amounts.lost_marks(rules, rows, mark))
+  }
+
   Audit {
     tallies,
     unexplained,
     collapses: find_collapses(exported),
-    lost_signs: if mark is some(known) { amounts.lost_signs(rules, rows, known) } else { Set() },
-    lost_marks: if mark is some(known) { amounts.lost_marks(rules, rows, known) } else { Set() },
+    lost_signs,
+    lost_marks,
     is_emptied: rows.all(cell => cells.is_missing(cell.after))
       and rows.any(cell => not cells.is_missing(cell.before)),
-    is_partly_converted: before.is_amounts
-      and amounts.is_partly_converted(rules, rows, explaining.figure_marks(before, after)),
+    is_partly_converted: merged.is_partly_converted
+      or (before.is_amounts
+        and amounts.is_partly_converted(rules, rows, explaining.figure_marks(before, after))),
     guess: find_guess(rules, rows, before),
     doubtful: List
       .filled_by(exported.size, row => Size(row))

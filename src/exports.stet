@@ -9,6 +9,12 @@ pub data Column {
   value_ids: List<Size>,  // For each row, its value's position in `values`.
 }
 
+pub fn Column.of(cells: [Str], take heading: Text = "") -> Column {
+  var seen = Map<Text, ()>()
+  value_ids = cells.map(cell => Size(seen.position_or_insert(cell, ())))
+  Column { heading, values: seen.keys(), value_ids }
+}
+
 pub fn Column.cell(self, row: Int) -> Str { @values[@value_ids[row]] }
 
 pub spec fn Column.cell_or_blank(self, row: Int) -> Str {
@@ -34,12 +40,7 @@ pub fn Export.find_column(self, heading: Str) -> Int? {
 
 // Returns a table of just these rows.
 pub fn Export.excerpt(self, rows: [Size]) -> Export {
-  columns = @columns.map(column => {
-    var seen = Map<Text, ()>()
-    value_ids = rows.map(row => Size(seen.position_or_insert(column.cell(row), ())))
-    Column { heading: column.heading, values: seen.keys(), value_ids }
-  })
-
+  columns = @columns.map(column => Column.of(rows.map(row => column.cell(row)), column.heading))
   Export { columns, lines: rows.map(row => @lines[row]), encoding: @encoding }
 }
 

@@ -173,3 +173,23 @@ test "a time that was dropped is lost, and not merged" {
 
   expect found == ["day=day altered", "time lost"]
 }
+
+test "amounts that were damaged inside a merge are still damaged" {
+  (olds, news, health) = each(
+    ("-12|7|130", "basic12|plus7|gold130", "damaged"),
+    ("1.5|7|13.25", "basic15|plus7|gold1325", "damaged"),
+    ("-12|7|130", "basic 12|plus 7|gold 130", "damaged"),
+    ("9.99|4.25|49.50", "basic 999|plus 4.25|gold 49.50", "damaged"),
+    ("9.99|4.25|49.50", "BASIC -9.99|PLUS 4.25|GOLD 49.50", "damaged"),
+    ("1.50|7.00|13.25", "basic150|plus700|gold1325", "altered"),
+    ("-12|7|130", "entry -12|plus 7|gold 130", "altered"),
+    ("9.99|4.25|49.50", "basic 9.990|plus 4.25|gold 49.50", "altered"),
+  )
+  pair = each<List<Text>>([], ["plan+price=x"])
+  found = outline(9, ("plan;price", "x"), at => {
+    plan = ["basic", "plus", "gold"][at % 3]
+    ("{plan};{olds.split_text("|")[at % 3]}", "{news.split_text("|")[at % 3]}")
+  }, pair)
+
+  expect found == ["plan+price=x {health}"]
+}

@@ -870,3 +870,18 @@ test "a first column may be named, even if it stands in for the key of an empty 
     "No rows were compared.",
   ])
 }
+
+test "debts that lost their sign in a merge are listed" with scenarios {
+  before = "id,who,owes\n101,Ann,-12\n102,Bob,7\n103,Cy,48\n"
+  ending = """
+      who + owes → tag: DAMAGED
+        Merged with " "
+        Best: spaces and punctuation dropped (fits 3 rows, doesn't fit 0)
+          1 row lost the sign
+            key "101" (old line 2; new line 2): "Ann" + "-12" → "Ann12"
+
+    Did the migration work? No.
+      Damaged columns: who + owes
+    """
+  expect_ending(before, "no,tag\n101,Ann12\n102,Bob7\n103,Cy48\n", "", 1, ending)
+}

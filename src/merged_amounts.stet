@@ -1,0 +1,75 @@
+// Finds amounts that were damaged as they were merged with other parts. Once joined they're only
+// text, so dropped punctuation or a recoding would fit them without noticing.
+import ./amounts
+import ./cells { Cell, Parts }
+import ./explaining
+import ./exports { Column }
+import ./rules { Rule }
+import ./text_edits
+
+pub data Losses {
+  signs: List<Size> = [],
+  marks: List<Size> = [],
+  is_partly_converted: Bool = false,
+}
+
+// The parts are joined in `rows`, and apart in `exported`.
+pub fn find(rules: [Rule], rows: [Cell], exported: [Parts], separator: Str) -> Losses {
+  claim if every row in exported { row.before.size == 1 } { result == Losses {} }
+
+  part_count = exported.first()?.before.size else 0
+  if part_count < 2 or not rules.any(may_hide_damage) { return Losses {} }
+
+  var losses = Losses {}
+  for place in 0..part_count {
+    olds = exported.map(row => row.before[place])
+    before = explaining.profile(Column.of(olds))
+    if not before.is_amounts { continue }
+
+    news = List.filled_by(rows.size, row => {
+      new_part(rules, rows[row], exported[row].before, place, separator) else ""
+    })
+
+    part_rows = List.filled_by(rows.size, row => Cell { before: olds[row], after: news[row] })
+    if before.numeric_mark() is some(mark) {
+      losses.signs += amounts.lost_signs(rules, part_rows, mark).keys()
+      losses.marks += amounts.lost_marks(rules, part_rows, mark).keys()
+    }
+
+    after = explaining.profile(Column.of(part_rows.map(cell => cell.after)))
+    if amounts.is_partly_converted(rules, part_rows, explaining.figure_marks(before, after)) {
+      losses.is_partly_converted = true
+    }
+  }
+
+  losses
+}
+
+fn may_hide_damage(rule: Rule) -> Bool {
+  rule is :recoded(_)
+    or (rule is :edited(chain) and chain.any(step => step is :drop_punctuation | :remove_ends(_)))
+}
+
+// Returns what a part became, if the rule or the other parts show that.
+fn new_part(rules: [Rule], cell: Cell, parts: [Str], place: Size, separator: Str) -> Text? {
+  if not cell.is_changed() { return parts[place] }
+  if rules.first_where(rule => rule.fits(cell)) is some(:edited(chain))
+      and chain.has(:drop_punctuation) {
+    return text_edits.without_punctuation(parts[place])
+  }
+
+  var rest = cell.after
+  for part in parts[..place] {
+    if cells.is_null(part) { continue }
+    if not rest.first_bytes(part.size).equals_no_case_ascii(part) { return none }
+    rest = rest[part.size..].trim_prefix(separator)
+  }
+
+  for part in reverse parts[place + 1..] {
+    if cells.is_null(part) { continue }
+    if not rest.last_bytes(part.size).equals_no_case_ascii(part) { return none }
+    rest = rest[..rest.size - part.size].trim_suffix(separator)
+  }
+
+  rest
+}
