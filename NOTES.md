@@ -3,9 +3,9 @@
 ## Open questions
 - Is a part "cut away" if only its end is? I took it to mean that none of it is left. So a merge whose
   towns were truncated to `Po` and `Sp` is found, and shows as damaged.
-- May a merge or split take its single column from an altered or damaged pair that's just as good? I
-  said no, unless that pair's other column is one of the parts. So if `first`, `last` and `full` became
-  only an upper-cased `FULL`, it stays with `full`, and the other two are lost.
+- May a merge or split take its single column from an altered or damaged pair whose other column isn't
+  one of the parts? I said yes, unless that pair explains more rows. So if `first`, `last` and `full`
+  became only an upper-cased `FULL`, it's a merge of the first two, and `full` is lost.
 
 ## Rules that must always hold
 1. Every transformation I'm shown comes with exact counts of the rows it fits and the rows it doesn't.
@@ -115,7 +115,7 @@ Merges and splits
   only in the new export. Neither takes a column from the key, from `--pair` or from an intact pair.
 - One is accepted only if, for each part, it explains more than half of the paired rows where that part
   isn't null, without recoding or cutting that part away. A part that a prefix, a suffix or a shift in
-  time only makes up for counts as cut away.
+  time only makes up for counts as cut away. A time of midnight doesn't, if some other time was kept.
 - Of those that are accepted, the one with the most parts wins, then the one that explains most rows,
   then the one that leaves most unchanged. A column whose counterpart it took is paired afresh.
 - The separator is the one that explains most rows, or a space if the contents show none.
