@@ -1,11 +1,10 @@
 # Notes
 
 ## Open questions
-- Is a part "cut away" if only its end is? I took it to mean that none of it is left. So a merge whose
-  towns were truncated to `Po` and `Sp` is found, and shows as damaged.
-- May a merge or split take its single column from an altered or damaged pair whose other column isn't
-  one of the parts? I said yes, unless that pair explains more rows. So if `first`, `last` and `full`
-  became only an upper-cased `FULL`, it's a merge of the first two, and `full` is lost.
+- Should `--accept` lift rules 12 and 13? The ticket lets any altered column be accepted into a yes, but
+  doesn't name those rules, so I kept them. An altered merge or split can't be accepted, and nor can a
+  column whose old numbers were read by a guess, as in `44000` → `2020-06-18`, or `1,250` → `125000`
+  where no old value shows the mark. They stay altered, so such a migration still gets a maybe.
 
 ## Rules that must always hold
 1. Every transformation I'm shown comes with exact counts of the rows it fits and the rows it doesn't.
@@ -28,6 +27,8 @@
     other side, and no row could have been split another way.
 14. Rows whose old parts differ and that now have the same value are always reported as a loss.
 15. Every old column that has values is compared exactly once, alone or as a part, or is reported as lost.
+16. Accepting a column never changes the key, the pairing, an explanation or a count.
+17. Without `--accept`, no column is accepted, and any altered one keeps the answer from being yes.
 
 ## Other rules
 Reading
@@ -42,7 +43,7 @@ Reading
   as missing values too, but changing one is an alteration, and one can be a key.
 - Each column's decimal mark and order of day and month come from its own values. If they don't show
   it, the mark is a point, and the order is the other column's. If neither shows an order and it
-  matters, the report says which it assumed, and the answer is at best maybe.
+  matters, the report says which it assumed, and the column is at best altered. It can be accepted.
 - So `1.338` → `1338` beside an unchanged `788` is a dropped mark. `8,249.1` → `8,2491` is "divided by
   1,000" with a decimal comma, if that fits every row.
 - A column that would be intact but for a guess about its old numbers is altered, and ends with a line
@@ -77,8 +78,9 @@ Columns
   row was left alone.
 - Further explanations are sought for the rows that the best one misses. A lone exception is left
   unexplained, and a factor, offset or affix has to be confirmed by more than one value.
-- Each of these is a maybe: a recurring whole number or text that became another, a whole category that
-  became blank, and a prefix or suffix that only some values had, as in `~12` → `12` beside `7`.
+- Each of these is only an alteration: a recurring whole number or text that became another, a whole
+  category that became blank, and a prefix or suffix that only some values had, as in `~12` → `12`
+  beside `7`.
 - A recoded category needs two rows, and two thirds of its rows agreeing. A value seen once is
   recoded only where every recurring category was. If most rows have a value of their own, it needs five.
 - These are never recoded categories, however often they recur: a date that became another date, even
@@ -113,10 +115,15 @@ Columns
 Merges and splits
 - A merge is sought only if some part would otherwise be lost, and a split only if some part would be
   only in the new export. Neither takes a column from the key, from `--pair` or from an intact pair.
-- One is accepted only if, for each part, it explains more than half of the paired rows where that part
+- It may take its single column from an altered or damaged pair, unless that pair's other column is no
+  part and explains more rows. So if `first`, `last` and `full` became only an upper-cased `FULL`, it's
+  a merge of the first two, and `full` is lost.
+- One is reported only if, for each part, it explains more than half of the paired rows where that part
   isn't null, without recoding or cutting that part away. A part that a prefix, a suffix or a shift in
   time only makes up for counts as cut away. A time of midnight doesn't, if some other time was kept.
-- Of those that are accepted, the one with the most parts wins, then the one that explains most rows,
+- A part is cut away only if none of it is left. So a merge whose towns were truncated to `Po` and `Sp`
+  is found, and shows as damaged.
+- Of those that qualify, the one with the most parts wins, then the one that explains most rows,
   then the one that leaves most unchanged. A column whose counterpart it took is paired afresh.
 - The separator is the one that explains most rows, or a space if the contents show none.
 - A `--pair` is refused if it has an unknown column, one that's used twice or is also in `--key`, over
@@ -129,3 +136,15 @@ Merges and splits
 - The heading of a merge or split has moved if that of any of its old columns has.
 - Rules 8, 9 and 11 cover an amount that's a part of a merge. So `"Ann" + "-12"` → `"Ann12"` beside
   `"Bob" + "7"` → `"Bob7"` lost its sign, though dropped punctuation is otherwise only an alteration.
+
+Accepting
+- `--accept` takes one whole heading of the old export, so a `+` or an `=` is part of it. One that the
+  old export lacks is refused. Naming a column twice is the same as naming it once.
+- A named column that would be altered is accepted, even if it's in the key, and no longer keeps the
+  answer from being yes. Naming any other changes nothing. Added rows and moved headings still give a maybe.
+- Accepted columns have their own closing list, whatever the answer, in the old columns' order and just
+  after the place of the altered ones.
+- A column that rule 12 or 13 bars from a yes stays altered, and a line on standard error says why.
+- Its old numbers were read by a guess if they were taken for Unix or spreadsheet times. They also were
+  if no old value shows the decimal mark, and one that depends on it changed or went through a formula.
+  That holds whether or not the column has an "Assumed:" line.
