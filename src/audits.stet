@@ -116,12 +116,14 @@ pub fn is_doubtful(parts: [Str], separator: Str) -> Bool {
     or (parts.any(cells.is_null) and not parts.all(cells.is_null))
 }
 
-// Returns what has to be guessed, for these rules to have kept every value's meaning.
+// Returns what has to be guessed, for these rules to tell what became of the old numbers.
 fn find_guess(rules: [Rule], rows: [Cell], before: Profile) -> Guess? {
-  if not rules.all(rule => rule.keeps_meaning()) { return none }
   if rules.any(rule => rule.reads_numbers_as_dates()) { return :dates }
   if before.shows_mark { return none }
-  if rows.any(cell => cell.is_changed() and numbers.is_ambiguous(cell.before)) {
+
+  // A formula may leave a value spelled as it was: 1,250 divided by 1,000 is 1,250 with a new mark.
+  has_formula = rules.any(rule => rule is :number(_) and not rule.keeps_meaning())
+  if rows.any(cell => (has_formula or cell.is_changed()) and numbers.is_ambiguous(cell.before)) {
     :point
   } else {
     none

@@ -56,6 +56,25 @@ test "a guess is reported only for a column that would otherwise be intact" {
   )
   result = audit_cells([days, :filled("", blank)], cells_of([("5", "1900-01-04"), ("", blank)]))
   expect result.assumption() == assumption and result.health() == health
+  expect result.guess == :dates
+}
+
+test "a change to a number that either mark can read rests on a guess, unless the mark is shown" {
+  rules = [Rule.edited([:drop_punctuation])]
+  rows = cells_of([("1,250", "1250")])
+  expect audit_cells(rules, rows).guess == :point
+  expect audit(rules, rows, cells.undivided(rows), Profile { shows_mark: true }).guess is none
+}
+
+test "if such a number is spelled as it was, only a formula rests on a guess" {
+  divided = number_rules.NumberRule {
+    new_mark: :comma,
+    operation: :multiply(numbers.Number.of(1, -3)),
+  }
+
+  expect audit_cells([:number(divided)], cells_of([("1,250", "1,250"), ("500", "0,5")])).guess
+    == :point
+  expect audit_cells([:edited([:upper])], cells_of([("1,250", "1,250"), ("a", "A")])).guess is none
 }
 
 // A bar stands between parts, which are joined with a space.
