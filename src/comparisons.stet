@@ -275,13 +275,27 @@ pub spec fn paired_parts(
 
 pub fn is_empty(column: Column) -> Bool { column.values.all(cells.is_null) }
 
+// Whether it's altered, and is among the old columns whose changes the user intended. A merge, a
+// split or a guess is never accepted, since rules 12 and 13 in NOTES.md bar those from a yes.
+pub fn Finding.is_accepted(self, intended: [Size]) -> Bool {
+  @is_intended(intended) and @columns.part_count() == 1 and @audit.guess is none
+}
+
+fn Finding.is_intended(self, intended: [Size]) -> Bool {
+  @audit.health() is :altered and @columns.before.any(at => intended.has(at))
+}
+
+pub fn Finding.stays_altered(self, intended: [Size]) -> Bool {
+  @audit.health() is :altered and not @is_accepted(intended)
+}
+
 pub table Verdict | exit_code: u8 {
   yes             | 0
   no              | 1
   maybe           | 3
 }
 
-pub fn Comparison.verdict(self) -> Verdict {
+pub fn Comparison.verdict(self, intended: [Size] = []) -> Verdict {
   // Whatever else is true, a collapse, an unexplained row or a dropped column means no.
   claim every finding in @findings {
     if not finding.audit.collapses.is_empty() or not finding.audit.unexplained.is_empty() {
@@ -311,11 +325,12 @@ pub fn Comparison.verdict(self) -> Verdict {
     }
   }
 
-  // Yes rules out a column that was altered, or that's under another's heading.
+  // Yes rules out a column that was altered and not accepted, or that's under another's heading.
   claim if result is :yes {
     every finding in @findings {
       not finding.is_misplaced
-        and every tally in finding.audit.tallies { tally.rule.keeps_meaning() }
+        and (finding.is_accepted(intended)
+          or every tally in finding.audit.tallies { tally.rule.keeps_meaning() })
     }
   }
 
@@ -340,8 +355,7 @@ pub fn Comparison.verdict(self) -> Verdict {
     return :no
   }
 
-  needs_a_look =
-    @findings.any(finding => finding.audit.health() is :altered or finding.is_misplaced)
+  needs_a_look = @findings.any(finding => finding.stays_altered(intended) or finding.is_misplaced)
   if needs_a_look or not @rows.unpaired.is_empty() or @rows.pairs.is_empty() {
     :maybe
   } else {

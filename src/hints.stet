@@ -22,6 +22,14 @@ pub fn read(before: Export, after: Export, key: [Text], matches: [Text]) -> Hint
   hints
 }
 
+// Returns the old columns that --accept names. They're kept out of Hints, so that they can't sway
+// the comparison.
+pub fn read_intended(before: Export, headings: [Text]) -> List<Size> {
+  headings.map(
+    heading => Size(before.find_column(heading) else fail refusal("old", before, heading, 1))
+  )
+}
+
 fn refuse_repeats(export: Export, columns: [Size]) {
   repeated = columns.first_where(at => columns.count(other => other == at) > 1) else return
   heading = export.columns[repeated].heading

@@ -19,6 +19,14 @@ test "an unknown heading, or a column with two counterparts, is refused" {
   }
 }
 
+test "an intended column is named by one whole heading of the old export" {
+  before = exports.parse("a,b,a=b,b+a\n")
+  expect read_intended(before, ["b+a", "a", "a=b"]) == [3, 0, 2]
+  expect read_intended(before, ["a", "a+b"]) fails BadHint {
+    reason: `the old export has no column "a+b". It has a, b, a=b, b+a`,
+  }
+}
+
 fn hints_with_parts(key: [Text], matches: [Text]) -> Hints {
   read(exports.parse("a,b,c,d,e,a+b\n"), exports.parse("x,y,z,y+z\n"), key, matches)
 }

@@ -12,13 +12,18 @@ import ./reports { Source }
 data Options {
   old_file: cli.File,
   new_file: cli.File,
-  key: List<Text>,   // pair rows by this column. A key may have several
-  pair: List<Text>,  // compare these columns, whatever their contents suggest. A+B names parts
-  all: Bool,         // list every row and value, and not just the first few
+  key: List<Text>,     // pair rows by this column. A key may have several
+  pair: List<Text>,    // compare these columns, whatever their contents suggest. A+B names parts
+  accept: List<Text>,  // this old column was altered on purpose, so it needn't prevent a yes
+  all: Bool,           // list every row and value, and not just the first few
 }
 
 Options is cli.Cli {
-  old_file as "OLD", new_file as "NEW", key as "--key OLD=NEW", pair as "--pair OLD=NEW"
+  old_file as "OLD",
+  new_file as "NEW",
+  key as "--key OLD=NEW",
+  pair as "--pair OLD=NEW",
+  accept as "--accept COLUMN"
 }
 
 // The exports can't be compared, for a reason that's worded for the user.
@@ -38,6 +43,10 @@ fn run(options: Options) -> u8 {
     fail Trouble { message: e.reason }
   }
 
+  intended = hints.read_intended(before, options.accept) catch e {
+    fail Trouble { message: e.reason }
+  }
+
   comparison = comparisons.compare(before, after, given) catch _ {
     fail Trouble { message: "found no key that the exports share. Name one with --key OLD=NEW" }
   }
@@ -47,12 +56,13 @@ fn run(options: Options) -> u8 {
     Source { name: options.new_file.text(), export: after },
     comparison,
     shows_all: options.all,
+    intended,
   )
   io.with_stdout(add => add(report)) catch e {
     fail Trouble { message: "the report is incomplete: {e}" }
   }
 
-  comparison.verdict().exit_code
+  comparison.verdict(intended).exit_code
 }
 
 fn main() -> u8 {

@@ -15,14 +15,21 @@ type Report {
   after: Source,
   comparison: read Comparison,
   shows_all: Bool,
+  intended: [Size],  // The old columns that --accept names.
   text: Text = "",
 }
 
 const items_shown = 5
 const codes_shown = 12
 
-pub fn write(before: Source, after: Source, comparison: Comparison, shows_all: Bool) -> Text {
-  var report = Report { before, after, comparison, shows_all }
+pub fn write(
+  before: Source,
+  after: Source,
+  comparison: Comparison,
+  shows_all: Bool,
+  intended: [Size] = [],
+) -> Text {
+  var report = Report { before, after, comparison, shows_all, intended }
   report.add_introduction()
   report.add_rows()
   report.add_columns()
@@ -178,11 +185,13 @@ fn Report.add_columns(edit self) {
 
 fn Report.add_finding(edit self, finding: Finding) {
   audit = finding.audit
-  health = audit.health()
-  @line(
-    1,
-    "{@headings(finding.columns)}: {if health is :damaged { "DAMAGED" } else { health.name }}",
-  )
+  status: Str = match audit.health() {
+    :damaged => "DAMAGED"
+    :altered if finding.is_accepted(@intended) => "accepted"
+    health => health.name
+  }
+
+  @line(1, "{@headings(finding.columns)}: {status}")
   if finding.columns.is_merge() { @line(2, "Merged with {quote(finding.columns.separator)}") }
   if finding.columns.is_split() { @line(2, "Split at {quote(finding.columns.separator)}") }
   if finding.basis is :heading {
@@ -292,7 +301,10 @@ fn Report.describe_row(self, finding: Finding, at: Int) -> Text {
 }
 
 fn Report.add_verdict(edit self) {
-  answer = match @comparison.verdict() {
+  accepted = @old_headings(finding => finding.is_accepted(@intended))
+  answer = match @comparison.verdict(@intended) {
+    :yes if not accepted.is_empty() =>
+      "Yes. Every row was paired, and every value is intact or accepted."
     :yes => "Yes. Every row was paired, and every value is intact."
     :maybe => "Maybe. No loss was found, but check that this is what you intended."
     :no => "No."
@@ -307,7 +319,8 @@ fn Report.add_verdict(edit self) {
   if @comparison.rows.pairs.is_empty() { return @line(1, "No rows were compared.") }
   @add_headings("Lost columns", @comparison.dropped.map(at => @before.headings([at])))
   @add_headings("Damaged columns", @old_headings(finding => finding.audit.health() is :damaged))
-  @add_headings("Altered columns", @old_headings(finding => finding.audit.health() is :altered))
+  @add_headings("Altered columns", @old_headings(finding => finding.stays_altered(@intended)))
+  @add_headings("Accepted columns", accepted)
   @add_headings(
     "Columns whose heading now names another",
     @old_headings(finding => finding.is_misplaced),
