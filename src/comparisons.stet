@@ -281,7 +281,7 @@ pub fn Finding.is_accepted(self, intended: [Size]) -> Bool {
   @is_intended(intended) and @columns.part_count() == 1 and @audit.guess is none
 }
 
-fn Finding.is_intended(self, intended: [Size]) -> Bool {
+pub fn Finding.is_intended(self, intended: [Size]) -> Bool {
   @audit.health() is :altered and @columns.before.any(at => intended.has(at))
 }
 

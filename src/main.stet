@@ -51,8 +51,9 @@ fn run(options: Options) -> u8 {
     fail Trouble { message: "found no key that the exports share. Name one with --key OLD=NEW" }
   }
 
+  old_source = Source { name: options.old_file.text(), export: before }
   report = reports.write(
-    Source { name: options.old_file.text(), export: before },
+    old_source,
     Source { name: options.new_file.text(), export: after },
     comparison,
     shows_all: options.all,
@@ -60,6 +61,10 @@ fn run(options: Options) -> u8 {
   )
   io.with_stdout(add => add(report)) catch e {
     fail Trouble { message: "the report is incomplete: {e}" }
+  }
+
+  for refusal in reports.refusals(old_source, comparison, intended) {
+    io.print_error("migcheck: {refusal}")
   }
 
   comparison.verdict(intended).exit_code

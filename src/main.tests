@@ -1137,12 +1137,12 @@ test "an accepted column whose heading moved still gives a maybe" with scenarios
   expect_ending(before, after, "--accept balance", 3, ending)
 }
 
-// Checks that the answer is maybe, and that accepting these columns leaves the report as it is.
-fn expect_not_accepted(before: Str, after: Str, options: Str) {
+// Checks that the answer is maybe, and that accepting these columns only adds this message.
+fn expect_not_accepted(before: Str, after: Str, options: Str, message: Str) {
   var stdout = ""
   with_result(before, after, "", result => { stdout = result.stdout })
   with_result(before, after, options, result => {
-    expect result == CommandResult { exit_code: 3, stdout }
+    expect result == CommandResult { exit_code: 3, stdout, stderr: "migcheck: {message}\n" }
   })
 }
 
@@ -1151,7 +1151,12 @@ test "old numbers that were taken for dates can't be accepted, even if they were
   hour = each(0, 1)
   before = fixtures.csv_text("id,seen", 6, at => "k{at},{86_400 * (at + 20)}")
   after = fixtures.csv_text("id,seen", 6, at => "k{at},1970-01-{at + 21} 0{hour}:00")
-  expect_not_accepted(before, after, "--accept seen")
+  expect_not_accepted(
+    before,
+    after,
+    "--accept seen",
+    "seen can't be accepted, since no value shows that the old numbers were dates",
+  )
 }
 
 test "amounts whose decimal mark was guessed can't be accepted" with scenarios {
@@ -1165,6 +1170,7 @@ test "amounts whose decimal mark was guessed can't be accepted" with scenarios {
     accounts("fee", "1,250|500|750|125|80|7"),
     accounts("fee", after),
     "--accept fee",
+    "fee can't be accepted, since no value shows that the old decimal mark is a point",
   )
 }
 
@@ -1184,7 +1190,12 @@ test "an assumed order of day and month can be accepted" with scenarios {
 test "an altered merge can't be accepted, by one part or by all" with scenarios {
   before = "id,first,last\n1,Ann,Lee\n2,Bob,Ray\n3,Cy,Diaz\n"
   after = "id,name\n1,ANN LEE\n2,BOB RAY\n3,CY DIAZ\n"
-  expect_not_accepted(before, after, each("--accept last", "--accept first --accept last"))
+  expect_not_accepted(
+    before,
+    after,
+    each("--accept last", "--accept first --accept last"),
+    "first + last can't be accepted, since it's a merge that isn't intact",
+  )
 }
 
 test "a split can't be accepted, if it's altered or could have been made another way"
@@ -1194,5 +1205,10 @@ test "a split can't be accepted, if it's altered or could have been made another
     "id,first,last\n1,Ann,Lee\n2,Bob,Ray\n3,Cy,de Vos\n",
     "id,first,last\n1,ANN,LEE\n2,BOB,RAY\n3,CY,DE VOS\n",
   )
-  expect_not_accepted(before, after, "--accept name")
+  expect_not_accepted(
+    before,
+    after,
+    "--accept name",
+    "name can't be accepted, since it's a split that isn't intact",
+  )
 }

@@ -37,6 +37,21 @@ pub fn write(
   report.text
 }
 
+// Says why each altered column that --accept names wasn't accepted.
+pub fn refusals(before: Source, comparison: Comparison, intended: [Size]) -> List<Text> {
+  comparison.findings
+    .filter(finding => finding.is_intended(intended) and not finding.is_accepted(intended))
+    .map(finding => {
+      reason: Text = if finding.audit.guess is some(guess) {
+        "no value shows that {guess.title}"
+      } else {
+        "it's {if finding.columns.is_merge() { "a merge" } else { "a split" }} that isn't intact"
+      }
+
+      "{before.headings(finding.columns.before)} can't be accepted, since {reason}"
+    })
+}
+
 fn Report.line(edit self, depth: Int, text: Str) { @text.add("{"  ".repeat(depth)}{text}\n") }
 
 // Adds a line for each of the first items, and says how many are left out.
