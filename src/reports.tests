@@ -81,7 +81,7 @@ fn export_of(rows: [Row]) -> Export {
 const key_columns = ColumnPair { before: 0, after: 0 }
 
 // Returns the whole report's lines, and the rules that it names for the values.
-fn Tables.report(self) -> (List<Text>, List<Rule>) {
+fn Tables.report(self, intended: [Size] = []) -> (List<Text>, List<Rule>) {
   (before, after) = (export_of(@before), export_of(@after))
   found = comparisons.compare(before, after, Hints { key: [key_columns] })
   text = write(
@@ -89,6 +89,7 @@ fn Tables.report(self) -> (List<Text>, List<Rule>) {
     Source { name: "new", export: after },
     found,
     shows_all: true,
+    intended,
   )
   (text.lines().map(line => copy line), found.findings[1].rules)
 }
@@ -254,4 +255,23 @@ test "old values that became one are all listed" (migration: Migration) {
   expect printed[1..].sorted()
     == olds.map((after, values) => "{values.join(", ")} → \"{after}\"").sorted()
   expect lines.has("Did the migration work? No.")
+}
+
+test "accepting a column changes only its status, its closing list and a maybe" (
+  migration: Migration,
+) {
+  if migration.values.is_empty() { return }
+  tables = migration.draw()
+  (plain, _) = tables.report()
+  becomes_yes = plain.has("  v → v: altered") and tables.fates.all(fate => fate is :paired)
+  expected = plain.map(line => match line {
+    "  v → v: altered" => "  v → v: accepted"
+    "  Altered columns: v" => "  Accepted columns: v"
+    _ if becomes_yes and line.starts_with("Did the migration work?") =>
+      "Did the migration work? Yes. Every row was paired, and every value is intact or accepted."
+    else => copy line
+  })
+
+  expect tables.report([0, 1]).0 == expected
+  expect tables.report([0]).0 == plain
 }
