@@ -349,6 +349,14 @@ pub fn Comparison.verdict(self, intended: [Size] = []) -> Verdict {
     result is :yes
   }
 
+  // It also is if the only columns that aren't intact were altered on purpose, alone and unguessed.
+  claim if @rows.unpaired.is_empty()
+      and not @rows.pairs.is_empty()
+      and @dropped.is_empty()
+      and @findings.all(finding => is_as_intended(finding, intended)) {
+    result is :yes
+  }
+
   if not @dropped.is_empty()
       or @findings.any(finding => finding.audit.health() is :damaged)
       or @rows.unpaired.any((key, group) => group.reason(key) is not :added) {
@@ -360,6 +368,17 @@ pub fn Comparison.verdict(self, intended: [Size] = []) -> Verdict {
     :maybe
   } else {
     :yes
+  }
+}
+
+spec fn is_as_intended(finding: Finding, intended: [Size]) -> Bool {
+  not finding.is_misplaced and match finding.audit.health() {
+    :intact => true
+    :altered => finding.columns.before is [only]
+      and intended.has(only)
+      and finding.columns.after is [_]
+      and finding.audit.guess is none
+    :damaged => false
   }
 }
 

@@ -1,5 +1,5 @@
 // What an answer promises about the two exports, said of their cells and not of the rules that were
-// found. Nothing here runs.
+// found. Each promise holds whichever old columns --accept names as `intended`. Nothing here runs.
 import ./audits { Tally }
 import ./cells { Cell }
 import ./comparisons { Comparison, Finding }
@@ -14,64 +14,102 @@ import ./pairing { RowPair }
 import ./rules { Rule }
 
 // After a yes, each old cell that had a value is in a paired row and a compared column, and every
-// such column still holds the same values.
-pub proof fn yes_means_nothing_changed(before: Export, after: Export, hints: Hints) {
-  claim if comparisons.compare(before, after, hints) returns found and found.verdict() is :yes {
+// such column still holds the same values, unless it was named and isn't in a merge or a split.
+pub proof fn yes_means_nothing_changed(
+  before: Export,
+  after: Export,
+  hints: Hints,
+  intended: [Size],
+) {
+  claim if comparisons.compare(before, after, hints) returns found
+      and found.verdict(intended) is :yes {
     compares_every_value(found, before)
   }
 
-  claim if comparisons.compare(before, after, hints) returns found and found.verdict() is :yes {
+  claim if comparisons.compare(before, after, hints) returns found
+      and found.verdict(intended) is :yes {
     every finding in found.findings {
-      is_same_column(comparisons.paired_cells(before, after, finding.columns, found.rows.pairs))
+      is_named_alone(finding.columns, intended)
+        or is_same_column(
+          comparisons.paired_cells(before, after, finding.columns, found.rows.pairs)
+        )
     }
   }
 
-  if comparisons.compare(before, after, hints) returns found and found.verdict() is :yes {
+  if comparisons.compare(before, after, hints) returns found and found.verdict(intended) is :yes {
     prove every finding in found.findings {
-      is_same_column(comparisons.paired_cells(before, after, finding.columns, found.rows.pairs))
+      is_named_alone(finding.columns, intended)
+        or is_same_column(
+          comparisons.paired_cells(before, after, finding.columns, found.rows.pairs)
+        )
     } by {
-      intact_findings_are_the_same(finding, before, after, found.rows.pairs)
+      if not finding.is_accepted(intended) {
+        intact_findings_are_the_same(finding, before, after, found.rows.pairs)
+      }
+    }
+  }
+}
+
+spec fn is_named_alone(columns: Link, intended: [Size]) -> Bool {
+  columns.before is [only] and intended.has(only) and columns.after.size <= 1
+}
+
+// Accepting columns never makes a no or takes one away, and never spoils a yes.
+pub proof fn accepting_only_settles_a_maybe(found: Comparison, intended: [Size]) {
+  claim found.verdict(intended) == found.verdict()
+    or (found.verdict() is :maybe and found.verdict(intended) is :yes)
+}
+
+// After a yes, no explanation took the old numbers for Unix or spreadsheet times.
+pub proof fn yes_needs_no_guessed_dates(
+  before: Export,
+  after: Export,
+  hints: Hints,
+  intended: [Size],
+) {
+  claim if comparisons.compare(before, after, hints) returns found
+      and found.verdict(intended) is :yes {
+    every finding in found.findings {
+      every rule in finding.rules { not rule.reads_numbers_as_dates() }
     }
   }
 }
 
 // After a yes, if a cell changed whose old value depends on the decimal mark, then some value in
 // its old column shows the mark. The claim on `explaining.profile` says what that takes.
-pub proof fn yes_needs_no_guessed_mark(before: Export, after: Export, hints: Hints) {
-  claim if comparisons.compare(before, after, hints) returns found and found.verdict() is :yes {
+pub proof fn yes_needs_no_guessed_mark(
+  before: Export,
+  after: Export,
+  hints: Hints,
+  intended: [Size],
+) {
+  claim if comparisons.compare(before, after, hints) returns found
+      and found.verdict(intended) is :yes {
     every finding in found.findings {
       needs_no_guessed_mark(before, after, finding.columns, found.rows.pairs)
     }
   }
 
-  if comparisons.compare(before, after, hints) returns found and found.verdict() is :yes {
+  if comparisons.compare(before, after, hints) returns found and found.verdict(intended) is :yes {
     prove every finding in found.findings {
       needs_no_guessed_mark(before, after, finding.columns, found.rows.pairs)
     } by {
-      intact_findings_need_no_guessed_mark(finding, before, after, found.rows.pairs)
+      unguessed_findings_need_no_guessed_mark(finding, before, after, found.rows.pairs)
     }
   }
 }
 
-proof fn intact_findings_need_no_guessed_mark(
+proof fn unguessed_findings_need_no_guessed_mark(
   finding: Finding,
   before: Export,
   after: Export,
   pairs: [RowPair],
 ) {
-  require finding.is_audit_of(before, after, pairs), finding.audit.health() is :intact
+  require finding.is_audit_of(before, after, pairs), finding.audit.guess is none
   claim needs_no_guessed_mark(before, after, finding.columns, pairs)
 
   column = finding.columns.old_column(before)
   rows = comparisons.paired_cells(before, after, finding.columns, pairs)
-  prove finding.audit.guess is none
-  prove every tally in finding.audit.tallies { tally.rule.keeps_meaning() }
-  prove identical(finding.audit.rules(), finding.rules)
-  prove every at in 0..finding.rules.size {
-    identical(finding.rules[at], finding.audit.tallies[at].rule)
-      and finding.rules[at].keeps_meaning()
-  }
-
   if not explaining.profile(column).shows_mark {
     prove every cell in rows {
       cell.before == cell.after or not numbers.is_ambiguous(cell.before)
@@ -102,16 +140,24 @@ spec fn has_two_readings(value: Str) -> Bool {
 }
 
 // After a yes, no row of a split has a part that contains the separator, or only some null parts.
-pub proof fn yes_means_no_other_split(before: Export, after: Export, hints: Hints) {
-  claim if comparisons.compare(before, after, hints) returns found and found.verdict() is :yes {
+pub proof fn yes_means_no_other_split(
+  before: Export,
+  after: Export,
+  hints: Hints,
+  intended: [Size],
+) {
+  claim if comparisons.compare(before, after, hints) returns found
+      and found.verdict(intended) is :yes {
     every finding in found.findings { splits_one_way(after, finding.columns, found.rows.pairs) }
   }
 
-  if comparisons.compare(before, after, hints) returns found and found.verdict() is :yes {
+  if comparisons.compare(before, after, hints) returns found and found.verdict(intended) is :yes {
     prove every finding in found.findings {
       splits_one_way(after, finding.columns, found.rows.pairs)
     } by {
-      intact_findings_split_one_way(finding, before, after, found.rows.pairs)
+      if not finding.is_accepted(intended) {
+        intact_findings_split_one_way(finding, before, after, found.rows.pairs)
+      }
     }
   }
 }
@@ -155,11 +201,16 @@ proof fn undoubted_rows_are_clear_cut(parts: [Str], after: Export, columns: Link
 
 // If two paired rows differed in some old part, and now agree in every new one, their finding has a
 // collapse and the answer is no.
-pub proof fn collapsed_parts_mean_no(before: Export, after: Export, hints: Hints) {
+pub proof fn collapsed_parts_mean_no(
+  before: Export,
+  after: Export,
+  hints: Hints,
+  intended: [Size],
+) {
   claim if comparisons.compare(before, after, hints) returns found {
     every finding in found.findings {
       if has_collapse(before, after, finding.columns, found.rows.pairs) {
-        not finding.audit.collapses.is_empty() and found.verdict() is :no
+        not finding.audit.collapses.is_empty() and found.verdict(intended) is :no
       }
     }
   }
@@ -238,10 +289,15 @@ proof fn equal_parts_agree(
 
 // If every row was paired, and every column that had values was compared under a fitting heading,
 // then identical cells get a yes. No search finds a loss in them.
-pub proof fn untouched_cells_mean_yes(before: Export, after: Export, hints: Hints) {
+pub proof fn untouched_cells_mean_yes(
+  before: Export,
+  after: Export,
+  hints: Hints,
+  intended: [Size],
+) {
   claim if comparisons.compare(before, after, hints) returns found
       and is_untouched(found, before, after) {
-    found.verdict() is :yes
+    found.verdict(intended) is :yes
   }
 
   if comparisons.compare(before, after, hints) returns found
@@ -255,11 +311,16 @@ pub proof fn untouched_cells_mean_yes(before: Export, after: Export, hints: Hint
 // If some of a column's amounts with decimals were negated or scaled by a power of ten, and others
 // kept their value, the answer is no. It doesn't matter how often they recur, or what explains
 // them.
-pub proof fn partly_rescaled_means_no(before: Export, after: Export, hints: Hints) {
+pub proof fn partly_rescaled_means_no(
+  before: Export,
+  after: Export,
+  hints: Hints,
+  intended: [Size],
+) {
   claim if comparisons.compare(before, after, hints) returns found {
     every finding in found.findings {
       if is_partly_rescaled(before, after, finding.columns, found.rows.pairs) {
-        found.verdict() is :no
+        found.verdict(intended) is :no
       }
     }
   }
