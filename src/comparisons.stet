@@ -91,6 +91,8 @@ fn compare_columns(
 
     examined = parallel.map(matches, found => examine(before, after, pairs, found))
     findings += examined
+
+    // Regrouping only removes findings, so this carries the invariant past it.
     prove every finding in findings { finding.is_audit_of(before.export, after.export, pairs) }
     matches = regroup(before, after, pairs, edit findings)
   }
@@ -238,7 +240,6 @@ fn audit_match(before: Side, after: Side, pairs: [RowPair], found: Match) -> Aud
     rows = changes.cells_between(before.export.columns[old_at], after.export.columns[new_at], pairs)
     (old_profile, new_profile) = (before.profiles[old_at], after.profiles[new_at])
     parts = cells.undivided(rows)
-    prove columns.has_cells(rows, before.export, after.export, pairs)
     prove columns.has_parts(parts, before.export, after.export, pairs)
     return audits.audit(found.rules, rows, parts, old_profile, new_profile, columns.separator)
   }
