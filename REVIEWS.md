@@ -92,3 +92,111 @@ README.md or NOTES.md allows each of these. I saw them all.
 - **An export with no headings** has its first row taken for them, so damage in that row gets a yes.
 - **Text padded with spaces,** as by a `CHAR(30)` column, gets a no, and is "LOST" if it was renamed.
   That errs on the safe side, but it can't be accepted.
+
+## 2027-01-07, at 928c1f7
+The review above looked mostly at amounts and `--accept`, so this one looked at headings, keys, the
+pairing of columns, dates, splits and very wide exports. I ran about 60 hand-made pairs of exports and
+15 large ones. Of 2,500 drawn harmless migrations, with renamed, reordered, sparse and constant columns,
+all but one got a yes. That one got a no, since a sparse column was paired with the wrong new one.
+Nothing panicked. Line breaks inside cells, bytes that Windows-1252 lacks, numbers of 50,000 digits and
+text cut at many widths gave no trouble. The code hasn't changed, so the six bugs above still stand.
+
+### Bugs, worst first
+The numbers go on from those above. A ` / ` stands between the lines of a file. Where only values are
+listed, the headings are `id,v` and the ids are 101, 102 and so on. None of these needs `--accept`.
+
+**7. Two swapped columns get a yes, if their headings differ by a symbol and the new ones changed case.**
+
+    old:  id,Margin,Margin % / 1,120,12.5 / 2,340,8.1 / 3,75,22.4 / 4,910,5.9
+    new:  id,margin,margin % / 1,12.5,120 / 2,8.1,340 / 3,22.4,75 / 4,5.9,910
+
+It should be a maybe, as it is if the headings keep their case. NOTES.md says that "`Margin` can't go to
+`Margin %` unnoticed". The program says `Margin → margin %: intact`, and yes. So it does if `Price ($)`
+and `Price (€)` are swapped under `price ($)` and `price (€)`. The reverse happens too: a correct move
+to `margin` and `margin_pct` gets a maybe, saying that the heading `Margin %` now names another column.
+
+**8. The order of day and month is guessed into a yes, if one date stays in the old format.**
+
+    old:  02/01/2021  03/01/2021  04/01/2021  05/01/2021
+    new:  2021-01-02  2021-01-03  2021-01-04  05/01/2021
+
+These are the firsts of February to May in the US, and three are now in January. It should be a maybe:
+by NOTES.md, if neither column shows an order and it matters, the report says which it assumed. It does
+so if the last value is converted too. The program says "the same date, written differently" and yes,
+with no word of a guess. The right dates, `2021-02-01`, `2021-03-01` and `2021-04-01`, get a no, as "day
+and month swapped". In the other direction, `2021-02-01` → `01/02/2021` and so on get a yes too, beside
+an unchanged `05/01/2021`.
+
+**9. Values that moved under the heading of an empty old column get a yes.**
+
+    old:  id,debit,credit / 1,120, / 2,340, / 3,75, / 4,910,
+    new:  id,credit / 1,120 / 2,340 / 3,75 / 4,910
+
+Every debit is now a credit. It should be a maybe, since README.md says that values which moved under
+another heading don't get a yes, and the heading `credit` is now over another column. The program says
+`debit → credit: intact`, `credit: only in the old export, where it's empty`, and yes.
+
+**10. Codes that a spreadsheet turned into dates get a yes.**
+
+    old:  1.2.10    2.0.1  3.11.12   1.4.2  4.0.0  5.1.3
+    new:  01/02/10  2.0.1  03/11/12  1.4.2  4.0.0  5.1.3
+
+These are versions, as the four that can't be dates show, and two were ruined. By rule 6 it shouldn't be
+a yes. The program says "the same date, written differently (fits 6 rows, doesn't fit 0)", and yes. So
+it does for the bank sort codes `01-02-03` and `09-01-28` → `01/02/03` and `09/01/28`, beside an
+unchanged `20-45-77`, `40-47-84` and `60-83-71`.
+
+**11. Ids that gained two decimals are paired with the wrong rows.** The old export has `id,name` and
+the ids 1 to 200, each named `n` and its remainder by 7. The new one is the same with the ids `1.00` to
+`200.00`, as from a decimal column. With `--key id` it should be a yes, since each id is the same number
+written differently, and `1.0` to `200.0` get one. The program pairs `100` with `1.00` and `200` with
+`2.00`. It says that the ids were "divided by 100", that `name` is damaged, and that 198 rows are
+missing. It exits with 1.
+
+**12. A monthly table can't be paired by its dates once their format changes.** The old export has
+`month,v` and the twelve months `01/01/2021`, `02/01/2021` to `12/01/2021`, with `v` the month's
+remainder by 3. The new one has `2021-01-01`, `2021-02-01` to `2021-12-01`. NOTES.md lets a key's date
+format be ignored, and only month first matches every key, so it should be a maybe that names that
+assumption. The program exits with 2 and asks for `--key`. With `--key month` it says no, with all 12 rows
+missing. Adding a row for `12/31/2021` to both gets a yes. Three stores by twelve months find no key either.
+
+**13. A column that was only renamed is called damaged, though its exact copy is there.**
+
+    old:  id,created,day / 1,2021-03-15 10:30,2021-03-15 / 2,2021-04-16 11:45,2021-04-16
+            / 3,2021-05-17 09:10,2021-05-17 / 4,2021-06-18 17:05,2021-06-18
+    new:  the same rows, under id,inserted_at,created_on
+
+It should be a yes: no cell changed, and by NOTES.md headings only break ties. The program says
+`created → created_on: DAMAGED`, with the time of day dropped, and `day: LOST`. It exits with 1.
+
+**14. A wide survey takes nearly two minutes, however few rows it has.** Compare a file with itself that
+has an id, 1,000 columns of answers drawn from 1 to 5, and 100 rows. It's 205 KB, so seconds should do.
+The program says yes after 104 s on four cores. With 1,000 rows, 300 columns take 10 s and 600 take 40 s.
+
+**15. A split that could have been cut elsewhere gets a yes, if its separator overlaps itself.**
+
+    old:  id,p / 1,Oslo - Bergen / 2,Rome - - Pisa / 3,Bern - Chur / 4,Graz - Linz
+    new:  id,x,y / 1,Oslo,Bergen / 2,Rome -,Pisa / 3,Bern,Chur / 4,Graz,Linz
+
+It should be a maybe, by rule 13, since row 2 could as well be `Rome` + `- Pisa`. The program says
+`Split at " - "`, intact, and yes. So it does for `cc___d` → `cc_` + `d`, split at `__`.
+
+### Known gaps that could hurt, for the owner to decide
+README.md or NOTES.md allows each of these. I saw them all.
+- **Text garbled by the wrong code page gets a yes.** An old export in Windows-1251 with `Иван`, against
+  a new one in UTF-8 with `Èâàí`, is intact, since the program misreads it just as the migration did.
+  The report's first line does say how it was read. The correct migration gets a no.
+- **A column that shows both decimal marks gets a yes on a guess.** `1,659` → `1659` is "the same number"
+  beside an unchanged `12,5` and `1.5`, with no "Assumed:" line.
+- **Dates with a two-digit year first are read with it last.** So `21-03-15` → `21-Mar-15` gets a yes,
+  though March 2021 became March 2015. And `15/03/21` → `0021-03-15` can be accepted, as "century added".
+- **Parts joined by a point are compared as one number.** So chapter `4` + verse `10` → `4.1` gets a yes,
+  as does splitting `12.50` into `12` dollars and `5` cents.
+- **Swapped columns get a yes if their headings lost accents,** as when the values of `Débit` went under
+  `credit`, and those of `Crédit` under `debit`.
+- **A surname `"NULL"` that became blank gets a yes,** even if the old export quotes it.
+- **An untouched export gets a no if a heading happens to end in `ID`.** `AMOUNT_PAID` with one repeated
+  amount is taken for the key, over a unique `NAME`. `--key` can name the right one.
+- **Some harmless changes to a key leave its rows "missing",** even with `--key`: timestamps that became
+  Unix times, and the ids 1 to 1500 once those from `1,000` on are grouped.
+- **Spreadsheet times with a time of day aren't read.** `2021-03-15 10:30` → `44270.4375` gets a no.
