@@ -368,7 +368,7 @@ fn orders(rows: Size, columns: [(Str, Str)]) -> Text {
 }
 
 // Checks the whole report on orders, given each column's heading, old values and new values.
-fn expect_orders(columns: [(Str, Str, Str)], exit_code: u8, ending: Str) {
+fn expect_orders(columns: [(Str, Str, Str)], exit_code: u8, ending: Str, options: Str = "") {
   rows = columns[0].1.split('|').count()
   stdout = """
     Old: old.csv, {rows} rows, {columns.size + 2} columns
@@ -388,7 +388,9 @@ fn expect_orders(columns: [(Str, Str, Str)], exit_code: u8, ending: Str) {
     """
   before = orders(rows, columns.map(((heading, olds, _)) => (heading, olds)))
   after = orders(rows, columns.map(((heading, _, news)) => (heading, news)))
-  with_result(before, after, "", result => { expect result == CommandResult { exit_code, stdout } })
+  with_result(before, after, options, result => {
+    expect result == CommandResult { exit_code, stdout }
+  })
 }
 
 test "recurring prices of which only some became cents are damage" with scenarios {
@@ -1211,4 +1213,50 @@ test "a split can't be accepted, if it's altered or could have been made another
     "--accept name",
     "name can't be accepted, since it's a split that isn't intact",
   )
+}
+
+test "a recurring price that missed the move to cents is unexplained" with scenarios {
+  (price, lost) = each(("9.99", ""), ("9.99", "#VALUE!"), ("50", "0"))
+  olds = "12.50|7.25|310.75|48.10{"|{price}".repeat(4)}"
+  news = "1250|725|31075|4810{"|{lost}".repeat(4)}"
+  ending = """
+      price → price: DAMAGED
+        Best: multiplied by 100 (fits 4 rows, doesn't fit 4)
+          4 rows changed, such as "12.50" → "1250"
+        Unexplained: 4 rows
+          key "105" (old line 6; new line 6): "{price}" → "{lost}"
+          key "106" (old line 7; new line 7): "{price}" → "{lost}"
+          key "107" (old line 8; new line 8): "{price}" → "{lost}"
+          key "108" (old line 9; new line 9): "{price}" → "{lost}"
+
+    Did the migration work? No.
+      Damaged columns: price
+    """
+  expect_orders([("price", olds, news)], 1, ending, "--accept price")
+}
+
+test "whole prices beside cents aren't categories, though codes beside tens are" with scenarios {
+  columns: List<(Str, Str, Str)> = [
+    ("price", "10|20|45|30|10|20|45|30", "1000|20|4500|3000|1000|20|4500|3000"),
+    ("region", "1|1|2|2|2|9|9|9", "10|10|20|20|20|99|99|99"),
+  ]
+
+  ending = """
+      price → price: DAMAGED
+        Best: multiplied by 100 (fits 6 rows, doesn't fit 2)
+          6 rows changed, such as "10" → "1000"
+        Unexplained: 2 rows
+          key "102" (old line 3; new line 3): "20" → "20"
+          key "106" (old line 7; new line 7): "20" → "20"
+      region → region: accepted
+        Best: categories recoded (fits 8 rows, doesn't fit 0)
+          "2" → "20" (3 rows)
+          "9" → "99" (3 rows)
+          "1" → "10" (2 rows)
+
+    Did the migration work? No.
+      Damaged columns: price
+      Accepted columns: region
+    """
+  expect_orders(columns, 1, ending, "--accept price --accept region")
 }
