@@ -1,0 +1,124 @@
+// Draws columns of amounts that were converted, all but one. That one mustn't pass as converted or
+// recoded, however often it recurs and whatever else was recoded beside it.
+import sim
+import ./cells { Cell }
+import ./comparisons { Comparison }
+import ./fixtures
+import ./hints { Hints }
+import ./matching { ColumnPair }
+import ./samples { Figure }
+
+type Repeats = Int where 1 <= it <= 8
+
+data Row { before: Text, after: Text, repeats: Repeats }
+
+fn compare(drawn: [Row]) -> Comparison {
+  rows = drawn.flat_map(row => List.filled(row.repeats, copy row))
+  before = fixtures.export("id;v", rows.size, at => "k{at};{rows[at].before}")
+  after = fixtures.export("id;v", rows.size, at => "k{at};{rows[at].after}")
+  comparisons.compare(before, after, Hints { key: [ColumnPair { before: 0, after: 0 }] })
+}
+
+fn Comparison.is_accepted(self) -> Bool { @verdict([1]) is :yes }
+
+// Whether a formula for numbers or a recoding counts this row among those that it fits.
+fn Comparison.counts(self, row: Row) -> Bool {
+  cell = Cell { before: row.before, after: row.after }
+  @findings[1].rules.any(rule => rule is :number(_) | :recoded(_) and rule.fits(cell))
+}
+
+table Factor | digits: Int | places: Int {
+  cents      | 100         | 0
+  dollars    | 1           | 2
+  thousands  | 1000        | 0
+  tenth      | 1           | 1
+  tripled    | 3           | 0
+  negated    | -1          | 0
+}
+
+fn Factor.apply(self, amount: Figure) -> Figure {
+  Figure { digits: amount.digits * @digits, places: amount.places + @places }
+}
+
+// Writes it without needless decimals, as a migration would.
+fn short(amount: Figure) -> Text {
+  if amount.places > 0 and amount.digits % 10 == 0 {
+    short(amount.cut(amount.places - 1))
+  } else {
+    amount.write()
+  }
+}
+
+type Extra = Int where 0 <= it <= 3
+
+data Column { extra: Extra, has_decimals: Bool, repeats: Repeats }
+
+// It takes two amounts to show a power of ten, and three to show another factor.
+fn Column.converted(self, factor: Factor) -> List<Row> {
+  count = @extra + if factor is :tripled { 3 } else { 2 }
+  [1200, 4700, 8300, 15_100, 23_900, 31_700][..count].map(digits => {
+    amount = if @has_decimals {
+      Figure { digits: digits + 25, places: 2 }
+    } else {
+      Figure { digits, places: 0 }
+    }
+
+    Row { before: amount.write(), after: short(factor.apply(amount)), repeats: @repeats }
+  })
+}
+
+// What may be recoded beside any factor.
+type Company = alone | zero | text | both
+
+// Each recurs enough to be a category, and too little to outnumber the numbers.
+fn Company.beside(self, take converted: List<Row>) -> List<Row> {
+  zero = Row { before: "0", after: "free", repeats: converted.size }
+  text = Row { before: "unknown", after: "TBD", repeats: converted.size }
+  match self {
+    :alone => converted
+    :zero => converted + [zero]
+    :text => converted + [text]
+    :both => converted + [zero, text]
+  }
+}
+
+fn straggler(amount: Str, repeats: Repeats) -> Row {
+  Row { before: amount, after: sim.one_of(["", "#VALUE!", "0", "6", amount]), repeats }
+}
+
+test "no nonzero number passes as converted or recoded, if it missed a move to or from cents" (
+  column: Column,
+  is_to_cents: Bool,
+  company: Company,
+  repeats: Repeats,
+) {
+  missed = straggler(sim.one_of(["9.99", "50", "-1", "$70", "1,500.50"]), repeats)
+  converted = column.converted(if is_to_cents { :cents } else { :dollars })
+  found = compare(company.beside(converted) + [copy missed])
+  expect found.verdict([1]) == :no and not found.counts(missed)
+}
+
+test "nor does an amount with decimals, if it missed any factor" (
+  column: Column,
+  factor: Factor,
+  company: Company,
+  repeats: Repeats,
+) {
+  missed = straggler(sim.one_of(["9.99", "0.45", "1,500.50"]), repeats)
+  found = compare(company.beside(column.converted(factor)) + [copy missed])
+  expect found.verdict([1]) == :no and not found.counts(missed)
+}
+
+test "zeros and text may be recoded beside any factor" (
+  column: Column,
+  factor: Factor,
+  company: Company,
+) {
+  expect compare(company.beside(column.converted(factor))).is_accepted()
+}
+
+test "a whole number may be recoded beside any factor but 100" (column: Column, factor: Factor) {
+  placeholder = Row { before: "999", after: sim.one_of(["", "none", "0"]), repeats: 5 }
+  expect compare(column.converted(factor) + [placeholder]).is_accepted()
+    == (factor is not :cents | :dollars)
+}
