@@ -29,6 +29,8 @@
 15. Every old column that has values is compared exactly once, alone or as a part, or is reported as lost.
 16. Accepting a column never changes the key, the pairing, an explanation or a count.
 17. Without `--accept`, no column is accepted, and any altered one keeps the answer from being yes.
+18. Where two different amounts became cents, a nonzero one that didn't is never counted as converted
+    or recoded.
 
 ## Other rules
 Reading
@@ -90,6 +92,16 @@ Columns
 - In a column of numbers, an amount written with decimals that became another number is a recoded
   category only if every nonzero amount with decimals became a bare whole number with other digits, as
   when prices became tiers. Zeros at either end don't count, so `10.00` → `1` has the same digits.
+- In a column of numbers, if two different nonzero numbers were multiplied by 100, or two were divided by
+  it, no nonzero number is a recoded category. Nor is a nonzero amount with decimals beside any other
+  factor, which takes two numbers to show if it's a power of ten and otherwise three. If one with decimals
+  kept its value there, no whole number is a recoded category either.
+- A recoding doesn't fit such a number even if it was left alone. Beside a factor of 100, that goes for
+  any value with a digit from 1 to 9. If a removed suffix of zeros would fit one, it's called a division.
+- In a column of `USD 9.99` or `2,5 kg`, no amount is a recoded category if two moved to or from cents and
+  another didn't. Bare codes such as `01` don't show such a move there.
+- If two amounts moved to or from cents, and a text edit fits one that didn't, as in `64 kr` → `64kr`
+  beside `7.25 kr` → `725kr`, a column with no other damage is called inconsistent.
 - Truncation, rounding, swapped dates, overwriting, garbling, and lost accents, zeros, times, zones
   or centuries are damage even if nothing collapsed. So is transforming only some of a column's rows.
 - If some amounts with decimals became other numbers, and a nonzero one kept its value, a column with
@@ -134,7 +146,7 @@ Merges and splits
 - Values are distinct if any part differs, even if only in how a null is spelled.
 - A split's row can be both unexplained and doubtful. Merges have no doubtful rows.
 - The heading of a merge or split has moved if that of any of its old columns has.
-- Rules 8, 9 and 11 cover an amount that's a part of a merge. So `"Ann" + "-12"` → `"Ann12"` beside
+- Rules 8, 9, 11 and 18 cover an amount that's a part of a merge. So `"Ann" + "-12"` → `"Ann12"` beside
   `"Bob" + "7"` → `"Bob7"` lost its sign, though dropped punctuation is otherwise only an alteration.
 
 Accepting

@@ -71,15 +71,13 @@ fn is_positive(value: Str) -> Bool {
   numbers.is_positive(value, :point) or numbers.is_positive(value, :comma)
 }
 
-const nonzero_digit = ascii_set("123456789")
 const figure = ascii_set("0123456789.,' ")
 
 // Returns what's written around a value's figures, such as "USD" or "CR", which is all that could
 // still show a sign. It's none for a negative number, a zero or a word.
 fn unsigned_look(value: Str) -> Text? {
   if is_positive(value) { return "" }
-  if value.find_in(nonzero_digit) is none
-      or Mark.all.any(mark => numbers.is_negative(value, mark)) {
+  if not signs.has_nonzero_digit(value) or Mark.all.any(mark => numbers.is_negative(value, mark)) {
     return none
   }
 

@@ -101,7 +101,8 @@ pub fn audit(
       and rows.any(cell => not cells.is_missing(cell.before)),
     is_partly_converted: merged.is_partly_converted
       or (before.is_amounts
-        and amounts.is_partly_converted(rules, rows, explaining.figure_marks(before, after))),
+        and (amounts.is_partly_converted(rules, rows, explaining.figure_marks(before, after))
+          or explaining.scales(before, after).is_partly_made(rows))),
     guess: find_guess(rules, rows, before),
     doubtful: List
       .filled_by(exported.size, row => Size(row))

@@ -21,10 +21,12 @@ fn compare(drawn: [Row]) -> Comparison {
 
 fn Comparison.is_accepted(self) -> Bool { @verdict([1]) is :yes }
 
-// Whether a formula for numbers or a recoding counts this row among those that it fits.
+// Whether a recoding or a harmless formula for numbers counts this row among those that it fits.
 fn Comparison.counts(self, row: Row) -> Bool {
   cell = Cell { before: row.before, after: row.after }
-  @findings[1].rules.any(rule => rule is :number(_) | :recoded(_) and rule.fits(cell))
+  @findings[1].rules.any(
+    rule => rule is :number(_) | :recoded(_) and rule.damage() is none and rule.fits(cell)
+  )
 }
 
 table Factor | digits: Int | places: Int {

@@ -15,6 +15,14 @@ pub fn likely_mark(values: [Text]) -> Mark {
   numbers.likely_mark(figures) else :point
 }
 
+// Returns the value of an old amount, unless it's zero, which no factor would change.
+pub fn Marks.old_amount(self, value: Str) -> Number? {
+  amount = try read(value, @before)
+  if amount.digits.is_zero() { none } else { amount }
+}
+
+pub fn Marks.new_amount(self, value: Str) -> Number? { read(value, @after) }
+
 pub type Fate =
   | kept      // It's the same number.
   | rescaled  // It has the same digits, with another sign or power of ten.

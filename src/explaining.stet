@@ -1,14 +1,15 @@
 // Searches for the rules that best explain a pair of columns. It works from samples and may miss a
 // rule, but it can't misreport one, since audits.stet does the counting.
 import ./cells { Cell }
+import ./cents { Move, Scales }
 import ./changes { Change, row_count }
 import ./date_rules { DateRule }
 import ./dates { Order }
 import ./decimals { Marks }
 import ./exports { Column }
 import ./number_rules { NumberRule }
-import ./numbers { Mark }
-import ./recodings
+import ./numbers { Mark, Number }
+import ./recodings { Exclusion }
 import ./rules { Rule }
 import ./signs
 import ./text_edits
@@ -58,6 +59,10 @@ pub fn figure_marks(before: Profile, after: Profile) -> Marks {
   Marks { before: before.figure_mark, after: after.figure_mark }
 }
 
+pub fn scales(before: Profile, after: Profile) -> Scales {
+  Scales { marks: figure_marks(before, after), is_numeric: before.is_numeric }
+}
+
 fn is_mostly_numbers(column: Column, mark: Mark) -> Bool {
   is_mostly(column, value => numbers.read(value, mark) is not none)
 }
@@ -87,6 +92,7 @@ type Search {
   after: Profile,
   old_totals: Map<Str, Int>,
   may_recode_amounts: Bool,  // Whether an amount with decimals may be recoded as another number.
+  excluded: Exclusion = :nothing,
   found: List<Rule> = [],
   settled: List<Change> = [],  // A sample of what those rules explain.
   is_restating: Bool = false,  // Whether only number rules are tried, in place of an edit.
@@ -96,10 +102,24 @@ pub fn explain(all: [Change], before: Profile, after: Profile) -> Explanation {
   // No story is told of a column that was left alone.
   claim if not all.is_empty() and changes.are_unchanged(all) { result.rules is [:unchanged] }
 
+  revise(draft(all, before, after), all, before, after)
+}
+
+// With nothing excluded, this may take amounts that missed a conversion for categories. That still
+// shows how well the two columns correspond.
+pub fn draft(
+  all: [Change],
+  before: Profile,
+  after: Profile,
+  excluded: Exclusion = :nothing,
+) -> Explanation {
+  claim if not all.is_empty() and changes.are_unchanged(all) { result.rules is [:unchanged] }
+
   marks = figure_marks(before, after)
   may_recode_amounts =
     not before.is_numeric or not all.any(change => marks.rules_out_tiers(change.cell))
-  var search = Search { before, after, old_totals: recodings.old_totals(all), may_recode_amounts }
+  old_totals = recodings.old_totals(all)
+  var search = Search { before, after, old_totals, may_recode_amounts, excluded }
   var remaining = copy all, explained = List<List<Change>>()
   while search.best_trial(remaining) is some(trial) {
     search.found.push(trial.rule)
@@ -109,6 +129,65 @@ pub fn explain(all: [Change], before: Profile, after: Profile) -> Explanation {
   }
 
   Explanation { rules: search.found, explained }
+}
+
+// Searches again, if the draft has a recoding and the column's amounts were scaled.
+pub fn revise(
+  take first: Explanation,
+  all: [Change],
+  before: Profile,
+  after: Profile,
+) -> Explanation {
+  claim if (old first).rules is [:unchanged] { result.rules is [:unchanged] }
+
+  if not before.is_amounts or not first.rules.any(rule => rule is :recoded(_)) { return first }
+  excluded = exclusion(first.rules, all, before, after)
+  if excluded is :nothing { first } else { draft(all, before, after, excluded) }
+}
+
+fn exclusion(rules: [Rule], all: [Change], before: Profile, after: Profile) -> Exclusion {
+  (amounts, rows) = (scales(before, after), all.map(change => change.cell))
+
+  // No formula reads USD 7, so it takes a recoding to explain even those that were converted.
+  if not before.is_numeric {
+    return if amounts.is_partly_made(rows) { :amounts(amounts.marks) } else { :nothing }
+  }
+
+  if Move.all.any(move => amounts.is_made(move, rows)) { return :amounts(amounts.marks) }
+  with_decimals = Exclusion.decimals(amounts.marks)
+  if not rows.any(cell => with_decimals.covers(cell))
+      or not (rules.any(rule => rule.has_factor()) or has_exact_factor(rows, before, after)) {
+    return :nothing
+  }
+
+  // If one kept its value, recoding the whole numbers would hide the factor that it missed.
+  if rows.any(cell => amounts.marks.is_unconverted(cell)) {
+    :amounts(amounts.marks)
+  } else {
+    with_decimals
+  }
+}
+
+// Whether a factor best explains the amounts that became other numbers, however rare they are. One
+// that needs rounding could fit a few tiers by chance.
+fn has_exact_factor(rows: [Cell], before: Profile, after: Profile) -> Bool {
+  marks = figure_marks(before, after)
+  converted = rows.filter_map(cell => {
+    gap = (try marks.old_amount(cell.before)).minus(try marks.new_amount(cell.after))
+    if gap.digits.is_zero() { none } else { Change { cell, rows: 1 } }
+  })
+
+  search = Search {
+    before,
+    after,
+    old_totals: Map(),
+    may_recode_amounts: false,
+    is_restating: true,
+  }
+
+  search.best_formula(converted).rule is :number(rule)
+    and rule.has_factor()
+    and rule.rounding is :exact
 }
 
 // Returns the best rule that isn't a lookup table, even if a table would fit more rows.
@@ -156,7 +235,7 @@ fn Trial.new(take rule: Rule, changes: [Change]) -> Trial {
 
 // Each entry of a lookup table costs half a row, so that a formula beats a table of its results.
 fn Trial.score(self) -> Int {
-  2 * row_count(@fitting) - if @rule is :recoded(codes) { codes.size } else { 0 }
+  2 * row_count(@fitting) - if @rule is :recoded(recoding) { recoding.codes.size } else { 0 }
 }
 
 // Whether it's a damaging formula that most of the values bear out. A lookup table could fit more
@@ -181,16 +260,20 @@ fn Search.best_trial(self, remaining: [Change]) -> Trial? {
   }
 
   var best = @best_formula(remaining)
-  if @restated(best) is some(rule) { best = Trial(:number(rule), remaining) }
-  if not best.others.is_empty()
-      and not best.shows_damage()
-      and recodings.propose_recoding(remaining, @old_totals, cell => @may_recode(cell))
-        is some(rule) {
-    recoding = Trial(rule, remaining)
-    if recoding.score() > best.score() and @is_credible(recoding) { return recoding }
+  if (@as_division(best) else @restated(best)) is some(rule) {
+    best = Trial(:number(rule), remaining)
   }
 
-  if best.rule is :unchanged and best.fitting.size < @least_evidence() { none } else { best }
+  is_lone = best.rule is :unchanged and best.fitting.size < @least_evidence()
+  if not best.others.is_empty()
+      and not best.shows_damage()
+      and recodings.propose_recoding(remaining, @old_totals, cell => @may_recode(cell), @excluded)
+        is some(rule) {
+    recoding = Trial(rule, remaining)
+    if (is_lone or recoding.score() > best.score()) and @is_credible(recoding) { return recoding }
+  }
+
+  if is_lone { none } else { best }
 }
 
 fn Search.may_recode(self, cell: Cell) -> Bool {
@@ -213,6 +296,27 @@ fn Search.restated(self, edited: Trial) -> NumberRule? {
     and edited.fitting.all(change => rule.fits(change.cell))
     and not edited.others.any(change => rule.fits(change.cell))
   if is_alike { rule } else { none }
+}
+
+// Removing a suffix of zeros divides the numbers that have it, and fits the rest. This returns that
+// division, if it missed an amount that can't be a category.
+fn Search.as_division(self, edited: Trial) -> NumberRule? {
+  :edited(chain) = edited.rule else return none
+  if not @before.is_numeric or not chain.any(step => step is :remove_ends(_)) { return none }
+  left = edited.fitting.filter(change => not change.cell.is_changed())
+  if left.is_empty() { return none }
+
+  changed = edited.fitting.filter(change => change.cell.is_changed())
+  best = Search { ..self, is_restating: true }.best_formula(changed)
+  :number(rule) = best.rule else return none
+  :divide(divisor) = rule.operation else return none
+  marks = figure_marks(@before, @after)
+  excluded: Exclusion = if divisor == Number.of(1, 2) { :amounts(marks) } else { :decimals(marks) }
+  if best.others.is_empty() and left.any(change => excluded.covers(change.cell)) {
+    rule
+  } else {
+    none
+  }
 }
 
 const most_setbacks = 4
@@ -320,7 +424,8 @@ fn Search.is_credible(self, trial: Trial) -> Bool {
   // An edit that's being restated is already believed, so two values that recur can name its
   // factor.
   support = if @is_restating and evidence.size > 1 { rows } else { evidence.size }
-  is_confirmed = support > @least_evidence() and rows * 2 >= missed
+  is_confirmed =
+    support > (if @expects(trial.rule) { 1 } else { @least_evidence() }) and rows * 2 >= missed
   match trial.rule {
     :unchanged | :filled(_, _) => true
     :recoded(_) => rows * 2 >= missed
@@ -335,6 +440,13 @@ fn Search.is_credible(self, trial: Trial) -> Bool {
       evidence.size >= @least_evidence()
     }
   }
+}
+
+// Whether it's the factor that the column is known to have, which a recoding only outnumbered.
+fn Search.expects(self, rule: Rule) -> Bool {
+  @excluded is not :nothing
+    and rule.has_factor()
+    and @found.all(other => other.is_about_particular_values())
 }
 
 // For each prefix or suffix that's removed, returns the changes that need it. The other rows fit

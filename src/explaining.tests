@@ -300,3 +300,16 @@ test "a leading zero that no lost mark accounts for still makes a code" {
     == "the same number, written differently: 2; unexplained: 1"
   expect findings_of("-1.50|2.50|0.70", "-150|250|0070") == "multiplied by 100: 2; unexplained: 1"
 }
+
+test "a suffix of zeros doesn't hide an amount that a division missed" {
+  expect findings_of("1200|4700|9.99", "120|470|9.99") == "divided by 10: 2; unexplained: 1"
+  expect findings_of("1200|4700|9", "12|47|9") == "divided by 100: 2; unexplained: 1"
+  expect findings_of("1200|4700|9", "120|470|9") == `suffix "0" removed: 3; unexplained: 0`
+}
+
+test "whole numbers that were scaled aren't categories, beside a price that wasn't" {
+  expect findings_of(
+    "12|12|47|47|9.99|9.99|9.99|9.99|9.99",
+    "-12|-12|-47|-47|9.99|9.99|9.99|9.99|9.99",
+  ) == "unchanged: 5; unexplained: 4"
+}

@@ -471,7 +471,6 @@ test "prices that all became tiers, and flags that became -1, are recoded" with 
 test "half-converted amounts are inconsistent, even if one general rule covers them"
     with scenarios {
   (olds, news) = each(
-    ("9.99|19.99|49.50|tbc", "-9.99|-19.99|49.50|open"),
     ("0.25|0.75|1.50|2.25", "25|75|1.50|2.25"),
     ("9.99|19.99|3.35|12.50-", "999|1999|335|12.50-"),
     ("9,99 kr|4,25 kr|7 kr|8 kr", "-9,99 kr|4,25 kr|7 kr|8 kr"),
@@ -1259,4 +1258,44 @@ test "whole prices beside cents aren't categories, though codes beside tens are"
       Accepted columns: region
     """
   expect_orders(columns, 1, ending, "--accept price --accept region")
+}
+
+test "a recoding doesn't cover a price that a factor left alone" with scenarios {
+  (olds, news) = ("9.99|19.99|49.50|tbc", "-9.99|-19.99|49.50|open")
+  before = orders(8, [("price", "{olds}|{olds}")])
+  expect_report(before, orders(8, [("price", "{news}|{news}")]), "", 1, [
+    "Best: multiplied by -1 (fits 4 rows, doesn't fit 4)",
+    "Also: categories recoded (fits 2 rows, doesn't fit 6), explaining 2 more",
+    "Unexplained: 2 rows",
+  ])
+}
+
+test "amounts that missed a move to or from cents get a no in any spelling" with scenarios {
+  (olds, news, line) = each(
+    ("1000|20|4500|3000", "10|20|45|30", "Best: divided by 100 (fits 6 rows, doesn't fit 2)"),
+    ("USD 12.50|USD 7.25|USD 3.10|USD 9.99", "1250|725|310|", "Unexplained: 2 rows"),
+    (
+      "12.50 kr|7.25 kr|3.10 kr|64 kr",
+      "1250kr|725kr|310kr|64kr",
+      "Inconsistent: its rows weren't all treated alike",
+    ),
+  )
+  before = orders(8, [("price", "{olds}|{olds}")])
+  expect_report(before, orders(8, [("price", "{news}|{news}")]), "--accept price", 1, [line])
+}
+
+test "a renamed column of whole prices that missed cents is still found" with scenarios {
+  before = orders(9, [("price", "1|1|2|2|9|9|9|9|9")])
+  expect_report(before, orders(9, [("cents", "100|100|200|200|||||")]), "", 1, [
+    "price → cents: DAMAGED",
+    "Unexplained: 5 rows",
+  ])
+}
+
+test "an amount that missed the move to cents inside a merge gets a no" with scenarios {
+  before =
+    fixtures.csv_text("id,who,owes", 6, at => "k{at},{["Ann", "Bob", "Cy"][at % 3]},{at % 3 + 4}")
+  (last, exit_code) = each<(Str, u8)>(("Cy 6", 1), ("Cy 600", 3))
+  after = fixtures.csv_text("id,tag", 6, at => "k{at},{["Ann 400", "Bob 500", last][at % 3]}")
+  expect_report(before, after, "--pair who+owes=tag", exit_code, [`Merged with " "`])
 }

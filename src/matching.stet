@@ -162,8 +162,8 @@ fn study(
     pairs,
   )
   (old_profile, new_profile) = (before.profiles[columns.before], after.profiles[columns.after])
-  explanation = explaining.explain(all, old_profile, new_profile)
-  var rank = likeness.rank(all, explanation, strictness)
+  draft = explaining.draft(all, old_profile, new_profile)
+  var rank = likeness.rank(all, draft, strictness)
 
   // Otherwise half-converted prices would match their products' codes better than themselves.
   if explaining.partial_conversion(all, old_profile, new_profile) is some(lookup)
@@ -171,7 +171,7 @@ fn study(
     rank = max(rank else 0.0, other)
   }
 
-  Candidate { columns, rules: explanation.rules, rank }
+  Candidate { columns, rules: explaining.revise(draft, all, old_profile, new_profile).rules, rank }
 }
 
 const sample_strictness = 0.7

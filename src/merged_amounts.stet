@@ -26,10 +26,11 @@ pub fn find(rules: [Rule], rows: [Cell], exported: [Parts], separator: Str) -> L
     before = explaining.profile(Column.of(olds))
     if not before.is_amounts { continue }
 
-    news = List.filled_by(rows.size, row => {
-      new_part(rules, rows[row], exported[row].before, place, separator) else ""
+    found = List.filled_by(rows.size, row => {
+      new_part(rules, rows[row], exported[row].before, place, separator)
     })
 
+    news = found.map(part => copy part else "")
     part_rows = List.filled_by(rows.size, row => Cell { before: olds[row], after: news[row] })
     if before.numeric_mark() is some(mark) {
       losses.signs += amounts.lost_signs(rules, part_rows, mark).keys()
@@ -37,7 +38,9 @@ pub fn find(rules: [Rule], rows: [Cell], exported: [Parts], separator: Str) -> L
     }
 
     after = explaining.profile(Column.of(part_rows.map(cell => cell.after)))
-    if amounts.is_partly_converted(rules, part_rows, explaining.figure_marks(before, after)) {
+    known = List.filled_by(rows.size, row => row).filter(row => found[row] is not none)
+    if amounts.is_partly_converted(rules, part_rows, explaining.figure_marks(before, after))
+        or explaining.scales(before, after).is_partly_made(known.map(row => part_rows[row])) {
       losses.is_partly_converted = true
     }
   }

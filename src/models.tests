@@ -18,7 +18,14 @@ pub fn fits(rule: Rule, before: Str, after: Str) -> Bool {
     }
     :number(number) => number_fits(number, before, after)
     :date(date) => date_fits(date, before, after)
-    :recoded(codes) => if codes.has(before) { codes[before] == after } else { before == after }
+    :recoded(recoding) if recoding.codes.has(before) => recoding.codes[before] == after
+    :recoded(recoding) => before == after and match recoding.excluded {
+      :nothing => true
+      :decimals(marks) => not (read_number(before, marks.before) is some(number)
+        and number.value.top != 0
+        and number.value.bottom > 1)
+      :amounts(_) => not has_figure(before)
+    }
     :filled(missing, by) => (before, after) == (missing[..], by[..])
     :overwritten(by) => after == by
   }
@@ -70,6 +77,8 @@ fn edited(step: Edit, text: Str) -> Text {
     :add_ends(ends) => ends.prefix + text + ends.suffix
   }
 }
+
+fn has_figure(text: Str) -> Bool { text.chars.any(c => c is '1'..='9') }
 
 fn joined(chars: [Char]) -> Text { chars.map(c => "{c}").join("") }
 

@@ -27,6 +27,8 @@ pub fn NumberRule.fits(self, cell: Cell) -> Bool {
     and @turns(@operand(before.number), after.number)
 }
 
+pub fn NumberRule.has_factor(self) -> Bool { @operation is :multiply(_) | :divide(_) }
+
 fn NumberRule.operand(self, take before: Number) -> Number {
   if @drops_sign { before.abs() } else { before }
 }

@@ -1,8 +1,33 @@
-// Guesses rules that are about particular values: recoded categories and filled-in blanks.
+// Rules that are about particular values, recoded categories and filled-in blanks, and how to guess
+// them.
 import ./cells { Cell }
 import ./changes { Change }
+import ./decimals { Marks }
 import ./rules { Rule }
+import ./signs
 import ./spoilage
+
+// Only the categories that changed are listed.
+pub data Recoding { codes: Map<Text, Text>, excluded: Exclusion = :nothing }
+
+// The nonzero old amounts that are no categories, since those beside them were scaled.
+pub type Exclusion = nothing | decimals(Marks) | amounts(Marks)
+
+// A category that isn't listed fits if it was left alone.
+pub fn Recoding.fits(self, cell: Cell) -> Bool {
+  if @codes.get(cell.before) is some(code) { return cell.after == code }
+  not cell.is_changed() and not @excluded.covers(cell)
+}
+
+pub fn Exclusion.covers(self, cell: Cell) -> Bool {
+  match self {
+    :nothing => false
+    :decimals(marks) => marks.old_amount(cell.before) is some(amount) and amount.exponent < 0
+    // One that was left alone may be in a spelling that can't be read.
+    :amounts(_) if not cell.is_changed() => signs.has_nonzero_digit(cell.before)
+    :amounts(marks) => marks.old_amount(cell.before) is not none
+  }
+}
 
 // Returns how many rows have each old value.
 pub fn old_totals(changes: [Change]) -> Map<Str, Int> {
@@ -23,6 +48,7 @@ pub fn propose_recoding(
   changes: [Change],
   totals: Map<Str, Int>,
   may_recode: fn(Cell) -> Bool,
+  excluded: Exclusion = :nothing,
 ) -> Rule? {
   var codes = Map<Text, Text>(), recoded_rows = 0, is_any_kept = false, singles = 0
   least_rows = least_category_rows(totals)
@@ -47,10 +73,10 @@ pub fn propose_recoding(
 
   codes.retain((before, after) => {
     cell = Cell { before, after }
-    may_recode(cell) and not spoilage.is_spoiled(cell)
+    may_recode(cell) and not excluded.covers(cell) and not spoilage.is_spoiled(cell)
   })
 
-  if codes.is_empty() { none } else { :recoded(codes) }
+  if codes.is_empty() { none } else { :recoded(Recoding { codes, excluded }) }
 }
 
 // Where most rows have a value of their own, a few share one by chance. It takes more to show a

@@ -4,8 +4,8 @@ fn changes_of(rows: [(Str, Str, Int)]) -> List<Change> {
 
 fn recoding(rows: [(Str, Str, Int)]) -> Text {
   all = changes_of(rows)
-  some(:recoded(codes)) = propose_recoding(all, old_totals(all), _ => true) else return "none"
-  codes.map((before, after) => "{before}>{after}").join(" ")
+  some(:recoded(found)) = propose_recoding(all, old_totals(all), _ => true) else return "none"
+  found.codes.map((before, after) => "{before}>{after}").join(" ")
 }
 
 test "each category gets the code that most of its rows have" {

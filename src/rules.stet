@@ -2,6 +2,7 @@
 import ./cells { Cell }
 import ./date_rules { DateRule }
 import ./number_rules { NumberRule }
+import ./recodings { Recoding }
 import ./text_edits { Edit }
 import ./wording { quote }
 
@@ -10,7 +11,7 @@ pub type Rule =
   | edited(List<Edit>)
   | number(NumberRule)
   | date(DateRule)
-  | recoded(Map<Text, Text>)  // Only the categories that changed are listed.
+  | recoded(Recoding)
   | filled(missing: Text, by: Text)
   | overwritten(by: Text)
 
@@ -24,11 +25,7 @@ pub fn Rule.fits(self, cell: Cell) -> Bool {
     }
     :number(rule) => rule.fits(cell)
     :date(rule) => rule.fits(cell)
-    :recoded(codes) => if codes.get(cell.before) is some(code) {
-      cell.after == code
-    } else {
-      not cell.is_changed()
-    }
+    :recoded(recoding) => recoding.fits(cell)
     :filled(missing, by) => cell.before == missing and cell.after == by
     :overwritten(by) => cell.after == by
   }
@@ -132,6 +129,8 @@ pub fn Rule.keeps_meaning(self) -> Bool {
 pub fn Rule.reads_numbers_as_dates(self) -> Bool {
   self is :date(rule) and rule.reading.before is not :day_first | :month_first
 }
+
+pub fn Rule.has_factor(self) -> Bool { self is :number(rule) and rule.has_factor() }
 
 // Whether the rule can turn a negative number into a positive one or a date, and lose nothing.
 pub fn Rule.may_cross_zero(self) -> Bool {

@@ -1,5 +1,6 @@
 import sim
 import ./date_rules { Part, Precision, Reading, Swap }
+import ./decimals
 import ./models
 import ./number_rules { Operation, Rounding }
 import ./numbers { Mark, Number }
@@ -15,7 +16,7 @@ test "an edit may leave a missing value alone, but no other" {
 }
 
 test "a recoding leaves the categories that it doesn't list" {
-  rule = Rule.recoded(Map.of_pairs([("Y", "yes")]))
+  rule = Rule.recoded(Recoding { codes: Map.of_pairs([("Y", "yes")]) })
   expect rule.turns("Y", "yes") and rule.turns("no", "no")
   expect not rule.turns("Y", "Y") and not rule.turns("no", "yes")
 }
@@ -70,7 +71,7 @@ test "a rule about particular values fits the rows that a plain model says" {
   (first, second) = (each("", "a"), each("NULL", "a", "b"))
   rules: List<Rule> = [
     :unchanged,
-    :recoded(Map.of_pairs([(copy first, copy second)])),
+    :recoded(Recoding { codes: Map.of_pairs([(copy first, copy second)]) }),
     :filled(first, second),
     :overwritten(second),
   ]
@@ -78,6 +79,14 @@ test "a rule about particular values fits the rows that a plain model says" {
   for rule in rules {
     expect values.all(before => values.all(after => rule.agrees_with_model(before, after)))
   }
+}
+
+test "a recoding beside a factor fits the rows that a plain model says" {
+  values: [Str; 7] = ["", "a", "Q4", "0", "0.00", "50", "-9.99"]
+  marks = decimals.Marks { before: :point, after: :point }
+  excluded = each<recodings.Exclusion>(:nothing, :decimals(marks), :amounts(marks))
+  rule = Rule.recoded(Recoding { codes: Map.of_pairs([("a", "")]), excluded })
+  expect values.all(before => values.all(after => rule.agrees_with_model(before, after)))
 }
 
 type Places = Int where 0 <= it <= 2

@@ -13,9 +13,11 @@ const most_letters = 3
 // Returns none for a value that isn't an amount, such as a word, a date or the code C-12.
 pub fn of(value: Str) -> Sign? {
   (lead, figures, tail) = try split(value)
-  if figures.find_in(nonzero_digit) is none { return :zero }
+  if not has_nonzero_digit(figures) { return :zero }
   if figures.size < value.size and shows_debt(lead, tail) { :negative } else { :positive }
 }
+
+pub fn has_nonzero_digit(text: Str) -> Bool { text.find_in(nonzero_digit) is not none }
 
 // Returns an amount without its sign, its currency or its unit.
 pub fn figures_of(value: Str) -> Text? {

@@ -1,0 +1,46 @@
+// Tells whether a column's amounts moved to cents or from them, however they're spelled. It's so
+// common a migration that two amounts show it, and no other explanation excuses the rest.
+import ./cells { Cell }
+import ./decimals { Marks }
+import ./numbers { Number }
+import ./signs
+
+pub table Move | exponent: Int {
+  to_cents     | 2
+  from_cents   | -2
+}
+
+// How an old column and a new one write their amounts.
+pub data Scales { marks: Marks, is_numeric: Bool }
+
+// Whether two different nonzero amounts made this move.
+pub fn Scales.is_made(self, move: Move, rows: [Cell]) -> Bool {
+  first = rows.first_where(cell => @moved(move, cell) is not none) else return false
+  amount = @moved(move, first)
+  rows.any(cell => @moved(move, cell) is some(other) and amount != other)
+}
+
+// Whether two different nonzero amounts made a move, and another didn't.
+pub fn Scales.is_partly_made(self, rows: [Cell]) -> Bool {
+  Move.all.any(move => @is_made(move, rows) and rows.any(cell => @is_missed(move, cell)))
+}
+
+// Returns the old amount, if it's nonzero and made this move.
+fn Scales.moved(self, move: Move, cell: Cell) -> Number? {
+  // Outside a column of numbers, 01 and 12 are likelier codes.
+  if not cell.is_changed() or (not @is_numeric and cell.before.to_int() is not none) { return none }
+  before = try @marks.old_amount(cell.before)
+  after = try @marks.new_amount(cell.after)
+  if move.apply(before).minus(after).digits.is_zero() { before.reduced() } else { none }
+}
+
+// A sign may now be shown in a way that can't be read, and so may the figures.
+fn Scales.is_missed(self, move: Move, cell: Cell) -> Bool {
+  before = @marks.old_amount(cell.before) else return false
+  after = @marks.new_amount(cell.after) else return not signs.has_nonzero_digit(cell.after)
+  not move.apply(before).abs().minus(after.abs()).digits.is_zero()
+}
+
+fn Move.apply(self, amount: Number) -> Number {
+  Number { digits: amount.digits, exponent: amount.exponent + @exponent }
+}
