@@ -1299,3 +1299,25 @@ test "an amount that missed the move to cents inside a merge gets a no" with sce
   after = fixtures.csv_text("id,tag", 6, at => "k{at},{["Ann 400", "Bob 500", last][at % 3]}")
   expect_report(before, after, "--pair who+owes=tag", exit_code, [`Merged with " "`])
 }
+
+test "an order of day and month is said to be assumed, though one date kept its format"
+    with scenarios {
+  unclear = "02/01/2021|03/01/2021|04/01/2021|05/01/2021"
+  (clear, order) = each(
+    ("2021-01-02|2021-01-03|2021-01-04|05/01/2021", "day first"),
+    ("2021-02-01|2021-03-01|2021-04-01|05/01/2021", "month first"),
+  )
+  (olds, news) = each((unclear, clear), (clear, unclear))
+  ending = """
+      due → due: altered
+        Best: the same date, written differently, assuming {order}, which no value shows (fits 4 rows, doesn't fit 0)
+          3 rows changed, such as "{olds[..10]}" → "{news[..10]}"
+
+    Did the migration work? Maybe. No loss was found, but check that this is what you intended.
+      Altered columns: due
+    """
+  expect_orders([("due", olds, news)], 3, ending)
+  expect_report(orders(4, [("due", olds)]), orders(4, [("due", news)]), "--accept due", 0, [
+    "due → due: accepted",
+  ])
+}
