@@ -273,6 +273,59 @@ test "dates that could be read either way mean maybe, whatever the other export 
   expect shape.verdict(values) == :maybe
 }
 
+// A date whose day could be its month, with the way that each export writes it.
+data Unclear {
+  month: samples.Month,
+  day: samples.Month,
+  is_year_first: (Bool, Bool),
+  is_late: Bool,
+}
+
+type Unclears = List<Unclear> where it.size <= 6
+
+// A late time is on the next day in the new export's zone, which may be the 13th.
+fn Unclear.write(self, at: Int, layout: Layout) -> (Text, Text) {
+  before = When {
+    year: 2000,
+    month: @month,
+    day: @day,
+    hour: if @is_late { 23 } else { 9 },
+    minute: at,
+  }
+
+  after = if @is_late { When { ..before, day: @day + 1, hour: 0, zone_hours: 1 } } else { before }
+  styles = [@is_year_first.0, @is_year_first.1].map(is_year_first => Style {
+    layout: if is_year_first { :year_first } else { layout },
+    detail: :minutes,
+    has_zone: true,
+  })
+
+  (styles[0].write(before), styles[1].write(after))
+}
+
+// Whether it would be another migration, if its day and month were read the other way around.
+fn Unclear.needs_order(self) -> Bool {
+  match @is_year_first {
+    (true, true) => false
+    (false, false) => @is_late
+    (false, true) => @day != @month
+    (true, false) => @day + Int(@is_late) != @month
+  }
+}
+
+test "the right dates mean maybe if they need an order that no value shows, in any mix of layouts" (
+  dates: Unclears,
+  is_day_first: Bool,
+  shape: Shape,
+) {
+  layout: Layout = if is_day_first { :day_first } else { :month_first }
+  left_alone = Unclear { month: 5, day: 1, is_year_first: (false, false), is_late: false }
+  all = [left_alone] + dates
+  is_shown = all.any(date => date.is_late and date.day == 12 and not date.is_year_first.1)
+  expect shape.verdict(List.filled_by(all.size, at => all[at].write(at, layout)))
+    == if all.any(date => date.needs_order()) and not is_shown { :maybe } else { :yes }
+}
+
 test "times that became Unix seconds mean yes, and the reverse maybe, even if one spells a date" (
   spelled: When,
   is_old: Bool,
