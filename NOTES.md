@@ -31,6 +31,7 @@
 17. Without `--accept`, no column is accepted, and any altered one keeps the answer from being yes.
 18. Where two different amounts became cents, a nonzero one that didn't is never counted as converted
     or recoded.
+19. Unless I accept the column, I'm never told "yes" on a guess about the order of day and month.
 
 ## Other rules
 Reading
@@ -46,6 +47,7 @@ Reading
 - Each column's decimal mark and order of day and month come from its own values. If they don't show
   it, the mark is a point, and the order is the other column's. If neither shows an order and it
   matters, the report says which it assumed, and the column is at best altered. It can be accepted.
+  If both columns have unclear dates, it matters if some row kept its day or instant under just one order.
 - So `1.338` → `1338` beside an unchanged `788` is a dropped mark. `8,249.1` → `8,2491` is "divided by
   1,000" with a decimal comma, if that fits every row.
 - A column that would be intact but for a guess about its old numbers is altered, and ends with a line

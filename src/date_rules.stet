@@ -1,5 +1,6 @@
 // The ways that a migration changes dates, and how to guess them from examples.
 import ./cells { Cell }
+import ./changes { Change }
 import ./dates { Notation, Order, Stamp, nanos_per_day, nanos_per_second }
 
 // A parser with the wrong locale swaps only the days up to 12, since a later one can't be a month.
@@ -127,7 +128,7 @@ fn span(nanos: i128) -> Text {
 
 // Each column's order comes from its own values where they show it. Choosing whichever made the
 // columns agree would explain a swap away.
-pub fn readings(before: Order, after: Order) -> List<Reading> {
+pub fn readings(before: Order, after: Order, all: [Change]) -> List<Reading> {
   match (before, after) {
     (:no_dates, :no_dates) => []
     (:no_dates, _) => readings_from(after).map(reading => {
@@ -136,12 +137,26 @@ pub fn readings(before: Order, after: Order) -> List<Reading> {
     (_, :no_dates) => readings_from(before)
     (:shown(first), :shown(second)) => [Reading { before: first, after: second }]
     (:shown(both), _) | (_, :shown(both)) => [Reading { before: both, after: both }]
-    (:ambiguous, :self_evident) | (:self_evident, :ambiguous) => [
-      Reading { before: :day_first, after: :day_first, is_assumed: true },
-      Reading { before: :month_first, after: :month_first, is_assumed: true },
-    ]
+    (:ambiguous, :self_evident) | (:self_evident, :ambiguous) => either_order
+    (:ambiguous, :ambiguous) if all.any(change => needs_order(change.cell)) => either_order
     else => [Reading { before: :day_first, after: :day_first }]
   }
+}
+
+const either_order: List<Reading> = [
+  Reading { before: :day_first, after: :day_first, is_assumed: true },
+  Reading { before: :month_first, after: :month_first, is_assumed: true },
+]
+
+// Whether it kept its day or its instant under one order of day and month, and not the other.
+fn needs_order(cell: Cell) -> Bool {
+  cell.is_changed() and agreement(cell, :day_first) != agreement(cell, :month_first)
+}
+
+fn agreement(cell: Cell, order: Notation) -> (Bool, Bool)? {
+  before = try dates.read(cell.before, order)
+  after = try dates.read(cell.after, order)
+  ((before.month, before.day) == (after.month, after.day), before.instant() == after.instant())
 }
 
 // A new column with no dates may hold counts of time, or dates that are no longer real.

@@ -2,7 +2,8 @@
 fn guess(rows: [(Text, Text)]) -> Text {
   sample = rows.map(((before, after)) => Cell { before, after })
   orders = (dates.likely_order(rows.map(row => row.0)), dates.likely_order(rows.map(row => row.1)))
-  rules = readings(orders.0, orders.1).flat_map(reading => propose(sample, reading))
+  all = sample.map(cell => Change { cell, rows: 1 })
+  rules = readings(orders.0, orders.1, all).flat_map(reading => propose(sample, reading))
   rules.first_where(rule => sample.all(cell => rule.fits(cell)))?.describe() else "nothing"
 }
 
@@ -32,6 +33,12 @@ test "each way of swapping day and month is recognized" {
 test "an order that no value shows is said to be assumed" {
   expect guess([("03/04/2020", "2020-04-03")])
     == "the same date, written differently, assuming day first, which no value shows"
+}
+
+test "if both columns are unclear, an order is assumed only where it matters" {
+  expect guess([("03/04/2020", "03-04-2020")]) == "the same date, written differently"
+  expect guess([("03/04/2020 10:30", "2020-03-04"), ("05/04/2020", "05/04/2020")])
+    == "time of day dropped, assuming month first, which no value shows"
 }
 
 test "parts that were dropped are named" {

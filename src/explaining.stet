@@ -3,7 +3,7 @@
 import ./cells { Cell }
 import ./cents { Move, Scales }
 import ./changes { Change, row_count }
-import ./date_rules { DateRule }
+import ./date_rules { DateRule, Reading }
 import ./dates { Order }
 import ./decimals { Marks }
 import ./exports { Column }
@@ -93,6 +93,7 @@ type Search {
   old_totals: Map<Str, Int>,
   may_recode_amounts: Bool,  // Whether an amount with decimals may be recoded as another number.
   excluded: Exclusion = :nothing,
+  readings: List<Reading> = [],  // The ways to read the two columns as dates.
   found: List<Rule> = [],
   settled: List<Change> = [],  // A sample of what those rules explain.
   is_restating: Bool = false,  // Whether only number rules are tried, in place of an edit.
@@ -119,7 +120,8 @@ pub fn draft(
   may_recode_amounts =
     not before.is_numeric or not all.any(change => marks.rules_out_tiers(change.cell))
   old_totals = recodings.old_totals(all)
-  var search = Search { before, after, old_totals, may_recode_amounts, excluded }
+  readings = date_rules.readings(before.order, after.order, all)
+  var search = Search { before, after, old_totals, may_recode_amounts, excluded, readings }
   var remaining = copy all, explained = List<List<Change>>()
   while search.best_trial(remaining) is some(trial) {
     search.found.push(trial.rule)
@@ -193,7 +195,8 @@ fn has_exact_factor(rows: [Cell], before: Profile, after: Profile) -> Bool {
 // Returns the best rule that isn't a lookup table, even if a table would fit more rows.
 pub fn best_formula(all: [Change], before: Profile, after: Profile) -> Rule {
   old_totals = recodings.old_totals(all)
-  Search { before, after, old_totals, may_recode_amounts: false }.best_formula(all).rule
+  readings = date_rules.readings(before.order, after.order, all)
+  Search { before, after, old_totals, may_recode_amounts: false, readings }.best_formula(all).rule
 }
 
 // Returns the lookup table that would fit a column of numbers, if it converts some amounts with
@@ -381,7 +384,7 @@ fn Search.candidates(self, best: Rule, misses: [Change], sample: [Change]) -> Li
   }
 
   candidates += @number_candidates(examples, sample)
-  for reading in date_rules.readings(@before.order, @after.order) {
+  for reading in @readings {
     for rule in date_rules.propose(examples, reading) { candidates.push(:date(rule)) }
   }
 
