@@ -1321,3 +1321,29 @@ test "an order of day and month is said to be assumed, though one date kept its 
     "due → due: accepted",
   ])
 }
+
+test "amounts that were left out of a move to cents don't fit it, however they're spelled"
+    with scenarios {
+  (first, second) = each(
+    ("1,50,000.50", "2,75,000.25"),
+    ("150,000.50", "275,000.25"),
+    ("50-", "120-"),
+    ("−50", "−120"),
+    ("USD 50", "USD 120"),
+  )
+  olds = "12.5|7.2|310.75|48.1|64|TBD|{first}|{second}"
+  news = "1250|720|31075|4810|6400|TBD|{first}|{second}"
+  ending = """
+      balance → balance: DAMAGED
+        Best: multiplied by 100 (fits 6 rows, doesn't fit 2)
+          5 rows changed, such as "12.5" → "1250"
+        Also: unchanged (fits 3 rows, doesn't fit 5), explaining 2 more
+          key "107" (old line 8; new line 8): "{first}" → "{first}"
+          key "108" (old line 9; new line 9): "{second}" → "{second}"
+        Inconsistent: its rows weren't all treated alike
+
+    Did the migration work? No.
+      Damaged columns: balance
+    """
+  expect_orders([("balance", olds, news)], 1, ending, "--accept balance")
+}
