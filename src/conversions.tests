@@ -124,3 +124,30 @@ test "a whole number may be recoded beside any factor but 100" (column: Column, 
   expect compare(column.converted(factor) + [placeholder]).is_accepted()
     == (factor is not :cents | :dollars)
 }
+
+// Whatever is written around them, and even if no reader knows it, these figures weren't converted.
+test "a value with figures that was left alone never passes as converted" (
+  column: Column,
+  factor: Factor,
+  company: Company,
+  around: (samples.Word, samples.Word),
+) {
+  figures = sim.one_of(["USD 50", "50kg", "1,50,000.50", "4.5.6"])
+  value = "{samples.spell(around.0)}{figures}{samples.spell(around.1)}"
+  left = Row { before: value, after: value, repeats: 1 }
+
+  // Twice over, the amounts are always more than half of the rows.
+  converted = column.converted(factor)
+  found = compare(company.beside(copy converted) + converted + [copy left])
+
+  // Whole numbers beside another factor may be codes, and so may a value with no decimals.
+  may_be_codes = factor is not :cents | :dollars and not column.has_decimals and not value.has('.')
+  if may_be_codes and not found.findings[1].rules.any(rule => rule is :number(_)) { return }
+  expect found.verdict([1]) == :no and not found.counts(left)
+}
+
+test "a value with no figure but zeros still fits any factor" (column: Column, factor: Factor) {
+  value = sim.one_of(["", "TBD", "USD 0", "0.00-"])
+  found = compare(column.converted(factor) + [Row { before: value, after: value, repeats: 1 }])
+  expect found.is_accepted() and found.findings[1].rules.size == 1
+}

@@ -140,7 +140,9 @@ fn read_run_together(text: Str, old_value: Ratio) -> Written? {
 }
 
 fn number_fits(rule: NumberRule, before: Str, after: Str) -> Bool {
-  given = read_number(before, rule.old_mark) else return before == after
+  is_moved = rule.operation is not :keep | :drop_mark
+  given = read_number(before, rule.old_mark)
+    else return before == after and not (is_moved and has_figure(before))
   found = (read_number(after, rule.new_mark)
       else if rule.reads_unmarked { read_run_together(after, given.value) } else { none })
     else return false

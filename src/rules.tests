@@ -153,7 +153,8 @@ test "a number rule fits the rows that a plain model says" (
     expect Rule.number(copy rule).agrees_with_model(before, after)
   }
 
-  expect Rule.number(rule).agrees_with_model("n/a", sim.one_of(["n/a", "0"]))
+  other = sim.one_of(["n/a", "USD 0", "USD 50", "50-", "see page 4"])
+  expect Rule.number(rule).agrees_with_model(other, sim.one_of([other, "0"]))
 }
 
 fn Style.notation(self) -> dates.Notation {
