@@ -79,7 +79,9 @@ Columns
 - An old column with no counterpart is a loss unless it held only nulls. A new one doesn't affect
   the answer.
 - A transformation also fits a row that it doesn't apply to, such as a blank among numbers, if that
-  row was left alone.
+  row was left alone. But a factor or an offset doesn't fit a value that it can't read, if that has a
+  digit from 1 to 9. A number that it did convert fits even if it's spelled as before, as `1,250` is
+  when it's divided by 1,000 and given a decimal comma.
 - Further explanations are sought for the rows that the best one misses. A lone exception is left
   unexplained, and a factor, offset or affix has to be confirmed by more than one value.
 - Each of these is only an alteration: a recurring whole number or text that became another, a whole
@@ -98,8 +100,8 @@ Columns
   it, no nonzero number is a recoded category. Nor is a nonzero amount with decimals beside any other
   factor, which takes two numbers to show if it's a power of ten and otherwise three. If one with decimals
   kept its value there, no whole number is a recoded category either.
-- A recoding doesn't fit such a number even if it was left alone. Beside a factor of 100, that goes for
-  any value with a digit from 1 to 9. If a removed suffix of zeros would fit one, it's called a division.
+- A recoding doesn't fit such a number even if it was left alone, nor any other value that was left
+  alone, isn't a plain number and has a digit from 1 to 9. If a removed suffix of zeros would fit one, it's called a division.
 - In a column of `USD 9.99` or `2,5 kg`, no amount is a recoded category if two moved to or from cents and
   another didn't. Bare codes such as `01` don't show such a move there.
 - If two amounts moved to or from cents, and a text edit fits one that didn't, as in `64 kr` → `64kr`

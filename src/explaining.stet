@@ -157,13 +157,13 @@ fn exclusion(rules: [Rule], all: [Change], before: Profile, after: Profile) -> E
 
   if Move.all.any(move => amounts.is_made(move, rows)) { return :amounts(amounts.marks) }
   with_decimals = Exclusion.decimals(amounts.marks)
-  if not rows.any(cell => with_decimals.covers(cell))
-      or not (rules.any(rule => rule.has_factor()) or has_exact_factor(rows, before, after)) {
-    return :nothing
-  }
+  prices = rows.filter(cell => numbers.has_mark(cell.before) and with_decimals.covers(cell))
+  has_factor = rules.any(rule => rule.has_factor())
+    or (not prices.is_empty() and has_exact_factor(rows, before, after))
+  if not has_factor { return :nothing }
 
-  // If one kept its value, recoding the whole numbers would hide the factor that it missed.
-  if rows.any(cell => amounts.marks.is_unconverted(cell)) {
+  // If a price kept its value, recoding the whole numbers would hide the factor that it missed.
+  if prices.any(cell => not cell.is_changed() or amounts.marks.is_unconverted(cell)) {
     :amounts(amounts.marks)
   } else {
     with_decimals
@@ -284,7 +284,7 @@ fn Search.may_recode(self, cell: Cell) -> Bool {
 }
 
 // An edit can beat the number rule that it amounts to, by also fitting a "-" that became blank, or
-// a 0.50 that became 050. This returns that rule, if it names a loss or fits just the same rows.
+// a 0.50 that became 050. This returns that rule, if it names a loss or fits the same changed rows.
 fn Search.restated(self, edited: Trial) -> NumberRule? {
   mark = try @before.numeric_mark()
   :edited(chain) = edited.rule else return none
@@ -296,7 +296,7 @@ fn Search.restated(self, edited: Trial) -> NumberRule? {
   if not best.others.is_empty() { return none }
   if rule.drops_sign or rule.operation is :drop_mark { return rule }
   is_alike = rule.operation is :multiply(_)
-    and edited.fitting.all(change => rule.fits(change.cell))
+    and edited.fitting.all(change => rule.fits(change.cell) or not change.cell.is_changed())
     and not edited.others.any(change => rule.fits(change.cell))
   if is_alike { rule } else { none }
 }

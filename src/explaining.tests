@@ -313,3 +313,13 @@ test "whole numbers that were scaled aren't categories, beside a price that wasn
     "-12|-12|-47|-47|9.99|9.99|9.99|9.99|9.99",
   ) == "unchanged: 5; unexplained: 4"
 }
+
+test "an offset misses a value with figures too, but a new notation doesn't" {
+  expect findings_of("1|2|7|USD 5", "274|275|280|USD 5") == "increased by 273: 3; unexplained: 1"
+  expect findings_of("1.50|2.50|see page 4", "1.5|2.5|see page 4")
+    == "the same number, written differently: 3; unexplained: 0"
+}
+
+test "dropped punctuation doesn't hide an amount that the factor missed" {
+  expect findings_of("12.50|7.25|50kg", "1250|725|50kg") == "multiplied by 100: 2; unexplained: 1"
+}

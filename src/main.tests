@@ -472,7 +472,6 @@ test "half-converted amounts are inconsistent, even if one general rule covers t
     with scenarios {
   (olds, news) = each(
     ("0.25|0.75|1.50|2.25", "25|75|1.50|2.25"),
-    ("9.99|19.99|3.35|12.50-", "999|1999|335|12.50-"),
     ("9,99 kr|4,25 kr|7 kr|8 kr", "-9,99 kr|4,25 kr|7 kr|8 kr"),
   )
   before = orders(8, [("price", "{olds}|{olds}")])
@@ -1274,6 +1273,7 @@ test "amounts that missed a move to or from cents get a no in any spelling" with
   (olds, news, line) = each(
     ("1000|20|4500|3000", "10|20|45|30", "Best: divided by 100 (fits 6 rows, doesn't fit 2)"),
     ("USD 12.50|USD 7.25|USD 3.10|USD 9.99", "1250|725|310|", "Unexplained: 2 rows"),
+    ("9.99|19.99|3.35|12.50-", "999|1999|335|12.50-", "Unexplained: 2 rows"),
     (
       "12.50 kr|7.25 kr|3.10 kr|64 kr",
       "1250kr|725kr|310kr|64kr",

@@ -2,6 +2,7 @@
 import ./cells { Cell }
 import ./changes
 import ./numbers { Amount, Mark, Number }
+import ./signs
 import ./wording { quote }
 
 pub type Operation = keep | multiply(Number) | divide(Number) | add(Number) | drop_mark
@@ -19,15 +20,21 @@ pub data NumberRule {
   reads_unmarked: Bool = false,  // Whether 05 is a number, and not a code, if it came from 0.5.
 }
 
-// A value that isn't a number fits if it was left alone.
+// A value that isn't a number fits if it was left alone, unless it may be an amount that the rule
+// should have changed.
 pub fn NumberRule.fits(self, cell: Cell) -> Bool {
-  before = numbers.read(cell.before, @old_mark) else return not cell.is_changed()
+  before = numbers.read(cell.before, @old_mark)
+    else return not cell.is_changed()
+      and not (@changes_numbers() and signs.has_nonzero_digit(cell.before))
+
   after = @read_new(cell.after, before.number) else return false
   symbol_change(before.symbol, after.symbol) == @symbols
     and @turns(@operand(before.number), after.number)
 }
 
 pub fn NumberRule.has_factor(self) -> Bool { @operation is :multiply(_) | :divide(_) }
+
+fn NumberRule.changes_numbers(self) -> Bool { @has_factor() or @operation is :add(_) }
 
 fn NumberRule.operand(self, take before: Number) -> Number {
   if @drops_sign { before.abs() } else { before }

@@ -3,6 +3,7 @@
 import ./cells { Cell }
 import ./changes { Change }
 import ./decimals { Marks }
+import ./numbers
 import ./rules { Rule }
 import ./signs
 import ./spoilage
@@ -19,11 +20,13 @@ pub fn Recoding.fits(self, cell: Cell) -> Bool {
   not cell.is_changed() and not @excluded.covers(cell)
 }
 
+// An amount that was left alone may be in a spelling that can't be read, so its digits will do.
 pub fn Exclusion.covers(self, cell: Cell) -> Bool {
   match self {
     :nothing => false
+    :decimals(marks) if not cell.is_changed() and numbers.read(cell.before, marks.before) is none =>
+      signs.has_nonzero_digit(cell.before)
     :decimals(marks) => marks.old_amount(cell.before) is some(amount) and amount.exponent < 0
-    // One that was left alone may be in a spelling that can't be read.
     :amounts(_) if not cell.is_changed() => signs.has_nonzero_digit(cell.before)
     :amounts(marks) => marks.old_amount(cell.before) is not none
   }
