@@ -1347,3 +1347,34 @@ test "amounts that were left out of a move to cents don't fit it, however they'r
     """
   expect_orders([("balance", olds, news)], 1, ending, "--accept balance")
 }
+
+test "debts lose their sign, though their currency touches the figures, and codes don't"
+    with scenarios {
+  unit = each("RM", "R", "kr")
+  columns: List<(Str, Str, Str)> = [
+    ("balance", "{unit}12.50|-{unit}7.25|{unit}310.75|-{unit}48.10", "1250|725|31075|4810"),
+    ("diagnosis", "E11.9|J45.20|K21.0|M54.50", "E119|J4520|K210|M5450"),
+  ]
+
+  ending = """
+      balance → balance: DAMAGED
+        Best: spaces and punctuation dropped, prefix "{unit}" removed (fits 4 rows, doesn't fit 0)
+          2 rows lost the sign
+            key "102" (old line 3; new line 3): "-{unit}7.25" → "725"
+            key "104" (old line 5; new line 5): "-{unit}48.10" → "4810"
+      diagnosis → diagnosis: altered
+        Best: spaces and punctuation dropped (fits 4 rows, doesn't fit 0)
+          4 rows changed, such as "E11.9" → "E119"
+
+    Did the migration work? No.
+      Damaged columns: balance
+      Altered columns: diagnosis
+    """
+  expect_orders(columns, 1, ending, "--accept balance")
+}
+
+test "such debts lose their sign if they keep their currency, too" with scenarios {
+  before = orders(4, [("balance", "RM12.50|-RM7.25|RM310.75|-RM48.10")])
+  after = orders(4, [("balance", "RM12.50|RM7.25|RM310.75|RM48.10")])
+  expect_report(before, after, "--accept balance", 1, ["2 rows lost the sign"])
+}
