@@ -1,4 +1,5 @@
 import csv
+import sim
 import ./fixtures
 import ./numbers { Number }
 import ./text_edits
@@ -246,17 +247,21 @@ test "debts that became credits mean no, whatever else was done" (
 }
 
 // Ways of writing a balance that the reader of numbers doesn't know. The # stands for its figures.
-table Ledger  | debt: Str    | credit: Str {
-  minus_last  | "#-"         | "#"
-  true_minus  | "\u{2212}#"  | "#"
-  dash        | "\u{2013} #" | "#"
-  signed      | "-#"         | "+#"
-  zeros       | "-00#"       | "00#"
-  spreadsheet | "$(#)"       | "$#"
-  angles      | "<#>"        | "#"
-  statement   | "# CR"       | "#"
-  code_first  | "USD -#"     | "USD #"
-  code_last   | "-# EUR"     | "# EUR"
+table Ledger  | debt: Str     | credit: Str {
+  minus_last  | "#-"          | "#"
+  true_minus  | "\u{2212}#"   | "#"
+  dash        | "\u{2013} #"  | "#"
+  signed      | "-#"          | "+#"
+  zeros       | "-00#"        | "00#"
+  spreadsheet | "$(#)"        | "$#"
+  angles      | "<#>"         | "#"
+  statement   | "# CR"        | "#"
+  code_first  | "USD -#"      | "USD #"
+  code_last   | "-# EUR"      | "# EUR"
+  ringgit     | "-RM#"        | "RM#"
+  kroner      | "(kr#)"       | "kr#"
+  rand        | "R#-"         | "R#"
+  zloty       | "\u{2212}zł#" | "zł#"
 }
 
 fn Ledger.write(self, balance: Balance, figures: Str) -> Text {
@@ -292,6 +297,27 @@ test "debts that kept their sign in another style, or were all reversed, aren't 
   })
 
   expect compare_column(values, repeats).findings.all(found => found.audit.lost_signs.is_empty())
+}
+
+test "the same debts lose their sign, whether or not a space follows the currency" (
+  others: Balances,
+  is_lost: [Bool; 10],
+  dressing: Dressing,
+  repeats: Repeats,
+) {
+  (debt, currency) = (sim.one_of(["-#", "(#)", "#-"]), sim.one_of(["R", "kr", "USD"]))
+  balances = with_a_debt_and_a_credit(others)
+  lost = [" ", ""].map(space => {
+    values = List.filled_by(balances.size, at => {
+      size = "{currency}{space}{balances[at].size()}"
+      before = if balances[at].is_debt { debt.replace("#", size) } else { copy size }
+      (copy before, dressing.apply(if is_lost[at] { size } else { before }))
+    })
+
+    compare_column(values, repeats).findings[1].audit.lost_signs
+  })
+
+  expect lost[0] == lost[1]
 }
 
 test "codes that lost a hyphen aren't debts" {
