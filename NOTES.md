@@ -117,6 +117,9 @@ Columns
 - A debt has a minus sign or a dash before or after its figures, brackets around them, or `CR` or `DR`
   after them, with at most three letters in all. `C-12`, `12-A` and `12,-` aren't debts. If a column has
   a debt, then values such as `+7`, `007` and `USD 7` count toward its being one of numbers.
+- Letters may touch the figures of a debt that has a dash or brackets, as in `-RM7.25`, `(kr7)` and `R7-`.
+  Values such as `RM12.50` and `E11.9` are codes, unless a debt in their column has letters before its
+  figures. In a column of numbers, they count as positive ones where lost signs are sought.
 - Dropping `CR`, `DR` or a trailing dash, even from `2019-`, is a lost sign. So is -1 recoded as 9 beside
   positive codes. If every amount has `CR` or `DR`, and both are dropped, the `CR` rows are listed.
 - Either of `CR` and `DR` may be the debt, so an amount that has one, before or after, never counts as

@@ -41,7 +41,8 @@ pub spec fn is_credited(rules: [Rule], rows: [Cell], row: Int, mark: Mark) -> Bo
     and rows[row].is_changed()
     and not rules.any(rule => rule.may_cross_zero() and rule.fits(rows[row]))
     and rows.any(other => {
-      (numbers.is_positive(other.before, mark) or signs.of(other.before) is some(:positive))
+      (numbers.is_positive(other.before, mark)
+          or signs.of(other.before, :currency) is some(:positive))
         and is_positive(other.after)
     })
 }
@@ -62,7 +63,7 @@ fn is_debt(value: Str, mark: Mark) -> Bool {
 }
 
 fn is_credit(value: Str, mark: Mark) -> Bool {
-  signs.of(value) is some(:positive)
+  signs.of(value, :currency) is some(:positive)
     or numbers.is_positive(value, mark)
     or (value.strip_prefix("+") is some(size) and numbers.is_positive(size, mark))
 }

@@ -11,7 +11,7 @@ import ./number_rules { NumberRule }
 import ./numbers { Mark, Number }
 import ./recodings { Exclusion }
 import ./rules { Rule }
-import ./signs
+import ./signs { Prefix }
 import ./text_edits
 
 // How a column writes numbers and dates, as far as its own values show.
@@ -20,6 +20,7 @@ pub data Profile {
   shows_mark: Bool = false,    // If no value does, its mark is taken to be a point.
   figure_mark: Mark = :point,  // The mark in its amounts, even if they aren't plain numbers.
   is_amounts: Bool = false,    // Whether most of its values are amounts, in any spelling.
+  prefix: Prefix = :code,
   is_numeric: Bool = false,
   order: Order = :no_dates,
 }
@@ -35,7 +36,8 @@ pub fn profile(column: Column) -> Profile {
   mark = numbers.likely_mark(column.values)
   shows_mark = mark is not none and numbers.is_mark_shown(column.values)
   is_plain = mark is some(known) and is_mostly_numbers(column, known)
-  is_amounts = is_plain or is_mostly(column, value => signs.of(value) is not none)
+  prefix = signs.likely_prefix(column.values)
+  is_amounts = is_plain or is_mostly(column, value => signs.of(value, prefix) is not none)
   Profile {
     mark,
     shows_mark,
@@ -45,6 +47,7 @@ pub fn profile(column: Column) -> Profile {
       decimals.likely_mark(column.values)
     },
     is_amounts,
+    prefix,
     is_numeric: is_plain or (is_amounts and has_debt(column)),
     order: dates.likely_order(column.values),
   }
@@ -56,7 +59,7 @@ pub fn Profile.numeric_mark(self) -> Mark? {
 }
 
 pub fn figure_marks(before: Profile, after: Profile) -> Marks {
-  Marks { before: before.figure_mark, after: after.figure_mark }
+  Marks { before: before.figure_mark, after: after.figure_mark, prefix: before.prefix }
 }
 
 pub fn scales(before: Profile, after: Profile) -> Scales {

@@ -1378,3 +1378,9 @@ test "such debts lose their sign if they keep their currency, too" with scenario
   after = orders(4, [("balance", "RM12.50|RM7.25|RM310.75|RM48.10")])
   expect_report(before, after, "--accept balance", 1, ["2 rows lost the sign"])
 }
+
+test "amounts whose currency touches their figures can miss the move to cents too" with scenarios {
+  (olds, news) = ("RM12.50|-RM7.25|RM3.10|RM9.99", "RM1250|-RM725|RM310|{each("RM9.99", "")}")
+  before = orders(8, [("price", "{olds}|{olds}")])
+  expect_report(before, orders(8, [("price", "{news}|{news}")]), "--accept price", 1, [])
+}

@@ -4,24 +4,38 @@ import unicode
 
 pub type Sign = positive | negative | zero
 
+const digit = ascii_set("0123456789")
 const nonzero_digit = ascii_set("123456789")
 const dashes = "-‐‑‒–—−﹣－"
 
 // Enough for a currency or a unit, such as USD or kg.
 const most_letters = 3
 
+// What letters are, if they touch the figures of a value that's no debt. Only its column can tell
+// RM12.50 from E11.9.
+pub type Prefix = code | currency
+
 // Returns none for a value that isn't an amount, such as a word, a date or the code C-12.
-pub fn of(value: Str) -> Sign? {
-  (lead, figures, tail) = try split(value)
+pub fn of(value: Str, prefix: Prefix = :code) -> Sign? {
+  (lead, figures, tail) = try split(value, prefix)
   if not has_nonzero_digit(figures) { return :zero }
   if figures.size < value.size and shows_debt(lead, tail) { :negative } else { :positive }
+}
+
+// A debt such as -RM7.25 or USD -7 shows that a column puts its currency first.
+pub fn likely_prefix(values: [Text]) -> Prefix {
+  is_shown = values.any(value => {
+    letter_count(value[..value.find_in(digit) else 0]) > 0 and of(value) is some(:negative)
+  })
+
+  if is_shown { :currency } else { :code }
 }
 
 pub fn has_nonzero_digit(text: Str) -> Bool { text.find_in(nonzero_digit) is not none }
 
 // Returns an amount without its sign, its currency or its unit.
-pub fn figures_of(value: Str) -> Text? {
-  (lead, figures, _) = try split(value)
+pub fn figures_of(value: Str, prefix: Prefix) -> Text? {
+  (lead, figures, _) = try split(value, prefix)
 
   // The point belongs to the figures in USD .5, but not in Rs.5.
   if lead.bytes.last() is some('.' | ',') and not is_code_prefix(lead[..lead.size - 1]) {
@@ -32,13 +46,21 @@ pub fn figures_of(value: Str) -> Text? {
 }
 
 // Splits an amount before its first digit and after its last.
-fn split(value: Str) -> (Str, Str, Str)? {
+fn split(value: Str, prefix: Prefix) -> (Str, Str, Str)? {
   start = try value.bytes.find_where(byte => byte.is_digit())
   end = (try value.bytes.find_last_where(byte => byte.is_digit())) + 1
   (lead, figures, tail) = (value[..start], value[start..end], value[end..])
   if not figures.chars.all(is_figure) { return none }
-  if letter_count(lead) + letter_count(tail) > most_letters or is_code_prefix(lead) { return none }
+  if letter_count(lead) + letter_count(tail) > most_letters { return none }
+  if is_code_prefix(lead) and not is_currency(lead, tail, prefix) { return none }
   (lead, figures, tail)
+}
+
+// Whether letters that are joined to the figures are a currency. They aren't in C-12 or A-B12, and
+// N1 2DR is a postcode.
+fn is_currency(lead: Str, tail: Str, prefix: Prefix) -> Bool {
+  is_touching = lead.char_list().last_items(letter_count(lead)).all(c => unicode.is_letter(c))
+  is_touching and (prefix is :currency or has_debt_sign(lead, tail))
 }
 
 fn is_figure(c: Char) -> Bool {
@@ -67,13 +89,16 @@ fn is_code_prefix(lead: Str) -> Bool {
 
 // Ledgers differ on which of CR and DR is the debt, but either sets an amount apart from bare ones.
 fn shows_debt(lead: Str, tail: Str) -> Bool {
+  has_debt_sign(lead, tail) or tail.trim().upper_ascii() is "CR" | "DR"
+}
+
+fn has_debt_sign(lead: Str, tail: Str) -> Bool {
   // In 12,- and 12/- the dash stands for no cents.
   is_whole = tail.get(0) is some(',' | '.' | '/')
   has_dash(lead)
     or (has_dash(tail) and not is_whole and not is_code_suffix(tail))
     or (lead.has('(') and tail.has(')'))
     or (lead.has('<') and tail.has('>'))
-    or tail.trim().upper_ascii() is "CR" | "DR"
 }
 
 // Whether it's an amount that ends in this mark, which is CR or DR.

@@ -20,6 +20,9 @@ test "a debt is known however it's written" {
     "<12.50>",
     "12.50 CR",
     "12.50dr",
+    "-RM7.25",
+    "(kr7)",
+    "R7.25-",
   )
   expect of(debt) == :negative
 }
@@ -34,6 +37,12 @@ test "a zero is neither" { expect of(each("0", "-0.00", "(000)")) == :zero }
 test "words, codes, dates and phone numbers aren't amounts" {
   expect of(each("", "-", "C-12", "E11.9", "2020-01-02", "555-0101", "(555) 0101", "- item 1"))
     is none
+}
+
+test "letters that touch a credit's figures are a currency only beside a debt that has letters" {
+  expect likely_prefix(["RM12.50", each("-RM7.25", "USD -7")]) == :currency
+  expect likely_prefix(["E11.9", each("-1", "C-12", "A-B12", "-C-12", "N1 2DR", "7 CR")]) == :code
+  expect of("RM12.50", :currency) == :positive and of("C-12", :currency) is none
 }
 
 test "it agrees with the reader of numbers" (digits: i32, places: u8, mark: Mark) {
