@@ -1384,3 +1384,62 @@ test "amounts whose currency touches their figures can miss the move to cents to
   before = orders(8, [("price", "{olds}|{olds}")])
   expect_report(before, orders(8, [("price", "{news}|{news}")]), "--accept price", 1, [])
 }
+
+// Checks the whole report on two columns of numbers, given their old headings, their new ones and
+// what follows the key's lines.
+fn expect_margins(before: Str, after: Str, is_swapped: Bool, exit_code: u8, ending: Str) {
+  (first, second) = (["120", "340", "75", "910"], ["12.5", "8.1", "22.4", "5.9"])
+  old_text = fixtures.csv_text("id,{before}", 4, at => "{101 + at},{first[at]},{second[at]}")
+  new_text = fixtures.csv_text("no,{after}", 4, at => {
+    if is_swapped {
+      "{101 + at},{second[at]},{first[at]}"
+    } else {
+      "{101 + at},{first[at]},{second[at]}"
+    }
+  })
+
+  expect_ending(old_text, new_text, "", exit_code, ending)
+}
+
+test "swapped columns need a look, though their headings changed case" with scenarios {
+  (first, second) = each(("Margin", "Margin %"), ("Price ($)", "Price (€)"))
+  ending = """
+      {first} → {second.lower_ascii()}: intact
+        Its old heading is now over a different column
+        Best: unchanged (fits 4 rows, doesn't fit 0)
+      {second} → {first.lower_ascii()}: intact
+        Its old heading is now over a different column
+        Best: unchanged (fits 4 rows, doesn't fit 0)
+
+    Did the migration work? Maybe. No loss was found, but check that this is what you intended.
+      Columns whose heading now names another: {first}, {second}
+    """
+  headings = "{first},{second}"
+  expect_margins(headings, headings.lower_ascii(), true, 3, ending)
+}
+
+test "a heading hasn't moved to a column that matches its own old one better" with scenarios {
+  ending = """
+      Margin → margin: intact
+        Best: unchanged (fits 4 rows, doesn't fit 0)
+      Margin % → margin_pct: intact
+        Best: unchanged (fits 4 rows, doesn't fit 0)
+
+    Did the migration work? Yes. Every row was paired, and every value is intact.
+    """
+  expect_margins("Margin,Margin %", "margin,margin_pct", false, 0, ending)
+}
+
+test "columns that were swapped under such headings still need a look" with scenarios {
+  ending = """
+      Margin → margin_pct: intact
+        Its old heading is now over a different column
+        Best: unchanged (fits 4 rows, doesn't fit 0)
+      Margin % → margin: intact
+        Best: unchanged (fits 4 rows, doesn't fit 0)
+
+    Did the migration work? Maybe. No loss was found, but check that this is what you intended.
+      Columns whose heading now names another: Margin
+    """
+  expect_margins("Margin,Margin %", "margin,margin_pct", true, 3, ending)
+}
