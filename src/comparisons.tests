@@ -1,3 +1,4 @@
+import arrays
 import csv
 import sim
 import ./fixtures
@@ -131,6 +132,38 @@ test "alike columns that moved with their alike headings mean yes" (
   rows = List.filled_by(8, at => ["k{at}", "{value.text}", "{value.text}", "{at}", "{at}"])
   after = table_of(rows.map(row => swapped(row, places)), swapped(headings, places))
   expect compare(table_of(rows, headings), after).verdict() == :yes
+}
+
+// How a new system might respell every heading.
+type Respelling = lower | upper | snake | squashed
+
+fn Respelling.apply(self, heading: Str) -> Text {
+  match self {
+    :lower => heading.lower_ascii()
+    :upper => heading.upper_ascii()
+    :snake => heading.lower_ascii().replace(" ", "_")
+    :squashed => heading.replace(" ", "")
+  }
+}
+
+test "under respelled headings, values mean yes just if they stayed with theirs" (
+  respelling: Respelling,
+  moved: (Place, Place),
+  places: (Place, Place),
+  spells_out: Bool,
+) {
+  olds = sim.one_of<[Text; 5]>([
+    ["Id", "Net Fee", "Net Fee %", "Net Fee ($)", "Net Fee (€)"],
+    ["Id", "Q1_1", "Q11", "Q1.1", "Q11 %"],
+  ])
+  news = arrays.map(olds, heading => {
+    respelling.apply(if spells_out { heading.replace("%", "pct") } else { copy heading })
+  })
+
+  rows = List.filled_by(8, at => ["{at}", "{at + 10}", "{at}.5", "{at * 3}%", "n{at}"])
+  after = table_of(rows.map(row => swapped(swapped(row, moved), places)), swapped(news, places))
+  expect compare(table_of(rows, olds), after).verdict()
+    == if moved.0 == moved.1 { :yes } else { :maybe }
 }
 
 test "any two exports can be compared" (
