@@ -71,10 +71,13 @@ Keys
   in fewer ways than they did, that's reported as a loss.
 
 Columns
-- Headings only break ties, and pair leftover columns that have the same one.
+- Headings only break ties, and pair leftover columns that have the same one, the most exact first.
+- Headings match most exactly if they're identical, then if they differ only in case, then in spaces or
+  underscores too, and then in other punctuation or symbols.
 - A heading has moved if a new column other than its counterpart has it, and more exactly. So `Margin`
   can't go to `Margin %` unnoticed. That covers the key, so id → legacy_id beside a new id is a maybe,
-  but not columns that the user paired.
+  but not columns that the user paired. It hasn't moved if that new column's heading matches that of
+  its own counterpart better, as `margin` does when `Margin %` became `margin_pct` beside `Margin`.
 - A column that had values, and now has only missing ones, is damaged.
 - An old column with no counterpart is a loss unless it held only nulls. A new one doesn't affect
   the answer.

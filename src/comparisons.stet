@@ -19,7 +19,7 @@ import ./rules { Rule }
 pub data Finding {
   columns: Link,
   basis: Basis,
-  is_misplaced: Bool,  // Its old heading is now over other contents.
+  is_misplaced: Bool = false,  // Its old heading is now over other contents.
   rules: List<Rule>,
   audit: Audit,
 }
@@ -95,6 +95,12 @@ fn compare_columns(
     // Regrouping only removes findings, so this carries the invariant past it.
     prove every finding in findings { finding.is_audit_of(before.export, after.export, pairs) }
     matches = regroup(before, after, pairs, edit findings)
+  }
+
+  found = findings.map(finding => finding.columns)
+  for edit finding in findings {
+    finding.is_misplaced = finding.basis is not :named | :named_key
+      and matching.is_misplaced(before.export, after.export, finding.columns, found)
   }
 
   findings.sorted_by(finding => finding.columns.place())
@@ -219,12 +225,9 @@ fn examine(before: Side, after: Side, pairs: [RowPair], found: Match) -> Finding
   claim result.is_audit_of(before.export, after.export, pairs)
   claim result.columns == found.columns and identical(result.rules, found.rules)
 
-  columns = found.columns
   Finding {
-    columns,
+    columns: found.columns,
     basis: found.basis,
-    is_misplaced: found.basis is not :named | :named_key
-      and matching.is_misplaced(before.export, after.export, columns),
     rules: found.rules,
     audit: audit_match(before, after, pairs, found),
   }

@@ -94,21 +94,33 @@ pub fn match_rest(
     }
   }
 
-  for old_column in 0..before.export.columns.size {
-    for new_column in 0..after.export.columns.size {
-      columns = ColumnPair { before: old_column, after: new_column }
-      if is_free(taken, columns) and heading_likeness(before, after, columns) >= same_words {
-        taken.push(columns.link())
-        matches.push(Match {
-          columns: columns.link(),
-          basis: :heading,
-          rules: study(before, after, columns, pairs).rules,
-        })
-      }
+  for columns in namesakes(before, after, taken) {
+    if is_free(taken, columns) {
+      taken.push(columns.link())
+      matches.push(Match {
+        columns: columns.link(),
+        basis: :heading,
+        rules: study(before, after, columns, pairs).rules,
+      })
     }
   }
 
   matches
+}
+
+// Returns the free pairs of columns whose headings have the same words, the most alike first.
+fn namesakes(before: Side, after: Side, taken: [Link]) -> List<ColumnPair> {
+  var found = List<ColumnPair>()
+  for old_column in 0..before.export.columns.size {
+    for new_column in 0..after.export.columns.size {
+      columns = ColumnPair { before: old_column, after: new_column }
+      if is_free(taken, columns) and heading_likeness(before, after, columns) >= same_words {
+        found.push(columns)
+      }
+    }
+  }
+
+  found.sorted_by(columns => -heading_likeness(before, after, columns))
 }
 
 fn match_given(before: Side, after: Side, pairs: [RowPair], columns: Link, basis: Basis) -> Match {
@@ -220,29 +232,48 @@ fn telling_rows(column: Column, pairs: [RowPair]) -> List<RowPair> {
   rows_by_value.values().flat_map(rows => changes.spread(rows.size, quota).map(at => rows[at]))
 }
 
-const same_words = 2
-const same_spelling = 3
+// How alike two headings are, by what has to be ignored for them to be the same.
+const same_words = 2    // Case, spaces and any punctuation or symbol.
+const same_symbols = 3  // Case, spaces and underscores.
+const same_but_case = 4
+const same_spelling = 5
 
 // Headings only break ties, and match columns whose contents match nothing.
 pub fn heading_likeness(before: Side, after: Side, columns: ColumnPair) -> Int {
   likeness_of(before.export.columns[columns.before], after.export.columns[columns.after])
 }
 
-// Whether another new column has a better claim to the heading of one of the old ones.
-pub fn is_misplaced(before: Export, after: Export, columns: Link) -> Bool {
+// Whether another new column has a better claim to the heading of one of the old ones. It has none
+// if its heading is more like that of its own counterpart, among the links that were `found`.
+pub fn is_misplaced(before: Export, after: Export, columns: Link, found: [Link]) -> Bool {
   columns.before.any(at => {
     likenesses = after.columns.map(column => likeness_of(before.columns[at], column))
-    likenesses.any(
-      other => other >= same_words and columns.after.all(own => likenesses[own] < other)
-    )
+    List.filled_by(likenesses.size, rival => Size(rival)).any(rival => {
+      strength = likenesses[rival]
+      strength >= same_words
+        and columns.after.all(own => likenesses[own] < strength)
+        and counterparts(rival, found).all(other => {
+          likeness_of(before.columns[other], after.columns[rival]) <= strength
+        })
+    })
   })
+}
+
+fn counterparts(new_column: Size, found: [Link]) -> List<Size> {
+  found.filter(link => link.after.has(new_column)).flat_map(link => link.before)
 }
 
 fn likeness_of(old_column: Column, new_column: Column) -> Int {
   if old_column.heading == new_column.heading { return same_spelling }
   (first, second) = (plain_heading(old_column), plain_heading(new_column))
-  if first == second { same_words } else { Int(first.contains(second) or second.contains(first)) }
+  if first != second { return Int(first.contains(second) or second.contains(first)) }
+
+  (old_lower, new_lower) = (unicode.lower(old_column.heading), unicode.lower(new_column.heading))
+  if old_lower == new_lower { return same_but_case }
+  if unspaced(old_lower) == unspaced(new_lower) { same_symbols } else { same_words }
 }
+
+fn unspaced(heading: Str) -> Text { unicode.words(heading.replace("_", " ")).join("") }
 
 fn plain_heading(column: Column) -> Text {
   plain = unicode.lower(text_edits.without_punctuation(column.heading))

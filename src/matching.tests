@@ -46,3 +46,10 @@ test "headings break ties, and match what contents can't" {
   expect matched(before, after)
     == ["home home_no contents", "work work_no contents", "Pass Word password heading"]
 }
+
+test "leftover columns go to the heading that's most like their own" {
+  before = fixtures.export("Fee,Fee %", 20, at => "p{at},q{at}")
+  after =
+    fixtures.export("fee %,fee", 20, at => "{scatter(at, 1, 99_999)},{scatter(at, 2, 99_999)}")
+  expect matched(before, after) == ["Fee fee heading", "Fee % fee % heading"]
+}
