@@ -78,3 +78,9 @@ test "a copy of the id that now comes first isn't taken for it" {
   after = fixtures.export("position,id,town", 100, at => "{at},{at},t{at % 7}")
   expect key_of(before, after) == "id=id"
 }
+
+test "an id's exact copy is preferred to an earlier column that only has its digits" {
+  before = fixtures.export("id,fee,name", 8, at => "{at},{at + 10},n{at}")
+  after = fixtures.export("who,fee,id", 8, at => "n{at},{at},{at + 10}")
+  expect key_of(before, after) == "id=fee"
+}
