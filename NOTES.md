@@ -63,6 +63,7 @@ Keys
 - The first column named like an id is preferred to one that happens to be unique, as long as it
   has at least half as many shared keys and most of its rows have distinct ones.
 - A key is passed over if one that the other columns back far better pairs the rows differently.
+- If an old key has several new counterparts that are equally good, an exact copy is preferred.
 - A key of two or three columns is sought only if no single column is good enough. A row lacks such
   a key only if every part is null.
 - Case, outer spaces and leading zeros in a key are ignored if more keys then match. Date formats,

@@ -47,6 +47,8 @@ pub fn find_key(before: Side, after: Side, named: [Link] = []) -> List<Part>? {
 
 fn Candidate.columns(self) -> List<ColumnPair> { @key.map(part => part.columns) }
 
+fn Candidate.old_columns(self) -> List<Size> { @key.map(part => part.columns.before) }
+
 const most_parts_tried = 12
 
 // Returns the sets of two or three columns that best tell the old rows apart.
@@ -121,11 +123,22 @@ fn choose(before: Side, after: Side, candidates: [Candidate]) -> Candidate? {
 
   strongest = try plausible.max_by(candidate => candidate.corroboration)
   credible = plausible.filter(candidate => not strongest.discredits(candidate))
-  credible.min_by(candidate => {
-    merit = weight(before, after, candidate.columns())
-    likeness = candidate.columns().sum(columns => matching.heading_likeness(before, after, columns))
-    (-candidate.shared * merit, -merit, candidate.key.size, -likeness)
+  best = try credible.min_by(candidate => candidate.rank(before, after))
+
+  // The same old columns may have an exact copy that does as well.
+  ties = credible.filter(other => {
+    other.old_columns() == best.old_columns()
+      and other.rank(before, after) == best.rank(before, after)
   })
+
+  ties.min_by(candidate => candidate.key.count(part => part.form is not :exact))
+}
+
+// The lowest is the best.
+fn Candidate.rank(self, before: Side, after: Side) -> (Int, Int, Int, Int) {
+  merit = weight(before, after, @columns())
+  likeness = @columns().sum(columns => matching.heading_likeness(before, after, columns))
+  (-@shared * merit, -merit, @key.size, -likeness)
 }
 
 // Numbering rows afresh leaves two columns of ids that match perfectly and pair the wrong rows. It
