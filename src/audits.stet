@@ -2,6 +2,7 @@
 // and loss that's reported comes from here.
 import ./amounts
 import ./cells { Cell, Parts }
+import ./cents
 import ./explaining { Profile }
 import ./merged_amounts
 import ./numbers { Mark }
@@ -57,6 +58,10 @@ pub fn audit(
   }
 
   claim if before.numeric_mark() is some(known) { result.lists_lost_signs(rows, known) }
+
+  claim if before.is_amounts and cents.are_partly_in_cents(rows, explaining.scales(before, after)) {
+    result.is_partly_converted
+  }
 
   // Nothing is found in a column that was left alone.
   claim if is_untouched(rows) and are_untouched(exported) {

@@ -1,5 +1,6 @@
 // Tells whether a column's amounts moved to cents or from them, however they're spelled. It's so
 // common a migration that two amounts show it, and no other explanation excuses the rest.
+import big
 import ./cells { Cell }
 import ./decimals { Marks }
 import ./numbers { Number }
@@ -22,6 +23,8 @@ pub fn Scales.is_made(self, move: Move, rows: [Cell]) -> Bool {
 
 // Whether two different nonzero amounts made a move, and another didn't.
 pub fn Scales.is_partly_made(self, rows: [Cell]) -> Bool {
+  claim if are_partly_in_cents(rows, self) { result }
+
   Move.all.any(move => @is_made(move, rows) and rows.any(cell => @is_missed(move, cell)))
 }
 
@@ -43,4 +46,37 @@ fn Scales.is_missed(self, move: Move, cell: Cell) -> Bool {
 
 fn Move.apply(self, amount: Number) -> Number {
   Number { digits: amount.digits, exponent: amount.exponent + @exponent }
+}
+
+// Two different amounts became cents, and a nonzero one is of another size or has no figures left.
+pub spec fn are_partly_in_cents(rows: [Cell], scales: Scales) -> Bool {
+  (any a in rows {
+    any b in rows { are_two_in_cents(a, b, scales) }
+  }) and any cell in rows { missed_cents(cell, scales) }
+}
+
+spec fn are_two_in_cents(a: Cell, b: Cell, scales: Scales) -> Bool {
+  became_cents(a, scales)
+    and became_cents(b, scales)
+    and scales.marks.old_amount(a.before)?.reduced() != scales.marks.old_amount(b.before)?.reduced()
+}
+
+spec fn became_cents(cell: Cell, scales: Scales) -> Bool {
+  cell.before != cell.after
+    and (scales.is_numeric or cell.before.to_int() is none)
+    and scales.marks.old_amount(cell.before) is some(dollars)
+    and scales.marks.new_amount(cell.after) is some(now)
+    and is_hundredfold(dollars, now)
+}
+
+spec fn missed_cents(cell: Cell, scales: Scales) -> Bool {
+  dollars = scales.marks.old_amount(cell.before) else return false
+  now = scales.marks.new_amount(cell.after) else return not signs.has_nonzero_digit(cell.after)
+  not is_hundredfold(dollars.abs(), now.abs())
+}
+
+spec fn is_hundredfold(small: Number, large: Number) -> Bool {
+  least = min(small.exponent + 2, large.exponent)
+  small.digits.value() * big.power(10, small.exponent + 2 - least)
+    == large.digits.value() * big.power(10, large.exponent - least)
 }

@@ -97,13 +97,25 @@ fn compare_columns(
     matches = regroup(before, after, pairs, edit findings)
   }
 
-  found = findings.map(finding => finding.columns)
-  for edit finding in findings {
-    finding.is_misplaced = finding.basis is not :named | :named_key
-      and matching.is_misplaced(before.export, after.export, finding.columns, found)
+  mark_misplaced(before.export, after.export, edit findings)
+  findings.sorted_by(finding => finding.columns.place())
+}
+
+// This comes last, since it depends on how the other columns were paired.
+fn mark_misplaced(before: Export, after: Export, edit findings: List<Finding>) {
+  claim every finding in findings {
+    any found in old findings {
+      identical(found.columns, finding.columns)
+        and identical(found.rules, finding.rules)
+        and identical(found.audit, finding.audit)
+    }
   }
 
-  findings.sorted_by(finding => finding.columns.place())
+  paired = findings.map(finding => finding.columns)
+  for edit finding in findings {
+    finding.is_misplaced = finding.basis is not :named | :named_key
+      and matching.is_misplaced(before, after, finding.columns, paired)
+  }
 }
 
 // Returns any merges and splits, and removes the findings that they take columns from. The columns

@@ -2,6 +2,7 @@
 // found. Each promise holds whichever old columns --accept names as `intended`. Nothing here runs.
 import ./audits { Tally }
 import ./cells { Cell }
+import ./cents
 import ./comparisons { Comparison, Finding }
 import ./dates { Notation }
 import ./explaining
@@ -334,6 +335,42 @@ spec fn is_partly_rescaled(before: Export, after: Export, columns: Link, pairs: 
   explaining.profile(old_column).is_amounts
     and rows.any(cell => cell.before != cell.after and marks.fate(cell) is some(:rescaled))
     and rows.any(cell => marks.is_unconverted(cell))
+}
+
+// If two different amounts in a column of amounts became cents, and a nonzero one is now of another
+// size or has no figures left, the answer is no. It doesn't matter what explains it.
+pub proof fn missed_cents_mean_no(before: Export, after: Export, hints: Hints, intended: [Size]) {
+  claim if comparisons.compare(before, after, hints) returns found {
+    every finding in found.findings {
+      if is_partly_in_cents(before, after, finding.columns, found.rows.pairs) {
+        found.verdict(intended) is :no
+      }
+    }
+  }
+
+  if comparisons.compare(before, after, hints) returns found {
+    prove every finding in found.findings {
+      if is_partly_in_cents(before, after, finding.columns, found.rows.pairs) {
+        finding.audit.is_partly_converted
+      }
+    } by {
+      missed_cents_are_found(finding, before, after, found.rows.pairs)
+    }
+  }
+}
+
+proof fn missed_cents_are_found(finding: Finding, before: Export, after: Export, pairs: [RowPair]) {
+  require finding.is_audit_of(before, after, pairs)
+  claim if is_partly_in_cents(before, after, finding.columns, pairs) {
+    finding.audit.is_partly_converted
+  }
+}
+
+spec fn is_partly_in_cents(before: Export, after: Export, columns: Link, pairs: [RowPair]) -> Bool {
+  old_profile = explaining.profile(columns.old_column(before))
+  scales = explaining.scales(old_profile, explaining.profile(columns.new_column(after)))
+  rows = comparisons.paired_cells(before, after, columns, pairs)
+  old_profile.is_amounts and cents.are_partly_in_cents(rows, scales)
 }
 
 spec fn is_untouched(found: Comparison, before: Export, after: Export) -> Bool {
