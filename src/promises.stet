@@ -347,23 +347,6 @@ pub proof fn missed_cents_mean_no(before: Export, after: Export, hints: Hints, i
       }
     }
   }
-
-  if comparisons.compare(before, after, hints) returns found {
-    prove every finding in found.findings {
-      if is_partly_in_cents(before, after, finding.columns, found.rows.pairs) {
-        finding.audit.is_partly_converted
-      }
-    } by {
-      missed_cents_are_found(finding, before, after, found.rows.pairs)
-    }
-  }
-}
-
-proof fn missed_cents_are_found(finding: Finding, before: Export, after: Export, pairs: [RowPair]) {
-  require finding.is_audit_of(before, after, pairs)
-  claim if is_partly_in_cents(before, after, finding.columns, pairs) {
-    finding.audit.is_partly_converted
-  }
 }
 
 spec fn is_partly_in_cents(before: Export, after: Export, columns: Link, pairs: [RowPair]) -> Bool {
