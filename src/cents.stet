@@ -14,8 +14,13 @@ pub table Move | exponent: Int {
 // How an old column and a new one write their amounts.
 pub data Scales { marks: Marks, is_numeric: Bool }
 
-// Whether two different nonzero amounts made this move.
-pub fn Scales.is_made(self, move: Move, rows: [Cell]) -> Bool {
+// Returns a move that two different nonzero amounts made. If there are two, each missed the other.
+pub fn Scales.find_move(self, rows: [Cell]) -> Move? {
+  if @is_made(:to_cents, rows) { return :to_cents }
+  if @is_made(:from_cents, rows) { :from_cents } else { none }
+}
+
+fn Scales.is_made(self, move: Move, rows: [Cell]) -> Bool {
   first = rows.first_where(cell => @moved(move, cell) is not none) else return false
   amount = @moved(move, first)
   rows.any(cell => @moved(move, cell) is some(other) and amount != other)
@@ -25,7 +30,7 @@ pub fn Scales.is_made(self, move: Move, rows: [Cell]) -> Bool {
 pub fn Scales.is_partly_made(self, rows: [Cell]) -> Bool {
   claim if are_partly_in_cents(rows, self) { result }
 
-  Move.all.any(move => @is_made(move, rows) and rows.any(cell => @is_missed(move, cell)))
+  @find_move(rows) is some(move) and rows.any(cell => @is_missed(move, cell))
 }
 
 // Returns the old amount, if it's nonzero and made this move.

@@ -1,7 +1,7 @@
 // Searches for the rules that best explain a pair of columns. It works from samples and may miss a
 // rule, but it can't misreport one, since audits.stet does the counting.
 import ./cells { Cell }
-import ./cents { Move, Scales }
+import ./cents { Scales }
 import ./changes { Change, row_count }
 import ./date_rules { DateRule, Reading }
 import ./dates { Order }
@@ -136,7 +136,8 @@ pub fn draft(
   Explanation { rules: search.found, explained }
 }
 
-// Searches again, if the draft has a recoding and the column's amounts were scaled.
+// If the column's amounts were scaled, its recodings mustn't fit them. That takes another search,
+// unless the draft explains every row without their doing so.
 pub fn revise(
   take first: Explanation,
   all: [Change],
@@ -147,7 +148,20 @@ pub fn revise(
 
   if not before.is_amounts or not first.rules.any(rule => rule is :recoded(_)) { return first }
   excluded = exclusion(first.rules, all, before, after)
-  if excluded is :nothing { first } else { draft(all, before, after, excluded) }
+  if excluded is :nothing { return first }
+  is_sound = first.explained.sum(rows => rows.size) == all.size
+    and List.filled_by(first.rules.size, at => at).all(at => {
+      first.rules[at] is not :recoded(_)
+        or not first.explained[at].any(change => excluded.covers(change.cell))
+    })
+
+  if not is_sound { return draft(all, before, after, excluded) }
+
+  for edit rule in first.rules {
+    if edit rule is :recoded(recoding) { recoding.excluded = copy excluded }
+  }
+
+  first
 }
 
 fn exclusion(rules: [Rule], all: [Change], before: Profile, after: Profile) -> Exclusion {
@@ -158,7 +172,7 @@ fn exclusion(rules: [Rule], all: [Change], before: Profile, after: Profile) -> E
     return if amounts.is_partly_made(rows) { :amounts(amounts.marks) } else { :nothing }
   }
 
-  if Move.all.any(move => amounts.is_made(move, rows)) { return :amounts(amounts.marks) }
+  if amounts.find_move(rows) is not none { return :amounts(amounts.marks) }
   with_decimals = Exclusion.decimals(amounts.marks)
   prices = rows.filter(cell => numbers.has_mark(cell.before) and with_decimals.covers(cell))
   has_factor = rules.any(rule => rule.has_factor())
