@@ -44,10 +44,14 @@ fn Scales.moved(self, move: Move, cell: Cell) -> Number? {
 
 // A sign may now be shown in a way that can't be read, and so may the figures.
 fn Scales.is_missed(self, move: Move, cell: Cell) -> Bool {
-  before = @marks.old_amount(cell.before) else return false
+  before = @marks.old_amount(cell.before)
+    else return not cell.is_changed() and is_unread_amount(cell.before)
   after = @marks.new_amount(cell.after) else return not signs.has_nonzero_digit(cell.after)
   not move.apply(before).abs().minus(after.abs()).digits.is_zero()
 }
+
+// An amount such as 1,50,000.50 has no value that can be read, but it isn't zero.
+fn is_unread_amount(value: Str) -> Bool { signs.of(value) is some(:positive | :negative) }
 
 fn Move.apply(self, amount: Number) -> Number {
   Number { digits: amount.digits, exponent: amount.exponent + @exponent }

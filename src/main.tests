@@ -1443,3 +1443,11 @@ test "columns that were swapped under such headings still need a look" with scen
     """
   expect_margins("Margin,Margin %", "margin,margin_pct", true, 3, ending)
 }
+
+test "amounts that can't be read don't pass as categories, even if most were left alone"
+    with scenarios {
+  left = "1,50,000.50|1,50,000.50|2,75,000.25|2,75,000.25"
+  before = orders(8, [("price", "12.50|12.50|7.25|7.25|{left}")])
+  after = orders(8, [("price", "1250|1250|725|725|{left}")])
+  expect_report(before, after, "--accept price", 1, ["price → price: DAMAGED"])
+}
