@@ -106,6 +106,7 @@ Columns
   kept its value there, no whole number is a recoded category either.
 - A recoding doesn't fit such a number even if it was left alone, nor any other value that was left
   alone, isn't a plain number and has a digit from 1 to 9. If a removed suffix of zeros would fit one, it's called a division.
+- Two amounts confirm a factor of 100 even if more rows were recoded. Another factor then takes three.
 - In a column of `USD 9.99` or `2,5 kg`, no amount is a recoded category if two moved to or from cents and
   another didn't. Bare codes such as `01` don't show such a move there.
 - If two amounts moved to or from cents, and a text edit fits one that didn't, as in `64 kr` → `64kr`

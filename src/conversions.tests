@@ -69,6 +69,12 @@ fn Column.converted(self, factor: Factor) -> List<Row> {
   })
 }
 
+// Once a recoding outnumbers them, it takes three amounts to show any factor but 100.
+fn Column.well_shown(self, factor: Factor) -> List<Row> {
+  extra = if factor is :cents | :dollars | :tripled { @extra } else { max(@extra, 1) }
+  Column { ..self, extra }.converted(factor)
+}
+
 // What may be recoded beside any factor.
 type Company = alone | zero | text | both
 
@@ -116,12 +122,12 @@ test "zeros and text may be recoded beside any factor" (
   factor: Factor,
   company: Company,
 ) {
-  expect compare(company.beside(column.converted(factor))).is_accepted()
+  expect compare(company.beside(column.well_shown(factor))).is_accepted()
 }
 
 test "a whole number may be recoded beside any factor but 100" (column: Column, factor: Factor) {
   placeholder = Row { before: "999", after: sim.one_of(["", "none", "0"]), repeats: 5 }
-  expect compare(column.converted(factor) + [placeholder]).is_accepted()
+  expect compare(column.well_shown(factor) + [placeholder]).is_accepted()
     == (factor is not :cents | :dollars)
 }
 

@@ -463,8 +463,9 @@ fn Search.is_credible(self, trial: Trial) -> Bool {
 }
 
 // Whether it's the factor that the column is known to have, which a recoding only outnumbered.
+// Two values will do for it, so long as no other amount can pass as a category.
 fn Search.expects(self, rule: Rule) -> Bool {
-  @excluded is not :nothing
+  @excluded is :amounts(_)
     and rule.has_factor()
     and @found.all(other => other.is_about_particular_values())
 }

@@ -323,3 +323,8 @@ test "an offset misses a value with figures too, but a new notation doesn't" {
 test "dropped punctuation doesn't hide an amount that the factor missed" {
   expect findings_of("12.50|7.25|50kg", "1250|725|50kg") == "multiplied by 100: 2; unexplained: 1"
 }
+
+test "two amounts don't confirm a factor beside a recoding that may hide whole ones" {
+  expect findings_of("0.50|10.00|3|3|3|3|3|10|10|10", "500|10000|3000|3000|3000|3000|3000|10|10|10")
+    == "categories recoded: 8; unexplained: 2"
+}
