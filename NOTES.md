@@ -1,10 +1,9 @@
 # Notes
 
 ## Open questions
-- Should `--accept` lift rules 12 and 13? The ticket lets any altered column be accepted into a yes, but
-  doesn't name those rules, so I kept them. An altered merge or split can't be accepted, and nor can a
-  column whose old numbers were read by a guess, as in `44000` → `2020-06-18`, or `1,250` → `125000`
-  where no old value shows the mark. They stay altered, so such a migration still gets a maybe.
+- Should rule 18 reach beyond columns in which most values are amounts? I took it that it shouldn't, since
+  elsewhere `250.01` → `25001` is likelier a code. So prices among more rows of `TBD`, or `RM9.99` in a
+  column with no debt, can still miss the move to cents and pass as recoded.
 
 ## Rules that must always hold
 1. Every transformation I'm shown comes with exact counts of the rows it fits and the rows it doesn't.
@@ -105,7 +104,8 @@ Columns
   factor, which takes two numbers to show if it's a power of ten and otherwise three. If one with decimals
   kept its value there, no whole number is a recoded category either.
 - A recoding doesn't fit such a number even if it was left alone, nor any other value that was left
-  alone, isn't a plain number and has a digit from 1 to 9. If a removed suffix of zeros would fit one, it's called a division.
+  alone, isn't a plain number and has a digit from 1 to 9. If a removed suffix of zeros would fit one,
+  it's called a division.
 - Two amounts confirm a factor of 100 even if more rows were recoded. Another factor then takes three.
 - In a column of `USD 9.99` or `2,5 kg`, no amount is a recoded category if two moved to or from cents and
   another didn't. Bare codes such as `01` don't show such a move there.
@@ -168,7 +168,8 @@ Accepting
   answer from being yes. Naming any other changes nothing. Added rows and moved headings still give a maybe.
 - Accepted columns have their own closing list, whatever the answer, in the old columns' order and just
   after the place of the altered ones.
-- A column that rule 12 or 13 bars from a yes stays altered, and a line on standard error says why.
+- `--accept` doesn't lift rules 12 and 13. An altered merge or split stays altered, and so does a column
+  whose old numbers were read by a guess. A line on standard error says why.
 - Its old numbers were read by a guess if they were taken for Unix or spreadsheet times. They also were
   if no old value shows the decimal mark, and one that depends on it changed or went through a formula.
   That holds whether or not the column has an "Assumed:" line.
