@@ -1,4 +1,3 @@
-import arrays
 import csv
 import sim
 import ./fixtures
@@ -156,9 +155,10 @@ test "under respelled headings, values mean yes just if they stayed with theirs"
     ["Id", "Net Fee", "Net Fee %", "Net Fee ($)", "Net Fee (€)"],
     ["Id", "Q1_1", "Q11", "Q1.1", "Q11 %"],
   ])
-  news = arrays.map(olds, heading => {
-    respelling.apply(if spells_out { heading.replace("%", "pct") } else { copy heading })
-  })
+  var news = copy olds
+  for edit heading in news {
+    heading = respelling.apply(if spells_out { heading.replace("%", "pct") } else { copy heading })
+  }
 
   rows = List.filled_by(8, at => ["{at}", "{at + 10}", "{at}.5", "{at * 3}%", "n{at}"])
   after = table_of(rows.map(row => swapped(swapped(row, moved), places)), swapped(news, places))
