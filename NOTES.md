@@ -1,14 +1,10 @@
 # Notes
 
-## Open questions
-- Should rule 18 reach beyond columns in which most values are amounts? I took it that it shouldn't, since
-  elsewhere `250.01` → `25001` is likelier a code. So prices among more rows of `TBD`, or `RM9.99` in a
-  column with no debt, can still miss the move to cents and pass as recoded.
-
 ## Rules that must always hold
 1. Every transformation I'm shown comes with exact counts of the rows it fits and the rows it doesn't.
 2. Two distinct old values that became one new value are always reported as a loss, however well
-   the change is explained.
+   the change is explained. In a merge, old values are distinct if any part differs, even if only in
+   how a null is spelled.
 3. Rows with a duplicate or blank key are never paired.
 4. No row goes unmentioned: each is paired, or reported as missing, added, duplicated or keyless.
 5. A row is listed as unexplained exactly when none of its column's explanations fits it.
@@ -20,17 +16,17 @@
    answer is no.
 10. Amounts that were only scaled by one factor, even -1, or written in another notation, aren't said
     to have lost their sign or decimal mark.
-11. Amounts with decimals of which only some were scaled or negated get a no, however often they recur.
+11. An amount that missed a conversion isn't excused. Amounts with decimals of which only some were
+    scaled or negated get a no, however often they recur. And where two different amounts became cents,
+    in a column in which most values are amounts, a nonzero one that didn't is never counted as
+    converted or recoded.
 12. I'm never told "yes" on a guess about whether my old numbers were dates, or about their decimal mark.
+    Nor am I on a guess about the order of day and month, unless I accept the column.
 13. I'm told "yes" about a merge or split only if every row's joined parts have the same value as the
     other side, and no row could have been split another way.
-14. Rows whose old parts differ and that now have the same value are always reported as a loss.
-15. Every old column that has values is compared exactly once, alone or as a part, or is reported as lost.
-16. Accepting a column never changes the key, the pairing, an explanation or a count.
-17. Without `--accept`, no column is accepted, and any altered one keeps the answer from being yes.
-18. Where two different amounts became cents, a nonzero one that didn't is never counted as converted
-    or recoded.
-19. Unless I accept the column, I'm never told "yes" on a guess about the order of day and month.
+14. Every old column that has values is compared exactly once, alone or as a part, or is reported as lost.
+15. Accepting a column never changes the key, the pairing, an explanation or a count.
+16. Without `--accept`, no column is accepted, and any altered one keeps the answer from being yes.
 
 ## Other rules
 Reading
@@ -155,10 +151,9 @@ Merges and splits
   named part is never taken for the key.
 - A merge stands where its leftmost old column would. Parts are shown as exported, and a row counts as
   changed only if its joined parts differ from the other side.
-- Values are distinct if any part differs, even if only in how a null is spelled.
 - A split's row can be both unexplained and doubtful. Merges have no doubtful rows.
 - The heading of a merge or split has moved if that of any of its old columns has.
-- Rules 8, 9, 11 and 18 cover an amount that's a part of a merge. So `"Ann" + "-12"` → `"Ann12"` beside
+- Rules 8, 9 and 11 cover an amount that's a part of a merge. So `"Ann" + "-12"` → `"Ann12"` beside
   `"Bob" + "7"` → `"Bob7"` lost its sign, though dropped punctuation is otherwise only an alteration.
 
 Accepting
@@ -168,7 +163,7 @@ Accepting
   answer from being yes. Naming any other changes nothing. Added rows and moved headings still give a maybe.
 - Accepted columns have their own closing list, whatever the answer, in the old columns' order and just
   after the place of the altered ones.
-- `--accept` doesn't lift rules 12 and 13. An altered merge or split stays altered, and so does a column
+- `--accept` doesn't lift rule 13, or what rule 12 says of numbers. An altered merge or split stays altered, and so does a column
   whose old numbers were read by a guess. A line on standard error says why.
 - Its old numbers were read by a guess if they were taken for Unix or spreadsheet times. They also were
   if no old value shows the decimal mark, and one that depends on it changed or went through a formula.
