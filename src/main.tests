@@ -46,6 +46,75 @@ fn expect_report(before: Str, after: Str, options: Str, exit_code: u8, lines: [S
   })
 }
 
+// Checks the whole report on exports whose rows all pair by their first columns, given what follows
+// the lines on that column.
+fn expect_ending(before: Str, after: Str, options: Str, exit_code: u8, ending: Str) {
+  rows = before.lines().size - 1
+  (olds, news) = (before.lines()[0].split_text(","), after.lines()[0].split_text(","))
+  stdout = """
+    Old: old.csv, {rows} rows, {olds.size} columns
+    New: new.csv, {rows} rows, {news.size} columns
+    Key: {olds[0]} → {news[0]}
+
+    Rows
+      Paired: {rows}
+
+    Columns
+    {unchanged(olds[0], news[0], rows)}
+    {ending}
+
+    """
+  with_result(before, after, options, result => {
+    expect result == CommandResult { exit_code, stdout }
+  })
+}
+
+fn unchanged(old_heading: Str, new_heading: Str, rows: Int) -> Text {
+  "  {old_heading} → {new_heading}: intact\n    Best: unchanged (fits {rows} rows, doesn't fit 0)"
+}
+
+// Orders with an id, a name and these columns, whose values are given with a bar between them.
+fn orders(columns: [(Str, Str)]) -> Text {
+  names = ["Ann", "Bob", "Cy", "Di", "Ed", "Flo", "Gus", "Hal", "Ida", "Jo"]
+  rows = columns[0].1.split('|').count()
+  fixtures.csv_text("id,name,{columns.map(column => column.0).join(",")}", rows, at => {
+    cells = columns.map(((_, values)) => "\"{values.split('|').list()[at]}\"")
+    "{101 + at},{names[at]},{cells.join(",")}"
+  })
+}
+
+// Reads a heading that was kept, or a renamed one such as "balance → amount".
+fn old_and_new(heading: Str) -> (Str, Str) {
+  (before, after) = heading.cut_text(" → ")
+  (before, after else before)
+}
+
+// Checks the whole report on orders, given each column's heading, old values and new values.
+fn expect_orders(columns: [(Str, Str, Str)], exit_code: u8, ending: Str, options: Str = "") {
+  before = orders(columns.map(((heading, olds, _)) => (old_and_new(heading).0, olds)))
+  after = orders(columns.map(((heading, _, news)) => (old_and_new(heading).1, news)))
+  names = unchanged("name", "name", before.lines().size - 1)
+  expect_ending(before, after, options, exit_code, "{names}\n{ending}")
+}
+
+// Does the same for one column that's damaged or altered, given the lines under its heading.
+fn expect_column(heading: Str, olds: Str, news: Str, exit_code: u8, lines: [Str]) {
+  (health, answer) = if exit_code == 1 {
+    ("DAMAGED", "No.\n  Damaged")
+  } else {
+    ("altered", "Maybe. No loss was found, but check that this is what you intended.\n  Altered")
+  }
+
+  (before, after) = old_and_new(heading)
+  ending = """
+      {before} → {after}: {health}
+        {lines.join("\n    ")}
+
+    Did the migration work? {answer} columns: {before}
+    """
+  expect_orders([(heading, olds, news)], exit_code, ending)
+}
+
 const people = "id,name\n1,Ann\n2,Bob\n3,Cy\n"
 
 test "yes and maybe have their own exit codes" with scenarios {
@@ -138,182 +207,167 @@ test "a mistaken option is refused" with scenarios {
   })
 }
 
-// Six people with one more column, whose values are given with a bar between them.
-fn accounts(heading: Str, values: Str) -> Text {
-  (names, cells) = (["Ann", "Bob", "Cy", "Di", "Ed", "Flo"], values.split('|').list())
-  separator = if values.has(',') { ";" } else { "," }
-  fixtures.csv_text("id{separator}name{separator}{heading}", 6, at => {
-    "{at + 1}{separator}{names[at]}{separator}{cells[at]}"
-  })
-}
-
-// Checks the whole report on a column of balances, given the lines that are under its heading.
-fn expect_balances(before: Str, after: Str, exit_code: u8, lines: [Str]) {
-  (health, answer) = if exit_code == 1 {
-    ("DAMAGED", "No.\n  Damaged")
-  } else {
-    ("altered", "Maybe. No loss was found, but check that this is what you intended.\n  Altered")
-  }
-
-  stdout = """
-    Old: old.csv, 6 rows, 3 columns
-    New: new.csv, 6 rows, 3 columns
-    Key: id → id
-
-    Rows
-      Paired: 6
-
-    Columns
-      id → id: intact
-        Best: unchanged (fits 6 rows, doesn't fit 0)
-      name → name: intact
-        Best: unchanged (fits 6 rows, doesn't fit 0)
-      balance → amount: {health}
-        {lines.join("\n    ")}
-
-    Did the migration work? {answer} columns: balance
-
-    """
-  with_result(accounts("balance", before), accounts("amount", after), "", result => {
-    expect result == CommandResult { exit_code, stdout }
-  })
-}
+const balance = "balance → amount"
 
 test "debts that became credits are damage" with scenarios {
-  expect_balances("-12.50|7.00|-130.25|1.10|48.10|0.00", "12.50|7.00|130.25|1.10|48.10|0.00", 1, [
-    "Best: sign dropped (fits 6 rows, doesn't fit 0)",
-    "  2 rows lost the sign",
-    `    key "1" (old line 2; new line 2): "-12.50" → "12.50"`,
-    `    key "3" (old line 4; new line 4): "-130.25" → "130.25"`,
-  ])
+  expect_column(
+    balance,
+    "-12.50|7.00|-130.25|1.10|48.10|0.00",
+    "12.50|7.00|130.25|1.10|48.10|0.00",
+    1,
+    [
+      "Best: sign dropped (fits 6 rows, doesn't fit 0)",
+      "  2 rows lost the sign",
+      `    key "101" (old line 2; new line 2): "-12.50" → "12.50"`,
+      `    key "103" (old line 4; new line 4): "-130.25" → "130.25"`,
+    ],
+  )
 }
 
 test "debts that became credits in cents are damage" with scenarios {
-  expect_balances("-12.50|7.00|-130.25|1.10|48.10|61.75", "1250|700|13025|110|4810|6175", 1, [
-    "Best: multiplied by 100, sign dropped (fits 6 rows, doesn't fit 0)",
-    "  2 rows lost the sign",
-    `    key "1" (old line 2; new line 2): "-12.50" → "1250"`,
-    `    key "3" (old line 4; new line 4): "-130.25" → "13025"`,
-  ])
+  expect_column(
+    balance,
+    "-12.50|7.00|-130.25|1.10|48.10|61.75",
+    "1250|700|13025|110|4810|6175",
+    1,
+    [
+      "Best: multiplied by 100, sign dropped (fits 6 rows, doesn't fit 0)",
+      "  2 rows lost the sign",
+      `    key "101" (old line 2; new line 2): "-12.50" → "1250"`,
+      `    key "103" (old line 4; new line 4): "-130.25" → "13025"`,
+    ],
+  )
 }
 
 test "debts that lost their parentheses are damage" with scenarios {
-  expect_balances("(12.50)|7.00|(130.25)||48.10|(61.75)", "12.50|7.00|130.25||48.10|61.75", 1, [
-    "Best: sign dropped (fits 6 rows, doesn't fit 0)",
-    "  3 rows lost the sign",
-    `    key "1" (old line 2; new line 2): "(12.50)" → "12.50"`,
-    `    key "3" (old line 4; new line 4): "(130.25)" → "130.25"`,
-    `    key "6" (old line 7; new line 7): "(61.75)" → "61.75"`,
-  ])
+  expect_column(
+    balance,
+    "(12.50)|7.00|(130.25)||48.10|(61.75)",
+    "12.50|7.00|130.25||48.10|61.75",
+    1,
+    [
+      "Best: sign dropped (fits 6 rows, doesn't fit 0)",
+      "  3 rows lost the sign",
+      `    key "101" (old line 2; new line 2): "(12.50)" → "12.50"`,
+      `    key "103" (old line 4; new line 4): "(130.25)" → "130.25"`,
+      `    key "106" (old line 7; new line 7): "(61.75)" → "61.75"`,
+    ],
+  )
 }
 
 test "one factor for every amount is only an alteration" with scenarios {
   before = "-12.50|7.00|-130.25|1.10|48.10|61.75"
-  expect_balances(before, "-1250|700|-13025|110|4810|6175", 3, [
+  expect_column(balance, before, "-1250|700|-13025|110|4810|6175", 3, [
     "Best: multiplied by 100 (fits 6 rows, doesn't fit 0)",
     `  6 rows changed, such as "-12.50" → "-1250"`,
   ])
-  expect_balances(before, "12.50|-7.00|130.25|-1.10|-48.10|-61.75", 3, [
+  expect_column(balance, before, "12.50|-7.00|130.25|-1.10|-48.10|-61.75", 3, [
     "Best: multiplied by -1 (fits 6 rows, doesn't fit 0)",
     `  6 rows changed, such as "-12.50" → "12.50"`,
   ])
-  expect_balances("-1.5|-7|-13|0|-48|-61", "1.5|7|13|0|48|61", 3, [
+  expect_column(balance, "-1.5|-7|-13|0|-48|-61", "1.5|7|13|0|48|61", 3, [
     "Best: multiplied by -1 (fits 6 rows, doesn't fit 0)",
     `  5 rows changed, such as "-1.5" → "1.5"`,
   ])
 }
 
 test "a lost sign is reported under an edit or a recoding too" with scenarios {
-  expect_balances("-12|7|13|1|48|61", "X12|X7|X13|X1|X48|X61", 1, [
+  expect_column(balance, "-12|7|13|1|48|61", "X12|X7|X13|X1|X48|X61", 1, [
     `Best: spaces and punctuation dropped, prefix "X" added (fits 6 rows, doesn't fit 0)`,
     "  1 row lost the sign",
-    `    key "1" (old line 2; new line 2): "-12" → "X12"`,
+    `    key "101" (old line 2; new line 2): "-12" → "X12"`,
   ])
-  expect_balances("-10|20|20|-10|20|20", "12|24|24|12|24|24", 1, [
+  expect_column(balance, "-10|20|20|-10|20|20", "12|24|24|12|24|24", 1, [
     "Best: categories recoded (fits 6 rows, doesn't fit 0)",
     `  "20" → "24" (4 rows)`,
     `  "-10" → "12" (2 rows)`,
     "  2 rows lost the sign",
-    `    key "1" (old line 2; new line 2): "-10" → "12"`,
-    `    key "4" (old line 5; new line 5): "-10" → "12"`,
+    `    key "101" (old line 2; new line 2): "-10" → "12"`,
+    `    key "104" (old line 5; new line 5): "-10" → "12"`,
   ])
 }
 
 test "debts with a minus sign at the end are debts too" with scenarios {
-  expect_balances("12-|7|130-|1|48|61", "12|7|130|1|48|61", 1, [
+  expect_column(balance, "12-|7|130-|1|48|61", "12|7|130|1|48|61", 1, [
     "Best: spaces and punctuation dropped (fits 6 rows, doesn't fit 0)",
     "  2 rows lost the sign",
-    `    key "1" (old line 2; new line 2): "12-" → "12"`,
-    `    key "3" (old line 4; new line 4): "130-" → "130"`,
+    `    key "101" (old line 2; new line 2): "12-" → "12"`,
+    `    key "103" (old line 4; new line 4): "130-" → "130"`,
   ])
 }
 
 test "an offset that carries numbers past zero is only an alteration" with scenarios {
-  expect_balances("-12|7|-13|1|48|61", "261|280|260|274|321|334", 3, [
+  expect_column(balance, "-12|7|-13|1|48|61", "261|280|260|274|321|334", 3, [
     "Best: increased by 273 (fits 6 rows, doesn't fit 0)",
     `  6 rows changed, such as "-12" → "261"`,
   ])
 }
 
 test "amounts that lost their decimal mark are damage" with scenarios {
-  expect_balances("12.5|7|130.25|1.125|48.1|60", "125|7|13025|1125|481|60", 1, [
+  expect_column(balance, "12.5|7|130.25|1.125|48.1|60", "125|7|13025|1125|481|60", 1, [
     "Best: decimal mark dropped (fits 6 rows, doesn't fit 0)",
     "  4 rows lost the decimal mark",
-    `    key "1" (old line 2; new line 2): "12.5" → "125"`,
-    `    key "3" (old line 4; new line 4): "130.25" → "13025"`,
-    `    key "4" (old line 5; new line 5): "1.125" → "1125"`,
-    `    key "5" (old line 6; new line 6): "48.1" → "481"`,
+    `    key "101" (old line 2; new line 2): "12.5" → "125"`,
+    `    key "103" (old line 4; new line 4): "130.25" → "13025"`,
+    `    key "104" (old line 5; new line 5): "1.125" → "1125"`,
+    `    key "105" (old line 6; new line 6): "48.1" → "481"`,
   ])
 }
 
 test "amounts that lost their decimal comma are damage" with scenarios {
   half = each("5", "05")
-  expect_balances("12,5|7|130,25|1,75|0,5|60", "125|7|13025|175|{half}|60", 1, [
+  expect_column(balance, "12,5|7|130,25|1,75|0,5|60", "125|7|13025|175|{half}|60", 1, [
     "Best: decimal mark dropped (fits 6 rows, doesn't fit 0)",
     "  4 rows lost the decimal mark",
-    `    key "1" (old line 2; new line 2): "12,5" → "125"`,
-    `    key "3" (old line 4; new line 4): "130,25" → "13025"`,
-    `    key "4" (old line 5; new line 5): "1,75" → "175"`,
-    "    key \"5\" (old line 6; new line 6): \"0,5\" → \"{half}\"",
+    `    key "101" (old line 2; new line 2): "12,5" → "125"`,
+    `    key "103" (old line 4; new line 4): "130,25" → "13025"`,
+    `    key "104" (old line 5; new line 5): "1,75" → "175"`,
+    "    key \"105\" (old line 6; new line 6): \"0,5\" → \"{half}\"",
   ])
 }
 
 test "a lost decimal mark and a lost sign are reported together" with scenarios {
-  expect_balances("-12.5|-7|0.00|0.25|48.0|60", "125|7|000|025|48|60", 1, [
+  expect_column(balance, "-12.5|-7|0.00|0.25|48.0|60", "125|7|000|025|48|60", 1, [
     "Best: decimal mark dropped, sign dropped (fits 6 rows, doesn't fit 0)",
     "  3 rows lost the decimal mark or lost the sign",
-    `    key "1" (old line 2; new line 2): "-12.5" → "125"`,
-    `    key "2" (old line 3; new line 3): "-7" → "7"`,
-    `    key "4" (old line 5; new line 5): "0.25" → "025"`,
+    `    key "101" (old line 2; new line 2): "-12.5" → "125"`,
+    `    key "102" (old line 3; new line 3): "-7" → "7"`,
+    `    key "104" (old line 5; new line 5): "0.25" → "025"`,
   ])
 }
 
 test "phone numbers that lost their punctuation are only altered" with scenarios {
   before = "555-0101|555.0102|555-0177|555-0190|555-0123|555 0148"
-  expect_balances(before, "5550101|5550102|5550177|5550190|5550123|5550148", 3, [
+  expect_column("phone → contact", before, "5550101|5550102|5550177|5550190|5550123|5550148", 3, [
     "Best: spaces and punctuation dropped (fits 6 rows, doesn't fit 0)",
     `  6 rows changed, such as "555-0101" → "5550101"`,
   ])
 }
 
 test "a lost decimal mark is reported under an edit too" with scenarios {
-  expect_balances("12.5|-7|13|1|48|61", "X125|X7|X13|X1|X48|X61", 1, [
+  expect_column(balance, "12.5|-7|13|1|48|61", "X125|X7|X13|X1|X48|X61", 1, [
     `Best: spaces and punctuation dropped, prefix "X" added (fits 6 rows, doesn't fit 0)`,
     "  2 rows lost the decimal mark or lost the sign",
-    `    key "1" (old line 2; new line 2): "12.5" → "X125"`,
-    `    key "2" (old line 3; new line 3): "-7" → "X7"`,
+    `    key "101" (old line 2; new line 2): "12.5" → "X125"`,
+    `    key "102" (old line 3; new line 3): "-7" → "X7"`,
   ])
 }
 
 test "dates that were left alone when the month moved to the front are damage" with scenarios {
   before = "25/12/2020|04/03/2021|13/01/2022|05/05/2022|01/11/2023|30/06/2023"
-  expect_balances(before, "12/25/2020|04/03/2021|01/13/2022|05/05/2022|01/11/2023|06/30/2023", 1, [
-    "Best: day and month swapped where the day is 12 or less, day and month swapped in writing,"
-      + " from day first to month first (fits 6 rows, doesn't fit 0)",
-    "  2 rows got the wrong date",
-    `    key "2" (old line 3; new line 3): "04/03/2021" → "04/03/2021"`,
-    `    key "5" (old line 6; new line 6): "01/11/2023" → "01/11/2023"`,
-  ])
+  expect_column(
+    "due → deadline",
+    before,
+    "12/25/2020|04/03/2021|01/13/2022|05/05/2022|01/11/2023|06/30/2023",
+    1,
+    [
+      "Best: day and month swapped where the day is 12 or less, day and month swapped in writing,"
+        + " from day first to month first (fits 6 rows, doesn't fit 0)",
+      "  2 rows got the wrong date",
+      `    key "102" (old line 3; new line 3): "04/03/2021" → "04/03/2021"`,
+      `    key "105" (old line 6; new line 6): "01/11/2023" → "01/11/2023"`,
+    ],
+  )
 }
 
 test "an order of day and month that's assumed beside Unix times is reported" with scenarios {
@@ -356,41 +410,6 @@ test "a column of one value that was emptied is damaged" with scenarios {
     "country → country: DAMAGED",
     "Emptied: none of its rows has a value now",
   ])
-}
-
-// Orders with an id, a name and these columns, whose values are given with a bar between them.
-fn orders(rows: Size, columns: [(Str, Str)]) -> Text {
-  names = ["Ann", "Bob", "Cy", "Di", "Ed", "Flo", "Gus", "Hal", "Ida", "Jo"]
-  fixtures.csv_text("id,name,{columns.map(column => column.0).join(",")}", rows, at => {
-    cells = columns.map(((_, values)) => "\"{values.split('|').list()[at]}\"")
-    "{101 + at},{names[at]},{cells.join(",")}"
-  })
-}
-
-// Checks the whole report on orders, given each column's heading, old values and new values.
-fn expect_orders(columns: [(Str, Str, Str)], exit_code: u8, ending: Str, options: Str = "") {
-  rows = columns[0].1.split('|').count()
-  stdout = """
-    Old: old.csv, {rows} rows, {columns.size + 2} columns
-    New: new.csv, {rows} rows, {columns.size + 2} columns
-    Key: id → id
-
-    Rows
-      Paired: {rows}
-
-    Columns
-      id → id: intact
-        Best: unchanged (fits {rows} rows, doesn't fit 0)
-      name → name: intact
-        Best: unchanged (fits {rows} rows, doesn't fit 0)
-    {ending}
-
-    """
-  before = orders(rows, columns.map(((heading, olds, _)) => (heading, olds)))
-  after = orders(rows, columns.map(((heading, _, news)) => (heading, news)))
-  with_result(before, after, options, result => {
-    expect result == CommandResult { exit_code, stdout }
-  })
 }
 
 test "recurring prices of which only some became cents are damage" with scenarios {
@@ -474,8 +493,8 @@ test "half-converted amounts are inconsistent, even if one general rule covers t
     ("0.25|0.75|1.50|2.25", "25|75|1.50|2.25"),
     ("9,99 kr|4,25 kr|7 kr|8 kr", "-9,99 kr|4,25 kr|7 kr|8 kr"),
   )
-  before = orders(8, [("price", "{olds}|{olds}")])
-  after = orders(8, [("price", "{news}|{news}")])
+  before = orders([("price", "{olds}|{olds}")])
+  after = orders([("price", "{news}|{news}")])
   expect_report(before, after, "", 1, [
     "price → price: DAMAGED",
     "Inconsistent: its rows weren't all treated alike",
@@ -582,29 +601,6 @@ test "cents with a leading zero are only multiplied, beside debts too" with scen
       Altered columns: balance
     """
   expect_orders(columns, 3, ending)
-}
-
-// Checks the whole report on exports whose rows all pair by id → no, given what follows that
-// column.
-fn expect_ending(before: Str, after: Str, options: Str, exit_code: u8, ending: Str) {
-  rows = before.lines().size - 1
-  stdout = """
-    Old: old.csv, {rows} rows, {before.lines()[0].split(',').count()} columns
-    New: new.csv, {rows} rows, {after.lines()[0].split(',').count()} columns
-    Key: id → no
-
-    Rows
-      Paired: {rows}
-
-    Columns
-      id → no: intact
-        Best: unchanged (fits {rows} rows, doesn't fit 0)
-    {ending}
-
-    """
-  with_result(before, after, options, result => {
-    expect result == CommandResult { exit_code, stdout }
-  })
 }
 
 test "a named merge that was truncated is damaged" with scenarios {
@@ -1167,16 +1163,16 @@ test "amounts whose decimal mark was guessed can't be accepted" with scenarios {
     "USD 1250|USD 500|USD 750|USD 125|USD 80|USD 7",
   )
   expect_not_accepted(
-    accounts("fee", "1,250|500|750|125|80|7"),
-    accounts("fee", after),
+    orders([("fee", "1,250|500|750|125|80|7")]),
+    orders([("fee", after)]),
     "--accept fee",
     "fee can't be accepted, since no value shows that the old decimal mark is a point",
   )
 }
 
 test "such amounts can be accepted once an old value shows the mark" with scenarios {
-  before = accounts("fee", "1,250|500|750|125|80|7.50")
-  after = accounts("fee", "125000|50000|75000|12500|8000|750")
+  before = orders([("fee", "1,250|500|750|125|80|7.50")])
+  after = orders([("fee", "125000|50000|75000|12500|8000|750")])
   expect_report(before, after, "--accept fee", 0, ["fee → fee: accepted"])
 }
 
@@ -1261,8 +1257,8 @@ test "whole prices beside cents aren't categories, though codes beside tens are"
 
 test "a recoding doesn't cover a price that a factor left alone" with scenarios {
   (olds, news) = ("9.99|19.99|49.50|tbc", "-9.99|-19.99|49.50|open")
-  before = orders(8, [("price", "{olds}|{olds}")])
-  expect_report(before, orders(8, [("price", "{news}|{news}")]), "", 1, [
+  before = orders([("price", "{olds}|{olds}")])
+  expect_report(before, orders([("price", "{news}|{news}")]), "", 1, [
     "Best: multiplied by -1 (fits 4 rows, doesn't fit 4)",
     "Also: categories recoded (fits 2 rows, doesn't fit 6), explaining 2 more",
     "Unexplained: 2 rows",
@@ -1280,13 +1276,13 @@ test "amounts that missed a move to or from cents get a no in any spelling" with
       "Inconsistent: its rows weren't all treated alike",
     ),
   )
-  before = orders(8, [("price", "{olds}|{olds}")])
-  expect_report(before, orders(8, [("price", "{news}|{news}")]), "--accept price", 1, [line])
+  before = orders([("price", "{olds}|{olds}")])
+  expect_report(before, orders([("price", "{news}|{news}")]), "--accept price", 1, [line])
 }
 
 test "a renamed column of whole prices that missed cents is still found" with scenarios {
-  before = orders(9, [("price", "1|1|2|2|9|9|9|9|9")])
-  expect_report(before, orders(9, [("cents", "100|100|200|200|||||")]), "", 1, [
+  before = orders([("price", "1|1|2|2|9|9|9|9|9")])
+  expect_report(before, orders([("cents", "100|100|200|200|||||")]), "", 1, [
     "price → cents: DAMAGED",
     "Unexplained: 5 rows",
   ])
@@ -1317,7 +1313,7 @@ test "an order of day and month is said to be assumed, though one date kept its 
       Altered columns: due
     """
   expect_orders([("due", olds, news)], 3, ending)
-  expect_report(orders(4, [("due", olds)]), orders(4, [("due", news)]), "--accept due", 0, [
+  expect_report(orders([("due", olds)]), orders([("due", news)]), "--accept due", 0, [
     "due → due: accepted",
   ])
 }
@@ -1374,15 +1370,15 @@ test "debts lose their sign, though their currency touches the figures, and code
 }
 
 test "such debts lose their sign if they keep their currency, too" with scenarios {
-  before = orders(4, [("balance", "RM12.50|-RM7.25|RM310.75|-RM48.10")])
-  after = orders(4, [("balance", "RM12.50|RM7.25|RM310.75|RM48.10")])
+  before = orders([("balance", "RM12.50|-RM7.25|RM310.75|-RM48.10")])
+  after = orders([("balance", "RM12.50|RM7.25|RM310.75|RM48.10")])
   expect_report(before, after, "--accept balance", 1, ["2 rows lost the sign"])
 }
 
 test "amounts whose currency touches their figures can miss the move to cents too" with scenarios {
   (olds, news) = ("RM12.50|-RM7.25|RM3.10|RM9.99", "RM1250|-RM725|RM310|{each("RM9.99", "")}")
-  before = orders(8, [("price", "{olds}|{olds}")])
-  expect_report(before, orders(8, [("price", "{news}|{news}")]), "--accept price", 1, [])
+  before = orders([("price", "{olds}|{olds}")])
+  expect_report(before, orders([("price", "{news}|{news}")]), "--accept price", 1, [])
 }
 
 // Checks the whole report on two columns of numbers, given their old headings, their new ones and
@@ -1447,7 +1443,7 @@ test "columns that were swapped under such headings still need a look" with scen
 test "amounts that can't be read don't pass as categories, even if most were left alone"
     with scenarios {
   left = "1,50,000.50|1,50,000.50|2,75,000.25|2,75,000.25"
-  before = orders(8, [("price", "12.50|12.50|7.25|7.25|{left}")])
-  after = orders(8, [("price", "1250|1250|725|725|{left}")])
+  before = orders([("price", "12.50|12.50|7.25|7.25|{left}")])
+  after = orders([("price", "1250|1250|725|725|{left}")])
   expect_report(before, after, "--accept price", 1, ["price → price: DAMAGED"])
 }
