@@ -329,3 +329,49 @@ test "a split can't be accepted, if it's altered or could have been made another
     "name can't be accepted, since it's a split that isn't intact",
   )
 }
+
+test "an assumed order is accepted, while a guessed decimal mark beside it isn't" with scenarios {
+  before = """
+    id,fuel,due
+    101,"1,659",02/01/2021
+    102,"1,729",03/01/2021
+    103,"1,810",04/01/2021
+    104,"1,599",05/01/2021
+    """
+  after = """
+    id,fuel,due
+    101,1659,2021-02-01
+    102,1729,2021-03-01
+    103,1810,2021-04-01
+    104,1599,2021-05-01
+    """
+  stdout = """
+    Old: old.csv, 4 rows, 3 columns
+    New: new.csv, 4 rows, 3 columns
+    Key: id → id
+
+    Rows
+      Paired: 4
+
+    Columns
+      id → id: intact
+        Best: unchanged (fits 4 rows, doesn't fit 0)
+      fuel → fuel: altered
+        Best: the same number, written differently (fits 4 rows, doesn't fit 0)
+          4 rows changed, such as "1,659" → "1659"
+        Assumed: the old decimal mark is a point, which no value shows
+      due → due: accepted
+        Best: the same date, written differently, assuming month first, which no value shows (fits 4 rows, doesn't fit 0)
+          4 rows changed, such as "02/01/2021" → "2021-02-01"
+
+    Did the migration work? Maybe. No loss was found, but check that this is what you intended.
+      Altered columns: fuel
+      Accepted columns: due
+
+    """
+  stderr =
+    "migcheck: fuel can't be accepted, since no value shows that the old decimal mark is a point\n"
+  with_result(before, after, "--accept fuel --accept due", result => {
+    expect result == CommandResult { exit_code: 3, stdout, stderr }
+  })
+}

@@ -1,6 +1,6 @@
 // The command's reports on amounts' signs and decimal marks.
 import server/scenarios
-import ../main { expect_column, expect_orders, expect_report, orders }
+import ../main { expect_column, expect_ending, expect_orders, expect_report, orders }
 
 const balance = "balance → amount"
 
@@ -238,4 +238,49 @@ test "a column is intact if one value shows its mark, or if it was left alone" w
     Did the migration work? Yes. Every row was paired, and every value is intact.
     """
   expect_orders(columns, 0, ending)
+}
+
+test "rounded weights are damage, beside a column that was emptied" with scenarios {
+  before = """
+    id,weight,country
+    101,12.34,UK
+    102,7.28,UK
+    103,310.76,UK
+    104,48.11,UK
+    105,5.99,UK
+    106,64.03,UK
+    107,21.47,UK
+    108,9.50,UK
+    """
+  after = """
+    id,weight,country
+    101,12.3,
+    102,7.3,
+    103,310.8,
+    104,48.1,
+    105,6.0,
+    106,64.0,
+    107,21.5,
+    108,9.5,
+    """
+  ending = """
+      weight → weight: DAMAGED
+        Best: rounded to 1 decimal place (fits 8 rows, doesn't fit 0)
+          7 rows lost digits
+            key "101" (old line 2; new line 2): "12.34" → "12.3"
+            key "102" (old line 3; new line 3): "7.28" → "7.3"
+            key "103" (old line 4; new line 4): "310.76" → "310.8"
+            key "104" (old line 5; new line 5): "48.11" → "48.1"
+            key "105" (old line 6; new line 6): "5.99" → "6.0"
+            and 2 more (--all lists them)
+      country → country: DAMAGED
+        Matched by heading, since the contents don't show it
+        Best: categories recoded (fits 8 rows, doesn't fit 0)
+          "UK" → "" (8 rows)
+        Emptied: none of its rows has a value now
+
+    Did the migration work? No.
+      Damaged columns: weight, country
+    """
+  expect_ending(before, after, "", 1, ending)
 }

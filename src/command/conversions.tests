@@ -1,6 +1,6 @@
 // The command's reports on amounts that missed a conversion.
 import server/scenarios
-import ../main { expect_orders, expect_report, orders }
+import ../main { expect_ending, expect_orders, expect_report, orders }
 
 test "recurring prices of which only some became cents are damage" with scenarios {
   columns: List<(Str, Str, Str)> = [
@@ -208,4 +208,78 @@ test "amounts that can't be read don't pass as categories, even if most were lef
   before = orders([("price", "12.50|12.50|7.25|7.25|{left}")])
   after = orders([("price", "1250|1250|725|725|{left}")])
   expect_report(before, after, "--accept price", 1, ["price → price: DAMAGED"])
+}
+
+test "zeros may be recoded beside cents, and the column accepted" with scenarios {
+  before = """
+    id,price
+    101,12.50
+    102,7.25
+    103,310.75
+    104,48.10
+    105,0.00
+    106,0.00
+    107,0.00
+    108,64.00
+    109,0.00
+    110,0.00
+    111,9.99
+    """
+  after = """
+    no,cents
+    101,1250
+    102,725
+    103,31075
+    104,4810
+    105,free
+    106,free
+    107,free
+    108,6400
+    109,free
+    110,free
+    111,999
+    """
+  ending = """
+      price → cents: accepted
+        Best: multiplied by 100 (fits 6 rows, doesn't fit 5)
+          6 rows changed, such as "12.50" → "1250"
+        Also: categories recoded (fits 5 rows, doesn't fit 6), explaining 5 more
+          "0.00" → "free" (5 rows)
+
+    Did the migration work? Yes. Every row was paired, and every value is intact or accepted.
+      Accepted columns: price
+    """
+  expect_ending(before, after, "--accept price", 0, ending)
+}
+
+test "a lone fee that missed a division by 100 is unexplained" with scenarios {
+  before = """
+    id,fee
+    101,1000
+    102,4500
+    103,25
+    104,3000
+    105,1200
+    106,7700
+    """
+  after = """
+    id,fee
+    101,10
+    102,45
+    103,25
+    104,30
+    105,12
+    106,77
+    """
+  ending = """
+      fee → fee: DAMAGED
+        Best: divided by 100 (fits 5 rows, doesn't fit 1)
+          5 rows changed, such as "1000" → "10"
+        Unexplained: 1 row
+          key "103" (old line 4; new line 4): "25" → "25"
+
+    Did the migration work? No.
+      Damaged columns: fee
+    """
+  expect_ending(before, after, "--accept fee", 1, ending)
 }

@@ -1,6 +1,6 @@
 // The command's reports on dates.
 import server/scenarios
-import ../main { expect_column, expect_orders, expect_report, orders }
+import ../main { expect_column, expect_ending, expect_orders, expect_report, orders }
 
 test "dates that were left alone when the month moved to the front are damage" with scenarios {
   before = "25/12/2020|04/03/2021|13/01/2022|05/05/2022|01/11/2023|30/06/2023"
@@ -99,4 +99,41 @@ test "written dates are intact, even if they were eight digits or became counts"
     Did the migration work? Yes. Every row was paired, and every value is intact.
     """
   expect_orders(columns, 0, ending)
+}
+
+test "dates that were swapped up to the 12th are damage, beside garbled names" with scenarios {
+  before = """
+    id,name,born
+    101,José,25/12/1980
+    102,Ann,04/03/1975
+    103,Müller,13/01/1990
+    104,Bob,05/05/1968
+    105,Eve,01/11/1983
+    106,Fay,30/06/1972
+    """
+  after = """
+    no,who,dob
+    101,JosÃ©,1980-12-25
+    102,Ann,1975-04-03
+    103,MÃ¼ller,1990-01-13
+    104,Bob,1968-05-05
+    105,Eve,1983-01-11
+    106,Fay,1972-06-30
+    """
+  ending = """
+      name → who: DAMAGED
+        Best: garbled by reading UTF-8 as Windows-1252 (fits 6 rows, doesn't fit 0)
+          2 rows got garbled characters
+            key "101" (old line 2; new line 2): "José" → "JosÃ©"
+            key "103" (old line 4; new line 4): "Müller" → "MÃ¼ller"
+      born → dob: DAMAGED
+        Best: day and month swapped where the day is 12 or less (fits 6 rows, doesn't fit 0)
+          2 rows got the wrong date
+            key "102" (old line 3; new line 3): "04/03/1975" → "1975-04-03"
+            key "105" (old line 6; new line 6): "01/11/1983" → "1983-01-11"
+
+    Did the migration work? No.
+      Damaged columns: name, born
+    """
+  expect_ending(before, after, "", 1, ending)
 }

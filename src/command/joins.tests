@@ -159,6 +159,37 @@ test "a named merge that was truncated is damaged" with scenarios {
   expect_ending(before, after, "--pair street+town=address", 1, ending)
 }
 
+test "each debt that lost its sign in a merge is listed" with scenarios {
+  before = """
+    id,who,owes
+    101,Ann,-12
+    102,Bob,7
+    103,Cy,48
+    104,Di,-305
+    105,Ed,61
+    """
+  after = """
+    no,tag
+    101,Ann12
+    102,Bob7
+    103,Cy48
+    104,Di305
+    105,Ed61
+    """
+  ending = """
+      who + owes → tag: DAMAGED
+        Merged with " "
+        Best: spaces and punctuation dropped (fits 5 rows, doesn't fit 0)
+          2 rows lost the sign
+            key "101" (old line 2; new line 2): "Ann" + "-12" → "Ann12"
+            key "104" (old line 5; new line 5): "Di" + "-305" → "Di305"
+
+    Did the migration work? No.
+      Damaged columns: who + owes
+    """
+  expect_ending(before, after, "", 1, ending)
+}
+
 test "debts that lost their sign in a merge are listed" with scenarios {
   before = "id,who,owes\n101,Ann,-12\n102,Bob,7\n103,Cy,48\n"
   ending = """
