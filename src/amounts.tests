@@ -1,10 +1,6 @@
+import ./fixtures { cells_of }
 import ./number_rules { NumberRule }
 import ./text_edits { Ends }
-
-fn cells_of(before: Str, after: Str) -> List<Cell> {
-  (olds, news) = (before.split('|').list(), after.split('|').list())
-  List.filled_by(olds.size, at => Cell { before: olds[at], after: news[at] })
-}
 
 fn signless(before: Str, after: Str, rules: [Rule] = []) -> List<Size> {
   lost_signs(rules, cells_of(before, after), :point).keys()

@@ -1,6 +1,7 @@
+import ./fixtures
+
 fn is_partial(before: Str, after: Str, is_numeric: Bool = true) -> Bool {
-  (olds, news) = (before.split('|').list(), after.split('|').list())
-  rows = List.filled_by(olds.size, at => Cell { before: olds[at], after: news[at] })
+  rows = fixtures.cells_of(before, after)
   Scales { marks: Marks { before: :point, after: :point }, is_numeric }.is_partly_made(rows)
 }
 

@@ -1,7 +1,7 @@
 import ./fixtures
 
 test "alike rows are merged, and the commonest come first" {
-  (before, after) = (fixtures.column(["a", "b", "b", "b"]), fixtures.column(["x", "y", "x", "y"]))
+  (before, after) = (Column.of(["a", "b", "b", "b"]), Column.of(["x", "y", "x", "y"]))
   expect between(before, after, fixtures.in_order(4))
       .map(change => "{change.cell.before}{change.cell.after}{change.rows}")
     == ["by2", "ax1", "bx1"]

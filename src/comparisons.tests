@@ -1,6 +1,6 @@
 import csv
 import sim
-import ./fixtures
+import ./fixtures { compare_column }
 import ./numbers { Number }
 import ./text_edits
 
@@ -236,17 +236,6 @@ fn Dressing.apply(self, text: Str) -> Text {
 // Values that recur can be explained as recoded categories, whatever was done to them.
 type Repeats = Int where 1 <= it <= 3
 
-fn compare_column(values: [(Text, Text)], repeats: Repeats) -> Comparison {
-  rows = values.size * repeats
-  before = fixtures.export("id;fee", rows, at => "k{at};{values[at % values.size].0}")
-  after = fixtures.export("id;fee", rows, at => "k{at};{values[at % values.size].1}")
-  compare(before, after, Hints { key: [first_columns] })
-}
-
-fn verdict_on_column(values: [(Text, Text)], repeats: Repeats) -> Verdict {
-  compare_column(values, repeats).verdict()
-}
-
 table Scale | digits: Int | exponent: Int {
   same      | 1           | 0
   cents     | 1           | 2
@@ -276,7 +265,7 @@ test "debts that became credits mean no, whatever else was done" (
     (notation.write(balance.number()), dressing.apply(notation.write(scale.apply(balance.size()))))
   })
 
-  expect verdict_on_column(values, repeats) == :no
+  expect compare_column(values, repeats).verdict() == :no
 }
 
 // Ways of writing a balance that the reader of numbers doesn't know. The # stands for its figures.
@@ -314,7 +303,7 @@ test "debts that became credits mean no, however they were written" (
     (ledger.write(balance, figures), dressing.apply(after))
   })
 
-  expect verdict_on_column(values, repeats) == :no
+  expect compare_column(values, repeats).verdict() == :no
 }
 
 test "debts that kept their sign in another style, or were all reversed, aren't said to lose it" (
@@ -356,7 +345,7 @@ test "the same debts lose their sign, whether or not a space follows the currenc
 test "codes that lost a hyphen aren't debts" {
   codes = each(["C-12", "C-13", "7"], ["12-A", "13-A", "7"], ["12,-", "13,-", "7"])
   values = List.filled_by(3, at => (copy codes[at], copy ["12", "13", "7"][at]))
-  expect verdict_on_column(values, 1) == :maybe
+  expect compare_column(values, 1).verdict() == :maybe
 }
 
 test "amounts that grew by different factors without their mark mean no" (
@@ -383,7 +372,7 @@ test "amounts that grew by different factors without their mark mean no" (
     (before, dressing.apply(after))
   })
 
-  expect verdict_on_column(values, repeats) == :no
+  expect compare_column(values, repeats).verdict() == :no
 }
 
 type Power = Int where -3 <= it <= 3
@@ -406,7 +395,7 @@ test "amounts that were only scaled, reversed or written another way never mean 
     (notations.0.write(balance.number()), notations.1.write(scaled))
   })
 
-  expect verdict_on_column(values, repeats) != :no
+  expect compare_column(values, repeats).verdict() != :no
 }
 
 test "a spoiled name, date or amount isn't a new code, just because it recurs" {
@@ -416,7 +405,7 @@ test "a spoiled name, date or amount isn't a new code, just because it recurs" {
     [("2020-01-25 15:00", "2020-01-25 03:00"), ("2020-01-26 09:00", "2020-01-26 09:00")],
     [("1.26", "USD 1.3"), ("7.04", "USD 7.0"), ("30.11", "USD 30.1")],
   )
-  expect verdict_on_column(values, 3) == :no
+  expect compare_column(values, 3).verdict() == :no
 }
 
 test "names, dates and rates may still become codes" {
@@ -427,7 +416,7 @@ test "names, dates and rates may still become codes" {
     [("0.19", "1"), ("0.07", "2")],
     [("12.50-", "-12.5"), ("7.25", "7.25")],
   )
-  expect verdict_on_column(values, 3) == :maybe
+  expect compare_column(values, 3).verdict() == :maybe
 }
 
 test "a ledger that marks both of its sides, and lost the marks, means no" (
@@ -441,7 +430,7 @@ test "a ledger that marks both of its sides, and lost the marks, means no" (
     ("{figures}{if balance.is_debt { debt } else { credit }}", dressing.apply(figures))
   })
 
-  expect verdict_on_column(values, repeats) == :no
+  expect compare_column(values, repeats).verdict() == :no
 }
 
 test "half-converted prices aren't passed over for a new column of codes that follows them" {

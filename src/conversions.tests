@@ -4,8 +4,6 @@ import sim
 import ./cells { Cell }
 import ./comparisons { Comparison }
 import ./fixtures
-import ./hints { Hints }
-import ./matching { ColumnPair }
 import ./samples { Figure }
 
 type Repeats = Int where 1 <= it <= 8
@@ -13,10 +11,7 @@ type Repeats = Int where 1 <= it <= 8
 data Row { before: Text, after: Text, repeats: Repeats }
 
 fn compare(drawn: [Row]) -> Comparison {
-  rows = drawn.flat_map(row => List.filled(row.repeats, copy row))
-  before = fixtures.export("id;v", rows.size, at => "k{at};{rows[at].before}")
-  after = fixtures.export("id;v", rows.size, at => "k{at};{rows[at].after}")
-  comparisons.compare(before, after, Hints { key: [ColumnPair { before: 0, after: 0 }] })
+  fixtures.compare_column(drawn.flat_map(row => List.filled(row.repeats, (row.before, row.after))))
 }
 
 fn Comparison.is_accepted(self) -> Bool { @verdict([1]) is :yes }

@@ -6,7 +6,7 @@ import ./samples
 fn findings(rows: Size, row: fn(Int) -> (Text, Text)) -> Text {
   both = List.filled_by(rows, at => row(at))
   (before, after) =
-    (fixtures.column(both.map(pair => pair.0)), fixtures.column(both.map(pair => pair.1)))
+    (Column.of(both.map(pair => pair.0[..])), Column.of(both.map(pair => pair.1[..])))
   pairs = fixtures.in_order(rows)
   found = explain(changes.between(before, after, pairs), profile(before), profile(after))
   paired = changes.cells_between(before, after, pairs)
@@ -99,8 +99,8 @@ test "a factor that a sample can't pin down still beats a lookup table" {
 
 // Explains a column whose old values and new values are each given with a bar between them.
 fn findings_of(before: Str, after: Str) -> Text {
-  (olds, news) = (before.split('|').list(), after.split('|').list())
-  findings(olds.size, at => (olds[at], news[at]))
+  rows = fixtures.cells_of(before, after)
+  findings(rows.size, at => (rows[at].before, rows[at].after))
 }
 
 test "a dropped sign is named after whatever else was done" {

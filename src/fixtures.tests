@@ -1,12 +1,25 @@
 // Helpers that several modules' tests share.
 import random
-import ./exports { Column, Export }
+import ./cells { Cell }
+import ./comparisons { Comparison }
+import ./exports { Export }
+import ./hints { Hints }
+import ./matching { ColumnPair }
 import ./pairing { RowPair }
 
-pub fn column(cells: [Text]) -> Column {
-  var values = Map<Text, ()>()
-  value_ids = cells.map(cell => Size(values.position_or_insert(cell, ())))
-  Column { heading: "column", values: values.keys(), value_ids }
+// Reads a column's old values and its new ones, which are each given with a bar between them.
+pub fn cells_of(before: Str, after: Str) -> List<Cell> {
+  (olds, news) = (before.split('|').list(), after.split('|').list())
+  List.filled_by(olds.size, at => Cell { before: olds[at], after: news[at] })
+}
+
+// Compares a migration of one column beside a key, given each old value with its new one. The
+// whole list is exported `repeats` times, and the column's finding comes after the key's.
+pub fn compare_column(values: [(Text, Text)], repeats: Size = 1) -> Comparison {
+  rows = values.size * repeats
+  before = export("id;v", rows, at => "k{at};{values[at % values.size].0}")
+  after = export("id;v", rows, at => "k{at};{values[at % values.size].1}")
+  comparisons.compare(before, after, Hints { key: [ColumnPair { before: 0, after: 0 }] })
 }
 
 pub fn in_order(rows: Size) -> List<RowPair> {

@@ -1,9 +1,10 @@
+import ./exports { Column }
 import ./fixtures { scatter }
 
 fn rank_of(rows: Size, row: fn(Int) -> (Text, Text)) -> F64? {
   both = List.filled_by(rows, at => row(at))
-  before = fixtures.column(both.map(pair => pair.0))
-  after = fixtures.column(both.map(pair => pair.1))
+  before = Column.of(both.map(pair => pair.0[..]))
+  after = Column.of(both.map(pair => pair.1[..]))
   all = changes.between(before, after, fixtures.in_order(rows))
   rank(all, explaining.explain(all, explaining.profile(before), explaining.profile(after)))
 }

@@ -5,8 +5,6 @@ import sim
 import time
 import ./comparisons { Verdict }
 import ./fixtures
-import ./hints { Hints }
-import ./matching { ColumnPair }
 import ./samples { Detail, Figure, Layout, Letter, Style, When, Word }
 
 // Values that recur can be explained as recoded categories, whatever was done to them.
@@ -21,10 +19,7 @@ fn Shape.verdict(self, take values: List<(Text, Text)>) -> Verdict {
     values.push(("", if @blanks is :kept { "" } else { "NULL" }))
   }
 
-  rows = values.size * @repeats
-  before = fixtures.export("id;v", rows, at => "k{at};{values[at % values.size].0}")
-  after = fixtures.export("id;v", rows, at => "k{at};{values[at % values.size].1}")
-  found = comparisons.compare(before, after, Hints { key: [ColumnPair { before: 0, after: 0 }] })
+  found = fixtures.compare_column(values, @repeats)
   expect found.dropped.is_empty()
   expect found.findings.all(finding => finding.audit.collapses.is_empty())
   found.verdict()
