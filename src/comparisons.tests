@@ -1,8 +1,6 @@
 import csv
 import sim
 import ./fixtures { compare_column }
-import ./numbers { Number }
-import ./text_edits
 
 fn compare_texts(before: Str, after: Str, hints: Hints = Hints {}) -> Comparison {
   compare(exports.parse(before), exports.parse(after), hints)
@@ -184,220 +182,6 @@ test "any two exports can be compared" (
   expect Set.of(olds).size == olds.size and Set.of(news).size == news.size
 }
 
-type Places = Int where 0 <= it <= 3
-type Digits = Int where 1 <= it <= 999_999
-
-data Balance { digits: Digits, places: Places, is_debt: Bool }
-
-type Balances = List<Balance> where it.size <= 8
-
-fn Balance.size(self) -> Number { Number.of(@digits, -@places) }
-
-fn Balance.number(self) -> Number {
-  if @is_debt { @size().negated() } else { @size() }
-}
-
-// Leaves out repeated digits, since a collapse would make the answer no by itself.
-fn distinct(balances: [Balance]) -> List<Balance> {
-  balances
-    .group_by(balance => Number.of(balance.digits).reduced().digits)
-    .map((_, alike) => alike[0])
-}
-
-type Notation = plain | grouped | accounting | dollars | decimal_comma
-
-fn Notation.write(self, number: Number) -> Text {
-  plain = "{number}".replace(",", "")
-  match self {
-    :plain => plain
-    :grouped => "{number}"
-    :accounting => if plain.strip_prefix("-") is some(size) { "({size})" } else { plain }
-    :dollars => "${number}".replace("$-", "-$")
-    :decimal_comma => plain.replace(".", ",")
-  }
-}
-
-// What else a migration might do to the text of an amount.
-type Dressing = bare | stripped | padded | plus | currency | coded | unit | hundredfold
-
-fn Dressing.apply(self, text: Str) -> Text {
-  match self {
-    :bare => text
-    :stripped => text_edits.without_punctuation(text)
-    :padded => text_edits.without_punctuation(text).pad_start(12, '0')
-    :plus => "+{text}"
-    :currency => "USD {text}"
-    :coded => "X1-{text_edits.without_punctuation(text)}"
-    :unit => "{text} net"
-    :hundredfold => "{text}00"
-  }
-}
-
-// Values that recur can be explained as recoded categories, whatever was done to them.
-type Repeats = Int where 1 <= it <= 3
-
-table Scale | digits: Int | exponent: Int {
-  same      | 1           | 0
-  cents     | 1           | 2
-  thousands | 1           | -3
-  taxed     | 12          | -1
-}
-
-fn Scale.apply(self, number: Number) -> Number { number.times(Number.of(@digits, @exponent)) }
-
-fn with_a_debt_and_a_credit(others: [Balance]) -> List<Balance> {
-  distinct(
-    [
-      Balance { digits: 1250, places: 2, is_debt: true },
-      Balance { digits: 700, places: 2, is_debt: false },
-    ] + copy others
-  )
-}
-
-test "debts that became credits mean no, whatever else was done" (
-  others: Balances,
-  notation: Notation,
-  scale: Scale,
-  dressing: Dressing,
-  repeats: Repeats,
-) {
-  values = with_a_debt_and_a_credit(others).map(balance => {
-    (notation.write(balance.number()), dressing.apply(notation.write(scale.apply(balance.size()))))
-  })
-
-  expect compare_column(values, repeats).verdict() == :no
-}
-
-// Ways of writing a balance that the reader of numbers doesn't know. The # stands for its figures.
-table Ledger  | debt: Str     | credit: Str {
-  minus_last  | "#-"          | "#"
-  true_minus  | "\u{2212}#"   | "#"
-  dash        | "\u{2013} #"  | "#"
-  signed      | "-#"          | "+#"
-  zeros       | "-00#"        | "00#"
-  spreadsheet | "$(#)"        | "$#"
-  angles      | "<#>"         | "#"
-  statement   | "# CR"        | "#"
-  code_first  | "USD -#"      | "USD #"
-  code_last   | "-# EUR"      | "# EUR"
-  ringgit     | "-RM#"        | "RM#"
-  kroner      | "(kr#)"       | "kr#"
-  rand        | "R#-"         | "R#"
-  zloty       | "\u{2212}zł#" | "zł#"
-}
-
-fn Ledger.write(self, balance: Balance, figures: Str) -> Text {
-  (if balance.is_debt { @debt } else { @credit }).replace("#", figures)
-}
-
-test "debts that became credits mean no, however they were written" (
-  others: Balances,
-  ledger: Ledger,
-  keeps_style: Bool,
-  dressing: Dressing,
-  repeats: Repeats,
-) {
-  values = with_a_debt_and_a_credit(others).map(balance => {
-    figures = "{balance.size()}"
-    after = if keeps_style { ledger.credit.replace("#", figures) } else { copy figures }
-    (ledger.write(balance, figures), dressing.apply(after))
-  })
-
-  expect compare_column(values, repeats).verdict() == :no
-}
-
-test "debts that kept their sign in another style, or were all reversed, aren't said to lose it" (
-  others: Balances,
-  ledgers: (Ledger, Ledger),
-  is_reversed: Bool,
-  repeats: Repeats,
-) {
-  values = with_a_debt_and_a_credit(others).map(balance => {
-    figures = "{balance.size()}"
-    after = Balance { ..balance, is_debt: balance.is_debt != is_reversed }
-    (ledgers.0.write(balance, figures), ledgers.1.write(after, figures))
-  })
-
-  expect compare_column(values, repeats).findings.all(found => found.audit.lost_signs.is_empty())
-}
-
-test "the same debts lose their sign, whether or not a space follows the currency" (
-  others: Balances,
-  is_lost: [Bool; 10],
-  dressing: Dressing,
-  repeats: Repeats,
-) {
-  (debt, currency) = (sim.one_of(["-#", "(#)", "#-"]), sim.one_of(["R", "kr", "USD"]))
-  balances = with_a_debt_and_a_credit(others)
-  lost = [" ", ""].map(space => {
-    values = List.filled_by(balances.size, at => {
-      size = "{currency}{space}{balances[at].size()}"
-      before = if balances[at].is_debt { debt.replace("#", size) } else { copy size }
-      (copy before, dressing.apply(if is_lost[at] { size } else { before }))
-    })
-
-    compare_column(values, repeats).findings[1].audit.lost_signs
-  })
-
-  expect lost[0] == lost[1]
-}
-
-test "codes that lost a hyphen aren't debts" {
-  codes = each(["C-12", "C-13", "7"], ["12-A", "13-A", "7"], ["12,-", "13,-", "7"])
-  values = List.filled_by(3, at => (copy codes[at], copy ["12", "13", "7"][at]))
-  expect compare_column(values, 1).verdict() == :maybe
-}
-
-test "amounts that grew by different factors without their mark mean no" (
-  others: Balances,
-  notation: Notation,
-  drops_zeros: Bool,
-  dressing: Dressing,
-  repeats: Repeats,
-) {
-  balances = distinct(
-    [
-      Balance { digits: 125, places: 1, is_debt: false },
-      Balance { digits: 75, places: 2, is_debt: false },
-    ] + others
-  )
-  values = balances.map(balance => {
-    before = notation.write(balance.number())
-    after = if drops_zeros {
-      notation.write(Balance { ..balance, places: 0 }.number())
-    } else {
-      before.replace(if notation is :decimal_comma { "," } else { "." }, "")
-    }
-
-    (before, dressing.apply(after))
-  })
-
-  expect compare_column(values, repeats).verdict() == :no
-}
-
-type Power = Int where -3 <= it <= 3
-
-test "amounts that were only scaled, reversed or written another way never mean no" (
-  others: Balances,
-  notations: (Notation, Notation),
-  power: Power,
-  is_reversed: Bool,
-  repeats: Repeats,
-) {
-  balances = distinct(
-    [
-      Balance { digits: 12_345, places: 1, is_debt: true },
-      Balance { digits: 75, places: 2, is_debt: others.size % 2 == 0 },
-    ] + others
-  )
-  values = balances.map(balance => {
-    scaled = balance.number().times(Number.of(if is_reversed { -1 } else { 1 }, power))
-    (notations.0.write(balance.number()), notations.1.write(scaled))
-  })
-
-  expect compare_column(values, repeats).verdict() != :no
-}
-
 test "a spoiled name, date or amount isn't a new code, just because it recurs" {
   values = each<List<(Text, Text)>>(
     [("Łódź Kaliska", "????d?? Kaliska"), ("Zürich", "Z??rich"), ("Paris", "Paris")],
@@ -417,20 +201,6 @@ test "names, dates and rates may still become codes" {
     [("12.50-", "-12.5"), ("7.25", "7.25")],
   )
   expect compare_column(values, 3).verdict() == :maybe
-}
-
-test "a ledger that marks both of its sides, and lost the marks, means no" (
-  others: Balances,
-  dressing: Dressing,
-  repeats: Repeats,
-) {
-  (debt, credit) = each((" CR", " DR"), ("dr", "cr"))
-  values = with_a_debt_and_a_credit(others).map(balance => {
-    figures = "{balance.size()}"
-    ("{figures}{if balance.is_debt { debt } else { credit }}", dressing.apply(figures))
-  })
-
-  expect compare_column(values, repeats).verdict() == :no
 }
 
 test "half-converted prices aren't passed over for a new column of codes that follows them" {

@@ -1,11 +1,101 @@
-// Draws columns of amounts that were converted, all but one. That one mustn't pass as converted or
-// recoded, however often it recurs and whatever else was recoded beside it.
+// Draws columns of amounts of which some missed a conversion, and their twins in which none did.
 import sim
-import ./cells { Cell }
-import ./comparisons { Comparison }
-import ./fixtures
-import ./samples { Figure }
+import ../cells { Cell }
+import ../comparisons { Comparison }
+import ../fixtures
+import ../samples { Figure }
+import ./shapes { Blanks, Shape }
 
+type Cents = Int where 0 <= it <= 99
+type Prices = List<(Cents, Bool)> where it.size <= 6
+
+// Returns prices with distinct digits, each with whether it's to be converted. The first is, and
+// the next two aren't. It takes three to show an unusual factor.
+fn prices(others: Prices) -> List<(Figure, Bool)> {
+  [999, 425, 730].map(digits => (Figure { digits, places: 2 }, digits == 999))
+    + List.filled_by(others.size, at => {
+      (Figure { digits: 1100 + at * 100 + others[at].0, places: 2 }, others[at].1)
+    })
+}
+
+type Conversion = cents | padded_cents | tenth | tripled | negated | minus_last | tier
+
+fn Conversion.write(self, price: Figure, mark: Str) -> Text {
+  match self {
+    :cents => "{price.digits}"
+    :padded_cents => price.digits.zero_pad(6)
+    :tenth => Figure { ..price, places: 3 }.write(mark)
+    :tripled => Figure { ..price, digits: price.digits * 3 }.write(mark)
+    :negated => "-{price.write(mark)}"
+    :minus_last => "{price.write(mark)}-"
+    // 9.99 gets 0. Tiers that rose with the prices could be taken for rounded quotients.
+    :tier => "{(999 - price.digits).floor_mod(5000)}"
+  }
+}
+
+fn Conversion.apply(self, all: [(Figure, Bool)]) -> List<(Text, Text)> {
+  mark = sim.one_of([".", ","])
+  all.map(((price, is_converted)) => {
+    (price.write(mark), if is_converted { @write(price, mark) } else { price.write(mark) })
+  })
+}
+
+test "prices of which only some became other numbers mean no" (
+  others: Prices,
+  conversion: Conversion,
+  shape: Shape,
+) {
+  expect shape.verdict(conversion.apply(prices(others))) == :no
+}
+
+test "recurring prices that were all scaled, negated or made tiers mean maybe" (
+  others: Prices,
+  conversion: Conversion,
+  blanks: Blanks,
+) {
+  values = conversion.apply(prices(others).map(((price, _)) => (price, true)))
+  expect Shape { repeats: 2, blanks }.verdict(values) == :maybe
+}
+
+test "prices of which only some were converted mean no, under a unit or beside a recoding" (
+  others: Prices,
+  conversion: Conversion,
+  has_recoding: Bool,
+  shape: Shape,
+) {
+  styles = ["#", "USD #", "# kr"]
+  (old_style, new_style) = (sim.one_of(styles), sim.one_of(styles))
+  var values = conversion.apply(prices(others)).map(((before, after)) => {
+    (old_style.replace("#", before), new_style.replace("#", after))
+  })
+
+  if has_recoding {
+    values.push(sim.one_of<(Text, Text)>([("unknown", "TBD"), ("5", "7")]))
+  }
+
+  expect shape.verdict(values) == :no
+}
+
+test "amounts with as many decimals that all lost just their mark mean maybe" (
+  others: Prices,
+  has_units: Bool,
+  is_reversed: Bool,
+  shape: Shape,
+) {
+  (mark, symbol, places) = (sim.one_of([".", ","]), sim.one_of(["", "€"]), sim.one_of([2, 3]))
+  var all =
+    Set.of([50, -75] + others.map(((cents, is_debt)) => if is_debt { -cents } else { cents }))
+  if has_units { all.extend([-1225, 7000, 10_310]) }
+  values = all.map(digits => {
+    after = Figure { digits: if is_reversed { -digits } else { digits }, places }
+    (Figure { digits, places }.write(mark) + symbol, after.write("") + symbol)
+  })
+
+  expect shape.verdict(values) == :maybe
+}
+
+// In the tests below, every amount was converted but one. That one mustn't pass as converted or
+// recoded, however often it recurs and whatever else was recoded beside it.
 type Repeats = Int where 1 <= it <= 8
 
 data Row { before: Text, after: Text, repeats: Repeats }
