@@ -10,6 +10,20 @@ pub fn Figure.write(self, mark: Str = ".") -> Text {
   "{sign}{padded[..point]}{if @places > 0 { mark } else { "" }}{padded[point..]}"
 }
 
+// Writes it with a point, and with commas between its thousands.
+pub fn Figure.grouped(self) -> Text {
+  whole = @abs().cut(0).digits
+  @write().replace_first("{whole}", whole.with_commas())
+}
+
+pub fn Figure.abs(self) -> Figure { Figure { ..self, digits: @digits.abs() } }
+
+// Multiplies it by factor × 10^power, moving the point before it adds any zeros.
+pub fn Figure.times(self, factor: Int, power: Int = 0) -> Figure {
+  zeros = max(power - @places, 0)
+  Figure { digits: @digits * factor * Int(10).pow(zeros), places: @places - power + zeros }
+}
+
 pub fn Figure.cut(self, places: Int) -> Figure {
   if places >= @places { return self }
   Figure { digits: @digits / Int(10).pow(@places - places), places }

@@ -3,7 +3,6 @@
 // only some were converted.
 import sim
 import ../fixtures { compare_column }
-import ../numbers { Number }
 import ../samples { Figure }
 import ../text_edits
 import ./shapes { Repeats, Shape }
@@ -11,33 +10,30 @@ import ./shapes { Repeats, Shape }
 type Places = Int where 0 <= it <= 3
 type Digits = Int where 1 <= it <= 999_999
 
-data Balance { digits: Digits, places: Places, is_debt: Bool }
+// Each is drawn as its digits, its decimal places and whether it's a debt.
+type Balances = List<(Digits, Places, Bool)> where it.size <= 8
 
-type Balances = List<Balance> where it.size <= 8
+// Returns the given balances and then the drawn ones. It leaves out repeated digits, since a
+// collapse would make the answer no by itself.
+fn distinct(given: [Figure], others: Balances) -> List<Figure> {
+  drawn = others.map(((digits, places, is_debt)) => {
+    Figure { digits: if is_debt { -digits } else { digits }, places }
+  })
 
-fn Balance.size(self) -> Number { Number.of(@digits, -@places) }
-
-fn Balance.number(self) -> Number {
-  if @is_debt { @size().negated() } else { @size() }
-}
-
-// Leaves out repeated digits, since a collapse would make the answer no by itself.
-fn distinct(balances: [Balance]) -> List<Balance> {
-  balances
-    .group_by(balance => Number.of(balance.digits).reduced().digits)
+  (given + drawn)
+    .group_by(balance => copy "{balance.digits.abs()}".trim_end_chars("0"))
     .map((_, alike) => alike[0])
 }
 
 type Notation = plain | grouped | accounting | dollars | decimal_comma
 
-fn Notation.write(self, number: Number) -> Text {
-  plain = "{number}".replace(",", "")
+fn Notation.write(self, amount: Figure) -> Text {
   match self {
-    :plain => plain
-    :grouped => "{number}"
-    :accounting => if plain.strip_prefix("-") is some(size) { "({size})" } else { plain }
-    :dollars => "${number}".replace("$-", "-$")
-    :decimal_comma => plain.replace(".", ",")
+    :plain => amount.write()
+    :grouped => amount.grouped()
+    :accounting => if amount.digits < 0 { "({amount.abs().write()})" } else { amount.write() }
+    :dollars => "${amount.grouped()}".replace("$-", "-$")
+    :decimal_comma => amount.write(",")
   }
 }
 
@@ -64,15 +60,10 @@ table Scale | digits: Int | exponent: Int {
   taxed     | 12          | -1
 }
 
-fn Scale.apply(self, number: Number) -> Number { number.times(Number.of(@digits, @exponent)) }
+fn Scale.apply(self, amount: Figure) -> Figure { amount.times(@digits, @exponent) }
 
-fn with_a_debt_and_a_credit(others: [Balance]) -> List<Balance> {
-  distinct(
-    [
-      Balance { digits: 1250, places: 2, is_debt: true },
-      Balance { digits: 700, places: 2, is_debt: false },
-    ] + copy others
-  )
+fn with_a_debt_and_a_credit(others: Balances) -> List<Figure> {
+  distinct([Figure { digits: -1250, places: 2 }, Figure { digits: 700, places: 2 }], others)
 }
 
 test "debts that became credits mean no, whatever else was done" (
@@ -83,7 +74,7 @@ test "debts that became credits mean no, whatever else was done" (
   repeats: Repeats,
 ) {
   values = with_a_debt_and_a_credit(others).map(balance => {
-    (notation.write(balance.number()), dressing.apply(notation.write(scale.apply(balance.size()))))
+    (notation.write(balance), dressing.apply(notation.write(scale.apply(balance.abs()))))
   })
 
   expect compare_column(values, repeats).verdict() == :no
@@ -107,8 +98,8 @@ table Ledger  | debt: Str     | credit: Str {
   zloty       | "\u{2212}zł#" | "zł#"
 }
 
-fn Ledger.write(self, balance: Balance, figures: Str) -> Text {
-  (if balance.is_debt { @debt } else { @credit }).replace("#", figures)
+fn Ledger.write(self, balance: Figure, figures: Str) -> Text {
+  (if balance.digits < 0 { @debt } else { @credit }).replace("#", figures)
 }
 
 test "debts that became credits mean no, however they were written" (
@@ -119,7 +110,7 @@ test "debts that became credits mean no, however they were written" (
   repeats: Repeats,
 ) {
   values = with_a_debt_and_a_credit(others).map(balance => {
-    figures = "{balance.size()}"
+    figures = balance.abs().grouped()
     after = if keeps_style { ledger.credit.replace("#", figures) } else { copy figures }
     (ledger.write(balance, figures), dressing.apply(after))
   })
@@ -134,8 +125,8 @@ test "debts that kept their sign in another style, or were all reversed, aren't 
   repeats: Repeats,
 ) {
   values = with_a_debt_and_a_credit(others).map(balance => {
-    figures = "{balance.size()}"
-    after = Balance { ..balance, is_debt: balance.is_debt != is_reversed }
+    figures = balance.abs().grouped()
+    after = if is_reversed { balance.times(-1) } else { balance }
     (ledgers.0.write(balance, figures), ledgers.1.write(after, figures))
   })
 
@@ -152,8 +143,8 @@ test "the same debts lose their sign, whether or not a space follows the currenc
   balances = with_a_debt_and_a_credit(others)
   lost = [" ", ""].map(space => {
     values = List.filled_by(balances.size, at => {
-      size = "{currency}{space}{balances[at].size()}"
-      before = if balances[at].is_debt { debt.replace("#", size) } else { copy size }
+      size = "{currency}{space}{balances[at].abs().grouped()}"
+      before = if balances[at].digits < 0 { debt.replace("#", size) } else { copy size }
       (copy before, dressing.apply(if is_lost[at] { size } else { before }))
     })
 
@@ -170,8 +161,8 @@ test "a ledger that marks both of its sides, and lost the marks, means no" (
 ) {
   (debt, credit) = each((" CR", " DR"), ("dr", "cr"))
   values = with_a_debt_and_a_credit(others).map(balance => {
-    figures = "{balance.size()}"
-    ("{figures}{if balance.is_debt { debt } else { credit }}", dressing.apply(figures))
+    figures = balance.abs().grouped()
+    ("{figures}{if balance.digits < 0 { debt } else { credit }}", dressing.apply(figures))
   })
 
   expect compare_column(values, repeats).verdict() == :no
@@ -190,16 +181,11 @@ test "amounts that grew by different factors without their mark mean no" (
   dressing: Dressing,
   repeats: Repeats,
 ) {
-  balances = distinct(
-    [
-      Balance { digits: 125, places: 1, is_debt: false },
-      Balance { digits: 75, places: 2, is_debt: false },
-    ] + others
-  )
+  balances = distinct([Figure { digits: 125, places: 1 }, Figure { digits: 75, places: 2 }], others)
   values = balances.map(balance => {
-    before = notation.write(balance.number())
+    before = notation.write(balance)
     after = if drops_zeros {
-      notation.write(Balance { ..balance, places: 0 }.number())
+      notation.write(Figure { ..balance, places: 0 })
     } else {
       before.replace(if notation is :decimal_comma { "," } else { "." }, "")
     }
@@ -219,15 +205,11 @@ test "amounts that were only scaled, reversed or written another way never mean 
   is_reversed: Bool,
   repeats: Repeats,
 ) {
-  balances = distinct(
-    [
-      Balance { digits: 12_345, places: 1, is_debt: true },
-      Balance { digits: 75, places: 2, is_debt: others.size % 2 == 0 },
-    ] + others
-  )
+  small = Figure { digits: if others.size % 2 == 0 { -75 } else { 75 }, places: 2 }
+  balances = distinct([Figure { digits: -12_345, places: 1 }, small], others)
   values = balances.map(balance => {
-    scaled = balance.number().times(Number.of(if is_reversed { -1 } else { 1 }, power))
-    (notations.0.write(balance.number()), notations.1.write(scaled))
+    scaled = balance.times(if is_reversed { -1 } else { 1 }, power)
+    (notations.0.write(balance), notations.1.write(scaled))
   })
 
   expect compare_column(values, repeats).verdict() != :no
