@@ -3,9 +3,9 @@
 import ./amounts
 import ./cells { Cell, Parts }
 import ./cents
-import ./explaining { Profile }
 import ./merged_amounts
 import ./numbers { Mark }
+import ./profiles { Profile }
 import ./rules { Rule }
 
 // A row is named by its position among the paired rows.
@@ -59,7 +59,7 @@ pub fn audit(
 
   claim if before.numeric_mark() is some(known) { result.lists_lost_signs(rows, known) }
 
-  claim if before.is_amounts and cents.are_partly_in_cents(rows, explaining.scales(before, after)) {
+  claim if before.is_amounts and cents.are_partly_in_cents(rows, profiles.scales(before, after)) {
     result.is_partly_converted
   }
 
@@ -106,8 +106,8 @@ pub fn audit(
       and rows.any(cell => not cells.is_missing(cell.before)),
     is_partly_converted: merged.is_partly_converted
       or (before.is_amounts
-        and (amounts.is_partly_converted(rules, rows, explaining.figure_marks(before, after))
-          or explaining.scales(before, after).is_partly_made(rows))),
+        and (amounts.is_partly_converted(rules, rows, profiles.figure_marks(before, after))
+          or profiles.scales(before, after).is_partly_made(rows))),
     guess: find_guess(rules, rows, before),
     doubtful: List
       .filled_by(exported.size, row => Size(row))

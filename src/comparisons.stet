@@ -4,7 +4,6 @@ import ./attempts { Tables }
 import ./audits { Audit }
 import ./cells { Cell, Parts }
 import ./changes
-import ./explaining
 import ./exports { Column, Export }
 import ./hints { Hints }
 import ./joins
@@ -14,6 +13,7 @@ import ./keys { Part }
 import ./links { Link }
 import ./matching { Basis, ColumnPair, Match, Side }
 import ./pairing { Group, Pairing, RowPair }
+import ./profiles
 import ./rules { Rule }
 
 pub data Finding {
@@ -195,8 +195,8 @@ spec fn is_audit(
 ) -> Bool {
   rows = paired_cells(before, after, columns, pairs)
   parts = paired_parts(before, after, columns, pairs)
-  old_profile = explaining.profile(columns.old_column(before))
-  new_profile = explaining.profile(columns.new_column(after))
+  old_profile = profiles.of(columns.old_column(before))
+  new_profile = profiles.of(columns.new_column(after))
   separator = columns.separator
   audits.audit(rules, rows, parts, old_profile, new_profile, separator) returns _
     and identical(audit, audits.audit(rules, rows, parts, old_profile, new_profile, separator))
@@ -264,7 +264,7 @@ fn audit_match(before: Side, after: Side, pairs: [RowPair], found: Match) -> Aud
   parts = columns.all_parts(before.export, after.export, pairs)
   old_profile = before.profile(columns.before, old_column)
   new_profile = after.profile(columns.after, new_column)
-  prove identical(new_profile, explaining.profile(new_column))
+  prove identical(new_profile, profiles.of(new_column))
   prove identical(rows, paired_cells(before.export, after.export, columns, pairs))
   prove columns.has_cells(rows, before.export, after.export, pairs)
   audits.audit(found.rules, rows, parts, old_profile, new_profile, columns.separator)

@@ -1,4 +1,5 @@
 import ./audits
+import ./exports { Column }
 import ./fixtures { scatter }
 import ./samples
 
@@ -8,7 +9,7 @@ fn findings(rows: Size, row: fn(Int) -> (Text, Text)) -> Text {
   (before, after) =
     (Column.of(both.map(pair => pair.0[..])), Column.of(both.map(pair => pair.1[..])))
   pairs = fixtures.in_order(rows)
-  found = explain(changes.between(before, after, pairs), profile(before), profile(after))
+  found = explain(changes.between(before, after, pairs), profiles.of(before), profiles.of(after))
   paired = changes.cells_between(before, after, pairs)
   audit = audits.audit(found.rules, paired, cells.undivided(paired))
   parts = audit.tallies.map(tally => "{tally.rule.describe()}: {tally.first_to_fit.size}")

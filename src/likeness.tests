@@ -1,12 +1,13 @@
 import ./exports { Column }
 import ./fixtures { scatter }
+import ./profiles
 
 fn rank_of(rows: Size, row: fn(Int) -> (Text, Text)) -> F64? {
   both = List.filled_by(rows, at => row(at))
   before = Column.of(both.map(pair => pair.0[..]))
   after = Column.of(both.map(pair => pair.1[..]))
   all = changes.between(before, after, fixtures.in_order(rows))
-  rank(all, explaining.explain(all, explaining.profile(before), explaining.profile(after)))
+  rank(all, explaining.explain(all, profiles.of(before), profiles.of(after)))
 }
 
 test "unrelated columns don't correspond, however few values they have" {

@@ -3,11 +3,12 @@ import parallel
 import unicode
 import ./attempts { Tables }
 import ./changes
-import ./explaining { Profile }
+import ./explaining
 import ./exports { Column, Export }
 import ./likeness
 import ./links { Link }
 import ./pairing { RowPair }
+import ./profiles { Profile }
 import ./rules { Rule }
 import ./text_edits
 
@@ -30,16 +31,16 @@ pub data Match { columns: Link, basis: Basis, rules: List<Rule> }
 pub data Side { export: read Export, profiles: List<Profile> }
 
 pub fn Side.new(export: Export) -> Side {
-  Side { export, profiles: parallel.map(export.columns, column => explaining.profile(column)) }
+  Side { export, profiles: parallel.map(export.columns, column => profiles.of(column)) }
 }
 
 pub spec fn Side.is_profiled(self) -> Bool {
-  @profiles == @export.columns.map(column => explaining.profile(column))
+  @profiles == @export.columns.map(column => profiles.of(column))
 }
 
 // Returns the profile of `joined`, which is what these columns make when they're joined.
 pub fn Side.profile(self, columns: [Size], joined: Column) -> Profile {
-  if columns is [only] { @profiles[only] } else { explaining.profile(joined) }
+  if columns is [only] { @profiles[only] } else { profiles.of(joined) }
 }
 
 data Candidate { columns: ColumnPair, rules: List<Rule>, rank: F64? }

@@ -2,8 +2,8 @@
 // text, so dropped punctuation or a recoding would fit them without noticing.
 import ./amounts
 import ./cells { Cell, Parts }
-import ./explaining
 import ./exports { Column }
+import ./profiles
 import ./rules { Rule }
 import ./text_edits
 
@@ -23,7 +23,7 @@ pub fn find(rules: [Rule], rows: [Cell], exported: [Parts], separator: Str) -> L
   var losses = Losses {}
   for place in 0..part_count {
     olds = exported.map(row => row.before[place])
-    before = explaining.profile(Column.of(olds))
+    before = profiles.of(Column.of(olds))
     if not before.is_amounts { continue }
 
     found = List.filled_by(rows.size, row => {
@@ -37,10 +37,10 @@ pub fn find(rules: [Rule], rows: [Cell], exported: [Parts], separator: Str) -> L
       losses.marks += amounts.lost_marks(rules, part_rows, mark).keys()
     }
 
-    after = explaining.profile(Column.of(part_rows.map(cell => cell.after)))
+    after = profiles.of(Column.of(part_rows.map(cell => cell.after)))
     known = List.filled_by(rows.size, row => row).filter(row => found[row] is not none)
-    if amounts.is_partly_converted(rules, part_rows, explaining.figure_marks(before, after))
-        or explaining.scales(before, after).is_partly_made(known.map(row => part_rows[row])) {
+    if amounts.is_partly_converted(rules, part_rows, profiles.figure_marks(before, after))
+        or profiles.scales(before, after).is_partly_made(known.map(row => part_rows[row])) {
       losses.is_partly_converted = true
     }
   }

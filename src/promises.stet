@@ -5,13 +5,13 @@ import ./cells { Cell }
 import ./cents
 import ./comparisons { Comparison, Finding }
 import ./dates { Notation }
-import ./explaining
 import ./exports { Export }
 import ./hints { Hints }
 import ./links { Link }
 import ./matching
 import ./numbers { Mark }
 import ./pairing { RowPair }
+import ./profiles
 import ./rules { Rule }
 
 // After a yes, each old cell that had a value is in a paired row and a compared column, and every
@@ -77,7 +77,7 @@ pub proof fn yes_needs_no_guessed_dates(
 }
 
 // After a yes, if a cell changed whose old value depends on the decimal mark, then some value in
-// its old column shows the mark. The claim on `explaining.profile` says what that takes.
+// its old column shows the mark. The claim on `profiles.of` says what that takes.
 pub proof fn yes_needs_no_guessed_mark(
   before: Export,
   after: Export,
@@ -111,7 +111,7 @@ proof fn unguessed_findings_need_no_guessed_mark(
 
   column = finding.columns.old_column(before)
   rows = comparisons.paired_cells(before, after, finding.columns, pairs)
-  if not explaining.profile(column).shows_mark {
+  if not profiles.of(column).shows_mark {
     prove every cell in rows {
       cell.before == cell.after or not numbers.is_ambiguous(cell.before)
     }
@@ -131,7 +131,7 @@ spec fn needs_no_guessed_mark(
   column = columns.old_column(before)
   rows = comparisons.paired_cells(before, after, columns, pairs)
   is_needed = any cell in rows { cell.before != cell.after and has_two_readings(cell.before) }
-  not is_needed or explaining.profile(column).shows_mark
+  not is_needed or profiles.of(column).shows_mark
 }
 
 spec fn has_two_readings(value: Str) -> Bool {
@@ -330,9 +330,9 @@ pub proof fn partly_rescaled_means_no(
 spec fn is_partly_rescaled(before: Export, after: Export, columns: Link, pairs: [RowPair]) -> Bool {
   old_column = columns.old_column(before)
   new_column = columns.new_column(after)
-  marks = explaining.figure_marks(explaining.profile(old_column), explaining.profile(new_column))
+  marks = profiles.figure_marks(profiles.of(old_column), profiles.of(new_column))
   rows = comparisons.paired_cells(before, after, columns, pairs)
-  explaining.profile(old_column).is_amounts
+  profiles.of(old_column).is_amounts
     and rows.any(cell => cell.before != cell.after and marks.fate(cell) is some(:rescaled))
     and rows.any(cell => marks.is_unconverted(cell))
 }
@@ -350,8 +350,8 @@ pub proof fn missed_cents_mean_no(before: Export, after: Export, hints: Hints, i
 }
 
 spec fn is_partly_in_cents(before: Export, after: Export, columns: Link, pairs: [RowPair]) -> Bool {
-  old_profile = explaining.profile(columns.old_column(before))
-  scales = explaining.scales(old_profile, explaining.profile(columns.new_column(after)))
+  old_profile = profiles.of(columns.old_column(before))
+  scales = profiles.scales(old_profile, profiles.of(columns.new_column(after)))
   rows = comparisons.paired_cells(before, after, columns, pairs)
   old_profile.is_amounts and cents.are_partly_in_cents(rows, scales)
 }
