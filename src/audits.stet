@@ -1,6 +1,6 @@
 // Checks proposed rules against every paired row. The searches only suggest rules, and each count
 // and loss that's reported comes from here.
-import ./amounts
+import ./amount_losses
 import ./cells { Cell, Parts }
 import ./cents
 import ./merged_amounts
@@ -89,25 +89,17 @@ pub fn audit(
     prove if unexplained.size > 0 { unexplained.has(unexplained[0]) }
   }
 
-  merged = merged_amounts.find(rules, rows, exported, separator)
-  var lost_signs = Set.of(merged.signs), lost_marks = Set.of(merged.marks)
-  if before.numeric_mark() is some(mark) {
-    lost_signs.add_all(amounts.lost_signs(rules, rows, mark))
-    lost_marks.add_all(amounts.lost_marks(rules, rows, mark))
-  }
-
+  var losses = amount_losses.find(rules, rows, known: rows, before, after)
+  losses.add(merged_amounts.find(rules, rows, exported, separator))
   Audit {
     tallies,
     unexplained,
     collapses: find_collapses(exported),
-    lost_signs,
-    lost_marks,
+    lost_signs: losses.signs,
+    lost_marks: losses.marks,
     is_emptied: rows.all(cell => cells.is_missing(cell.after))
       and rows.any(cell => not cells.is_missing(cell.before)),
-    is_partly_converted: merged.is_partly_converted
-      or (before.is_amounts
-        and (amounts.is_partly_converted(rules, rows, profiles.figure_marks(before, after))
-          or profiles.scales(before, after).is_partly_made(rows))),
+    is_partly_converted: losses.is_partly_converted,
     guess: find_guess(rules, rows, before),
     doubtful: List
       .filled_by(exported.size, row => Size(row))
@@ -203,7 +195,7 @@ pub spec fn Audit.lists_collapses(self, rows: [Parts]) -> Bool {
 // So is a debt that became a credit.
 pub spec fn Audit.lists_lost_signs(self, rows: [Cell], mark: Mark) -> Bool {
   every row in 0..rows.size {
-    if amounts.is_credited(@rules(), rows, row, mark) { @lost_signs.has(row) }
+    if amount_losses.is_credited(@rules(), rows, row, mark) { @lost_signs.has(row) }
   }
 }
 

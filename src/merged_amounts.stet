@@ -1,17 +1,11 @@
 // Finds amounts that were damaged as they were merged with other parts. Once joined they're only
 // text, so dropped punctuation or a recoding would fit them without noticing.
-import ./amounts
+import ./amount_losses { Losses }
 import ./cells { Cell, Parts }
 import ./exports { Column }
 import ./profiles
 import ./rules { Rule }
 import ./text_edits
-
-pub data Losses {
-  signs: List<Size> = [],
-  marks: List<Size> = [],
-  is_partly_converted: Bool = false,
-}
 
 // The parts are joined in `rows`, and apart in `exported`.
 pub fn find(rules: [Rule], rows: [Cell], exported: [Parts], separator: Str) -> Losses {
@@ -32,17 +26,11 @@ pub fn find(rules: [Rule], rows: [Cell], exported: [Parts], separator: Str) -> L
 
     news = found.map(part => copy part else "")
     part_rows = List.filled_by(rows.size, row => Cell { before: olds[row], after: news[row] })
-    if before.numeric_mark() is some(mark) {
-      losses.signs += amounts.lost_signs(rules, part_rows, mark).keys()
-      losses.marks += amounts.lost_marks(rules, part_rows, mark).keys()
-    }
-
-    after = profiles.of(Column.of(part_rows.map(cell => cell.after)))
     known = List.filled_by(rows.size, row => row).filter(row => found[row] is not none)
-    if amounts.is_partly_converted(rules, part_rows, profiles.figure_marks(before, after))
-        or profiles.scales(before, after).is_partly_made(known.map(row => part_rows[row])) {
-      losses.is_partly_converted = true
-    }
+    after = profiles.of(Column.of(part_rows.map(cell => cell.after)))
+    losses.add(
+      amount_losses.find(rules, part_rows, known.map(row => part_rows[row]), before, after)
+    )
   }
 
   losses

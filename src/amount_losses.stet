@@ -4,11 +4,39 @@
 import ./cells { Cell }
 import ./decimals { Marks }
 import ./numbers { Mark, Number }
+import ./profiles { Profile }
 import ./rules { Rule }
 import ./signs
 
+pub data Losses {
+  signs: Set<Size> = Set(),  // The rows that lost their sign.
+  marks: Set<Size> = Set(),  // The rows that lost their decimal mark.
+  is_partly_converted: Bool = false,
+}
+
+pub fn Losses.add(edit self, other: Losses) {
+  @signs.add_all(other.signs)
+  @marks.add_all(other.marks)
+  if other.is_partly_converted { @is_partly_converted = true }
+}
+
+// Checks a column, or one part of a merge. `known` has the rows whose new value is known, since a
+// part can't always be told from the others. The rest are blank, and didn't miss a conversion.
+pub fn find(rules: [Rule], rows: [Cell], known: [Cell], before: Profile, after: Profile) -> Losses {
+  var losses = Losses {}
+  if before.numeric_mark() is some(mark) {
+    losses.signs = lost_signs(rules, rows, mark)
+    losses.marks = lost_marks(rules, rows, mark)
+  }
+
+  losses.is_partly_converted = before.is_amounts
+    and (is_partly_converted(rules, known, profiles.figure_marks(before, after))
+      or profiles.scales(before, after).is_partly_made(known))
+  losses
+}
+
 // Returns the rows whose negative number is now written just as some positive one is.
-pub fn lost_signs(rules: [Rule], rows: [Cell], mark: Mark) -> Set<Size> {
+fn lost_signs(rules: [Rule], rows: [Cell], mark: Mark) -> Set<Size> {
   // If a positive number stayed positive, every negative one that became positive is found.
   claim every row in 0..rows.size {
     if is_credited(rules, rows, row, mark) { result.has(row) }
@@ -87,7 +115,7 @@ fn unsigned_look(value: Str) -> Text? {
 
 // Returns the rows whose digits were run together, if others that had more or fewer decimals are
 // now written just as they are. A number rule has one factor, so only other rules can hide this.
-pub fn lost_marks(rules: [Rule], rows: [Cell], mark: Mark) -> Set<Size> {
+fn lost_marks(rules: [Rule], rows: [Cell], mark: Mark) -> Set<Size> {
   // A row that was left alone lost nothing.
   claim every row in result { row < rows.size and rows[row].before != rows[row].after }
 
@@ -134,7 +162,7 @@ fn unmarked_look(before: Number, after: Str) -> Text? {
 
 // Whether some amounts with decimals became other numbers, while others kept their value. Digits
 // that an edit changed, as by removing a prefix, don't show a conversion.
-pub fn is_partly_converted(rules: [Rule], rows: [Cell], marks: Marks) -> Bool {
+fn is_partly_converted(rules: [Rule], rows: [Cell], marks: Marks) -> Bool {
   is_any_converted = rows.any(
     cell => cell.is_changed() and match marks.fate(cell) {
       some(:rescaled) => true
