@@ -1,8 +1,9 @@
 // Finds amounts that lost their sign or their decimal mark, or were only partly converted,
 // whichever rules explain them. An edit or a recoding sees only text, and would fit them without
 // noticing.
+import ./amounts { Reader }
 import ./cells { Cell }
-import ./decimals { Marks }
+import ./conversions
 import ./numbers { Mark, Number }
 import ./profiles { Profile }
 import ./rules { Rule }
@@ -29,9 +30,8 @@ pub fn find(rules: [Rule], rows: [Cell], known: [Cell], before: Profile, after: 
     losses.marks = lost_marks(rules, rows, mark)
   }
 
-  losses.is_partly_converted = before.is_amounts
-    and (is_partly_converted(rules, known, profiles.figure_marks(before, after))
-      or profiles.scales(before, after).is_partly_made(known))
+  losses.is_partly_converted =
+    before.is_amounts and conversions.is_partial(rules, known, Reader(before, after))
   losses
 }
 
@@ -158,18 +158,4 @@ fn unmarked_look(before: Number, after: Str) -> Text? {
   }
 
   "{lead}#{try suffix}".split_in(sign).join("")
-}
-
-// Whether some amounts with decimals became other numbers, while others kept their value. Digits
-// that an edit changed, as by removing a prefix, don't show a conversion.
-fn is_partly_converted(rules: [Rule], rows: [Cell], marks: Marks) -> Bool {
-  is_any_converted = rows.any(
-    cell => cell.is_changed() and match marks.fate(cell) {
-      some(:rescaled) => true
-      some(:other_digits) => not rules.any(rule => rule is :edited(_) and rule.fits(cell))
-      some(:kept | :no_number) | none => false
-    }
-  )
-
-  is_any_converted and rows.any(cell => marks.is_unconverted(cell))
 }

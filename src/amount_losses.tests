@@ -1,6 +1,5 @@
 import ./fixtures { cells_of }
 import ./number_rules { NumberRule }
-import ./text_edits { Ends }
 
 fn signless(before: Str, after: Str, rules: [Rule] = []) -> List<Size> {
   lost_signs(rules, cells_of(before, after), :point).keys()
@@ -49,20 +48,4 @@ test "a mark that was kept, or that stood for one factor, isn't lost" {
 test "CR lost its sign if it's now written as DR is" {
   expect signless("12 CR|7 DR", "12|7") == [0]
   expect signless("12 CR|7 DR", each("-12|7", "12|-7", "12 C|7 D")).is_empty()
-}
-
-fn is_mixed(before: Str, after: Str, rules: [Rule] = []) -> Bool {
-  is_partly_converted(rules, cells_of(before, after), Marks { before: :point, after: :point })
-}
-
-test "only a nonzero amount with decimals shows that a conversion left some out" {
-  expect is_mixed("9.99|4.50", each("999|4.50", "-9.99|4.5", "7|USD 4.50"))
-  expect not is_mixed("9.99|0.00|5|4.50", "999|0.00|5|free")
-  expect not is_mixed("5|4.50", "500|4.50")
-}
-
-test "digits that went with an affix aren't a conversion, but a point that did is" {
-  rules = [Rule.edited([:remove_ends(Ends { prefix: "0.", suffix: ".99" })])]
-  expect not is_mixed("9.99|4.50", "9|4.50", rules)
-  expect is_mixed("0.25|4.50", "25|4.50", rules)
 }

@@ -1,8 +1,9 @@
 // Checks proposed rules against every paired row. The searches only suggest rules, and each count
 // and loss that's reported comes from here.
 import ./amount_losses
+import ./amounts { Reader }
 import ./cells { Cell, Parts }
-import ./cents
+import ./conversions
 import ./merged_amounts
 import ./numbers { Mark }
 import ./profiles { Profile }
@@ -59,7 +60,7 @@ pub fn audit(
 
   claim if before.numeric_mark() is some(known) { result.lists_lost_signs(rows, known) }
 
-  claim if before.is_amounts and cents.are_partly_in_cents(rows, profiles.scales(before, after)) {
+  claim if before.is_amounts and conversions.are_partly_in_cents(rows, Reader(before, after)) {
     result.is_partly_converted
   }
 

@@ -1,11 +1,13 @@
 // Searches for the rules that best explain a pair of columns. It works from samples and may miss a
 // rule, but it can't misreport one, since audits.stet does the counting.
+import ./amounts { Reader }
 import ./cells { Cell }
 import ./changes { Change, row_count }
+import ./conversions
 import ./date_rules { DateRule, Reading }
 import ./number_rules { NumberRule }
 import ./numbers { Number }
-import ./profiles { Profile, figure_marks, scales }
+import ./profiles { Profile }
 import ./recodings { Exclusion }
 import ./rules { Rule }
 import ./text_edits
@@ -45,9 +47,9 @@ pub fn draft(
 ) -> Explanation {
   claim if not all.is_empty() and changes.are_unchanged(all) { result.rules is [:unchanged] }
 
-  marks = figure_marks(before, after)
+  reader = Reader(before, after)
   may_recode_amounts =
-    not before.is_numeric or not all.any(change => marks.rules_out_tiers(change.cell))
+    not before.is_numeric or not all.any(change => conversions.rules_out_tiers(change.cell, reader))
   old_totals = recodings.old_totals(all)
   readings = date_rules.readings(before.order, after.order, all)
   var search = Search { before, after, old_totals, may_recode_amounts, excluded, readings }
@@ -91,23 +93,23 @@ pub fn revise(
 }
 
 fn exclusion(rules: [Rule], all: [Change], before: Profile, after: Profile) -> Exclusion {
-  (amounts, rows) = (scales(before, after), all.map(change => change.cell))
+  (reader, rows) = (Reader(before, after), all.map(change => change.cell))
 
   // No formula reads USD 7, so it takes a recoding to explain even those that were converted.
   if not before.is_numeric {
-    return if amounts.is_partly_made(rows) { :amounts(amounts.marks) } else { :nothing }
+    return if conversions.is_move_missed(rows, reader) { :amounts(reader) } else { :nothing }
   }
 
-  if amounts.find_move(rows) is not none { return :amounts(amounts.marks) }
-  with_decimals = Exclusion.decimals(amounts.marks)
+  if conversions.find_move(rows, reader) is not none { return :amounts(reader) }
+  with_decimals = Exclusion.decimals(reader)
   prices = rows.filter(cell => numbers.has_mark(cell.before) and with_decimals.covers(cell))
   has_factor = rules.any(rule => rule.has_factor())
     or (not prices.is_empty() and has_exact_factor(rows, before, after))
   if not has_factor { return :nothing }
 
   // If a price kept its value, recoding the whole numbers would hide the factor that it missed.
-  if prices.any(cell => not cell.is_changed() or amounts.marks.is_unconverted(cell)) {
-    :amounts(amounts.marks)
+  if prices.any(cell => not cell.is_changed() or conversions.is_unconverted(cell, reader)) {
+    :amounts(reader)
   } else {
     with_decimals
   }
@@ -116,9 +118,9 @@ fn exclusion(rules: [Rule], all: [Change], before: Profile, after: Profile) -> E
 // Whether a factor best explains the amounts that became other numbers, however rare they are. One
 // that needs rounding could fit a few tiers by chance.
 fn has_exact_factor(rows: [Cell], before: Profile, after: Profile) -> Bool {
-  marks = figure_marks(before, after)
+  reader = Reader(before, after)
   converted = rows.filter_map(cell => {
-    gap = (try marks.old_amount(cell.before)).minus(try marks.new_amount(cell.after))
+    gap = (try reader.nonzero_old_amount(cell.before)).minus(try reader.new_amount(cell.after))
     if gap.digits.is_zero() { none } else { Change { cell, rows: 1 } }
   })
 
@@ -146,15 +148,17 @@ pub fn best_formula(all: [Change], before: Profile, after: Profile) -> Rule {
 // decimals and leaves others alone. It's never reported, but it can show that two columns
 // correspond.
 pub fn partial_conversion(all: [Change], before: Profile, after: Profile) -> Explanation? {
-  marks = figure_marks(before, after)
+  reader = Reader(before, after)
   if not before.is_numeric
       or not all.any(
-        change => change.rows > 1 and change.cell.is_changed() and marks.is_converted(change.cell)
+        change => change.rows > 1
+          and change.cell.is_changed()
+          and conversions.is_converted(change.cell, reader)
       ) {
     return none
   }
 
-  if not all.any(change => marks.is_unconverted(change.cell)) { return none }
+  if not all.any(change => conversions.is_unconverted(change.cell, reader)) { return none }
   trial = Trial(try recodings.propose_recoding(all, recodings.old_totals(all), _ => true), all)
   Explanation { rules: [trial.rule], explained: [trial.fitting] }
 }
@@ -223,7 +227,7 @@ fn Search.best_trial(self, remaining: [Change]) -> Trial? {
 }
 
 fn Search.may_recode(self, cell: Cell) -> Bool {
-  @may_recode_amounts or not figure_marks(@before, @after).is_converted(cell)
+  @may_recode_amounts or not conversions.is_converted(cell, Reader(@before, @after))
 }
 
 // An edit can beat the number rule that it amounts to, by also fitting a "-" that became blank, or
@@ -256,8 +260,13 @@ fn Search.as_division(self, edited: Trial) -> NumberRule? {
   best = Search { ..self, is_restating: true }.best_formula(changed)
   :number(rule) = best.rule else return none
   :divide(divisor) = rule.operation else return none
-  marks = figure_marks(@before, @after)
-  excluded: Exclusion = if divisor == Number.of(1, 2) { :amounts(marks) } else { :decimals(marks) }
+  reader = Reader(@before, @after)
+  excluded: Exclusion = if divisor == Number.of(1, 2) {
+    :amounts(reader)
+  } else {
+    :decimals(reader)
+  }
+
   if best.others.is_empty() and left.any(change => excluded.covers(change.cell)) {
     rule
   } else {

@@ -21,8 +21,8 @@ pub fn fits(rule: Rule, before: Str, after: Str) -> Bool {
     :recoded(recoding) if recoding.codes.has(before) => recoding.codes[before] == after
     :recoded(recoding) => before == after and match recoding.excluded {
       :nothing => true
-      :decimals(marks) =>
-        not has_figure(before) or read_number(before, marks.before)?.value.bottom == 1
+      :decimals(reader) =>
+        not has_figure(before) or read_number(before, reader.old_mark)?.value.bottom == 1
       :amounts(_) => not has_figure(before)
     }
     :filled(missing, by) => (before, after) == (missing[..], by[..])

@@ -1,8 +1,6 @@
 // Works out how a column writes its numbers and dates, as far as its own values show.
 import ./cells
-import ./cents { Scales }
 import ./dates { Order }
-import ./decimals { Marks }
 import ./exports { Column }
 import ./numbers { Mark }
 import ./signs { Prefix }
@@ -36,7 +34,7 @@ pub fn of(column: Column) -> Profile {
     figure_mark: if shows_mark and mark is some(shown) {
       shown
     } else {
-      decimals.likely_mark(column.values)
+      likely_figure_mark(column.values)
     },
     is_amounts,
     prefix,
@@ -50,12 +48,15 @@ pub fn Profile.numeric_mark(self) -> Mark? {
   if @is_numeric { @mark else :point } else { none }
 }
 
-pub fn figure_marks(before: Profile, after: Profile) -> Marks {
-  Marks { before: before.figure_mark, after: after.figure_mark, prefix: before.prefix }
-}
+// Unlike `numbers.likely_mark`, this learns from amounts such as 2,5 kg and 12,50- too.
+fn likely_figure_mark(values: [Text]) -> Mark {
+  figures = values.filter_map(value => if numbers.has_mark(value) {
+    signs.figures_of(value, :currency)
+  } else {
+    none
+  })
 
-pub fn scales(before: Profile, after: Profile) -> Scales {
-  Scales { marks: figure_marks(before, after), is_numeric: before.is_numeric }
+  numbers.likely_mark(figures) else :point
 }
 
 fn is_mostly_numbers(column: Column, mark: Mark) -> Bool {

@@ -1,9 +1,10 @@
 // What an answer promises about the two exports, said of their cells and not of the rules that were
 // found. Each promise holds whichever old columns --accept names as `intended`. Nothing here runs.
+import ./amounts { Reader }
 import ./audits { Tally }
 import ./cells { Cell }
-import ./cents
 import ./comparisons { Comparison, Finding }
+import ./conversions
 import ./dates { Notation }
 import ./exports { Export }
 import ./hints { Hints }
@@ -330,11 +331,13 @@ pub proof fn partly_rescaled_means_no(
 spec fn is_partly_rescaled(before: Export, after: Export, columns: Link, pairs: [RowPair]) -> Bool {
   old_column = columns.old_column(before)
   new_column = columns.new_column(after)
-  marks = profiles.figure_marks(profiles.of(old_column), profiles.of(new_column))
+  reader = Reader(profiles.of(old_column), profiles.of(new_column))
   rows = comparisons.paired_cells(before, after, columns, pairs)
   profiles.of(old_column).is_amounts
-    and rows.any(cell => cell.before != cell.after and marks.fate(cell) is some(:rescaled))
-    and rows.any(cell => marks.is_unconverted(cell))
+    and rows.any(
+      cell => cell.before != cell.after and conversions.fate(cell, reader) is some(:rescaled)
+    )
+    and rows.any(cell => conversions.is_unconverted(cell, reader))
 }
 
 // If two different amounts in a column of amounts became cents, and a nonzero one is now of another
@@ -351,9 +354,9 @@ pub proof fn missed_cents_mean_no(before: Export, after: Export, hints: Hints, i
 
 spec fn is_partly_in_cents(before: Export, after: Export, columns: Link, pairs: [RowPair]) -> Bool {
   old_profile = profiles.of(columns.old_column(before))
-  scales = profiles.scales(old_profile, profiles.of(columns.new_column(after)))
+  reader = Reader(old_profile, profiles.of(columns.new_column(after)))
   rows = comparisons.paired_cells(before, after, columns, pairs)
-  old_profile.is_amounts and cents.are_partly_in_cents(rows, scales)
+  old_profile.is_amounts and conversions.are_partly_in_cents(rows, reader)
 }
 
 spec fn is_untouched(found: Comparison, before: Export, after: Export) -> Bool {

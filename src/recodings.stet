@@ -1,8 +1,8 @@
 // Rules that are about particular values, recoded categories and filled-in blanks, and how to guess
 // them.
+import ./amounts { Reader }
 import ./cells { Cell }
 import ./changes { Change }
-import ./decimals { Marks }
 import ./numbers
 import ./rules { Rule }
 import ./signs
@@ -12,7 +12,7 @@ import ./spoilage
 pub data Recoding { codes: Map<Text, Text>, excluded: Exclusion = :nothing }
 
 // The nonzero old amounts that are no categories, since those beside them were scaled.
-pub type Exclusion = nothing | decimals(Marks) | amounts(Marks)
+pub type Exclusion = nothing | decimals(Reader) | amounts(Reader)
 
 // A category that isn't listed fits if it was left alone.
 pub fn Recoding.fits(self, cell: Cell) -> Bool {
@@ -24,11 +24,13 @@ pub fn Recoding.fits(self, cell: Cell) -> Bool {
 pub fn Exclusion.covers(self, cell: Cell) -> Bool {
   match self {
     :nothing => false
-    :decimals(marks) if not cell.is_changed() and numbers.read(cell.before, marks.before) is none =>
-      signs.has_nonzero_digit(cell.before)
-    :decimals(marks) => marks.old_amount(cell.before) is some(amount) and amount.exponent < 0
+    :decimals(reader)
+      if not cell.is_changed() and numbers.read(cell.before, reader.old_mark) is none =>
+        signs.has_nonzero_digit(cell.before)
+    :decimals(reader) =>
+      reader.nonzero_old_amount(cell.before) is some(amount) and amount.exponent < 0
     :amounts(_) if not cell.is_changed() => signs.has_nonzero_digit(cell.before)
-    :amounts(marks) => marks.old_amount(cell.before) is not none
+    :amounts(reader) => reader.nonzero_old_amount(cell.before) is not none
   }
 }
 

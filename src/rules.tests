@@ -1,12 +1,12 @@
 import sim
+import ./amounts
 import ./date_rules { Part, Precision, Reading, Swap }
-import ./decimals
+import ./dates
 import ./models
 import ./number_rules { Operation, Rounding }
 import ./numbers { Mark, Number }
 import ./samples { Figure, Style, When, Word }
 import ./text_edits { Ends }
-import ./dates
 
 fn Rule.turns(self, before: Str, after: Str) -> Bool { @fits(Cell { before, after }) }
 
@@ -83,8 +83,8 @@ test "a rule about particular values fits the rows that a plain model says" {
 
 test "a recoding beside a factor fits the rows that a plain model says" {
   values: [Str; 7] = ["", "a", "Q4", "0", "0.00", "50", "-9.99"]
-  marks = decimals.Marks { before: :point, after: :point }
-  excluded = each<recodings.Exclusion>(:nothing, :decimals(marks), :amounts(marks))
+  reader = amounts.Reader {}
+  excluded = each<recodings.Exclusion>(:nothing, :decimals(reader), :amounts(reader))
   rule = Rule.recoded(Recoding { codes: Map.of_pairs([("a", "")]), excluded })
   expect values.all(before => values.all(after => rule.agrees_with_model(before, after)))
 }
