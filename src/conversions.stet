@@ -1,8 +1,20 @@
-// Tells which amounts missed a conversion that others in their column made.
+// Tells which amounts missed a conversion that others in their column made (rule 11 in NOTES.md).
+//
+// A whole number may be a code, so not every change of number shows a conversion. Two things do:
+// - The `Fate` of a price, which is any amount written with decimals, and is hardly ever a code.
+// - A `Move` to or from cents, which is so common a migration that two amounts of any kind show it.
+//
+// Both are used at two stages:
+// - In the search, an `Exclusion` keeps a recoding from fitting such amounts. So they show in the
+//   report as unexplained, or under a formula of their own. Here any other factor counts too.
+// - In the audit, `is_partial` makes the answer no even if every row was explained, as by an edit.
 import big
 import ./amounts { Reader }
 import ./cells { Cell }
+import ./changes { Change }
+import ./explaining
 import ./numbers { Number }
+import ./profiles { Profile }
 import ./rules { Rule }
 import ./signs
 
@@ -13,7 +25,7 @@ pub fn is_partial(rules: [Rule], rows: [Cell], reader: Reader) -> Bool {
   are_prices_mixed(rules, rows, reader) or is_move_missed(rows, reader)
 }
 
-// What became of a price, which is any amount that was written with decimals.
+// What became of a price.
 pub type Fate =
   | kept      // It's the same number.
   | rescaled  // It has the same digits, with another sign or power of ten.
@@ -66,26 +78,19 @@ fn are_prices_mixed(rules: [Rule], rows: [Cell], reader: Reader) -> Bool {
   is_any_converted and rows.any(cell => is_unconverted(cell, reader))
 }
 
-// Whether it's a nonzero price that isn't now a bare whole number with other digits.
-pub fn rules_out_tiers(cell: Cell, reader: Reader) -> Bool {
-  outcome = fate(cell, reader) else return false
-  reader.nonzero_old_amount(cell.before) is not none
-    and (outcome is not :other_digits or cell.after.to_int() is none)
-}
-
-pub table Move | exponent: Int {
-  to_cents     | 2
-  from_cents   | -2
+table Move   | exponent: Int {
+  to_cents   | 2
+  from_cents | -2
 }
 
 // Returns a move that two different nonzero amounts made. If there are two, each missed the other.
-pub fn find_move(rows: [Cell], reader: Reader) -> Move? {
+fn find_move(rows: [Cell], reader: Reader) -> Move? {
   if Move.to_cents.is_made(rows, reader) { return :to_cents }
   if Move.from_cents.is_made(rows, reader) { :from_cents } else { none }
 }
 
 // Whether two different nonzero amounts made a move, and another didn't.
-pub fn is_move_missed(rows: [Cell], reader: Reader) -> Bool {
+fn is_move_missed(rows: [Cell], reader: Reader) -> Bool {
   claim if are_partly_in_cents(rows, reader) { result }
 
   find_move(rows, reader) is some(move) and rows.any(cell => move.is_missed_by(cell, reader))
@@ -122,6 +127,91 @@ fn is_unread_amount(value: Str) -> Bool { signs.of(value) is some(:positive | :n
 
 fn Move.apply(self, amount: Number) -> Number {
   Number { digits: amount.digits, exponent: amount.exponent + @exponent }
+}
+
+// The old values that a recoding may not fit, since they're amounts and not categories.
+pub data Exclusion {
+  reader: Reader = Reader {},
+  has_converted_prices: Bool = false,  // Whether it has the prices that became other numbers.
+  scope: Scope = :nothing,
+}
+
+// The nonzero amounts that are excluded whatever became of them, since others were scaled.
+pub type Scope = nothing | prices | amounts
+
+pub fn Exclusion.covers(self, cell: Cell) -> Bool {
+  @is_in_scope(cell)
+    or (@has_converted_prices and cell.is_changed() and is_converted(cell, @reader))
+}
+
+// An amount that was left alone may be in a spelling that can't be read, so its digits will do.
+pub fn Exclusion.is_in_scope(self, cell: Cell) -> Bool {
+  match @scope {
+    :nothing => false
+    :prices if not cell.is_changed() and numbers.read(cell.before, @reader.old_mark) is none =>
+      signs.has_nonzero_digit(cell.before)
+    :prices => @reader.nonzero_old_amount(cell.before) is some(amount) and amount.exponent < 0
+    :amounts if not cell.is_changed() => signs.has_nonzero_digit(cell.before)
+    :amounts => @reader.nonzero_old_amount(cell.before) is not none
+  }
+}
+
+// Returns what's excluded before any rule is known. In a column of numbers, a price may only be
+// recoded as another number if all of them became tiers.
+pub fn first_exclusion(all: [Change], reader: Reader) -> Exclusion {
+  Exclusion {
+    reader,
+    has_converted_prices: reader.is_numeric
+      and all.any(change => rules_out_tiers(change.cell, reader)),
+  }
+}
+
+// Whether it's a nonzero price that isn't now a bare whole number with other digits.
+fn rules_out_tiers(cell: Cell, reader: Reader) -> Bool {
+  outcome = fate(cell, reader) else return false
+  reader.nonzero_old_amount(cell.before) is not none
+    and (outcome is not :other_digits or cell.after.to_int() is none)
+}
+
+// Returns what else is excluded from a column of amounts, once these rules have been found for it.
+pub fn find_scope(rules: [Rule], rows: [Cell], before: Profile, after: Profile) -> Scope {
+  reader = Reader(before, after)
+
+  // No formula reads USD 7, so it takes a recoding to explain even those that were converted.
+  if not before.is_numeric {
+    return if is_move_missed(rows, reader) { :amounts } else { :nothing }
+  }
+
+  if find_move(rows, reader) is not none { return :amounts }
+
+  of_prices = Exclusion { reader, scope: :prices }
+  prices = rows.filter(cell => numbers.has_mark(cell.before) and of_prices.covers(cell))
+  has_factor = rules.any(rule => rule.has_factor())
+    or (not prices.is_empty() and has_exact_factor(rows, before, after))
+  if not has_factor { return :nothing }
+
+  // If a price kept its value, recoding the whole numbers would hide the factor that it missed.
+  is_any_kept = prices.any(cell => not cell.is_changed() or is_unconverted(cell, reader))
+  if is_any_kept { :amounts } else { :prices }
+}
+
+// Returns the amounts that a division by this number has to reach.
+pub fn scope_of_division(divisor: Number) -> Scope {
+  if divisor == Number.of(1, Move.to_cents.exponent) { :amounts } else { :prices }
+}
+
+// Whether a factor best explains the amounts that became other numbers, however rare they are. One
+// that needs rounding could fit a few tiers by chance.
+fn has_exact_factor(rows: [Cell], before: Profile, after: Profile) -> Bool {
+  reader = Reader(before, after)
+  converted = rows.filter_map(cell => {
+    gap = (try reader.nonzero_old_amount(cell.before)).minus(try reader.new_amount(cell.after))
+    if gap.digits.is_zero() { none } else { Change { cell, rows: 1 } }
+  })
+
+  explaining.best_number_rule(converted, before, after) is :number(rule)
+    and rule.has_factor()
+    and rule.rounding is :exact
 }
 
 // Two different amounts became cents, and a nonzero one is of another size or has no figures left.

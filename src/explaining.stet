@@ -3,12 +3,12 @@
 import ./amounts { Reader }
 import ./cells { Cell }
 import ./changes { Change, row_count }
-import ./conversions
+import ./conversions { Exclusion }
 import ./date_rules { DateRule, Reading }
 import ./number_rules { NumberRule }
-import ./numbers { Number }
+import ./numbers
 import ./profiles { Profile }
-import ./recodings { Exclusion }
+import ./recodings
 import ./rules { Rule }
 import ./text_edits
 
@@ -22,8 +22,7 @@ type Search {
   before: Profile,
   after: Profile,
   old_totals: Map<Str, Int>,
-  may_recode_amounts: Bool,  // Whether an amount with decimals may be recoded as another number.
-  excluded: Exclusion = :nothing,
+  excluded: Exclusion = Exclusion {},
   readings: List<Reading> = [],  // The ways to read the two columns as dates.
   found: List<Rule> = [],
   settled: List<Change> = [],  // A sample of what those rules explain.
@@ -37,31 +36,12 @@ pub fn explain(all: [Change], before: Profile, after: Profile) -> Explanation {
   revise(draft(all, before, after), all, before, after)
 }
 
-// With nothing excluded, this may take amounts that missed a conversion for categories. That still
+// This may still take amounts that missed a conversion for categories, until it's revised. That
 // shows how well the two columns correspond.
-pub fn draft(
-  all: [Change],
-  before: Profile,
-  after: Profile,
-  excluded: Exclusion = :nothing,
-) -> Explanation {
+pub fn draft(all: [Change], before: Profile, after: Profile) -> Explanation {
   claim if not all.is_empty() and changes.are_unchanged(all) { result.rules is [:unchanged] }
 
-  reader = Reader(before, after)
-  may_recode_amounts =
-    not before.is_numeric or not all.any(change => conversions.rules_out_tiers(change.cell, reader))
-  old_totals = recodings.old_totals(all)
-  readings = date_rules.readings(before.order, after.order, all)
-  var search = Search { before, after, old_totals, may_recode_amounts, excluded, readings }
-  var remaining = copy all, explained = List<List<Change>>()
-  while search.best_trial(remaining) is some(trial) {
-    search.found.push(trial.rule)
-    search.settled += changes.sample(trial.fitting, sample_size)
-    explained.push(trial.fitting)
-    remaining = trial.others
-  }
-
-  Explanation { rules: search.found, explained }
+  find_rules(all, before, after, conversions.first_exclusion(all, Reader(before, after)))
 }
 
 // If the column's amounts were scaled, its recodings mustn't fit them. That takes another search,
@@ -74,74 +54,65 @@ pub fn revise(
 ) -> Explanation {
   claim if (old first).rules is [:unchanged] { result.rules is [:unchanged] }
 
-  if not before.is_amounts or not first.rules.any(rule => rule is :recoded(_)) { return first }
-  excluded = exclusion(first.rules, all, before, after)
-  if excluded is :nothing { return first }
-  is_sound = first.explained.sum(rows => rows.size) == all.size
-    and List.filled_by(first.rules.size, at => at).all(at => {
-      first.rules[at] is not :recoded(_)
-        or not first.explained[at].any(change => excluded.covers(change.cell))
-    })
-
-  if not is_sound { return draft(all, before, after, excluded) }
+  if not before.is_amounts { return first }
+  drafted = first.exclusion() else return first
+  scope = conversions.find_scope(first.rules, all.map(change => change.cell), before, after)
+  if scope is :nothing { return first }
+  excluded = Exclusion { ..drafted, scope }
+  if not first.is_complete_under(excluded, all) { return find_rules(all, before, after, excluded) }
 
   for edit rule in first.rules {
-    if edit rule is :recoded(recoding) { recoding.excluded = copy excluded }
+    if edit rule is :recoded(recoding) { recoding.excluded = excluded }
   }
 
   first
 }
 
-fn exclusion(rules: [Rule], all: [Change], before: Profile, after: Profile) -> Exclusion {
-  (reader, rows) = (Reader(before, after), all.map(change => change.cell))
-
-  // No formula reads USD 7, so it takes a recoding to explain even those that were converted.
-  if not before.is_numeric {
-    return if conversions.is_move_missed(rows, reader) { :amounts(reader) } else { :nothing }
+// Returns the exclusion that its recodings share, or none if it has no recoding.
+fn Explanation.exclusion(self) -> Exclusion? {
+  for rule in @rules {
+    if rule is :recoded(recoding) { return recoding.excluded }
   }
 
-  if conversions.find_move(rows, reader) is not none { return :amounts(reader) }
-  with_decimals = Exclusion.decimals(reader)
-  prices = rows.filter(cell => numbers.has_mark(cell.before) and with_decimals.covers(cell))
-  has_factor = rules.any(rule => rule.has_factor())
-    or (not prices.is_empty() and has_exact_factor(rows, before, after))
-  if not has_factor { return :nothing }
-
-  // If a price kept its value, recoding the whole numbers would hide the factor that it missed.
-  if prices.any(cell => not cell.is_changed() or conversions.is_unconverted(cell, reader)) {
-    :amounts(reader)
-  } else {
-    with_decimals
-  }
+  none
 }
 
-// Whether a factor best explains the amounts that became other numbers, however rare they are. One
-// that needs rounding could fit a few tiers by chance.
-fn has_exact_factor(rows: [Cell], before: Profile, after: Profile) -> Bool {
-  reader = Reader(before, after)
-  converted = rows.filter_map(cell => {
-    gap = (try reader.nonzero_old_amount(cell.before)).minus(try reader.new_amount(cell.after))
-    if gap.digits.is_zero() { none } else { Change { cell, rows: 1 } }
-  })
+// Whether it would still explain every row, if its recodings had this wider scope of exclusion.
+fn Explanation.is_complete_under(self, excluded: Exclusion, all: [Change]) -> Bool {
+  @explained.sum(rows => rows.size) == all.size
+    and List.filled_by(@rules.size, at => at).all(at => {
+      @rules[at] is not :recoded(_)
+        or not @explained[at].any(change => excluded.is_in_scope(change.cell))
+    })
+}
 
-  search = Search {
-    before,
-    after,
-    old_totals: Map(),
-    may_recode_amounts: false,
-    is_restating: true,
+// Takes the best rule for the rows that are left, until none is credible.
+fn find_rules(all: [Change], before: Profile, after: Profile, excluded: Exclusion) -> Explanation {
+  claim if not all.is_empty() and changes.are_unchanged(all) { result.rules is [:unchanged] }
+
+  old_totals = recodings.old_totals(all)
+  readings = date_rules.readings(before.order, after.order, all)
+  var search = Search { before, after, old_totals, excluded, readings }
+  var remaining = copy all, explained = List<List<Change>>()
+  while search.best_trial(remaining) is some(trial) {
+    search.found.push(trial.rule)
+    search.settled += changes.sample(trial.fitting, sample_size)
+    explained.push(trial.fitting)
+    remaining = trial.others
   }
 
-  search.best_formula(converted).rule is :number(rule)
-    and rule.has_factor()
-    and rule.rounding is :exact
+  Explanation { rules: search.found, explained }
+}
+
+pub fn best_number_rule(all: [Change], before: Profile, after: Profile) -> Rule {
+  Search { before, after, old_totals: Map(), is_restating: true }.best_formula(all).rule
 }
 
 // Returns the best rule that isn't a lookup table, even if a table would fit more rows.
 pub fn best_formula(all: [Change], before: Profile, after: Profile) -> Rule {
   old_totals = recodings.old_totals(all)
   readings = date_rules.readings(before.order, after.order, all)
-  Search { before, after, old_totals, may_recode_amounts: false, readings }.best_formula(all).rule
+  Search { before, after, old_totals, readings }.best_formula(all).rule
 }
 
 // Returns the lookup table that would fit a column of numbers, if it converts some amounts with
@@ -159,7 +130,7 @@ pub fn partial_conversion(all: [Change], before: Profile, after: Profile) -> Exp
   }
 
   if not all.any(change => conversions.is_unconverted(change.cell, reader)) { return none }
-  trial = Trial(try recodings.propose_recoding(all, recodings.old_totals(all), _ => true), all)
+  trial = Trial(try recodings.propose_recoding(all, recodings.old_totals(all)), all)
   Explanation { rules: [trial.rule], explained: [trial.fitting] }
 }
 
@@ -217,17 +188,12 @@ fn Search.best_trial(self, remaining: [Change]) -> Trial? {
   is_lone = best.rule is :unchanged and best.fitting.size < @least_evidence()
   if not best.others.is_empty()
       and not best.shows_damage()
-      and recodings.propose_recoding(remaining, @old_totals, cell => @may_recode(cell), @excluded)
-        is some(rule) {
+      and recodings.propose_recoding(remaining, @old_totals, @excluded) is some(rule) {
     recoding = Trial(rule, remaining)
     if (is_lone or recoding.score() > best.score()) and @is_credible(recoding) { return recoding }
   }
 
   if is_lone { none } else { best }
-}
-
-fn Search.may_recode(self, cell: Cell) -> Bool {
-  @may_recode_amounts or not conversions.is_converted(cell, Reader(@before, @after))
 }
 
 // An edit can beat the number rule that it amounts to, by also fitting a "-" that became blank, or
@@ -260,13 +226,7 @@ fn Search.as_division(self, edited: Trial) -> NumberRule? {
   best = Search { ..self, is_restating: true }.best_formula(changed)
   :number(rule) = best.rule else return none
   :divide(divisor) = rule.operation else return none
-  reader = Reader(@before, @after)
-  excluded: Exclusion = if divisor == Number.of(1, 2) {
-    :amounts(reader)
-  } else {
-    :decimals(reader)
-  }
-
+  excluded = Exclusion { ..@excluded, scope: conversions.scope_of_division(divisor) }
   if best.others.is_empty() and left.any(change => excluded.covers(change.cell)) {
     rule
   } else {
@@ -400,7 +360,7 @@ fn Search.is_credible(self, trial: Trial) -> Bool {
 // Whether it's the factor that the column is known to have, which a recoding only outnumbered.
 // Two values will do for it, so long as no other amount can pass as a category.
 fn Search.expects(self, rule: Rule) -> Bool {
-  @excluded is :amounts(_)
+  @excluded.scope is :amounts
     and rule.has_factor()
     and @found.all(other => other.is_about_particular_values())
 }

@@ -19,11 +19,11 @@ pub fn fits(rule: Rule, before: Str, after: Str) -> Bool {
     :number(number) => number_fits(number, before, after)
     :date(date) => date_fits(date, before, after)
     :recoded(recoding) if recoding.codes.has(before) => recoding.codes[before] == after
-    :recoded(recoding) => before == after and match recoding.excluded {
+    :recoded(recoding) => before == after and match recoding.excluded.scope {
       :nothing => true
-      :decimals(reader) =>
-        not has_figure(before) or read_number(before, reader.old_mark)?.value.bottom == 1
-      :amounts(_) => not has_figure(before)
+      :prices => not has_figure(before)
+        or read_number(before, recoding.excluded.reader.old_mark)?.value.bottom == 1
+      :amounts => not has_figure(before)
     }
     :filled(missing, by) => (before, after) == (missing[..], by[..])
     :overwritten(by) => after == by

@@ -1,37 +1,18 @@
 // Rules that are about particular values, recoded categories and filled-in blanks, and how to guess
 // them.
-import ./amounts { Reader }
 import ./cells { Cell }
 import ./changes { Change }
-import ./numbers
+import ./conversions { Exclusion }
 import ./rules { Rule }
-import ./signs
 import ./spoilage
 
 // Only the categories that changed are listed.
-pub data Recoding { codes: Map<Text, Text>, excluded: Exclusion = :nothing }
-
-// The nonzero old amounts that are no categories, since those beside them were scaled.
-pub type Exclusion = nothing | decimals(Reader) | amounts(Reader)
+pub data Recoding { codes: Map<Text, Text>, excluded: Exclusion = Exclusion {} }
 
 // A category that isn't listed fits if it was left alone.
 pub fn Recoding.fits(self, cell: Cell) -> Bool {
   if @codes.get(cell.before) is some(code) { return cell.after == code }
   not cell.is_changed() and not @excluded.covers(cell)
-}
-
-// An amount that was left alone may be in a spelling that can't be read, so its digits will do.
-pub fn Exclusion.covers(self, cell: Cell) -> Bool {
-  match self {
-    :nothing => false
-    :decimals(reader)
-      if not cell.is_changed() and numbers.read(cell.before, reader.old_mark) is none =>
-        signs.has_nonzero_digit(cell.before)
-    :decimals(reader) =>
-      reader.nonzero_old_amount(cell.before) is some(amount) and amount.exponent < 0
-    :amounts(_) if not cell.is_changed() => signs.has_nonzero_digit(cell.before)
-    :amounts(reader) => reader.nonzero_old_amount(cell.before) is not none
-  }
 }
 
 // Returns how many rows have each old value.
@@ -52,8 +33,7 @@ fn is_usual(change: Change, totals: Map<Str, Int>) -> Bool {
 pub fn propose_recoding(
   changes: [Change],
   totals: Map<Str, Int>,
-  may_recode: fn(Cell) -> Bool,
-  excluded: Exclusion = :nothing,
+  excluded: Exclusion = Exclusion {},
 ) -> Rule? {
   var codes = Map<Text, Text>(), recoded_rows = 0, is_any_kept = false, singles = 0
   least_rows = least_category_rows(totals)
@@ -78,7 +58,7 @@ pub fn propose_recoding(
 
   codes.retain((before, after) => {
     cell = Cell { before, after }
-    may_recode(cell) and not excluded.covers(cell) and not spoilage.is_spoiled(cell)
+    not excluded.covers(cell) and not spoilage.is_spoiled(cell)
   })
 
   if codes.is_empty() { none } else { :recoded(Recoding { codes, excluded }) }

@@ -4,7 +4,7 @@ fn changes_of(rows: [(Str, Str, Int)]) -> List<Change> {
 
 fn recoding(rows: [(Str, Str, Int)]) -> Text {
   all = changes_of(rows)
-  some(:recoded(found)) = propose_recoding(all, old_totals(all), _ => true) else return "none"
+  some(:recoded(found)) = propose_recoding(all, old_totals(all)) else return "none"
   found.codes.map((before, after) => "{before}>{after}").join(" ")
 }
 

@@ -1,5 +1,5 @@
 import sim
-import ./amounts
+import ./conversions { Exclusion, Scope }
 import ./date_rules { Part, Precision, Reading, Swap }
 import ./dates
 import ./models
@@ -83,8 +83,7 @@ test "a rule about particular values fits the rows that a plain model says" {
 
 test "a recoding beside a factor fits the rows that a plain model says" {
   values: [Str; 7] = ["", "a", "Q4", "0", "0.00", "50", "-9.99"]
-  reader = amounts.Reader {}
-  excluded = each<recodings.Exclusion>(:nothing, :decimals(reader), :amounts(reader))
+  excluded = Exclusion { has_converted_prices: each(false, true), scope: each(Scope.all) }
   rule = Rule.recoded(Recoding { codes: Map.of_pairs([("a", "")]), excluded })
   expect values.all(before => values.all(after => rule.agrees_with_model(before, after)))
 }
