@@ -12,7 +12,7 @@ import big
 import ./amounts { Reader }
 import ./cells { Cell }
 import ./changes { Change }
-import ./explaining
+import ./formulas { Search }
 import ./numbers { Number }
 import ./profiles { Profile }
 import ./rules { Rule }
@@ -209,7 +209,7 @@ fn has_exact_factor(rows: [Cell], before: Profile, after: Profile) -> Bool {
     if gap.digits.is_zero() { none } else { Change { cell, rows: 1 } }
   })
 
-  explaining.best_number_rule(converted, before, after) is :number(rule)
+  Search { before, after }.best_number_rule(converted).rule is :number(rule)
     and rule.has_factor()
     and rule.rounding is :exact
 }

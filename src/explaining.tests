@@ -1,7 +1,9 @@
 import ./audits
+import ./cells
 import ./exports { Column }
 import ./fixtures { scatter }
 import ./samples
+import ./text_edits
 
 // Explains a column, and gives each rule with the rows that it was first to fit, and then the rest.
 fn findings(rows: Size, row: fn(Int) -> (Text, Text)) -> Text {
