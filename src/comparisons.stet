@@ -5,13 +5,14 @@ import ./audits { Audit }
 import ./cells { Cell, Parts }
 import ./changes
 import ./exports { Column, Export }
+import ./headings
 import ./hints { Hints }
 import ./joins
 import ./key_collapses
 import ./key_search
 import ./keys { Part }
-import ./links { Link }
-import ./matching { Basis, ColumnPair, Match, Side }
+import ./links { ColumnPair, Link }
+import ./matching { Basis, Match, Side }
 import ./pairing { Group, Pairing, RowPair }
 import ./profiles
 import ./rules { Rule }
@@ -114,7 +115,7 @@ fn mark_misplaced(before: Export, after: Export, edit findings: List<Finding>) {
   paired = findings.map(finding => finding.columns)
   for edit finding in findings {
     finding.is_misplaced = finding.basis is not :named | :named_key
-      and matching.is_misplaced(before, after, finding.columns, paired)
+      and headings.is_misplaced(before, after, finding.columns, paired)
   }
 }
 

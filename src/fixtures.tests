@@ -4,7 +4,7 @@ import ./cells { Cell }
 import ./comparisons { Comparison }
 import ./exports { Export }
 import ./hints { Hints }
-import ./matching { ColumnPair }
+import ./links { ColumnPair }
 import ./pairing { RowPair }
 
 // Reads a column's old values and its new ones, which are each given with a bar between them.

@@ -1,7 +1,6 @@
 // What the user has said on the command line, in place of what would be discovered.
 import ./exports { Export }
-import ./links { Link, most_parts }
-import ./matching { ColumnPair }
+import ./links { ColumnPair, Link, most_parts }
 import ./wording { label, quote }
 
 // A separator can't be named, so that of a merge or a split is still to be found.

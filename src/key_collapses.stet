@@ -1,7 +1,7 @@
 // Finds old keys that collapsed among rows that share a key, and so couldn't be paired. Nobody
 // knows which row became which, but if they had more spellings than they have now, some were lost.
 import ./exports { Export }
-import ./matching { ColumnPair }
+import ./links { ColumnPair }
 import ./pairing { Group }
 
 pub fn find(

@@ -2,11 +2,11 @@
 import parallel
 import text_search
 import ./changes
-
 import ./exports { Column }
+import ./headings
 import ./keys { Form, Part }
-import ./links { Link }
-import ./matching { ColumnPair, Side }
+import ./links { ColumnPair, Link }
+import ./matching { Side }
 import ./numbers
 import ./pairing { Group, RowPair }
 import ./text_edits
@@ -137,8 +137,8 @@ fn choose(before: Side, after: Side, candidates: [Candidate]) -> Candidate? {
 // The lowest is the best.
 fn Candidate.rank(self, before: Side, after: Side) -> (Int, Int, Int, Int) {
   merit = weight(before, after, @columns())
-  likeness = @columns().sum(columns => matching.heading_likeness(before, after, columns))
-  (-@shared * merit, -merit, @key.size, -likeness)
+  resemblance = @columns().sum(columns => headings.score(before.export, after.export, columns))
+  (-@shared * merit, -merit, @key.size, -resemblance)
 }
 
 // Numbering rows afresh leaves two columns of ids that match perfectly and pair the wrong rows. It
@@ -233,7 +233,7 @@ fn overlaps(before: Side, after: Side) -> List<Overlap> {
     })
     .flat_map(found => found.filter(overlap => overlap.shared > 0))
     .sorted_by(overlap => {
-      (overlap.columns.before, -matching.heading_likeness(before, after, overlap.columns))
+      (overlap.columns.before, -headings.score(before.export, after.export, overlap.columns))
     })
 }
 

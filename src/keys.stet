@@ -3,7 +3,8 @@ import text_search
 import unicode
 import ./cells
 import ./dates { Order }
-import ./matching { ColumnPair, Side }
+import ./links { ColumnPair }
+import ./matching { Side }
 import ./pairing { Group, Pairing, RowPair }
 import ./text_edits
 

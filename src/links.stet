@@ -140,3 +140,14 @@ fn joined_column(export: Export, columns: [Size], separator: Str) -> Column {
 
   Column { heading: "", values: seen.keys(), value_ids }
 }
+
+// One old column with one new one.
+pub data ColumnPair { before: Size, after: Size }
+
+// Whether the two would give one column two counterparts.
+pub fn ColumnPair.clashes_with(self, other: Link) -> Bool {
+  link = @link()
+  link.overlaps(other) and link != other
+}
+
+pub fn ColumnPair.link(self) -> Link { Link { before: [@before], after: [@after] } }

@@ -1,26 +1,15 @@
 // Decides which new column each old column became.
 import parallel
-import unicode
 import ./attempts { Tables }
 import ./changes
 import ./explaining
 import ./exports { Column, Export }
+import ./headings
 import ./likeness
-import ./links { Link }
+import ./links { ColumnPair, Link }
 import ./pairing { RowPair }
 import ./profiles { Profile }
 import ./rules { Rule }
-import ./text_edits
-
-pub data ColumnPair { before: Size, after: Size }
-
-// Whether the two would give one column two counterparts.
-pub fn ColumnPair.clashes_with(self, other: Link) -> Bool {
-  link = @link()
-  link.overlaps(other) and link != other
-}
-
-pub fn ColumnPair.link(self) -> Link { Link { before: [@before], after: [@after] } }
 
 // Why two columns were matched. Those that the user paired are named.
 pub type Basis = key | named_key | named | contents | heading
@@ -80,7 +69,7 @@ pub fn match_rest(
   candidates.sort_by(
     candidate => (
       -(candidate.rank else 0.0),
-      -heading_likeness(before, after, candidate.columns),
+      -headings.score(before.export, after.export, candidate.columns),
       candidate.rules.count(rule => rule is not :unchanged),
     )
   )
@@ -95,7 +84,7 @@ pub fn match_rest(
     }
   }
 
-  for columns in namesakes(before, after, taken) {
+  for columns in headings.namesakes(before.export, after.export, pair => is_free(taken, pair)) {
     if is_free(taken, columns) {
       taken.push(columns.link())
       matches.push(Match {
@@ -107,21 +96,6 @@ pub fn match_rest(
   }
 
   matches
-}
-
-// Returns the free pairs of columns whose headings have the same words, the most alike first.
-fn namesakes(before: Side, after: Side, taken: [Link]) -> List<ColumnPair> {
-  var found = List<ColumnPair>()
-  for old_column in 0..before.export.columns.size {
-    for new_column in 0..after.export.columns.size {
-      columns = ColumnPair { before: old_column, after: new_column }
-      if is_free(taken, columns) and heading_likeness(before, after, columns) >= same_words {
-        found.push(columns)
-      }
-    }
-  }
-
-  found.sorted_by(columns => -heading_likeness(before, after, columns))
 }
 
 fn match_given(before: Side, after: Side, pairs: [RowPair], columns: Link, basis: Basis) -> Match {
@@ -231,52 +205,4 @@ fn telling_rows(column: Column, pairs: [RowPair]) -> List<RowPair> {
 
   quota = sample_rows / picked.size
   rows_by_value.values().flat_map(rows => changes.spread(rows.size, quota).map(at => rows[at]))
-}
-
-// How alike two headings are, by what has to be ignored for them to be the same.
-const same_words = 2    // Case, spaces and any punctuation or symbol.
-const same_symbols = 3  // Case, spaces and underscores.
-const same_but_case = 4
-const same_spelling = 5
-
-// Headings only break ties, and match columns whose contents match nothing.
-pub fn heading_likeness(before: Side, after: Side, columns: ColumnPair) -> Int {
-  likeness_of(before.export.columns[columns.before], after.export.columns[columns.after])
-}
-
-// Whether another new column has a better claim to the heading of one of the old ones. It has none
-// if its heading is more like that of its own counterpart, among the links that were `found`.
-pub fn is_misplaced(before: Export, after: Export, columns: Link, found: [Link]) -> Bool {
-  columns.before.any(at => {
-    likenesses = after.columns.map(column => likeness_of(before.columns[at], column))
-    List.filled_by(likenesses.size, rival => Size(rival)).any(rival => {
-      strength = likenesses[rival]
-      strength >= same_words
-        and columns.after.all(own => likenesses[own] < strength)
-        and counterparts(rival, found).all(other => {
-          likeness_of(before.columns[other], after.columns[rival]) <= strength
-        })
-    })
-  })
-}
-
-fn counterparts(new_column: Size, found: [Link]) -> List<Size> {
-  found.filter(link => link.after.has(new_column)).flat_map(link => link.before)
-}
-
-fn likeness_of(old_column: Column, new_column: Column) -> Int {
-  if old_column.heading == new_column.heading { return same_spelling }
-  (first, second) = (plain_heading(old_column), plain_heading(new_column))
-  if first != second { return Int(first.contains(second) or second.contains(first)) }
-
-  (old_lower, new_lower) = (unicode.lower(old_column.heading), unicode.lower(new_column.heading))
-  if old_lower == new_lower { return same_but_case }
-  if unspaced(old_lower) == unspaced(new_lower) { same_symbols } else { same_words }
-}
-
-fn unspaced(heading: Str) -> Text { unicode.words(heading.replace("_", " ")).join("") }
-
-fn plain_heading(column: Column) -> Text {
-  plain = unicode.lower(text_edits.without_punctuation(column.heading))
-  if plain.is_empty() { column.heading } else { plain }
 }

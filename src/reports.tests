@@ -7,7 +7,6 @@ import ./hints { Hints }
 import ./models
 import ./rules { Rule }
 import ./samples { Figure, Style, When, Word }
-import ./matching { ColumnPair }
 
 type Kind = words | amounts | dates
 type Treatment = Int where 0 <= it < 6
@@ -78,7 +77,7 @@ fn export_of(rows: [Row]) -> Export {
   fixtures.export("id;v", rows.size, at => "{rows[at].key};{rows[at].value}")
 }
 
-const key_columns = ColumnPair { before: 0, after: 0 }
+const key_columns = links.ColumnPair { before: 0, after: 0 }
 
 // Returns the whole report's lines, and the rules that it names for the values.
 fn Tables.report(self, intended: [Size] = []) -> (List<Text>, List<Rule>) {
