@@ -1,14 +1,13 @@
 import ./fixtures
+import ./tables { Side }
 
 // Returns the separator for a merge of two parts, given each row's parts and whole.
 fn separator_for(rows: Size, row: fn(Int) -> (Text, Text)) -> Text {
   old_rows = fixtures.export("a;b", rows, at => row(at).0)
   new_rows = fixtures.export("id;c", rows, at => "{at};{row(at).1}")
   (before, after, pairs) = (Side(old_rows), Side(new_rows), fixtures.in_order(rows))
-  Tables { before, after, pairs }.best_separator(Link {
-    before: [0, 1],
-    after: [1],
-  }).columns.separator
+  merge = Link { before: [0, 1], after: [1] }
+  best_separator(Tables { before, after, pairs }, merge).columns.separator
 }
 
 test "the separator that explains most rows is taken, however narrowly" (seed: u8) {
@@ -50,7 +49,7 @@ fn is_accepted(is_split: Bool, row: fn(Int) -> (Text, Text)) -> Bool {
 
   pairs = fixtures.in_order(10)
   tables = Tables { before, after, pairs }
-  tables.accepts(tables.best_separator(columns))
+  accepts(tables, best_separator(tables, columns))
 }
 
 test "most rows have to be explained, and half isn't most" {

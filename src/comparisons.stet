@@ -1,6 +1,5 @@
 // Puts the whole comparison together, and says whether the migration worked.
 import parallel
-import ./attempts { Tables }
 import ./audits { Audit }
 import ./cells { Cell, Parts }
 import ./changes
@@ -12,10 +11,11 @@ import ./key_collapses
 import ./key_search
 import ./keys { Part }
 import ./links { ColumnPair, Link }
-import ./matching { Basis, Match, Side }
+import ./matching { Basis, Match }
 import ./pairing { Group, Pairing, RowPair }
 import ./profiles
 import ./rules { Rule }
+import ./tables { Side, Tables }
 
 pub data Finding {
   columns: Link,

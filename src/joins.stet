@@ -1,12 +1,13 @@
 // Searches for merges and splits, once the columns have been matched one to one.
 import parallel
-import ./attempts { Attempt, Tables }
+import ./attempts { Attempt }
 import ./changes
 import ./links { Link }
 import ./matching { Match }
 import ./orders
 import ./pairing { RowPair }
 import ./separators { Example }
+import ./tables { Tables }
 import ./timestamps
 
 type Kind = merge | split
@@ -90,13 +91,13 @@ fn Search.best_for(self, whole: Size, all: [Candidate]) -> Attempt? {
   }
 
   for link in @spellings(whole, spellers, rows.keys()) + stamps {
-    if not @tables.is_promising(link, rows.keys()) { continue }
-    best = @tables.best(link, telling => {
+    if not attempts.is_promising(@tables, link, rows.keys()) { continue }
+    best = attempts.best_link(@tables, link, telling => {
       rivals = @spellings(whole, spellers, telling) + stamps
       rivals.filter(rival => rival.part_count() == link.part_count())
     })
 
-    if @tables.accepts(best) and not @has_better_counterpart(best) { return best }
+    if attempts.accepts(@tables, best) and not @has_better_counterpart(best) { return best }
   }
 
   none
@@ -149,7 +150,7 @@ fn Search.has_better_counterpart(self, attempt: Attempt) -> Bool {
   @loose.any(pair => {
     @wholes_of(pair) == @wholes_of(attempt.columns)
       and not @parts_of(attempt.columns).has(@parts_of(pair)[0])
-      and @tables.attempt(pair).explained > attempt.explained
+      and attempts.try_link(@tables, pair).explained > attempt.explained
   })
 }
 

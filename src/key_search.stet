@@ -6,9 +6,9 @@ import ./exports { Column }
 import ./headings
 import ./keys { Form, Part }
 import ./links { ColumnPair, Link }
-import ./matching { Side }
 import ./numbers
 import ./pairing { Group, RowPair }
+import ./tables { Side }
 import ./text_edits
 
 // Two columns that have values in common, and about how many distinct ones.

@@ -4,8 +4,8 @@ import unicode
 import ./cells
 import ./dates { Order }
 import ./links { ColumnPair }
-import ./matching { Side }
 import ./pairing { Group, Pairing, RowPair }
+import ./tables { Side }
 import ./text_edits
 
 // How much of a key's spelling is ignored.

@@ -1,6 +1,6 @@
 // Decides which new column each old column became.
 import parallel
-import ./attempts { Tables }
+import ./attempts
 import ./changes
 import ./explaining
 import ./exports { Column, Export }
@@ -8,29 +8,13 @@ import ./headings
 import ./likeness
 import ./links { ColumnPair, Link }
 import ./pairing { RowPair }
-import ./profiles { Profile }
 import ./rules { Rule }
+import ./tables { Side, Tables }
 
 // Why two columns were matched. Those that the user paired are named.
 pub type Basis = key | named_key | named | contents | heading
 
 pub data Match { columns: Link, basis: Basis, rules: List<Rule> }
-
-// An export, with what's known of how each of its columns is written.
-pub data Side { export: read Export, profiles: List<Profile> }
-
-pub fn Side.new(export: Export) -> Side {
-  Side { export, profiles: parallel.map(export.columns, column => profiles.of(column)) }
-}
-
-pub spec fn Side.is_profiled(self) -> Bool {
-  @profiles == @export.columns.map(column => profiles.of(column))
-}
-
-// Returns the profile of `joined`, which is what these columns make when they're joined.
-pub fn Side.profile(self, columns: [Size], joined: Column) -> Profile {
-  if columns is [only] { @profiles[only] } else { profiles.of(joined) }
-}
 
 data Candidate { columns: ColumnPair, rules: List<Rule>, rank: F64? }
 
@@ -106,7 +90,7 @@ fn match_given(before: Side, after: Side, pairs: [RowPair], columns: Link, basis
     return Match { columns, basis, rules: study(before, after, pair, pairs).rules }
   }
 
-  best = Tables { before, after, pairs }.best_separator(columns)
+  best = attempts.best_separator(Tables { before, after, pairs }, columns)
   Match { columns: Link { ..columns, separator: best.columns.separator }, basis, rules: best.rules }
 }
 

@@ -4,6 +4,7 @@ import sim
 import ./comparisons
 import ./fixtures
 import ./hints { Hints }
+import ./links { ColumnPair }
 import ./models
 import ./rules { Rule }
 import ./samples { Figure, Style, When, Word }
@@ -77,7 +78,7 @@ fn export_of(rows: [Row]) -> Export {
   fixtures.export("id;v", rows.size, at => "{rows[at].key};{rows[at].value}")
 }
 
-const key_columns = links.ColumnPair { before: 0, after: 0 }
+const key_columns = ColumnPair { before: 0, after: 0 }
 
 // Returns the whole report's lines, and the rules that it names for the values.
 fn Tables.report(self, intended: [Size] = []) -> (List<Text>, List<Rule>) {
