@@ -60,45 +60,41 @@ pub fn compare(before: Export, after: Export, hints: Hints = Hints {}) -> Compar
   (old_side, new_side) = (Side(before), Side(after))
   key = choose_key(old_side, new_side, hints) else fail NoKey {}
   rows = keys.pair(old_side, new_side, key)
-  findings = compare_columns(old_side, new_side, rows.pairs, given_matches(key, hints))
+  tables = Tables { before: old_side, after: new_side, pairs: rows.pairs }
+  findings = compare_columns(tables, given_matches(key, hints))
   collapsed_keys = key_collapses.find(before, after, key.map(part => part.columns), rows.unpaired)
   dropped = dropped_columns(before, findings)
   Comparison { key, rows, collapsed_keys, findings, dropped }
 }
 
 // The findings are in the order of the old columns.
-fn compare_columns(
-  before: Side,
-  after: Side,
-  pairs: [RowPair],
-  given: [(Link, Basis)],
-) -> List<Finding> {
-  proved require before.is_profiled() and after.is_profiled()
-  claim every finding in result { finding.is_audit_of(before.export, after.export, pairs) }
+fn compare_columns(tables: Tables, given: [(Link, Basis)]) -> List<Finding> {
+  proved require tables.are_profiled()
+  claim every finding in result { finding.is_audit_in(tables) }
   claim every finding in result {
-    matching.explains_plainly(finding.rules, before.export, after.export, finding.columns, pairs)
+    matching.explains_plainly_in(tables, finding.rules, finding.columns)
   }
 
-  var findings = List<Finding>(), matches = matching.match_columns(before, after, pairs, given)
+  var findings = List<Finding>(), matches = matching.match_columns(tables, given)
   while not matches.is_empty() {
-    invariant every finding in findings { finding.is_audit_of(before.export, after.export, pairs) }
+    invariant every finding in findings { finding.is_audit_in(tables) }
     invariant every finding in findings {
-      matching.explains_plainly(finding.rules, before.export, after.export, finding.columns, pairs)
+      matching.explains_plainly_in(tables, finding.rules, finding.columns)
     }
 
     invariant every found in matches {
-      matching.explains_plainly(found.rules, before.export, after.export, found.columns, pairs)
+      matching.explains_plainly_in(tables, found.rules, found.columns)
     }
 
-    examined = parallel.map(matches, found => examine(before, after, pairs, found))
+    examined = parallel.map(matches, found => examine(tables, found))
     findings += examined
 
     // Regrouping only removes findings, so this carries the invariant past it.
-    prove every finding in findings { finding.is_audit_of(before.export, after.export, pairs) }
-    matches = regroup(before, after, pairs, edit findings)
+    prove every finding in findings { finding.is_audit_in(tables) }
+    matches = regroup(tables, edit findings)
   }
 
-  mark_misplaced(before.export, after.export, edit findings)
+  mark_misplaced(tables.before.export, tables.after.export, edit findings)
   findings.sorted_by(finding => finding.columns.place())
 }
 
@@ -121,28 +117,23 @@ fn mark_misplaced(before: Export, after: Export, edit findings: List<Finding>) {
 
 // Returns any merges and splits, and removes the findings that they take columns from. The columns
 // that this leaves without a counterpart are matched afresh.
-fn regroup(
-  before: Side,
-  after: Side,
-  pairs: [RowPair],
-  edit findings: List<Finding>,
-) -> List<Match> {
+fn regroup(tables: Tables, edit findings: List<Finding>) -> List<Match> {
   claim every finding in findings {
     any kept in old findings { identical(kept, finding) }
   }
 
   claim every found in result {
-    matching.explains_plainly(found.rules, before.export, after.export, found.columns, pairs)
+    matching.explains_plainly_in(tables, found.rules, found.columns)
   }
 
   settled =
     findings.filter_map(finding => if finding.is_settled() { finding.columns } else { none })
   loose = findings.filter_map(finding => if finding.is_settled() { none } else { finding.columns })
-  joined = joins.find(Tables { before, after, pairs }, settled, loose)
+  joined = joins.find(tables, settled, loose)
   if joined.is_empty() { return [] }
   findings.retain(finding => not joined.any(found => found.columns.overlaps(finding.columns)))
   taken = findings.map(finding => finding.columns) + joined.map(found => found.columns)
-  joined + matching.match_rest(before, after, pairs, taken)
+  joined + matching.match_rest(tables, taken)
 }
 
 // No merge or split takes a column from the key, from --pair, from an intact pair or from another.
@@ -184,6 +175,10 @@ fn dropped_columns(before: Export, findings: [Finding]) -> List<Size> {
 // So all that `audit` claims of a column's counts and losses is true of its paired cells.
 pub spec fn Finding.is_audit_of(self, before: Export, after: Export, pairs: [RowPair]) -> Bool {
   is_audit(@audit, @rules, @columns, before, after, pairs)
+}
+
+spec fn Finding.is_audit_in(self, tables: Tables) -> Bool {
+  @is_audit_of(tables.before.export, tables.after.export, tables.pairs)
 }
 
 spec fn is_audit(
@@ -233,24 +228,27 @@ fn uses(findings: [Finding], column: Int) -> Int {
 }
 
 // Everything that the searches proposed is checked here, against the exports themselves.
-fn examine(before: Side, after: Side, pairs: [RowPair], found: Match) -> Finding {
-  proved require before.is_profiled() and after.is_profiled()
-  claim result.is_audit_of(before.export, after.export, pairs)
+fn examine(tables: Tables, found: Match) -> Finding {
+  proved require tables.are_profiled()
+  claim result.is_audit_in(tables)
   claim result.columns == found.columns and identical(result.rules, found.rules)
 
   Finding {
     columns: found.columns,
     basis: found.basis,
     rules: found.rules,
-    audit: audit_match(before, after, pairs, found),
+    audit: audit_match(tables, found),
   }
 }
 
 // Columns that stand alone are read where they are, since copying them slows every comparison.
-fn audit_match(before: Side, after: Side, pairs: [RowPair], found: Match) -> Audit {
-  proved require before.is_profiled() and after.is_profiled()
-  claim is_audit(result, found.rules, found.columns, before.export, after.export, pairs)
+fn audit_match(tables: Tables, found: Match) -> Audit {
+  proved require tables.are_profiled()
+  claim is_audit(
+    result, found.rules, found.columns, tables.before.export, tables.after.export, tables.pairs,
+  )
 
+  Tables { before, after, pairs } = tables
   columns = found.columns
   if columns.before is [old_at] and columns.after is [new_at] {
     rows = changes.cells_between(before.export.columns[old_at], after.export.columns[new_at], pairs)

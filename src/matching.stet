@@ -9,7 +9,7 @@ import ./likeness
 import ./links { ColumnPair, Link }
 import ./pairing { RowPair }
 import ./rules { Rule }
-import ./tables { Side, Tables }
+import ./tables { Tables }
 
 // Why two columns were matched. Those that the user paired are named.
 pub type Basis = key | named_key | named | contents | heading
@@ -19,41 +19,27 @@ pub data Match { columns: Link, basis: Basis, rules: List<Rule> }
 data Candidate { columns: ColumnPair, rules: List<Rule>, rank: F64? }
 
 // Matches the given columns, and then the rest. The result is in the order of the old columns.
-pub fn match_columns(
-  before: Side,
-  after: Side,
-  pairs: [RowPair],
-  given: [(Link, Basis)],
-) -> List<Match> {
-  claim every found in result {
-    explains_plainly(found.rules, before.export, after.export, found.columns, pairs)
-  }
+pub fn match_columns(tables: Tables, given: [(Link, Basis)]) -> List<Match> {
+  claim every found in result { explains_plainly_in(tables, found.rules, found.columns) }
 
-  var matches =
-    parallel.map(given, ((columns, basis)) => match_given(before, after, pairs, columns, basis))
-  matches += match_rest(before, after, pairs, matches.map(found => found.columns))
+  var matches = parallel.map(given, ((columns, basis)) => match_given(tables, columns, basis))
+  matches += match_rest(tables, matches.map(found => found.columns))
   matches.sorted_by(found => found.columns.place())
 }
 
 // Matches the columns that aren't taken by their contents, the clearest first, and last those that
 // only share a heading.
-pub fn match_rest(
-  before: Side,
-  after: Side,
-  pairs: [RowPair],
-  take taken: List<Link>,
-) -> List<Match> {
-  claim every found in result {
-    explains_plainly(found.rules, before.export, after.export, found.columns, pairs)
-  }
+pub fn match_rest(tables: Tables, take taken: List<Link>) -> List<Match> {
+  claim every found in result { explains_plainly_in(tables, found.rules, found.columns) }
 
+  (before, after) = (tables.before.export, tables.after.export)
   var matches = List<Match>()
-  promising = shortlist(before, after, pairs, taken)
-  var candidates = parallel.map(promising, columns => study(before, after, columns, pairs))
+  promising = shortlist(tables, taken)
+  var candidates = parallel.map(promising, columns => study(tables, columns))
   candidates.sort_by(
     candidate => (
       -(candidate.rank else 0.0),
-      -headings.score(before.export, after.export, candidate.columns),
+      -headings.score(before, after, candidate.columns),
       candidate.rules.count(rule => rule is not :unchanged),
     )
   )
@@ -68,13 +54,13 @@ pub fn match_rest(
     }
   }
 
-  for columns in headings.namesakes(before.export, after.export, pair => is_free(taken, pair)) {
+  for columns in headings.namesakes(before, after, pair => is_free(taken, pair)) {
     if is_free(taken, columns) {
       taken.push(columns.link())
       matches.push(Match {
         columns: columns.link(),
         basis: :heading,
-        rules: study(before, after, columns, pairs).rules,
+        rules: study(tables, columns).rules,
       })
     }
   }
@@ -82,15 +68,15 @@ pub fn match_rest(
   matches
 }
 
-fn match_given(before: Side, after: Side, pairs: [RowPair], columns: Link, basis: Basis) -> Match {
-  claim explains_plainly(result.rules, before.export, after.export, result.columns, pairs)
+fn match_given(tables: Tables, columns: Link, basis: Basis) -> Match {
+  claim explains_plainly_in(tables, result.rules, result.columns)
 
   if columns.before is [old_column] and columns.after is [new_column] {
     pair = ColumnPair { before: old_column, after: new_column }
-    return Match { columns, basis, rules: study(before, after, pair, pairs).rules }
+    return Match { columns, basis, rules: study(tables, pair).rules }
   }
 
-  best = attempts.best_separator(Tables { before, after, pairs }, columns)
+  best = attempts.best_separator(tables, columns)
   Match { columns: Link { ..columns, separator: best.columns.separator }, basis, rules: best.rules }
 }
 
@@ -105,6 +91,10 @@ pub spec fn explains_plainly(
   if not pairs.is_empty() and is_untouched(before, after, columns, pairs) { rules is [:unchanged] }
 }
 
+pub spec fn explains_plainly_in(tables: Tables, rules: [Rule], columns: Link) -> Bool {
+  explains_plainly(rules, tables.before.export, tables.after.export, columns, tables.pairs)
+}
+
 // One that was merged or split wasn't left alone.
 pub spec fn is_untouched(before: Export, after: Export, columns: Link, pairs: [RowPair]) -> Bool {
   columns.before is [old_column] and columns.after is [new_column] and every pair in pairs {
@@ -117,22 +107,17 @@ fn is_free(taken: [Link], columns: ColumnPair) -> Bool {
   not taken.any(other => other.overlaps(link))
 }
 
-fn study(
-  before: Side,
-  after: Side,
-  columns: ColumnPair,
-  pairs: [RowPair],
-  strictness: F64 = 1.0,
-) -> Candidate {
+fn study(tables: Tables, columns: ColumnPair, strictness: F64 = 1.0) -> Candidate {
   claim result.columns == columns
-  claim explains_plainly(result.rules, before.export, after.export, columns.link(), pairs)
+  claim explains_plainly_in(tables, result.rules, columns.link())
 
   all = changes.between(
-    before.export.columns[columns.before],
-    after.export.columns[columns.after],
-    pairs,
+    tables.before.export.columns[columns.before],
+    tables.after.export.columns[columns.after],
+    tables.pairs,
   )
-  (old_profile, new_profile) = (before.profiles[columns.before], after.profiles[columns.after])
+  (old_profile, new_profile) =
+    (tables.before.profiles[columns.before], tables.after.profiles[columns.after])
   draft = explaining.draft(all, old_profile, new_profile)
   var rank = likeness.rank(all, draft, strictness)
 
@@ -148,18 +133,19 @@ fn study(
 const sample_strictness = 0.7
 
 // Tries every free pair of columns on a few rows, and returns those worth trying on all of them.
-fn shortlist(before: Side, after: Side, pairs: [RowPair], taken: [Link]) -> List<ColumnPair> {
+fn shortlist(tables: Tables, taken: [Link]) -> List<ColumnPair> {
   parallel
-    .filled_by(before.export.columns.size, old_column => {
-      sample = telling_rows(before.export.columns[old_column], pairs)
+    .filled_by(tables.before.export.columns.size, old_column => {
+      sample = telling_rows(tables.before.export.columns[old_column], tables.pairs)
+      few = Tables { ..tables, pairs: sample }
       List
-        .filled_by(after.export.columns.size, new_column => ColumnPair {
+        .filled_by(tables.after.export.columns.size, new_column => ColumnPair {
           before: old_column,
           after: new_column,
         })
         .filter(
           columns => is_free(taken, columns)
-            and study(before, after, columns, sample, sample_strictness).rank is not none
+            and study(few, columns, sample_strictness).rank is not none
         )
     })
     .flat_map(found => found)

@@ -1,7 +1,9 @@
 import ./fixtures { scatter }
+import ./tables { Side }
 
 fn matched(before: Export, after: Export) -> List<Text> {
-  match_columns(Side(before), Side(after), fixtures.in_order(before.row_count()), []).map(found => {
+  (old_side, new_side, pairs) = (Side(before), Side(after), fixtures.in_order(before.row_count()))
+  match_columns(Tables { before: old_side, after: new_side, pairs }, []).map(found => {
     "{before.columns[found.columns.before[0]].heading} {after.columns[found.columns.after[0]].heading} {found.basis}"
   })
 }
