@@ -61,7 +61,7 @@ fn choose(tables: Tables, proposals: [Link], rows: [RowPair]) -> Link {
   tables.with_excerpt(rows, few => best_of(few, proposals).columns)
 }
 
-// Whether these rows suggest that the link would be accepted. The bar is lower for a sample.
+// Whether these rows suggest that the link would be confirmed. The bar is lower for a sample.
 pub fn is_promising(tables: Tables, columns: Link, rows: [RowPair]) -> Bool {
   tables.with_excerpt(rows, few => bears_out(few, best_of(few, [columns]), one_in: 3))
 }
@@ -115,7 +115,9 @@ pub fn try_link(tables: Tables, columns: Link) -> Attempt {
 
 // Whether, for each part, it explains most rows where that part has a value, without recoding or
 // cutting that part away.
-pub fn accepts(tables: Tables, attempt: Attempt) -> Bool { bears_out(tables, attempt, one_in: 2) }
+pub fn is_confirmed(tables: Tables, attempt: Attempt) -> Bool {
+  bears_out(tables, attempt, one_in: 2)
+}
 
 fn bears_out(tables: Tables, attempt: Attempt, one_in: Int) -> Bool {
   for place in 0..attempt.columns.part_count() {

@@ -35,7 +35,7 @@ test "it's a space if the contents show none" {
 }
 
 // Tries ten rows of parts and wholes as a merge, or the other way round as a split.
-fn is_accepted(is_split: Bool, row: fn(Int) -> (Text, Text)) -> Bool {
+fn confirms(is_split: Bool, row: fn(Int) -> (Text, Text)) -> Bool {
   count = row(0).0.split(';').count()
   parts = fixtures.export(["a", "b", "c"][..count].join(";"), 10, at => row(at).0)
   wholes = fixtures.export("id;whole", 10, at => "{at};{row(at).1}")
@@ -49,42 +49,40 @@ fn is_accepted(is_split: Bool, row: fn(Int) -> (Text, Text)) -> Bool {
 
   pairs = fixtures.in_order(10)
   tables = Tables { before, after, pairs }
-  accepts(tables, best_separator(tables, columns))
+  is_confirmed(tables, best_separator(tables, columns))
 }
 
 test "most rows have to be explained, and half isn't most" {
   (is_split, right) = (each(false, true), each(5, 6))
-  expect is_accepted(
-    is_split,
-    at => ("a{at};b{at}", if at < right { "a{at} b{at}" } else { "{at}" }),
-  ) == (right == 6)
+  expect confirms(is_split, at => ("a{at};b{at}", if at < right { "a{at} b{at}" } else { "{at}" }))
+    == (right == 6)
 }
 
 test "a sparse part is judged by its own rows" {
   (is_split, right) = (each(false, true), each(0, 1, 2))
-  accepted = is_accepted(is_split, at => {
+  confirmed = confirms(is_split, at => {
     (
       "a{at};{if at < 3 { "b{at}" } else { "NULL" }}",
       if at < right { "a{at} b{at}" } else { "a{at}" },
     )
   })
 
-  expect accepted == (right == 2)
+  expect confirmed == (right == 2)
 }
 
-test "a part with no values, or parts that were recoded, aren't accepted" {
+test "a part with no values, or parts that were recoded, aren't confirmed" {
   is_split = each(false, true)
-  expect not is_accepted(is_split, at => ("a{at};", "a{at}"))
-  expect not is_accepted(is_split, at => ("a{at % 2};b", ["left", "right"][at % 2]))
+  expect not confirms(is_split, at => ("a{at};", "a{at}"))
+  expect not confirms(is_split, at => ("a{at % 2};b", ["left", "right"][at % 2]))
 }
 
 test "a part may be truncated, but not cut away" {
   width = each(5, 6, 7, 8, 9)
-  expect is_accepted(false, at => ("road{at};{at}town", "road{at} {at}town".first_chars(width)))
+  expect confirms(false, at => ("road{at};{at}town", "road{at} {at}town".first_chars(width)))
     == (width > 6)
 }
 
-test "a part that never varies is accepted only if it shows in the whole" {
+test "a part that never varies is confirmed only if it shows in the whole" {
   is_split = each(false, true)
   (parts, whole, is_shown) = each(
     ("#;US", "# US", true),
@@ -93,21 +91,21 @@ test "a part that never varies is accepted only if it shows in the whole" {
     ("#;US;Earth", "#", false),
     ("#;-", "#", false),
   )
-  accepted = is_accepted(is_split, at => (parts.replace("#", "A{at}"), whole.replace("#", "A{at}")))
-  expect accepted == is_shown
+  confirmed = confirms(is_split, at => (parts.replace("#", "A{at}"), whole.replace("#", "A{at}")))
+  expect confirmed == is_shown
 }
 
 test "a time that was dropped, or that a shift makes up for, is cut away" {
   is_split = each(false, true)
   time = each("09:00", "00:00", "0#:30")
-  expect not is_accepted(is_split, at => {
+  expect not confirms(is_split, at => {
     ("2021-03-2{at};{time.replace("#", "{at}")}", "2021-03-2{at}")
   })
 }
 
 test "a time that's mostly midnight isn't cut away" {
   is_split = each(false, true)
-  expect is_accepted(is_split, at => {
+  expect confirms(is_split, at => {
     time = if at == 8 { "09:30" } else { "00:00" }
     ("2021-03-2{at};{time}", "2021-03-2{at}T{time}")
   })
@@ -115,7 +113,7 @@ test "a time that's mostly midnight isn't cut away" {
 
 test "a formula that explains most rows counts, even if a recoding explains them all" {
   is_split = each(false, true)
-  expect is_accepted(is_split, at => {
+  expect confirms(is_split, at => {
     (parts, whole) = if at < 3 { ("waco;tx", "waco texas") } else { ("reno;nv", "reno nv") }
     if is_split { (parts.upper_ascii(), whole) } else { (parts, whole.upper_ascii()) }
   })

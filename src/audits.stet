@@ -18,7 +18,9 @@ pub data Tally {
   harmed: List<Size>,        // Those of them that it damaged.
 }
 
-// A way of reading the old values that none of them shows to be right.
+// A way of reading the old numbers that none of them shows to be right. A column with one can't be
+// accepted (rule 12 in NOTES.md). A guessed order of day and month can be, which is why that isn't
+// here, but is `is_order_assumed` in `date_rules.Reading`.
 pub table Guess | title: Str {
   dates         | "the old numbers were dates"
   point         | "the old decimal mark is a point"
@@ -65,7 +67,7 @@ pub fn audit(
   }
 
   // Nothing is found in a column that was left alone.
-  claim if is_untouched(rows) and are_untouched(exported) {
+  claim if has_identical_cells(rows) and has_identical_parts(exported) {
     result.collapses.is_empty()
       and result.lost_signs.is_empty()
       and result.lost_marks.is_empty()
@@ -74,12 +76,12 @@ pub fn audit(
       and result.doubtful.is_empty()
   }
 
-  claim if is_untouched(rows) and are_untouched(exported) and rules is [:unchanged] {
+  claim if has_identical_cells(rows) and has_identical_parts(exported) and rules is [:unchanged] {
     result.health() is :intact
   }
 
   (tallies, unexplained) = count_rows(rules, rows)
-  prove if is_untouched(rows) and rules is [:unchanged] {
+  prove if has_identical_cells(rows) and rules is [:unchanged] {
     tallies is [only]
       and only.rule is :unchanged
       and only.harmed.is_empty()
@@ -129,11 +131,11 @@ fn find_guess(rules: [Rule], rows: [Cell], before: Profile) -> Guess? {
   }
 }
 
-pub spec fn is_untouched(rows: [Cell]) -> Bool {
+pub spec fn has_identical_cells(rows: [Cell]) -> Bool {
   every cell in rows { cell.before == cell.after }
 }
 
-pub spec fn are_untouched(rows: [Parts]) -> Bool {
+pub spec fn has_identical_parts(rows: [Parts]) -> Bool {
   every row in rows { row.before == row.after and row.after.size == 1 }
 }
 
@@ -290,7 +292,7 @@ pub fn find_collapses(rows: [Parts]) -> Collapses {
     }
   }
 
-  claim if are_untouched(rows) { result.is_empty() }
+  claim if has_identical_parts(rows) { result.is_empty() }
 
   var first_olds = Map<[Str], [Str]>(), collapses: Collapses = Map()
   for done, row in rows {

@@ -20,7 +20,7 @@ pub fn cells_between(before: Column, after: Column, pairs: [RowPair]) -> List<Ce
 pub fn between(before: Column, after: Column, pairs: [RowPair]) -> List<Change> {
   from before, after
   claim result.is_empty() == pairs.is_empty()
-  claim if is_untouched(before, after, pairs) { are_unchanged(result) }
+  claim if has_identical_cells(before, after, pairs) { are_unchanged(result) }
 
   var counts = Map<(Size, Size), Int>()
   for pair in pairs {
@@ -41,7 +41,7 @@ pub fn between(before: Column, after: Column, pairs: [RowPair]) -> List<Change> 
   changes
 }
 
-pub spec fn is_untouched(before: Column, after: Column, pairs: [RowPair]) -> Bool {
+pub spec fn has_identical_cells(before: Column, after: Column, pairs: [RowPair]) -> Bool {
   every pair in pairs {
     before.cell_or_blank(pair.before) == after.cell_or_blank(pair.after)
   }

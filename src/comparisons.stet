@@ -9,7 +9,7 @@ import ./hints { Hints }
 import ./joins
 import ./key_collapses
 import ./key_search
-import ./keys { Part }
+import ./keys { KeyPart }
 import ./links { ColumnPair, Link }
 import ./matching { Basis, Match }
 import ./pairing { Group, Pairing, RowPair }
@@ -26,7 +26,7 @@ pub data Finding {
 }
 
 pub data Comparison {
-  key: List<Part>,
+  key: List<KeyPart>,
   rows: Pairing,
   collapsed_keys: List<Group>,  // The unpaired rows whose distinct old keys became alike.
   findings: List<Finding>,
@@ -141,7 +141,7 @@ fn Finding.is_settled(self) -> Bool {
   @basis is :key | :named_key | :named or @audit.health() is :intact or @columns.part_count() > 1
 }
 
-fn given_matches(key: [Part], hints: Hints) -> List<(Link, Basis)> {
+fn given_matches(key: [KeyPart], hints: Hints) -> List<(Link, Basis)> {
   // A key only clashes with --pair if an export has no rows, and its first column was taken.
   key_links = key
     .filter(part => not hints.matches.any(link => part.columns.clashes_with(link)))
@@ -151,12 +151,12 @@ fn given_matches(key: [Part], hints: Hints) -> List<(Link, Basis)> {
     + hints.matches.filter(link => not key_links.has(link)).map(link => (link, Basis.named))
 }
 
-fn choose_key(before: Side, after: Side, hints: Hints) -> List<Part>? {
+fn choose_key(before: Side, after: Side, hints: Hints) -> List<KeyPart>? {
   if not hints.key.is_empty() {
     hints.key.map(columns => keys.best_part(before, after, columns))
   } else if before.export.row_count() == 0 or after.export.row_count() == 0 {
     // No key could pair anything, so the first columns will do to name the rows.
-    [Part { columns: ColumnPair { before: 0, after: 0 }, form: :exact }]
+    [KeyPart { columns: ColumnPair { before: 0, after: 0 }, form: :exact }]
   } else {
     key_search.find_key(before, after, hints.matches)
   }
@@ -291,7 +291,7 @@ pub spec fn paired_parts(
 pub fn is_empty(column: Column) -> Bool { column.values.all(cells.is_null) }
 
 // Whether it's altered, and is among the old columns whose changes the user intended. A merge, a
-// split or a guess is never accepted, since rules 12 and 13 in NOTES.md bar those from a yes.
+// split or a `Guess` about its numbers is never accepted, by rules 12 and 13 in NOTES.md.
 pub fn Finding.is_accepted(self, intended: [Size]) -> Bool {
   @is_intended(intended) and @columns.part_count() == 1 and @audit.guess is none
 }
@@ -360,7 +360,7 @@ pub fn Comparison.verdict(self, intended: [Size] = []) -> Verdict {
   claim if @rows.unpaired.is_empty()
       and not @rows.pairs.is_empty()
       and @dropped.is_empty()
-      and @findings.all(finding => is_untouched(finding)) {
+      and @findings.all(finding => is_flawless(finding)) {
     result is :yes
   }
 
@@ -397,7 +397,8 @@ spec fn is_as_intended(finding: Finding, intended: [Size]) -> Bool {
   }
 }
 
-spec fn is_untouched(finding: Finding) -> Bool {
+// It was explained as unchanged, and nothing at all was found against it.
+spec fn is_flawless(finding: Finding) -> Bool {
   audit = finding.audit
   audit.tallies.size == 1
     and audit.tallies[0].rule is :unchanged

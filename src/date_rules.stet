@@ -6,7 +6,8 @@ import ./dates { Notation, Order, Stamp, nanos_per_day, nanos_per_second }
 // A parser with the wrong locale swaps only the days up to 12, since a later one can't be a month.
 pub type Swap = never_swapped | always | where_possible
 
-pub type Part = kept | dropped | added
+// What became of the century or the time zone.
+pub type Treatment = kept | dropped | added
 
 pub table Precision | nanos: Int            | title: Str {
   full              | 1                     | ""
@@ -16,14 +17,16 @@ pub table Precision | nanos: Int            | title: Str {
   days              | nanos_per_day         | "time of day dropped"
 }
 
-// How the two columns are read. It's assumed if one of them could as well be read another way.
-pub data Reading { before: Notation, after: Notation, is_assumed: Bool = false }
+// How the two columns are read. The order of day and month is assumed if no value shows it. That
+// makes the column altered, but --accept can lift it (rule 12 in NOTES.md). So it isn't an
+// `audits.Guess`, which can never be accepted.
+pub data Reading { before: Notation, after: Notation, is_order_assumed: Bool = false }
 
 pub data DateRule {
   reading: Reading,
   swap: Swap = :never_swapped,
-  century: Part = :kept,
-  zone: Part = :kept,
+  century: Treatment = :kept,
+  zone: Treatment = :kept,
   shift_nanos: i128 = 0,
   precision: Precision = :full,
 }
@@ -43,7 +46,7 @@ fn DateRule.instants(self, old_stamp: Stamp, new_stamp: Stamp) -> (i128, i128)? 
   var before = old_stamp, after = new_stamp
   is_swappable = after.day <= 12 and after.month <= 12
   if @swap is :always or (@swap is :where_possible and is_swappable) { after = after.swapped() }
-  if part(before.has_century, after.has_century) != @century { return none }
+  if treatment(before.has_century, after.has_century) != @century { return none }
   match @century {
     :kept => {}
     :dropped => after.year = in_nearest_century(after.year, before.year)
@@ -51,7 +54,7 @@ fn DateRule.instants(self, old_stamp: Stamp, new_stamp: Stamp) -> (i128, i128)? 
   }
 
   if @zone is not :kept {
-    if zone_part(before, after) != @zone { return none }
+    if zone_treatment(before, after) != @zone { return none }
     before.zone_minutes = none
     after.zone_minutes = none
   }
@@ -62,12 +65,12 @@ fn DateRule.instants(self, old_stamp: Stamp, new_stamp: Stamp) -> (i128, i128)? 
 // A shift or a zone can carry a date from 1999 into 00.
 fn in_nearest_century(year: Int, near: Int) -> Int { near + (year - near + 50).floor_mod(100) - 50 }
 
-fn part(had: Bool, has: Bool) -> Part {
+fn treatment(had: Bool, has: Bool) -> Treatment {
   if had == has { :kept } else if had { :dropped } else { :added }
 }
 
-fn zone_part(before: Stamp, after: Stamp) -> Part {
-  part(before.zone_minutes is not none, after.zone_minutes is not none)
+fn zone_treatment(before: Stamp, after: Stamp) -> Treatment {
+  treatment(before.zone_minutes is not none, after.zone_minutes is not none)
 }
 
 // Whether both columns write the day and month as numbers, but in opposite orders.
@@ -104,7 +107,7 @@ pub fn DateRule.describe(self) -> Text {
   }
 
   if @reading.after is not :day_first | :month_first { phrases.push("as {@reading.after.title}") }
-  if @reading.is_assumed {
+  if @reading.is_order_assumed {
     assumed = if @reading.before is :day_first | :month_first {
       @reading.before
     } else {
@@ -144,8 +147,8 @@ pub fn readings(before: Order, after: Order, all: [Change]) -> List<Reading> {
 }
 
 const either_order: List<Reading> = [
-  Reading { before: :day_first, after: :day_first, is_assumed: true },
-  Reading { before: :month_first, after: :month_first, is_assumed: true },
+  Reading { before: :day_first, after: :day_first, is_order_assumed: true },
+  Reading { before: :month_first, after: :month_first, is_order_assumed: true },
 ]
 
 // Whether it kept its day or its instant under one order of day and month, and not the other.
@@ -169,7 +172,7 @@ fn readings_from(order: Order) -> List<Reading> {
 
   notations.flat_map(before => {
     [Notation.unix_seconds, :unix_milliseconds, :spreadsheet_days, before].map(after => {
-      Reading { before, after, is_assumed: order is :ambiguous }
+      Reading { before, after, is_order_assumed: order is :ambiguous }
     })
   })
 }
@@ -181,12 +184,12 @@ pub fn propose(examples: [Cell], reading: Reading) -> List<DateRule> {
     before = dates.read(cell.before, reading.before) else continue
     after = dates.read(cell.after, reading.after) else continue
     for swap in Swap.all {
-      for zone in [Part.kept, zone_part(before, after)] {
+      for zone in [Treatment.kept, zone_treatment(before, after)] {
         rule = DateRule {
           reading,
           swap,
           zone,
-          century: part(before.has_century, after.has_century),
+          century: treatment(before.has_century, after.has_century),
         }
 
         (start, end) = rule.instants(before, after) else continue
@@ -200,7 +203,7 @@ pub fn propose(examples: [Cell], reading: Reading) -> List<DateRule> {
           shifts.increment(DateRule { ..rule, shift_nanos: end - start })
         }
 
-        if zone_part(before, after) is :kept { break }
+        if zone_treatment(before, after) is :kept { break }
       }
     }
   }

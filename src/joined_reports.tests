@@ -1,4 +1,4 @@
-// Draws a merge or a split, and checks its report against a model that's written from the ticket.
+// Draws a merge or a split, and checks its report against a plain model of README.md's rules.
 import sim
 import ./comparisons
 import ./fixtures

@@ -28,9 +28,9 @@ data Search { tables: read Tables, kind: Kind, loose: [Link] }
 pub fn find(tables: Tables, settled: [Link], loose: [Link]) -> List<Match> {
   claim every found in result { found.columns.part_count() > 1 }
 
-  accepted = Kind.all.flat_map(kind => Search { tables, kind, loose }.run(settled))
+  confirmed = Kind.all.flat_map(kind => Search { tables, kind, loose }.run(settled))
   var found = List<Match>()
-  for attempt in accepted.sorted_by(attempt => rank(attempt)) {
+  for attempt in confirmed.sorted_by(attempt => rank(attempt)) {
     if attempt.columns.part_count() < 2 { panic("a merge or a split has several parts") }
     if not found.any(earlier => earlier.columns.overlaps(attempt.columns)) {
       found.push(Match { columns: attempt.columns, basis: :contents, rules: attempt.rules })
@@ -97,7 +97,7 @@ fn Search.best_for(self, whole: Size, all: [Candidate]) -> Attempt? {
       rivals.filter(rival => rival.part_count() == link.part_count())
     })
 
-    if attempts.accepts(@tables, best) and not @has_better_counterpart(best) { return best }
+    if attempts.is_confirmed(@tables, best) and not @has_better_counterpart(best) { return best }
   }
 
   none

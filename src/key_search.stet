@@ -4,7 +4,7 @@ import text_search
 import ./changes
 import ./exports { Column }
 import ./headings
-import ./keys { Form, Part }
+import ./keys { Form, KeyPart }
 import ./links { ColumnPair, Link }
 import ./numbers
 import ./pairing { Group, RowPair }
@@ -15,7 +15,7 @@ import ./text_edits
 data Overlap { columns: ColumnPair, shared: Int }
 
 data Candidate {
-  key: List<Part>,
+  key: List<KeyPart>,
   shared: Int,   // The distinct keys that both exports have.
   holders: Int,  // The rows that have those keys, in the export with fewer of them.
   pairs: List<RowPair>,
@@ -26,7 +26,7 @@ data Candidate {
 const most_candidates = 8
 
 // The key won't use a column against the way that the user has `named` it.
-pub fn find_key(before: Side, after: Side, named: [Link] = []) -> List<Part>? {
+pub fn find_key(before: Side, after: Side, named: [Link] = []) -> List<KeyPart>? {
   found = overlaps(before, after)
     .filter(overlap => not named.any(link => overlap.columns.clashes_with(link)))
   ranked = found.sorted_by(overlap => -overlap.shared * weight(before, after, [overlap.columns]))

@@ -17,7 +17,8 @@ pub table Form | title: Str {
   digits       | "by digits alone"
 }
 
-pub data Part { columns: ColumnPair, form: Form }
+// One column of a key, which may have several.
+pub data KeyPart { columns: ColumnPair, form: Form }
 
 // Returns "" for a value that can't be a key.
 pub fn Form.apply(self, value: Str, order: Order) -> Text {
@@ -67,14 +68,14 @@ fn spellings(side: Side, column: Int, form: Form) -> List<Text> {
 
 // Picks the form under which two columns share the most keys. The laxer forms could pair a missing
 // A-1 with an added B-1, so they're used only when most keys need them.
-pub fn best_part(before: Side, after: Side, columns: ColumnPair) -> Part {
-  var best = Part { columns, form: :exact }, most = (0, 0)
+pub fn best_part(before: Side, after: Side, columns: ColumnPair) -> KeyPart {
+  var best = KeyPart { columns, form: :exact }, most = (0, 0)
   for form in Form.all {
     new_keys = Set.of(spellings(after, columns.after, form))
     found = spellings(before, columns.before, form).filter(key => key != "" and new_keys.has(key))
     shared = (Set.of(found).size, found.size)
     if (form is :exact | :loose and shared > most) or shared.0 > most.0 * 2 {
-      (best, most) = (Part { columns, form }, shared)
+      (best, most) = (KeyPart { columns, form }, shared)
     }
 
     values = before.export.columns[columns.before].values.size
@@ -84,7 +85,7 @@ pub fn best_part(before: Side, after: Side, columns: ColumnPair) -> Part {
   best
 }
 
-pub fn pair(before: Side, after: Side, key: [Part]) -> Pairing {
+pub fn pair(before: Side, after: Side, key: [KeyPart]) -> Pairing {
   claim pairs_by_cells(result.pairs, before, after, key)
   claim groups_by_cells(result.unpaired, before, after, key)
   claim pairing.mentions_all(result, before.export.lines.size, after.export.lines.size)
@@ -130,7 +131,7 @@ pub fn pair(before: Side, after: Side, key: [Part]) -> Pairing {
 }
 
 // Two rows are paired exactly when their key cells agree, and no other row's do.
-pub spec fn pairs_by_cells(pairs: [RowPair], before: Side, after: Side, key: [Part]) -> Bool {
+pub spec fn pairs_by_cells(pairs: [RowPair], before: Side, after: Side, key: [KeyPart]) -> Bool {
   (every pair in pairs { is_certain(before, after, key, pair.before, pair.after) })
     and every a in 0..before.export.lines.size {
       every b in 0..after.export.lines.size {
@@ -144,7 +145,7 @@ pub spec fn groups_by_cells(
   unpaired: Map<Text, Group>,
   before: Side,
   after: Side,
-  key: [Part],
+  key: [KeyPart],
 ) -> Bool {
   every text, group in unpaired {
     every a in group.before {
@@ -159,7 +160,7 @@ pub spec fn groups_by_cells(
   }
 }
 
-spec fn is_certain(before: Side, after: Side, key: [Part], old_row: Int, new_row: Int) -> Bool {
+spec fn is_certain(before: Side, after: Side, key: [KeyPart], old_row: Int, new_row: Int) -> Bool {
   (old_rows, new_rows) = (before.export.lines.size, after.export.lines.size)
   0 <= old_row < old_rows
     and 0 <= new_row < new_rows
@@ -173,25 +174,25 @@ spec fn is_certain(before: Side, after: Side, key: [Part], old_row: Int, new_row
     })
 }
 
-spec fn is_blank(before: Side, key: [Part], row: Int) -> Bool {
+spec fn is_blank(before: Side, key: [KeyPart], row: Int) -> Bool {
   every part in key { spelling(before, part.columns.before, part.form, row) == "" }
 }
 
-spec fn is_shared(before: Side, after: Side, key: [Part], old_row: Int, new_row: Int) -> Bool {
+spec fn is_shared(before: Side, after: Side, key: [KeyPart], old_row: Int, new_row: Int) -> Bool {
   every part in key {
     spelling(before, part.columns.before, part.form, old_row)
       == spelling(after, part.columns.after, part.form, new_row)
   }
 }
 
-spec fn is_old_duplicate(before: Side, key: [Part], a: Int, b: Int) -> Bool {
+spec fn is_old_duplicate(before: Side, key: [KeyPart], a: Int, b: Int) -> Bool {
   every part in key {
     spelling(before, part.columns.before, part.form, a)
       == spelling(before, part.columns.before, part.form, b)
   }
 }
 
-spec fn is_new_duplicate(after: Side, key: [Part], a: Int, b: Int) -> Bool {
+spec fn is_new_duplicate(after: Side, key: [KeyPart], a: Int, b: Int) -> Bool {
   every part in key {
     spelling(after, part.columns.after, part.form, a)
       == spelling(after, part.columns.after, part.form, b)

@@ -26,7 +26,7 @@ test "two old keys that became one are seen as the same key" {
 test "the parts of a key don't run together, and a null is no key" {
   before = fixtures.export("a,b", 4, at => ["1,23", "5,", ",5", "NULL,"][at])
   after = fixtures.export("a,b", 3, at => ["12,3", ",5", "NULL,"][at])
-  key = List.filled_by(2, at => Part {
+  key = List.filled_by(2, at => KeyPart {
     columns: ColumnPair { before: at, after: at },
     form: :exact,
   })

@@ -88,7 +88,9 @@ pub spec fn explains_plainly(
   columns: Link,
   pairs: [RowPair],
 ) -> Bool {
-  if not pairs.is_empty() and is_untouched(before, after, columns, pairs) { rules is [:unchanged] }
+  if not pairs.is_empty() and has_identical_cells(before, after, columns, pairs) {
+    rules is [:unchanged]
+  }
 }
 
 pub spec fn explains_plainly_in(tables: Tables, rules: [Rule], columns: Link) -> Bool {
@@ -96,7 +98,12 @@ pub spec fn explains_plainly_in(tables: Tables, rules: [Rule], columns: Link) ->
 }
 
 // One that was merged or split wasn't left alone.
-pub spec fn is_untouched(before: Export, after: Export, columns: Link, pairs: [RowPair]) -> Bool {
+pub spec fn has_identical_cells(
+  before: Export,
+  after: Export,
+  columns: Link,
+  pairs: [RowPair],
+) -> Bool {
   columns.before is [old_column] and columns.after is [new_column] and every pair in pairs {
     before.cell(old_column, pair.before) == after.cell(new_column, pair.after)
   }

@@ -253,7 +253,7 @@ fn read_date(text: Str, notation: Notation) -> Fields? {
   fields
 }
 
-fn change(had: Bool, has: Bool) -> date_rules.Part {
+fn change(had: Bool, has: Bool) -> date_rules.Treatment {
   if had and not has { :dropped } else if has and not had { :added } else { :kept }
 }
 

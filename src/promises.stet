@@ -298,12 +298,12 @@ pub proof fn untouched_cells_mean_yes(
   intended: [Size],
 ) {
   claim if comparisons.compare(before, after, hints) returns found
-      and is_untouched(found, before, after) {
+      and is_complete_copy(found, before, after) {
     found.verdict(intended) is :yes
   }
 
   if comparisons.compare(before, after, hints) returns found
-      and is_untouched(found, before, after) {
+      and is_complete_copy(found, before, after) {
     prove every finding in found.findings { finding.audit.health() is :intact } by {
       untouched_findings_are_intact(finding, before, after, found.rows.pairs)
     }
@@ -359,13 +359,15 @@ spec fn is_partly_in_cents(before: Export, after: Export, columns: Link, pairs: 
   old_profile.is_amounts and conversions.are_partly_in_cents(rows, reader)
 }
 
-spec fn is_untouched(found: Comparison, before: Export, after: Export) -> Bool {
+// Every row was paired, and every column that had values has identical cells under a fitting
+// heading.
+spec fn is_complete_copy(found: Comparison, before: Export, after: Export) -> Bool {
   found.rows.unpaired.is_empty()
     and not found.rows.pairs.is_empty()
     and found.dropped.is_empty()
     and every finding in found.findings {
       not finding.is_misplaced
-        and matching.is_untouched(before, after, finding.columns, found.rows.pairs)
+        and matching.has_identical_cells(before, after, finding.columns, found.rows.pairs)
     }
 }
 
@@ -376,7 +378,7 @@ proof fn untouched_findings_are_intact(
   pairs: [RowPair],
 ) {
   require finding.is_audit_of(before, after, pairs), finding.rules is [:unchanged]
-  require matching.is_untouched(before, after, finding.columns, pairs)
+  require matching.has_identical_cells(before, after, finding.columns, pairs)
   claim finding.audit.health() is :intact
 }
 

@@ -120,7 +120,7 @@ pub fn Rule.keeps_meaning(self) -> Bool {
     :filled(missing, by) => cells.is_null(missing) and cells.is_null(by)
     :number(rule) => rule == NumberRule { old_mark: rule.old_mark, new_mark: rule.new_mark }
     :date(rule) => rule == DateRule { reading: rule.reading }
-      and not rule.reading.is_assumed
+      and not rule.reading.is_order_assumed
       and not rule.reading.is_reordered()
   }
 }

@@ -1,6 +1,6 @@
 import sim
 import ./conversions { Exclusion, Scope }
-import ./date_rules { Part, Precision, Reading, Swap }
+import ./date_rules { Precision, Reading, Swap, Treatment }
 import ./dates
 import ./models
 import ./number_rules { Operation, Rounding }
@@ -164,8 +164,8 @@ fn Style.notation(self) -> dates.Notation {
 fn date_rules_for(reading: Reading) -> List<DateRule> {
   var found = List<DateRule>()
   for swap in Swap.all {
-    for century in Part.all {
-      for zone in Part.all {
+    for century in Treatment.all {
+      for zone in Treatment.all {
         for precision in Precision.all {
           for hours in [0, 24] {
             shift_nanos = i128(hours) * 3600 * dates.nanos_per_second
