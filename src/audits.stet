@@ -62,6 +62,10 @@ pub fn audit(
 
   claim if before.numeric_mark() is some(known) { result.lists_lost_signs(rows, known) }
 
+  claim if before.is_amounts and conversions.are_partly_rescaled(rows, Reader(before, after)) {
+    result.is_partly_converted
+  }
+
   claim if before.is_amounts and conversions.are_partly_in_cents(rows, Reader(before, after)) {
     result.is_partly_converted
   }

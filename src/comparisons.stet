@@ -62,6 +62,10 @@ pub fn compare(before: Export, after: Export, hints: Hints = Hints {}) -> Compar
   rows = keys.pair(old_side, new_side, key)
   tables = Tables { before: old_side, after: new_side, pairs: rows.pairs }
   findings = compare_columns(tables, given_matches(key, hints))
+  prove every finding in findings { finding.is_audit_of(before, after, rows.pairs) } by {
+    unfold finding.is_audit_in(tables)
+  }
+
   collapsed_keys = key_collapses.find(before, after, key.map(part => part.columns), rows.unpaired)
   dropped = dropped_columns(before, findings)
   Comparison { key, rows, collapsed_keys, findings, dropped }
@@ -177,7 +181,10 @@ pub spec fn Finding.is_audit_of(self, before: Export, after: Export, pairs: [Row
   is_audit(@audit, @rules, @columns, before, after, pairs)
 }
 
+// It's opaque, since carrying it through the loop in `compare_columns` needs no look inside.
 spec fn Finding.is_audit_in(self, tables: Tables) -> Bool {
+  opaque
+
   @is_audit_of(tables.before.export, tables.after.export, tables.pairs)
 }
 

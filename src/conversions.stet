@@ -20,20 +20,21 @@ import ./signs
 
 // Whether some of a column's amounts were converted, and others missed that.
 pub fn is_partial(rules: [Rule], rows: [Cell], reader: Reader) -> Bool {
+  claim if are_partly_rescaled(rows, reader) { result }
   claim if are_partly_in_cents(rows, reader) { result }
 
   are_prices_mixed(rules, rows, reader) or is_move_missed(rows, reader)
 }
 
 // What became of a price.
-pub type Fate =
+type Fate =
   | kept      // It's the same number.
   | rescaled  // It has the same digits, with another sign or power of ten.
   | other_digits
   | no_number
 
 // Returns none unless the old value is a price.
-pub fn fate(cell: Cell, reader: Reader) -> Fate? {
+fn fate(cell: Cell, reader: Reader) -> Fate? {
   if not numbers.has_mark(cell.before) { return none }
   var before = try reader.old_amount(cell.before)
   if before.exponent >= 0 { return none }
@@ -85,6 +86,8 @@ table Move   | exponent: Int {
 
 // Returns a move that two different nonzero amounts made. If there are two, each missed the other.
 fn find_move(rows: [Cell], reader: Reader) -> Move? {
+  claim if has_two_in_cents(rows, reader) { result is some(:to_cents) }
+
   if Move.to_cents.is_made(rows, reader) { return :to_cents }
   if Move.from_cents.is_made(rows, reader) { :from_cents } else { none }
 }
@@ -116,6 +119,8 @@ fn Move.moved_amount(self, cell: Cell, reader: Reader) -> Number? {
 
 // A sign may now be shown in a way that can't be read, and so may the figures.
 fn Move.is_missed_by(self, cell: Cell, reader: Reader) -> Bool {
+  claim if self is :to_cents and missed_cents(cell, reader) { result }
+
   before = reader.nonzero_old_amount(cell.before)
     else return not cell.is_changed() and is_unread_amount(cell.before)
   after = reader.new_amount(cell.after) else return not signs.has_nonzero_digit(cell.after)
@@ -214,11 +219,21 @@ fn has_exact_factor(rows: [Cell], before: Profile, after: Profile) -> Bool {
     and rule.rounding is :exact
 }
 
+// A price was negated or scaled by a power of ten, and a nonzero one kept its value.
+pub spec fn are_partly_rescaled(rows: [Cell], reader: Reader) -> Bool {
+  rows.any(cell => cell.before != cell.after and fate(cell, reader) is some(:rescaled))
+    and rows.any(cell => is_unconverted(cell, reader))
+}
+
 // Two different amounts became cents, and a nonzero one is of another size or has no figures left.
 pub spec fn are_partly_in_cents(rows: [Cell], reader: Reader) -> Bool {
-  (any a in rows {
+  has_two_in_cents(rows, reader) and any cell in rows { missed_cents(cell, reader) }
+}
+
+spec fn has_two_in_cents(rows: [Cell], reader: Reader) -> Bool {
+  any a in rows {
     any b in rows { are_two_in_cents(a, b, reader) }
-  }) and any cell in rows { missed_cents(cell, reader) }
+  }
 }
 
 spec fn are_two_in_cents(a: Cell, b: Cell, reader: Reader) -> Bool {

@@ -333,11 +333,7 @@ spec fn is_partly_rescaled(before: Export, after: Export, columns: Link, pairs: 
   new_column = columns.new_column(after)
   reader = Reader(profiles.of(old_column), profiles.of(new_column))
   rows = comparisons.paired_cells(before, after, columns, pairs)
-  profiles.of(old_column).is_amounts
-    and rows.any(
-      cell => cell.before != cell.after and conversions.fate(cell, reader) is some(:rescaled)
-    )
-    and rows.any(cell => conversions.is_unconverted(cell, reader))
+  profiles.of(old_column).is_amounts and conversions.are_partly_rescaled(rows, reader)
 }
 
 // If two different amounts in a column of amounts became cents, and a nonzero one is now of another
