@@ -472,14 +472,17 @@ proof fn harmless_rules_keep_the_column(tallies: [Tally], rows: [Cell]) {
     // The other rules only respell nulls, so this one's reading does for the whole column.
     prove every cell in rows { stays_null(cell) or general.rule.fits(cell) }
     if general.rule is :number(rule) {
+      // Each cell is the same number under the rule's two marks.
       prove every cell in rows {
         stays_null(cell) or is_same_number(cell, rule.old_mark, rule.new_mark)
       } by {
         fitting_keeps_the_value(general.rule, cell)
       }
 
+      // So those marks are the one reading that the column needs.
       prove has_same_numbers(rows, rule.old_mark, rule.new_mark)
     } else if general.rule is :date(rule) {
+      // Each cell is the same instant under the rule's two notations.
       prove every cell in rows {
         stays_null(cell) or is_same_date(cell, rule.reading.before, rule.reading.after)
       } by {
