@@ -3,25 +3,9 @@ import server/scenarios { CommandResult }
 import ../fixtures
 import ../main { expect_ending, expect_report, orders, refusal, with_result }
 
-const balances = """
-  id,balance,status
-  101,12.50,active
-  102,7.25,closed
-  103,310.75,active
-  104,48.10,paused
-  105,0.99,closed
-  106,64.00,paused
-  """
-
-const cents = """
-  no,cents,state
-  101,1250,1
-  102,725,2
-  103,31075,1
-  104,4810,3
-  105,99,2
-  106,6400,3
-  """
+// These are the README's example of --accept.
+const balances: Str = embed "../../examples/dollars.csv"
+const cents: Str = embed "../../examples/cents.csv"
 
 test "accepting every altered column gives a yes, in any order and however often" with scenarios {
   ending = """
